@@ -1,0 +1,22 @@
+# Notes
+
+## Open questions about the spec
+- **What if the print run less the reserve isn't a whole number of bundles?** "The stated reserve" is
+  taken to be the one that the user states, so it's never adjusted. The command refuses, and names the
+  nearest reserves that work. The reserve itself may be loose copies.
+- **How do the books show that a van never arrived?** The spec gives no format. Here the day's row
+  says `no` under `arrived`, or has 0 delivered, or is left out. A row that only shows every copy
+  returned is taken to be a day on which nobody bought one.
+- **Is every agent owed a bundle?** The spec says that bundles go where they're most likely to sell, so
+  an agent can get none. It still appears on its van's list, with 0.
+
+## Rules that must always hold
+1. The copies on the vans plus the reserve equal the print run exactly, and every agent gets whole
+   bundles.
+2. A sellout means that at least that many readers came. An agent's demand is never put below its
+   average sales.
+3. A day when the van never arrived doesn't count against an agent, whatever the books say of it.
+4. No bundle goes to one agent when it would sell better at another.
+5. The fast code hands out the same bundles as a plain version, and an agent's fit doesn't depend on
+   who is in the lanes beside it.
+6. Books that can't be right are refused, with the place of the mistake, and no list is printed.
