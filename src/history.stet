@@ -1,0 +1,80 @@
+// What an agent's past days say about its readers, reduced to the few numbers that a fit needs.
+
+pub const max_copies = 1_000_000_000  // Far above any print run. It keeps sums exact in an F64.
+
+pub type Copies = Int where 0 <= it <= max_copies
+pub type DayKind = ordinary | market
+
+// One agent's day, as the books have it. `returned` is none until the returns have been counted.
+pub data Delivery { delivered: Copies, returned: Copies?, has_arrived: Bool = true }
+  where (returned else 0) <= delivered
+
+// What a day says about the number of readers who came.
+pub type Readers = exactly(Copies) | at_least(Copies) | unknown
+
+pub fn Delivery.readers(self) -> Readers {
+  claim (result is :unknown) == (not @has_arrived or @delivered == 0 or @returned is none)
+  claim if result is :at_least(sold) { @returned == 0 and sold == @delivered }
+  claim if result is :exactly(sold) { sold < @delivered and @returned == @delivered - sold }
+
+  if not @has_arrived or @delivered == 0 { return :unknown }
+  returned = @returned else return :unknown
+  if returned == 0 { :at_least(@delivered) } else { :exactly(@delivered - returned) }
+}
+
+// The days on which an agent sold out of this many copies.
+pub data Sellout { copies: Copies, days: Int }
+
+// An agent's days of one kind. Papers come in bundles, so even a year of sellouts has only a few
+// different sizes, and a round of the fit costs one step for each size and not for each day.
+pub type Sales {
+  pub readonly exact_days: Int = 0,
+  pub readonly exact_total: Int = 0,
+  pub readonly exact_squares: i128 = 0,
+  pub readonly sellouts: List<Sellout> = [],  // smallest first, so the order of days can't matter
+}
+
+pub fn Sales.sellout_days(self) -> Int { @sellouts.sum(sellout => sellout.days) }
+
+pub fn Sales.days(self) -> Int { @exact_days + @sellout_days() }
+
+fn Sales.add_exact(edit self, sold: Copies) {
+  @exact_days += 1
+  @exact_total += sold
+  @exact_squares += sold * sold
+}
+
+fn Sales.add_sellout(edit self, copies: Copies) {
+  at = @sellouts.partition_point(sellout => sellout.copies < copies)
+  if at < @sellouts.size and @sellouts[at].copies == copies {
+    @sellouts[at].days += 1
+  } else {
+    @sellouts.insert(at, Sellout { copies, days: 1 })
+  }
+}
+
+pub type History { pub readonly ordinary: Sales = Sales {}, pub readonly market: Sales = Sales {} }
+
+pub fn History.new() -> History { History {} }
+
+pub fn History.on(self, kind: DayKind) -> read Sales {
+  if kind is :market { @market } else { @ordinary }
+}
+
+pub fn History.add(edit self, kind: DayKind, delivery: Delivery) {
+  // A day when the van never arrived leaves no trace.
+  claim if not delivery.has_arrived or delivery.delivered == 0 { identical(self, old self) }
+
+  // A sellout is never taken for a day on which just that many readers came.
+  claim if delivery.returned == 0 {
+    @ordinary.exact_days == old @ordinary.exact_days
+      and @market.exact_days == old @market.exact_days
+  }
+
+  edit sales = if kind is :market { @market } else { @ordinary }
+  match delivery.readers() {
+    :exactly(sold) => sales.add_exact(sold)
+    :at_least(sold) => sales.add_sellout(sold)
+    :unknown => {}
+  }
+}
