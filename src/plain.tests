@@ -1,0 +1,65 @@
+// The plain version: one agent and one day at a time, with the library's erfc and exp. It shares
+// only its types with the real code, and has to stay that way.
+import math { tau }
+import ./fit { Curve, Fit }
+
+pub data Day { is_market: Bool = false, sold: Int, is_sellout: Bool = false }
+
+fn density(z: F64) -> F64 { (-z * z / 2.0).exp() / tau.sqrt() }
+
+fn chance_above(z: F64) -> F64 { (z / F64(2).sqrt()).erfc() / 2.0 }
+
+fn average_above(z: F64) -> F64 {
+  if z < 35.0 { return density(z) / chance_above(z) }
+  z + 1.0 / z - 2.0 / z.powi(3) + 10.0 / z.powi(5) - 74.0 / z.powi(7)  // Both parts underflow.
+}
+
+// One kind of day.
+type Series { exact: List<F64>, sellouts: List<F64>, level: F64, mean: F64 }
+
+fn series(days: [Day]) -> Series {
+  var exact = days.filter(day => not day.is_sellout).map(day => F64(day.sold))
+  sellouts = days.filter(day => day.is_sellout).map(day => F64(day.sold))
+  largest = F64(days.filter(day => day.is_sellout).map(day => day.sold).max() else 0)
+  if exact.is_empty() and not sellouts.is_empty() { exact.push(1.25 * largest) }
+  mean = if exact.is_empty() { 0.0 } else { math.sum(exact) / F64(exact.size) }
+  Series { exact, sellouts, level: max(max(mean, largest), 1.0), mean }
+}
+
+// Each day's expected readers, and the variance of that estimate.
+fn Series.filled_in(self, spread: F64) -> List<(F64, F64)> {
+  @exact.map(sold => (sold, 0.0)) + @sellouts.map(sold => {
+    z = (sold - @mean) / spread
+    above = average_above(z)
+    (@mean + spread * above, spread * spread * (1.0 - above * (above - z)))
+  })
+}
+
+pub fn fit_one(days: [Day]) -> Fit {
+  var kinds = [false, true].map(is_market => series(days.filter(day => day.is_market == is_market)))
+  var dispersion = 1.0, is_settled = false
+  while not is_settled {
+    is_settled = true
+    var scatter = 4.0, count = 4.0
+    for edit kind in kinds {
+      spread = (dispersion * kind.level).sqrt()
+      filled = kind.filled_in(spread)
+      if filled.is_empty() { continue }
+      mean = math.sum_of(filled, day => day.0) / F64(filled.size)
+      if (mean - kind.mean).abs() > 1e-7 * spread { is_settled = false }
+      kind.mean = mean
+      scatter += math.sum_of(filled, day => (day.0 - mean).powi(2) + day.1) / kind.level
+      count += F64(filled.size)
+    }
+
+    if (scatter / count - dispersion).abs() > 1e-7 * dispersion { is_settled = false }
+    dispersion = scatter / count
+  }
+
+  Fit { ordinary: kinds[0].curve(dispersion), market: kinds[1].curve(dispersion), is_settled }
+}
+
+fn Series.curve(self, dispersion: F64) -> Curve? {
+  if @exact.is_empty() { return none }
+  Curve { mean: @mean, spread: (dispersion * @level).sqrt() }
+}
