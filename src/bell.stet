@@ -12,6 +12,9 @@ fn density(z: F64) -> F64 { peak * (-0.5 * z * z).exp() }
 
 fn chance_above(z: F64) -> F64 { 0.5 * (z / F64(2).sqrt()).erfc() }
 
+// How far a value is above z on average, if those below z count as 0.
+pub fn excess_over(z: F64) -> F64 { density(z) - z * chance_above(z) }
+
 // Mills' ratio, for z >= 0. Far out, both parts underflow, so it's a continued fraction there.
 fn mills_ratio(z: F64) -> F64 {
   if z < 5.0 { return chance_above(z) / density(z) }

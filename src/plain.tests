@@ -63,3 +63,27 @@ fn Series.curve(self, dispersion: F64) -> Curve? {
   if @exact.is_empty() { return none }
   Curve { mean: @mean, spread: (dispersion * @level).sqrt() }
 }
+
+// The readers who are expected to find no paper, if there are this many.
+fn turned_away(curve: Curve, copies: Int) -> F64 {
+  z = (F64(copies) - curve.mean) / curve.spread
+  curve.spread * (density(z) - z * chance_above(z))
+}
+
+// Gives each bundle to the agent at which it saves the most readers from being turned away.
+pub fn hand_out(curves: [Curve], bundles: Int, size: Int) -> List<Int> {
+  var held = List.filled(curves.size, 0)
+  for _ in 0..bundles {
+    ranks = List.filled_by(curves.size, agent => {
+      (curve, copies) = (curves[agent], held[agent] * size)
+      saved = turned_away(curve, copies) - turned_away(curve, copies + size)
+      risk = (F64(2 * copies + size) / 2.0 - curve.mean) / curve.spread
+      (-(saved * 1e6).round() + 0.0, (risk * 1e6).round() + 0.0, agent)  // + 0.0 turns -0 into 0.
+    })
+
+    best = ranks.min_by(rank => rank) else panic("there's an agent")
+    held[best.2] += 1
+  }
+
+  held
+}

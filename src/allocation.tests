@@ -1,0 +1,58 @@
+import ./plain
+
+fn curve(mean: F64, spread: F64) -> Curve { Curve { mean, spread } }
+
+type Stand { mean: u8, spread: u8 }
+type Stands = List<Stand> where 1 <= it.size <= 8
+type SmallBundle = Int where 1 <= it <= 50
+
+fn curves_of(stands: [Stand]) -> List<Curve> {
+  stands.map(stand => curve(F64(stand.mean), 0.5 + F64(stand.spread) / 8.0))
+}
+
+test "a run has to make whole bundles" {
+  expect PrintRun(1010, 10, 25).bundles == 40
+  expect PrintRun(10, 10, 25).bundles == 0
+  expect PrintRun(1010, 0, 25) fails :loose_copies(10)
+  expect PrintRun(100, 125, 25) fails :reserve_too_large
+}
+
+test "expected sales add up each copy's chance of selling" {
+  expect expected_sales(curve(100.0, 5.0), 0, 25) == 25.0
+  expect expected_sales(curve(100.0, 5.0), 1000, 1025) == 0.0
+  expect (expected_sales(curve(100.0, 5.0), 90, 110) - 10.0).abs() < 1e-12
+  expect (expected_sales(curve(100.0, 10.0), 100, 200) - 3.989422804).abs() < 1e-9
+}
+
+test "the heap hands out the same bundles as the plain version" (
+  stands: Stands,
+  bundles: u8,
+  size: SmallBundle,
+  reserve: u8,
+) {
+  curves = curves_of(stands)
+  run = PrintRun(bundles * size + reserve, reserve, size)
+  expect allocate(curves, run) == plain.hand_out(curves, bundles, size)
+}
+
+test "no bundle would sell better elsewhere" (stands: Stands, bundles: u8, size: SmallBundle) {
+  curves = curves_of(stands)
+  held = allocate(curves, PrintRun(bundles * size, 0, size))
+  for giver, count in held {
+    if count == 0 { continue }
+    lost = expected_sales(curves[giver], (count - 1) * size, count * size)
+    for taker, other in held {
+      expect expected_sales(curves[taker], other * size, (other + 1) * size) <= lost + 1e-6
+    }
+  }
+}
+
+test "a small, steady stand beats a large one's long shot" {
+  expect allocate([curve(100.0, 30.0), curve(10.0, 1.0)], PrintRun(125, 0, 25)) == [4, 1]
+}
+
+test "equal agents share a shortage or a surplus equally, and the first gets the odd bundle" {
+  twins = [curve(1000.0, 10.0), curve(1000.0, 10.0)]
+  expect allocate(twins, PrintRun(110, 0, 10)) == [6, 5]
+  expect allocate(twins, PrintRun(10_000, 0, 10)) == [500, 500]
+}
