@@ -1,0 +1,55 @@
+const header = "agent,name,district,van\n"
+const three = header + "A,गुप्ता,Sitapur,V2\nB,\"Ram, Sons\",Hardoi,V1\nC,,Sitapur,V2\n"
+
+fn date(text: Str) -> Date { Date.parse(text) else panic("it's a date") }
+
+fn refusal(agents: Str, markets: Str = "district,day\n") -> (Int?, Text) {
+  {
+    var network = read_agents(agents)
+    network.read_markets(markets)
+  } catch e {
+    return (e.line, e.message)
+  }
+
+  panic("it should be refused")
+}
+
+test "agents, districts and vans keep the file's order" {
+  network = read_agents(three)
+  expect network.vans == ["V2", "V1"]
+  expect network.districts.map(district => district.name) == ["Sitapur", "Hardoi"]
+  expect network.agents[1] == Agent { id: "B", name: "Ram, Sons", district: 1, van: 1 }
+  expect network.find_agent("C") == 2 and network.find_agent("D") is none
+}
+
+test "a spreadsheet's export is read" {
+  network = read_agents("\u{feff}Van, Agent ,Phone,District,Name\r\nV1, A ,1,Sitapur,x\r\n,,,,\r\n")
+  expect network.agents == [Agent { id: "A", name: "x", district: 0, van: 0 }]
+}
+
+test "both spellings of a nukta name one district" {
+  network = read_agents(header + "A,,\u{095e}\u{0948}ज़ाबाद,V\nB,,\u{092b}\u{093c}\u{0948}ज़ाबाद,V\n")
+  expect network.districts.size == 1
+}
+
+test "a market day is weekly or on a date, and belongs to one district" {
+  var network = read_agents(three)
+  network.read_markets("district,day\nSitapur,Friday\nSitapur,रविवार\nHardoi,2027-01-14\n")
+  days = date("2027-01-07").through(date("2027-01-15"))
+  expect days.filter(day => network.kind_of_day(2, day) is :market).map(day => day.day)
+    == [8, 10, 15]
+  expect days.filter(day => network.kind_of_day(1, day) is :market).map(day => day.day) == [14]
+}
+
+test "mistakes are refused, with their line" {
+  expect refusal("") == (none, "there's no column named \"agent\"")
+  expect refusal(header) == (none, "there are no agents")
+  expect refusal(three + "A,x,Hardoi,V1\n") == (5, "agent \"A\" is listed twice")
+  expect refusal(header + ",x,Hardoi,V1\n") == (2, "the agent is blank")
+  expect refusal(header + "A,x,Hardoi, \n") == (2, "the van is blank")
+  expect refusal(header + "A,x,Hardoi\n").0 == 2
+  expect refusal(three, "district,day\nSitapore,friday\n")
+    == (2, "no agent is in district \"Sitapore\"")
+  expect refusal(three, "district,day\nSitapur,2027-02-30\n")
+    == (2, "\"2027-02-30\" isn't a weekday or a date such as 2027-01-31")
+}
