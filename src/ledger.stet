@@ -1,0 +1,82 @@
+// Reads deliveries.csv, which has a row for each agent on each day.
+import time { Date }
+import ./history { Copies, Delivery, History }
+import ./network { Network }
+import ./sheet { Mistake, Sheet }
+
+type Columns { date: Int, agent: Int, delivered: Int, returned: Int, arrived: Int }
+
+// `arrived` is required even though it's mostly blank. If it were optional, a misspelled heading
+// would count every missed van against its agents.
+fn columns_of(rows: Sheet) -> Columns {
+  Columns {
+    date: rows.column("date"),
+    agent: rows.column("agent"),
+    delivered: rows.column("delivered"),
+    returned: rows.column("returned"),
+    arrived: rows.column("arrived"),
+  }
+}
+
+fn read_copies(rows: Sheet, column: Int) -> Copies {
+  cell = rows.cell(column)
+  if cell.parse_digits(10) is some(number) and Copies.of(number) is some(copies) { return copies }
+  fail rows.mistake("\"{cell}\" isn't a number of copies from 0 to {history.max_copies}")
+}
+
+fn read_has_arrived(rows: Sheet, column: Int) -> Bool {
+  cell = rows.cell(column)
+  if cell.is_empty() or cell.equals_no_case_ascii("yes") { return true }
+  if cell.equals_no_case_ascii("no") { return false }
+  fail rows.mistake("arrived is \"{cell}\", and has to be yes, no or blank")
+}
+
+fn read_delivery(rows: Sheet, columns: Columns) -> Delivery {
+  has_arrived = read_has_arrived(rows, columns.arrived)
+  if not has_arrived {
+    return Delivery { delivered: 0, returned: none, has_arrived }
+  }
+
+  delivered = read_copies(rows, columns.delivered)
+  if rows.cell(columns.returned).is_empty() { return Delivery { delivered, returned: none } }
+  returned = read_copies(rows, columns.returned)
+  if returned > delivered {
+    fail rows.mistake("{returned} copies were returned, but only {delivered} were delivered")
+  }
+
+  Delivery { delivered, returned }
+}
+
+type Entry { agent: Int, date: Date, delivery: Delivery }
+
+fn read_entry(rows: Sheet, columns: Columns, network: Network) -> Entry {
+  (id, day) = (rows.cell(columns.agent), rows.cell(columns.date))
+  agent = network.find_agent(id) else fail rows.mistake("agent \"{id}\" isn't in agents.csv")
+  date = Date.parse(day) else fail rows.mistake("\"{day}\" isn't a date such as 2027-01-31")
+  Entry { agent, date, delivery: read_delivery(rows, columns) }
+}
+
+fn refuse_repeats(id: Str, edit dates: [Date]) {
+  if not dates.is_sorted() { dates.sort() }
+  for at in 1..dates.size {
+    if dates[at] == dates[at - 1] {
+      fail Mistake { line: none, message: "agent \"{id}\" has two rows for {dates[at]}" }
+    }
+  }
+}
+
+// Returns a history for each of the network's agents. The rows may be in any order.
+pub fn read_histories(text: Str, network: Network) -> List<History> {
+  var rows = Sheet(text)
+  columns = columns_of(rows)
+  var histories = List.filled(network.agents.size, History())
+  var dates = List.filled(network.agents.size, List<Date>())
+  while rows.next() {
+    entry = read_entry(rows, columns, network)
+    histories[entry.agent].add(network.kind_of_day(entry.agent, entry.date), entry.delivery)
+    dates[entry.agent].push(entry.date)
+  }
+
+  for at, agent in network.agents { refuse_repeats(agent.id, edit dates[at]) }
+  histories
+}
