@@ -1,0 +1,4 @@
+district,day
+सीतापुर,friday
+हरदोई,मंगलवार
+हरदोई,2027-01-14
