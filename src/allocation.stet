@@ -3,7 +3,7 @@ import ./bell
 import ./fit { Curve }
 import ./history { Copies }
 
-pub type BundleSize = Copies where it >= 1
+pub type BundleSize = Int where 1 <= it <= history.max_copies
 
 // The copies to divide. There's no such value unless they make whole bundles.
 pub type PrintRun {

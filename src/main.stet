@@ -2,21 +2,33 @@
 import cli
 import io
 import system
+import time { Date }
+import ./allocation { BundleSize, PrintRun }
 import ./demand { Demand }
-import ./history { History }
+import ./history { Copies, History }
 import ./ledger
 import ./network { Network }
+import ./packing
 import ./report
 import ./sheet { Mistake }
 
-// Estimates each newsstand's demand despite sellouts. FOLDER holds agents.csv, markets.csv and
-// deliveries.csv.
+// Estimates each newsstand's demand despite sellouts, and divides a print run among them.
+// FOLDER holds agents.csv, markets.csv and deliveries.csv.
 type Command =
-  | demand(folder: cli.File)  // print each agent's estimated demand, as CSV
+  | demand(folder: cli.File)      // print each agent's estimated demand, as CSV
+  | plan(folder: cli.File, Plan)  // print a packing list for each van
+
+data Plan {
+  date: Date,           // the day that the papers go out, such as 2027-01-31
+  print_run: Copies,    // the copies printed
+  bundle: BundleSize,   // the copies in a bundle
+  reserve: Copies = 0,  // the copies to keep back
+}
 
 Command is cli.Cli
+Plan is cli.Cli { date as "--date DATE" }
 
-type Failure = bad_books(Text) | read_failed(Text) | write_failed(Text)
+type Failure = bad_books(Text) | bad_run(Text) | read_failed(Text) | write_failed(Text)
 
 // Passes one of the folder's files to `parse`, and adds the file's name to any mistake.
 fn read_sheet<T: Owned>(folder: Path, name: Str, parse: fn(Str) -> T fails Mistake) -> T {
@@ -48,9 +60,33 @@ fn demand_table(folder: Path) -> Text {
   report.demand_table(books.network, books.histories, books.demands)
 }
 
+fn print_run_of(plan: Plan) -> PrintRun {
+  PrintRun(plan.print_run, plan.reserve, plan.bundle) catch problem {
+    :loose_copies(loose) =
+      problem else fail Failure.bad_run("the reserve is more than the print run")
+    (larger, smaller) = (plan.reserve + loose, plan.reserve + loose - plan.bundle)
+    choices = if smaller >= 0 { "{smaller} or {larger}" } else { "{larger}" }
+    fail Failure.bad_run(
+      "the print run less the reserve isn't whole bundles of {plan.bundle}; try --reserve {choices}"
+    )
+  }
+}
+
+fn packing_lists(folder: Path, plan: Plan) -> Text {
+  print_run = print_run_of(plan)
+  books = read_books(folder)
+  curves = List.filled_by(books.demands.size, agent => {
+    books.demands[agent].on(books.network.kind_of_day(agent, plan.date))
+  })
+
+  loads = packing.pack(books.network, curves, print_run)
+  report.packing_lists(books.network, books.demands, loads, plan.date, print_run)
+}
+
 fn run(command: Command) {
   output = match command {
     :demand(folder) => demand_table(folder.path())
+    :plan(folder, plan) => packing_lists(folder.path(), plan)
   }
 
   io.with_stdout(add => add(output)) catch e {
@@ -67,7 +103,7 @@ fn main() -> u8 {
   run(command) catch failure {
     return match failure {
       :bad_books(message) => report_error(1, message)
-      :read_failed(message) => report_error(2, message)
+      :bad_run(message) | :read_failed(message) => report_error(2, message)
       :write_failed(message) => report_error(3, message)
     }
   }

@@ -1,5 +1,7 @@
 // These tests run the real main on a simulated machine.
+import random
 import server/scenarios { CommandResult, run_command, start_command, write_file }
+import ./plain { Day }
 
 const agents: [u8] = embed "../sample/agents.csv"
 const markets: [u8] = embed "../sample/markets.csv"
@@ -61,4 +63,115 @@ test "a reader that goes away ends the tool with 141" with scenarios {
     process.close_output()
     expect process.wait_for_exit(1m) == 141
   })
+}
+
+test "the sample's packing lists" with scenarios {
+  expected = """
+    Van UP34-1021, 2027-01-08: 13 bundles of 25
+    bundles  copies  demand  agent  name
+          6     150     155  S1     गुप्ता न्यूज़ एजेंसी, सीतापुर (market day)
+          5     125     125  S2     रेलवे बुक स्टॉल, सीतापुर (market day)
+          2      50      41  S3     वर्मा पान भंडार, सीतापुर (market day)
+
+    Van UP30-0457, 2027-01-08: 9 bundles of 25
+    bundles  copies  demand  agent  name
+          3      75      79  H1     अंसारी पेपर सेंटर, हरदोई
+          3      75      64  H2     बस अड्डा स्टॉल, हरदोई (always sold out)
+          3      75      79  H3     मिश्रा जनरल स्टोर, हरदोई (no history)
+
+    Allocated 550 + reserve 10 = print run 560
+
+    """
+
+  with_sample(() => {
+    expect run_command("plan books --date 2027-01-08 --print-run 560 --bundle 25 --reserve 10")
+      == CommandResult { stdout: expected }
+  })
+}
+
+test "a run that isn't whole bundles is refused, with reserves that would do" with scenarios {
+  plan = "plan books --date 2027-01-08 --print-run 560 --bundle 25"
+  uneven = "the print run less the reserve isn't whole bundles of 25"
+  with_sample(() => {
+    expect run_command(plan) == refused(2, "{uneven}; try --reserve 10")
+    expect run_command("{plan} --reserve 50") == refused(2, "{uneven}; try --reserve 35 or 60")
+    expect run_command("{plan} --reserve 585")
+      == refused(2, "the reserve is more than the print run")
+    expect run_command("{plan} --reserve 560").stdout
+      .ends_with("Allocated 0 + reserve 560 = print run 560\n")
+  })
+}
+
+test "days when the van never arrived don't change the lists" with scenarios {
+  plan = "plan books --date 2027-01-08 --print-run 500 --bundle 5"
+  missed = "2026-12-01,S1,150,150,no\n2026-12-04,S1,0,0,\n2026-12-01,H3,50,50,no\n"
+  with_sample(() => {
+    before = run_command(plan)
+    write_file("books/deliveries.csv", concat([deliveries, missed]))
+    expect before.exit_code == 0 and run_command(plan) == before
+  })
+}
+
+// Adds an agent's rows for January, and returns the days that say something. Both kinds of day
+// begin with returns, so that no gap has to be filled.
+fn add_any_month(edit rng: random.Rng, edit rows: Text, agent: Int) -> List<Day> {
+  usual = rng.between(5, 120)
+  var days = List<Day>()
+  for day in 1..=rng.between(2, 20) {
+    is_market = day % 7 == 1  // a Friday
+    readers = usual + rng.below(15) + if is_market { 20 } else { 0 }
+    delivered = if day <= 2 { readers + 3 } else { usual + 10 * rng.below(3) }
+    sold = min(readers, delivered)
+    rows.add("2027-01-{day.zero_pad(2)},A{agent},{delivered},")
+    if day > 2 and rng.chance(0.1) {
+      rows.add("{delivered},no\n")
+    } else {
+      rows.add("{delivered - sold},\n")
+      days.push(Day { is_market, sold, is_sellout: sold == delivered })
+    }
+  }
+
+  days
+}
+
+test "the printed lists match the plain version" (seed: u32, is_market: Bool) with scenarios {
+  var rng = random.new(seed), listed = "agent,name,district,van\n", rows = copy header
+  (count, size, reserve) = (rng.between(1, 20), rng.between(5, 30), rng.below(40))
+  bundles = rng.below(150 * count / size)
+  curves = List.filled_by(count, agent => {
+    listed.add("A{agent},,D,V{agent % 3}\n")
+    fitted = plain.fit_one(add_any_month(edit rng, edit rows, agent))
+    (if is_market { fitted.market } else { fitted.ordinary }) else panic("it has both kinds")
+  })
+
+  held = plain.hand_out(curves, bundles, size)
+  var expected = List<Text>()
+  for van in 0..min(count, 3) {
+    stops = List.filled_by(count, agent => agent).filter(agent => agent % 3 == van)
+    expected.push("V{van}, {stops.sum(agent => held[agent])}")
+    for agent in stops { expected.push("A{agent} {held[agent]} {held[agent] * size}") }
+  }
+
+  with_sample(() => {
+    write_file("books/agents.csv", listed)
+    write_file("books/markets.csv", "district,day\nD,friday\n")
+    write_file("books/deliveries.csv", rows)
+    date = if is_market { "2027-01-22" } else { "2027-01-23" }
+    total = bundles * size + reserve
+    printed = run_command(
+      "plan books --date {date} --print-run {total} --bundle {size} --reserve {reserve}"
+    ).stdout
+
+    expect printed.ends_with("Allocated {bundles * size} + reserve {reserve} = print run {total}\n")
+    expect printed.lines().filter_map(line => load_on(line)) == expected
+  })
+}
+
+// What a line of a packing list gives to a van or an agent.
+fn load_on(line: Str) -> Text? {
+  match line.words().list() {
+    ["Van", van, _, bundles, ..] => "{van} {bundles}"
+    [bundles, copies, _, agent, "D", ..] => "{agent} {bundles} {copies}"
+    else => none
+  }
 }

@@ -23,6 +23,12 @@ cp -R "$(dirname "$0")/../sample" books
 expect_exit 0 "$PROGRAM" demand books
 expect_text out 'H3,0,0,,'
 
+expect_exit 0 "$PROGRAM" plan books --date 2027-01-08 --print-run 560 --bundle 25 --reserve 10
+expect_text out 'Allocated 550 + reserve 10 = print run 560'
+
+expect_exit 2 "$PROGRAM" plan books --date 2027-01-08 --print-run 560 --bundle 0
+expect_text err '--bundle'
+
 expect_exit 2 "$PROGRAM" demand missing
 expect_text err 'no such file or folder'
 
