@@ -74,7 +74,7 @@ pub fn packing_lists(
     bundles = load.bundles()
     allocated += bundles * run.bundle_size
     out.add("Van {printf.replace_control_chars(network.vans[van])}, {date}: ")
-    out.add("{bundles.with_noun("bundle", "bundles")} of {run.bundle_size}\n")
+    out.add("{bundles} {if bundles == 1 { "bundle" } else { "bundles" }} of {run.bundle_size}\n")
 
     var rows: List<List<Text>> = [["bundles", "copies", "demand", "agent", "name"]]
     for stop in load.stops {

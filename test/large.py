@@ -1,0 +1,151 @@
+#!/usr/bin/env python3
+"""Runs the built program on a whole state's books, and compares it with a plain version.
+
+The Stet tests run vector code a lane at a time, so this is what checks the real instructions. To
+keep the books for timing, run `test/large.py FOLDER AGENTS DAYS`, which only writes them.
+"""
+import collections
+import datetime
+import heapq
+import math
+import os
+import random
+import subprocess
+import sys
+
+FIRST_DAY = datetime.date(2026, 1, 1)
+BUNDLE, RESERVE = 10, 1234
+
+# `readers` has the true mean, and `days` has (sold, is_sellout) pairs, for ordinary and market days.
+Agent = collections.namedtuple("Agent", "id market_weekday readers supply days")
+
+
+def write_books(folder, agent_count, day_count):
+    rng = random.Random(7)
+    os.makedirs(folder, exist_ok=True)
+    agents = []
+    with open(f"{folder}/agents.csv", "w", encoding="utf-8") as out:
+        out.write("agent,name,district,van\n")
+        for n in range(agent_count):
+            mean = rng.uniform(20, 400)
+            supply = mean + rng.uniform(-1, 2) * math.sqrt(2 * mean)
+            agents.append(Agent(f"A{n}", n % 75 % 7, (mean, 1.3 * mean), supply, ([], [])))
+            out.write(f"A{n},स्टॉल {n},D{n % 75},V{n % 300}\n")
+
+    with open(f"{folder}/markets.csv", "w") as out:
+        names = "monday tuesday wednesday thursday friday saturday sunday".split()
+        out.write("district,day\n")
+        out.writelines(f"D{n},{names[n % 7]}\n" for n in range(min(agent_count, 75)))
+
+    with open(f"{folder}/deliveries.csv", "w") as out:
+        out.write("date,agent,delivered,returned,arrived\n")
+        for offset in range(day_count):
+            date = FIRST_DAY + datetime.timedelta(offset)
+            for agent in agents:
+                is_market = date.weekday() == agent.market_weekday
+                mean = agent.readers[is_market]
+                bundles = round(agent.supply * (1.3 if is_market else 1) / BUNDLE) + rng.randint(-1, 1)
+                delivered = BUNDLE * max(bundles, 1)
+                if rng.random() < 0.02:
+                    out.write(f"{date},{agent.id},{delivered},{delivered},no\n")
+                    continue
+                sold = min(max(round(rng.gauss(mean, math.sqrt(2 * mean))), 0), delivered)
+                out.write(f"{date},{agent.id},{delivered},{delivered - sold},\n")
+                agent.days[is_market].append((sold, sold == delivered))
+    return agents
+
+
+def density(z):
+    return math.exp(-z * z / 2) / math.sqrt(math.tau)
+
+
+def chance_above(z):
+    return math.erfc(z / math.sqrt(2)) / 2
+
+
+def fit(agent):
+    """Returns (mean, spread) for ordinary days and for market days."""
+    exact = [[sold for sold, is_sellout in days if not is_sellout] for days in agent.days]
+    sellouts = [collections.Counter(sold for sold, is_sellout in days if is_sellout) for days in agent.days]
+    has_market_returns = bool(exact[1])
+    exact = [exact[k] or [1.25 * max(sellouts[k])] for k in (0, 1)]
+    means = [sum(sales) / len(sales) for sales in exact]
+    levels = [max(means[k], *sellouts[k], 1) for k in (0, 1)]
+    dispersion, is_settled = 1, False
+    while not is_settled:
+        is_settled, scatter, count = True, 4, 4
+        for k in (0, 1):
+            spread = math.sqrt(dispersion * levels[k])
+            filled = [(1, sold, 0) for sold in exact[k]]  # days, readers, variance
+            for sold, days in sellouts[k].items():
+                z = (sold - means[k]) / spread
+                above = density(z) / chance_above(z)
+                filled.append((days, means[k] + spread * above, spread**2 * (1 - above * (above - z))))
+            total = sum(days for days, _, _ in filled)
+            mean = sum(days * readers for days, readers, _ in filled) / total
+            is_settled &= abs(mean - means[k]) <= 1e-7 * spread
+            means[k] = mean
+            scatter += sum(n * ((readers - mean) ** 2 + variance) for n, readers, variance in filled) / levels[k]
+            count += total
+        is_settled &= abs(scatter / count - dispersion) <= 1e-7 * dispersion
+        dispersion = scatter / count
+    ordinary, market = [(means[k], math.sqrt(dispersion * levels[k])) for k in (0, 1)]
+    return ordinary, market if has_market_returns or market[0] >= ordinary[0] else ordinary
+
+
+def hand_out(curves, bundles):
+    def bid(n):
+        mean, spread = curves[n]
+        low, high = [(copies - mean) / spread for copies in (held[n] * BUNDLE, (held[n] + 1) * BUNDLE)]
+        unserved = [spread * (density(z) - z * chance_above(z)) for z in (low, high)]
+        return -round(1e6 * (unserved[0] - unserved[1])), round(1e6 * (low + high) / 2), n
+
+    held = [0] * len(curves)
+    bids = sorted(bid(n) for n in range(len(curves)))
+    for _ in range(bundles):
+        n = bids[0][2]
+        held[n] += 1
+        heapq.heapreplace(bids, bid(n))
+    return held
+
+
+def run(*arguments):
+    command = [os.environ["PROGRAM"], *map(str, arguments)]
+    return subprocess.run(command, check=True, stdout=subprocess.PIPE, encoding="utf-8").stdout.splitlines()
+
+
+def check_demand(agents, fits):
+    fitted_error = sold_error = 0
+    rows = run("demand", "books")[1:]
+    assert len(rows) == len(agents)
+    for agent, (ordinary, market), row in zip(agents, fits, rows):
+        cells = row.split(",")
+        assert cells[0] == agent.id and cells[6] != "did not settle", row
+        assert abs(float(cells[4]) - ordinary[0]) < 0.0501, (row, ordinary)
+        assert abs(float(cells[5]) - market[0]) < 0.0501, (row, market)
+        fitted_error += abs(float(cells[4]) - agent.readers[0])
+        sold_error += abs(sum(sold for sold, _ in agent.days[0]) / len(agent.days[0]) - agent.readers[0])
+    print(f"mean error: {fitted_error / len(agents):.1f} fitted, {sold_error / len(agents):.1f} by sales")
+    assert fitted_error < sold_error / 2
+
+
+def check_plan(agents, fits, bundles):
+    date = datetime.date(2027, 1, 8)
+    total = bundles * BUNDLE + RESERVE
+    lines = run("plan", "books", "--date", date, "--print-run", total, "--bundle", BUNDLE, "--reserve", RESERVE)
+    stops = [line.split() for line in lines if "स्टॉल" in line]
+    held = hand_out([f[date.weekday() == agent.market_weekday] for agent, f in zip(agents, fits)], bundles)
+    assert len(stops) == len(agents)
+    assert {stop[3]: int(stop[0]) for stop in stops} == {agent.id: n for agent, n in zip(agents, held)}
+    assert sum(int(stop[1]) for stop in stops) + RESERVE == total
+    assert sum(int(line.split()[3]) for line in lines if line.startswith("Van ")) == bundles
+
+
+if len(sys.argv) > 1:
+    write_books(sys.argv[1], int(sys.argv[2]), int(sys.argv[3]))
+else:
+    agents = write_books("books", 5003, 90)
+    fits = [fit(agent) for agent in agents]
+    check_demand(agents, fits)
+    for bundles in (30_000, 110_000, 300_000):  # far too few, about right, and far too many
+        check_plan(agents, fits, bundles)
