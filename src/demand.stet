@@ -1,14 +1,16 @@
 // Gives every agent a demand for both kinds of day, even where its own books have gaps.
 import ./fit { Curve, Fit }
-import ./history { DayKind, History }
+import ./history { DayKind, History, Sales }
 import ./network { Network }
 
 // What an estimate rests on, if its reader should be wary of it.
-pub table Basis   | warning: Str {
-  fitted          | ""
-  always_sold_out | "always sold out"
-  unsettled       | "did not settle"
-  no_history      | "no history"
+pub table Basis     | warning: Str {
+  fitted            | ""
+  always_sold_out   | "always sold out"
+  ordinary_sold_out | "always sold out on ordinary days"
+  market_sold_out   | "always sold out on market days"
+  unsettled         | "did not settle"
+  no_history        | "no history"
 }
 
 pub data Demand { ordinary: Curve, market: Curve, basis: Basis }
@@ -20,6 +22,14 @@ pub fn Demand.on(self, kind: DayKind) -> Curve {
 // No agent has a day that says anything.
 pub data NoHistory {}
 
+fn has_only_sellouts(sales: Sales) -> Bool { sales.exact_days == 0 and sales.days() > 0 }
+
+fn basis_of(past: History) -> Basis {
+  if past.ordinary.exact_days + past.market.exact_days == 0 { return :always_sold_out }
+  if has_only_sellouts(past.ordinary) { return :ordinary_sold_out }
+  if has_only_sellouts(past.market) { :market_sold_out } else { :fitted }
+}
+
 fn own_demand(past: History, fitted: Fit) -> Demand? {
   ordinary = try (fitted.ordinary else fitted.market)
   var market = fitted.market else ordinary
@@ -27,15 +37,7 @@ fn own_demand(past: History, fitted: Fit) -> Demand? {
   // Market sellouts are only lower bounds, so they're no reason to expect less than on other days.
   if past.market.exact_days == 0 and market.mean < ordinary.mean { market = ordinary }
 
-  basis: Basis = if not fitted.is_settled {
-    :unsettled
-  } else if past.ordinary.exact_days + past.market.exact_days == 0 {
-    :always_sold_out
-  } else {
-    :fitted
-  }
-
-  Demand { ordinary, market, basis }
+  Demand { ordinary, market, basis: if fitted.is_settled { basis_of(past) } else { :unsettled } }
 }
 
 // The middle one by ordinary demand, or the larger of the middle two.
