@@ -71,6 +71,13 @@ pub fn History.add(edit self, kind: DayKind, delivery: Delivery) {
       and @market.exact_days == old @market.exact_days
   }
 
+  // It's kept as a lower bound, of the size that was delivered.
+  claim if delivery.has_arrived and delivery.delivered > 0 and delivery.returned == 0 {
+    @on(kind).sellouts.any(sellout => sellout.copies == delivery.delivered)
+      and @on(kind).sellouts.sum(sellout => sellout.days)
+        == (old self).on(kind).sellouts.sum(sellout => sellout.days) + 1
+  }
+
   edit sales = if kind is :market { @market } else { @ordinary }
   match delivery.readers() {
     :exactly(sold) => sales.add_exact(sold)

@@ -17,9 +17,29 @@ pub fn pack(network: Network, curves: [Curve], run: PrintRun) -> List<Load> {
   claim result.sum(load => load.stops.sum(stop => stop.bundles)) * run.bundle_size + run.reserve
     == run.copies
 
+  // Every agent is listed just once, and on its own van.
+  claim result.size == network.vans.size
+  claim every van, load in result {
+    every stop in load.stops {
+      0 <= stop.agent < network.agents.size
+        and network.agents[stop.agent].van == van
+        and stop.bundles >= 0
+    }
+  }
+
+  claim every agent in 0..network.agents.size {
+    result.sum(load => load.stops.count(stop => stop.agent == agent)) == 1
+  }
+
   held = allocation.allocate(curves, run)
   var loads = List.filled(network.vans.size, Load {})
   for agent, bundles in held {
+    invariant loads.sum(load => load.stops.sum(stop => stop.bundles)) == held[..agent].sum()
+    invariant every other in 0..held.size {
+      loads.sum(load => load.stops.count(stop => stop.agent == other))
+        == if other < agent { 1 } else { 0 }
+    }
+
     loads[network.agents[agent].van].stops.push(Stop { agent, bundles })
   }
 
