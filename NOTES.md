@@ -20,3 +20,20 @@
 5. The fast code hands out the same bundles as a plain version, and an agent's fit doesn't depend on
    who is in the lanes beside it.
 6. Books that can't be right are refused, with the place of the mistake, and no list is printed.
+
+## Other rules
+- If an agent never had returns on a kind of day, its sales give no upper limit. The fit adds one
+  imaginary day on which it sold a quarter more than its largest sellout, and the output says "always
+  sold out".
+- Unless a market day had returns, an agent's market demand is at least its ordinary demand.
+- An agent that has days of only one kind has that demand on both.
+- An agent with no usable day gets the demand of its district's middle agent, or failing that, of the
+  middle one of all, and the output says "no history". If no agent has one, the books are refused.
+- A fit that's still moving after 100,000 rounds is used as it is, and the output says "did not settle".
+- Bundles that are equally likely to sell go first to the one that's lowest against its agent's demand,
+  measured in spreads, and then in the order of agents.csv. So a shortage or a surplus is shared.
+- `--date` only decides which districts have a market. Rows on or after it count like any other.
+- On a row whose van never arrived, `delivered` and `returned` aren't read.
+- An agent or a district that isn't in agents.csv is refused, since it's likely a typing mistake. When
+  an agent closes, remove its rows from deliveries.csv too.
+- A number of copies is written in the digits 0 to 9, and is at most 1,000,000,000.
