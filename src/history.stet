@@ -38,26 +38,35 @@ pub fn Sales.sellout_days(self) -> Int { @sellouts.sum(sellout => sellout.days) 
 
 pub fn Sales.days(self) -> Int { @exact_days + @sellout_days() }
 
-fn Sales.add_exact(edit self, sold: Copies) {
-  @exact_days += 1
-  @exact_total += sold
-  @exact_squares += sold * sold
-}
-
-fn Sales.add_sellout(edit self, copies: Copies) {
+pub fn Sales.add_sellouts(edit self, copies: Copies, days: Int) {
   at = @sellouts.partition_point(sellout => sellout.copies < copies)
   if at < @sellouts.size and @sellouts[at].copies == copies {
-    @sellouts[at].days += 1
+    @sellouts[at].days += days
   } else {
-    @sellouts.insert(at, Sellout { copies, days: 1 })
+    @sellouts.insert(at, Sellout { copies, days })
   }
 }
 
-pub type History { pub readonly ordinary: Sales = Sales {}, pub readonly market: Sales = Sales {} }
+// Adds days that were counted elsewhere.
+pub fn Sales.add_exact_days(edit self, days: Int, total: Int, squares: Int) {
+  @exact_days += days
+  @exact_total += total
+  @exact_squares += squares
+}
+
+pub inline fn Sales.add(edit self, readers: Readers) {
+  match readers {
+    :exactly(sold) => @add_exact_days(1, sold, sold * sold)
+    :at_least(sold) => @add_sellouts(sold, 1)
+    :unknown => {}
+  }
+}
+
+pub data History { ordinary: Sales = Sales {}, market: Sales = Sales {} }
 
 pub fn History.new() -> History { History {} }
 
-pub fn History.on(self, kind: DayKind) -> read Sales {
+pub fn History.on(self, kind: DayKind) -> edit Sales {
   if kind is :market { @market } else { @ordinary }
 }
 
@@ -79,9 +88,5 @@ pub fn History.add(edit self, kind: DayKind, delivery: Delivery) {
   }
 
   edit sales = if kind is :market { @market } else { @ordinary }
-  match delivery.readers() {
-    :exactly(sold) => sales.add_exact(sold)
-    :at_least(sold) => sales.add_sellout(sold)
-    :unknown => {}
-  }
+  sales.add(delivery.readers())
 }

@@ -1,0 +1,37 @@
+// One agent's day in 16 bits, so that a vector can hold many days.
+//
+// From the top, a cell has the copies sold, a bit that's set if there were returns, and a bit
+// that's set on a market day. Nobody sells out of 0 copies, so that stands for a day with no row.
+import ./history { Readers }
+
+pub const market_bit = 1
+pub const exact_bit = 2
+pub const sold_shift = 2
+
+pub const max_sold = 9999
+
+// The least cell that has a row.
+pub const first_filled = exact_bit
+
+// A row that says nothing about the readers. It's above every sellout.
+pub const unknown = (max_sold + 1) << sold_shift
+
+// Returns the cell for an ordinary day, or none if there's no cell for so many copies.
+pub fn cell_of(readers: Readers) -> u16? {
+  match readers {
+    :exactly(sold) if sold <= max_sold => u16((sold << sold_shift) + exact_bit)
+    :at_least(sold) if 0 < sold <= max_sold => u16(sold << sold_shift)
+    :unknown => u16(unknown)
+    else => none
+  }
+}
+
+pub inline fn is_sellout(cell: u16) -> Bool {
+  (cell & exact_bit == 0) & (cell >= first_filled) & (cell < unknown)
+}
+
+pub fn readers_of(cell: u16) -> Readers {
+  sold = Int(cell >> sold_shift)
+  if cell & exact_bit != 0 { return :exactly(sold) }
+  if is_sellout(cell) { :at_least(sold) } else { :unknown }
+}

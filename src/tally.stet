@@ -1,0 +1,145 @@
+// Counts the days of 64 agents at a time, from pages of cells.
+import hint
+import masks
+import cpu/simd512
+import ./cell { exact_bit, market_bit, sold_shift }
+import ./history { History }
+
+pub const width = 64
+
+// A sum of this many pages' squared sales fits in a u32.
+pub const most_pages_at_once = 32
+
+// A count of this many days fits in a u16, and a total of their sales in a u32.
+pub const most_pages = 65_535
+
+// A page has one date's cell for each agent, and begins `stride` cells after the last one.
+pub data Pages { cells: [u16], count: Int, stride: Size } where 0 <= count <= most_pages_at_once
+
+// The days that had returns, for one kind of day.
+type ExactDays {
+  days: [u16; width] = [0; width],
+  total: [u32; width] = [0; width],
+  squares: [u64; width] = [0; width],
+}
+
+// One comparison looks a sellout up in a whole shelf.
+const shelf_size = 32
+
+// An agent's different sellouts as they were first seen, and then zeros.
+type Shelf { cells: [u16; shelf_size] = [0; shelf_size], days: [u16; shelf_size] = [0; shelf_size] }
+
+// Most agents need only one shelf. `more_shelves` is empty until some lane needs another.
+pub type Tally {
+  exact: [ExactDays; 2] = [ExactDays {}; 2],
+  shelves: [Shelf; width] = [Shelf {}; width],
+  more_shelves: List<List<Shelf>> = [],
+}
+
+pub fn Tally.new() -> Tally { Tally {} }
+
+// Counts the sellout if it's on the shelf or there's room for it.
+inline fn Shelf.count(edit self, sellout: u16) -> Bool {
+  found = masks.bitmask_x32(k => (@cells[k] == sellout) | (@cells[k] == 0))
+  if found == 0 { return false }
+  at = found.trailing_zeros()
+  @cells[at] = sellout
+  @days[at] += 1
+  true
+}
+
+simd fn count_on_more_shelves(edit shelves: List<List<Shelf>>, lane: Int, sellout: u16) {
+  hint.no_inline()
+  shelves.grow_to(width, [])
+  edit own = shelves[lane]
+  for edit shelf in own {
+    if shelf.count(sellout) { return }
+  }
+
+  var shelf = Shelf {}
+  _ = shelf.count(sellout)
+  own.reserve_exact(1)
+  own.push(shelf)
+}
+
+// A running sum has its days above this bit, and the copies that they sold below it.
+const days_shift = 24
+
+// The sums can't wrap, by the choice of `most_pages_at_once`, and guards would cost more than they
+// do.
+inline fn Tally.add_exact_days(edit self, pages: Pages, first: Size) {
+  for quarter in 0..width / 16 {
+    var sums = [[u32(0); 16]; 2], squares = [[u32(0); 16]; 2]
+    for page in 0..pages.count {
+      cells = pages.cells[page * pages.stride + first + quarter * 16..][..16]
+      for k in 0..16 {
+        flags = u32(cells[k]) & (exact_bit | market_bit)
+        sold = u32(cells[k]) >> sold_shift
+        for kind in 0..2 {
+          is_counted = flags == exact_bit + u32(kind)
+          sums[kind][k] +%= if is_counted { sold | 1 << days_shift } else { 0 }
+          squares[kind][k] +%= if is_counted { sold * sold } else { 0 }
+        }
+      }
+    }
+
+    for kind in 0..2 {
+      edit exact = @exact[kind]
+      for k in 0..16 {
+        exact.days[quarter * 16 + k] += u16(sums[kind][k] >> days_shift)
+      }
+
+      for k in 0..16 {
+        exact.total[quarter * 16 + k] += sums[kind][k] % (1 << days_shift)
+      }
+
+      for k in 0..16 { exact.squares[quarter * 16 + k] += u64(squares[kind][k]) }
+    }
+  }
+}
+
+// Counts the 64 cells from `first` on each page. Returns a mask for each page, of the lanes that
+// had a row.
+pub simd fn Tally.add(edit self, pages: Pages, first: Size) -> [u64; most_pages_at_once] {
+  simd512.enable()
+  var filled = [u64(0); most_pages_at_once]
+  for page in 0..pages.count {
+    at = page * pages.stride + first
+    cells = pages.cells[at..][..width]
+    pages.cells.prefetch(at + width)
+    pages.cells.prefetch(at + width + 32)
+    filled[page] = masks.bitmask_x64(k => cells[k] >= cell.first_filled)
+    var sellouts = masks.bitmask_x64(k => cell.is_sellout(cells[k]))
+    while sellouts != 0 {
+      lane = masks.first_set_bit(sellouts)
+      sellouts = masks.clear_first_set_bit(sellouts)
+      if not @shelves[lane].count(cells[lane]) {
+        count_on_more_shelves(edit @more_shelves, lane, cells[lane])
+      }
+    }
+  }
+
+  @add_exact_days(pages, first)
+  filled
+}
+
+fn Shelf.add_to(self, edit past: History) {
+  for at, sellout in @cells {
+    if sellout == 0 { break }
+    edit sales = past.on(if sellout & market_bit != 0 { :market } else { :ordinary })
+    sales.add_sellouts(Int(sellout >> sold_shift), @days[at])
+  }
+}
+
+// Adds one lane's days to its agent's history.
+pub fn Tally.add_to(self, lane: Int, edit past: History) {
+  for kind, exact in @exact {
+    edit sales = past.on(if kind == market_bit { :market } else { :ordinary })
+    sales.add_exact_days(exact.days[lane], exact.total[lane], Int(exact.squares[lane]))
+  }
+
+  @shelves[lane].add_to(edit past)
+  if @more_shelves.get(lane) is some(shelves) {
+    for shelf in shelves { shelf.add_to(edit past) }
+  }
+}
