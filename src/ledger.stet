@@ -47,13 +47,19 @@ fn read_delivery(rows: Sheet, columns: Columns) -> Delivery {
   Delivery { delivered, returned }
 }
 
-type Entry { agent: Int, date: Date, delivery: Delivery }
+pub data Entry { agent: Int, date: Date, delivery: Delivery }
 
 fn read_entry(rows: Sheet, columns: Columns, network: Network) -> Entry {
   (id, day) = (rows.cell(columns.agent), rows.cell(columns.date))
   agent = network.find_agent(id) else fail rows.mistake("agent \"{id}\" isn't in agents.csv")
   date = Date.parse(day) else fail rows.mistake("\"{day}\" isn't a date such as 2027-01-31")
   Entry { agent, date, delivery: read_delivery(rows, columns) }
+}
+
+pub fn for_each_entry<E>(text: Str, network: Network, add: fn(Entry) fails E) {
+  var rows = Sheet(text)
+  columns = columns_of(rows)
+  while rows.next() { add(read_entry(rows, columns, network)) }
 }
 
 fn refuse_repeats(id: Str, edit dates: [Date]) {
@@ -67,15 +73,12 @@ fn refuse_repeats(id: Str, edit dates: [Date]) {
 
 // Returns a history for each of the network's agents. The rows may be in any order.
 pub fn read_histories(text: Str, network: Network) -> List<History> {
-  var rows = Sheet(text)
-  columns = columns_of(rows)
   var histories = List.filled(network.agents.size, History())
   var dates = List.filled(network.agents.size, List<Date>())
-  while rows.next() {
-    entry = read_entry(rows, columns, network)
+  for_each_entry(text, network, entry => {
     histories[entry.agent].add(network.kind_of_day(entry.agent, entry.date), entry.delivery)
     dates[entry.agent].push(entry.date)
-  }
+  })
 
   for at, agent in network.agents { refuse_repeats(agent.id, edit dates[at]) }
   histories

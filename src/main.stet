@@ -4,11 +4,13 @@ import io
 import system
 import time { Date }
 import ./allocation { BundleSize, PrintRun }
+import ./batch { GaveUp }
 import ./demand { Demand }
 import ./history { Copies, History }
 import ./ledger
 import ./network { Network }
 import ./packing
+import ./quick
 import ./report
 import ./sheet { Mistake }
 
@@ -39,13 +41,33 @@ fn read_sheet<T: Owned>(folder: Path, name: Str, parse: fn(Str) -> T fails Mista
   }
 }
 
+// A pipe can only be read once, so that's left for the plain reader.
+fn read_quickly(path: Path, network: Network) -> List<History>? {
+  {
+    if io.stat(path)?.kind != :file { return none }
+    file = io.open(path)
+    size = file.size()
+    file.fail_if_changed(
+      () => quick.read_histories(
+        (at, edit buffer) => file.read_at(at, edit buffer) catch _ { fail GaveUp {} },
+        size,
+        network,
+        quick.split_for(size),
+      )
+    )
+  } catch _ {
+    none  // The plain reader will say what's wrong, if anything is.
+  }
+}
+
 // `histories` and `demands` have an item for each of the network's agents.
 type Books { network: Network, histories: List<History>, demands: List<Demand> }
 
 fn read_books(folder: Path) -> Books {
   var agents = read_sheet(folder, "agents.csv", text => network.read_agents(text))
   read_sheet(folder, "markets.csv", text => agents.read_markets(text))
-  histories = read_sheet(folder, "deliveries.csv", text => ledger.read_histories(text, agents))
+  histories = read_quickly("{folder}/deliveries.csv", agents)
+    else read_sheet(folder, "deliveries.csv", text => ledger.read_histories(text, agents))
   demands = demand.estimate(agents, histories) catch _ {
     fail Failure.bad_books(
       "deliveries.csv: no delivery has both arrived and had its returns counted"

@@ -95,8 +95,18 @@ pub fn Network.read_markets(edit self, text: Str) {
 
 pub fn Network.find_agent(self, id: Str) -> Int? { @agent_by_id.get(id) }
 
+fn District.has_market(self, date: Date) -> Bool {
+  @weekly_markets[date.weekday() - 1] or @fairs.has(date)
+}
+
 pub fn Network.kind_of_day(self, agent: Int, date: Date) -> DayKind {
-  district = @districts[@agents[agent].district]
-  is_market = district.weekly_markets[date.weekday() - 1] or district.fairs.has(date)
-  if is_market { :market } else { :ordinary }
+  if @districts[@agents[agent].district].has_market(date) { :market } else { :ordinary }
+}
+
+// Sets each agent's mark to 1 if it has a market on that date, and otherwise to 0.
+pub fn Network.mark_market_days(self, date: Date, edit marks: [u16]) {
+  require marks.size == @agents.size
+
+  by_district = @districts.map(district => u16(Int(district.has_market(date))))
+  for at, agent in @agents { marks[at] = by_district[agent.district] }
 }

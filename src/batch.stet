@@ -1,0 +1,74 @@
+// The rows that one core has read, and not yet added to the tallies.
+import time { Date }
+import ./cell
+import ./history { Readers }
+import ./ledger { Entry }
+import ./network { Network }
+import ./tally { Pages }
+
+// The agents whose tallies share a lock.
+pub const stripe_size = 512
+
+// A row that isn't on a page.
+pub data Stray { agent: Int, date: Date, readers: Readers, is_market: Bool }
+
+// There's a page for each of `dates`, with a cell for each agent. Books in date order fill them.
+// Other rows are strays, and have a list for each stripe.
+pub type Batch {
+  pub readonly dates: List<Date> = [],
+  pub readonly strays: List<List<Stray>>,
+  cells: List<u16>,
+  stride: Size,
+  rows: Int = 0,
+}
+
+// The quick reader can't vouch for the books. They may have a mistake, or only be odd.
+pub data GaveUp {}
+
+pub fn stripes_for(network: Network) -> Int { network.agents.size.ceil_div(stripe_size) }
+
+pub fn Batch.new(network: Network) -> Batch {
+  stride = network.agents.size.round_up(tally.width)
+  Batch {
+    strays: List.filled(stripes_for(network), List<Stray>()),
+    cells: List.filled(tally.most_pages_at_once * stride, u16(0)),
+    stride,
+  }
+}
+
+pub fn Batch.pages(self) -> Pages { Pages { cells: @cells, count: @dates.size, stride: @stride } }
+
+pub fn Batch.clear(edit self) {
+  @dates.clear()
+  for edit strays in @strays { strays.clear() }
+  @rows = 0
+}
+
+// Tallying takes as long for an empty page as for a full one. So if the dates are mixed, a batch
+// goes on until it has enough rows to pay for that.
+pub fn Batch.is_worth_adding(self) -> Bool { @rows >= @cells.size / 16 }
+
+// Returns the date's page, which may be a new one, or none if they're all taken.
+pub fn Batch.page_for(edit self, date: Date, network: Network) -> Int? {
+  if @dates.find_last(date) is some(page) { return page }
+  page = @dates.size
+  if page == tally.most_pages_at_once { return none }
+  @dates.push(date)
+  network.mark_market_days(date, edit @cells.chunk(page, @stride)[..network.agents.size])
+  page
+}
+
+// `page` is what `page_for` gave for the entry's date.
+pub fn Batch.add(edit self, page: Int?, entry: Entry, network: Network) {
+  @rows += 1
+  Entry { agent, date, delivery } = entry
+  readers = delivery.readers()
+  if page is some(number) and cell.cell_of(readers) is some(filled) {
+    edit place = @cells[number * @stride + agent]
+    if place >= cell.first_filled { fail GaveUp {} }
+    place |= filled
+  } else {
+    is_market = network.kind_of_day(agent, date) is :market
+    @strays[agent / stripe_size].push(Stray { agent, date, readers, is_market })
+  }
+}

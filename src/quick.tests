@@ -1,0 +1,157 @@
+import random
+
+const header = "date,agent,delivered,returned,arrived\n"
+
+// Ids have from 1 to 12 bytes. There's a weekly market in D0, and a fair in D1.
+fn id_of(agent: Int) -> Text {
+  match agent % 50 {
+    47 => "एज{agent}"
+    48 => "LUCKNOW-{agent}"
+    49 => "{agent}"
+    else => "A{agent}"
+  }
+}
+
+fn network_of(agents: Int) -> Network {
+  var listed = "agent,name,district,van\n"
+  for agent in 0..agents { listed.add("{id_of(agent)},,D{agent % 3},V\n") }
+  var stands = network.read_agents(listed)
+  stands.read_markets("district,day\nD0,friday\n{if agents > 1 { "D1,2027-01-03" } else { "" }}")
+  stands
+}
+
+fn read_quickly(bytes: [u8], stands: Network, split: Split) -> List<History>? {
+  read_histories((at, edit buffer) => {
+    found = bytes[at..].first_items(buffer.size)
+    buffer[..found.size].copy_from(found)
+    found.size
+  }, bytes.size, stands, split) catch _ {
+    none
+  }
+}
+
+fn read_plainly(bytes: [u8], stands: Network) -> List<History>? {
+  ledger.read_histories(try bytes.utf8(), stands) catch _ { none }
+}
+
+fn any_split(edit rng: random.Rng) -> Split {
+  Split { parts: rng.between(1, 5), piece_size: if rng.chance(0.5) { 100 } else { 20_000 } }
+}
+
+// A row's last three cells.
+fn any_delivery(edit rng: random.Rng) -> Text {
+  delivered = match rng.below(20) {
+    0 => rng.between(9990, 10_010)
+    1 => rng.below(1_000_000_001)
+    2 => rng.below(10_000)
+    else => 10 * rng.below(15)
+  }
+
+  returned = if rng.chance(0.4) { 0 } else { rng.between(0, delivered) }
+  match rng.below(30) {
+    0 => "{delivered},{returned},no"
+    1 => "{delivered},,no"
+    2 => ",,no"
+    3 => "{delivered},,"
+    4 => "{delivered},{returned},yes"
+    5 => "{delivered.zero_pad(4)},{returned.zero_pad(3)},"
+    6 => "\"{delivered}\", {returned} ,Yes"
+    7 => "lost,{delivered + 1},NO"
+    else => "{delivered},{returned},"
+  }
+}
+
+// Rows that have no mistake, by date, by agent or shuffled.
+fn any_rows(edit rng: random.Rng, agents: Int, days: Int) -> List<Text> {
+  first = Date.of(2026, 12, 30) else panic("it's a date")
+  gaps = if rng.chance(0.5) { 0.0 } else { 0.1 }
+  var rows = List<Text>()
+  for day in 0..days {
+    date = first.plus_days(day) else panic("it's a date")
+    for agent in 0..agents {
+      if not rng.chance(gaps) { rows.push("{date},{id_of(agent)},{any_delivery(edit rng)}") }
+    }
+  }
+
+  match rng.below(5) {
+    0 => rng.shuffle(edit rows)
+    1 => rows.sort_by(row => row[11..])
+    else => {}
+  }
+
+  rows
+}
+
+fn any_file(edit rng: random.Rng, rows: [Text]) -> List<u8> {
+  ending = if rng.chance(0.3) { "\r\n" } else { "\n" }
+  has_notes = rng.chance(0.2)
+  var text = if rng.chance(0.2) { "\u{feff}" } else { "" }
+  text.add(header.trim() + if has_notes { ",notes" } else { "" })
+  for row in rows {
+    if rng.chance(0.01) { text.add(ending) }
+    text.add("{ending}{row}{if has_notes { ",ठीक" } else { "" }}")
+  }
+
+  if rows.is_empty() or rng.chance(0.7) { text.add(ending) }
+  text.into_bytes()
+}
+
+test "sound books give the plain reader's histories" (seed: u32) {
+  var rng = random.new(seed)
+  (agents, days) = match rng.below(4) {
+    0 => (rng.between(500, 600), rng.below(4))
+    1 => (rng.between(1, 5), rng.below(200))
+    else => (rng.between(1, 70), rng.below(40))
+  }
+
+  stands = network_of(agents)
+  bytes = any_file(edit rng, any_rows(edit rng, agents, days))
+  found = read_quickly(bytes, stands, any_split(edit rng))
+  expect found is not none and found == read_plainly(bytes, stands)
+}
+
+test "damaged books are never read in another way" (seed: u32) {
+  var rng = random.new(seed)
+  stands = network_of(20)
+  sound = any_file(edit rng, any_rows(edit rng, 20, 2))
+  for _ in 0..20 {
+    var bytes = copy sound
+    at = rng.below(bytes.size)
+    byte = rng.choice(concat(["0159,-/: \"\r\nAnoy\0", [0x8a, 0xff]])) else 0
+    match rng.below(3) {
+      0 => bytes[at] = byte
+      1 => bytes.insert(at, byte)
+      else => { bytes.remove(at) }
+    }
+
+    found = read_quickly(bytes, stands, any_split(edit rng))
+    expect found is none or found == read_plainly(bytes, stands)
+  }
+}
+
+test "a repeated day is noticed wherever it is" (seed: u32) {
+  var rng = random.new(seed)
+  agents = rng.between(1, 20)
+  var rows = any_rows(edit rng, agents, rng.between(1, 80))
+  row = copy (rng.choice(rows) else return)
+  repeat = "{row[..11]}{row[11..].cut(',').0},{any_delivery(edit rng)}"
+  rows.insert(rng.between(0, rows.size), repeat)
+  expect read_quickly(any_file(edit rng, rows), network_of(agents), any_split(edit rng)) is none
+}
+
+test "a line inside a quoted cell isn't taken for a row" {
+  text = "{header}2027-01-01,A0,\"\n2027-01-02,A0,50,0,\n\",,no\n2027-01-03,A0,50,5,\n"
+  stands = network_of(1)
+  found = read_quickly(text, stands, Split { parts: each(1..6), piece_size: each(30, 50, 200) })
+  expect found is none or found == read_plainly(text, stands)
+}
+
+test "cores can add their batches in any order" {
+  var rng = random.new(3)
+  stands = network_of(3)
+  bytes = any_file(edit rng, any_rows(edit rng, 3, 110))
+  expected = read_plainly(bytes, stands)
+  simulate(() => {
+    expect read_quickly(bytes, stands, Split { parts: 3, piece_size: 500 }) == expected
+  })
+}
