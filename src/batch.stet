@@ -2,7 +2,7 @@
 import time { Date }
 import ./cell
 import ./history { Readers }
-import ./ledger { Entry }
+import ./lines
 import ./network { Network }
 import ./tally { Pages }
 
@@ -28,7 +28,7 @@ pub data GaveUp {}
 pub fn stripes_for(network: Network) -> Int { network.agents.size.ceil_div(stripe_size) }
 
 pub fn Batch.new(network: Network) -> Batch {
-  stride = network.agents.size.round_up(tally.width)
+  stride = (network.agents.size + lines.lanes).round_up(tally.width)
   Batch {
     strays: List.filled(stripes_for(network), List<Stray>()),
     cells: List.filled(tally.most_pages_at_once * stride, u16(0)),
@@ -58,17 +58,22 @@ pub fn Batch.page_for(edit self, date: Date, network: Network) -> Int? {
   page
 }
 
-// `page` is what `page_for` gave for the entry's date.
-pub fn Batch.add(edit self, page: Int?, entry: Entry, network: Network) {
+pub inline fn Batch.add_cell(edit self, page: Int, agent: Int, filled: u16) {
   @rows += 1
-  Entry { agent, date, delivery } = entry
-  readers = delivery.readers()
-  if page is some(number) and cell.cell_of(readers) is some(filled) {
-    edit place = @cells[number * @stride + agent]
-    if place >= cell.first_filled { fail GaveUp {} }
-    place |= filled
-  } else {
-    is_market = network.kind_of_day(agent, date) is :market
-    @strays[agent / stripe_size].push(Stray { agent, date, readers, is_market })
-  }
+  edit place = @cells[page * @stride + agent]
+  if place >= cell.first_filled { fail GaveUp {} }
+  place |= filled
+}
+
+pub fn Batch.add_stray(edit self, agent: Int, date: Date, readers: Readers, network: Network) {
+  @rows += 1
+  is_market = network.kind_of_day(agent, date) is :market
+  @strays[agent / stripe_size].push(Stray { agent, date, readers, is_market })
+}
+
+// Lets `fill` put rows on a page, and returns the number that it gives for them.
+pub inline fn Batch.fill_page(edit self, page: Int, fill: fn(edit [u16]) -> Int) -> Int {
+  rows = fill(edit @cells.chunk(page, @stride))
+  @rows += rows
+  rows
 }

@@ -18,6 +18,13 @@ fn columns_of(rows: Sheet) -> Columns {
   }
 }
 
+// Whether the header has just the five columns, in the order that README.md gives.
+pub fn has_usual_columns(header: Str) -> Bool {
+  rows = Sheet(header)
+  columns_of(rows) == Columns { date: 0, agent: 1, delivered: 2, returned: 3, arrived: 4 }
+    and rows.width() == 5
+}
+
 fn read_copies(rows: Sheet, column: Int) -> Copies {
   cell = rows.cell(column)
   if cell.parse_digits(10) is some(number) and Copies.of(number) is some(copies) { return copies }

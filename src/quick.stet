@@ -6,8 +6,10 @@ import cores
 import parallel
 import time { Date }
 import ./batch { Batch, GaveUp }
-import ./history { History }
+import ./cell
+import ./history { History, Readers }
 import ./ledger
+import ./lines { DateWords, Keys, Lines, id_start, margin }
 import ./network { Network }
 import ./stripe { Stripe }
 
@@ -35,8 +37,23 @@ pub fn split_for(file_size: Size) -> Split {
   Split { parts: min(cores.count(), 1 + file_size / (4 * piece_size)), piece_size }
 }
 
-// One core's work. `header` is the file's first line, with its ending.
-type Reader { network: read Network, header: [u8], rows: Batch, first_stripe: Int }
+// What every core needs to know. `header` is the file's first line, with its ending. There are keys
+// if `Lines` can read such a file.
+type Layout { header: List<u8>, is_crlf: Bool, keys: Keys? }
+
+// The date of the last line, if it has a page.
+type Today { words: DateWords, page: Int }
+
+// One core's work. `odd_lines` has the header, and then lines that are waiting for the CSV reader.
+type Reader {
+  network: read Network,
+  layout: read Layout,
+  first_stripe: Int,
+  rows: Batch,
+  odd_lines: List<u8>,
+  today: Today? = none,
+  next_agent: Size = 0,
+}
 
 // The cores begin at different stripes, so that they seldom wait for each other.
 fn Reader.flush(edit self) {
@@ -46,6 +63,7 @@ fn Reader.flush(edit self) {
   }
 
   @rows.clear()
+  @today = none
 }
 
 fn Reader.page_for(edit self, date: Date) -> Int? {
@@ -55,16 +73,91 @@ fn Reader.page_for(edit self, date: Date) -> Int? {
   @rows.page_for(date, @network)
 }
 
+fn Reader.add(edit self, agent: Int, date: Date, readers: Readers) {
+  page = @page_for(date)
+  if page is some(number) and cell.cell_of(readers) is some(filled) {
+    @rows.add_cell(number, agent, filled)
+  } else {
+    @rows.add_stray(agent, date, readers, @network)
+  }
+}
+
 // If a piece ends inside a quoted cell, its quote isn't closed, so this gives up.
-fn Reader.add_lines(edit self, lines: [u8]) {
-  bytes = concat([@header, lines])
-  text = bytes.utf8() else fail GaveUp {}
-  ledger.for_each_entry(text, @network, entry => {
-    page = @page_for(entry.date)
-    @rows.add(page, entry, @network)
+fn Reader.add_odd_lines(edit self) {
+  if @odd_lines.size == @layout.header.size { return }
+  var bytes = @odd_lines.take()
+  ledger.for_each_entry(bytes.utf8() else fail GaveUp {}, @network, entry => {
+    @add(entry.agent, entry.date, entry.delivery.readers())
   }) catch _ {
     fail GaveUp {}
   }
+
+  bytes.truncate(@layout.header.size)
+  @odd_lines = bytes
+}
+
+// Returns false if the line has to go to the CSV reader.
+inline fn Reader.add_decoded(edit self, line: [u8], decoded: Lines, number: Int) -> Bool {
+  (filled, id_size) = (decoded.cells[number], Int(decoded.id_sizes[number]))
+  if filled == 0 or id_size == 0 or id_start + id_size > line.size { return false }
+  id_end = id_start + id_size - 1
+  if line[id_start - 1] != ',' or line[id_end] != ',' { return false }
+  agent = @network.find_agent(line[id_start..id_end].utf8() else return false) else return false
+  @next_agent = agent + 1
+
+  words = decoded.date_words(number)
+  if @today is some(today) and today.words == words {
+    @rows.add_cell(today.page, agent, filled)
+    return true
+  }
+
+  date = Date.parse(line[..id_start - 1]) else return false
+  if @page_for(date) is some(page) { @today = Today { words, page } }
+  @add(agent, date, cell.readers_of(filled))
+  true
+}
+
+// Most lines follow on from the one before, and `place` takes those 16 at a time.
+fn Reader.add_scanned(edit self, piece: [u8], decoded: Lines, keys: Keys) {
+  var number: Size = 0
+  while number < decoded.count {
+    agent = @next_agent
+    if @today is some(today) and decoded.may_be_for(number, keys, agent) {
+      placed = @rows.fill_page(today.page, (edit page) => {
+        decoded.place(number, today.words, keys, agent, edit page)
+      })
+
+      number += placed
+      @next_agent += placed
+      if number == decoded.count { return }
+    }
+
+    line = piece[decoded.ends[number] + 1..decoded.ends[number + 1] + 1]
+    if not @add_decoded(line, decoded, number) {
+      // What follows an open quote could look like a row, and not be one.
+      if line.count(byte => byte == '"') % 2 == 1 { fail GaveUp {} }
+      @odd_lines.extend(line)
+    }
+
+    number += 1
+  }
+}
+
+// Adds the lines between the newlines at `first` and `last`.
+fn Reader.add_lines(edit self, piece: [u8], first: Size, last: Size, edit scratch: Lines) {
+  layout = @layout
+  if layout.keys is some(keys) {
+    var at = first
+    while at < last {
+      scratch.scan(piece, at, last, layout.is_crlf)
+      @add_scanned(piece, scratch, keys)
+      at = scratch.ends[scratch.count]
+    }
+  } else {
+    @odd_lines.extend(piece[first + 1..last + 1])
+  }
+
+  @add_odd_lines()
 }
 
 // Adds each line that comes after a newline in `from..to`.
@@ -75,8 +168,9 @@ fn Reader.add_part(
   to: Int,
   size: Size,
 ) {
-  var piece = List.filled(size + 1, u8(0)), at = from
+  var buffer = List.filled(margin + size + margin, u8(0)), scratch = Lines(), at = from
   while at < to {
+    edit piece = buffer[margin..]
     var end = read_at(at, edit piece[..size])
     is_last = end < size
     if is_last and not piece[..end].ends_with("\n") {
@@ -89,24 +183,24 @@ fn Reader.add_part(
     if at + first >= to { return }
     var last = piece[..end].find_last('\n') else first
     if to - at < last { last = to - at + piece[to - at..end].find_or_end('\n') }
-    @add_lines(piece[first + 1..last + 1])
+    @add_lines(buffer, margin + first, margin + last, edit scratch)
     if is_last { return }
     if last == 0 { fail GaveUp {} }
     at += last
   }
 }
 
-// Returns the file's first line, if it names the columns.
-fn read_header(read_at: fn(Int, edit [u8]) -> Int fails GaveUp, network: Network) -> List<u8> {
-  var start = List.filled(4096, u8(0))
-  size = read_at(0, edit start)
-  end = start[..size].find('\n') else fail GaveUp {}
-  start.truncate(end + 1)
-  ledger.for_each_entry(start.utf8() else fail GaveUp {}, network, _ => {}) catch _ {
-    fail GaveUp {}
-  }
+// An id with one of these has to be quoted.
+const needs_quotes = ascii_set(",\"\r\n")
 
-  start
+fn read_layout(read_at: fn(Int, edit [u8]) -> Int fails GaveUp, network: Network) -> Layout {
+  var header = List.filled(4096, u8(0))
+  size = read_at(0, edit header)
+  header.truncate(1 + (header[..size].find('\n') else fail GaveUp {}))
+  is_usual = ledger.has_usual_columns(header.utf8() else fail GaveUp {}) catch _ { fail GaveUp {} }
+  has_plain_ids = network.agents.all(agent => agent.id.find_in(needs_quotes) is none)
+  is_crlf = header.ends_with("\r\n")
+  Layout { header, is_crlf, keys: if is_usual and has_plain_ids { Keys(network) } else { none } }
 }
 
 // Returns a history for each of the network's agents. `read_at` fills its buffer from an offset,
@@ -117,14 +211,21 @@ pub fn read_histories(
   network: Network,
   split: Split,
 ) -> List<History> {
-  header = read_header(read_at, network)
+  layout = read_layout(read_at, network)
   count = batch.stripes_for(network)
   var stripes =
     List.filled_by(count, number => LockedStripe { stripe: Stripe(number, network.agents.size) })
   with Stripes = edit stripes {
     _ = cores.map(List.filled_by(split.parts, part => part), part => {
       first_stripe = part * count / split.parts
-      var reader = Reader { network, header, rows: Batch(network), first_stripe }
+      var reader = Reader {
+        network,
+        layout,
+        first_stripe,
+        rows: Batch(network),
+        odd_lines: layout.header,
+      }
+
       (from, to) = (file_size * part / split.parts, file_size * (part + 1) / split.parts)
       reader.add_part(read_at, from, to, split.piece_size)
       reader.flush()

@@ -20,6 +20,8 @@ pub fn Sheet.column(self, name: Str) -> Int {
     else fail Mistake { line: none, message: "there's no column named \"{name}\"" }
 }
 
+pub fn Sheet.width(self) -> Int { @reader.names.size }
+
 // Moves to the next row that isn't empty, and returns false at the end.
 pub fn Sheet.next(edit self) -> Bool {
   while (@reader.next() catch e { fail mistake_of(e) }) {

@@ -1,0 +1,278 @@
+// Decodes lines of the usual form, `date,agent,delivered,returned,arrived`, 16 at a time.
+//
+// The date and the id are at fixed places after a newline, and the numbers are read backward from
+// the next one. So the 32 bytes around each newline hold all that's needed.
+import masks
+import cpu/simd512
+import ./cell { exact_bit, sold_shift }
+import ./network { Network }
+
+pub const lanes = 16
+const before_newline = 12
+const window_size = 32
+
+// A scan may look this far outside its lines, on either side.
+pub const margin = 128
+
+// A scan takes at most this many lines, which keeps its scratch space in the nearest cache.
+const most = 256
+
+// Its last block can have 64 more newlines.
+const room = most + 64 + lanes
+
+// Where an id begins in its line.
+pub const id_start = "2027-01-31,".size
+
+// The newline before a line, its date, and the comma after that.
+pub type DateWords = [u32; 3]
+
+// Line n is between the newlines at `ends[n]` and `ends[n + 1]`. If its numbers and `arrived` were
+// understood, it has a cell, and `id_sizes[n]` bytes between `id_start` and `delivered`. Those
+// should be an id and a comma. Otherwise its cell is 0.
+pub type Lines {
+  pub readonly count: Int where 0 <= it <= most = 0,
+  pub readonly ends: [u32; room] = [0; room],
+  pub readonly cells: [u16; room] = [0; room],
+  pub readonly id_sizes: [u32; room] = [0; room],
+  keys: [[u32; room]; 2] = [[0; room]; 2],
+  dates: [[u32; room]; 3] = [[0; room]; 3],
+  windows: [u8; room * window_size] = [0; room * window_size],
+}
+
+pub fn Lines.new() -> Lines { Lines {} }
+
+pub fn Lines.date_words(self, line: Int) -> DateWords {
+  [@dates[0][line], @dates[1][line], @dates[2][line]]
+}
+
+// A key is an id and its comma in 8 bytes, with zeros after them. Each byte is first XORed with a
+// newline, so that none from inside a line is 0.
+const newlines = 0x0a0a_0a0a
+
+// No line has this key, since its zeros come first.
+const no_key = u64(1) << 56
+
+fn key_of(id: [u8]) -> u64 {
+  if id.size >= 8 { return no_key }
+  var key = u64(',' ^ '\n')
+  for byte in reverse id { key = key << 8 | u64(byte ^ '\n') }
+  key
+}
+
+// The low and high halves of each agent's key, and then some that match nothing.
+pub type Keys { low: List<u32>, high: List<u32> }
+
+pub fn Keys.new(network: Network) -> Keys {
+  agents = network.agents.size
+  var low = List.filled(agents + lanes, u32.wrap(no_key))
+  var high = List.filled(agents + lanes, u32(no_key >> 32))
+  for agent in 0..agents {
+    key = key_of(network.agents[agent].id)
+    (low[agent], high[agent]) = (u32.wrap(key), u32(key >> 32))
+  }
+
+  Keys { low, high }
+}
+
+inline fn Lines.note_newline(edit self, number: Int, text: [u8], block: Size, offset: Int) {
+  @ends[number] = u32.wrap(block + offset)
+  @windows[number * window_size..][..window_size].copy_from(text[offset..][..window_size])
+}
+
+// Notes the newlines from the one at `first` to the one at `last`, or as many as there's room for.
+inline fn Lines.find_newlines(edit self, text: [u8], first: Size, last: Size) {
+  var count: Size = 0, block = first
+  while block <= last and count <= most {
+    near = text[block - before_newline..][..64 + window_size]
+    var found = masks.bitmask_x64(k => near[before_newline + k] == '\n')
+    in_block = found.count_ones()
+
+    // A block seldom has more than three, and noting a spare one costs less than a branch.
+    for n in 0..3 {
+      @note_newline(count + n, near, block, found.trailing_zeros())
+      found = masks.clear_first_set_bit(found)
+    }
+
+    for n in 3..in_block {
+      @note_newline(count + n, near, block, found.trailing_zeros())
+      found = masks.clear_first_set_bit(found)
+    }
+
+    count += in_block
+    block += 64
+  }
+
+  while @ends[count - 1] > last { count -= 1 }
+  @count = min(count - 1, most)
+}
+
+type Words = [u32; lanes]
+
+const zeros: Words = [0; lanes]
+
+// Puts the even words before the odd ones. Three of these turn 16 lines of 8 words into 8 rows.
+inline fn unzip(rows: [Words; 8]) -> [Words; 8] {
+  var out = [zeros; 8]
+  for row in 0..4 {
+    for k in 0..lanes {
+      out[row][k] = rows[2 * row + k / 8][2 * k % lanes]
+      out[row + 4][k] = rows[2 * row + k / 8][2 * k % lanes + 1]
+    }
+  }
+
+  out
+}
+
+// As in the processor, a shift by 32 or more gives 0, and that includes a count that has wrapped.
+inline fn shift_up(word: u32, bits: u32) -> u32 {
+  if bits < 32 { word <<% Int(bits) } else { 0 }
+}
+
+inline fn shift_down(word: u32, bits: u32) -> u32 {
+  if bits < 32 { word >> Int(bits) } else { 0 }
+}
+
+// The four bytes that end `bits` before the end of `later`.
+inline fn step_back(earlier: u32, later: u32, bits: u32) -> u32 {
+  shift_up(later, bits) | shift_down(earlier, 32 -% bits)
+}
+
+const zero_digits = 0x3030_3030
+const all_bits = 0xffff_ffff
+
+// The bits that the digits at the end of a word take, once it's been XORed with `zero_digits`. A
+// byte that isn't ASCII can hide a 9 after it, which then isn't the comma that has to come next.
+inline fn digit_bits(word: u32) -> u32 {
+  u32((((word +% 0x7676_7676) | word) & 0x8080_8080).leading_zeros())
+}
+
+// The number in the last `bits` of such a word.
+inline fn number_in(word: u32, bits: u32) -> u32 {
+  digits = word & ~shift_down(all_bits, bits)
+  pairs = ((digits *% (10 * 256 + 1)) >> 8) & 0x00ff_00ff
+  (pairs *% (100 * 65_536 + 1)) >> 16
+}
+
+const comma_no = ",no".bytes.load_le64_padded()
+const comma_yes = ",yes".bytes.load_le64_padded()
+
+// Returns the cell for a line that ends with these 12 bytes, or 0, and the bits that were read.
+inline fn decode_end(early: u32, middle: u32, late: u32) -> (u32, u32) {
+  is_missed = late >> 8 == u32(comma_no)
+  is_blank = late >> 24 == ','
+  arrived_bits: u32 = if is_blank { 8 } else if is_missed { 24 } else { 32 }
+
+  returned_word = step_back(middle, late, arrived_bits) ^ zero_digits
+  returned_bits = digit_bits(returned_word)
+  has_comma = shift_up(returned_word, returned_bits) >> 24 == ',' ^ '0'
+
+  rest = step_back(early, middle, arrived_bits) ^ zero_digits
+  delivered_word = step_back(rest, returned_word, returned_bits +% 8)
+  delivered_bits = digit_bits(delivered_word)
+
+  returned = number_in(returned_word, returned_bits)
+  delivered = number_in(delivered_word, delivered_bits)
+  is_sound = (delivered_bits != 0) & (returned <= delivered)
+  is_understood = has_comma & (is_missed | (is_sound & (is_blank | (late == u32(comma_yes)))))
+
+  sale = ((delivered -% returned) <<% sold_shift) | if returned == 0 { 0 } else { exact_bit }
+  filled = if is_missed | (returned_bits == 0) | (delivered == 0) { cell.unknown } else { sale }
+  (if is_understood { filled } else { 0 }, arrived_bits +% returned_bits +% 8 +% delivered_bits)
+}
+
+inline fn Lines.decode(edit self, first: Int, is_crlf: Bool) {
+  // A line's first 20 bytes end one window, and its last 12 begin the next.
+  bytes = @windows[first * window_size + before_newline..][..lanes * window_size]
+  var rows = [zeros; 8]
+  for row in 0..8 {
+    for k in 0..lanes { rows[row][k] = bytes.load_le32(4 * (row * lanes + k)) }
+  }
+
+  words = unzip(unzip(unzip(rows)))
+  for row in 0..3 {
+    for k in 0..lanes { @dates[row][first + k] = words[row][k] }
+  }
+
+  var early = copy words[5], middle = copy words[6], late = copy words[7]
+  if is_crlf {
+    for k in 0..lanes {
+      has_cr = late[k] >> 24 == '\r'
+      late[k] = if has_cr { step_back(middle[k], late[k], 8) } else { 0 }
+      middle[k] = step_back(early[k], middle[k], 8)
+      early[k] = step_back(0, early[k], 8)
+    }
+  }
+
+  outside_id = u32(id_start + if is_crlf { 2 } else { 1 })
+  var cells = zeros, sizes = zeros, low = zeros, high = zeros
+  for k in 0..lanes {
+    (filled, bits_read) = decode_end(early[k], middle[k], late[k])
+    cells[k] = filled
+
+    // In a line that's too short for all that, this wraps, and it's then too long for any id.
+    sizes[k] = @ends[first + k + 1] -% @ends[first + k] -% outside_id -% (bits_read >> 3)
+    bits = if sizes[k] <= 8 { sizes[k] << 3 } else { 0 }
+    low[k] = (words[3][k] ^ newlines) & ~shift_up(all_bits, bits)
+    high[k] = (words[4][k] ^ newlines) & shift_down(all_bits, 64 -% bits)
+  }
+
+  for k in 0..lanes { @cells[first + k] = u16.wrap(cells[k]) }
+  for k in 0..lanes { @id_sizes[first + k] = sizes[k] }
+  for k in 0..lanes { @keys[0][first + k] = low[k] }
+  for k in 0..lanes { @keys[1][first + k] = high[k] }
+}
+
+// Decodes some of the lines between the newlines at `first` and `last`, beginning with the first.
+pub simd fn Lines.scan(edit self, text: [u8], first: Size, last: Size, is_crlf: Bool) {
+  require margin <= first < last <= text.size - margin, text.size < 1 << 32
+
+  simd512.enable()
+  @find_newlines(text, first, last)
+  for group in 0..@count.ceil_div(lanes) { @decode(group * lanes, is_crlf) }
+}
+
+// Whether `place` is worth trying.
+pub inline fn Lines.may_be_for(self, line: Int, keys: Keys, agent: Int) -> Bool {
+  (@keys[0][line] == keys.low[agent]) & (@keys[1][line] == keys.high[agent])
+}
+
+// Puts lines on the page for as long as they have this date, are for one agent after another, and
+// find their cells empty. Returns how many it put there. The page has `lanes` spare cells.
+pub simd fn Lines.place(
+  self,
+  first_line: Size,
+  date: DateWords,
+  keys: Keys,
+  first_agent: Size,
+  edit page: [u16],
+) -> Int {
+  simd512.enable()
+  var line = first_line, agent = first_agent
+  while line < @count {
+    (low, high) = (keys.low[agent..][..lanes], keys.high[agent..][..lanes])
+    edit places = page[agent..][..lanes]
+    misfits = masks.bitmask_x16(k => {
+      differences = (@dates[0][line + k] ^ date[0])
+        | (@dates[1][line + k] ^ date[1])
+        | (@dates[2][line + k] ^ date[2])
+        | (@keys[0][line + k] ^ low[k])
+        | (@keys[1][line + k] ^ high[k])
+      (differences != 0) | (@cells[line + k] == 0) | (places[k] >= cell.first_filled)
+    })
+
+    if misfits != 0 or line + lanes > @count {
+      fits = min(misfits.trailing_zeros(), @count - line)
+      for k in 0..lanes {
+        places[k] |= if u16(k) < u16(fits) { @cells[line + k] } else { 0 }
+      }
+
+      return line + fits - first_line
+    }
+
+    for k in 0..lanes { places[k] |= @cells[line + k] }
+    line += lanes
+    agent += lanes
+  }
+
+  line - first_line
+}
