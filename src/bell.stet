@@ -40,51 +40,90 @@ fn chebyshev_coefficient(degree: Int) -> F64 {
   total / F64(terms) * if degree == 0 { 1.0 } else { 2.0 }
 }
 
+// Each step of a series waits for the last, so it takes two rows to keep a processor busy.
+const pair_size = 2 * lanes
+type Pair = [F64; pair_size]
+
+inline fn pair_at(rows: [Row], at: Int) -> Pair {
+  var pair = [0.0; pair_size]
+  for k in 0..lanes { (pair[k], pair[lanes + k]) = (rows[at][k], rows[at + 1][k]) }
+  pair
+}
+
 // `density` in multiplications alone: a Taylor series for e^(x/128), squared seven times.
-inline fn densities(z: Row) -> Row {
-  var x = [0.0; lanes], power = [1.0; lanes]
-  for k in 0..lanes { x[k] = z[k] * z[k] * (-0.5 / 128.0) }
+inline fn densities(z: Pair) -> Pair {
+  var x = [0.0; pair_size], power = [1.0; pair_size]
+  for k in 0..pair_size { x[k] = z[k] * z[k] * (-0.5 / 128.0) }
   for n in reverse 1..8 {
-    for k in 0..lanes { power[k] = (x[k] * (1.0 / F64(n))).mul_add(power[k], 1.0) }
+    for k in 0..pair_size { power[k] = (x[k] * (1.0 / F64(n))).mul_add(power[k], 1.0) }
   }
 
   for _ in 0..7 {
-    for k in 0..lanes { power[k] *= power[k] }
+    for k in 0..pair_size { power[k] *= power[k] }
   }
 
   // Beyond 9 the curve is below 1e-18, and the series stops being accurate.
-  for k in 0..lanes {
+  for k in 0..pair_size {
     power[k] = if z[k].abs() < 9.0 { peak * power[k] } else { 0.0 }
   }
 
   power
 }
 
-// For each z, the average of the values that are above it: density(z) / chance_above(z).
-pub inline fn averages_above(z: Row) -> Row {
-  var shifted = [0.0; lanes], t = [0.0; lanes]
-  for k in 0..lanes {
-    shifted[k] = z[k].abs() + pivot
-    t[k] = 1.0 - 2.0 * pivot / shifted[k]
-  }
+inline fn squeezed(z: Pair) -> Pair {
+  var t = [0.0; pair_size]
+  for k in 0..pair_size { t[k] = 1.0 - 2.0 * pivot / (z[k].abs() + pivot) }
+  t
+}
 
+type Fraction { top: Pair, bottom: Pair }
+
+// density(z) / chance_above(z), not yet divided.
+inline fn fraction(z: Pair, t: Pair) -> Fraction {
   // Clenshaw's recurrence sums the series.
-  var near = [0.0; lanes], far = [0.0; lanes]
+  var near = [0.0; pair_size], far = [0.0; pair_size]
   for degree in reverse 1..terms {
-    for k in 0..lanes {
+    for k in 0..pair_size {
       (near[k], far[k]) = ((2.0 * t[k]).mul_add(near[k], series[degree] - far[k]), near[k])
     }
   }
 
   // For a negative z, the chance above it is 1 less the chance above -z.
   height = densities(z)
-  var averages = [0.0; lanes]
-  for k in 0..lanes {
+  var top = [0.0; pair_size], bottom = [0.0; pair_size]
+  for k in 0..pair_size {
+    shifted = z[k].abs() + pivot
     sum = t[k].mul_add(near[k], series[0] - far[k])
-    top = if z[k] < 0.0 { shifted[k] * height[k] } else { shifted[k] }
-    bottom = if z[k] < 0.0 { shifted[k] - sum * height[k] } else { sum }
-    averages[k] = top / bottom
+    top[k] = if z[k] < 0.0 { shifted * height[k] } else { shifted }
+    bottom[k] = if z[k] < 0.0 { shifted - sum * height[k] } else { sum }
   }
 
-  averages
+  Fraction { top, bottom }
+}
+
+inline fn Fraction.divide_into(self, edit rows: [Row], at: Int) {
+  for row in 0..2 {
+    for k in 0..lanes {
+      rows[at + row][k] = @top[row * lanes + k] / @bottom[row * lanes + k]
+    }
+  }
+}
+
+// For each z, finds the average of the values that are above it: density(z) / chance_above(z).
+// Division is slow, so one pair's series is summed while the pairs on either side are divided.
+pub simd fn find_averages_above(z: [Row], edit averages: [Row]) {
+  require z.size % 2 == 0, averages.size == z.size
+
+  if z.is_empty() { return }
+  var t = squeezed(pair_at(z, 0))
+  var last = Fraction { top: [1.0; pair_size], bottom: [1.0; pair_size] }
+  for at in 0..z.size by 2 {
+    var next = t
+    if at + 2 < z.size { next = squeezed(pair_at(z, at + 2)) }
+    if at > 0 { last.divide_into(edit averages, at - 2) }
+    last = fraction(pair_at(z, at), t)
+    t = next
+  }
+
+  last.divide_into(edit averages, z.size - 2)
 }

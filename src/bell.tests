@@ -1,4 +1,15 @@
-fn average_above(z: F64) -> F64 { averages_above([z; lanes])[0] }
+fn average_above(z: F64) -> F64 {
+  var averages = [[0.0; lanes]; 2]
+  find_averages_above([[z; lanes]; 2], edit averages)
+  averages[0][0]
+}
+
+test "each row gets its own average" {
+  z = List.filled_by(each(0, 2, 6), row => [F64(row) - 2.5; lanes])
+  var averages = List.filled(z.size, [0.0; lanes])
+  find_averages_above(z, edit averages)
+  for row in 0..z.size { expect averages[row] == [average_above(z[row][0]); lanes] }
+}
 
 test "the series agrees with the library's erfc and exp" {
   for step in -3000..=3000 {

@@ -3,6 +3,7 @@
 // The readers who come on a day follow a normal curve. An agent has one mean for ordinary days and
 // one for market days. The variance on each is that kind of day's level of sales times a dispersion
 // that the two share, so a few market days can borrow their spread from many ordinary ones.
+import masks
 import parallel
 import ./bell { Row, lanes }
 import ./history { History, Sales }
@@ -30,18 +31,23 @@ const ones = [1.0; lanes]
 // One size of sellout for each lane. A lane that has fewer sizes than the others has 0 days.
 type SelloutRow { copies: Row = zeros, days: Row = zeros }
 
-// The `Sales` of a group of agents, turned so that each number is a row.
+// The `Sales` of the agents in the lanes, turned so that each number is a row. `sizes` counts each
+// lane's sellouts, and `depth` is the most of those.
 type SalesRows {
   exact_days: Row = zeros,
   exact_mean: Row = zeros,
   exact_scatter: Row = zeros,  // the sum of squared distances from exact_mean
   days: Row = zeros,
   level: Row = ones,
+  sizes: [Size; lanes] = [0; lanes],
+  depth: Size = 0,
   sellouts: List<SelloutRow> = [],
 }
 
+// Replaces whatever was in the lane.
 fn SalesRows.load(edit self, lane: Int, sales: Sales) {
   largest = F64(sales.sellouts.last()?.copies else 0)
+  (@exact_days[lane], @exact_mean[lane], @exact_scatter[lane]) = (0.0, 0.0, 0.0)
   if sales.exact_days > 0 {
     days = F64(sales.exact_days)
     total = i128(sales.exact_total)
@@ -60,28 +66,38 @@ fn SalesRows.load(edit self, lane: Int, sales: Sales) {
     @sellouts[at].copies[lane] = F64(sellout.copies)
     @sellouts[at].days[lane] = F64(sellout.days)
   }
+
+  for at in sales.sellouts.size..@sizes[lane] { @sellouts[at].days[lane] = 0.0 }
+  @sizes[lane] = sales.sellouts.size
+  @depth = @sizes.max() else 0
 }
 
-// What one round finds for one kind of day: how far the mean moves, the days' squared distances
-// from the new mean in units of `level`, and the spread that it assumed.
-type Update { shift: Row, scatter: Row, spread: Row }
-
-inline fn SalesRows.update(self, mean: Row, dispersion: Row) -> Update {
+// Finds how many spreads each sellout is above the mean, and returns the spread.
+inline fn SalesRows.standardize(self, mean: Row, dispersion: Row, edit z: [Row]) -> Row {
   var spread = zeros, per_spread = zeros
   for k in 0..lanes {
     spread[k] = (dispersion[k] * @level[k]).sqrt()
     per_spread[k] = 1.0 / spread[k]
   }
 
-  // Estimate the readers on each sellout, and their square, in spreads above the mean.
+  for at, sellout in @sellouts[..@depth] {
+    for k in 0..lanes { z[at][k] = (sellout.copies[k] - mean[k]) * per_spread[k] }
+  }
+
+  spread
+}
+
+// What one round finds for one kind of day: how far the mean moves, and the days' squared distances
+// from the new mean in units of `level`.
+type Update { shift: Row, scatter: Row }
+
+// `readers` has the estimate for each sellout, in spreads above the mean.
+inline fn SalesRows.update(self, mean: Row, spread: Row, z: [Row], readers: [Row]) -> Update {
   var sum = zeros, squares = zeros
-  for sellout in @sellouts {
-    var z = zeros
-    for k in 0..lanes { z[k] = (sellout.copies[k] - mean[k]) * per_spread[k] }
-    readers = bell.averages_above(z)
+  for at, sellout in @sellouts[..@depth] {
     for k in 0..lanes {
-      sum[k] = sellout.days[k].mul_add(readers[k], sum[k])
-      squares[k] = sellout.days[k].mul_add(z[k].mul_add(readers[k], 1.0), squares[k])
+      sum[k] = sellout.days[k].mul_add(readers[at][k], sum[k])
+      squares[k] = sellout.days[k].mul_add(z[at][k].mul_add(readers[at][k], 1.0), squares[k])
     }
   }
 
@@ -95,38 +111,67 @@ inline fn SalesRows.update(self, mean: Row, dispersion: Row) -> Update {
     scatter[k] = (around_old - days * shift[k] * shift[k]) / @level[k]
   }
 
-  Update { shift, scatter, spread }
+  Update { shift, scatter }
 }
 
-type FitRows { ordinary_mean: Row, market_mean: Row, dispersion: Row, is_moving: [u64; lanes] }
+// The fits that are under way. A lane's answer doesn't depend on its neighbors, or on when it
+// began. `busy` has a bit for each lane that has an agent. `z` and `readers` are scratch space,
+// with a row for each row of ordinary sellouts and then of market ones.
+type Lanes {
+  ordinary: SalesRows = SalesRows {},
+  market: SalesRows = SalesRows {},
+  ordinary_mean: Row = zeros,
+  market_mean: Row = zeros,
+  dispersion: Row = ones,
+  rounds_left: Row = zeros,
+  busy: u16 = 0,
+  z: List<Row> = [],
+  readers: List<Row> = [],
+}
 
-// A lane stops changing once it has settled, so its answer doesn't depend on its neighbors.
-simd fn settle(ordinary: SalesRows, market: SalesRows, rounds: Int) -> FitRows {
-  var ordinary_mean = ordinary.exact_mean, market_mean = market.exact_mean
-  var dispersion = ones, is_moving = [u64(1); lanes]
-  for _ in 0..rounds {
-    a = ordinary.update(ordinary_mean, dispersion)
-    b = market.update(market_mean, dispersion)
-    var any_moving: u64 = 0
+fn Lanes.load(edit self, lane: Int, past: History, rounds: Int) {
+  @ordinary.load(lane, past.ordinary)
+  @market.load(lane, past.market)
+  @ordinary_mean[lane] = @ordinary.exact_mean[lane]
+  @market_mean[lane] = @market.exact_mean[lane]
+  @dispersion[lane] = 1.0
+  @rounds_left[lane] = F64(rounds)
+}
+
+// Runs rounds until a busy lane has settled or has none left. Returns masks of the lanes that are
+// done, and of those that have settled.
+simd fn Lanes.run(edit self) -> (u16, u16) {
+  (split, depth) = (@ordinary.depth, (@ordinary.depth + @market.depth).round_up(2))
+  @z.grow_to(depth, zeros)
+  @readers.grow_to(depth, zeros)
+  loop {
+    a_spread = @ordinary.standardize(@ordinary_mean, @dispersion, edit @z)
+    b_spread = @market.standardize(@market_mean, @dispersion, edit @z[split..])
+    bell.find_averages_above(@z[..depth], edit @readers[..depth])
+    a = @ordinary.update(@ordinary_mean, a_spread, @z, @readers)
+    b = @market.update(@market_mean, b_spread, @z[split..], @readers[split..])
+    var next = zeros
     for k in 0..lanes {
-      days = ordinary.days[k] + market.days[k]
-      next = (a.scatter[k] + b.scatter[k] + prior_days) / (days + prior_days)
-      has_moved = (a.shift[k].abs() > tolerance * a.spread[k])
-        | (b.shift[k].abs() > tolerance * b.spread[k])
-        | ((next - dispersion[k]).abs() > tolerance * dispersion[k])
-
-      is_live = is_moving[k] != 0
-      ordinary_mean[k] += if is_live { a.shift[k] } else { 0.0 }
-      market_mean[k] += if is_live { b.shift[k] } else { 0.0 }
-      dispersion[k] = if is_live { next } else { dispersion[k] }
-      is_moving[k] = if has_moved { is_moving[k] } else { 0 }
-      any_moving |= is_moving[k]
+      days = @ordinary.days[k] + @market.days[k]
+      next[k] = (a.scatter[k] + b.scatter[k] + prior_days) / (days + prior_days)
     }
 
-    if any_moving == 0 { break }
-  }
+    moved = masks.bitmask_x16(k => {
+      (a.shift[k].abs() > tolerance * a_spread[k])
+        | (b.shift[k].abs() > tolerance * b_spread[k])
+        | ((next[k] - @dispersion[k]).abs() > tolerance * @dispersion[k])
+    })
 
-  FitRows { ordinary_mean, market_mean, dispersion, is_moving }
+    for k in 0..lanes {
+      @ordinary_mean[k] += a.shift[k]
+      @market_mean[k] += b.shift[k]
+      @dispersion[k] = next[k]
+      @rounds_left[k] -= 1.0
+    }
+
+    done = @busy & (~moved | masks.bitmask_x16(k => @rounds_left[k] <= 0.0))
+    if done != 0 { return (done, ~moved) }
+  }
 }
 
 fn SalesRows.curve(self, lane: Int, mean: F64, dispersion: F64) -> Curve? {
@@ -134,38 +179,67 @@ fn SalesRows.curve(self, lane: Int, mean: F64, dispersion: F64) -> Curve? {
   Curve { mean, spread: (dispersion * @level[lane]).sqrt() }
 }
 
-// Fits the agents at these positions, of which there are at most `lanes`.
-fn fit_group(histories: [History], group: [Int], rounds: Int) -> List<Fit> {
-  var ordinary = SalesRows {}, market = SalesRows {}
-  for lane, agent in group {
-    ordinary.load(lane, histories[agent].ordinary)
-    market.load(lane, histories[agent].market)
+fn Lanes.fit(self, lane: Int, is_settled: Bool) -> Fit {
+  Fit {
+    ordinary: @ordinary.curve(lane, @ordinary_mean[lane], @dispersion[lane]),
+    market: @market.curve(lane, @market_mean[lane], @dispersion[lane]),
+    is_settled,
   }
+}
 
-  rows = settle(ordinary, market, rounds)
-  List.filled_by(group.size, lane => Fit {
-    ordinary: ordinary.curve(lane, rows.ordinary_mean[lane], rows.dispersion[lane]),
-    market: market.curve(lane, rows.market_mean[lane], rows.dispersion[lane]),
-    is_settled: rows.is_moving[lane] == 0,
-  })
+const no_fit = Fit { ordinary: none, market: none, is_settled: true }
+
+// Fits the agents at these positions. As soon as one is done, the next takes its lane.
+fn fit_queue(histories: [History], queue: [Int], rounds: Int) -> List<Fit> {
+  var fits = List.filled(queue.size, no_fit), state = Lanes {}
+  var holders = [0; lanes], waiting = 0, free = u16.max_value(), settled = u16(0)
+  loop {
+    while free != 0 {
+      lane = free.trailing_zeros()
+      bit = u16(1) << lane
+      free ^= bit
+      if state.busy & bit != 0 { fits[holders[lane]] = state.fit(lane, settled & bit != 0) }
+      if waiting < queue.size {
+        state.load(lane, histories[queue[waiting]], rounds)
+        state.busy |= bit
+        holders[lane] = waiting
+        waiting += 1
+      } else {
+        state.load(lane, History(), rounds)
+        state.busy &= ~bit
+      }
+    }
+
+    if state.busy == 0 { return fits }
+    (free, settled) = state.run()
+  }
 }
 
 // The rounds that a fit takes grow with its days for each day that had returns.
 fn slowness(sales: Sales) -> Int { 16 * sales.days() / max(sales.exact_days, 1) }
 
+// A round costs as much as its lane with the most sizes of sellout, so like agents go together. Of
+// those, the slowest begin first.
+fn rank(past: History) -> Int {
+  sizes = past.ordinary.sellouts.size + past.market.sellouts.size
+  -(256 * sizes + min(max(slowness(past.ordinary), slowness(past.market)), 255))
+}
+
 // Returns a fit for each history, in the same order.
 pub fn fit_all(histories: [History], rounds: Int = max_rounds) -> List<Fit> {
-  // A group runs until its last lane has settled, so slow agents are put together.
+  require rounds > 0
+
+  ranks = parallel.map(histories, rank)
   var order = List.filled_by(histories.size, agent => agent)
-  order.sort_by_int(agent => {
-    -max(slowness(histories[agent].ordinary), slowness(histories[agent].market))
+  order.sort_by_int(agent => ranks[agent])
+
+  // Lanes are idle at the end of a queue, but there have to be enough queues for the cores.
+  length = (order.size / 32).clamp(lanes, 512)
+  queues = parallel.filled_by(order.size.ceil_div(length), queue => {
+    fit_queue(histories, order[queue * length..].first_items(length), rounds)
   })
 
-  groups = parallel.filled_by(order.size.ceil_div(lanes), group => {
-    fit_group(histories, order[group * lanes..].first_items(lanes), rounds)
-  })
-
-  var fits = List.filled(histories.size, Fit { ordinary: none, market: none, is_settled: true })
-  for at, agent in order { fits[agent] = groups[at / lanes][at % lanes] }
+  var fits = List.filled(histories.size, no_fit)
+  for at, agent in order { fits[agent] = queues[at / length][at % length] }
   fits
 }
