@@ -1,4 +1,6 @@
-// Divides a print run among the agents, a bundle at a time.
+// Divides a print run among the agents, as if it were handed out a bundle at a time.
+import math
+import parallel
 import ./bell
 import ./fit { Curve }
 import ./history { Copies }
@@ -69,6 +71,74 @@ fn beats(a: Bid, b: Bid) -> Bool {
   a.agent < b.agent
 }
 
+// How many of an agent's bundles have their middles below this risk.
+inline fn bundles_below(curve: Curve, risk: F64, per_bundle: F64) -> F64 {
+  count = ((curve.mean + risk * curve.spread) * per_bundle + 0.5).floor()
+  if count > 0.0 { count } else { 0.0 }
+}
+
+simd fn total_below(curves: [Curve], risk: F64, per_bundle: F64) -> F64 {
+  var totals = [0.0; 8]
+  for group in 0..curves.size / 8 {
+    some_curves = curves[group * 8..][..8]
+    for k in 0..8 { totals[k] += bundles_below(some_curves[k], risk, per_bundle) }
+  }
+
+  for k, curve in curves.last_items(curves.size % 8) {
+    totals[k] += bundles_below(curve, risk, per_bundle)
+  }
+
+  math.sum(totals)
+}
+
+// About the highest risk that there are enough bundles for. A bundle's risk nearly decides its
+// sales.
+fn risk_covered(curves: [Curve], bundles: F64, per_bundle: F64) -> F64 {
+  var low = -1.0, high = 1.0
+  while total_below(curves, low, per_bundle) > bundles { (low, high) = (2.0 * low, low) }
+  while total_below(curves, high, per_bundle) <= bundles { (low, high) = (high, 2.0 * high) }
+
+  // Handing out a few bundles singly is quicker than another pass.
+  for _ in 0..64 {
+    middle = (low + high) / 2.0
+    spare = bundles - total_below(curves, middle, per_bundle)
+    if spare < 0.0 { high = middle } else { low = middle }
+    if 0.0 <= spare <= F64(curves.size / 256) { break }
+  }
+
+  low
+}
+
+// If a spread is more bundles than this, rounding can make a later bundle seem to sell better than
+// an earlier one. Only handing them out in order then gives a definite answer.
+const widest_spread = 1e5
+
+// Gives out at most the whole run, and nearly as it should be.
+fn first_guess(curves: [Curve], run: PrintRun) -> List<Int> {
+  require not curves.is_empty()
+  claim result.size == curves.size and result.all(bundles => bundles >= 0)
+  claim result.sum() <= run.bundles
+
+  var held = List.filled(curves.size, 0), left: Int = run.bundles
+  per_bundle = 1.0 / F64(run.bundle_size)
+  if curves.any(curve => curve.spread * per_bundle > widest_spread) { return held }
+  risk = risk_covered(curves, F64(run.bundles), per_bundle)
+  for agent, curve in curves {
+    held[agent] = bundles_below(curve, risk, per_bundle).to_int_clamped(0, left)
+    left -= held[agent]
+  }
+
+  held
+}
+
+// The bid that won an agent its last bundle. If it has none, no bid beats this.
+fn last_bid(curve: Curve, agent: Int, held: Int, bundle_size: BundleSize) -> Bid {
+  if held == 0 { return Bid { sales: F64.infinity(), risk: 0.0, agent } }
+  next_bid(curve, agent, held - 1, bundle_size)
+}
+
+fn loses_to(a: Bid, b: Bid) -> Bool { beats(b, a) }
+
 // Returns each agent's bundles. Each bundle goes where most of it should sell. An agent's later
 // bundles never sell better than its earlier ones, so no other division is expected to sell more.
 pub fn allocate(curves: [Curve], run: PrintRun) -> List<Int> {
@@ -76,15 +146,29 @@ pub fn allocate(curves: [Curve], run: PrintRun) -> List<Int> {
   claim result.size == curves.size and result.all(bundles => bundles >= 0)
   claim result.sum() * run.bundle_size + run.reserve == run.copies
 
-  var held = List.filled(curves.size, 0)
-  first_bids =
-    List.filled_by(curves.size, agent => next_bid(curves[agent], agent, 0, run.bundle_size))
-  var bids = Heap.of(first_bids, beats)
-  for _ in 0..run.bundles {
-    agent = bids.peek()?.agent else panic("every agent always has a bid")
-    held[agent] += 1
-    bids.replace_first(next_bid(curves[agent], agent, held[agent], run.bundle_size), beats)
-  }
+  var held = first_guess(curves, run)
+  size = run.bundle_size
+  next_bids = parallel.filled_by(curves.size, at => next_bid(curves[at], at, held[at], size))
+  last_bids = parallel.filled_by(curves.size, at => last_bid(curves[at], at, held[at], size))
+  var takers = Heap.of(next_bids, beats), givers = Heap.of(last_bids, loses_to)
 
-  held
+  // The best bid gets a bundle that's left over, or else the worst bid's. The takers' bids only get
+  // worse and the givers' only better, so no agent does both, and each heap can ignore the other.
+  var left = run.bundles - held.sum()
+  loop {
+    best = takers.peek() else panic("every agent always has a bid")
+    taker = best.agent
+    if left > 0 {
+      left -= 1
+    } else {
+      worst = givers.peek() else panic("every agent always has a bid")
+      giver = worst.agent
+      if held[giver] == 0 or not beats(best, worst) { return held }
+      held[giver] -= 1
+      givers.replace_first(last_bid(curves[giver], giver, held[giver], size), loses_to)
+    }
+
+    held[taker] += 1
+    takers.replace_first(next_bid(curves[taker], taker, held[taker], size), beats)
+  }
 }

@@ -1,3 +1,4 @@
+import random
 import ./plain
 
 fn curve(mean: F64, spread: F64) -> Curve { Curve { mean, spread } }
@@ -55,4 +56,36 @@ test "equal agents share a shortage or a surplus equally, and the first gets the
   twins = [curve(1000.0, 10.0), curve(1000.0, 10.0)]
   expect allocate(twins, PrintRun(110, 0, 10)) == [6, 5]
   expect allocate(twins, PrintRun(10_000, 0, 10)) == [500, 500]
+}
+
+// Hands out every bundle singly. It has the real bids, so it shows just what the guess changes.
+fn one_at_a_time(curves: [Curve], run: PrintRun) -> List<Int> {
+  var held = List.filled(curves.size, 0)
+  first_bids = List.filled_by(curves.size, at => next_bid(curves[at], at, 0, run.bundle_size))
+  var bids = Heap.of(first_bids, beats)
+  for _ in 0..run.bundles {
+    agent = bids.peek()?.agent else panic("every agent always has a bid")
+    held[agent] += 1
+    bids.replace_first(next_bid(curves[agent], agent, held[agent], run.bundle_size), beats)
+  }
+
+  held
+}
+
+test "starting from a guess changes nothing, at any scale" (seed: u32) {
+  var rng = random.new(seed)
+  size: BundleSize = Int(10).pow(rng.below(6))
+  var curves = List<Curve>()
+  for _ in 0..rng.between(1, 300) {
+    (mean, spread) = (20.0 * rng.float() * rng.float(), F64(10).pow(5.0 * rng.float() - 3.0))
+    drawn = curve(F64(size) * mean, F64(size) * spread)
+    curves.push(if rng.chance(0.2) { curves.last() else drawn } else { drawn })
+  }
+
+  if rng.chance(0.2) {
+    curves.push(curve(1e9, F64(size) * F64(10).pow(4.0 + 5.0 * rng.float())))
+  }
+
+  run = PrintRun(rng.below(15 * curves.size) * size, 0, size)
+  expect allocate(curves, run) == one_at_a_time(curves, run)
 }
