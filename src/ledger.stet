@@ -87,6 +87,6 @@ pub fn read_histories(text: Str, network: Network) -> List<History> {
     dates[entry.agent].push(entry.date)
   })
 
-  for at, agent in network.agents { refuse_repeats(agent.id, edit dates[at]) }
+  for agent, edit own in dates { refuse_repeats(network.id(agent), edit own) }
   histories
 }

@@ -67,7 +67,7 @@ pub fn Keys.new(network: Network) -> Keys {
   var low = List.filled(agents + lanes, u32.wrap(no_key))
   var high = List.filled(agents + lanes, u32(no_key >> 32))
   for agent in 0..agents {
-    key = key_of(network.agents[agent].id)
+    key = key_of(network.id(agent))
     (low[agent], high[agent]) = (u32.wrap(key), u32(key >> 32))
   }
 

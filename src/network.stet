@@ -2,19 +2,24 @@
 import time { Date }
 import unicode
 import ./history { DayKind }
+import ./labels { Index, Labels }
 import ./sheet { Mistake, Sheet }
 
 // `district` and `van` are positions in the network's lists.
-pub data Agent { id: Text, name: Text, district: Int, van: Int }
+pub data Agent { district: u32, van: u32 }
 
-pub data District { name: Text, weekly_markets: [Bool; 7] = [false; 7], fairs: Set<Date> = Set() }
+// `weekly_markets` has a bit for each day of the week, from Monday.
+pub data District { name: Text, weekly_markets: u8 = 0, fairs: Set<Date> = Set() }
 
-// Every list is in the order of agents.csv.
+// Every list is in the order of agents.csv. `market_weekdays` repeats the `weekly_markets` of each
+// agent's district.
 pub type Network {
   pub readonly agents: List<Agent>,
   pub readonly districts: List<District>,
   pub readonly vans: List<Text>,
-  agent_by_id: Map<Text, Int>,
+  pub readonly ids: Index,
+  names: Labels,
+  market_weekdays: List<u8>,
 }
 
 table Weekday | hindi: Str {
@@ -38,9 +43,21 @@ fn required_name(rows: Sheet, column: Int, what: Str) -> Text {
   name
 }
 
-fn position_of(edit positions: Map<Text, Int>, name: Str) -> Int {
-  next = positions.size
-  positions.get_or_insert(name, next)
+// The districts or the vans. Working out a name is slow, so `positions` has the answer for each
+// of the `spellings` that have been seen.
+type Roll { names: Index = Index(), spellings: Index = Index(), positions: List<u32> = [] }
+
+fn Roll.position_of(edit self, rows: Sheet, column: Int, what: Str) -> u32 {
+  spelling = @spellings.add(rows.cell(column))
+  if spelling == @positions.size {
+    @positions.push(u32(@names.add(required_name(rows, column, what))))
+  }
+
+  @positions[spelling]
+}
+
+fn Roll.list(self) -> List<Text> {
+  List.filled_by(@names.labels.count(), at => "{@names.labels.at(at)}")
 }
 
 // The network has no market days until `read_markets` adds them.
@@ -49,27 +66,26 @@ pub fn read_agents(text: Str) -> Network {
   (id_column, name_column) = (rows.column("agent"), rows.column("name"))
   (district_column, van_column) = (rows.column("district"), rows.column("van"))
 
-  var agents = List<Agent>(), agent_by_id = Map<Text, Int>()
-  var districts = Map<Text, Int>(), vans = Map<Text, Int>()
+  var agents = List<Agent>(), ids = Index(), names = Labels(), districts = Roll {}, vans = Roll {}
   while rows.next() {
     id = rows.cell(id_column)
     if id.is_empty() { fail rows.mistake("the agent is blank") }
-    if agent_by_id.has(id) { fail rows.mistake("agent \"{id}\" is listed twice") }
-    agent_by_id[id] = agents.size
+    if ids.add(id) < agents.size { fail rows.mistake("agent \"{id}\" is listed twice") }
+    names.push(rows.cell(name_column))
     agents.push(Agent {
-      id,
-      name: rows.cell(name_column),
-      district: position_of(edit districts, required_name(rows, district_column, "district")),
-      van: position_of(edit vans, required_name(rows, van_column, "van")),
+      district: districts.position_of(rows, district_column, "district"),
+      van: vans.position_of(rows, van_column, "van"),
     })
   }
 
   if agents.is_empty() { fail Mistake { line: none, message: "there are no agents" } }
   Network {
+    market_weekdays: List.filled(agents.size, u8(0)),
     agents,
-    districts: districts.map((name, _) => District { name }),
-    vans: vans.keys(),
-    agent_by_id,
+    districts: districts.list().map(name => District { name }),
+    vans: vans.list(),
+    ids,
+    names,
   }
 }
 
@@ -84,19 +100,27 @@ pub fn Network.read_markets(edit self, text: Str) {
 
     day = rows.cell(day_column)
     if parse_weekday(day) is some(weekday) {
-      @districts[at].weekly_markets[Int(weekday)] = true
+      @districts[at].weekly_markets |= u8(1) << Int(weekday)
     } else if Date.parse(day) is some(date) {
       @districts[at].fairs.add(date)
     } else {
       fail rows.mistake("\"{day}\" isn't a weekday or a date such as 2027-01-31")
     }
   }
+
+  @market_weekdays = @agents.map(agent => @districts[agent.district].weekly_markets)
 }
 
-pub fn Network.find_agent(self, id: Str) -> Int? { @agent_by_id.get(id) }
+pub inline fn Network.id(self, agent: Int) -> Str { @ids.labels.at(agent) }
+
+pub inline fn Network.name(self, agent: Int) -> Str { @names.at(agent) }
+
+pub fn Network.find_agent(self, id: [u8]) -> Int? { @ids.find(id) }
+
+fn weekday_bit(date: Date) -> u8 { u8(1) << (date.weekday() - 1) }
 
 fn District.has_market(self, date: Date) -> Bool {
-  @weekly_markets[date.weekday() - 1] or @fairs.has(date)
+  @weekly_markets & weekday_bit(date) != 0 or @fairs.has(date)
 }
 
 pub fn Network.kind_of_day(self, agent: Int, date: Date) -> DayKind {
@@ -104,9 +128,16 @@ pub fn Network.kind_of_day(self, agent: Int, date: Date) -> DayKind {
 }
 
 // Sets each agent's mark to 1 if it has a market on that date, and otherwise to 0.
-pub fn Network.mark_market_days(self, date: Date, edit marks: [u16]) {
+pub simd fn Network.mark_market_days(self, date: Date, edit marks: [u16]) {
   require marks.size == @agents.size
 
-  by_district = @districts.map(district => u16(Int(district.has_market(date))))
-  for at, agent in @agents { marks[at] = by_district[agent.district] }
+  if @districts.any(district => district.fairs.has(date)) {
+    by_district = @districts.map(district => u16(Int(district.has_market(date))))
+    for at, agent in @agents { marks[at] = by_district[agent.district] }
+  } else {
+    (today, weekdays) = (weekday_bit(date), @market_weekdays[..marks.size])
+    for at in 0..marks.size {
+      marks[at] = if weekdays[at] & today != 0 { 1 } else { 0 }
+    }
+  }
 }

@@ -18,13 +18,15 @@ test "agents, districts and vans keep the file's order" {
   network = read_agents(three)
   expect network.vans == ["V2", "V1"]
   expect network.districts.map(district => district.name) == ["Sitapur", "Hardoi"]
-  expect network.agents[1] == Agent { id: "B", name: "Ram, Sons", district: 1, van: 1 }
+  expect network.agents[1] == Agent { district: 1, van: 1 }
+  expect network.id(1) == "B" and network.name(1) == "Ram, Sons"
   expect network.find_agent("C") == 2 and network.find_agent("D") is none
 }
 
 test "a spreadsheet's export is read" {
   network = read_agents("\u{feff}Van, Agent ,Phone,District,Name\r\nV1, A ,1,Sitapur,x\r\n,,,,\r\n")
-  expect network.agents == [Agent { id: "A", name: "x", district: 0, van: 0 }]
+  expect network.agents == [Agent { district: 0, van: 0 }]
+  expect network.id(0) == "A" and network.name(0) == "x"
 }
 
 test "both spellings of a nukta name one district" {
@@ -39,6 +41,14 @@ test "a market day is weekly or on a date, and belongs to one district" {
   expect days.filter(day => network.kind_of_day(2, day) is :market).map(day => day.day)
     == [8, 10, 15]
   expect days.filter(day => network.kind_of_day(1, day) is :market).map(day => day.day) == [14]
+
+  var marks = [u16(7); 3]
+  for day in days {
+    network.mark_market_days(day, edit marks)
+    for agent, mark in marks {
+      expect mark == Int(network.kind_of_day(agent, day) is :market)
+    }
+  }
 }
 
 test "mistakes are refused, with their line" {

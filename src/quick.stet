@@ -102,7 +102,7 @@ inline fn Reader.add_decoded(edit self, line: [u8], decoded: Lines, number: Int)
   if filled == 0 or id_size == 0 or id_start + id_size > line.size { return false }
   id_end = id_start + id_size - 1
   if line[id_start - 1] != ',' or line[id_end] != ',' { return false }
-  agent = @network.find_agent(line[id_start..id_end].utf8() else return false) else return false
+  agent = @network.find_agent(line[id_start..id_end]) else return false
   @next_agent = agent + 1
 
   words = decoded.date_words(number)
@@ -198,7 +198,7 @@ fn read_layout(read_at: fn(Int, edit [u8]) -> Int fails GaveUp, network: Network
   size = read_at(0, edit header)
   header.truncate(1 + (header[..size].find('\n') else fail GaveUp {}))
   is_usual = ledger.has_usual_columns(header.utf8() else fail GaveUp {}) catch _ { fail GaveUp {} }
-  has_plain_ids = network.agents.all(agent => agent.id.find_in(needs_quotes) is none)
+  has_plain_ids = network.ids.labels.text.find_in(needs_quotes) is none
   is_crlf = header.ends_with("\r\n")
   Layout { header, is_crlf, keys: if is_usual and has_plain_ids { Keys(network) } else { none } }
 }

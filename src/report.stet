@@ -26,12 +26,12 @@ pub fn demand_table(network: Network, histories: [History], demands: [Demand]) -
     "warning",
   ])
 
-  for at, agent in network.agents {
+  for at in 0..network.agents.size {
     (ordinary, market) = (histories[at].ordinary, histories[at].market)
     days = ordinary.days() + market.days()
     sold = copies_sold(ordinary) + copies_sold(market)
     out.write_row([
-      printf.replace_control_chars(agent.id),
+      printf.replace_control_chars(network.id(at)),
       "{days}",
       "{ordinary.sellout_days() + market.sellout_days()}",
       if days == 0 { "" } else { (F64(sold) / F64(days)).to_fixed(1) },
@@ -47,7 +47,8 @@ pub fn demand_table(network: Network, histories: [History], demands: [Demand]) -
 fn stop_row(network: Network, stop: Stop, demand: Demand, date: Date, run: PrintRun) -> List<Text> {
   agent = network.agents[stop.agent]
   kind = network.kind_of_day(stop.agent, date)
-  var label = if agent.name.is_empty() { "" } else { "{agent.name}, " }
+  name = network.name(stop.agent)
+  var label = if name.is_empty() { "" } else { "{name}, " }
   label += network.districts[agent.district].name
   if kind is :market { label += " (market day)" }
   if demand.basis is not :fitted { label += " ({demand.basis.warning})" }
@@ -55,7 +56,7 @@ fn stop_row(network: Network, stop: Stop, demand: Demand, date: Date, run: Print
     "{stop.bundles}",
     "{stop.bundles * run.bundle_size}",
     demand.on(kind).mean.to_fixed(0),
-    agent.id,
+    network.id(stop.agent),
     label,
   ]
 }

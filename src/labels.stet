@@ -1,0 +1,72 @@
+// Many short texts, kept end to end in one.
+
+pub type Labels { pub readonly text: Text = "", ends: List<Size> = [] }
+
+pub fn Labels.new() -> Labels { Labels {} }
+
+pub fn Labels.count(self) -> Size { @ends.size }
+
+pub inline fn Labels.at(self, number: Int) -> Str {
+  @text[if number == 0 { 0 } else { @ends[number - 1] }..@ends[number]]
+}
+
+pub fn Labels.push(edit self, label: Str) {
+  @text.add(label)
+  @ends.push(@text.size)
+}
+
+// Labels that all differ, and can be looked up. A slot has a label's number plus 1, or 0 if it's
+// free. At least a third of them are free, and their count is a power of two.
+pub type Index { pub readonly labels: Labels = Labels {}, slots: List<u32> = [0, 0] }
+
+pub fn Index.new() -> Index { Index {} }
+
+inline fn hash_of(label: [u8]) -> u64 {
+  var hash = u64(label.size), at: Size = 0
+  while at + 8 < label.size {
+    hash = mixed(hash ^ label.load_le64(at))
+    at += 8
+  }
+
+  mixed(mixed(hash ^ label[at..].load_le64_padded()))
+}
+
+inline fn mixed(bits: u64) -> u64 {
+  odd: u64 = 0x9e37_79b9_7f4a_7c15
+  bits.mul_high(odd) ^ (bits *% odd)
+}
+
+// The slot that has this label, or else the one that would get it.
+inline fn Index.slot_for(self, label: [u8]) -> Int {
+  mask = @slots.size - 1
+  var slot = Int(hash_of(label) & u64(mask))
+  while @slots[slot] != 0 and @labels.at(@slots[slot] - 1).bytes != label {
+    slot = (slot + 1) & mask
+  }
+
+  slot
+}
+
+pub fn Index.find(self, label: [u8]) -> Int? {
+  found = @slots[@slot_for(label)]
+  if found == 0 { none } else { Int(found) - 1 }
+}
+
+// Makes room for this many labels in all.
+pub fn Index.reserve(edit self, count: Size) {
+  if 3 * count <= 2 * @slots.size { return }
+  @slots = List.filled(1 << (3 * count / 2).bit_width(), u32(0))
+  for number in 0..@labels.count() { @slots[@slot_for(@labels.at(number))] = u32(number + 1) }
+}
+
+// Returns the label's number, which is the next one if it's new.
+pub fn Index.add(edit self, label: Str) -> Int {
+  @reserve(@labels.count() + 1)
+  slot = @slot_for(label)
+  if @slots[slot] == 0 {
+    @labels.push(label)
+    @slots[slot] = u32(@labels.count())
+  }
+
+  Int(@slots[slot]) - 1
+}
