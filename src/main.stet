@@ -11,7 +11,7 @@ import ./ledger
 import ./network { Network }
 import ./packing
 import ./quick
-import ./report
+import ./report { Night }
 import ./sheet { Mistake }
 
 // Estimates each newsstand's demand despite sellouts, and divides a print run among them.
@@ -77,9 +77,15 @@ fn read_books(folder: Path) -> Books {
   Books { network: agents, histories, demands }
 }
 
-fn demand_table(folder: Path) -> Text {
+fn print(fill: fn(fn([u8]) fails io.Error) fails io.Error) {
+  io.with_stdout(fill) catch e {
+    fail Failure.write_failed("the output is incomplete: {e.text()}")
+  }
+}
+
+fn print_demand(folder: Path) {
   books = read_books(folder)
-  report.demand_table(books.network, books.histories, books.demands)
+  print(add => report.demand_table(books.network, books.histories, books.demands, add))
 }
 
 fn print_run_of(plan: Plan) -> PrintRun {
@@ -94,7 +100,7 @@ fn print_run_of(plan: Plan) -> PrintRun {
   }
 }
 
-fn packing_lists(folder: Path, plan: Plan) -> Text {
+fn print_plan(folder: Path, plan: Plan) {
   print_run = print_run_of(plan)
   books = read_books(folder)
   curves = List.filled_by(books.demands.size, agent => {
@@ -102,17 +108,14 @@ fn packing_lists(folder: Path, plan: Plan) -> Text {
   })
 
   loads = packing.pack(books.network, curves, print_run)
-  report.packing_lists(books.network, books.demands, loads, plan.date, print_run)
+  night = Night { network: books.network, demands: books.demands, date: plan.date, run: print_run }
+  print(add => night.packing_lists(loads, add))
 }
 
 fn run(command: Command) {
-  output = match command {
-    :demand(folder) => demand_table(folder.path())
-    :plan(folder, plan) => packing_lists(folder.path(), plan)
-  }
-
-  io.with_stdout(add => add(output)) catch e {
-    fail Failure.write_failed("the output is incomplete: {e.text()}")
+  match command {
+    :demand(folder) => print_demand(folder.path())
+    :plan(folder, plan) => print_plan(folder.path(), plan)
   }
 }
 
