@@ -1,5 +1,6 @@
 // Gives every agent a demand for both kinds of day, even where its own books have gaps.
 import ./fit { Curve, Fit }
+import ./histories { Histories }
 import ./history { DayKind, History, Sales }
 import ./network { Network }
 
@@ -13,7 +14,10 @@ pub table Basis     | warning: Str {
   no_history        | "no history"
 }
 
-pub data Demand { ordinary: Curve, market: Curve, basis: Basis }
+// What an agent's own books add up to. It has at most one day for each date that there is.
+pub data Record { days: u32 = 0, sellouts: u32 = 0, sold: Int = 0 }
+
+pub data Demand { ordinary: Curve, market: Curve, basis: Basis, record: Record = Record {} }
 
 pub fn Demand.on(self, kind: DayKind) -> Curve {
   if kind is :market { @market } else { @ordinary }
@@ -30,37 +34,65 @@ fn basis_of(past: History) -> Basis {
   if has_only_sellouts(past.market) { :market_sold_out } else { :fitted }
 }
 
-fn own_demand(past: History, fitted: Fit) -> Demand? {
-  ordinary = try (fitted.ordinary else fitted.market)
+fn copies_sold(sales: Sales) -> Int {
+  sales.exact_total + sales.sellouts.sum(sellout => sellout.copies * sellout.days)
+}
+
+fn record_of(past: History) -> Record {
+  sellouts = past.ordinary.sellout_days() + past.market.sellout_days()
+  Record {
+    days: u32(past.ordinary.exact_days + past.market.exact_days + sellouts),
+    sellouts: u32(sellouts),
+    sold: copies_sold(past.ordinary) + copies_sold(past.market),
+  }
+}
+
+// `estimate` replaces `unknown` with a typical demand.
+const no_curve = Curve { mean: 0.0, spread: 1.0 }
+const unknown = Demand { ordinary: no_curve, market: no_curve, basis: :no_history }
+
+fn own_demand(past: History, fitted: Fit) -> Demand {
+  ordinary = (fitted.ordinary else fitted.market) else return unknown
   var market = fitted.market else ordinary
 
   // Market sellouts are only lower bounds, so they're no reason to expect less than on other days.
   if past.market.exact_days == 0 and market.mean < ordinary.mean { market = ordinary }
 
-  Demand { ordinary, market, basis: if fitted.is_settled { basis_of(past) } else { :unsettled } }
+  basis: Basis = if fitted.is_settled { basis_of(past) } else { :unsettled }
+  Demand { ordinary, market, basis, record: record_of(past) }
 }
 
-// The middle one by ordinary demand, or the larger of the middle two.
-fn typical(demands: [Demand]) -> Demand? {
-  if demands.is_empty() { return none }
-  middle = demands.sorted_by(demand => demand.ordinary.mean)[demands.size / 2]
-  Demand { ..middle, basis: :no_history }
+// The middle one of these agents by ordinary demand, or the larger of the middle two.
+fn typical(demands: [Demand], agents: [u32]) -> Demand? {
+  if agents.is_empty() { return none }
+  middle = demands[agents.sorted_by(agent => demands[agent].ordinary.mean)[agents.size / 2]]
+  Demand { ordinary: middle.ordinary, market: middle.market, basis: :no_history }
 }
 
 // Returns a demand for each agent. One that has no history, because it's new or the van never
 // reached it, is taken to be typical of its district, or failing that, of all districts.
-pub fn estimate(network: Network, histories: [History]) -> List<Demand> {
-  require histories.size == network.agents.size
+pub fn estimate(network: Network, histories: Histories) -> List<Demand> {
+  require histories.count() == network.agents.size
 
-  fits = fit.fit_all(histories)
-  own = List.filled_by(histories.size, agent => own_demand(histories[agent], fits[agent]))
-  overall = typical(own.filter_map(demand => demand)) else fail NoHistory {}
+  var demands = fit.fit_all(histories, unknown, own_demand)
+  if demands.all(demand => demand.basis is not :no_history) { return demands }
 
-  var by_district = List.filled(network.districts.size, List<Demand>())
+  var known = List<u32>(), by_district = List.filled(network.districts.size, List<u32>())
   for at, agent in network.agents {
-    if own[at] is some(demand) { by_district[agent.district].push(demand) }
+    if demands[at].basis is :no_history { continue }
+    known.push(u32(at))
+    by_district[agent.district].push(u32(at))
   }
 
-  stand_ins = by_district.map(demands => typical(demands) else overall)
-  List.filled_by(own.size, at => own[at] else stand_ins[network.agents[at].district])
+  // A stand-in is only worked out if it's needed.
+  var overall: Demand? = none, stand_ins = List<Demand?>.filled(by_district.size, none)
+  for at, agent in network.agents {
+    if demands[at].basis is not :no_history { continue }
+    edit local = stand_ins[agent.district]
+    if local is none { local = typical(demands, by_district[agent.district]) }
+    if local is none and overall is none { overall = typical(demands, known) }
+    demands[at] = (local else overall) else fail NoHistory {}
+  }
+
+  demands
 }

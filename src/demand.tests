@@ -7,7 +7,7 @@ fn demands_of(rows: [Str]) -> List<Demand> {
   var six = network.read_agents(agents)
   six.read_markets("district,day\nS,friday\nH,friday\nL,friday\n")
   text = "date,agent,delivered,returned,arrived\n" + rows.join("\n")
-  estimate(six, ledger.read_histories(text, six))
+  estimate(six, :listed(ledger.read_histories(text, six)))
 }
 
 fn means(demand: Demand) -> (F64, F64) { (demand.ordinary.mean, demand.market.mean) }

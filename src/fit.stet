@@ -6,6 +6,7 @@
 import masks
 import parallel
 import ./bell { Row, lanes }
+import ./histories { Histories }
 import ./history { History, Sales }
 
 // A few equal days would fit a spread of 0, so the dispersion also counts this many imaginary days
@@ -187,59 +188,71 @@ fn Lanes.fit(self, lane: Int, is_settled: Bool) -> Fit {
   }
 }
 
-const no_fit = Fit { ordinary: none, market: none, is_settled: true }
-
 // Fits the agents at these positions. As soon as one is done, the next takes its lane.
-fn fit_queue(histories: [History], queue: [Int], rounds: Int) -> List<Fit> {
-  var fits = List.filled(queue.size, no_fit), state = Lanes {}
-  var holders = [0; lanes], waiting = 0, free = u16.max_value(), settled = u16(0)
+fn fit_queue(histories: Histories, queue: [u32], rounds: Int, done: fn(Int, History, Fit)) {
+  var state = Lanes {}, pasts = List.filled(lanes, History()), holders = [0; lanes]
+  var waiting = 0, free = u16.max_value(), settled = u16(0)
   loop {
     while free != 0 {
       lane = free.trailing_zeros()
       bit = u16(1) << lane
       free ^= bit
-      if state.busy & bit != 0 { fits[holders[lane]] = state.fit(lane, settled & bit != 0) }
+      if state.busy & bit != 0 {
+        done(holders[lane], pasts[lane], state.fit(lane, settled & bit != 0))
+      }
+
       if waiting < queue.size {
-        state.load(lane, histories[queue[waiting]], rounds)
+        histories.load(queue[waiting], edit pasts[lane])
         state.busy |= bit
         holders[lane] = waiting
         waiting += 1
       } else {
-        state.load(lane, History(), rounds)
+        pasts[lane].clear()
         state.busy &= ~bit
       }
+
+      state.load(lane, pasts[lane], rounds)
     }
 
-    if state.busy == 0 { return fits }
+    if state.busy == 0 { return }
     (free, settled) = state.run()
   }
 }
 
-// The rounds that a fit takes grow with its days for each day that had returns.
-fn slowness(sales: Sales) -> Int { 16 * sales.days() / max(sales.exact_days, 1) }
-
-// A round costs as much as its lane with the most sizes of sellout, so like agents go together. Of
-// those, the slowest begin first.
-fn rank(past: History) -> Int {
-  sizes = past.ordinary.sellouts.size + past.market.sellouts.size
-  -(256 * sizes + min(max(slowness(past.ordinary), slowness(past.market)), 255))
+// Moves the item at each position to the one that `places` gives for it.
+fn move_to_places<T>(edit items: [T], take places: List<u32>) {
+  for at in 0..places.size {
+    while places[at] != at {
+      place = places[at]
+      items.swap(at, place)
+      places.swap(at, place)
+    }
+  }
 }
 
-// Returns a fit for each history, in the same order.
-pub fn fit_all(histories: [History], rounds: Int = max_rounds) -> List<Fit> {
+// Fits each agent, and returns what `summary` makes of that, in the agents' order.
+pub fn fit_all<T: Plain>(
+  histories: Histories,
+  blank: T,
+  summary: pure fn(History, Fit) -> T,
+  rounds: Int = max_rounds,
+) -> List<T> {
   require rounds > 0
 
-  ranks = parallel.map(histories, rank)
-  var order = List.filled_by(histories.size, agent => agent)
-  order.sort_by_int(agent => ranks[agent])
+  // A round costs as much as its lane with the most sizes of sellout, so like agents go together.
+  sizes = parallel.filled_by(histories.count(), agent => u32(histories.sellout_sizes(agent)))
+  var order = List.filled_by(sizes.size, agent => u32(agent))
+  order.sort_by_int(agent => -Int(sizes[agent]))
 
   // Lanes are idle at the end of a queue, but there have to be enough queues for the cores.
   length = (order.size / 32).clamp(lanes, 512)
-  queues = parallel.filled_by(order.size.ceil_div(length), queue => {
-    fit_queue(histories, order[queue * length..].first_items(length), rounds)
+  var results = List.filled(order.size, blank)
+  results.parallel_chunks(length, (first, edit part) => {
+    fit_queue(histories, order[first..][..part.size], rounds, (at, past, fitted) => {
+      part[at] = summary(past, fitted)
+    })
   })
 
-  var fits = List.filled(histories.size, no_fit)
-  for at, agent in order { fits[agent] = queues[at / length][at % length] }
-  fits
+  move_to_places(edit results, order)
+  results
 }

@@ -13,7 +13,12 @@ fn history_of(days: [Day]) -> History {
   past
 }
 
-fn fit_of(days: [Day]) -> Fit { fit_all([history_of(days)])[0] }
+fn fits_of(take histories: List<History>, rounds: Int = max_rounds) -> List<Fit> {
+  blank = Fit { ordinary: none, market: none, is_settled: false }
+  fit_all(:listed(histories), blank, (_, fitted) => fitted, rounds)
+}
+
+fn fit_of(days: [Day]) -> Fit { fits_of([history_of(days)])[0] }
 
 fn ordinary_curve(days: [Day]) -> Curve { fit_of(days).ordinary else panic("it has ordinary days") }
 
@@ -61,7 +66,7 @@ fn days_of(days: [AnyDay]) -> List<Day> {
 
 test "the lanes give the plain version's answers" (seed: u32, count: u8) {
   stands = any_stands(seed, count % 40)
-  fits = fit_all(stands.map(days => history_of(days)))
+  fits = fits_of(stands.map(days => history_of(days)))
   expect fits.size == stands.size
   for at, days in stands { expect_plain_answer(days, fits[at]) }
 }
@@ -72,8 +77,15 @@ test "they do so for sales of any size" (drawn: AnyDays) {
 
 test "a fit doesn't depend on its neighbors" (seed: u32) {
   stands = any_stands(seed, 19)
-  fits = fit_all(stands.map(days => history_of(days)))
+  fits = fits_of(stands.map(days => history_of(days)))
   for at, days in stands { expect fits[at] == fit_of(days) }
+}
+
+test "nor on who had its lane before" {
+  histories = any_stands(1, 1100).map(days => history_of(days))
+  for at, fitted in fits_of(histories) {
+    if at % 7 == 0 { expect [fitted] == fits_of([histories[at]]) }
+  }
 }
 
 test "demand is never put below average sales" (drawn: AnyDays, is_market: Bool) {
@@ -113,5 +125,5 @@ test "an agent that always sells out gets a finite estimate, above its largest s
 
 test "a fit that runs out of rounds says so" {
   histories = [history_of(exact([40]) + sellouts(20, 50)), history_of(exact([40, 42]))]
-  expect fit_all(histories, rounds: 5).map(fit => fit.is_settled) == [false, true]
+  expect fits_of(histories, rounds: 5).map(fit => fit.is_settled) == [false, true]
 }

@@ -38,7 +38,11 @@ pub fn Sales.sellout_days(self) -> Int { @sellouts.sum(sellout => sellout.days) 
 
 pub fn Sales.days(self) -> Int { @exact_days + @sellout_days() }
 
-pub fn Sales.add_sellouts(edit self, copies: Copies, days: Int) {
+pub inline fn Sales.add_sellouts(edit self, copies: Copies, days: Int) {
+  if @sellouts.last() is some(largest) and largest.copies < copies {
+    return @sellouts.push(Sellout { copies, days })
+  }
+
   at = @sellouts.partition_point(sellout => sellout.copies < copies)
   if at < @sellouts.size and @sellouts[at].copies == copies {
     @sellouts[at].days += days
@@ -62,12 +66,25 @@ pub inline fn Sales.add(edit self, readers: Readers) {
   }
 }
 
+fn Sales.clear(edit self) {
+  (@exact_days, @exact_total, @exact_squares) = (0, 0, 0)
+  @sellouts.clear()
+}
+
 pub data History { ordinary: Sales = Sales {}, market: Sales = Sales {} }
 
 pub fn History.new() -> History { History {} }
 
 pub fn History.on(self, kind: DayKind) -> edit Sales {
   if kind is :market { @market } else { @ordinary }
+}
+
+pub fn History.sellout_sizes(self) -> Int { @ordinary.sellouts.size + @market.sellouts.size }
+
+// Keeps the lists' memory.
+pub fn History.clear(edit self) {
+  @ordinary.clear()
+  @market.clear()
 }
 
 pub fn History.add(edit self, kind: DayKind, delivery: Delivery) {

@@ -6,7 +6,8 @@ import time { Date }
 import ./allocation { BundleSize, PrintRun }
 import ./batch { GaveUp }
 import ./demand { Demand }
-import ./history { Copies, History }
+import ./histories { Histories }
+import ./history { Copies }
 import ./ledger
 import ./network { Network }
 import ./packing
@@ -42,7 +43,7 @@ fn read_sheet<T: Owned>(folder: Path, name: Str, parse: fn(Str) -> T fails Mista
 }
 
 // A pipe can only be read once, so that's left for the plain reader.
-fn read_quickly(path: Path, network: Network) -> List<History>? {
+fn read_quickly(path: Path, network: Network) -> Histories? {
   {
     if io.stat(path)?.kind != :file { return none }
     file = io.open(path)
@@ -60,21 +61,25 @@ fn read_quickly(path: Path, network: Network) -> List<History>? {
   }
 }
 
-// `histories` and `demands` have an item for each of the network's agents.
-type Books { network: Network, histories: List<History>, demands: List<Demand> }
+fn read_deliveries(folder: Path, network: Network) -> Histories {
+  if read_quickly("{folder}/deliveries.csv", network) is some(histories) { return histories }
+  :listed(read_sheet(folder, "deliveries.csv", text => ledger.read_histories(text, network)))
+}
+
+// `demands` has an item for each of the network's agents.
+type Books { network: Network, demands: List<Demand> }
 
 fn read_books(folder: Path) -> Books {
   var agents = read_sheet(folder, "agents.csv", text => network.read_agents(text))
   read_sheet(folder, "markets.csv", text => agents.read_markets(text))
-  histories = read_quickly("{folder}/deliveries.csv", agents)
-    else read_sheet(folder, "deliveries.csv", text => ledger.read_histories(text, agents))
+  histories = read_deliveries(folder, agents)
   demands = demand.estimate(agents, histories) catch _ {
     fail Failure.bad_books(
       "deliveries.csv: no delivery has both arrived and had its returns counted"
     )
   }
 
-  Books { network: agents, histories, demands }
+  Books { network: agents, demands }
 }
 
 fn print(fill: fn(fn([u8]) fails io.Error) fails io.Error) {
@@ -85,7 +90,7 @@ fn print(fill: fn(fn([u8]) fails io.Error) fails io.Error) {
 
 fn print_demand(folder: Path) {
   books = read_books(folder)
-  print(add => report.demand_table(books.network, books.histories, books.demands, add))
+  print(add => report.demand_table(books.network, books.demands, add))
 }
 
 fn print_run_of(plan: Plan) -> PrintRun {

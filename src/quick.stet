@@ -3,11 +3,11 @@
 // It never says what's wrong with the books. When in doubt it gives up, and leaves them to
 // `ledger.read_histories`. Otherwise it finds just the histories which that does.
 import cores
-import parallel
 import time { Date }
 import ./batch { Batch, GaveUp }
 import ./cell
-import ./history { History, Readers }
+import ./histories { Histories }
+import ./history { Readers }
 import ./ledger
 import ./lines { DateWords, Keys, Lines, id_start, margin }
 import ./network { Network }
@@ -210,7 +210,7 @@ pub fn read_histories(
   file_size: Size,
   network: Network,
   split: Split,
-) -> List<History> {
+) -> Histories {
   layout = read_layout(read_at, network)
   count = batch.stripes_for(network)
   var stripes =
@@ -234,5 +234,5 @@ pub fn read_histories(
 
   var done = List<Stripe>()
   for one in take stripes { done.push(take one.stripe) }
-  parallel.filled_by(network.agents.size, agent => done[agent / batch.stripe_size].history(agent))
+  :tallied(network.agents.size, done)
 }

@@ -1,4 +1,5 @@
 import random
+import ./history { History }
 
 const header = "date,agent,delivered,returned,arrived\n"
 
@@ -21,13 +22,19 @@ fn network_of(agents: Int) -> Network {
 }
 
 fn read_quickly(bytes: [u8], stands: Network, split: Split) -> List<History>? {
-  read_histories((at, edit buffer) => {
-    found = bytes[at..].first_items(buffer.size)
-    buffer[..found.size].copy_from(found)
-    found.size
+  found = read_histories((at, edit buffer) => {
+    piece = bytes[at..].first_items(buffer.size)
+    buffer[..piece.size].copy_from(piece)
+    piece.size
   }, bytes.size, stands, split) catch _ {
-    none
+    return none
   }
+
+  var past = History()
+  List.filled_by(found.count(), agent => {
+    found.load(agent, edit past)
+    copy past
+  })
 }
 
 fn read_plainly(bytes: [u8], stands: Network) -> List<History>? {

@@ -5,14 +5,9 @@ import printf
 import time { Date }
 import unicode
 import ./allocation { PrintRun }
-import ./demand { Demand }
-import ./history { History, Sales }
+import ./demand { Demand, Record }
 import ./network { Network }
 import ./packing { Load, Stop }
-
-fn copies_sold(sales: Sales) -> Int {
-  sales.exact_total + sales.sellouts.sum(sellout => sellout.copies * sellout.days)
-}
 
 // Passes on the texts in order. They're made on all cores, but only a few are held at a time.
 fn add_each<E>(count: Size, text_of: pure fn(Int) -> Text, add: fn([u8]) fails E) {
@@ -24,13 +19,12 @@ fn add_each<E>(count: Size, text_of: pure fn(Int) -> Text, add: fn([u8]) fails E
   }
 }
 
-fn write_demand(edit out: csv.Writer, id: Str, past: History, demand: Demand) {
-  days = past.ordinary.days() + past.market.days()
-  sold = copies_sold(past.ordinary) + copies_sold(past.market)
+fn write_demand(edit out: csv.Writer, id: Str, demand: Demand) {
+  Record { days, sellouts, sold } = demand.record
   out.write_row([
     printf.replace_control_chars(id),
     "{days}",
-    "{past.ordinary.sellout_days() + past.market.sellout_days()}",
+    "{sellouts}",
     if days == 0 { "" } else { (F64(sold) / F64(days)).to_fixed(1) },
     demand.ordinary.mean.to_fixed(1),
     demand.market.mean.to_fixed(1),
@@ -39,18 +33,13 @@ fn write_demand(edit out: csv.Writer, id: Str, past: History, demand: Demand) {
 }
 
 // A CSV row for each agent, with what it sold beside what it could have.
-pub fn demand_table<E>(
-  network: Network,
-  histories: [History],
-  demands: [Demand],
-  add: fn([u8]) fails E,
-) {
+pub fn demand_table<E>(network: Network, demands: [Demand], add: fn([u8]) fails E) {
   add("agent,days,sellouts,average_sold,ordinary_demand,market_demand,warning\n")
   rows_in_text = 64
   add_each(demands.size.ceil_div(rows_in_text), number => {
     var out = csv.Writer.for_people(',', line_ending: :lf)
     for at in number * rows_in_text..min((number + 1) * rows_in_text, demands.size) {
-      write_demand(edit out, network.id(at), histories[at], demands[at])
+      write_demand(edit out, network.id(at), demands[at])
     }
 
     out.take_text()

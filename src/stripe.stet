@@ -82,9 +82,16 @@ pub fn Stripe.add(edit self, rows: Batch) {
   for stray in rows.strays[@first_agent / stripe_size] { @add_stray(stray) }
 }
 
-pub fn Stripe.history(self, agent: Int) -> History {
+// A size counts twice if it came both on a page and as a stray.
+pub fn Stripe.sellout_sizes(self, agent: Int) -> Int {
   at = agent - @first_agent
-  var past = if @strays.is_empty() { History() } else { @strays[at] }
+  @tallies[at / tally.width].sellout_sizes(at % tally.width)
+    + (@strays.get(at)?.sellout_sizes() else 0)
+}
+
+// Replaces `past` with the agent's history.
+pub fn Stripe.load(self, agent: Int, edit past: History) {
+  at = agent - @first_agent
+  if @strays.is_empty() { past.clear() } else { past = @strays[at] }
   @tallies[at / tally.width].add_to(at % tally.width, edit past)
-  past
 }

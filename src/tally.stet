@@ -123,12 +123,29 @@ pub simd fn Tally.add(edit self, pages: Pages, first: Size) -> [u64; most_pages_
   filled
 }
 
-fn Shelf.add_to(self, edit past: History) {
-  for at, sellout in @cells {
-    if sellout == 0 { break }
-    edit sales = past.on(if sellout & market_bit != 0 { :market } else { :ordinary })
-    sales.add_sellouts(Int(sellout >> sold_shift), @days[at])
+inline fn Shelf.used(self) -> Int { masks.bitmask_x32(k => @cells[k] != 0).count_ones() }
+
+// A history takes sellouts fastest in order. Each one's place is the number that are below it.
+simd fn Shelf.add_to(self, edit past: History) {
+  simd512.enable()
+  var keys = [u16(0); shelf_size], order = [u8(0); shelf_size]
+  for k in 0..shelf_size {
+    keys[k] = if @cells[k] == 0 { u16.max_value() } else { @cells[k].rotate_right(1) }
   }
+
+  used = @used()
+  for at in 0..used {
+    order[masks.bitmask_x32(k => keys[k] < keys[at]).count_ones()] = u8(at)
+  }
+
+  for at in order[..used] {
+    edit sales = past.on(if @cells[at] & market_bit != 0 { :market } else { :ordinary })
+    sales.add_sellouts(Int(@cells[at] >> sold_shift), @days[at])
+  }
+}
+
+pub fn Tally.sellout_sizes(self, lane: Int) -> Int {
+  @shelves[lane].used() + (@more_shelves.get(lane)?.sum(shelf => shelf.used()) else 0)
 }
 
 // Adds one lane's days to its agent's history.
