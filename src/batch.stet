@@ -4,6 +4,7 @@ import ./cell
 import ./history { Readers }
 import ./lines
 import ./network { Network }
+import ./pieces { GaveUp }
 import ./tally { Pages }
 
 // The agents whose tallies share a lock.
@@ -21,9 +22,6 @@ pub type Batch {
   stride: Size,
   rows: Int = 0,
 }
-
-// The quick reader can't vouch for the books. They may have a mistake, or only be odd.
-pub data GaveUp {}
 
 pub fn stripes_for(network: Network) -> Int { network.agents.size.ceil_div(stripe_size) }
 

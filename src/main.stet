@@ -4,13 +4,13 @@ import io
 import system
 import time { Date }
 import ./allocation { BundleSize, PrintRun }
-import ./batch { GaveUp }
 import ./demand { Demand }
 import ./histories { Histories }
 import ./history { Copies }
 import ./ledger
 import ./network { Network }
 import ./packing
+import ./pieces { GaveUp }
 import ./quick
 import ./report { Night }
 import ./sheet { Mistake }
@@ -51,9 +51,8 @@ fn read_quickly(path: Path, network: Network) -> Histories? {
     file.fail_if_changed(
       () => quick.read_histories(
         (at, edit buffer) => file.read_at(at, edit buffer) catch _ { fail GaveUp {} },
-        size,
         network,
-        quick.split_for(size),
+        pieces.split_for(size),
       )
     )
   } catch _ {

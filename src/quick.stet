@@ -4,13 +4,14 @@
 // `ledger.read_histories`. Otherwise it finds just the histories which that does.
 import cores
 import time { Date }
-import ./batch { Batch, GaveUp }
+import ./batch { Batch }
 import ./cell
 import ./histories { Histories }
 import ./history { Readers }
 import ./ledger
-import ./lines { DateWords, Keys, Lines, id_start, margin }
+import ./lines { DateWords, Keys, Lines, id_start }
 import ./network { Network }
+import ./pieces { Dealer, GaveUp, Piece, Split }
 import ./stripe { Stripe }
 
 // The first Int of each operation picks the stripe.
@@ -27,15 +28,7 @@ LockedStripe is Stripes {
   }
 }
 
-// How the work is divided. A piece is what's read at once, and a line has to fit in one.
-pub data Split { parts: Int, piece_size: Size } where parts > 0
-
-// A piece stays in a core's own cache.
-const piece_size = 128 * 1024
-
-pub fn split_for(file_size: Size) -> Split {
-  Split { parts: min(cores.count(), 1 + file_size / (4 * piece_size)), piece_size }
-}
+locked port Deals = Dealer { next }
 
 // What every core needs to know. `header` is the file's first line, with its ending. There are keys
 // if `Lines` can read such a file.
@@ -143,81 +136,45 @@ fn Reader.add_scanned(edit self, piece: [u8], decoded: Lines, keys: Keys) {
   }
 }
 
-// Adds the lines between the newlines at `first` and `last`.
-fn Reader.add_lines(edit self, piece: [u8], first: Size, last: Size, edit scratch: Lines) {
+fn Reader.add_piece(edit self, piece: Piece, edit scratch: Lines) {
   layout = @layout
   if layout.keys is some(keys) {
-    var at = first
-    while at < last {
-      scratch.scan(piece, at, last, layout.is_crlf)
-      @add_scanned(piece, scratch, keys)
+    var at = piece.first
+    while at < piece.last {
+      scratch.scan(piece.bytes, at, piece.last, layout.is_crlf)
+      @add_scanned(piece.bytes, scratch, keys)
       at = scratch.ends[scratch.count]
     }
   } else {
-    @odd_lines.extend(piece[first + 1..last + 1])
+    @odd_lines.extend(piece.lines())
   }
 
   @add_odd_lines()
 }
 
-// Adds each line that comes after a newline in `from..to`.
-fn Reader.add_part(
-  edit self,
-  read_at: fn(Int, edit [u8]) -> Int fails GaveUp,
-  from: Int,
-  to: Int,
-  size: Size,
-) {
-  var buffer = List.filled(margin + size + margin, u8(0)), scratch = Lines(), at = from
-  while at < to {
-    edit piece = buffer[margin..]
-    var end = read_at(at, edit piece[..size])
-    is_last = end < size
-    if is_last and not piece[..end].ends_with("\n") {
-      if piece[..end].ends_with("\r") { fail GaveUp {} }
-      piece[end] = '\n'
-      end += 1
-    }
-
-    first = piece[..end].find('\n') else fail GaveUp {}
-    if at + first >= to { return }
-    var last = piece[..end].find_last('\n') else first
-    if to - at < last { last = to - at + piece[to - at..end].find_or_end('\n') }
-    @add_lines(buffer, margin + first, margin + last, edit scratch)
-    if is_last { return }
-    if last == 0 { fail GaveUp {} }
-    at += last
-  }
-}
-
 // An id with one of these has to be quoted.
 const needs_quotes = ascii_set(",\"\r\n")
 
-fn read_layout(read_at: fn(Int, edit [u8]) -> Int fails GaveUp, network: Network) -> Layout {
-  var header = List.filled(4096, u8(0))
-  size = read_at(0, edit header)
-  header.truncate(1 + (header[..size].find('\n') else fail GaveUp {}))
+fn layout_of(take header: List<u8>, network: Network) -> Layout {
   is_usual = ledger.has_usual_columns(header.utf8() else fail GaveUp {}) catch _ { fail GaveUp {} }
   has_plain_ids = network.ids.labels.text.find_in(needs_quotes) is none
   is_crlf = header.ends_with("\r\n")
   Layout { header, is_crlf, keys: if is_usual and has_plain_ids { Keys(network) } else { none } }
 }
 
-// Returns a history for each of the network's agents. `read_at` fills its buffer from an offset,
-// unless the file ends first.
+// Returns a history for each of the network's agents.
 pub fn read_histories(
   read_at: concurrent fn(Int, edit [u8]) -> Int fails GaveUp,
-  file_size: Size,
   network: Network,
   split: Split,
 ) -> Histories {
-  layout = read_layout(read_at, network)
+  layout = layout_of(pieces.read_header(read_at), network)
   count = batch.stripes_for(network)
   var stripes =
     List.filled_by(count, number => LockedStripe { stripe: Stripe(number, network.agents.size) })
-  with Stripes = edit stripes {
-    _ = cores.map(List.filled_by(split.parts, part => part), part => {
-      first_stripe = part * count / split.parts
+  with Stripes = edit stripes, Deals = Dealer(split) {
+    _ = cores.map(List.filled_by(split.workers, worker => worker), worker => {
+      first_stripe = worker * count / split.workers
       var reader = Reader {
         network,
         layout,
@@ -226,8 +183,12 @@ pub fn read_histories(
         odd_lines: layout.header,
       }
 
-      (from, to) = (file_size * part / split.parts, file_size * (part + 1) / split.parts)
-      reader.add_part(read_at, from, to, split.piece_size)
+      var piece = Piece(), scratch = Lines()
+      while Deals.next(worker) is some(number) {
+        piece.read(read_at, split, number)
+        reader.add_piece(piece, edit scratch)
+      }
+
       reader.flush()
     })
   }

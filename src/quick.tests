@@ -1,4 +1,5 @@
 import random
+import ./fake_file { read_from }
 import ./history { History }
 
 const header = "date,agent,delivered,returned,arrived\n"
@@ -21,12 +22,15 @@ fn network_of(agents: Int) -> Network {
   stands
 }
 
-fn read_quickly(bytes: [u8], stands: Network, split: Split) -> List<History>? {
-  found = read_histories((at, edit buffer) => {
-    piece = bytes[at..].first_items(buffer.size)
-    buffer[..piece.size].copy_from(piece)
-    piece.size
-  }, bytes.size, stands, split) catch _ {
+type Cuts { workers: Int, piece_size: Size }
+
+fn read_quickly(bytes: [u8], stands: Network, cuts: Cuts) -> List<History>? {
+  split = Split { file_size: bytes.size, piece_size: cuts.piece_size, workers: cuts.workers }
+  found = read_histories(
+    (at, edit buffer) => read_from(bytes, at, edit buffer),
+    stands,
+    split,
+  ) catch _ {
     return none
   }
 
@@ -41,8 +45,8 @@ fn read_plainly(bytes: [u8], stands: Network) -> List<History>? {
   ledger.read_histories(try bytes.utf8(), stands) catch _ { none }
 }
 
-fn any_split(edit rng: random.Rng) -> Split {
-  Split { parts: rng.between(1, 5), piece_size: if rng.chance(0.5) { 100 } else { 20_000 } }
+fn any_cuts(edit rng: random.Rng) -> Cuts {
+  Cuts { workers: rng.between(1, 5), piece_size: if rng.chance(0.5) { 100 } else { 20_000 } }
 }
 
 // A row's last three cells.
@@ -113,7 +117,7 @@ test "sound books give the plain reader's histories" (seed: u32) {
 
   stands = network_of(agents)
   bytes = any_file(edit rng, any_rows(edit rng, agents, days))
-  found = read_quickly(bytes, stands, any_split(edit rng))
+  found = read_quickly(bytes, stands, any_cuts(edit rng))
   expect found is not none and found == read_plainly(bytes, stands)
 }
 
@@ -131,7 +135,7 @@ test "damaged books are never read in another way" (seed: u32) {
       else => { bytes.remove(at) }
     }
 
-    found = read_quickly(bytes, stands, any_split(edit rng))
+    found = read_quickly(bytes, stands, any_cuts(edit rng))
     expect found is none or found == read_plainly(bytes, stands)
   }
 }
@@ -143,13 +147,13 @@ test "a repeated day is noticed wherever it is" (seed: u32) {
   row = copy (rng.choice(rows) else return)
   repeat = "{row[..11]}{row[11..].cut(',').0},{any_delivery(edit rng)}"
   rows.insert(rng.between(0, rows.size), repeat)
-  expect read_quickly(any_file(edit rng, rows), network_of(agents), any_split(edit rng)) is none
+  expect read_quickly(any_file(edit rng, rows), network_of(agents), any_cuts(edit rng)) is none
 }
 
 test "a line inside a quoted cell isn't taken for a row" {
   text = "{header}2027-01-01,A0,\"\n2027-01-02,A0,50,0,\n\",,no\n2027-01-03,A0,50,5,\n"
   stands = network_of(1)
-  found = read_quickly(text, stands, Split { parts: each(1..6), piece_size: each(30, 50, 200) })
+  found = read_quickly(text, stands, Cuts { workers: each(1..6), piece_size: each(30, 50, 200) })
   expect found is none or found == read_plainly(text, stands)
 }
 
@@ -159,6 +163,6 @@ test "cores can add their batches in any order" {
   bytes = any_file(edit rng, any_rows(edit rng, 3, 110))
   expected = read_plainly(bytes, stands)
   simulate(() => {
-    expect read_quickly(bytes, stands, Split { parts: 3, piece_size: 500 }) == expected
+    expect read_quickly(bytes, stands, Cuts { workers: 3, piece_size: 500 }) == expected
   })
 }

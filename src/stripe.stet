@@ -1,7 +1,8 @@
 // The days so far of a run of agents. Each core adds its batches to every stripe.
 import time { Date }
-import ./batch { Batch, GaveUp, Stray, stripe_size }
+import ./batch { Batch, Stray, stripe_size }
 import ./history { History }
+import ./pieces { GaveUp }
 import ./tally { Tally }
 
 const tallies_in_stripe = stripe_size / tally.width
@@ -35,10 +36,12 @@ fn Register.add(edit self, date: Date, agents: AgentSet) {
   }
 }
 
-// `strays` has a history for each agent, but is empty until the first stray comes.
+// `strays` has a history for each agent, but is empty until the first stray comes. The first batch
+// makes the tallies, so that the cores share that work.
 pub type Stripe {
   first_agent: Size,
-  tallies: List<Tally>,
+  agents: Size,
+  tallies: List<Tally> = [],
   pages_added: Int = 0,
   strays: List<History> = [],
   register: Register,
@@ -49,11 +52,7 @@ pub fn Stripe.new(number: Size, all_agents: Size) -> Stripe {
   agents = min(all_agents - first_agent, stripe_size)
   var everyone = [u64(0); tallies_in_stripe]
   for at in 0..agents { everyone[at / tally.width] |= u64(1) << (at % tally.width) }
-  Stripe {
-    first_agent,
-    tallies: List.filled(agents.ceil_div(tally.width), Tally()),
-    register: Register { everyone },
-  }
+  Stripe { first_agent, agents, register: Register { everyone } }
 }
 
 fn Stripe.add_stray(edit self, stray: Stray) {
@@ -61,7 +60,7 @@ fn Stripe.add_stray(edit self, stray: Stray) {
   var alone = [u64(0); tallies_in_stripe]
   alone[at / tally.width] = u64(1) << (at % tally.width)
   @register.add(stray.date, alone)
-  @strays.grow_to(@tallies.size * tally.width, History())
+  @strays.grow_to(@agents, History())
   @strays[at].on(if stray.is_market { :market } else { :ordinary }).add(stray.readers)
 }
 
@@ -71,6 +70,8 @@ pub fn Stripe.add(edit self, rows: Batch) {
   @pages_added += pages.count
   if @pages_added > tally.most_pages { fail GaveUp {} }
 
+  @tallies.reserve_exact(@agents.ceil_div(tally.width) - @tallies.size)
+  @tallies.grow_to(@agents.ceil_div(tally.width), Tally())
   var present = [[u64(0); tallies_in_stripe]; tally.most_pages_at_once]
   for at, edit counts in @tallies {
     for page, lanes in counts.add(pages, @first_agent + at * tally.width) {
