@@ -10,6 +10,8 @@ pub inline fn Labels.at(self, number: Int) -> Str {
   @text[if number == 0 { 0 } else { @ends[number - 1] }..@ends[number]]
 }
 
+pub fn Labels.reserve(edit self, bytes: Size) { @text.reserve(bytes) }
+
 pub fn Labels.push(edit self, label: Str) {
   @text.add(label)
   @ends.push(@text.size)
@@ -54,6 +56,7 @@ pub fn Index.find(self, label: [u8]) -> Int? {
 
 // Makes room for this many labels in all.
 pub fn Index.reserve(edit self, count: Size) {
+  @labels.ends.reserve(max(count - @labels.count(), 0))
   if 3 * count <= 2 * @slots.size { return }
   @slots = List.filled(1 << (3 * count / 2).bit_width(), u32(0))
   for number in 0..@labels.count() { @slots[@slot_for(@labels.at(number))] = u32(number + 1) }
@@ -61,7 +64,7 @@ pub fn Index.reserve(edit self, count: Size) {
 
 // Returns the label's number, which is the next one if it's new.
 pub fn Index.add(edit self, label: Str) -> Int {
-  @reserve(@labels.count() + 1)
+  if 3 * @labels.count() + 3 > 2 * @slots.size { @reserve(@labels.count() + 1) }
   slot = @slot_for(label)
   if @slots[slot] == 0 {
     @labels.push(label)

@@ -10,7 +10,7 @@ import ./history { Copies }
 import ./ledger
 import ./network { Network }
 import ./packing
-import ./pieces { GaveUp }
+import ./pieces { GaveUp, Split }
 import ./quick
 import ./report { Night }
 import ./sheet { Mistake }
@@ -42,26 +42,36 @@ fn read_sheet<T: Owned>(folder: Path, name: Str, parse: fn(Str) -> T fails Mista
   }
 }
 
-// A pipe can only be read once, so that's left for the plain reader.
-fn read_quickly(path: Path, network: Network) -> Histories? {
+// Returns none if `read` gives up or fails, and the plain reader then says what's wrong, if
+// anything is. A pipe can only be read once, so that's left for it too.
+fn read_quickly<T: Owned>(path: Path, read: fn(io.File, Split) -> T fails GaveUp) -> T? {
   {
     if io.stat(path)?.kind != :file { return none }
     file = io.open(path)
-    size = file.size()
-    file.fail_if_changed(
-      () => quick.read_histories(
-        (at, edit buffer) => file.read_at(at, edit buffer) catch _ { fail GaveUp {} },
-        network,
-        pieces.split_for(size),
-      )
-    )
+    file.fail_if_changed(() => read(file, pieces.split_for(file.size())))
   } catch _ {
-    none  // The plain reader will say what's wrong, if anything is.
+    none
   }
 }
 
+fn read_at(file: io.File, at: Int, edit buffer: [u8]) -> Int {
+  file.read_at(at, edit buffer) catch _ { fail GaveUp {} }
+}
+
+fn read_agents(folder: Path) -> Network {
+  found = read_quickly("{folder}/agents.csv", (file, split) => {
+    quick.read_agents((at, edit buffer) => read_at(file, at, edit buffer), split)
+  })
+
+  found else read_sheet(folder, "agents.csv", text => network.read_agents(text))
+}
+
 fn read_deliveries(folder: Path, network: Network) -> Histories {
-  if read_quickly("{folder}/deliveries.csv", network) is some(histories) { return histories }
+  found = read_quickly("{folder}/deliveries.csv", (file, split) => {
+    quick.read_histories((at, edit buffer) => read_at(file, at, edit buffer), network, split)
+  })
+
+  if take found is some(histories) { return histories }
   :listed(read_sheet(folder, "deliveries.csv", text => ledger.read_histories(text, network)))
 }
 
@@ -69,7 +79,7 @@ fn read_deliveries(folder: Path, network: Network) -> Histories {
 type Books { network: Network, demands: List<Demand> }
 
 fn read_books(folder: Path) -> Books {
-  var agents = read_sheet(folder, "agents.csv", text => network.read_agents(text))
+  var agents = read_agents(folder)
   read_sheet(folder, "markets.csv", text => agents.read_markets(text))
   histories = read_deliveries(folder, agents)
   demands = demand.estimate(agents, histories) catch _ {

@@ -12,13 +12,13 @@ pub data Agent { district: u32, van: u32 }
 pub data District { name: Text, weekly_markets: u8 = 0, fairs: Set<Date> = Set() }
 
 // Every list is in the order of agents.csv. `market_weekdays` repeats the `weekly_markets` of each
-// agent's district.
+// agent's district. `names` is in several lists, if several cores read them.
 pub type Network {
   pub readonly agents: List<Agent>,
   pub readonly districts: List<District>,
   pub readonly vans: List<Text>,
   pub readonly ids: Index,
-  names: Labels,
+  names: List<Labels>,
   market_weekdays: List<u8>,
 }
 
@@ -60,33 +60,81 @@ fn Roll.list(self) -> List<Text> {
   List.filled_by(@names.labels.count(), at => "{@names.labels.at(at)}")
 }
 
-// The network has no market days until `read_markets` adds them.
-pub fn read_agents(text: Str) -> Network {
+// Adds the other's names, and returns their positions here.
+fn Roll.join(edit self, other: Roll) -> List<u32> {
+  other.list().map(name => u32(@names.add(name)))
+}
+
+// The agents in some consecutive rows of agents.csv.
+pub type Roster {
+  agents: List<Agent> = [],
+  ids: Index = Index(),
+  names: Labels = Labels(),
+  districts: Roll = Roll {},
+  vans: Roll = Roll {},
+}
+
+// `bytes` is about the size of the rows that it will be given.
+pub fn Roster.new(bytes: Size) -> Roster {
+  var roster = Roster {}
+  roster.names.reserve(bytes)
+  roster
+}
+
+// `text` begins with the header.
+pub fn Roster.add_rows(edit self, text: Str) {
   var rows = Sheet(text)
   (id_column, name_column) = (rows.column("agent"), rows.column("name"))
   (district_column, van_column) = (rows.column("district"), rows.column("van"))
-
-  var agents = List<Agent>(), ids = Index(), names = Labels(), districts = Roll {}, vans = Roll {}
   while rows.next() {
     id = rows.cell(id_column)
     if id.is_empty() { fail rows.mistake("the agent is blank") }
-    if ids.add(id) < agents.size { fail rows.mistake("agent \"{id}\" is listed twice") }
-    names.push(rows.cell(name_column))
-    agents.push(Agent {
-      district: districts.position_of(rows, district_column, "district"),
-      van: vans.position_of(rows, van_column, "van"),
+    if @ids.add(id) < @agents.size { fail rows.mistake("agent \"{id}\" is listed twice") }
+    @names.push(rows.cell(name_column))
+    @agents.push(Agent {
+      district: @districts.position_of(rows, district_column, "district"),
+      van: @vans.position_of(rows, van_column, "van"),
     })
   }
+}
 
-  if agents.is_empty() { fail Mistake { line: none, message: "there are no agents" } }
+// Joins the rosters, in order. The network has no market days until `read_markets` adds them.
+pub fn Network.new(take rosters: List<Roster>) -> Network {
+  count = rosters.sum(roster => roster.agents.size)
+  if count == 0 { fail Mistake { line: none, message: "there are no agents" } }
+
+  var agents = List<Agent>(), ids = Index(), names = List<Labels>()
+  var districts = Roll {}, vans = Roll {}
+  agents.reserve_exact(count)
+  ids.reserve(count)
+  for roster in take rosters {
+    (district_of, van_of) = (districts.join(roster.districts), vans.join(roster.vans))
+    for at, agent in roster.agents {
+      id = roster.ids.labels.at(at)
+      if ids.add(id) < agents.size {
+        fail Mistake { line: none, message: "agent \"{id}\" is listed twice" }
+      }
+
+      agents.push(Agent { district: district_of[agent.district], van: van_of[agent.van] })
+    }
+
+    names.push(take roster.names)
+  }
+
   Network {
-    market_weekdays: List.filled(agents.size, u8(0)),
     agents,
     districts: districts.list().map(name => District { name }),
     vans: vans.list(),
     ids,
     names,
+    market_weekdays: List.filled(count, u8(0)),
   }
+}
+
+pub fn read_agents(text: Str) -> Network {
+  var roster = Roster(text.size)
+  roster.add_rows(text)
+  Network([roster])
 }
 
 // Each row gives a district a weekly market, or a fair on one date.
@@ -113,7 +161,15 @@ pub fn Network.read_markets(edit self, text: Str) {
 
 pub inline fn Network.id(self, agent: Int) -> Str { @ids.labels.at(agent) }
 
-pub inline fn Network.name(self, agent: Int) -> Str { @names.at(agent) }
+pub fn Network.name(self, agent: Int) -> Str {
+  var list = 0, at = agent
+  while at >= @names[list].count() {
+    at -= @names[list].count()
+    list += 1
+  }
+
+  @names[list].at(at)
+}
 
 pub fn Network.find_agent(self, id: [u8]) -> Int? { @ids.find(id) }
 

@@ -1,7 +1,7 @@
-// Reads deliveries.csv on all cores, a piece at a time.
+// Reads agents.csv and deliveries.csv on all cores, a piece at a time.
 //
 // It never says what's wrong with the books. When in doubt it gives up, and leaves them to
-// `ledger.read_histories`. Otherwise it finds just the histories which that does.
+// `network.read_agents` and `ledger.read_histories`. Otherwise it finds just what they do.
 import cores
 import time { Date }
 import ./batch { Batch }
@@ -10,7 +10,7 @@ import ./histories { Histories }
 import ./history { Readers }
 import ./ledger
 import ./lines { DateWords, Keys, Lines, id_start }
-import ./network { Network }
+import ./network { Network, Roster }
 import ./pieces { Dealer, GaveUp, Piece, Split }
 import ./stripe { Stripe }
 
@@ -196,4 +196,27 @@ pub fn read_histories(
   var done = List<Stripe>()
   for one in take stripes { done.push(take one.stripe) }
   :tallied(network.agents.size, done)
+}
+
+// A piece that ends inside a quoted cell is refused here too.
+pub fn read_agents(
+  read_at: concurrent fn(Int, edit [u8]) -> Int fails GaveUp,
+  split: Split,
+) -> Network {
+  // The first line has to be the whole header, since every piece is read after it.
+  header = pieces.read_header(read_at)
+  var nobody = Roster(0)
+  nobody.add_rows(header.utf8() else fail GaveUp {}) catch _ { fail GaveUp {} }
+  rosters = cores.map(List.filled_by(split.workers, worker => split.share(worker)), share => {
+    var roster = Roster((share.end - share.first) * split.piece_size), piece = Piece()
+    for number in share.first..share.end {
+      piece.read(read_at, split, number)
+      bytes = concat([header, piece.lines()])
+      roster.add_rows(bytes.utf8() else fail GaveUp {}) catch _ { fail GaveUp {} }
+    }
+
+    roster
+  })
+
+  Network(rosters) catch _ { fail GaveUp {} }
 }

@@ -166,3 +166,36 @@ test "cores can add their batches in any order" {
     expect read_quickly(bytes, stands, Cuts { workers: 3, piece_size: 500 }) == expected
   })
 }
+
+// Everything that a network says of each agent.
+fn listing(stands: Network) -> List<Text> {
+  List.filled_by(stands.agents.size, at => {
+    (id, agent) = (stands.id(at), stands.agents[at])
+    places = "{agent} {stands.districts[agent.district].name} {stands.vans[agent.van]}"
+    "{id} {stands.find_agent(id) else -1} {stands.name(at)} {places}"
+  })
+}
+
+test "agents are read as the plain reader does, unless a row is odd" (seed: u32) {
+  var rng = random.new(seed), rows = ["agent,name,district,van"].map(row => "{row}")
+  districts = ["D1", " D1", "\u{095e}", "\u{092b}\u{093c}", "\"D,2\""]
+  for agent in 0..rng.between(1, 60) {
+    rows.push("{id_of(agent)},स्टॉल {agent},{districts[rng.below(5)]},V{rng.below(9)}")
+  }
+
+  is_odd = rng.chance(0.5)
+  odd_rows = ["A0,,D,V", "B,\"x\nC,,D,V\n\",D,V", "B,,,V", "B,,D", "", "\u{feff}A0,,D,V"]
+  if is_odd {
+    rows.insert(rng.between(0, rows.size), odd_rows[rng.below(6)])
+  }
+
+  text = rows.join("\n")
+  Cuts { workers, piece_size } = any_cuts(edit rng)
+  split = Split { file_size: text.size, piece_size, workers }
+  found = read_agents((at, edit buffer) => read_from(text, at, edit buffer), split) catch _ {
+    expect is_odd
+    return
+  }
+
+  expect listing(found) == listing(network.read_agents(text))
+}
