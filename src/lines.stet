@@ -75,7 +75,7 @@ pub fn Keys.new(network: Network) -> Keys {
 }
 
 inline fn Lines.note_newline(edit self, number: Int, text: [u8], block: Size, offset: Int) {
-  @ends[number] = u32.wrap(block + offset)
+  @ends[number] = u32(block + offset)
   @windows[number * window_size..][..window_size].copy_from(text[offset..][..window_size])
 }
 
@@ -85,6 +85,7 @@ inline fn Lines.find_newlines(edit self, text: [u8], first: Size, last: Size) {
   while block <= last and count <= most {
     near = text[block - before_newline..][..64 + window_size]
     var found = masks.bitmask_x64(k => near[before_newline + k] == '\n')
+    text.prefetch(block + 512)
     in_block = found.count_ones()
 
     // A block seldom has more than three, and noting a spare one costs less than a branch.
@@ -216,7 +217,7 @@ inline fn Lines.decode(edit self, first: Int, is_crlf: Bool) {
     high[k] = (words[4][k] ^ newlines) & shift_down(all_bits, 64 -% bits)
   }
 
-  for k in 0..lanes { @cells[first + k] = u16.wrap(cells[k]) }
+  for k in 0..lanes { @cells[first + k] = u16(cells[k]) }
   for k in 0..lanes { @id_sizes[first + k] = sizes[k] }
   for k in 0..lanes { @keys[0][first + k] = low[k] }
   for k in 0..lanes { @keys[1][first + k] = high[k] }

@@ -72,6 +72,7 @@ pub fn Piece.read(
     }
 
     wanted *= 2
+    if wanted > 1 << 30 { fail GaveUp {} }  // `Lines` keeps its places in 32 bits.
   }
 }
 

@@ -8,7 +8,7 @@ import ./history { History }
 pub const width = 64
 
 // A sum of this many pages' squared sales fits in a u32.
-pub const most_pages_at_once = 32
+pub const most_pages_at_once = 16
 
 // A count of this many days fits in a u16, and a total of their sales in a u32.
 pub const most_pages = 65_535
@@ -29,11 +29,14 @@ const shelf_size = 32
 // An agent's different sellouts as they were first seen, and then zeros.
 type Shelf { cells: [u16; shelf_size] = [0; shelf_size], days: [u16; shelf_size] = [0; shelf_size] }
 
-// Most agents need only one shelf. `more_shelves` is empty until some lane needs another.
+// `shelves` has each lane's first shelf, which is all that most need. The shelves are numbered
+// through both lists, and `next` has the number of the one after each, or 0. It's empty until one
+// is full.
 pub type Tally {
   exact: [ExactDays; 2] = [ExactDays {}; 2],
   shelves: [Shelf; width] = [Shelf {}; width],
-  more_shelves: List<List<Shelf>> = [],
+  more_shelves: List<Shelf> = [],
+  next: List<u16> = [],
 }
 
 pub fn Tally.new() -> Tally { Tally {} }
@@ -48,37 +51,50 @@ inline fn Shelf.count(edit self, sellout: u16) -> Bool {
   true
 }
 
-simd fn count_on_more_shelves(edit shelves: List<List<Shelf>>, lane: Int, sellout: u16) {
+simd fn Tally.count_on_later_shelf(edit self, lane: Int, sellout: u16) {
   hint.no_inline()
-  shelves.grow_to(width, [])
-  edit own = shelves[lane]
-  for edit shelf in own {
-    if shelf.count(sellout) { return }
-  }
+  @next.grow_to(width, 0)
+  var number = lane
+  loop {
+    if @next[number] == 0 {
+      @next[number] = u16(@next.size)
+      @next.push(0)
+      @more_shelves.push(Shelf {})
+    }
 
-  var shelf = Shelf {}
-  _ = shelf.count(sellout)
-  own.reserve_exact(1)
-  own.push(shelf)
+    number = @next[number]
+    if @more_shelves[number - width].count(sellout) { return }
+  }
+}
+
+inline fn Tally.for_each_shelf(self, lane: Int, visit: fn(Shelf)) {
+  visit(@shelves[lane])
+  var number = Int(@next.get(lane) else 0)
+  while number != 0 {
+    visit(@more_shelves[number - width])
+    number = @next[number]
+  }
 }
 
 // A running sum has its days above this bit, and the copies that they sold below it.
 const days_shift = 24
 
-// The sums can't wrap, by the choice of `most_pages_at_once`, and guards would cost more than they
-// do.
 inline fn Tally.add_exact_days(edit self, pages: Pages, first: Size) {
   for quarter in 0..width / 16 {
     var sums = [[u32(0); 16]; 2], squares = [[u32(0); 16]; 2]
     for page in 0..pages.count {
       cells = pages.cells[page * pages.stride + first + quarter * 16..][..16]
+
+      // The shelves are needed next, and another core may have had them last.
+      @shelves[quarter * 16 + page].cells.prefetch(0)
+      @shelves[quarter * 16 + page].days.prefetch(0)
       for k in 0..16 {
         flags = u32(cells[k]) & (exact_bit | market_bit)
         sold = u32(cells[k]) >> sold_shift
         for kind in 0..2 {
           is_counted = flags == exact_bit + u32(kind)
-          sums[kind][k] +%= if is_counted { sold | 1 << days_shift } else { 0 }
-          squares[kind][k] +%= if is_counted { sold * sold } else { 0 }
+          sums[kind][k] += if is_counted { sold | 1 << days_shift } else { 0 }
+          squares[kind][k] += if is_counted { sold * sold } else { 0 }
         }
       }
     }
@@ -102,6 +118,7 @@ inline fn Tally.add_exact_days(edit self, pages: Pages, first: Size) {
 // had a row.
 pub simd fn Tally.add(edit self, pages: Pages, first: Size) -> [u64; most_pages_at_once] {
   simd512.enable()
+  @add_exact_days(pages, first)
   var filled = [u64(0); most_pages_at_once]
   for page in 0..pages.count {
     at = page * pages.stride + first
@@ -113,13 +130,10 @@ pub simd fn Tally.add(edit self, pages: Pages, first: Size) -> [u64; most_pages_
     while sellouts != 0 {
       lane = masks.first_set_bit(sellouts)
       sellouts = masks.clear_first_set_bit(sellouts)
-      if not @shelves[lane].count(cells[lane]) {
-        count_on_more_shelves(edit @more_shelves, lane, cells[lane])
-      }
+      if not @shelves[lane].count(cells[lane]) { @count_on_later_shelf(lane, cells[lane]) }
     }
   }
 
-  @add_exact_days(pages, first)
   filled
 }
 
@@ -145,7 +159,9 @@ simd fn Shelf.add_to(self, edit past: History) {
 }
 
 pub fn Tally.sellout_sizes(self, lane: Int) -> Int {
-  @shelves[lane].used() + (@more_shelves.get(lane)?.sum(shelf => shelf.used()) else 0)
+  var sizes = 0
+  @for_each_shelf(lane, shelf => { sizes += shelf.used() })
+  sizes
 }
 
 // Adds one lane's days to its agent's history.
@@ -155,8 +171,5 @@ pub fn Tally.add_to(self, lane: Int, edit past: History) {
     sales.add_exact_days(exact.days[lane], exact.total[lane], Int(exact.squares[lane]))
   }
 
-  @shelves[lane].add_to(edit past)
-  if @more_shelves.get(lane) is some(shelves) {
-    for shelf in shelves { shelf.add_to(edit past) }
-  }
+  @for_each_shelf(lane, shelf => shelf.add_to(edit past))
 }
