@@ -27,11 +27,12 @@ pub fn stripes_for(network: Network) -> Int { network.agents.size.ceil_div(strip
 
 pub fn Batch.new(network: Network) -> Batch {
   stride = (network.agents.size + lines.lanes).round_up(tally.width)
-  Batch {
-    strays: List.filled(stripes_for(network), List<Stray>()),
-    cells: List.filled(tally.most_pages_at_once * stride, u16(0)),
-    stride,
-  }
+
+  // Room that's never used costs nothing, and the allocator gives a block of 2 MB back to the
+  // system when it's dropped. It would keep a smaller one, which the later steps can't use.
+  var cells = List<u16>()
+  cells.reserve_exact(max(tally.most_pages_at_once * stride, 1 << 20))
+  Batch { strays: List.filled(stripes_for(network), List<Stray>()), cells, stride }
 }
 
 pub fn Batch.pages(self) -> Pages { Pages { cells: @cells, count: @dates.size, stride: @stride } }
@@ -44,7 +45,7 @@ pub fn Batch.clear(edit self) {
 
 // Tallying takes as long for an empty page as for a full one. So if the dates are mixed, a batch
 // goes on until it has enough rows to pay for that.
-pub fn Batch.is_worth_adding(self) -> Bool { @rows >= @cells.size / 16 }
+pub fn Batch.is_worth_adding(self) -> Bool { @rows >= @stride }
 
 // Returns the date's page, which may be a new one, or none if they're all taken.
 pub fn Batch.page_for(edit self, date: Date, network: Network) -> Int? {
@@ -52,6 +53,7 @@ pub fn Batch.page_for(edit self, date: Date, network: Network) -> Int? {
   page = @dates.size
   if page == tally.most_pages_at_once { return none }
   @dates.push(date)
+  @cells.grow_to(@dates.size * @stride, 0)
   network.mark_market_days(date, edit @cells.chunk(page, @stride)[..network.agents.size])
   page
 }

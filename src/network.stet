@@ -68,7 +68,7 @@ fn Roll.join(edit self, other: Roll) -> List<u32> {
 // The agents in some consecutive rows of agents.csv.
 pub type Roster {
   agents: List<Agent> = [],
-  ids: Index = Index(),
+  ids: Labels = Labels(),
   names: Labels = Labels(),
   districts: Roll = Roll {},
   vans: Roll = Roll {},
@@ -81,15 +81,16 @@ pub fn Roster.new(bytes: Size) -> Roster {
   roster
 }
 
-// `text` begins with the header.
-pub fn Roster.add_rows(edit self, text: Str) {
+// `text` begins with the header. A repeated id is refused here, with its line, if `is_new` says so.
+pub fn Roster.add_rows(edit self, text: Str, is_new: fn(Str) -> Bool) {
   var rows = Sheet(text)
   (id_column, name_column) = (rows.column("agent"), rows.column("name"))
   (district_column, van_column) = (rows.column("district"), rows.column("van"))
   while rows.next() {
     id = rows.cell(id_column)
     if id.is_empty() { fail rows.mistake("the agent is blank") }
-    if @ids.add(id) < @agents.size { fail rows.mistake("agent \"{id}\" is listed twice") }
+    if not is_new(id) { fail rows.mistake("agent \"{id}\" is listed twice") }
+    @ids.push(id)
     @names.push(rows.cell(name_column))
     @agents.push(Agent {
       district: @districts.position_of(rows, district_column, "district"),
@@ -110,7 +111,7 @@ pub fn Network.new(take rosters: List<Roster>) -> Network {
   for roster in take rosters {
     (district_of, van_of) = (districts.join(roster.districts), vans.join(roster.vans))
     for at, agent in roster.agents {
-      id = roster.ids.labels.at(at)
+      id = roster.ids.at(at)
       if ids.add(id) < agents.size {
         fail Mistake { line: none, message: "agent \"{id}\" is listed twice" }
       }
@@ -132,8 +133,8 @@ pub fn Network.new(take rosters: List<Roster>) -> Network {
 }
 
 pub fn read_agents(text: Str) -> Network {
-  var roster = Roster(text.size)
-  roster.add_rows(text)
+  var roster = Roster(text.size), seen = Set<Text>()
+  roster.add_rows(text, id => seen.add(id))
   Network([roster])
 }
 

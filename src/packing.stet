@@ -10,6 +10,19 @@ pub data Load { stops: List<Stop> = [] }
 
 pub fn Load.bundles(self) -> Int { @stops.sum(stop => stop.bundles) }
 
+// Each has room for just its van's stops.
+fn empty_loads(network: Network) -> List<Load> {
+  claim result.size == network.vans.size and result.all(load => load.stops.is_empty())
+
+  var counts = List.filled(network.vans.size, 0)
+  for agent in network.agents { counts[agent.van] += 1 }
+  counts.map(count => {
+    var stops = List<Stop>()
+    stops.reserve_exact(count)
+    Load { stops }
+  })
+}
+
 // Returns a load for each of the network's vans, with its stops in the order of agents.csv.
 // `curves` has each agent's demand for the day.
 pub fn pack(network: Network, curves: [Curve], run: PrintRun) -> List<Load> {
@@ -32,7 +45,7 @@ pub fn pack(network: Network, curves: [Curve], run: PrintRun) -> List<Load> {
   }
 
   held = allocation.allocate(curves, run)
-  var loads = List.filled(network.vans.size, Load {})
+  var loads = empty_loads(network)
   for agent, bundles in held {
     invariant loads.sum(load => load.stops.sum(stop => stop.bundles)) == held[..agent].sum()
     invariant every other in 0..held.size {

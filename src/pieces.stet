@@ -9,12 +9,13 @@ pub data GaveUp {}
 // `piece_size` bytes.
 pub data Split { file_size: Size, piece_size: Size, workers: Int } where piece_size > 0, workers > 0
 
-// A piece stays in a core's own cache.
-const usual_piece_size = 128 * 1024
-
+// A piece stays in a core's own cache, and a short file isn't worth a core or a large buffer.
 pub fn split_for(file_size: Size) -> Split {
-  workers = min(cores.count(), 1 + file_size / (2 * usual_piece_size))
-  Split { file_size, piece_size: usual_piece_size, workers }
+  Split {
+    file_size,
+    piece_size: (file_size / 256).round_down(4096).clamp(16 * 1024, 128 * 1024),
+    workers: min(cores.count(), 1 + file_size / (256 * 1024)),
+  }
 }
 
 // The pieces from `first` up to `end`.

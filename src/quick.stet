@@ -206,13 +206,15 @@ pub fn read_agents(
   // The first line has to be the whole header, since every piece is read after it.
   header = pieces.read_header(read_at)
   var nobody = Roster(0)
-  nobody.add_rows(header.utf8() else fail GaveUp {}) catch _ { fail GaveUp {} }
+  nobody.add_rows(header.utf8() else fail GaveUp {}, _ => true) catch _ { fail GaveUp {} }
   rosters = cores.map(List.filled_by(split.workers, worker => split.share(worker)), share => {
     var roster = Roster((share.end - share.first) * split.piece_size), piece = Piece()
+    var bytes = copy header
     for number in share.first..share.end {
       piece.read(read_at, split, number)
-      bytes = concat([header, piece.lines()])
-      roster.add_rows(bytes.utf8() else fail GaveUp {}) catch _ { fail GaveUp {} }
+      bytes.truncate(header.size)
+      bytes.extend(piece.lines())
+      roster.add_rows(bytes.utf8() else fail GaveUp {}, _ => true) catch _ { fail GaveUp {} }
     }
 
     roster

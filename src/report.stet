@@ -138,6 +138,15 @@ fn Night.quick_table(self, lines: [Line]) -> Text? {
 fn Night.packing_list(self, van: Int, load: Load) -> Text {
   (name, bundles) = (printf.replace_control_chars(@network.vans[van]), load.bundles())
   noun = if bundles == 1 { "bundle" } else { "bundles" }
+
+  // A van's agents are scattered, so their memory is asked for all at once.
+  for stop in load.stops {
+    @demands.prefetch(stop.agent)
+    @network.agents.prefetch(stop.agent)
+    @network.id(stop.agent).bytes.prefetch(0)
+    @network.name(stop.agent).bytes.prefetch(0)
+  }
+
   lines = load.stops.map(stop => @line(stop))
   table = @quick_table(lines) else @table(lines)
   "Van {name}, {@date}: {bundles} {noun} of {@run.bundle_size}\n{table}\n"
