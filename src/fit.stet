@@ -245,7 +245,7 @@ pub fn fit_all<T: Plain>(
   order.sort_by_int(agent => -Int(sizes[agent]))
 
   // Lanes are idle at the end of a queue, but there have to be enough queues for the cores.
-  length = (order.size / 32).clamp(lanes, 512)
+  length = (order.size / 8).clamp(lanes, 512)
   var results = List.filled(order.size, blank)
   results.parallel_chunks(length, (first, edit part) => {
     fit_queue(histories, order[first..][..part.size], rounds, (at, past, fitted) => {

@@ -42,11 +42,10 @@ fn read_sheet<T: Owned>(folder: Path, name: Str, parse: fn(Str) -> T fails Mista
   }
 }
 
-// Returns none if `read` gives up or fails, and the plain reader then says what's wrong, if
-// anything is. A pipe can only be read once, so that's left for it too.
+// Returns none if `read` gives up or the file changes or fails. The plain reader then says what's
+// wrong, if anything is.
 fn read_quickly<T: Owned>(path: Path, read: fn(io.File, Split) -> T fails GaveUp) -> T? {
   {
-    if io.stat(path)?.kind != :file { return none }
     file = io.open(path)
     file.fail_if_changed(() => read(file, pieces.split_for(file.size())))
   } catch _ {
