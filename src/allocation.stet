@@ -156,6 +156,8 @@ pub fn allocate(curves: [Curve], run: PrintRun) -> List<Int> {
   // worse and the givers' only better, so no agent does both, and each heap can ignore the other.
   var left = run.bundles - held.sum()
   loop {
+    invariant left >= 0 and held.sum() + left == run.bundles
+
     best = takers.peek() else panic("every agent always has a bid")
     taker = best.agent
     if left > 0 {
