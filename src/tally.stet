@@ -1,5 +1,4 @@
 // Counts the days of 64 agents at a time, from pages of cells.
-import hint
 import masks
 import cpu/simd512
 import ./cell { exact_bit, market_bit, sold_shift }
@@ -51,8 +50,7 @@ inline fn Shelf.count(edit self, sellout: u16) -> Bool {
   true
 }
 
-simd fn Tally.count_on_later_shelf(edit self, lane: Int, sellout: u16) {
-  hint.no_inline()
+inline fn Tally.count_on_later_shelf(edit self, lane: Int, sellout: u16) {
   @next.grow_to(width, 0)
   var number = lane
   loop {
@@ -119,7 +117,7 @@ inline fn Tally.add_exact_days(edit self, pages: Pages, first: Size) {
 pub simd fn Tally.add(edit self, pages: Pages, first: Size) -> [u64; most_pages_at_once] {
   simd512.enable()
   @add_exact_days(pages, first)
-  var filled = [u64(0); most_pages_at_once]
+  var filled = [u64(0); most_pages_at_once], unshelved = [u64(0); most_pages_at_once]
   for page in 0..pages.count {
     at = page * pages.stride + first
     cells = pages.cells[at..][..width]
@@ -130,7 +128,16 @@ pub simd fn Tally.add(edit self, pages: Pages, first: Size) -> [u64; most_pages_
     while sellouts != 0 {
       lane = masks.first_set_bit(sellouts)
       sellouts = masks.clear_first_set_bit(sellouts)
-      if not @shelves[lane].count(cells[lane]) { @count_on_later_shelf(lane, cells[lane]) }
+      if not @shelves[lane].count(cells[lane]) { unshelved[page] |= u64(1) << lane }
+    }
+  }
+
+  // These are rare, and the loop above is quicker without them.
+  for page, edit lanes in unshelved {
+    while lanes != 0 {
+      lane = masks.first_set_bit(lanes)
+      lanes = masks.clear_first_set_bit(lanes)
+      @count_on_later_shelf(lane, pages.cells[page * pages.stride + first + lane])
     }
   }
 
