@@ -19,7 +19,9 @@
 4. No bundle goes to one agent when it would sell better at another.
 5. The fast code hands out the same bundles as a plain version, and an agent's fit doesn't depend on
    who is in the lanes beside it.
-6. Books that can't be right are refused, with the place of the mistake, and no list is printed.
+6. The quick readers find just what the plain ones do, on any number of cores, or else leave the books
+   to them.
+7. Books that can't be right are refused, with the place of the mistake, and no list is printed.
 
 ## Other rules
 - If an agent never had returns on a kind of day, its sales give no upper limit. The fit adds one
