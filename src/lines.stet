@@ -226,6 +226,7 @@ inline fn Lines.decode(edit self, first: Int, is_crlf: Bool) {
 // Decodes some of the lines between the newlines at `first` and `last`, beginning with the first.
 pub simd fn Lines.scan(edit self, text: [u8], first: Size, last: Size, is_crlf: Bool) {
   require margin <= first < last <= text.size - margin, text.size < 1 << 32
+  require text[first] == '\n', text[last] == '\n'
 
   simd512.enable()
   @find_newlines(text, first, last)
