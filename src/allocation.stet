@@ -1,7 +1,10 @@
 // Divides a print run among the agents, as if it were handed out a bundle at a time.
+part proofs/allocation
+
 import math
 import parallel
 import ./bell
+import ./bids { Bid, Ranking, beats }
 import ./fit { Curve }
 import ./history { Copies }
 
@@ -48,27 +51,17 @@ pub fn expected_sales(curve: Curve, from: Int, to: Int) -> F64 {
   (after.if_steady - before.if_steady) - (after.lost_to_chance - before.lost_to_chance)
 }
 
-// An agent's next bundle. `sales` is how many of its copies should sell, and `risk` is how many
-// spreads its middle is above the mean. Both are in whole millionths, so that rounding errors don't
-// decide a tie.
-type Bid { sales: F64, risk: F64, agent: Int }
+// No real bid comes near the limits.
+fn rounded(number: F64) -> Int { number.round().to_int_clamped(-(1 << 62), 1 << 62) }
 
-fn next_bid(curve: Curve, agent: Int, held: Int, bundle_size: BundleSize) -> Bid {
+fn next_bid(curve: Curve, agent: Int, held: Copies, bundle_size: BundleSize) -> Bid {
   from = held * bundle_size
   middle = F64(from) + F64(bundle_size) / 2.0
   Bid {
-    sales: (1e6 * expected_sales(curve, from, from + bundle_size)).round(),
-    risk: (1e6 * (middle - curve.mean) / curve.spread).round(),
+    sales: rounded(1e6 * expected_sales(curve, from, from + bundle_size)),
+    risk: rounded(1e6 * (middle - curve.mean) / curve.spread),
     agent,
   }
-}
-
-// In a very short run every bundle is sure to sell, and in a very long one the last are hopeless.
-// `risk` then spreads the shortage or the surplus, which would otherwise fall on one agent.
-fn beats(a: Bid, b: Bid) -> Bool {
-  if a.sales != b.sales { return a.sales > b.sales }
-  if a.risk != b.risk { return a.risk < b.risk }
-  a.agent < b.agent
 }
 
 // How many of an agent's bundles have their middles below this risk.
@@ -132,12 +125,89 @@ fn first_guess(curves: [Curve], run: PrintRun) -> List<Int> {
 }
 
 // The bid that won an agent its last bundle. If it has none, no bid beats this.
-fn last_bid(curve: Curve, agent: Int, held: Int, bundle_size: BundleSize) -> Bid {
-  if held == 0 { return Bid { sales: F64.infinity(), risk: 0.0, agent } }
+fn last_bid(curve: Curve, agent: Int, held: Copies, bundle_size: BundleSize) -> Bid {
+  if held == 0 { return Bid { sales: Int.max_value(), risk: 0, agent } }
   next_bid(curve, agent, held - 1, bundle_size)
 }
 
-fn loses_to(a: Bid, b: Bid) -> Bool { beats(b, a) }
+// An agent's bid when it has this many bundles.
+spec fn bid(curves: [Curve], run: PrintRun, agent: Int, held: Int) -> Bid {
+  opaque
+
+  require 0 <= agent < curves.size, 0 <= held <= run.bundles
+  claim result.agent == agent and result.sales < Int.max_value()
+
+  next_bid(curves[agent], agent, held, run.bundle_size)
+}
+
+// No agent bids more for a later bundle than for an earlier one. That's so of any normal curve, but
+// the prover can't follow exp and erfc, so it's the condition of some claims, and is only tested.
+pub spec fn bids_fall(curves: [Curve], run: PrintRun) -> Bool {
+  every agent in 0..curves.size {
+    every later in 0..run.bundles + 1 {
+      every earlier in 0..later {
+        not beats(bid(curves, run, agent, later), bid(curves, run, agent, earlier))
+      }
+    }
+  }
+}
+
+spec fn is_division(curves: [Curve], run: PrintRun, held: [Int]) -> Bool {
+  held.size == curves.size and every bundles in held { 0 <= bundles <= run.bundles }
+}
+
+spec fn winning_bid(curves: [Curve], run: PrintRun, agent: Int, held: Int) -> Bid {
+  require 0 <= agent < curves.size, 0 <= held <= run.bundles
+
+  if held == 0 { return Bid { sales: Int.max_value(), risk: 0, agent } }
+  bid(curves, run, agent, held - 1)
+}
+
+// Nobody outbids anybody for the last bundle that it got.
+spec fn is_settled(curves: [Curve], run: PrintRun, held: [Int]) -> Bool {
+  is_division(curves, run, held) and every giver in 0..held.size {
+    every taker in 0..held.size {
+      not beats(bid(curves, run, taker, held[taker]), winning_bid(curves, run, giver, held[giver]))
+    }
+  }
+}
+
+// The plain version: each bundle in turn goes to the best bid.
+pub fn one_at_a_time(curves: [Curve], run: PrintRun) -> List<Int> {
+  require not curves.is_empty()
+  claim result.sum() == run.bundles
+  claim if bids_fall(curves, run) { is_settled(curves, run, result) }
+
+  var held = List.filled(curves.size, 0)
+  for given in 0..run.bundles {
+    invariant held.sum() == given and held.size == curves.size
+    invariant every bundles in held { 0 <= bundles <= given }
+    invariant if bids_fall(curves, run) { is_settled(curves, run, held) }
+
+    var best = next_bid(curves[0], 0, held[0], run.bundle_size)
+    for agent, curve in curves {
+      invariant 0 <= best.agent < curves.size
+        and best == bid(curves, run, best.agent, held[best.agent])
+      invariant every at in 0..agent { not beats(bid(curves, run, at, held[at]), best) }
+
+      next = next_bid(curve, agent, held[agent], run.bundle_size)
+      if beats(next, best) { best = next }
+    }
+
+    prove if bids_fall(curves, run) {
+      not beats(bid(curves, run, best.agent, held[best.agent] + 1), best)
+    }
+
+    held[best.agent] += 1
+  }
+
+  held
+}
+
+// The millionths of a copy that an agent is expected to sell of the bundle after its first `held`.
+pub fn sales_of_bundle(curve: Curve, held: Copies, size: BundleSize) -> Int {
+  rounded(1e6 * expected_sales(curve, held * size, (held + 1) * size))
+}
 
 // Returns each agent's bundles. Each bundle goes where most of it should sell. An agent's later
 // bundles never sell better than its earlier ones, so no other division is expected to sell more.
@@ -145,32 +215,96 @@ pub fn allocate(curves: [Curve], run: PrintRun) -> List<Int> {
   require not curves.is_empty()
   claim result.size == curves.size and result.all(bundles => bundles >= 0)
   claim result.sum() * run.bundle_size + run.reserve == run.copies
+  claim if bids_fall(curves, run) { result == one_at_a_time(curves, run) }
 
-  var held = first_guess(curves, run)
+  // No bundle that an agent gets would sell better as an extra one anywhere else.
+  claim if bids_fall(curves, run) {
+    every giver, count in result {
+      every bundle in 0..count {
+        every taker, other in result {
+          sales_of_bundle(curves[taker], other, run.bundle_size)
+            <= sales_of_bundle(curves[giver], bundle, run.bundle_size)
+        }
+      }
+    }
+  }
+
+  held = trade(curves, run, first_guess(curves, run))
+  proof if bids_fall(curves, run) {
+    only_one_is_settled(curves, run, held, one_at_a_time(curves, run))
+    prove every giver, count in held {
+      every bundle in 0..count {
+        every taker, other in held {
+          sales_of_bundle(curves[taker], other, run.bundle_size)
+            <= sales_of_bundle(curves[giver], bundle, run.bundle_size)
+        }
+      }
+    } by {
+      sells_no_better(curves, run, held, giver, bundle, taker)
+    }
+  }
+
+  held
+}
+
+// Gives out the rest of the run, and moves the bundles that the guess put in the wrong place.
+fn trade(curves: [Curve], run: PrintRun, take held: List<Int>) -> List<Int> {
+  proved require held.size == curves.size and held.all(bundles => bundles >= 0)
+  proved require held.sum() <= run.bundles
+  claim is_division(curves, run, result) and result.sum() == run.bundles
+  claim if bids_fall(curves, run) { is_settled(curves, run, result) }
+
+  spec guess = held
   size = run.bundle_size
   next_bids = parallel.filled_by(curves.size, at => next_bid(curves[at], at, held[at], size))
   last_bids = parallel.filled_by(curves.size, at => last_bid(curves[at], at, held[at], size))
-  var takers = Heap.of(next_bids, beats), givers = Heap.of(last_bids, loses_to)
+  proof trading_begins(curves, run, guess, next_bids, last_bids)
+  var takers = Ranking(next_bids, :best_first), givers = Ranking(last_bids, :worst_first)
 
   // The best bid gets a bundle that's left over, or else the worst bid's. The takers' bids only get
   // worse and the givers' only better, so no agent does both, and each heap can ignore the other.
   var left = run.bundles - held.sum()
   loop {
     invariant left >= 0 and held.sum() + left == run.bundles
+    invariant takers.order is :best_first and givers.order is :worst_first
+    invariant takers.bids.size == curves.size and givers.bids.size == curves.size
+    invariant held.size == curves.size and held.all(bundles => bundles >= 0)
+    invariant if left > 0 {
+      every at in 0..curves.size { held[at] >= guess[at] }
+    }
 
-    best = takers.peek() else panic("every agent always has a bid")
+    invariant if bids_fall(curves, run) {
+      is_trading(curves, run, guess, held, takers.bids, givers.bids)
+    }
+
+    best = takers.first()
     taker = best.agent
     if left > 0 {
+      proof if bids_fall(curves, run) {
+        spare_bundle_is_taken(curves, run, guess, held, takers.bids, givers.bids, taker)
+      }
+
       left -= 1
     } else {
-      worst = givers.peek() else panic("every agent always has a bid")
+      worst = givers.first()
       giver = worst.agent
-      if held[giver] == 0 or not beats(best, worst) { return held }
+      if held[giver] == 0 or not beats(best, worst) {
+        proof if bids_fall(curves, run) {
+          trading_ends(curves, run, guess, held, takers.bids, givers.bids, taker, giver)
+        }
+
+        return held
+      }
+
+      proof if bids_fall(curves, run) {
+        bundle_is_traded(curves, run, guess, held, takers.bids, givers.bids, taker, giver)
+      }
+
       held[giver] -= 1
-      givers.replace_first(last_bid(curves[giver], giver, held[giver], size), loses_to)
+      givers.replace_first(last_bid(curves[giver], giver, held[giver], size))
     }
 
     held[taker] += 1
-    takers.replace_first(next_bid(curves[taker], taker, held[taker], size), beats)
+    takers.replace_first(next_bid(curves[taker], taker, held[taker], size))
   }
 }

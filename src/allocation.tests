@@ -34,6 +34,7 @@ test "the heap hands out the same bundles as the plain version" (
   curves = curves_of(stands)
   run = PrintRun(bundles * size + reserve, reserve, size)
   expect allocate(curves, run) == plain.hand_out(curves, bundles, size)
+  expect allocate(curves, run) == one_at_a_time(curves, run)
 }
 
 test "no bundle would sell better elsewhere" (stands: Stands, bundles: u8, size: SmallBundle) {
@@ -59,7 +60,7 @@ test "equal agents share a shortage or a surplus equally, and the first gets the
 }
 
 // Hands out every bundle singly. It has the real bids, so it shows just what the guess changes.
-fn one_at_a_time(curves: [Curve], run: PrintRun) -> List<Int> {
+fn without_guess(curves: [Curve], run: PrintRun) -> List<Int> {
   var held = List.filled(curves.size, 0)
   first_bids = List.filled_by(curves.size, at => next_bid(curves[at], at, 0, run.bundle_size))
   var bids = Heap.of(first_bids, beats)
@@ -87,5 +88,25 @@ test "starting from a guess changes nothing, at any scale" (seed: u32) {
   }
 
   run = PrintRun(rng.below(15 * curves.size) * size, 0, size)
-  expect allocate(curves, run) == one_at_a_time(curves, run)
+  expect allocate(curves, run) == without_guess(curves, run)
+}
+
+// This is `bids_fall`, on which the proofs rest. Rounding matters most where the spread is widest.
+test "an agent never bids more for a later bundle" (seed: u32) {
+  var rng = random.new(seed)
+  for _ in 0..20 {
+    size: BundleSize = rng.between(1, 10) * Int(10).pow(rng.below(9))
+    widest = min(widest_spread * F64(size), 1e9)
+    spread = if rng.chance(0.3) { widest } else { widest * F64(10).pow(-8.0 * rng.float()) }
+    stand = curve(F64(10).pow(9.5 * rng.float()) - 1.0, spread)
+
+    // Around the mean, in either tail, and out where the tails underflow.
+    for spreads in [0.0, 16.0 * rng.float() - 8.0, 80.0 * rng.float() - 40.0] {
+      middle = (stand.mean + spreads * spread) / F64(size)
+      first = (middle - 20.0).to_int_clamped(0, history.max_copies / size)
+      for held in first..min(first + 40, history.max_copies / size) {
+        expect not beats(next_bid(stand, 0, held + 1, size), next_bid(stand, 0, held, size))
+      }
+    }
+  }
 }
