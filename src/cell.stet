@@ -2,7 +2,7 @@
 //
 // From the top, a cell has the copies sold, a bit that's set if there were returns, and a bit
 // that's set on a market day. Nobody sells out of 0 copies, so that stands for a day with no row.
-import ./history { Readers }
+import ./history { DayKind, Figure, Readers }
 
 pub const market_bit = 1
 pub const exact_bit = 2
@@ -18,6 +18,8 @@ pub const unknown = (max_sold + 1) << sold_shift
 
 // Returns the cell for an ordinary day, or none if there's no cell for so many copies.
 pub fn cell_of(readers: Readers) -> u16? {
+  claim if result is some(cell) { is_row(cell) and readers_of(cell) == readers }
+
   match readers {
     :exactly(sold) if sold <= max_sold => u16((sold << sold_shift) + exact_bit)
     :at_least(sold) if 0 < sold <= max_sold => u16(sold << sold_shift)
@@ -30,8 +32,22 @@ pub inline fn is_sellout(cell: u16) -> Bool {
   (cell & exact_bit == 0) & (cell >= first_filled) & (cell < unknown)
 }
 
+// A cell that has a row, and isn't yet marked as a market day's.
+pub spec fn is_row(cell: u16) -> Bool { cell >= first_filled and cell & market_bit == 0 }
+
 pub fn readers_of(cell: u16) -> Readers {
+  claim if cell < first_filled or cell | market_bit == unknown | market_bit { result is :unknown }
+
   sold = Int(cell >> sold_shift)
   if cell & exact_bit != 0 { return :exactly(sold) }
   if is_sellout(cell) { :at_least(sold) } else { :unknown }
+}
+
+pub fn kind_of(cell: u16) -> DayKind {
+  if cell & market_bit != 0 { :market } else { :ordinary }
+}
+
+// What the cell's day adds to a history.
+pub spec fn figure_of(cell: u16, kind: DayKind, figure: Figure) -> Int {
+  if kind_of(cell) == kind { figure.of_day(readers_of(cell)) } else { 0 }
 }

@@ -1,4 +1,5 @@
 // What an agent's past days say about its readers, reduced to the few numbers that a fit needs.
+part proofs/history
 
 pub const max_copies = 1_000_000_000  // Far above any print run. It keeps sums exact in an F64.
 
@@ -22,6 +23,20 @@ pub fn Delivery.readers(self) -> Readers {
   if returned == 0 { :at_least(@delivered) } else { :exactly(@delivered - returned) }
 }
 
+// One of the numbers that a history keeps for a kind of day. Together they're all that it keeps, so
+// a claim about every figure says just what a reader did.
+pub type Figure = exact_days | exact_total | exact_squares | sellouts_of(Copies)
+
+// What one day adds. A day that says nothing adds nothing, and a sellout only adds to its own size.
+pub spec fn Figure.of_day(self, readers: Readers) -> Int {
+  match self {
+    :exact_days => if readers is :exactly(_) { 1 } else { 0 }
+    :exact_total => if readers is :exactly(sold) { sold } else { 0 }
+    :exact_squares => if readers is :exactly(sold) { sold * sold } else { 0 }
+    :sellouts_of(copies) => if readers is :at_least(sold) and sold == copies { 1 } else { 0 }
+  }
+}
+
 // The days on which an agent sold out of this many copies.
 pub data Sellout { copies: Copies, days: Int }
 
@@ -31,7 +46,29 @@ pub type Sales {
   pub readonly exact_days: Int = 0,
   pub readonly exact_total: Int = 0,
   pub readonly exact_squares: i128 = 0,
-  pub readonly sellouts: List<Sellout> = [],  // smallest first, so the order of days can't matter
+  pub readonly sellouts: List<Sellout> = [],
+}
+  // Each size that has sold out is there once, smallest first, so the order of days can't matter.
+  claim every sellout in @sellouts { sellout.days > 0 }
+  claim is_rising(@sellouts)
+
+spec fn is_rising(sellouts: [Sellout]) -> Bool {
+  every j in 0..sellouts.size {
+    every i in 0..j { sellouts[i].copies < sellouts[j].copies }
+  }
+}
+
+spec fn days_sold_out(sellouts: [Sellout], copies: Int) -> Int {
+  sellouts.sum(sellout => if sellout.copies == copies { sellout.days } else { 0 })
+}
+
+pub spec fn Sales.figure(self, figure: Figure) -> Int {
+  match figure {
+    :exact_days => @exact_days
+    :exact_total => @exact_total
+    :exact_squares => @exact_squares
+    :sellouts_of(copies) => days_sold_out(@sellouts, copies)
+  }
 }
 
 pub fn Sales.sellout_days(self) -> Int { @sellouts.sum(sellout => sellout.days) }
@@ -39,6 +76,12 @@ pub fn Sales.sellout_days(self) -> Int { @sellouts.sum(sellout => sellout.days) 
 pub fn Sales.days(self) -> Int { @exact_days + @sellout_days() }
 
 pub inline fn Sales.add_sellouts(edit self, copies: Copies, days: Int) {
+  require days > 0
+  claim every figure: Figure {
+    @figure(figure)
+      == (old self).figure(figure) + if figure == :sellouts_of(copies) { days } else { 0 }
+  }
+
   if @sellouts.last() is some(largest) and largest.copies < copies {
     return @sellouts.push(Sellout { copies, days })
   }
@@ -59,6 +102,10 @@ pub fn Sales.add_exact_days(edit self, days: Int, total: Int, squares: Int) {
 }
 
 pub inline fn Sales.add(edit self, readers: Readers) {
+  claim every figure: Figure {
+    @figure(figure) == (old self).figure(figure) + figure.of_day(readers)
+  }
+
   match readers {
     :exactly(sold) => @add_exact_days(1, sold, sold * sold)
     :at_least(sold) => @add_sellouts(sold, 1)
@@ -77,6 +124,22 @@ pub fn History.new() -> History { History {} }
 
 pub fn History.on(self, kind: DayKind) -> edit Sales {
   if kind is :market { @market } else { @ordinary }
+}
+
+pub spec fn History.figure(self, kind: DayKind, figure: Figure) -> Int {
+  if kind is :market { @market.figure(figure) } else { @ordinary.figure(figure) }
+}
+
+// Two histories that have the same figures are the same.
+pub proof fn figures_are_all(a: History, b: History) {
+  require every kind: DayKind {
+    every figure: Figure { a.figure(kind, figure) == b.figure(kind, figure) }
+  }
+
+  claim a == b
+
+  same_sales(a, b, :ordinary)
+  same_sales(a, b, :market)
 }
 
 pub fn History.sellout_sizes(self) -> Int { @ordinary.sellouts.size + @market.sellouts.size }
@@ -102,6 +165,14 @@ pub fn History.add(edit self, kind: DayKind, delivery: Delivery) {
     @on(kind).sellouts.any(sellout => sellout.copies == delivery.delivered)
       and @on(kind).sellouts.sum(sellout => sellout.days)
         == (old self).on(kind).sellouts.sum(sellout => sellout.days) + 1
+  }
+
+  claim every counted: DayKind {
+    every figure: Figure {
+      @figure(counted, figure)
+        == (old self).figure(counted, figure)
+          + if counted == kind { figure.of_day(delivery.readers()) } else { 0 }
+    }
   }
 
   edit sales = if kind is :market { @market } else { @ordinary }
