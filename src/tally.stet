@@ -4,7 +4,7 @@ part proofs/tally
 import masks
 import cpu/simd512
 import ./cell { exact_bit, market_bit, sold_shift }
-import ./history { DayKind, Figure, History }
+import ./history { DayKind, Figure, History, Sales }
 
 pub const width = 64
 
@@ -206,14 +206,8 @@ inline fn Overflow.count(edit self, lane: Int, sellout: u16) {
   }
 }
 
-inline fn Tally.for_each_shelf(self, lane: Int, visit: fn(Shelf)) {
-  visit(@shelves[lane])
-  var number = Int(@overflow.next.get(lane) else 0)
-  while number != 0 {
-    visit(@overflow.shelves[number - width])
-    number = @overflow.next[number]
-  }
-}
+// The number of the lane's shelf after this one, or 0.
+inline fn Overflow.after(self, number: Int) -> Int { @next.get(number) else 0 }
 
 // A running sum has its days above this bit, and the copies that they sold below it.
 const days_shift = 24
@@ -538,39 +532,189 @@ pub simd fn Tally.add(edit self, pages: Pages, first: Size) -> [u64; most_pages_
   filled
 }
 
-inline fn Shelf.used(self) -> Int { masks.bitmask_x32(k => @cells[k] != 0).count_ones() }
+inline fn Shelf.used(self) -> Int {
+  claim 0 <= result <= shelf_size and every k in 0..shelf_size { (@cells[k] != 0) == (k < result) }
 
-// A history takes sellouts fastest in order. Each one's place is the number that are below it.
-simd fn Shelf.add_to(self, edit past: History) {
-  simd512.enable()
-  var keys = [u16(0); shelf_size], order = [u8(0); shelf_size]
-  for k in 0..shelf_size {
-    keys[k] = if @cells[k] == 0 { u16.max_value() } else { @cells[k].rotate_right(1) }
-  }
+  mask = masks.bitmask_x32(k => @cells[k] != 0)
+  proof counts_low_bits(mask)
+  mask.count_ones()
+}
 
-  used = @used()
+// Returns the positions of the first `used` keys, smallest key first. Each one's place is the
+// number that are below it.
+inline fn order_of(keys: [u16; shelf_size], used: Int) -> [u8; shelf_size] {
+  proved require 0 <= used <= shelf_size, are_apart(keys, used)
+  claim has_each_once(result, used)
+
+  var order = [u8(0); shelf_size]
+  spec var places = List<Int>()
   for at in 0..used {
-    order[masks.bitmask_x32(k => keys[k] < keys[at]).count_ones()] = u8(at)
+    invariant places.size == at
+    invariant every done in 0..at {
+      places[done] == place_of(keys, done)
+        and 0 <= places[done] < used
+        and order[places[done]] == done
+    }
+
+    below = masks.bitmask_x32(k => keys[k] < keys[at])
+    proof counts_keys_below(keys, at, below)
+    prove every other in 0..used { other == at or place_of(keys, other) != place_of(keys, at) } by {
+      places_differ(keys, used, at, other)
+    }
+
+    proof places_differ(keys, used, at, at)
+    order[below.count_ones()] = u8(at)
+    spec places = places + [below.count_ones()]
   }
 
-  for at in order[..used] {
-    edit sales = past.on(if @cells[at] & market_bit != 0 { :market } else { :ordinary })
-    sales.add_sellouts(Int(@cells[at] >> sold_shift), @days[at])
+  proof fills_every_place(order, places)
+  order
+}
+
+// The first `used` keys all differ, and the rest are above them.
+spec fn are_apart(keys: [u16; shelf_size], used: Int) -> Bool {
+  every j in 0..shelf_size {
+    every i in 0..min(j, used) {
+      if j < used { keys[i] != keys[j] } else { keys[i] < keys[j] }
+    }
   }
 }
 
+spec fn has_each_once(order: [u8; shelf_size], used: Int) -> Bool {
+  0 <= used <= shelf_size
+    and (every j in 0..used {
+      order[j] < used and every i in 0..j { order[i] != order[j] }
+    })
+    and every at in 0..used {
+      any i in 0..used { order[i] == at }
+    }
+}
+
+// What the shelf adds to a history.
+spec fn Shelf.figure(self, kind: DayKind, figure: Figure) -> Int {
+  if figure is :sellouts_of(copies) and 0 < copies <= cell.max_sold {
+    @days_of(u16(4 * copies + Int(kind)))
+  } else {
+    0
+  }
+}
+
+// A history takes sellouts fastest in order.
+simd fn Shelf.add_to(self, edit past: History) {
+  claim every kind: DayKind {
+    every figure: Figure {
+      past.figure(kind, figure) == (old past).figure(kind, figure) + @figure(kind, figure)
+    }
+  }
+
+  simd512.enable()
+  var keys = [u16(0); shelf_size]
+  for k in 0..shelf_size {
+    invariant every done in 0..k { keys[done] == sort_key(@cells[done]) }
+
+    keys[k] = sort_key(@cells[k])
+  }
+
+  used = @used()
+  proof keys_are_apart(self, keys, used)
+  order = order_of(keys, used)
+  for place, at in order[..used] {
+    invariant every kind: DayKind {
+      every figure: Figure {
+        past.figure(kind, figure)
+          == (old past).figure(kind, figure) + @figure_before(order, place, kind, figure)
+      }
+    }
+
+    edit sales = past.on(cell.kind_of(@cells[at]))
+    sales.add_sellouts(Int(@cells[at] >> sold_shift), @days[at])
+  }
+
+  prove every kind: DayKind {
+    every figure: Figure {
+      @figure_before(order, used, kind, figure) == @figure(kind, figure)
+    }
+  } by {
+    any_order_will_do(self, order, used, kind, figure)
+  }
+}
+
+// Ordinary days come before market days, and empty places last.
+inline fn sort_key(sellout: u16) -> u16 {
+  if sellout == 0 { u16.max_value() } else { sellout.rotate_right(1) }
+}
+
 pub fn Tally.sellout_sizes(self, lane: Int) -> Int {
-  var sizes = 0
-  @for_each_shelf(lane, shelf => { sizes += shelf.used() })
+  var sizes = @shelves[lane].used(), number = @overflow.after(lane)
+  while number != 0 {
+    sizes += @overflow.shelves[number - width].used()
+    number = @overflow.after(number)
+  }
+
   sizes
+}
+
+// What the lane's shelves before this number add to its history.
+spec fn Overflow.figure_before(self, number: Int, lane: Int, kind: DayKind, figure: Figure) -> Int {
+  require width <= number <= @lanes.size
+
+  if figure is :sellouts_of(copies) and 0 < copies <= cell.max_sold {
+    @days_before(number, lane, u16(4 * copies + Int(kind)))
+  } else {
+    0
+  }
+}
+
+fn Overflow.add_to(self, lane: Int, edit past: History) {
+  proved require 0 <= lane < width
+  claim every kind: DayKind {
+    every figure: Figure {
+      past.figure(kind, figure)
+        == (old past).figure(kind, figure) + @figure_before(@lanes.size, lane, kind, figure)
+    }
+  }
+
+  var number = @after(lane)
+  prove every sellout: u16 { @days_before(@stop_at(number), lane, sellout) == 0 } by {
+    skips_other_lanes(self, lane, sellout)
+  }
+
+  while number != 0 {
+    invariant number == 0 or (width <= number < @lanes.size and @lanes[number] == lane)
+    invariant every kind: DayKind {
+      every figure: Figure {
+        past.figure(kind, figure)
+          == (old past).figure(kind, figure) + @figure_before(@stop_at(number), lane, kind, figure)
+      }
+    }
+
+    prove every sellout: u16 {
+      @days_before(@stop_at(@after(number)), lane, sellout)
+        == @days_before(number, lane, sellout) + @shelves[number - width].days_of(sellout)
+    } by {
+      skips_other_lanes(self, number, sellout)
+    }
+
+    @shelves[number - width].add_to(edit past)
+    number = @after(number)
+  }
 }
 
 // Adds one lane's days to its agent's history.
 pub fn Tally.add_to(self, lane: Int, edit past: History) {
-  for kind, exact in @exact {
-    edit sales = past.on(if kind == market_bit { :market } else { :ordinary })
-    sales.add_exact_days(exact.days[lane], exact.total[lane], Int(exact.squares[lane]))
+  require 0 <= lane < width
+  claim every kind: DayKind {
+    every figure: Figure {
+      past.figure(kind, figure) == (old past).figure(kind, figure) + @figure(lane, kind, figure)
+    }
   }
 
-  @for_each_shelf(lane, shelf => shelf.add_to(edit past))
+  @exact[0].add_to(lane, edit past.ordinary)
+  @exact[market_bit].add_to(lane, edit past.market)
+  @shelves[lane].add_to(edit past)
+  @overflow.add_to(lane, edit past)
+}
+
+inline fn ExactDays.add_to(self, lane: Int, edit sales: Sales) {
+  sales.add_exact_days(@days[lane], @total[lane], Int(@squares[lane]))
 }
