@@ -21,6 +21,10 @@ pub type Network {
   names: List<Labels>,
   market_weekdays: List<u8>,
 }
+  claim @market_weekdays.size == @agents.size
+  claim every at, agent in @agents {
+    @market_weekdays[at] == (@districts.get(agent.district)?.weekly_markets else 0)
+  }
 
 table Weekday | hindi: Str {
   monday      | "सोमवार"
@@ -122,13 +126,14 @@ pub fn Network.new(take rosters: List<Roster>) -> Network {
     names.push(take roster.names)
   }
 
+  market_weekdays = List.filled(agents.size, u8(0))
   Network {
     agents,
     districts: districts.list().map(name => District { name }),
     vans: vans.list(),
     ids,
     names,
-    market_weekdays: List.filled(count, u8(0)),
+    market_weekdays,
   }
 }
 
@@ -140,24 +145,25 @@ pub fn read_agents(text: Str) -> Network {
 
 // Each row gives a district a weekly market, or a fair on one date.
 pub fn Network.read_markets(edit self, text: Str) {
-  var rows = Sheet(text)
+  var rows = Sheet(text), districts = copy @districts
   (district_column, day_column) = (rows.column("district"), rows.column("day"))
   while rows.next() {
     name = required_name(rows, district_column, "district")
-    at = @districts.find_where(district => district.name == name)
+    at = districts.find_where(district => district.name == name)
       else fail rows.mistake("no agent is in district \"{name}\"")
 
     day = rows.cell(day_column)
     if parse_weekday(day) is some(weekday) {
-      @districts[at].weekly_markets |= u8(1) << Int(weekday)
+      districts[at].weekly_markets |= u8(1) << Int(weekday)
     } else if Date.parse(day) is some(date) {
-      @districts[at].fairs.add(date)
+      districts[at].fairs.add(date)
     } else {
       fail rows.mistake("\"{day}\" isn't a weekday or a date such as 2027-01-31")
     }
   }
 
-  @market_weekdays = @agents.map(agent => @districts[agent.district].weekly_markets)
+  @market_weekdays = @agents.map(agent => districts[agent.district].weekly_markets)
+  @districts = districts
 }
 
 pub inline fn Network.id(self, agent: Int) -> Str { @ids.labels.at(agent) }
@@ -180,13 +186,29 @@ fn District.has_market(self, date: Date) -> Bool {
   @weekly_markets & weekday_bit(date) != 0 or @fairs.has(date)
 }
 
+// `kind_of_day`, for claims. It has an answer for any number.
+pub spec fn Network.day_kind(self, agent: Int, date: Date) -> DayKind {
+  opaque
+
+  if @agents.get(agent) is some(one)
+      and @districts.get(one.district) is some(district)
+      and district.has_market(date) {
+    :market
+  } else {
+    :ordinary
+  }
+}
+
 pub fn Network.kind_of_day(self, agent: Int, date: Date) -> DayKind {
+  claim result == @day_kind(agent, date)
+
   if @districts[@agents[agent].district].has_market(date) { :market } else { :ordinary }
 }
 
 // Sets each agent's mark to 1 if it has a market on that date, and otherwise to 0.
 pub simd fn Network.mark_market_days(self, date: Date, edit marks: [u16]) {
   require marks.size == @agents.size
+  claim every agent in 0..@agents.size { marks[agent] == Int(@day_kind(agent, date)) }
 
   if @districts.any(district => district.fairs.has(date)) {
     by_district = @districts.map(district => u16(Int(district.has_market(date))))

@@ -1,8 +1,9 @@
 // The days so far of a run of agents. Each core adds its batches to every stripe.
 import time { Date }
-import ./batch { Batch, Stray, stripe_size }
+import ./batch { Batch, stripe_size }
 import ./history { History }
 import ./pieces { GaveUp }
+import ./row { Question, Row }
 import ./tally { Tally }
 
 const tallies_in_stripe = stripe_size / tally.width
@@ -55,13 +56,13 @@ pub fn Stripe.new(number: Size, all_agents: Size) -> Stripe {
   Stripe { first_agent, agents, register: Register { everyone } }
 }
 
-fn Stripe.add_stray(edit self, stray: Stray) {
+fn Stripe.add_stray(edit self, stray: Row) {
   at = stray.agent - @first_agent
   var alone = [u64(0); tallies_in_stripe]
   alone[at / tally.width] = u64(1) << (at % tally.width)
   @register.add(stray.date, alone)
   @strays.grow_to(@agents, History())
-  @strays[at].on(if stray.is_market { :market } else { :ordinary }).add(stray.readers)
+  @strays[at].on(stray.kind).add(stray.readers)
 }
 
 // Adds this stripe's share of the batch.
