@@ -146,6 +146,8 @@ pub fn History.sellout_sizes(self) -> Int { @ordinary.sellouts.size + @market.se
 
 // Keeps the lists' memory.
 pub fn History.clear(edit self) {
+  claim self == History {}
+
   @ordinary.clear()
   @market.clear()
 }
