@@ -2,10 +2,13 @@
 //
 // The date and the id are at fixed places after a newline, and the numbers are read backward from
 // the next one. So the 32 bytes around each newline hold all that's needed.
+part proofs/lines
+
 import masks
 import cpu/simd512
 import ./cell { exact_bit, sold_shift }
 import ./network { Network }
+import ./usual
 
 pub const lanes = 16
 const before_newline = 12
@@ -157,8 +160,19 @@ inline fn number_in(word: u32, bits: u32) -> u32 {
 const comma_no = ",no".bytes.load_le64_padded()
 const comma_yes = ",yes".bytes.load_le64_padded()
 
-// Returns the cell for a line that ends with these 12 bytes, or 0, and the bits that were read.
-inline fn decode_end(early: u32, middle: u32, late: u32) -> (u32, u32) {
+// The last three cells of a line. `arrived_bits` counts the comma before that cell.
+type End {
+  is_understood: Bool,
+  is_missed: Bool,
+  delivered: u32,
+  returned: u32,
+  delivered_bits: u32,
+  returned_bits: u32,
+  arrived_bits: u32,
+}
+
+// Reads a line that ends with these 12 bytes.
+inline fn split_end(early: u32, middle: u32, late: u32) -> End {
   is_missed = late >> 8 == u32(comma_no)
   is_blank = late >> 24 == ','
   arrived_bits: u32 = if is_blank { 8 } else if is_missed { 24 } else { 32 }
@@ -175,10 +189,20 @@ inline fn decode_end(early: u32, middle: u32, late: u32) -> (u32, u32) {
   delivered = number_in(delivered_word, delivered_bits)
   is_sound = (delivered_bits != 0) & (returned <= delivered)
   is_understood = has_comma & (is_missed | (is_sound & (is_blank | (late == u32(comma_yes)))))
+  End { is_understood, is_missed, delivered, returned, delivered_bits, returned_bits, arrived_bits }
+}
 
-  sale = ((delivered -% returned) <<% sold_shift) | if returned == 0 { 0 } else { exact_bit }
-  filled = if is_missed | (returned_bits == 0) | (delivered == 0) { cell.unknown } else { sale }
-  (if is_understood { filled } else { 0 }, arrived_bits +% returned_bits +% 8 +% delivered_bits)
+inline fn End.cell(self) -> u32 {
+  sale = ((@delivered -% @returned) <<% sold_shift) | if @returned == 0 { 0 } else { exact_bit }
+  if @is_missed | (@returned_bits == 0) | (@delivered == 0) { cell.unknown } else { sale }
+}
+
+// Returns the cell for a line that ends with these 12 bytes, or 0, and the bits that were read.
+inline fn decode_end(early: u32, middle: u32, late: u32) -> (u32, u32) {
+  end = split_end(early, middle, late)
+  filled = end.cell()
+  bits_read = end.arrived_bits +% end.returned_bits +% 8 +% end.delivered_bits
+  (if end.is_understood { filled } else { 0 }, bits_read)
 }
 
 inline fn Lines.decode(edit self, first: Int, is_crlf: Bool) {
