@@ -48,6 +48,42 @@ pub fn Lines.date_words(self, line: Int) -> DateWords {
   [@dates[0][line], @dates[1][line], @dates[2][line]]
 }
 
+pub spec fn date_bytes(words: DateWords) -> [u8] {
+  range_list(0, 12).map(at => byte_of(words[at / 4], at % 4))
+}
+
+pub spec fn Lines.text_of(self, text: [u8], line: Int) -> [u8] {
+  require 0 <= line < most, @ends[line] <= @ends[line + 1] < text.size
+
+  text[@ends[line] + 1..@ends[line + 1] + 1]
+}
+
+// Whether this is one whole line of the text, and all that's noted of it is true.
+pub spec fn Lines.is_from(self, text: [u8], line: Int) -> Bool {
+  require 0 <= line < most
+
+  (start, end) = (Int(@ends[line]), Int(@ends[line + 1]))
+  start < end < text.size
+    and start + 20 <= text.size
+    and text[start] == '\n'
+    and usual.is_line(text[start + 1..end + 1])
+    and date_bytes(@date_words(line)) == text[start..start + 12]
+    and is_key(@keys[0][line], @keys[1][line], text[start + 12..start + 20], @id_sizes[line])
+    and (@cells[line] == 0 or is_cell_for(text[start + 1..end + 1], @cells[line], @id_sizes[line]))
+}
+
+pub spec fn Lines.are_from(self, text: [u8]) -> Bool {
+  every line in 0..@count { @is_from(text, line) }
+}
+
+// Whether the cell is what the line says after its id, unless the line is too short to have one.
+pub spec fn is_cell_for(line: [u8], filled: u16, id_size: u32) -> Bool {
+  cell.is_row(filled)
+    and (id_size > line.size + 8
+      or (id_start + id_size <= line.size
+        and usual.rest_says(line[id_start + id_size..], cell.readers_of(filled))))
+}
+
 // A key is an id and its comma in 8 bytes, with zeros after them. Each byte is first XORed with a
 // newline, so that none from inside a line is 0.
 const newlines = 0x0a0a_0a0a
@@ -78,35 +114,68 @@ pub fn Keys.new(network: Network) -> Keys {
 }
 
 inline fn Lines.note_newline(edit self, number: Int, text: [u8], block: Size, offset: Int) {
+  claim @ends == (old @ends).with_item_at(number, u32(block + offset))
+  claim every at in 0..room * window_size {
+    @windows[at]
+      == if at / window_size == number {
+        text[offset + at % window_size]
+      } else {
+        (old @windows)[at]
+      }
+  }
+
   @ends[number] = u32(block + offset)
   @windows[number * window_size..][..window_size].copy_from(text[offset..][..window_size])
 }
 
 // Notes the newlines from the one at `first` to the one at `last`, or as many as there's room for.
 inline fn Lines.find_newlines(edit self, text: [u8], first: Size, last: Size) {
+  proved require first < last < text.size, text[first] == '\n'
+  claim are_noted(@ends, @windows, text, first, @count + 1) and @ends[@count] <= last
+
   var count: Size = 0, block = first
   while block <= last and count <= most {
+    invariant is_noting(@ends, @windows, text, first, count, block - 64, 0)
+
     near = text[block - before_newline..][..64 + window_size]
     var found = masks.bitmask_x64(k => near[before_newline + k] == '\n')
     text.prefetch(block + 512)
     in_block = found.count_ones()
+    proof next_block(@ends, @windows, text, first, count, block, found)
 
     // A block seldom has more than three, and noting a spare one costs less than a branch.
     for n in 0..3 {
+      invariant found.count_ones() == max(in_block - n, 0)
+      invariant is_noting(@ends, @windows, text, first, count + min(n, in_block), block, found)
+
+      spec was = self
       @note_newline(count + n, near, block, found.trailing_zeros())
+      proof one_is_noted(was, self, text, first, count + min(n, in_block), count + n, block, found)
       found = masks.clear_first_set_bit(found)
     }
 
     for n in 3..in_block {
+      invariant found.count_ones() == max(in_block - n, 0)
+      invariant is_noting(@ends, @windows, text, first, count + min(n, in_block), block, found)
+
+      spec was = self
       @note_newline(count + n, near, block, found.trailing_zeros())
+      proof one_is_noted(was, self, text, first, count + n, count + n, block, found)
       found = masks.clear_first_set_bit(found)
     }
 
+    proof clears_a_bit(found)
     count += in_block
     block += 64
   }
 
-  while @ends[count - 1] > last { count -= 1 }
+  proof unfold is_noting(@ends, @windows, text, first, count, block - 64, 0)
+  while @ends[count - 1] > last {
+    invariant are_noted(@ends, @windows, text, first, count)
+
+    count -= 1
+  }
+
   @count = min(count - 1, most)
 }
 
@@ -114,8 +183,18 @@ type Words = [u32; lanes]
 
 const zeros: Words = [0; lanes]
 
+spec fn word_in(rows: [Words; 8], at: Int) -> u32 {
+  require 0 <= at < 8 * lanes
+
+  rows[at / lanes][at % lanes]
+}
+
 // Puts the even words before the odd ones. Three of these turn 16 lines of 8 words into 8 rows.
 inline fn unzip(rows: [Words; 8]) -> [Words; 8] {
+  claim every at in 0..128 {
+    word_in(result, at) == word_in(rows, 2 * (at % 64) + at / 64)
+  }
+
   var out = [zeros; 8]
   for row in 0..4 {
     for k in 0..lanes {
@@ -205,7 +284,12 @@ inline fn decode_end(early: u32, middle: u32, late: u32) -> (u32, u32) {
   (if end.is_understood { filled } else { 0 }, bits_read)
 }
 
-inline fn Lines.decode(edit self, first: Int, is_crlf: Bool) {
+// Each row has one word from each of the 16 lines from `first`.
+inline fn Lines.words(self, first: Int) -> [Words; 8] {
+  claim every row in 0..8 {
+    every k in 0..lanes { result[row][k] == word_of(@windows, first + k, row) }
+  }
+
   // A line's first 20 bytes end one window, and its last 12 begin the next.
   bytes = @windows[first * window_size + before_newline..][..lanes * window_size]
   var rows = [zeros; 8]
@@ -213,48 +297,124 @@ inline fn Lines.decode(edit self, first: Int, is_crlf: Bool) {
     for k in 0..lanes { rows[row][k] = bytes.load_le32(4 * (row * lanes + k)) }
   }
 
-  words = unzip(unzip(unzip(rows)))
-  for row in 0..3 {
-    for k in 0..lanes { @dates[row][first + k] = words[row][k] }
+  prove every at in 0..128 {
+    word_in(rows, at) == word_of(@windows, first + at / 8, at % 8)
   }
+
+  words = unzip(unzip(unzip(rows)))
+  prove every row in 0..8 {
+    every k in 0..lanes {
+      word_in(words, row * lanes + k) == word_in(rows, 8 * k + row)
+    }
+  }
+
+  words
+}
+
+// The 12 bytes before a CR, of which the first is lost. If there's no CR, they won't be understood.
+inline fn before_cr(early: u32, middle: u32, late: u32) -> (u32, u32, u32) {
+  has_cr = late >> 24 == '\r'
+  (
+    step_back(0, early, 8),
+    step_back(early, middle, 8),
+    if has_cr { step_back(middle, late, 8) } else { 0 },
+  )
+}
+
+// In a line that's too short for all that was read, this wraps, and it's then too long for any id.
+inline fn id_size_of(start: u32, end: u32, bits_read: u32, is_crlf: Bool) -> u32 {
+  end -% start -% u32(id_start + if is_crlf { 2 } else { 1 }) -% (bits_read >> 3)
+}
+
+// The halves of the key for the first `size` bytes of these words, or zeros if it's too long.
+inline fn key_in(low: u32, high: u32, size: u32) -> (u32, u32) {
+  bits = if size <= 8 { size << 3 } else { 0 }
+  (
+    (low ^ newlines) & ~shift_up(all_bits, bits),
+    (high ^ newlines) & shift_down(all_bits, 64 -% bits),
+  )
+}
+
+inline fn store(edit column: [u32; room], first: Int, words: Words) {
+  claim every line in 0..room {
+    column[line] == (words.get(line - first) else (old column)[line])
+  }
+
+  for k in 0..lanes { column[first + k] = words[k] }
+}
+
+inline fn Lines.decode(edit self, first: Int, is_crlf: Bool) {
+  proved require 0 <= first <= most
+  claim @count == old @count and @ends == old @ends and @windows == old @windows
+  claim every line in first..first + lanes {
+    @decoded(line) == decoding(@ends, @windows, line, is_crlf)
+  }
+
+  claim every line in 0..first { @decoded(line) == (old self).decoded(line) }
+
+  words = @words(first)
+  store(edit @dates[0], first, words[0])
+  store(edit @dates[1], first, words[1])
+  store(edit @dates[2], first, words[2])
 
   var early = copy words[5], middle = copy words[6], late = copy words[7]
   if is_crlf {
     for k in 0..lanes {
-      has_cr = late[k] >> 24 == '\r'
-      late[k] = if has_cr { step_back(middle[k], late[k], 8) } else { 0 }
-      middle[k] = step_back(early[k], middle[k], 8)
-      early[k] = step_back(0, early[k], 8)
+      invariant every j in 0..lanes {
+        (early[j], middle[j], late[j])
+          == without_ending(words[5][j], words[6][j], words[7][j], j < k)
+      }
+
+      (early[k], middle[k], late[k]) = before_cr(early[k], middle[k], late[k])
     }
   }
 
-  outside_id = u32(id_start + if is_crlf { 2 } else { 1 })
   var cells = zeros, sizes = zeros, low = zeros, high = zeros
   for k in 0..lanes {
+    invariant every j in 0..k {
+      Decoded {
+        date: [words[0][j], words[1][j], words[2][j]],
+        cell: cells[j],
+        id_size: sizes[j],
+        low: low[j],
+        high: high[j],
+      } == decoding(@ends, @windows, first + j, is_crlf)
+    }
+
     (filled, bits_read) = decode_end(early[k], middle[k], late[k])
     cells[k] = filled
-
-    // In a line that's too short for all that, this wraps, and it's then too long for any id.
-    sizes[k] = @ends[first + k + 1] -% @ends[first + k] -% outside_id -% (bits_read >> 3)
-    bits = if sizes[k] <= 8 { sizes[k] << 3 } else { 0 }
-    low[k] = (words[3][k] ^ newlines) & ~shift_up(all_bits, bits)
-    high[k] = (words[4][k] ^ newlines) & shift_down(all_bits, 64 -% bits)
+    sizes[k] = id_size_of(@ends[first + k], @ends[first + k + 1], bits_read, is_crlf)
+    (low[k], high[k]) = key_in(words[3][k], words[4][k], sizes[k])
+    proof unfold decoding(@ends, @windows, first + k, is_crlf)
   }
 
   for k in 0..lanes { @cells[first + k] = u16(cells[k]) }
-  for k in 0..lanes { @id_sizes[first + k] = sizes[k] }
-  for k in 0..lanes { @keys[0][first + k] = low[k] }
-  for k in 0..lanes { @keys[1][first + k] = high[k] }
+  store(edit @id_sizes, first, sizes)
+  store(edit @keys[0], first, low)
+  store(edit @keys[1], first, high)
 }
 
 // Decodes some of the lines between the newlines at `first` and `last`, beginning with the first.
 pub simd fn Lines.scan(edit self, text: [u8], first: Size, last: Size, is_crlf: Bool) {
   require margin <= first < last <= text.size - margin, text.size < 1 << 32
   require text[first] == '\n', text[last] == '\n'
+  claim @ends[0] == first and @ends[@count] <= last and @are_from(text)
 
   simd512.enable()
   @find_newlines(text, first, last)
-  for group in 0..@count.ceil_div(lanes) { @decode(group * lanes, is_crlf) }
+  spec noted = self
+  for group in 0..@count.ceil_div(lanes) {
+    invariant @count == noted.count and @ends == noted.ends and @windows == noted.windows
+    invariant every line in 0..group * lanes {
+      @decoded(line) == decoding(@ends, @windows, line, is_crlf)
+    }
+
+    @decode(group * lanes, is_crlf)
+  }
+
+  prove every line in 0..@count { @is_from(text, line) } by {
+    line_is_decoded(self, text, first, line, is_crlf)
+  }
 }
 
 // Whether `place` is worth trying.

@@ -38,3 +38,15 @@ pub spec fn end_says(end: [u8], readers: Readers) -> Bool {
     any second in 0..end.size { is_cut_at(end, first, second, readers) }
   }
 }
+
+// The same, before a line's LF or CR LF.
+pub spec fn rest_says(rest: [u8], readers: Readers) -> Bool {
+  opaque
+
+  (rest.ends_with("\n") and end_says(rest[..rest.size - 1], readers))
+    or (rest.ends_with("\r\n") and end_says(rest[..rest.size - 2], readers))
+}
+
+pub spec fn is_line(line: [u8]) -> Bool {
+  line.last() == '\n' and every at in 0..line.size - 1 { line[at] != '\n' }
+}

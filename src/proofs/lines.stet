@@ -229,3 +229,318 @@ proof fn end_is_read(text: [u8], end: Int, early: u32, middle: u32, late: u32) {
   prove usual.is_cut_at(cells, delivered, second, readers)
   unfold usual.end_says(cells, readers)
 }
+
+// The first `count` of `ends` are the text's newlines from `first`, each with its window.
+spec fn are_noted(ends: [u32], windows: [u8], text: [u8], first: Int, count: Int) -> Bool {
+  0 <= count <= ends.size
+    and windows.size == ends.size * window_size
+    and (count == 0 or ends[0] == first)
+    and (every n in 0..count { has_window(windows, text, n, ends[n]) })
+    and every n in 1..count { is_next(text, ends[n - 1], ends[n]) }
+}
+
+spec fn has_window(windows: [u8], text: [u8], n: Int, end: Int) -> Bool {
+  before_newline <= end <= text.size - 20
+    and text[end] == '\n'
+    and 0 <= n < windows.size / window_size
+    and every at in n * window_size..(n + 1) * window_size {
+      windows[at] == text[end - before_newline + at - n * window_size]
+    }
+}
+
+spec fn is_next(text: [u8], start: Int, end: Int) -> Bool {
+  0 <= start < end <= text.size and every at in start + 1..end { text[at] != '\n' }
+}
+
+// `found` has the newlines that are left to note, up to the end of the block.
+spec fn is_noting(
+  ends: [u32],
+  windows: [u8],
+  text: [u8],
+  first: Int,
+  count: Int,
+  block: Int,
+  found: u64,
+) -> Bool {
+  opaque
+
+  if not are_noted(ends, windows, text, first, count) { return false }
+  next = if count == 0 { first } else { ends[count - 1] + 1 }
+  0 <= next <= block + 64 <= text.size
+    and (every k in 0..64 {
+      if has_bit(found, k) { block + k >= next }
+    })
+    and every at in next..block + 64 { (text[at] == '\n') == has_bit(found, at - block) }
+}
+
+proof fn next_block(
+  ends: [u32],
+  windows: [u8],
+  text: [u8],
+  first: Int,
+  count: Int,
+  block: Int,
+  found: u64,
+) {
+  require is_noting(ends, windows, text, first, count, block - 64, 0), 0 <= block <= text.size - 64
+  require every k in 0..64 { has_bit(found, k) == (text[block + k] == '\n') }
+  claim is_noting(ends, windows, text, first, count, block, found)
+
+  unfold is_noting(ends, windows, text, first, count, block - 64, 0)
+  unfold is_noting(ends, windows, text, first, count, block, found)
+}
+
+proof fn clears_a_bit(found: u64) {
+  claim (found.count_ones() == 0) == (found == 0)
+  claim masks.clear_first_set_bit(found).count_ones() == max(found.count_ones() - 1, 0)
+  claim found.trailing_zeros() == masks.first_set_bit(found)
+}
+
+// A spare note, when no newline is left, goes after those that count.
+proof fn one_is_noted(
+  was: Lines,
+  now: Lines,
+  text: [u8],
+  first: Int,
+  count: Int,
+  number: Int,
+  block: Int,
+  found: u64,
+) {
+  spec end = block + found.trailing_zeros()
+
+  require is_noting(was.ends, was.windows, text, first, count, block, found)
+  require 0 <= first < text.size, text[first] == '\n'
+  require 0 <= count <= number < room,
+    found == 0 or number == count,
+    before_newline <= block <= text.size - 84
+  require now.ends[number] == end, every n in 0..number { now.ends[n] == was.ends[n] }
+  require every at in 0..(number + 1) * window_size {
+    now.windows[at]
+      == if at / window_size == number {
+        text[end - before_newline + at % window_size]
+      } else {
+        was.windows[at]
+      }
+  }
+
+  spec left = masks.clear_first_set_bit(found)
+  claim left.count_ones() == max(found.count_ones() - 1, 0)
+    and (found.count_ones() == 0) == (found == 0)
+  claim is_noting(now.ends, now.windows, text, first, count + Int(found != 0), block, left)
+
+  clears_a_bit(found)
+  unfold is_noting(was.ends, was.windows, text, first, count, block, found)
+  unfold is_noting(now.ends, now.windows, text, first, count + Int(found != 0), block, left)
+  prove every n in 0..count { has_window(now.windows, text, n, now.ends[n]) } by {
+    prove has_window(was.windows, text, n, was.ends[n])
+  }
+
+  if found != 0 {
+    prove has_bit(found, end - block) and text[end] == '\n'
+    prove has_window(now.windows, text, count, end)
+    prove if count == 0 { end == first } else { is_next(text, now.ends[count - 1], end) }
+  }
+
+  prove are_noted(now.ends, now.windows, text, first, count + Int(found != 0))
+}
+
+spec fn byte_of(word: u32, at: Int) -> u8 {
+  match at {
+    0 => u8(word & 255)
+    1 => u8((word >> 8) & 255)
+    2 => u8((word >> 16) & 255)
+    else => u8(word >> 24)
+  }
+}
+
+spec fn key_byte(low: u32, high: u32, at: Int) -> u8 {
+  if at < 4 { byte_of(low, at) } else { byte_of(high, at - 4) }
+}
+
+spec fn is_key(low: u32, high: u32, bytes: [u8], size: Int) -> Bool {
+  bytes.size == 8 and every at in 0..8 {
+    key_byte(low, high, at) == if at < size <= 8 { bytes[at] ^ '\n' } else { 0 }
+  }
+}
+
+// One of the 8 words between the start of a line and its end.
+spec fn word_of(windows: [u8], line: Int, row: Int) -> u32 {
+  windows.le32(line * window_size + before_newline + 4 * row) else 0
+}
+
+spec fn without_ending(early: u32, middle: u32, late: u32, is_crlf: Bool) -> (u32, u32, u32) {
+  if is_crlf { before_cr(early, middle, late) } else { (early, middle, late) }
+}
+
+spec data Decoded { date: DateWords, cell: u32, id_size: u32, low: u32, high: u32 }
+
+spec fn Lines.decoded(self, line: Int) -> Decoded {
+  require 0 <= line < room
+
+  Decoded {
+    date: @date_words(line),
+    cell: @cells[line],
+    id_size: @id_sizes[line],
+    low: @keys[0][line],
+    high: @keys[1][line],
+  }
+}
+
+// What one lane works out.
+spec fn decoding(ends: [u32], windows: [u8], line: Int, is_crlf: Bool) -> Decoded {
+  opaque
+
+  require 0 <= line < ends.size - 1
+
+  (early, middle, late) = without_ending(
+    word_of(windows, line, 5),
+    word_of(windows, line, 6),
+    word_of(windows, line, 7),
+    is_crlf,
+  )
+  (filled, bits_read) = decode_end(early, middle, late)
+  id_size = id_size_of(ends[line], ends[line + 1], bits_read, is_crlf)
+  (low, high) = key_in(word_of(windows, line, 3), word_of(windows, line, 4), id_size)
+  date = [word_of(windows, line, 0), word_of(windows, line, 1), word_of(windows, line, 2)]
+  Decoded { date, cell: filled, id_size, low, high }
+}
+
+spec fn is_word(word: u32, text: [u8], at: Int) -> Bool {
+  0 <= at <= text.size - 4
+    and byte_of(word, 0) == text[at]
+    and byte_of(word, 1) == text[at + 1]
+    and byte_of(word, 2) == text[at + 2]
+    and byte_of(word, 3) == text[at + 3]
+}
+
+proof fn word_is_loaded(windows: [u8], text: [u8], line: Int, start: Int, end: Int, row: Int) {
+  require has_window(windows, text, line, start),
+    has_window(windows, text, line + 1, end),
+    0 <= row < 8
+  claim is_word(
+    word_of(windows, line, row),
+    text,
+    if row < 5 { start + 4 * row } else { end - 32 + 4 * row },
+  )
+
+  prove is_word(word_of(windows, line, row), windows, line * window_size + before_newline + 4 * row)
+}
+
+proof fn key_is_cut(low: u32, high: u32, size: u32, at: Int) {
+  require 0 <= at < 8
+
+  spec key = key_in(low, high, size)
+  claim key_byte(key.0, key.1, at)
+    == if at < size <= 8 { key_byte(low, high, at) ^ '\n' } else { 0 } by bits
+}
+
+proof fn cr_is_dropped(early: u32, middle: u32, late: u32) {
+  spec cut = before_cr(early, middle, late)
+
+  require split_end(cut.0, cut.1, cut.2).is_understood
+
+  claim byte_back(early, middle, late, 0) == '\r'
+    and byte_back(cut.0, cut.1, cut.2, 11) == 0 by bits
+  claim every back in 0..11 {
+    byte_back(cut.0, cut.1, cut.2, back) == byte_back(early, middle, late, back + 1)
+  } by bits
+}
+
+proof fn cell_is_decoded(
+  text: [u8],
+  start: u32,
+  end: u32,
+  early: u32,
+  middle: u32,
+  late: u32,
+  is_crlf: Bool,
+) {
+  spec cut = without_ending(early, middle, late, is_crlf)
+  spec found = decode_end(cut.0, cut.1, cut.2)
+
+  require margin <= start < end < text.size, text[end] == '\n', found.0 != 0
+  require is_word(early, text, end - 12),
+    is_word(middle, text, end - 8),
+    is_word(late, text, end - 4)
+
+  claim found.0 < 1 << 16
+    and is_cell_for(
+      text[start + 1..end + 1],
+      u16(found.0),
+      id_size_of(start, end, found.1, is_crlf),
+    )
+
+  prove every back in 0..12 { byte_back(early, middle, late, back) == text[end - 1 - back] } by {
+    cases back
+  }
+
+  if is_crlf { cr_is_dropped(early, middle, late) }
+  stop = end - Int(is_crlf)
+  prove ends_at(text, stop, cut.0, cut.1, cut.2)
+  end_is_read(text, stop, cut.0, cut.1, cut.2)
+  size = Int(found.1 >> 3)
+  id_size = stop - size - start - 12
+  prove id_size_of(start, end, found.1, is_crlf)
+    == if id_size < 0 { id_size + (1 << 32) } else { id_size }
+  if id_size >= 0 {
+    rest = text[start + 1..end + 1][id_start + id_size..]
+    prove rest[..size] == text[stop - size..stop]
+    prove if is_crlf { rest.ends_with("\r\n") } else { rest.ends_with("\n") }
+    unfold usual.rest_says(rest, cell.readers_of(u16(found.0)))
+    prove usual.rest_says(rest, cell.readers_of(u16(found.0)))
+  }
+}
+
+proof fn line_is_decoded(lines: Lines, text: [u8], first: Int, line: Int, is_crlf: Bool) {
+  require 0 <= line < lines.count,
+    margin <= first,
+    are_noted(lines.ends, lines.windows, text, first, lines.count + 1)
+  require lines.decoded(line) == decoding(lines.ends, lines.windows, line, is_crlf)
+  claim lines.is_from(text, line)
+
+  (start, end, windows) = (lines.ends[line], lines.ends[line + 1], lines.windows)
+  prove every n in 0..lines.count + 1 { lines.ends[n] >= first }
+  prove has_window(windows, text, line, start)
+    and has_window(windows, text, line + 1, end)
+    and is_next(text, start, end)
+  prove every row in 0..8 {
+    is_word(
+      word_of(windows, line, row),
+      text,
+      if row < 5 { start + 4 * row } else { end - 32 + 4 * row },
+    )
+  } by {
+    word_is_loaded(windows, text, line, start, end, row)
+  }
+
+  unfold decoding(lines.ends, lines.windows, line, is_crlf)
+  prove usual.is_line(text[start + 1..end + 1])
+  prove every at in 0..12 {
+    byte_of(lines.date_words(line)[at / 4], at % 4) == text[start + at]
+  } by {
+    cases at
+  }
+
+  prove date_bytes(lines.date_words(line)) == text[start..start + 12]
+  (low, high, size) = (word_of(windows, line, 3), word_of(windows, line, 4), lines.id_sizes[line])
+  prove every at in 0..8 { key_byte(low, high, at) == text[start + 12 + at] } by { cases at }
+  prove every at in 0..8 {
+    key_byte(lines.keys[0][line], lines.keys[1][line], at)
+      == if at < size <= 8 { text[start + 12 + at] ^ '\n' } else { 0 }
+  } by {
+    key_is_cut(low, high, size, at)
+  }
+
+  if lines.cells[line] != 0 {
+    cell_is_decoded(
+      text,
+      start,
+      end,
+      word_of(windows, line, 5),
+      word_of(windows, line, 6),
+      word_of(windows, line, 7),
+      is_crlf,
+    )
+  }
+}
