@@ -4,7 +4,7 @@ part proofs/batch
 import time { Date }
 import ./cell
 import ./history { Readers }
-import ./lines
+import ./lines { DateWords, Keys, Lines }
 import ./network { Network }
 import ./pieces { GaveUp }
 import ./row { Question, Row }
@@ -217,9 +217,82 @@ pub fn Batch.add_stray(edit self, agent: Int, date: Date, readers: Readers, netw
   }
 }
 
-// Lets `fill` put rows on a page, and returns the number that it gives for them.
-pub inline fn Batch.fill_page(edit self, page: Int, fill: fn(edit [u16]) -> Int) -> Int {
-  rows = fill(edit @cells.chunk(page, @stride))
-  @rows += rows
-  rows
+// The rows that `count` lines from `line` stand for, if they're for one agent after another.
+pub spec fn Batch.run_of(
+  self,
+  page: Int,
+  agent: Int,
+  decoded: Lines,
+  line: Int,
+  count: Int,
+) -> [Row] {
+  require count >= 0
+  require 0 <= page < @dates.size,
+    0 <= line,
+    line + count <= decoded.cells.size,
+    0 <= agent,
+    agent + count <= 1 << 56
+
+  range_list(0, count).map(n => @row_of(page, agent + n, decoded.cells[line + n]))
+}
+
+// Puts lines on the page as `Lines.place` does, and returns how many.
+pub inline fn Batch.add_run(
+  edit self,
+  page: Int,
+  agent: Size,
+  decoded: Lines,
+  line: Size,
+  date: DateWords,
+  keys: Keys,
+) -> Int {
+  proved require 0 <= page < @dates.size, line <= decoded.count
+  proved require every n in 0..decoded.count {
+    decoded.cells[n] == 0 or cell.is_row(decoded.cells[n])
+  }
+
+  claim 0 <= result <= decoded.count - line and agent + result <= 1 << 56
+  claim every n in 0..result { decoded.fits(line + n, date, keys, agent + n) }
+  claim @has_gained(old self, (old self).run_of(page, agent, decoded, line, result))
+  claim @dates == old @dates
+
+  count = decoded.place(line, date, keys, agent, edit @cells.chunk(page, @stride))
+  @rows += count
+  prove count == 0 or decoded.fits(line + count - 1, date, keys, agent + count - 1)
+  prove every other in agent..min(agent + count, @network.agents.size) {
+    (old self).cell(page, other) < cell.first_filled
+      and cell.is_row(decoded.cells[line + other - agent])
+      and cell_at(@cells, @stride, page, other)
+        == (old self).cell(page, other) | decoded.cells[line + other - agent]
+      and cell.kind_of(cell_at(@cells, @stride, page, other))
+        == cell.kind_of((old self).cell(page, other))
+  } by {
+    prove decoded.fits(line + (other - agent), date, keys, agent + (other - agent))
+    fills_cell((old self).cell(page, other), decoded.cells[line + other - agent])
+  }
+
+  prove every other_page in 0..@dates.size {
+    every other in 0..@network.agents.size {
+      (other_page == page and agent <= other < agent + count)
+        or cell_at(@cells, @stride, other_page, other) == (old self).cell(other_page, other)
+    }
+  } by {
+    pages_are_apart(@stride, other_page, other, page, 0)
+  }
+
+  spec run = (old self).run_of(page, agent, decoded, line, count)
+  prove every other in 0..@network.agents.size {
+    every question: Question {
+      @answer(other, question)
+        == (old self).answer(other, question) + run.sum(row => row.answer(other, question))
+    }
+  } by {
+    one_page_changed(old self, self, @dates.size, page, other, question)
+    one_row_each(run, agent, other, question)
+    if agent <= other < agent + count {
+      fills_cell((old self).cell(page, other), decoded.cells[line + other - agent])
+    }
+  }
+
+  count
 }

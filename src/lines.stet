@@ -7,6 +7,7 @@ part proofs/lines
 import masks
 import cpu/simd512
 import ./cell { exact_bit, sold_shift }
+import ./history
 import ./network { Network }
 import ./usual
 
@@ -91,26 +92,56 @@ const newlines = 0x0a0a_0a0a
 // No line has this key, since its zeros come first.
 const no_key = u64(1) << 56
 
+spec fn is_key_of(low: u32, high: u32, id: [u8]) -> Bool {
+  id.size < 8 and every at in 0..8 {
+    key_byte(low, high, at) == if at <= id.size { (id.get(at) else ',') ^ '\n' } else { 0 }
+  }
+}
+
+spec fn is_no_key(low: u32, high: u32) -> Bool { low == 0 and high == no_key >> 32 }
+
 fn key_of(id: [u8]) -> u64 {
+  claim is_no_key(u32.wrap(result), u32(result >> 32))
+    or is_key_of(u32.wrap(result), u32(result >> 32), id)
+
   if id.size >= 8 { return no_key }
   var key = u64(',' ^ '\n')
-  for byte in reverse id { key = key << 8 | u64(byte ^ '\n') }
+  proof comma_is_key()
+  for at, byte in reverse id {
+    invariant is_key_of(u32.wrap(key), u32(key >> 32), id[at..])
+
+    proof key_grows(key, id[at..])
+    key = key << 8 | u64(byte ^ '\n')
+  }
+
   key
 }
 
 // The low and high halves of each agent's key, and then some that match nothing.
-pub type Keys { low: List<u32>, high: List<u32> }
+pub type Keys { low: List<u32>, high: List<u32>, pub readonly network: ProofOnly<Network> }
+  claim @low.size == @high.size and every agent in 0..@low.size {
+    is_no_key(@low[agent], @high[agent])
+      or (agent < @network.agents.size
+        and is_key_of(@low[agent], @high[agent], @network.ids.labels.label(agent)))
+  }
 
 pub fn Keys.new(network: Network) -> Keys {
+  claim identical(result.network, network)
+
   agents = network.agents.size
   var low = List.filled(agents + lanes, u32.wrap(no_key))
   var high = List.filled(agents + lanes, u32(no_key >> 32))
   for agent in 0..agents {
+    invariant low.size == high.size and every at in 0..low.size {
+      is_no_key(low[at], high[at])
+        or (at < agents and is_key_of(low[at], high[at], network.ids.labels.label(at)))
+    }
+
     key = key_of(network.id(agent))
     (low[agent], high[agent]) = (u32.wrap(key), u32(key >> 32))
   }
 
-  Keys { low, high }
+  Keys { low, high, network: proof_only(network) }
 }
 
 inline fn Lines.note_newline(edit self, number: Int, text: [u8], block: Size, offset: Int) {
@@ -422,6 +453,68 @@ pub inline fn Lines.may_be_for(self, line: Int, keys: Keys, agent: Int) -> Bool 
   (@keys[0][line] == keys.low[agent]) & (@keys[1][line] == keys.high[agent])
 }
 
+// Whether `count` cells from `line` have gone into empty places from `agent`, and no others
+// changed.
+pub spec fn is_placed(
+  page: [u16],
+  was: [u16],
+  agent: Int,
+  cells: [u16],
+  line: Int,
+  count: Int,
+) -> Bool {
+  page.size == was.size and every at in 0..page.size {
+    if agent <= at < agent + count {
+      was[at] < cell.first_filled and page[at] == was[at] | (cells.get(line + at - agent) else 0)
+    } else {
+      page[at] == was[at]
+    }
+  }
+}
+
+// Whether the line was understood, and has this date and this agent's key.
+pub spec fn Lines.fits(self, line: Int, date: DateWords, keys: Keys, agent: Int) -> Bool {
+  0 <= line < @count
+    and 0 <= agent < keys.low.size
+    and @cells[line] != 0
+    and @dates[0][line] == date[0]
+    and @dates[1][line] == date[1]
+    and @dates[2][line] == date[2]
+    and @keys[0][line] == keys.low[agent]
+    and @keys[1][line] == keys.high[agent]
+}
+
+// A line that has an agent's key has its id, and then a comma.
+pub proof fn Lines.key_is_id(self, text: [u8], line: Int, date: DateWords, keys: Keys, agent: Int) {
+  require @fits(line, date, keys, agent), @is_from(text, line)
+
+  spec id = keys.network.ids.labels.label(agent)
+  spec found = @text_of(text, line)
+  claim agent < keys.network.agents.size
+    and @id_sizes[line] == id.size + 1
+    and id_start + id.size < found.size
+  claim found[id_start..id_start + id.size] == id and found[id_start + id.size] == ','
+
+  (low, high, size, start) = (keys.low[agent], keys.high[agent], @id_sizes[line], @ends[line] + 12)
+  bytes = text[start..start + 8]
+  prove if is_no_key(low, high) { key_byte(low, high, 0) == 0 and key_byte(low, high, 7) == 1 }
+  prove if not is_no_key(low, high) { key_byte(low, high, id.size) != 0 }
+  prove 0 < size <= 8 and id_start + size <= found.size
+  cell_is_not_empty(found[id_start + size..], cell.readers_of(@cells[line]))
+  prove every at in 0..size { bytes[at] == found[id_start + at] and bytes[at] != '\n' }
+  prove every at in 0..8 { (key_byte(low, high, at) != 0) == (at < size) }
+  prove is_key_of(low, high, id) and size == id.size + 1 by {
+    prove id.size == 7
+      or id.size > 7
+      or is_no_key(low, high)
+      or key_byte(low, high, id.size + 1) == 0
+  }
+
+  prove every at in 0..size { bytes[at] == (id.get(at) else ',') } by {
+    prove key_byte(low, high, at) == bytes[at] ^ '\n'
+  }
+}
+
 // Puts lines on the page for as long as they have this date, are for one agent after another, and
 // find their cells empty. Returns how many it put there. The page has `lanes` spare cells.
 pub simd fn Lines.place(
@@ -432,9 +525,16 @@ pub simd fn Lines.place(
   first_agent: Size,
   edit page: [u16],
 ) -> Int {
+  claim result >= 0 and every n in 0..result { @fits(first_line + n, date, keys, first_agent + n) }
+  claim is_placed(page, old page, first_agent, @cells, first_line, result)
+
   simd512.enable()
   var line = first_line, agent = first_agent
   while line < @count {
+    invariant line >= first_line and agent - first_agent == line - first_line
+    invariant every n in 0..line - first_line { @fits(first_line + n, date, keys, first_agent + n) }
+    invariant is_placed(page, old page, first_agent, @cells, first_line, line - first_line)
+
     (low, high) = (keys.low[agent..][..lanes], keys.high[agent..][..lanes])
     edit places = page[agent..][..lanes]
     misfits = masks.bitmask_x16(k => {
@@ -446,16 +546,34 @@ pub simd fn Lines.place(
       (differences != 0) | (@cells[line + k] == 0) | (places[k] >= cell.first_filled)
     })
 
+    prove every k in 0..min(misfits.trailing_zeros(), @count - line) {
+      @fits(line + k, date, keys, agent + k) and places[k] < cell.first_filled
+    } by {
+      prove not has_bit(misfits, k)
+    }
+
+    spec was = places
     if misfits != 0 or line + lanes > @count {
       fits = min(misfits.trailing_zeros(), @count - line)
       for k in 0..lanes {
+        invariant every j in 0..lanes {
+          places[j] == if j < min(k, fits) { was[j] | @cells[line + j] } else { was[j] }
+        }
+
         places[k] |= if u16(k) < u16(fits) { @cells[line + k] } else { 0 }
       }
 
       return line + fits - first_line
     }
 
-    for k in 0..lanes { places[k] |= @cells[line + k] }
+    for k in 0..lanes {
+      invariant every j in 0..lanes {
+        places[j] == if j < k { was[j] | @cells[line + j] } else { was[j] }
+      }
+
+      places[k] |= @cells[line + k]
+    }
+
     line += lanes
     agent += lanes
   }

@@ -21,7 +21,7 @@ pub type Network {
   names: List<Labels>,
   market_weekdays: List<u8>,
 }
-  claim @market_weekdays.size == @agents.size
+  claim @market_weekdays.size == @agents.size and @ids.labels.count() == @agents.size
   claim every at, agent in @agents {
     @market_weekdays[at] == (@districts.get(agent.district)?.weekly_markets else 0)
   }
@@ -113,8 +113,12 @@ pub fn Network.new(take rosters: List<Roster>) -> Network {
   agents.reserve_exact(count)
   ids.reserve(count)
   for roster in take rosters {
+    invariant ids.labels.count() == agents.size
+
     (district_of, van_of) = (districts.join(roster.districts), vans.join(roster.vans))
     for at, agent in roster.agents {
+      invariant ids.labels.count() == agents.size
+
       id = roster.ids.at(at)
       if ids.add(id) < agents.size {
         fail Mistake { line: none, message: "agent \"{id}\" is listed twice" }

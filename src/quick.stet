@@ -116,10 +116,7 @@ fn Reader.add_scanned(edit self, piece: [u8], decoded: Lines, keys: Keys) {
   while number < decoded.count {
     agent = @next_agent
     if @today is some(today) and decoded.may_be_for(number, keys, agent) {
-      placed = @rows.fill_page(today.page, (edit page) => {
-        decoded.place(number, today.words, keys, agent, edit page)
-      })
-
+      placed = @rows.add_run(today.page, agent, decoded, number, today.words, keys)
       number += placed
       @next_agent += placed
       if number == decoded.count { return }

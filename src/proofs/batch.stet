@@ -45,3 +45,11 @@ proof fn one_page_changed(
     same_cells(was, now, page, agent, question)
   }
 }
+
+proof fn one_row_each(run: [Row], first: Int, agent: Int, question: Question) {
+  require every n, row in run { row.agent == first + n }
+  claim run.sum(row => row.answer(agent, question))
+    == if run.get(agent - first) is some(own) { own.answer(agent, question) } else { 0 }
+
+  if run.size > 0 { one_row_each(run[..run.size - 1], first, agent, question) }
+}

@@ -544,3 +544,35 @@ proof fn line_is_decoded(lines: Lines, text: [u8], first: Int, line: Int, is_crl
     )
   }
 }
+
+proof fn comma_is_key() { claim is_key_of(u32(',' ^ '\n'), 0, []) }
+
+proof fn key_grows(key: u64, id: [u8]) {
+  require 0 < id.size < 8, is_key_of(u32.wrap(key), u32(key >> 32), id[1..])
+
+  spec grown = key <<% 8 | u64(id[0] ^ '\n')
+  claim key < 1 << 56 and is_key_of(u32.wrap(grown), u32(grown >> 32), id)
+
+  prove key_byte(u32.wrap(key), u32(key >> 32), 7) == 0
+  prove every at in 0..8 {
+    key_byte(u32.wrap(grown), u32(grown >> 32), at)
+      == if at == 0 { id[0] ^ '\n' } else { key_byte(u32.wrap(key), u32(key >> 32), at - 1) }
+  } by {
+    key_is_shifted(key, id[0] ^ '\n', at)
+  }
+}
+
+proof fn key_is_shifted(key: u64, byte: u8, at: Int) {
+  require 0 <= at < 8
+
+  spec grown = key <<% 8 | u64(byte)
+  claim key_byte(u32.wrap(grown), u32(grown >> 32), at)
+    == if at == 0 { byte } else { key_byte(u32.wrap(key), u32(key >> 32), at - 1) } by bits
+}
+
+proof fn cell_is_not_empty(rest: [u8], readers: history.Readers) {
+  require usual.rest_says(rest, readers)
+  claim rest.size > 0
+
+  unfold usual.rest_says(rest, readers)
+}
