@@ -46,6 +46,8 @@ pub type Lines {
 pub fn Lines.new() -> Lines { Lines {} }
 
 pub fn Lines.date_words(self, line: Int) -> DateWords {
+  require 0 <= line < room
+
   [@dates[0][line], @dates[1][line], @dates[2][line]]
 }
 

@@ -2,17 +2,21 @@
 //
 // It never says what's wrong with the books. When in doubt it gives up, and leaves them to
 // `network.read_agents` and `ledger.read_histories`. Otherwise it finds just what they do.
+part proofs/quick
+
 import cores
 import time { Date }
 import ./batch { Batch }
 import ./cell
 import ./histories { Histories }
 import ./history { Readers }
-import ./ledger
+import ./ledger { Entry }
 import ./lines { DateWords, Keys, Lines, id_start }
 import ./network { Network, Roster }
 import ./pieces { Dealer, GaveUp, Piece, Split }
+import ./row { Question, Row }
 import ./stripe { Stripe }
+import ./usual
 
 // The first Int of each operation picks the stripe.
 port Stripes {
@@ -23,6 +27,16 @@ locked type LockedStripe { stripe: Stripe }
 
 LockedStripe is Stripes {
   fn add(edit self, _stripe: Int, rows: Batch) -> Bool {
+    claim if result {
+      every agent in @stripe.first_agent..@stripe.first_agent + @stripe.agents {
+        every question: Question {
+          (old @stripe).holds(agent)
+            and @stripe.answer(agent, question)
+              == (old @stripe).answer(agent, question) + rows.answer(agent, question)
+        }
+      }
+    }
+
     @stripe.add(rows) catch _ { return false }
     true
   }
@@ -38,35 +52,100 @@ type Layout { header: List<u8>, is_crlf: Bool, keys: Keys? }
 type Today { words: DateWords, page: Int }
 
 // One core's work. `odd_lines` has the header, and then lines that are waiting for the CSV reader.
+// `sent` has the batches that it has added to the stripes.
 type Reader {
   network: read Network,
   layout: read Layout,
-  first_stripe: Int,
+  first_stripe: Size,
   rows: Batch,
   odd_lines: List<u8>,
   today: Today? = none,
   next_agent: Size = 0,
+  sent: ProofOnly<List<Batch>> = proof_only([]),
+}
+  claim if @layout.keys is some(keys) { identical(keys.network, @network) }
+  claim identical(@rows.network, @network)
+  claim if @today is some(today) { is_for(today.words, @rows.dates, today.page) }
+
+spec fn is_for(words: DateWords, dates: [Date], page: Int) -> Bool {
+  bytes = lines.date_bytes(words)
+  0 <= page < dates.size and time.parsed_date(bytes[1..11]) == dates[page] and bytes[11] == ','
+}
+
+// All that this core has counted, whether or not it has passed it on.
+spec fn Reader.answer(self, agent: Int, question: Question) -> Int {
+  @sent.sum(one => one.answer(agent, question)) + @rows.answer(agent, question)
+}
+
+// Whether it has counted each of these rows once since then, and nothing else.
+spec fn Reader.has_gained(self, was: Reader, rows: [Row]) -> Bool {
+  identical(@network, was.network)
+    and identical(@layout, was.layout)
+    and every agent in 0..@network.agents.size {
+      every question: Question {
+        @answer(agent, question)
+          == was.answer(agent, question) + rows.sum(row => row.answer(agent, question))
+      }
+    }
 }
 
 // The cores begin at different stripes, so that they seldom wait for each other.
 fn Reader.flush(edit self) {
+  claim if succeeds {
+    @has_gained(old self, []) and @sent == old @sent + [old @rows] and @rows.is_empty()
+  }
+
+  claim @odd_lines == old @odd_lines and @next_agent == old @next_agent
+
+  // Every stripe takes the batch, once.
+  claim before Stripes.add(_, rows) { identical(rows, old @rows) }
+  claim if succeeds {
+    every stripe in 0..batch.stripes_for(@network) {
+      Stripes.add.calls.count(call => call.args.stripe == stripe) == 1
+    }
+  }
+
+  claim if succeeds { Stripes.add never returned false }
+
   count = batch.stripes_for(@network)
   for step in 0..count {
+    invariant every stripe in 0..count {
+      Stripes.add.calls.count(call => call.args.stripe == stripe)
+        == Int(steps_to(stripe, @first_stripe, count) < step)
+    }
+
+    proof goes_round(@first_stripe, step, count)
     if not Stripes.add((@first_stripe + step) % count, @rows) { fail GaveUp {} }
   }
 
+  @sent = proof_only(@sent + [@rows])
   @rows.clear()
   @today = none
 }
 
 fn Reader.page_for(edit self, date: Date) -> Int? {
+  claim if succeeds { @has_gained(old self, []) }
+  claim if succeeds and result is some(page) { @rows.dates.get(page) == date }
+  claim @odd_lines == old @odd_lines and @next_agent == old @next_agent
+
   if @rows.page_for(date, @network) is some(page) { return page }
   if not @rows.is_worth_adding() { return none }
   @flush()
   @rows.page_for(date, @network)
 }
 
+spec fn row_for(network: Network, agent: Int, date: Date, readers: Readers) -> Row {
+  Row { agent, date, kind: network.day_kind(agent, date), readers }
+}
+
 fn Reader.add(edit self, agent: Int, date: Date, readers: Readers) {
+  require 0 <= agent < @network.agents.size
+  claim if succeeds {
+    @has_gained(old self, [row_for(@network, agent, date, readers)])
+  }
+
+  claim @odd_lines == old @odd_lines and @next_agent == old @next_agent
+
   page = @page_for(date)
   if page is some(number) and cell.cell_of(readers) is some(filled) {
     @rows.add_cell(number, agent, filled)
@@ -75,84 +154,295 @@ fn Reader.add(edit self, agent: Int, date: Date, readers: Readers) {
   }
 }
 
-// If a piece ends inside a quoted cell, its quote isn't closed, so this gives up.
-fn Reader.add_odd_lines(edit self) {
-  if @odd_lines.size == @layout.header.size { return }
+fn Reader.add_entry(edit self, entry: Entry, edit found: ProofOnly<List<Row>>) {
+  spec row = row_for(old @network, entry.agent, entry.date, entry.delivery.readers())
+  claim if succeeds { @has_gained(old self, [row]) and found == old found + [row] }
+
+  readers = entry.delivery.readers()
+  @add(entry.agent, entry.date, readers)
+  found = proof_only(found + [row_for(@network, entry.agent, entry.date, readers)])
+}
+
+// If a piece ends inside a quoted cell, its quote isn't closed, so this gives up. Returns a row for
+// each entry that the CSV reader found.
+fn Reader.add_odd_lines(edit self) -> ProofOnly<List<Row>> {
+  claim if succeeds { @has_gained(old self, result) }
+  claim if succeeds { Reader.add_entry.calls.size == ledger.read_entry.calls.size }
+  claim before Reader.add_entry(_, entry, _) { last ledger.read_entry returned entry }
+  claim before ledger.for_each_entry(text, _, _) { text.bytes == old @odd_lines }
+  claim if succeeds {
+    ledger.for_each_entry.calls.size == Int(old @odd_lines.size != old @layout.header.size)
+  }
+
+  claim if succeeds and old @odd_lines.size >= old @layout.header.size {
+    @odd_lines == (old @odd_lines)[..@layout.header.size]
+  }
+
+  if @odd_lines.size == @layout.header.size { return proof_only([]) }
   var bytes = @odd_lines.take()
+  var found: ProofOnly<List<Row>> = proof_only([])
   ledger.for_each_entry(bytes.utf8() else fail GaveUp {}, @network, entry => {
-    @add(entry.agent, entry.date, entry.delivery.readers())
+    invariant @has_gained(old self, found)
+
+    @add_entry(entry, edit found)
   }) catch _ {
     fail GaveUp {}
   }
 
   bytes.truncate(@layout.header.size)
   @odd_lines = bytes
+  found
 }
 
-// Returns false if the line has to go to the CSV reader.
-inline fn Reader.add_decoded(edit self, line: [u8], decoded: Lines, number: Int) -> Bool {
+// Returns the row that it counted, or none if the line has to go to the CSV reader.
+inline fn Reader.add_decoded(
+  edit self,
+  line: [u8],
+  decoded: Lines,
+  number: Int,
+) -> ProofOnly<Row>? {
+  proved require 0 <= number < decoded.count, is_noted(line, decoded, number)
+  claim if succeeds {
+    if result is some(row) {
+      usual.line_says(line, @network, row) and @has_gained(old self, [row])
+    } else {
+      @has_gained(old self, [])
+    }
+  }
+
+  claim @odd_lines == old @odd_lines
+
   (filled, id_size) = (decoded.cells[number], Int(decoded.id_sizes[number]))
-  if filled == 0 or id_size == 0 or id_start + id_size > line.size { return false }
+  if filled == 0 or id_size == 0 or id_start + id_size > line.size { return none }
   id_end = id_start + id_size - 1
-  if line[id_start - 1] != ',' or line[id_end] != ',' { return false }
-  agent = @network.find_agent(line[id_start..id_end]) else return false
+  if line[id_start - 1] != ',' or line[id_end] != ',' { return none }
+  agent = @network.find_agent(line[id_start..id_end]) else return none
   @next_agent = agent + 1
 
   words = decoded.date_words(number)
   if @today is some(today) and today.words == words {
+    spec row = @rows.row_of(today.page, agent, filled)
+    proof unfold usual.line_says(line, @network, row)
     @rows.add_cell(today.page, agent, filled)
-    return true
+    return proof_only(row)
   }
 
-  date = Date.parse(line[..id_start - 1]) else return false
+  date = Date.parse(line[..id_start - 1]) else return none
   if @page_for(date) is some(page) { @today = Today { words, page } }
   @add(agent, date, cell.readers_of(filled))
-  true
+  spec row = row_for(@network, agent, date, cell.readers_of(filled))
+  proof unfold usual.line_says(line, @network, row)
+  proof_only(row)
 }
 
-// Most lines follow on from the one before, and `place` takes those 16 at a time.
-fn Reader.add_scanned(edit self, piece: [u8], decoded: Lines, keys: Keys) {
-  var number: Size = 0
-  while number < decoded.count {
-    agent = @next_agent
-    if @today is some(today) and decoded.may_be_for(number, keys, agent) {
-      placed = @rows.add_run(today.page, agent, decoded, number, today.words, keys)
-      number += placed
-      @next_agent += placed
-      if number == decoded.count { return }
+// A line and the row that was counted for it, or else some lines that were left to the CSV reader.
+spec data Taken { line: List<u8>, row: Row? }
+
+spec fn text_of(taken: [Taken]) -> [u8] { taken.flat_map(one => one.line) }
+
+spec fn rows_of(taken: [Taken]) -> [Row] {
+  taken.flat_map(one => if one.row is some(row) { [row] } else { [] })
+}
+
+spec fn left_over(taken: [Taken]) -> [u8] {
+  taken.flat_map(one => if one.row is none { one.line } else { [] })
+}
+
+spec fn are_true(taken: [Taken], network: Network) -> Bool {
+  every one in taken {
+    if one.row is some(row) {
+      usual.is_line(one.line) and usual.line_says(one.line, network, row)
     }
+  }
+}
+
+// Whether each line of the text has since been counted once, as what it says, or else set aside
+// once.
+spec fn Reader.has_taken(self, was: Reader, text: [u8], taken: [Taken]) -> Bool {
+  opaque
+
+  text_of(taken) == text
+    and are_true(taken, @network)
+    and @has_gained(was, rows_of(taken))
+    and @odd_lines == was.odd_lines + left_over(taken)
+}
+
+// Most lines follow on from the one before, and go on the page 16 at a time. Returns how many did.
+inline fn Reader.add_run(
+  edit self,
+  piece: ProofOnly<List<u8>>,
+  decoded: Lines,
+  number: Size,
+  keys: Keys,
+) -> (Size, ProofOnly<List<Taken>>) {
+  proved require number < decoded.count, decoded.are_from(piece), identical(keys.network, @network)
+  claim number + result.0 <= decoded.count
+  claim @has_taken(old self, span(piece, decoded, number, number + result.0), result.1)
+
+  agent = @next_agent
+  if @today is some(today) and decoded.may_be_for(number, keys, agent) {
+    prove every n in 0..decoded.count {
+      decoded.cells[n] == 0 or cell.is_row(decoded.cells[n])
+    } by {
+      prove decoded.is_from(piece, n)
+    }
+
+    placed = @rows.add_run(today.page, agent, decoded, number, today.words, keys)
+    @next_agent += placed
+    spec run = (old @rows).run_of(today.page, agent, decoded, number, placed)
+    prove every n in 0..placed {
+      usual.line_says(span(piece, decoded, number + n, number + n + 1), @network, run[n])
+    } by {
+      fitting_line_says(old @rows, today, piece, decoded, number + n, keys, agent + n)
+    }
+
+    proof run_is_taken(old self, self, piece, decoded, number, run)
+    return (placed, proof_only(lines_for(piece, decoded, number, run)))
+  }
+
+  proof nothing_is_taken(self)
+  (0, proof_only([]))
+}
+
+inline fn Reader.add_line(edit self, line: [u8], decoded: Lines, number: Int) -> ProofOnly<Taken> {
+  proved require 0 <= number < decoded.count, is_noted(line, decoded, number)
+  claim if succeeds { @has_taken(old self, line, [result]) }
+
+  if @add_decoded(line, decoded, number) is some(row) {
+    proof unfold @has_taken(old self, line, [Taken { line, row }])
+    return proof_only(Taken { line, row })
+  }
+
+  // What follows an open quote could look like a row, and not be one.
+  if line.count(byte => byte == '"') % 2 == 1 { fail GaveUp {} }
+  @odd_lines.extend(line)
+  proof unfold @has_taken(old self, line, [Taken { line, row: none }])
+  proof_only(Taken { line, row: none })
+}
+
+fn Reader.add_scanned(
+  edit self,
+  piece: [u8],
+  decoded: Lines,
+  keys: Keys,
+) -> ProofOnly<List<Taken>> {
+  proved require decoded.are_from(piece), identical(keys.network, @network)
+  claim if succeeds {
+    @has_taken(old self, span(piece, decoded, 0, decoded.count), result)
+  }
+
+  var number: Size = 0
+  spec var taken = List<Taken>()
+  proof nothing_is_taken(self)
+  while number < decoded.count {
+    invariant number <= decoded.count and identical(@network, old @network)
+    invariant @has_taken(old self, span(piece, decoded, 0, number), taken)
+
+    spec before_run = self
+    (placed, run) = @add_run(proof_only(piece), decoded, number, keys)
+    proof spans_join(piece, decoded, 0, number, number + placed)
+    proof takes_more(
+      old self,
+      before_run,
+      self,
+      span(piece, decoded, 0, number),
+      taken,
+      span(piece, decoded, number, number + placed),
+      run,
+    )
+    spec taken = taken + run
+    number += placed
+    if number == decoded.count { break }
 
     line = piece[decoded.ends[number] + 1..decoded.ends[number + 1] + 1]
-    if not @add_decoded(line, decoded, number) {
-      // What follows an open quote could look like a row, and not be one.
-      if line.count(byte => byte == '"') % 2 == 1 { fail GaveUp {} }
-      @odd_lines.extend(line)
-    }
-
+    spec before_line = self
+    proof line_is_noted(piece, decoded, number)
+    one = @add_line(line, decoded, number)
+    proof spans_join(piece, decoded, 0, number, number + 1)
+    proof takes_more(old self, before_line, self, span(piece, decoded, 0, number), taken, line, [
+      one,
+    ])
+    spec taken = taken + [one]
     number += 1
   }
+
+  proof_only(taken)
 }
 
-fn Reader.add_piece(edit self, piece: Piece, edit scratch: Lines) {
-  layout = @layout
-  if layout.keys is some(keys) {
-    var at = piece.first
-    while at < piece.last {
-      scratch.scan(piece.bytes, at, piece.last, layout.is_crlf)
-      @add_scanned(piece.bytes, scratch, keys)
-      at = scratch.ends[scratch.count]
-    }
-  } else {
-    @odd_lines.extend(piece.lines())
+fn Reader.scan_piece(
+  edit self,
+  piece: Piece,
+  edit scratch: Lines,
+  keys: Keys,
+) -> ProofOnly<List<Taken>> {
+  require piece.first <= piece.last < piece.bytes.size
+  proved require identical(keys.network, @network)
+  claim if succeeds { @has_taken(old self, piece.lines(), result) }
+
+  var at = piece.first
+  spec var taken = List<Taken>()
+  proof nothing_is_taken(self)
+  while at < piece.last {
+    invariant piece.first <= at <= piece.last and identical(@network, old @network)
+    invariant @has_taken(old self, piece.bytes[piece.first + 1..at + 1], taken)
+
+    scratch.scan(piece.bytes, at, piece.last, @layout.is_crlf)
+    spec was = self
+    more = @add_scanned(piece.bytes, scratch, keys)
+    proof spans_join(piece.bytes, scratch, 0, 0, scratch.count)
+    proof takes_more(
+      old self,
+      was,
+      self,
+      piece.bytes[piece.first + 1..at + 1],
+      taken,
+      span(piece.bytes, scratch, 0, scratch.count),
+      more,
+    )
+    spec taken = taken + more
+    at = scratch.ends[scratch.count]
   }
 
-  @add_odd_lines()
+  proof_only(taken)
+}
+
+// Counts the lines that it can, and leaves the rest in `odd_lines`.
+fn Reader.take_lines(edit self, piece: Piece, edit scratch: Lines) -> ProofOnly<List<Taken>> {
+  claim if succeeds { @has_taken(old self, piece.lines(), result) }
+
+  layout = @layout
+  if layout.keys is some(keys) { return @scan_piece(piece, edit scratch, keys) }
+  @odd_lines.extend(piece.lines())
+  spec taken = [Taken { line: piece.lines(), row: none }]
+  proof unfold @has_taken(old self, piece.lines(), taken)
+  proof_only(taken)
+}
+
+// Returns the lines that it took, and the rows that the CSV reader found in the odd ones.
+fn Reader.add_piece(
+  edit self,
+  piece: Piece,
+  edit scratch: Lines,
+) -> (ProofOnly<List<Taken>>, ProofOnly<List<Row>>) {
+  claim if succeeds {
+    text_of(result.0) == piece.lines()
+      and are_true(result.0, @network)
+      and @has_gained(old self, rows_of(result.0) + result.1)
+  }
+
+  claim if succeeds and old @odd_lines == old @layout.header { @odd_lines == @layout.header }
+
+  taken = @take_lines(piece, edit scratch)
+  proof unfold @has_taken(old self, piece.lines(), taken)
+  (taken, @add_odd_lines())
 }
 
 // An id with one of these has to be quoted.
 const needs_quotes = ascii_set(",\"\r\n")
 
 fn layout_of(take header: List<u8>, network: Network) -> Layout {
+  claim if succeeds and result.keys is some(keys) { identical(keys.network, network) }
+
   is_usual = ledger.has_usual_columns(header.utf8() else fail GaveUp {}) catch _ { fail GaveUp {} }
   has_plain_ids = network.ids.labels.text.find_in(needs_quotes) is none
   is_crlf = header.ends_with("\r\n")
@@ -183,7 +473,7 @@ pub fn read_histories(
       var piece = Piece(), scratch = Lines()
       while Deals.next(worker) is some(number) {
         piece.read(read_at, split, number)
-        reader.add_piece(piece, edit scratch)
+        _ = reader.add_piece(piece, edit scratch)
       }
 
       reader.flush()
