@@ -375,7 +375,7 @@ fn Reader.scan_piece(
   edit scratch: Lines,
   keys: Keys,
 ) -> ProofOnly<List<Taken>> {
-  require piece.first <= piece.last < piece.bytes.size
+  proved require piece.is_read()
   proved require identical(keys.network, @network)
   claim if succeeds { @has_taken(old self, piece.lines(), result) }
 
@@ -408,6 +408,7 @@ fn Reader.scan_piece(
 
 // Counts the lines that it can, and leaves the rest in `odd_lines`.
 fn Reader.take_lines(edit self, piece: Piece, edit scratch: Lines) -> ProofOnly<List<Taken>> {
+  proved require piece.is_read()
   claim if succeeds { @has_taken(old self, piece.lines(), result) }
 
   layout = @layout
@@ -424,6 +425,7 @@ fn Reader.add_piece(
   piece: Piece,
   edit scratch: Lines,
 ) -> (ProofOnly<List<Taken>>, ProofOnly<List<Row>>) {
+  proved require piece.is_read()
   claim if succeeds {
     text_of(result.0) == piece.lines()
       and are_true(result.0, @network)
@@ -435,6 +437,38 @@ fn Reader.add_piece(
   taken = @take_lines(piece, edit scratch)
   proof unfold @has_taken(old self, piece.lines(), taken)
   (taken, @add_odd_lines())
+}
+
+// Adds the rows of each piece that this worker is dealt to the stripes.
+fn Reader.read_pieces(
+  edit self,
+  read_at: fn(Int, edit [u8]) -> Int fails GaveUp,
+  split: Split,
+  worker: Int,
+) {
+  // It reads the piece that it was just dealt, and adds that once before it asks for another.
+  claim before Piece.read(_, _, _, number) { last Deals.next returned dealt and dealt == number }
+  claim before Reader.add_piece(_, piece, _) {
+    last Piece.read(filled, _, _, _) returned _ and identical(filled, piece)
+  }
+
+  claim before Reader.add_piece(_, _, _) { Piece.read.calls.size == Deals.next.calls.size }
+  claim before Deals.next(_) { Reader.add_piece.calls.size == Deals.next.calls.size }
+
+  // It goes on until there are none, and then keeps nothing back.
+  claim if succeeds { last Deals.next returned none and @rows.is_empty() }
+  claim if succeeds and old @odd_lines == old @layout.header { @odd_lines == @layout.header }
+
+  var piece = Piece(), scratch = Lines()
+  while Deals.next(worker) is some(number) {
+    invariant identical(@layout, old @layout)
+    invariant if old @odd_lines == old @layout.header { @odd_lines == @layout.header }
+
+    piece.read(read_at, split, number)
+    _ = @add_piece(piece, edit scratch)
+  }
+
+  @flush()
 }
 
 // An id with one of these has to be quoted.
@@ -470,13 +504,7 @@ pub fn read_histories(
         odd_lines: layout.header,
       }
 
-      var piece = Piece(), scratch = Lines()
-      while Deals.next(worker) is some(number) {
-        piece.read(read_at, split, number)
-        _ = reader.add_piece(piece, edit scratch)
-      }
-
-      reader.flush()
+      reader.read_pieces(read_at, split, worker)
     })
   }
 

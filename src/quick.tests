@@ -199,3 +199,38 @@ test "agents are read as the plain reader does, unless a row is odd" (seed: u32)
 
   expect listing(found) == listing(network.read_agents(text))
 }
+
+// These agents fill two stripes and begin a third.
+test "a repeated day is noticed in any stripe, whichever cores read its rows" {
+  stands = network_of(1030)
+  var rows = List<Text>()
+  for day in 1..=2 {
+    for agent in 0..1030 { rows.push("2027-01-0{day},{id_of(agent)},50,{agent % 3},\n") }
+  }
+
+  cuts = Cuts { workers: 3, piece_size: 4000 }
+  expected = read_plainly(header + rows.join(""), stands)
+  expect expected is not none and read_quickly(header + rows.join(""), stands, cuts) == expected
+
+  // The second row goes on a page, through the CSV reader, or among the strays.
+  (agent, cells) = (each(0, 511, 512, 1029), each("50,,no", "\"50\",0,", "20000,0,"))
+  rows.push("2027-01-01,{id_of(agent)},{cells}\n")
+  expect read_quickly(header + rows.join(""), stands, cuts) is none
+}
+
+test "cores that race for the stripes count each row once" {
+  stands = network_of(520)
+  var rows = List<Text>()
+  for day in 1..=28 {
+    for agent in [0, 511, 512, 519] {
+      rows.push("2027-01-{day.zero_pad(2)},{id_of(agent)},50,{day % 3},\n")
+    }
+  }
+
+  (sound, cuts) = (header + rows.join(""), Cuts { workers: 3, piece_size: 300 })
+  expected = read_plainly(sound, stands)
+  simulate(() => {
+    expect expected is not none and read_quickly(sound, stands, cuts) == expected
+    expect read_quickly(sound + rows[2], stands, cuts) is none
+  })
+}
