@@ -3,11 +3,13 @@
 // The readers who come on a day follow a normal curve. An agent has one mean for ordinary days and
 // one for market days. The variance on each is that kind of day's level of sales times a dispersion
 // that the two share, so a few market days can borrow their spread from many ordinary ones.
+part proofs/fit
+
 import masks
 import parallel
 import ./bell { Row, lanes }
 import ./histories { Histories }
-import ./history { History, Sales }
+import ./history { History, Sales, Sellout }
 
 // A few equal days would fit a spread of 0, so the dispersion also counts this many imaginary days
 // on which it was 1, as it is for readers who come at random.
@@ -23,8 +25,20 @@ const max_rounds = 100_000  // A year of nearly all sellouts takes a few thousan
 // Demand on one kind of day, in copies.
 pub data Curve { mean: F64, spread: F64 }
 
-// A curve is none if the agent has no days of that kind.
-pub data Fit { ordinary: Curve?, market: Curve?, is_settled: Bool }
+// A curve is none if the agent has no days of that kind. `source` is the history that was in the
+// lane that it came from.
+pub data Fit {
+  ordinary: Curve?,
+  market: Curve?,
+  is_settled: Bool,
+  source: ProofOnly<History> = proof_only(History {}),
+}
+
+// Whether it has a curve for each kind of day that its history has.
+pub spec fn Fit.is_whole(self) -> Bool {
+  (@ordinary is none) == @source.ordinary.is_empty()
+    and (@market is none) == @source.market.is_empty()
+}
 
 const zeros = [0.0; lanes]
 const ones = [1.0; lanes]
@@ -45,8 +59,72 @@ type SalesRows {
   sellouts: List<SelloutRow> = [],
 }
 
+// Whether the lane has these sellouts and no others, and a round would reach them all.
+spec fn has_sellouts(rows: [SelloutRow], lane: Int, sellouts: [Sellout]) -> Bool {
+  require 0 <= lane < lanes
+
+  sellouts.size <= rows.size and every at, row in rows {
+    if sellouts.get(at) is some(sellout) {
+      row.copies[lane] == F64(sellout.copies) and row.days[lane] == F64(sellout.days)
+    } else {
+      row.days[lane] == 0.0
+    }
+  }
+}
+
+// Whether the lane has these sales, and nothing of another agent's.
+spec fn SalesRows.holds(self, lane: Int, sales: Sales) -> Bool {
+  require 0 <= lane < lanes
+
+  @sizes[lane] == sales.sellouts.size
+    and @sizes[lane] <= @depth
+    and has_sellouts(@sellouts, lane, sales.sellouts)
+    and (@days[lane] == 0.0) == sales.is_empty()
+    and (sales.exact_days == 0
+      or (@exact_days[lane] == F64(sales.exact_days)
+        and identical(@exact_mean[lane], F64(sales.exact_total) / F64(sales.exact_days))))
+}
+
+// Whether a lane is just as it was.
+spec fn SalesRows.keeps(self, was: SalesRows, lane: Int) -> Bool {
+  require 0 <= lane < lanes
+
+  identical(
+    [@exact_days[lane], @exact_mean[lane], @exact_scatter[lane], @days[lane], @level[lane]],
+    [
+      was.exact_days[lane],
+      was.exact_mean[lane],
+      was.exact_scatter[lane],
+      was.days[lane],
+      was.level[lane],
+    ],
+  )
+    and @sizes[lane] == was.sizes[lane]
+    and keeps_sellouts(@sellouts, was.sellouts, lane)
+}
+
+spec fn keeps_sellouts(rows: [SelloutRow], was: [SelloutRow], lane: Int) -> Bool {
+  require 0 <= lane < lanes
+
+  was.size <= rows.size and every at, row in rows {
+    if at < was.size {
+      identical(row.copies[lane], was[at].copies[lane])
+        and identical(row.days[lane], was[at].days[lane])
+    } else {
+      row.days[lane] == 0.0
+    }
+  }
+}
+
 // Replaces whatever was in the lane.
 fn SalesRows.load(edit self, lane: Int, sales: Sales) {
+  require 0 <= lane < lanes
+  proved require every at in @sizes[lane]..@sellouts.size { @sellouts[at].days[lane] == 0.0 }
+  claim @holds(lane, sales)
+  claim every other in 0..lanes {
+    other == lane or (@keeps(old self, other) and @sizes[other] <= @depth)
+  }
+
   largest = F64(sales.sellouts.last()?.copies else 0)
   (@exact_days[lane], @exact_mean[lane], @exact_scatter[lane]) = (0.0, 0.0, 0.0)
   if sales.exact_days > 0 {
@@ -64,11 +142,40 @@ fn SalesRows.load(edit self, lane: Int, sales: Sales) {
   @level[lane] = max(max(@exact_mean[lane], largest), 1.0)
   @sellouts.grow_to(max(@sellouts.size, sales.sellouts.size), SelloutRow {})
   for at, sellout in sales.sellouts {
+    invariant every other in 0..lanes {
+      other == lane or keeps_sellouts(@sellouts, old @sellouts, other)
+    }
+
+    invariant every done in 0..at {
+      @sellouts[done].copies[lane] == F64(sales.sellouts[done].copies)
+        and @sellouts[done].days[lane] == F64(sales.sellouts[done].days)
+    }
+
+    invariant every later in max(at, @sizes[lane])..@sellouts.size {
+      @sellouts[later].days[lane] == 0.0
+    }
+
     @sellouts[at].copies[lane] = F64(sellout.copies)
     @sellouts[at].days[lane] = F64(sellout.days)
   }
 
-  for at in sales.sellouts.size..@sizes[lane] { @sellouts[at].days[lane] = 0.0 }
+  for at in sales.sellouts.size..@sizes[lane] {
+    invariant every other in 0..lanes {
+      other == lane or keeps_sellouts(@sellouts, old @sellouts, other)
+    }
+
+    invariant every done, sellout in sales.sellouts {
+      @sellouts[done].copies[lane] == F64(sellout.copies)
+        and @sellouts[done].days[lane] == F64(sellout.days)
+    }
+
+    invariant every later in sales.sellouts.size..@sellouts.size {
+      at <= later < @sizes[lane] or @sellouts[later].days[lane] == 0.0
+    }
+
+    @sellouts[at].days[lane] = 0.0
+  }
+
   @sizes[lane] = sales.sellouts.size
   @depth = @sizes.max() else 0
 }
@@ -128,20 +235,43 @@ type Lanes {
   busy: u16 = 0,
   z: List<Row> = [],
   readers: List<Row> = [],
+  sources: ProofOnly<List<History>> = proof_only(range_list(0, lanes).map(_ => History {})),
+}
+  claim @sources.size == lanes and every lane in 0..lanes {
+    @ordinary.holds(lane, @sources[lane].ordinary) and @market.holds(lane, @sources[lane].market)
+  }
+
+// The lane's means and its dispersion.
+spec fn Lanes.progress(self, lane: Int) -> [F64] {
+  require 0 <= lane < lanes
+
+  [@ordinary_mean[lane], @market_mean[lane], @dispersion[lane]]
 }
 
 fn Lanes.load(edit self, lane: Int, past: History, rounds: Int) {
+  require 0 <= lane < lanes
+  claim @sources == (old @sources).with_item_at(lane, past) and @busy == old @busy
+
+  // Its fit starts afresh, and the others go on as they were.
+  claim identical(@progress(lane), [@ordinary.exact_mean[lane], @market.exact_mean[lane], 1.0])
+  claim every other in 0..lanes {
+    other == lane or identical(@progress(other), (old self).progress(other))
+  }
+
   @ordinary.load(lane, past.ordinary)
   @market.load(lane, past.market)
   @ordinary_mean[lane] = @ordinary.exact_mean[lane]
   @market_mean[lane] = @market.exact_mean[lane]
   @dispersion[lane] = 1.0
   @rounds_left[lane] = F64(rounds)
+  @sources = proof_only(@sources.with_item_at(lane, past))
 }
 
 // Runs rounds until a busy lane has settled or has none left. Returns masks of the lanes that are
 // done, and of those that have settled.
 simd fn Lanes.run(edit self) -> (u16, u16) {
+  claim @sources == old @sources and @busy == old @busy
+
   (split, depth) = (@ordinary.depth, (@ordinary.depth + @market.depth).round_up(2))
   @z.grow_to(depth, zeros)
   @readers.grow_to(depth, zeros)
@@ -181,52 +311,128 @@ fn SalesRows.curve(self, lane: Int, mean: F64, dispersion: F64) -> Curve? {
 }
 
 fn Lanes.fit(self, lane: Int, is_settled: Bool) -> Fit {
+  require 0 <= lane < lanes
+  claim result.source == @sources[lane] and result.is_whole()
+  claim if result.ordinary is some(curve) { identical(curve.mean, @ordinary_mean[lane]) }
+  claim if result.market is some(curve) { identical(curve.mean, @market_mean[lane]) }
+
   Fit {
     ordinary: @ordinary.curve(lane, @ordinary_mean[lane], @dispersion[lane]),
     market: @market.curve(lane, @market_mean[lane], @dispersion[lane]),
     is_settled,
+    source: proof_only(@sources[lane]),
+  }
+}
+
+// Whether the item is what `summary` makes of the agent's own history, and a fit of that history.
+pub spec fn is_own<T: Plain>(
+  item: T,
+  histories: Histories,
+  agent: Int,
+  summary: pure fn(History, Fit) -> T,
+) -> Bool {
+  opaque
+
+  any fitted: Fit {
+    histories.has(agent, fitted.source)
+      and fitted.is_whole()
+      and identical(item, summary(fitted.source, fitted))
   }
 }
 
 // Fits the agents at these positions. As soon as one is done, the next takes its lane.
-fn fit_queue(histories: Histories, queue: [u32], rounds: Int, done: fn(Int, History, Fit)) {
+fn fit_queue<T: Plain>(
+  histories: Histories,
+  queue: [u32],
+  rounds: Int,
+  edit results: [T],
+  summary: pure fn(History, Fit) -> T,
+) {
+  require results.size == queue.size
+  claim every at, agent in queue { is_own(results[at], histories, agent, summary) }
+
   var state = Lanes {}, pasts = List.filled(lanes, History()), holders = [0; lanes]
   var waiting = 0, free = u16.max_value(), settled = u16(0)
   loop {
-    while free != 0 {
-      lane = free.trailing_zeros()
-      bit = u16(1) << lane
-      free ^= bit
-      if state.busy & bit != 0 {
-        done(holders[lane], pasts[lane], state.fit(lane, settled & bit != 0))
-      }
-
-      if waiting < queue.size {
-        histories.load(queue[waiting], edit pasts[lane])
-        state.busy |= bit
-        holders[lane] = waiting
-        waiting += 1
-      } else {
-        pasts[lane].clear()
-        state.busy &= ~bit
-      }
-
-      state.load(lane, pasts[lane], rounds)
+    invariant 0 <= waiting <= queue.size and pasts.size == lanes
+    invariant every lane in 0..lanes {
+      has_bit(state.busy, lane) or has_bit(free, lane) or waiting == queue.size
     }
 
-    if state.busy == 0 { return }
-    (free, settled) = state.run()
+    invariant every lane in 0..lanes {
+      if has_bit(state.busy, lane) {
+        0 <= holders[lane] < waiting
+          and state.sources[lane] == pasts[lane]
+          and histories.has(queue[holders[lane]], pasts[lane])
+      }
+    }
+
+    invariant every at in 0..waiting {
+      is_held(state.busy, holders, at) or is_own(results[at], histories, queue[at], summary)
+    }
+
+    if free == 0 {
+      if state.busy == 0 { return }
+      spec was = state.busy
+      (free, settled) = state.run()
+      prove every lane in 0..lanes { has_bit(was, lane) or waiting == queue.size }
+      continue
+    }
+
+    lane = free.trailing_zeros()
+    bit = u16(1) << lane
+    proof {
+      changes_one_bit(free, lane)
+      changes_one_bit(state.busy, lane)
+    }
+
+    spec (was_busy, had) = (state.busy, holders)
+    free ^= bit
+    if state.busy & bit != 0 {
+      fitted = state.fit(lane, settled & bit != 0)
+      results[holders[lane]] = summary(pasts[lane], fitted)
+      proof unfold is_own(results[holders[lane]], histories, queue[holders[lane]], summary)
+      prove is_own(results[holders[lane]], histories, queue[holders[lane]], summary)
+    }
+
+    if waiting < queue.size {
+      histories.load(queue[waiting], edit pasts[lane])
+      state.busy |= bit
+      holders[lane] = waiting
+      prove is_held(state.busy, holders, waiting) by { prove has_bit(state.busy, lane) }
+      waiting += 1
+    } else {
+      pasts[lane].clear()
+      state.busy &= ~bit
+    }
+
+    state.load(lane, pasts[lane], rounds)
   }
 }
 
 // Moves the item at each position to the one that `places` gives for it.
-fn move_to_places<T>(edit items: [T], take places: List<u32>) {
+fn move_to_places<T: Plain>(edit items: [T], take places: List<u32>) {
+  require places.size == items.size
+  claim every at in 0..items.size { came_from(items[at], at, old items, old places) }
+
   for at in 0..places.size {
+    invariant places.size == items.size and every done in 0..at { places[done] == done }
+    invariant every k in 0..items.size { came_from(items[k], places[k], old items, old places) }
+
     while places[at] != at {
+      invariant places.size == items.size and every done in 0..at { places[done] == done }
+      invariant every k in 0..items.size { came_from(items[k], places[k], old items, old places) }
+
       place = places[at]
       items.swap(at, place)
       places.swap(at, place)
     }
+  }
+}
+
+spec fn came_from<T: Plain>(item: T, place: Int, items: [T], places: [u32]) -> Bool {
+  any from in 0..min(items.size, places.size) {
+    places[from] == place and identical(items[from], item)
   }
 }
 
@@ -238,6 +444,8 @@ pub fn fit_all<T: Plain>(
   rounds: Int = max_rounds,
 ) -> List<T> {
   require rounds > 0
+  claim result.size == histories.count()
+  claim every agent, item in result { is_own(item, histories, agent, summary) }
 
   // A round costs as much as its lane with the most sizes of sellout, so like agents go together.
   sizes = parallel.filled_by(histories.count(), agent => u32(histories.sellout_sizes(agent)))
@@ -248,9 +456,11 @@ pub fn fit_all<T: Plain>(
   length = (order.size / 8).clamp(lanes, 512)
   var results = List.filled(order.size, blank)
   results.parallel_chunks(length, (first, edit part) => {
-    fit_queue(histories, order[first..][..part.size], rounds, (at, past, fitted) => {
-      part[at] = summary(past, fitted)
-    })
+    invariant every at in 0..min(first, order.size) {
+      is_own(results[at], histories, order[at], summary)
+    }
+
+    fit_queue(histories, order[first..][..part.size], rounds, edit part, summary)
   })
 
   move_to_places(edit results, order)

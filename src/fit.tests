@@ -20,6 +20,9 @@ fn fits_of(take histories: List<History>, rounds: Int = max_rounds) -> List<Fit>
 
 fn fit_of(days: [Day]) -> Fit { fits_of([history_of(days)])[0] }
 
+// All but the proof-only source, which has no `==`.
+fn Fit.parts(self) -> (Curve?, Curve?, Bool) { (@ordinary, @market, @is_settled) }
+
 fn ordinary_curve(days: [Day]) -> Curve { fit_of(days).ordinary else panic("it has ordinary days") }
 
 fn exact(sales: [Int]) -> List<Day> { sales.map(sold => Day { sold }) }
@@ -78,13 +81,13 @@ test "they do so for sales of any size" (drawn: AnyDays) {
 test "a fit doesn't depend on its neighbors" (seed: u32) {
   stands = any_stands(seed, 19)
   fits = fits_of(stands.map(days => history_of(days)))
-  for at, days in stands { expect fits[at] == fit_of(days) }
+  for at, days in stands { expect fits[at].parts() == fit_of(days).parts() }
 }
 
 test "nor on who had its lane before" {
   histories = any_stands(1, 1100).map(days => history_of(days))
   for at, fitted in fits_of(histories) {
-    if at % 7 == 0 { expect [fitted] == fits_of([histories[at]]) }
+    if at % 7 == 0 { expect fitted.parts() == fits_of([histories[at]])[0].parts() }
   }
 }
 

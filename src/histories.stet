@@ -1,6 +1,6 @@
 // Every agent's history, in the form that its reader left it.
 import ./batch { stripe_size }
-import ./history { History }
+import ./history { DayKind, Figure, History }
 import ./stripe { Stripe }
 
 // Tallies take much less room than a `History` for each agent would, so those are made as needed.
@@ -13,6 +13,36 @@ pub fn Histories.count(self) -> Size {
   }
 }
 
+pub spec fn Histories.figure(self, agent: Int, kind: DayKind, figure: Figure) -> Int {
+  match self {
+    :listed(all) => if all.get(agent) is some(past) { past.figure(kind, figure) } else { 0 }
+    :tallied(_, stripes) => if stripes.get(agent / stripe_size) is some(stripe)
+        and stripe.holds(agent) {
+      stripe.answer(agent, :figure(kind, figure))
+    } else {
+      0
+    }
+  }
+}
+
+// Whether that's the agent's history.
+pub spec fn Histories.has(self, agent: Int, past: History) -> Bool {
+  opaque
+
+  every kind: DayKind {
+    every figure: Figure { past.figure(kind, figure) == @figure(agent, kind, figure) }
+  }
+}
+
+pub proof fn Histories.has_only_one(self, agent: Int, a: History, b: History) {
+  require @has(agent, a), @has(agent, b)
+  claim a == b
+
+  unfold @has(agent, a)
+  unfold @has(agent, b)
+  history.figures_are_all(a, b)
+}
+
 // About how many different sellouts the agent has had.
 pub fn Histories.sellout_sizes(self, agent: Int) -> Int {
   match self {
@@ -23,6 +53,8 @@ pub fn Histories.sellout_sizes(self, agent: Int) -> Int {
 
 // Replaces `past` with the agent's history.
 pub fn Histories.load(self, agent: Int, edit past: History) {
+  claim @has(agent, past)
+
   match self {
     :listed(all) => past = all[agent]
     :tallied(_, stripes) => stripes[agent / stripe_size].load(agent, edit past)

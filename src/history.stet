@@ -43,7 +43,7 @@ pub data Sellout { copies: Copies, days: Int }
 // An agent's days of one kind. Papers come in bundles, so even a year of sellouts has only a few
 // different sizes, and a round of the fit costs one step for each size and not for each day.
 pub type Sales {
-  pub readonly exact_days: Int = 0,
+  pub readonly exact_days: Size = 0,
   pub readonly exact_total: Int = 0,
   pub readonly exact_squares: i128 = 0,
   pub readonly sellouts: List<Sellout> = [],
@@ -71,7 +71,13 @@ pub spec fn Sales.figure(self, figure: Figure) -> Int {
   }
 }
 
-pub fn Sales.sellout_days(self) -> Int { @sellouts.sum(sellout => sellout.days) }
+pub spec fn Sales.is_empty(self) -> Bool { @exact_days == 0 and @sellouts.is_empty() }
+
+pub fn Sales.sellout_days(self) -> Int {
+  claim result >= @sellouts.size and (result == 0) == @sellouts.is_empty()
+
+  @sellouts.sum(sellout => sellout.days)
+}
 
 pub fn Sales.days(self) -> Int { @exact_days + @sellout_days() }
 
@@ -95,7 +101,7 @@ pub inline fn Sales.add_sellouts(edit self, copies: Copies, days: Int) {
 }
 
 // Adds days that were counted elsewhere.
-pub fn Sales.add_exact_days(edit self, days: Int, total: Int, squares: Int) {
+pub fn Sales.add_exact_days(edit self, days: Size, total: Int, squares: Int) {
   @exact_days += days
   @exact_total += total
   @exact_squares += squares
