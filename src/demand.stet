@@ -38,6 +38,34 @@ fn copies_sold(sales: Sales) -> Int {
   sales.exact_total + sales.sellouts.sum(sellout => sellout.copies * sellout.days)
 }
 
+// The fit doesn't go below the average, but a proof can't follow its rounding errors.
+fn no_lower_than_sales(curve: Curve?, sales: Sales) -> Curve? {
+  claim (result is none) == (curve is none)
+  claim if result is some(raised) { sales.is_empty() or covers(raised, sales) }
+
+  found = try curve
+  average = F64(copies_sold(sales)) / F64(sales.days())
+  if found.mean >= average { found } else { Curve { ..found, mean: average } }
+}
+
+// Whether the demand is at least the average sale, in which a sellout counts as all its copies.
+pub spec fn covers(curve: Curve, sales: Sales) -> Bool {
+  sold = sales.exact_total + sales.sellouts.sum(sellout => sellout.copies * sellout.days)
+  days = sales.exact_days + sales.sellouts.sum(sellout => sellout.days)
+  days <= Int.max_value()
+    and Int.min_value() <= sold <= Int.max_value()
+    and days >= 0
+    and curve.mean >= F64(sold) / F64(days)
+}
+
+// Whether that's so on each kind of day that the agent has had.
+pub spec fn Demand.covers(self, past: History) -> Bool {
+  (past.ordinary.is_empty() or covers(@ordinary, past.ordinary))
+    and (past.market.is_empty() or covers(@market, past.market))
+}
+
+spec fn is_blank(past: History) -> Bool { past.ordinary.is_empty() and past.market.is_empty() }
+
 fn record_of(past: History) -> Record {
   sellouts = past.ordinary.sellout_days() + past.market.sellout_days()
   Record {
@@ -52,8 +80,14 @@ const no_curve = Curve { mean: 0.0, spread: 1.0 }
 const unknown = Demand { ordinary: no_curve, market: no_curve, basis: :no_history }
 
 fn own_demand(past: History, fitted: Fit) -> Demand {
-  ordinary = (fitted.ordinary else fitted.market) else return unknown
-  var market = fitted.market else ordinary
+  claim if fitted.is_whole() and fitted.source == past {
+    result.covers(past) and (result.basis is :no_history) == is_blank(past)
+  }
+
+  on_ordinary = no_lower_than_sales(fitted.ordinary, past.ordinary)
+  on_market = no_lower_than_sales(fitted.market, past.market)
+  ordinary = (on_ordinary else on_market) else return unknown
+  var market = on_market else ordinary
 
   // Market sellouts are only lower bounds, so they're no reason to expect less than on other days.
   if past.market.exact_days == 0 and market.mean < ordinary.mean { market = ordinary }
@@ -64,6 +98,8 @@ fn own_demand(past: History, fitted: Fit) -> Demand {
 
 // The middle one of these agents by ordinary demand, or the larger of the middle two.
 fn typical(demands: [Demand], agents: [u32]) -> Demand? {
+  claim result is none or result?.basis == :no_history
+
   if agents.is_empty() { return none }
   middle = demands[agents.sorted_by(agent => demands[agent].ordinary.mean)[agents.size / 2]]
   Demand { ordinary: middle.ordinary, market: middle.market, basis: :no_history }
@@ -73,8 +109,43 @@ fn typical(demands: [Demand], agents: [u32]) -> Demand? {
 // reached it, is taken to be typical of its district, or failing that, of all districts.
 pub fn estimate(network: Network, histories: Histories) -> List<Demand> {
   require histories.count() == network.agents.size
+  claim if succeeds { result.size == network.agents.size }
+
+  // An agent that has a history gets the demand that was fitted to it, and no other agent's.
+  claim if succeeds {
+    every agent, demand in result {
+      demand.basis is :no_history or fit.is_own(demand, histories, agent, own_demand)
+    }
+  }
+
+  // No agent's demand is below its own average sales, and only one with no days gets a stand-in.
+  claim if succeeds {
+    every agent, demand in result {
+      every past: History {
+        if histories.has(agent, past) {
+          demand.covers(past) and (demand.basis is :no_history) == is_blank(past)
+        }
+      }
+    }
+  }
 
   var demands = fit.fit_all(histories, unknown, own_demand)
+  spec fitted = demands
+  prove every agent, demand in fitted {
+    every past: History {
+      if histories.has(agent, past) {
+        demand.covers(past) and (demand.basis is :no_history) == is_blank(past)
+      }
+    }
+  } by {
+    unfold fit.is_own(demand, histories, agent, own_demand)
+    prove every other: History {
+      if histories.has(agent, other) { other == past }
+    } by {
+      histories.has_only_one(agent, other, past)
+    }
+  }
+
   if demands.all(demand => demand.basis is not :no_history) { return demands }
 
   var known = List<u32>(), by_district = List.filled(network.districts.size, List<u32>())
@@ -87,6 +158,14 @@ pub fn estimate(network: Network, histories: Histories) -> List<Demand> {
   // A stand-in is only worked out if it's needed.
   var overall: Demand? = none, stand_ins = List<Demand?>.filled(by_district.size, none)
   for at, agent in network.agents {
+    invariant demands.size == fitted.size and every k, demand in demands {
+      identical(demand, fitted[k])
+        or (demand.basis is :no_history and fitted[k].basis is :no_history)
+    }
+
+    invariant overall is none or overall?.basis == :no_history
+    invariant every stand_in in stand_ins { stand_in is none or stand_in?.basis == :no_history }
+
     if demands[at].basis is not :no_history { continue }
     edit local = stand_ins[agent.district]
     if local is none { local = typical(demands, by_district[agent.district]) }

@@ -1,3 +1,5 @@
+import time { Date }
+import ./history { Copies }
 import ./ledger
 
 const agents = "agent,name,district,van\nA,,S,V\nB,,S,V\nC,,S,V\nD,,H,V\nE,,H,V\nF,,L,V\n"
@@ -46,4 +48,45 @@ test "an agent with no history is typical of its district, or else of all" {
 
 test "there's no estimate if nobody has a history" {
   expect demands_of(["2027-01-02,A,50,50,no"]) fails NoHistory {}
+}
+
+type Sale { agent: Int where 0 <= it < 6, delivered: Copies, returned: Copies?, is_market: Bool }
+type Books = List<Sale> where it.size <= 24
+
+test "no agent's demand is below its average sales, on either kind of day" (books: Books) {
+  friday = Date.of(2027, 1, 1) else panic("it's a date")
+  var rows = List<Text>()
+  for week, sale in books {
+    date = friday.plus_days(7 * week + Int(not sale.is_market)) else panic("it's a date")
+    rows.push(
+      "{date},{"ABCDEF"[sale.agent..][..1]},{sale.delivered},{sale.delivered - sale.sold()},"
+    )
+  }
+
+  counted = books.filter(sale => sale.delivered > 0)
+  demands = demands_of(rows.map(row => row[..])) catch _ {
+    expect counted.is_empty()
+    return
+  }
+
+  for agent, demand in demands {
+    own = counted.filter(sale => sale.agent == agent)
+    expect demand.record.days == own.size and demand.record.sold == own.sum(sale => sale.sold())
+    for is_market in [false, true] {
+      sold = own.filter(sale => sale.is_market == is_market).map(sale => sale.sold())
+      curve = if is_market { demand.market } else { demand.ordinary }
+      if not sold.is_empty() { expect curve.mean >= F64(sold.sum()) / F64(sold.size) }
+    }
+  }
+}
+
+// With no returns, it sold out.
+fn Sale.sold(self) -> Int { max(@delivered - (@returned else 0), 0) }
+
+test "a fit that came out below the average sale is raised to it" {
+  var past = History()
+  past.ordinary.add(:exactly(40))
+  past.ordinary.add(:at_least(50))
+  fitted = Fit { ordinary: Curve { mean: 44.999, spread: 5.0 }, market: none, is_settled: true }
+  expect means(own_demand(past, fitted)) == (45.0, 45.0)
 }

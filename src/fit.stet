@@ -324,6 +324,15 @@ fn Lanes.fit(self, lane: Int, is_settled: Bool) -> Fit {
   }
 }
 
+// A claim can say that a call of this returns, but not that a call of a parameter does.
+inline fn summarize<T: Plain>(
+  past: History,
+  fitted: Fit,
+  summary: pure fn(History, Fit) -> T,
+) -> T {
+  summary(past, fitted)
+}
+
 // Whether the item is what `summary` makes of the agent's own history, and a fit of that history.
 pub spec fn is_own<T: Plain>(
   item: T,
@@ -336,7 +345,8 @@ pub spec fn is_own<T: Plain>(
   any fitted: Fit {
     histories.has(agent, fitted.source)
       and fitted.is_whole()
-      and identical(item, summary(fitted.source, fitted))
+      and summarize(fitted.source, fitted, summary) returns _
+      and identical(item, summarize(fitted.source, fitted, summary))
   }
 }
 
@@ -390,7 +400,7 @@ fn fit_queue<T: Plain>(
     free ^= bit
     if state.busy & bit != 0 {
       fitted = state.fit(lane, settled & bit != 0)
-      results[holders[lane]] = summary(pasts[lane], fitted)
+      results[holders[lane]] = summarize(pasts[lane], fitted, summary)
       proof unfold is_own(results[holders[lane]], histories, queue[holders[lane]], summary)
       prove is_own(results[holders[lane]], histories, queue[holders[lane]], summary)
     }
