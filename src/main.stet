@@ -114,6 +114,28 @@ fn print_run_of(plan: Plan) -> PrintRun {
 }
 
 fn print_plan(folder: Path, plan: Plan) {
+  // The run that's divided is the one that was asked for, by each agent's own demand on that date.
+  claim before packing.pack(network, curves, divided) {
+    divided.copies == plan.print_run
+      and divided.reserve == plan.reserve
+      and divided.bundle_size == plan.bundle
+      and last read_books returned books
+      and identical(network, books.network)
+      and curves.size == books.demands.size
+      and every agent, curve in curves {
+        identical(curve, books.demands[agent].on(network.day_kind(agent, plan.date)))
+      }
+  }
+
+  // And the lists are of those loads.
+  claim before Night.packing_lists(night, loads, _) {
+    last packing.pack(_, _, divided) returned packed
+      and loads == packed
+      and identical(night.run, divided)
+  }
+
+  claim if succeeds { Night.packing_lists.calls.size == 1 }
+
   print_run = print_run_of(plan)
   books = read_books(folder)
   curves = List.filled_by(books.demands.size, agent => {

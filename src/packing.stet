@@ -44,6 +44,13 @@ pub fn pack(network: Network, curves: [Curve], run: PrintRun) -> List<Load> {
     result.sum(load => load.stops.count(stop => stop.agent == agent)) == 1
   }
 
+  // Each gets the bundles that were allocated to it.
+  claim every load in result {
+    every stop in load.stops {
+      allocation.allocate(curves, run).get(stop.agent) == stop.bundles
+    }
+  }
+
   held = allocation.allocate(curves, run)
   var loads = empty_loads(network)
   for agent, bundles in held {

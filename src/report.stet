@@ -8,13 +8,21 @@ import ./allocation { PrintRun }
 import ./demand { Demand, Record }
 import ./network { Network }
 import ./packing { Load, Stop }
+import ./usual
+
+// The lists go out through this, so that claims can say what's printed.
+inline fn pass_on<E>(text: Str, add: fn([u8]) fails E) { add(text) }
 
 // Passes on the texts in order. They're made on all cores, but only a few are held at a time.
 fn add_each<E>(count: Size, text_of: pure fn(Int) -> Text, add: fn([u8]) fails E) {
   at_once = 64
   for first in 0..count by at_once {
-    for text in parallel.filled_by(min(at_once, count - first), at => text_of(first + at)) {
-      add(text)
+    invariant pass_on.calls.size == first
+
+    for at, text in parallel.filled_by(min(at_once, count - first), at => text_of(first + at)) {
+      invariant pass_on.calls.size == first + at
+
+      pass_on(text, add)
     }
   }
 }
@@ -52,7 +60,18 @@ pub data Night { network: read Network, demands: [Demand], date: Date, run: Prin
 // What a packing list says of a stop.
 type Line { agent: Int, bundles: Int, copies: Int, demand: Text, is_market: Bool }
 
+// Whether the line has the stop's bundles, and the copies that are in them.
+spec fn Night.is_line_for(self, line: Line, stop: Stop) -> Bool {
+  line.agent == stop.agent
+    and line.bundles == stop.bundles
+    and line.copies == stop.bundles * @run.bundle_size
+}
+
 fn Night.line(self, stop: Stop) -> Line {
+  claim @is_line_for(result, stop)
+  claim result.demand
+    == @demands[stop.agent].on(@network.day_kind(stop.agent, @date)).mean.to_fixed(0)
+
   kind = @network.kind_of_day(stop.agent, @date)
   Line {
     agent: stop.agent,
@@ -64,6 +83,8 @@ fn Night.line(self, stop: Stop) -> Line {
 }
 
 fn Night.add_label(self, edit out: Text, line: Line) {
+  claim (old out).bytes.is_prefix_of(out.bytes)
+
   (name, basis) = (@network.name(line.agent), @demands[line.agent].basis)
   if not name.is_empty() { out.add("{name}, ") }
   out.add(@network.districts[@network.agents[line.agent].district].name)
@@ -71,10 +92,26 @@ fn Night.add_label(self, edit out: Text, line: Line) {
   if basis is not :fitted { out.add(" ({basis.warning})") }
 }
 
+spec fn Night.has_cells_for(self, row: [Text], line: Line) -> Bool {
+  row.size == 5
+    and row[0].bytes == signed_decimal(line.bundles)
+    and row[1].bytes == signed_decimal(line.copies)
+    and row[2] == line.demand
+    and row[3].bytes == @network.ids.labels.label(line.agent)
+}
+
 // Names come last on a line, because terminals disagree about how wide Devanagari is.
 fn Night.table(self, lines: [Line]) -> Text {
+  claim last unicode.format_table returned result
+  claim before unicode.format_table(rows, _) {
+    rows.size == lines.size + 1 and every at, line in lines { @has_cells_for(rows[at + 1], line) }
+  }
+
   var rows: List<List<Text>> = [["bundles", "copies", "demand", "agent", "name"]]
-  for line in lines {
+  for done, line in lines {
+    invariant rows.size == done + 1
+      and every at in 0..done { @has_cells_for(rows[at + 1], lines[at]) }
+
     var label = ""
     @add_label(edit label, line)
     rows.push(["{line.bundles}", "{line.copies}", line.demand, @network.id(line.agent), label])
@@ -86,8 +123,14 @@ fn Night.table(self, lines: [Line]) -> Text {
 // Whether the text is all printable ASCII, or from U+0800 to U+0FFF, where the Indian scripts are.
 // A table shows those as they are.
 simd fn is_safe(text: [u8]) -> Bool {
+  claim if result {
+    every byte in text { byte != '\n' }
+  }
+
   var unsafe_bytes = u8(0)
-  for byte in text {
+  for at, byte in text {
+    invariant unsafe_bytes != 0 or every done in 0..at { text[done] != '\n' }
+
     is_allowed = ((byte >= ' ') & (byte < 0xc0) & (byte != 0x7f)) | (byte == 0xe0)
     unsafe_bytes |= if is_allowed { 0 } else { 1 }
   }
@@ -99,45 +142,143 @@ fn digits_in(number: Int) -> Int {
   if number == 0 { 1 } else { u64(number).ilog10() + 1 }
 }
 
+spec fn spaces(count: Int) -> [u8] {
+  if count <= 0 { [] } else { spaces(count - 1) + [' '] }
+}
+
 inline fn add_spaces(edit out: Text, count: Int) {
-  for _ in 0..count { out.push(' ') }
+  claim out.bytes == (old out).bytes + spaces(count)
+
+  for done in 0..count {
+    invariant out.bytes == (old out).bytes + spaces(done)
+
+    out.push(' ')
+  }
+}
+
+type Widths { bundles: Int, copies: Int, demand: Int, id: Int }
+
+// The spaces before a row's bundles, copies and demand, and after its id.
+type Gaps { bundles: Int, copies: Int, demand: Int, id: Int }
+
+spec fn Night.row_start(self, line: Line, gaps: Gaps) -> [u8] {
+  spaces(gaps.bundles)
+    + signed_decimal(line.bundles)
+    + spaces(gaps.copies)
+    + signed_decimal(line.copies)
+    + spaces(gaps.demand)
+    + line.demand.bytes
+    + "  ".bytes
+    + @network.ids.labels.label(line.agent)
+    + spaces(gaps.id)
+}
+
+// Whether this is one line of text, which begins with these numbers and the agent's id, all apart.
+spec fn Night.is_row(self, row: [u8], line: Line) -> Bool {
+  opaque
+
+  usual.is_line(row) and any gaps: Gaps {
+    gaps.copies >= 2
+      and gaps.demand >= 2
+      and gaps.id >= 2
+      and @row_start(line, gaps).is_prefix_of(row)
+  }
+}
+
+// Whether the text is these headings, and then a row for each line.
+spec fn Night.lists(self, text: [u8], headings: [u8], lines: [Line]) -> Bool {
+  line = lines.last() else return text == headings
+  any start in 0..text.size {
+    @lists(text[..start], headings, lines[..lines.size - 1]) and @is_row(text[start..], line)
+  }
+}
+
+fn Widths.headings(self) -> Text {
+  "{"bundles".pad_start(@bundles)}  {"copies".pad_start(@copies)}  "
+    + "{"demand".pad_start(@demand)}  {"agent".pad_end(@id)}  name\n"
+}
+
+// Returns false if a name has to be made safe.
+inline fn Night.add_row(self, edit out: Text, line: Line, widths: Widths) -> Bool {
+  claim if result {
+    (old out).bytes.is_prefix_of(out.bytes)
+      and old out.size < out.size
+      and @is_row(out.bytes[old out.size..], line)
+  }
+
+  (start, id) = (out.size, @network.id(line.agent))
+  gaps = Gaps {
+    bundles: widths.bundles - digits_in(line.bundles),
+    copies: 2 + Size(widths.copies - digits_in(line.copies)),
+    demand: 2 + Size(widths.demand - line.demand.size),
+    id: 2 + Size(widths.id - id.size),
+  }
+
+  add_spaces(edit out, gaps.bundles)
+  out.add_int(line.bundles)
+  add_spaces(edit out, gaps.copies)
+  out.add_int(line.copies)
+  add_spaces(edit out, gaps.demand)
+  out.add("{line.demand}  {id}")
+  add_spaces(edit out, gaps.id)
+  prove out.bytes == (old out).bytes + @row_start(line, gaps)
+  @add_label(edit out, line)
+  if not is_safe(out.bytes[start..]) { return false }
+  out.push('\n')
+  prove @row_start(line, gaps).is_prefix_of(out.bytes[start..])
+  proof unfold @is_row(out.bytes[start..], line)
+  true
+}
+
+// Returns none if an id's width has to be worked out.
+fn Night.widths(self, lines: [Line]) -> Widths? {
+  var widths = Widths {
+    bundles: "bundles".size,
+    copies: "copies".size,
+    demand: "demand".size,
+    id: "agent".size,
+  }
+
+  for line in lines {
+    if not @network.id(line.agent).is_ascii() { return none }
+    widths.bundles = max(widths.bundles, digits_in(line.bundles))
+    widths.copies = max(widths.copies, digits_in(line.copies))
+    widths.demand = max(widths.demand, line.demand.size)
+    widths.id = max(widths.id, @network.id(line.agent).size)
+  }
+
+  widths
 }
 
 // Gives what `table` does, unless an id's width has to be worked out or a name made safe.
 fn Night.quick_table(self, lines: [Line]) -> Text? {
-  var bundles = "bundles".size, copies = "copies".size, demand = "demand".size, id = "agent".size
-  for line in lines {
-    if not @network.id(line.agent).is_ascii() { return none }
-    bundles = max(bundles, digits_in(line.bundles))
-    copies = max(copies, digits_in(line.copies))
-    demand = max(demand, line.demand.size)
-    id = max(id, @network.id(line.agent).size)
+  claim if result is some(table) {
+    @widths(lines) is some(widths) and @lists(table, widths.headings(), lines)
   }
 
-  var out = ""
-  out.reserve(128 * (lines.size + 1))
-  out.add("{"bundles".pad_start(bundles)}  {"copies".pad_start(copies)}  ")
-  out.add("{"demand".pad_start(demand)}  {"agent".pad_end(id)}  name\n")
-  for line in lines {
-    start = out.size
-    add_spaces(edit out, bundles - digits_in(line.bundles))
-    out.add_int(line.bundles)
-    add_spaces(edit out, 2 + copies - digits_in(line.copies))
-    out.add_int(line.copies)
-    add_spaces(edit out, 2 + demand - line.demand.size)
-    out.add("{line.demand}  {@network.id(line.agent)}")
-    add_spaces(edit out, 2 + id - @network.id(line.agent).size)
-    @add_label(edit out, line)
-    if not is_safe(out.bytes[start..]) { return none }
-    out.push('\n')
+  widths = try @widths(lines)
+  var out = widths.headings()
+  spec headings = out
+  out.reserve(128 * lines.size)
+  for done, line in lines {
+    invariant @lists(out, headings, lines[..done])
+
+    spec was = out
+    if not @add_row(edit out, line, widths) { return none }
+    prove out.bytes[..was.size] == was.bytes and lines[..done + 1][..done] == lines[..done]
+    prove @lists(out, headings, lines[..done + 1])
   }
 
   out
 }
 
-fn Night.packing_list(self, van: Int, load: Load) -> Text {
-  (name, bundles) = (printf.replace_control_chars(@network.vans[van]), load.bundles())
-  noun = if bundles == 1 { "bundle" } else { "bundles" }
+fn Night.lines(self, load: Load) -> List<Line> {
+  claim result.size == load.stops.size
+    and every at, line in result { @is_line_for(line, load.stops[at]) }
+
+  // So the printed columns add up to the load.
+  claim result.sum(line => line.bundles) == load.stops.sum(stop => stop.bundles)
+  claim result.sum(line => line.copies) == load.stops.sum(stop => stop.bundles) * @run.bundle_size
 
   // A van's agents are scattered, so their memory is asked for all at once.
   for stop in load.stops {
@@ -148,13 +289,55 @@ fn Night.packing_list(self, van: Int, load: Load) -> Text {
   }
 
   lines = load.stops.map(stop => @line(stop))
+  proof columns_add_up(self, lines, load.stops)
+  lines
+}
+
+proof fn columns_add_up(night: Night, lines: [Line], stops: [Stop]) {
+  require lines.size == stops.size, every at, line in lines { night.is_line_for(line, stops[at]) }
+  claim lines.sum(line => line.bundles) == stops.sum(stop => stop.bundles)
+  claim lines.sum(line => line.copies) == stops.sum(stop => stop.bundles) * night.run.bundle_size
+
+  if lines.size > 0 {
+    columns_add_up(night, lines[..lines.size - 1], stops[..stops.size - 1])
+  }
+}
+
+fn Night.packing_list(self, van: Int, load: Load) -> Text {
+  // The van's name and its bundles, and then a table of its own stops.
+  spec total = load.bundles()
+  claim result
+    == "Van {printf.replace_control_chars(@network.vans[van])}, {@date}: "
+      + "{total} {if total == 1 { "bundle" } else { "bundles" }} of {@run.bundle_size}\n"
+      + "{@quick_table(@lines(load)) else @table(@lines(load))}\n"
+
+  (name, bundles) = (printf.replace_control_chars(@network.vans[van]), load.bundles())
+  noun = if bundles == 1 { "bundle" } else { "bundles" }
+  lines = @lines(load)
   table = @quick_table(lines) else @table(lines)
   "Van {name}, {@date}: {bundles} {noun} of {@run.bundle_size}\n{table}\n"
 }
 
 // A packing list for each van, and then the totals.
 pub fn Night.packing_lists<E>(self, loads: [Load], add: fn([u8]) fails E) {
+  proved require loads.sum(load => load.stops.sum(stop => stop.bundles)) * @run.bundle_size
+      + @run.reserve
+    == @run.copies
+
+  // Each van's list is printed once and in order, and the last line is true.
+  claim before pass_on(text, _) {
+    van = pass_on.calls.size
+    if van < loads.size {
+      text == @packing_list(van, loads[van])
+    } else {
+      text
+        == "Allocated {@run.copies - @run.reserve} + reserve {@run.reserve} = print run {@run.copies}\n"
+    }
+  }
+
+  claim if succeeds { pass_on.calls.size == loads.size + 1 }
+
   add_each(loads.size, van => @packing_list(van, loads[van]), add)
   allocated = loads.sum(load => load.bundles()) * @run.bundle_size
-  add("Allocated {allocated} + reserve {@run.reserve} = print run {@run.copies}\n")
+  pass_on("Allocated {allocated} + reserve {@run.reserve} = print run {@run.copies}\n", add)
 }
