@@ -134,6 +134,11 @@ fn print_plan(folder: Path, plan: Plan) {
       and identical(night.run, divided)
   }
 
+  claim before Night.packing_lists(_, loads, _) {
+    loads.sum(load => load.stops.sum(stop => stop.bundles)) * plan.bundle + plan.reserve
+      == plan.print_run
+  }
+
   claim if succeeds { Night.packing_lists.calls.size == 1 }
 
   print_run = print_run_of(plan)

@@ -320,24 +320,30 @@ fn Night.packing_list(self, van: Int, load: Load) -> Text {
 
 // A packing list for each van, and then the totals.
 pub fn Night.packing_lists<E>(self, loads: [Load], add: fn([u8]) fails E) {
-  proved require loads.sum(load => load.stops.sum(stop => stop.bundles)) * @run.bundle_size
-      + @run.reserve
-    == @run.copies
-
-  // Each van's list is printed once and in order, and the last line is true.
+  // Each van's list is printed once and in order, and then what they add up to.
   claim before pass_on(text, _) {
     van = pass_on.calls.size
     if van < loads.size {
       text == @packing_list(van, loads[van])
     } else {
-      text
-        == "Allocated {@run.copies - @run.reserve} + reserve {@run.reserve} = print run {@run.copies}\n"
+      copies = loads.sum(load => load.stops.sum(stop => stop.bundles)) * @run.bundle_size
+      text.bytes
+        == "Allocated ".bytes
+          + signed_decimal(copies)
+          + " + reserve {@run.reserve} = print run {@run.copies}\n".bytes
     }
   }
 
   claim if succeeds { pass_on.calls.size == loads.size + 1 }
 
   add_each(loads.size, van => @packing_list(van, loads[van]), add)
-  allocated = loads.sum(load => load.bundles()) * @run.bundle_size
+  var allocated = 0
+  for done, load in loads {
+    invariant allocated
+      == loads[..done].sum(one => one.stops.sum(stop => stop.bundles)) * @run.bundle_size
+
+    allocated += load.bundles() * @run.bundle_size
+  }
+
   pass_on("Allocated {allocated} + reserve {@run.reserve} = print run {@run.copies}\n", add)
 }
