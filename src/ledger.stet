@@ -39,6 +39,15 @@ fn read_has_arrived(rows: Sheet, column: Int) -> Bool {
 }
 
 fn read_delivery(rows: Sheet, columns: Columns) -> Delivery {
+  claim if succeeds {
+    result.has_arrived != rows.cell(columns.arrived).equals_no_case_ascii("no")
+  }
+
+  claim if succeeds and result.has_arrived {
+    rows.cell(columns.delivered).parse_digits(10) == result.delivered
+      and rows.cell(columns.returned).parse_digits(10) == result.returned
+  }
+
   has_arrived = read_has_arrived(rows, columns.arrived)
   if not has_arrived {
     return Delivery { delivered: 0, returned: none, has_arrived }

@@ -489,6 +489,10 @@ pub fn read_histories(
   network: Network,
   split: Split,
 ) -> Histories {
+  // What's claimed of those two methods is all that touches what the cores share.
+  claim never uses Stripes except [Reader.flush]
+  claim never uses Deals except [Reader.read_pieces]
+
   layout = layout_of(pieces.read_header(read_at), network)
   count = batch.stripes_for(network)
   var stripes =
