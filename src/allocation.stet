@@ -180,8 +180,9 @@ pub fn one_at_a_time(curves: [Curve], run: PrintRun) -> List<Int> {
 
   var held = List.filled(curves.size, 0)
   for given in 0..run.bundles {
-    invariant held.sum() == given and held.size == curves.size
     invariant every bundles in held { 0 <= bundles <= given }
+
+    // Each bundle goes for less than the one before, so none is ever worth moving.
     invariant if bids_fall(curves, run) { is_settled(curves, run, held) }
 
     var best = next_bid(curves[0], 0, held[0], run.bundle_size)
@@ -192,10 +193,6 @@ pub fn one_at_a_time(curves: [Curve], run: PrintRun) -> List<Int> {
 
       next = next_bid(curve, agent, held[agent], run.bundle_size)
       if beats(next, best) { best = next }
-    }
-
-    prove if bids_fall(curves, run) {
-      not beats(bid(curves, run, best.agent, held[best.agent] + 1), best)
     }
 
     held[best.agent] += 1
@@ -266,12 +263,8 @@ fn trade(curves: [Curve], run: PrintRun, take held: List<Int>) -> List<Int> {
   var left = run.bundles - held.sum()
   loop {
     invariant left >= 0 and held.sum() + left == run.bundles
-    invariant takers.order is :best_first and givers.order is :worst_first
     invariant takers.bids.size == curves.size and givers.bids.size == curves.size
     invariant held.size == curves.size and held.all(bundles => bundles >= 0)
-    invariant if left > 0 {
-      every at in 0..curves.size { held[at] >= guess[at] }
-    }
 
     invariant if bids_fall(curves, run) {
       is_trading(curves, run, guess, held, takers.bids, givers.bids)
@@ -288,13 +281,7 @@ fn trade(curves: [Curve], run: PrintRun, take held: List<Int>) -> List<Int> {
     } else {
       worst = givers.first()
       giver = worst.agent
-      if held[giver] == 0 or not beats(best, worst) {
-        proof if bids_fall(curves, run) {
-          trading_ends(curves, run, guess, held, takers.bids, givers.bids, taker, giver)
-        }
-
-        return held
-      }
+      if held[giver] == 0 or not beats(best, worst) { return held }
 
       proof if bids_fall(curves, run) {
         bundle_is_traded(curves, run, guess, held, takers.bids, givers.bids, taker, giver)

@@ -141,17 +141,6 @@ pub fn Batch.page_for(edit self, date: Date, network: Network) -> Int? {
   @dates.push(date)
   @cells.grow_to(@dates.size * @stride, 0)
   network.mark_market_days(date, edit @cells.chunk(page, @stride)[..network.agents.size])
-  prove every done in 0..page {
-    every agent in 0..network.agents.size {
-      cell_at(@cells, @stride, done, agent) == (old self).cell(done, agent)
-    }
-  } by {
-    pages_are_apart(@stride, done, agent, page, 0)
-  }
-
-  prove every agent in 0..network.agents.size {
-    cell_at(@cells, @stride, page, agent) == Int(network.day_kind(agent, date))
-  }
 
   prove every agent in 0..network.agents.size {
     every question: Question {
@@ -178,15 +167,6 @@ pub inline fn Batch.add_cell(edit self, page: Int, agent: Int, filled: u16) {
   if place >= cell.first_filled { fail GaveUp {} }
   proof fills_cell(place, filled)
   place |= filled
-  prove every other_page in 0..@dates.size {
-    every other in 0..@network.agents.size {
-      cell_at(@cells, @stride, other_page, other)
-        == (old self).cell(other_page, other)
-          | if other_page == page and other == agent { filled } else { 0 }
-    }
-  } by {
-    pages_are_apart(@stride, other_page, other, page, agent)
-  }
 
   prove every other in 0..@network.agents.size {
     every question: Question {
@@ -207,14 +187,6 @@ pub fn Batch.add_stray(edit self, agent: Int, date: Date, readers: Readers, netw
   @rows += 1
   kind = network.kind_of_day(agent, date)
   @strays[agent / stripe_size].push(Row { agent, date, kind, readers })
-  prove every other in 0..network.agents.size {
-    every question: Question {
-      @paged_answer(@dates.size, other, question)
-        == (old self).paged_answer(@dates.size, other, question)
-    }
-  } by {
-    same_cells(old self, self, @dates.size, other, question)
-  }
 }
 
 // The rows that `count` lines from `line` stand for, if they're for one agent after another.

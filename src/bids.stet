@@ -41,7 +41,6 @@ pub fn Ranking.first(self) -> Bid {
   claim 0 <= result.agent < @bids.size and result == @bids[result.agent]
   claim every bid in @bids { not @order.puts_before(bid, result) }
 
-  proof heap_root_is_minimum(@heap.items(), (a, b) => @order.puts_before(a, b))
   @heap.peek() else panic("every agent always has a bid")
 }
 

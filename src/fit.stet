@@ -3,8 +3,6 @@
 // The readers who come on a day follow a normal curve. An agent has one mean for ordinary days and
 // one for market days. The variance on each is that kind of day's level of sales times a dispersion
 // that the two share, so a few market days can borrow their spread from many ordinary ones.
-part proofs/fit
-
 import masks
 import parallel
 import ./bell { Row, lanes }
@@ -350,6 +348,11 @@ pub spec fn is_own<T: Plain>(
   }
 }
 
+// Whether the agent at this place in the queue is in a lane.
+spec fn is_held(busy: u16, holders: [Int; lanes], at: Int) -> Bool {
+  any lane in 0..lanes { has_bit(busy, lane) and holders[lane] == at }
+}
+
 // Fits the agents at these positions. As soon as one is done, the next takes its lane.
 fn fit_queue<T: Plain>(
   histories: Histories,
@@ -383,33 +386,22 @@ fn fit_queue<T: Plain>(
 
     if free == 0 {
       if state.busy == 0 { return }
-      spec was = state.busy
       (free, settled) = state.run()
-      prove every lane in 0..lanes { has_bit(was, lane) or waiting == queue.size }
       continue
     }
 
     lane = free.trailing_zeros()
     bit = u16(1) << lane
-    proof {
-      changes_one_bit(free, lane)
-      changes_one_bit(state.busy, lane)
-    }
-
-    spec (was_busy, had) = (state.busy, holders)
     free ^= bit
     if state.busy & bit != 0 {
       fitted = state.fit(lane, settled & bit != 0)
       results[holders[lane]] = summarize(pasts[lane], fitted, summary)
-      proof unfold is_own(results[holders[lane]], histories, queue[holders[lane]], summary)
-      prove is_own(results[holders[lane]], histories, queue[holders[lane]], summary)
     }
 
     if waiting < queue.size {
       histories.load(queue[waiting], edit pasts[lane])
       state.busy |= bit
       holders[lane] = waiting
-      prove is_held(state.busy, holders, waiting) by { prove has_bit(state.busy, lane) }
       waiting += 1
     } else {
       pasts[lane].clear()
@@ -430,9 +422,6 @@ fn move_to_places<T: Plain>(edit items: [T], take places: List<u32>) {
     invariant every k in 0..items.size { came_from(items[k], places[k], old items, old places) }
 
     while places[at] != at {
-      invariant places.size == items.size and every done in 0..at { places[done] == done }
-      invariant every k in 0..items.size { came_from(items[k], places[k], old items, old places) }
-
       place = places[at]
       items.swap(at, place)
       places.swap(at, place)

@@ -38,8 +38,6 @@ pub proof fn Histories.has_only_one(self, agent: Int, a: History, b: History) {
   require @has(agent, a), @has(agent, b)
   claim a == b
 
-  unfold @has(agent, a)
-  unfold @has(agent, b)
   history.figures_are_all(a, b)
 }
 

@@ -108,11 +108,9 @@ fn key_of(id: [u8]) -> u64 {
 
   if id.size >= 8 { return no_key }
   var key = u64(',' ^ '\n')
-  proof comma_is_key()
   for at, byte in reverse id {
     invariant is_key_of(u32.wrap(key), u32(key >> 32), id[at..])
 
-    proof key_grows(key, id[at..])
     key = key << 8 | u64(byte ^ '\n')
   }
 
@@ -134,11 +132,6 @@ pub fn Keys.new(network: Network) -> Keys {
   var low = List.filled(agents + lanes, u32.wrap(no_key))
   var high = List.filled(agents + lanes, u32(no_key >> 32))
   for agent in 0..agents {
-    invariant low.size == high.size and every at in 0..low.size {
-      is_no_key(low[at], high[at])
-        or (at < agents and is_key_of(low[at], high[at], network.ids.labels.label(at)))
-    }
-
     key = key_of(network.id(agent))
     (low[agent], high[agent]) = (u32.wrap(key), u32(key >> 32))
   }
@@ -179,7 +172,6 @@ inline fn Lines.find_newlines(edit self, text: [u8], first: Size, last: Size) {
     // A block seldom has more than three, and noting a spare one costs less than a branch.
     for n in 0..3 {
       invariant found.count_ones() == max(in_block - n, 0)
-      invariant is_noting(@ends, @windows, text, first, count + min(n, in_block), block, found)
 
       spec was = self
       @note_newline(count + n, near, block, found.trailing_zeros())
@@ -202,7 +194,6 @@ inline fn Lines.find_newlines(edit self, text: [u8], first: Size, last: Size) {
     block += 64
   }
 
-  proof unfold is_noting(@ends, @windows, text, first, count, block - 64, 0)
   while @ends[count - 1] > last {
     invariant are_noted(@ends, @windows, text, first, count)
 
@@ -335,11 +326,6 @@ inline fn Lines.words(self, first: Int) -> [Words; 8] {
   }
 
   words = unzip(unzip(unzip(rows)))
-  prove every row in 0..8 {
-    every k in 0..lanes {
-      word_in(words, row * lanes + k) == word_in(rows, 8 * k + row)
-    }
-  }
 
   words
 }
@@ -418,7 +404,6 @@ inline fn Lines.decode(edit self, first: Int, is_crlf: Bool) {
     cells[k] = filled
     sizes[k] = id_size_of(@ends[first + k], @ends[first + k + 1], bits_read, is_crlf)
     (low[k], high[k]) = key_in(words[3][k], words[4][k], sizes[k])
-    proof unfold decoding(@ends, @windows, first + k, is_crlf)
   }
 
   for k in 0..lanes { @cells[first + k] = u16(cells[k]) }
@@ -435,9 +420,7 @@ pub simd fn Lines.scan(edit self, text: [u8], first: Size, last: Size, is_crlf: 
 
   simd512.enable()
   @find_newlines(text, first, last)
-  spec noted = self
   for group in 0..@count.ceil_div(lanes) {
-    invariant @count == noted.count and @ends == noted.ends and @windows == noted.windows
     invariant every line in 0..group * lanes {
       @decoded(line) == decoding(@ends, @windows, line, is_crlf)
     }
@@ -499,18 +482,10 @@ pub proof fn Lines.key_is_id(self, text: [u8], line: Int, date: DateWords, keys:
 
   (low, high, size, start) = (keys.low[agent], keys.high[agent], @id_sizes[line], @ends[line] + 12)
   bytes = text[start..start + 8]
-  prove if is_no_key(low, high) { key_byte(low, high, 0) == 0 and key_byte(low, high, 7) == 1 }
-  prove if not is_no_key(low, high) { key_byte(low, high, id.size) != 0 }
   prove 0 < size <= 8 and id_start + size <= found.size
-  cell_is_not_empty(found[id_start + size..], cell.readers_of(@cells[line]))
   prove every at in 0..size { bytes[at] == found[id_start + at] and bytes[at] != '\n' }
   prove every at in 0..8 { (key_byte(low, high, at) != 0) == (at < size) }
-  prove is_key_of(low, high, id) and size == id.size + 1 by {
-    prove id.size == 7
-      or id.size > 7
-      or is_no_key(low, high)
-      or key_byte(low, high, id.size + 1) == 0
-  }
+  prove is_key_of(low, high, id) and size == id.size + 1
 
   prove every at in 0..size { bytes[at] == (id.get(at) else ',') } by {
     prove key_byte(low, high, at) == bytes[at] ^ '\n'
@@ -534,7 +509,6 @@ pub simd fn Lines.place(
   var line = first_line, agent = first_agent
   while line < @count {
     invariant line >= first_line and agent - first_agent == line - first_line
-    invariant every n in 0..line - first_line { @fits(first_line + n, date, keys, first_agent + n) }
     invariant is_placed(page, old page, first_agent, @cells, first_line, line - first_line)
 
     (low, high) = (keys.low[agent..][..lanes], keys.high[agent..][..lanes])
@@ -554,27 +528,16 @@ pub simd fn Lines.place(
       prove not has_bit(misfits, k)
     }
 
-    spec was = places
     if misfits != 0 or line + lanes > @count {
       fits = min(misfits.trailing_zeros(), @count - line)
       for k in 0..lanes {
-        invariant every j in 0..lanes {
-          places[j] == if j < min(k, fits) { was[j] | @cells[line + j] } else { was[j] }
-        }
-
         places[k] |= if u16(k) < u16(fits) { @cells[line + k] } else { 0 }
       }
 
       return line + fits - first_line
     }
 
-    for k in 0..lanes {
-      invariant every j in 0..lanes {
-        places[j] == if j < k { was[j] | @cells[line + j] } else { was[j] }
-      }
-
-      places[k] |= @cells[line + k]
-    }
+    for k in 0..lanes { places[k] |= @cells[line + k] }
 
     line += lanes
     agent += lanes

@@ -117,8 +117,6 @@ pub fn Network.new(take rosters: List<Roster>) -> Network {
 
     (district_of, van_of) = (districts.join(roster.districts), vans.join(roster.vans))
     for at, agent in roster.agents {
-      invariant ids.labels.count() == agents.size
-
       id = roster.ids.at(at)
       if ids.add(id) < agents.size {
         fail Mistake { line: none, message: "agent \"{id}\" is listed twice" }

@@ -89,7 +89,6 @@ pub proof fn pieces_make_the_file(file: [u8], split: Split) {
     == text
 
   pieces_join(file, split, split.pieces())
-  prove split.pieces() * split.piece_size >= file.size
 }
 
 // Returns the first line, with its ending.
@@ -101,11 +100,6 @@ pub fn read_header(read_at: fn(Int, edit [u8]) -> Int fails GaveUp) -> List<u8> 
   var header = List.filled(4096, u8(0))
   size = fill(0, edit header, read_at)
   newline = header[..size].find('\n') else fail GaveUp {}
-  prove every file: List<u8> {
-    if is_read(file, 0, header, size) { line_end(ended(file), 0) == newline + 1 }
-  } by {
-    ends_at_newline(ended(file), 0, newline)
-  }
 
   header.truncate(newline + 1)
   header
@@ -144,8 +138,6 @@ pub fn Piece.read(
   // The last line ends somewhere past the run.
   var wanted = split.piece_size + 256
   loop {
-    invariant wanted > split.piece_size
-
     @bytes.reserve_exact(max(margin + wanted + margin - @bytes.size, 0))
     @bytes.grow_to(margin + wanted + margin, 0)
     size = fill(number * split.piece_size, edit @bytes[margin..][..wanted], read_at)
@@ -186,7 +178,6 @@ inline fn Piece.find_lines(edit self, wanted: Int, size: Int, split: Split, numb
       @bytes[@first + 1..@last + 1] == split.lines_of(file, number)
     }
   } by {
-    prove @bytes[margin..end] == ended(file)[start..start + end - margin]
     lines_are_found(
       ended(file),
       start,
@@ -212,17 +203,11 @@ pub fn Dealer.new(split: Split) -> Dealer {
   claim every piece: Int { result.holds(piece) == Int(0 <= piece < split.pieces()) }
 
   shares = List.filled_by(split.workers, worker => split.share(worker))
-  prove every worker in 0..split.workers {
-    0 <= split.boundary(worker) <= split.boundary(worker + 1)
-  } by {
-    boundaries_rise(split, worker)
-  }
 
   prove every piece: Int {
     shares.count(share => share.has(piece)) == Int(0 <= piece < split.pieces())
   } by {
     shares_join(split, shares, piece)
-    boundaries_rise(split, 0)
   }
 
   Dealer { shares }

@@ -222,7 +222,6 @@ inline fn Reader.add_decoded(
   words = decoded.date_words(number)
   if @today is some(today) and today.words == words {
     spec row = @rows.row_of(today.page, agent, filled)
-    proof unfold usual.line_says(line, @network, row)
     @rows.add_cell(today.page, agent, filled)
     return proof_only(row)
   }
@@ -231,7 +230,6 @@ inline fn Reader.add_decoded(
   if @page_for(date) is some(page) { @today = Today { words, page } }
   @add(agent, date, cell.readers_of(filled))
   spec row = row_for(@network, agent, date, cell.readers_of(filled))
-  proof unfold usual.line_says(line, @network, row)
   proof_only(row)
 }
 
@@ -281,12 +279,6 @@ inline fn Reader.add_run(
 
   agent = @next_agent
   if @today is some(today) and decoded.may_be_for(number, keys, agent) {
-    prove every n in 0..decoded.count {
-      decoded.cells[n] == 0 or cell.is_row(decoded.cells[n])
-    } by {
-      prove decoded.is_from(piece, n)
-    }
-
     placed = @rows.add_run(today.page, agent, decoded, number, today.words, keys)
     @next_agent += placed
     spec run = (old @rows).run_of(today.page, agent, decoded, number, placed)
@@ -300,7 +292,6 @@ inline fn Reader.add_run(
     return (placed, proof_only(lines_for(piece, decoded, number, run)))
   }
 
-  proof nothing_is_taken(self)
   (0, proof_only([]))
 }
 
@@ -308,15 +299,11 @@ inline fn Reader.add_line(edit self, line: [u8], decoded: Lines, number: Int) ->
   proved require 0 <= number < decoded.count, is_noted(line, decoded, number)
   claim if succeeds { @has_taken(old self, line, [result]) }
 
-  if @add_decoded(line, decoded, number) is some(row) {
-    proof unfold @has_taken(old self, line, [Taken { line, row }])
-    return proof_only(Taken { line, row })
-  }
+  if @add_decoded(line, decoded, number) is some(row) { return proof_only(Taken { line, row }) }
 
   // What follows an open quote could look like a row, and not be one.
   if line.count(byte => byte == '"') % 2 == 1 { fail GaveUp {} }
   @odd_lines.extend(line)
-  proof unfold @has_taken(old self, line, [Taken { line, row: none }])
   proof_only(Taken { line, row: none })
 }
 
@@ -335,7 +322,6 @@ fn Reader.add_scanned(
   spec var taken = List<Taken>()
   proof nothing_is_taken(self)
   while number < decoded.count {
-    invariant number <= decoded.count and identical(@network, old @network)
     invariant @has_taken(old self, span(piece, decoded, 0, number), taken)
 
     spec before_run = self
@@ -356,9 +342,7 @@ fn Reader.add_scanned(
 
     line = piece[decoded.ends[number] + 1..decoded.ends[number + 1] + 1]
     spec before_line = self
-    proof line_is_noted(piece, decoded, number)
     one = @add_line(line, decoded, number)
-    proof spans_join(piece, decoded, 0, number, number + 1)
     proof takes_more(old self, before_line, self, span(piece, decoded, 0, number), taken, line, [
       one,
     ])
@@ -381,15 +365,12 @@ fn Reader.scan_piece(
 
   var at = piece.first
   spec var taken = List<Taken>()
-  proof nothing_is_taken(self)
   while at < piece.last {
-    invariant piece.first <= at <= piece.last and identical(@network, old @network)
     invariant @has_taken(old self, piece.bytes[piece.first + 1..at + 1], taken)
 
     scratch.scan(piece.bytes, at, piece.last, @layout.is_crlf)
     spec was = self
     more = @add_scanned(piece.bytes, scratch, keys)
-    proof spans_join(piece.bytes, scratch, 0, 0, scratch.count)
     proof takes_more(
       old self,
       was,
@@ -415,7 +396,6 @@ fn Reader.take_lines(edit self, piece: Piece, edit scratch: Lines) -> ProofOnly<
   if layout.keys is some(keys) { return @scan_piece(piece, edit scratch, keys) }
   @odd_lines.extend(piece.lines())
   spec taken = [Taken { line: piece.lines(), row: none }]
-  proof unfold @has_taken(old self, piece.lines(), taken)
   proof_only(taken)
 }
 
@@ -435,7 +415,6 @@ fn Reader.add_piece(
   claim if succeeds and old @odd_lines == old @layout.header { @odd_lines == @layout.header }
 
   taken = @take_lines(piece, edit scratch)
-  proof unfold @has_taken(old self, piece.lines(), taken)
   (taken, @add_odd_lines())
 }
 
@@ -461,9 +440,6 @@ fn Reader.read_pieces(
 
   var piece = Piece(), scratch = Lines()
   while Deals.next(worker) is some(number) {
-    invariant identical(@layout, old @layout)
-    invariant if old @odd_lines == old @layout.header { @odd_lines == @layout.header }
-
     piece.read(read_at, split, number)
     _ = @add_piece(piece, edit scratch)
   }

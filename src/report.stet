@@ -128,9 +128,7 @@ simd fn is_safe(text: [u8]) -> Bool {
   }
 
   var unsafe_bytes = u8(0)
-  for at, byte in text {
-    invariant unsafe_bytes != 0 or every done in 0..at { text[done] != '\n' }
-
+  for byte in text {
     is_allowed = ((byte >= ' ') & (byte < 0xc0) & (byte != 0x7f)) | (byte == 0xe0)
     unsafe_bytes |= if is_allowed { 0 } else { 1 }
   }
@@ -221,12 +219,9 @@ inline fn Night.add_row(self, edit out: Text, line: Line, widths: Widths) -> Boo
   add_spaces(edit out, gaps.demand)
   out.add("{line.demand}  {id}")
   add_spaces(edit out, gaps.id)
-  prove out.bytes == (old out).bytes + @row_start(line, gaps)
   @add_label(edit out, line)
   if not is_safe(out.bytes[start..]) { return false }
   out.push('\n')
-  prove @row_start(line, gaps).is_prefix_of(out.bytes[start..])
-  proof unfold @is_row(out.bytes[start..], line)
   true
 }
 
@@ -258,15 +253,9 @@ fn Night.quick_table(self, lines: [Line]) -> Text? {
 
   widths = try @widths(lines)
   var out = widths.headings()
-  spec headings = out
   out.reserve(128 * lines.size)
-  for done, line in lines {
-    invariant @lists(out, headings, lines[..done])
-
-    spec was = out
+  for line in lines {
     if not @add_row(edit out, line, widths) { return none }
-    prove out.bytes[..was.size] == was.bytes and lines[..done + 1][..done] == lines[..done]
-    prove @lists(out, headings, lines[..done + 1])
   }
 
   out

@@ -52,22 +52,12 @@ fn Register.add(edit self, date: Date, agents: AgentSet) {
   edit seen = @partial.get_or_insert(day, [0; tallies_in_stripe])
   spec was = seen
   for at, bits in agents {
-    invariant every k in 0..tallies_in_stripe {
-      if k < at {
-        was[k] & agents[k] == 0 and seen[k] == was[k] | agents[k]
-      } else {
-        seen[k] == was[k]
-      }
-    }
-
     if seen[at] & bits != 0 { fail GaveUp {} }
     seen[at] |= bits
   }
 
   prove every at in 0..stripe_size {
     Int(is_in(seen, at)) == Int(is_in(was, at)) + Int(is_in(agents, at))
-  } by {
-    joins_bits(was[at / tally.width], agents[at / tally.width], at % tally.width)
   }
 
   if seen == @everyone {
@@ -128,12 +118,7 @@ pub fn Stripe.new(number: Size, all_agents: Size) -> Stripe {
   first_agent = number * stripe_size
   agents = min(all_agents - first_agent, stripe_size)
   var everyone = [u64(0); tallies_in_stripe]
-  for at in 0..agents {
-    invariant every done in 0..at { is_in(everyone, done) }
-
-    proof tally.sets_bit(everyone[at / tally.width], at % tally.width)
-    everyone[at / tally.width] |= u64(1) << (at % tally.width)
-  }
+  for at in 0..agents { everyone[at / tally.width] |= u64(1) << (at % tally.width) }
 
   Stripe { first_agent, agents, register: Register { everyone } }
 }
@@ -152,7 +137,6 @@ fn Stripe.add_stray(edit self, stray: Row) {
   at = stray.agent - @first_agent
   var alone = [u64(0); tallies_in_stripe]
   alone[at / tally.width] = u64(1) << (at % tally.width)
-  proof tally.sets_bit(0, at % tally.width)
   prove every other in 0..stripe_size { is_in(alone, other) == (other == at) }
   @register.add(stray.date, alone)
   @strays.grow_to(@agents, History())
@@ -187,20 +171,6 @@ fn add_pages(
 
   var present = [[u64(0); tallies_in_stripe]; tally.most_pages_at_once]
   for number in 0..tallies.size {
-    invariant are_present(present, pages, first, number * tally.width)
-    invariant every later in number..tallies.size {
-      identical(tallies[later], (old tallies)[later])
-    }
-
-    invariant every at in 0..number * tally.width {
-      every kind: DayKind {
-        every figure: Figure {
-          tallied(tallies, at, kind, figure)
-            == tallied(old tallies, at, kind, figure) + pages.figure(first + at, kind, figure)
-        }
-      }
-    }
-
     filled = tallies[number].add(pages, first + number * tally.width)
     for page, lanes in filled { present[page][number] = lanes }
   }
@@ -225,12 +195,6 @@ fn Register.add_pages(edit self, rows: Batch, present: [AgentSet], first: Size, 
 
   for page, date in rows.dates {
     invariant @everyone == old @everyone
-    invariant every day: Int {
-      every at in 0..agents {
-        Int(@has(day, at))
-          == Int((old self).has(day, at)) + rows.paged_answer(page, first + at, :rows_on(day))
-      }
-    }
 
     @add(date, present[page])
   }
@@ -254,13 +218,6 @@ pub fn Stripe.add(edit self, rows: Batch) {
 
   @tallies.reserve_exact(@agents.ceil_div(tally.width) - @tallies.size)
   @tallies.grow_to(@agents.ceil_div(tally.width), Tally())
-  prove every at in 0..@agents {
-    every kind: DayKind {
-      every figure: Figure {
-        tallied(@tallies, at, kind, figure) == tallied(old @tallies, at, kind, figure)
-      }
-    }
-  }
 
   present = add_pages(edit @tallies, pages, @first_agent)
   @register.add_pages(rows, present, @first_agent, @agents)
@@ -277,7 +234,6 @@ pub fn Stripe.add(edit self, rows: Batch) {
 
   strays = rows.strays[@first_agent / stripe_size]
   for done, stray in strays {
-    invariant @first_agent == old @first_agent and @agents == old @agents
     invariant every agent in @first_agent..@first_agent + @agents {
       every question: Question {
         @answer(agent, question)

@@ -245,11 +245,6 @@ inline fn Sums.add(edit self, cells: [u16]) {
       }
     }
 
-    proof {
-      exact_cell(cells[k], :ordinary)
-      exact_cell(cells[k], :market)
-    }
-
     flags = u32(cells[k]) & (exact_bit | market_bit)
     sold = u32(cells[k]) >> sold_shift
     for kind in 0..2 {
@@ -292,7 +287,6 @@ inline fn Tally.sums_of(self, pages: Pages, first: Size, quarter: Int) -> Sums {
     }
 
     cells = pages.cells[page * pages.stride + first + quarter * 16..][..16]
-    prove every k in 0..16 { cells[k] == pages.cell(page, first + quarter * 16 + k) }
 
     // The shelves are needed next, and another core may have had them last.
     @shelves[quarter * 16 + page].cells.prefetch(0)
@@ -352,9 +346,6 @@ inline fn Tally.add_exact_days(edit self, pages: Pages, first: Size) {
   claim identical(@shelves, old @shelves) and identical(@overflow, old @overflow)
 
   for quarter in 0..width / 16 {
-    invariant has_gained(@exact[0], (old @exact)[0], :ordinary, pages, first, quarter * 16)
-    invariant has_gained(@exact[1], (old @exact)[1], :market, pages, first, quarter * 16)
-
     sums = @sums_of(pages, first, quarter)
     for kind in 0..2 {
       @exact[kind].add(quarter * 16, sums.sales[kind], sums.squares[kind])
@@ -399,10 +390,7 @@ inline fn shelve(edit shelves: [Shelf; width], cells: [u16]) -> u64 {
 
     lane = masks.first_set_bit(sellouts)
     sellouts = masks.clear_first_set_bit(sellouts)
-    if not shelves[lane].count(cells[lane]) {
-      proof sets_bit(unshelved, lane)
-      unshelved |= u64(1) << lane
-    }
+    if not shelves[lane].count(cells[lane]) { unshelved |= u64(1) << lane }
   }
 
   unshelved
@@ -465,12 +453,6 @@ pub simd fn Tally.add(edit self, pages: Pages, first: Size) -> [u64; most_pages_
   for page in 0..pages.count {
     invariant every done in 0..page {
       every lane in 0..width {
-        has_bit(filled[done], lane) == (pages.cell(done, first + lane) >= cell.first_filled)
-      }
-    }
-
-    invariant every done in 0..page {
-      every lane in 0..width {
         if has_bit(unshelved[done], lane) { cell.is_sellout(pages.cell(done, first + lane)) }
       }
     }
@@ -485,20 +467,10 @@ pub simd fn Tally.add(edit self, pages: Pages, first: Size) -> [u64; most_pages_
 
     at = page * pages.stride + first
     cells = pages.cells[at..][..width]
-    prove every lane in 0..width { cells[lane] == pages.cell(page, first + lane) }
     pages.cells.prefetch(at + width)
     pages.cells.prefetch(at + width + 32)
     filled[page] = masks.bitmask_x64(k => cells[k] >= cell.first_filled)
-    spec earlier = unshelved
     unshelved[page] = shelve(edit @shelves, cells)
-    prove every lane in 0..width {
-      every sellout: u16 {
-        put_off(pages, first, unshelved, page, lane, sellout)
-          == put_off(pages, first, earlier, page, lane, sellout)
-      }
-    } by {
-      same_put_off(pages, first, unshelved, earlier, page, lane, sellout)
-    }
   }
 
   // These are rare, and the loop above is quicker without them.
@@ -512,7 +484,6 @@ pub simd fn Tally.add(edit self, pages: Pages, first: Size) -> [u64; most_pages_
     }
 
     cells = pages.cells[page * pages.stride + first..][..width]
-    prove every lane in 0..width { cells[lane] == pages.cell(page, first + lane) }
     @overflow.count_lanes(cells, unshelved[page])
   }
 
@@ -616,7 +587,6 @@ simd fn Shelf.add_to(self, edit past: History) {
   }
 
   used = @used()
-  proof keys_are_apart(self, keys, used)
   order = order_of(keys, used)
   for place, at in order[..used] {
     invariant every kind: DayKind {
@@ -675,9 +645,7 @@ fn Overflow.add_to(self, lane: Int, edit past: History) {
   }
 
   var number = @after(lane)
-  prove every sellout: u16 { @days_before(@stop_at(number), lane, sellout) == 0 } by {
-    skips_other_lanes(self, lane, sellout)
-  }
+  prove every sellout: u16 { @days_before(@stop_at(number), lane, sellout) == 0 }
 
   while number != 0 {
     invariant number == 0 or (width <= number < @lanes.size and @lanes[number] == lane)

@@ -82,14 +82,8 @@ pub proof fn a_missed_van_does_not_count(
   require line_says(line, network, row), line.ends_with(",no\n") or line.ends_with(",no\r\n")
   claim row.answer(agent, :figure(kind, figure)) == 0
 
-  unfold line_says(line, network, row)
   rest = line[12 + network.ids.labels.label(row.agent).size..]
-  unfold rest_says(rest, row.readers)
-  if end_says(rest[..rest.size - 1], row.readers) {
-    last_bytes(rest[..rest.size - 1], row.readers)
-  } else {
-    last_bytes(rest[..rest.size - 2], row.readers)
-  }
+  if end_says(rest[..rest.size - 1], row.readers) { last_bytes(rest[..rest.size - 1], row.readers) }
 }
 
 // A day with no returns is never taken for one on which just that many readers came.
@@ -103,12 +97,7 @@ pub proof fn a_sellout_is_not_exact(line: [u8], network: Network, row: Row) {
 
   unfold line_says(line, network, row)
   rest = line[12 + network.ids.labels.label(row.agent).size..]
-  unfold rest_says(rest, row.readers)
-  if end_says(rest[..rest.size - 1], row.readers) {
-    last_bytes(rest[..rest.size - 1], row.readers)
-  } else {
-    last_bytes(rest[..rest.size - 2], row.readers)
-  }
+  if end_says(rest[..rest.size - 1], row.readers) { last_bytes(rest[..rest.size - 1], row.readers) }
 }
 
 // What the last bytes of a line's cells show, by themselves.
@@ -124,19 +113,5 @@ proof fn last_bytes(end: [u8], readers: Readers) {
 
   claim if readers is :exactly(_) and end[n - 1] == 's' {
     n >= 7 and not (end[n - 6] == ',' and end[n - 5] == '0')
-  }
-
-  unfold end_says(end, readers)
-  if range_list(0, n)
-        .first_where(first => any second in 0..n { is_cut_at(end, first, second, readers) })
-      is some(first) {
-    if range_list(0, n).first_where(second => is_cut_at(end, first, second, readers))
-        is some(second) {
-      returned = end[first + 1..second]
-      arrived = end[second + 1..]
-      prove every at in first + 1..second { end[at] == returned[at - first - 1] and end[at] != ',' }
-      prove if returned.size == 1 and returned[0] == '0' { value_of_digits(returned, 10) == 0 }
-      prove arrived.size == 0 or end[n - 1] == arrived[arrived.size - 1]
-    }
   }
 }

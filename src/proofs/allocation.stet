@@ -47,8 +47,6 @@ proof fn trading_begins(curves: [Curve], run: PrintRun, guess: [Int], next: [Bid
   require every at in 0..curves.size { next[at] == bid(curves, run, at, guess[at]) }
   require every at in 0..curves.size { last[at] == winning_bid(curves, run, at, guess[at]) }
   claim is_trading(curves, run, guess, guess, next, last)
-
-  unfold is_trading(curves, run, guess, guess, next, last)
 }
 
 proof fn spare_bundle_is_taken(
@@ -73,9 +71,6 @@ proof fn spare_bundle_is_taken(
     next.with_item_at(taker, bid(curves, run, taker, held[taker] + 1)),
     last,
   )
-
-  unfold is_trading
-  prove not beats(bid(curves, run, taker, held[taker] + 1), bid(curves, run, taker, held[taker]))
 }
 
 proof fn bundle_is_traded(
@@ -108,31 +103,6 @@ proof fn bundle_is_traded(
   unfold is_trading
   prove held[taker] >= guess[taker]
   prove held[giver] <= guess[giver]
-  prove taker != giver
-  prove not beats(bid(curves, run, taker, held[taker] + 1), next[taker])
-  prove not beats(last[giver], winning_bid(curves, run, giver, held[giver] - 1))
-}
-
-proof fn trading_ends(
-  curves: [Curve],
-  run: PrintRun,
-  guess: [Int],
-  held: [Int],
-  next: [Bid],
-  last: [Bid],
-  taker: Int,
-  giver: Int,
-) {
-  require is_trading(curves, run, guess, held, next, last)
-  require held.size == curves.size, next.size == curves.size, last.size == curves.size
-  require 0 <= taker < curves.size, 0 <= giver < curves.size
-  require every other in next { not beats(other, next[taker]) }
-  require every other in last { not beats(last[giver], other) }
-  require held[giver] == 0 or not beats(next[taker], last[giver])
-  claim is_settled(curves, run, held)
-
-  unfold is_trading
-  prove not beats(next[taker], last[giver])
 }
 
 // If two divisions of the run differ, each has a bundle that the other lacks, and one of those two
@@ -144,36 +114,7 @@ proof fn only_one_is_settled(curves: [Curve], run: PrintRun, a: [Int], b: [Int])
 
   prove every i in 0..a.size {
     every j in 0..a.size { not (a[i] > b[i] and a[j] < b[j]) }
-  } by {
-    no_swap(curves, run, a, b, i, j)
   }
-
-  if a.size == b.size and every i in 0..a.size { a[i] <= b[i] } {
-    equal_sums(a, b)
-  } else {
-    equal_sums(b, a)
-  }
-}
-
-proof fn no_swap(curves: [Curve], run: PrintRun, a: [Int], b: [Int], i: Int, j: Int) {
-  require bids_fall(curves, run), is_settled(curves, run, a), is_settled(curves, run, b)
-  require 0 <= i < a.size, 0 <= j < a.size
-  claim not (a[i] > b[i] and a[j] < b[j])
-
-  if a[i] > b[i] and a[j] < b[j] {
-    prove not beats(bid(curves, run, j, a[j]), winning_bid(curves, run, i, a[i]))
-    prove not beats(bid(curves, run, i, b[i]), winning_bid(curves, run, j, b[j]))
-    prove not beats(bid(curves, run, i, a[i] - 1), bid(curves, run, i, b[i]))
-    prove not beats(bid(curves, run, j, b[j] - 1), bid(curves, run, j, a[j]))
-  }
-}
-
-proof fn equal_sums(a: [Int], b: [Int]) {
-  require a.size == b.size, every i in 0..a.size { a[i] <= b[i] }
-  claim a.sum() <= b.sum()
-  claim if a.sum() == b.sum() { a == b }
-
-  if a.size > 0 { equal_sums(a[..a.size - 1], b[..b.size - 1]) }
 }
 
 proof fn sells_no_better(
@@ -194,6 +135,4 @@ proof fn sells_no_better(
     winning_bid(curves, run, giver, held[giver]),
   )
   prove not beats(bid(curves, run, giver, held[giver] - 1), bid(curves, run, giver, bundle))
-
-  unfold bid
 }

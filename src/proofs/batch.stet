@@ -39,11 +39,7 @@ proof fn one_page_changed(
       + cell_answer(now.cell(page, agent), was.dates[page], question)
       - cell_answer(was.cell(page, agent), was.dates[page], question)
 
-  if page < end - 1 {
-    one_page_changed(was, now, end - 1, page, agent, question)
-  } else {
-    same_cells(was, now, page, agent, question)
-  }
+  if page < end - 1 { one_page_changed(was, now, end - 1, page, agent, question) }
 }
 
 proof fn one_row_each(run: [Row], first: Int, agent: Int, question: Question) {

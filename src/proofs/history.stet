@@ -24,26 +24,11 @@ proof fn same_sellouts(a: [Sellout], b: [Sellout]) {
   decreases a.size
   claim a == b
 
-  if a.last() is some(last) {
-    largest_size(a, last.copies)
-    largest_size(b, last.copies)
-  }
+  if a.last() is some(last) { largest_size(a, last.copies) }
 
-  if b.last() is some(last) {
-    largest_size(a, last.copies)
-    largest_size(b, last.copies)
-  }
+  if b.last() is some(last) { largest_size(a, last.copies) }
 
-  if a.size > 0 and b.size > 0 {
-    prove a[a.size - 1] == b[b.size - 1]
-    prove every copies: Copies {
-      days_sold_out(a[..a.size - 1], copies) == days_sold_out(b[..b.size - 1], copies)
-    } by {
-      prove days_sold_out(a, copies) == days_sold_out(b, copies)
-    }
-
-    same_sellouts(a[..a.size - 1], b[..b.size - 1])
-  }
+  if a.size > 0 and b.size > 0 { same_sellouts(a[..a.size - 1], b[..b.size - 1]) }
 }
 
 proof fn largest_size(sellouts: [Sellout], copies: Int) {

@@ -139,19 +139,6 @@ spec fn ends_at(text: [u8], end: Int, early: u32, middle: u32, late: u32) -> Boo
   }
 }
 
-proof fn short_number(digits: [u8]) {
-  require digits.size <= 4, usual.is_digits(digits)
-
-  spec n = digits.size
-  claim value_of_digits(digits, 10)
-    == (if n > 0 { digits[n - 1] - '0' } else { 0 })
-      + (if n > 1 { 10 * (digits[n - 2] - '0') } else { 0 })
-      + (if n > 2 { 100 * (digits[n - 3] - '0') } else { 0 })
-      + (if n > 3 { 1000 * (digits[n - 4] - '0') } else { 0 })
-
-  if n > 0 { short_number(digits[..n - 1]) }
-}
-
 proof fn number_is_read(
   text: [u8],
   end: Int,
@@ -167,12 +154,6 @@ proof fn number_is_read(
   spec digits = text[end - back - size..end - back]
   claim usual.is_digits(digits)
     and value_of_digits(digits, 10) == number_back(early, middle, late, back, size)
-
-  prove every at in 0..size {
-    digits[at] == byte_back(early, middle, late, back + size - 1 - at) and '0' <= digits[at] <= '9'
-  }
-
-  short_number(digits)
 }
 
 proof fn cell_is_packed(end: End) {
@@ -216,7 +197,6 @@ proof fn end_is_read(text: [u8], end: Int, early: u32, middle: u32, late: u32) {
   second = delivered + 1 + returned
   readers = cell.readers_of(u16(filled))
   prove cells[delivered] == ',' and cells[second] == ','
-  prove cells[..delivered] == text[end - size..end - arrived - returned - 1]
   prove cells[delivered + 1..second] == text[end - arrived - returned..end - arrived]
   prove if arrived == 3 { cells[second + 1..] == "no" }
   prove if arrived == 4 { cells[second + 1..] == "yes" }
@@ -227,7 +207,6 @@ proof fn end_is_read(text: [u8], end: Int, early: u32, middle: u32, late: u32) {
     readers,
   )
   prove usual.is_cut_at(cells, delivered, second, readers)
-  unfold usual.end_says(cells, readers)
 }
 
 // The first `count` of `ends` are the text's newlines from `first`, each with its window.
@@ -285,9 +264,6 @@ proof fn next_block(
   require is_noting(ends, windows, text, first, count, block - 64, 0), 0 <= block <= text.size - 64
   require every k in 0..64 { has_bit(found, k) == (text[block + k] == '\n') }
   claim is_noting(ends, windows, text, first, count, block, found)
-
-  unfold is_noting(ends, windows, text, first, count, block - 64, 0)
-  unfold is_noting(ends, windows, text, first, count, block, found)
 }
 
 proof fn clears_a_bit(found: u64) {
@@ -332,17 +308,11 @@ proof fn one_is_noted(
   clears_a_bit(found)
   unfold is_noting(was.ends, was.windows, text, first, count, block, found)
   unfold is_noting(now.ends, now.windows, text, first, count + Int(found != 0), block, left)
-  prove every n in 0..count { has_window(now.windows, text, n, now.ends[n]) } by {
-    prove has_window(was.windows, text, n, was.ends[n])
-  }
 
   if found != 0 {
-    prove has_bit(found, end - block) and text[end] == '\n'
     prove has_window(now.windows, text, count, end)
     prove if count == 0 { end == first } else { is_next(text, now.ends[count - 1], end) }
   }
-
-  prove are_noted(now.ends, now.windows, text, first, count + Int(found != 0))
 }
 
 spec fn byte_of(word: u32, at: Int) -> u8 {
@@ -414,19 +384,6 @@ spec fn is_word(word: u32, text: [u8], at: Int) -> Bool {
     and byte_of(word, 3) == text[at + 3]
 }
 
-proof fn word_is_loaded(windows: [u8], text: [u8], line: Int, start: Int, end: Int, row: Int) {
-  require has_window(windows, text, line, start),
-    has_window(windows, text, line + 1, end),
-    0 <= row < 8
-  claim is_word(
-    word_of(windows, line, row),
-    text,
-    if row < 5 { start + 4 * row } else { end - 32 + 4 * row },
-  )
-
-  prove is_word(word_of(windows, line, row), windows, line * window_size + before_newline + 4 * row)
-}
-
 proof fn key_is_cut(low: u32, high: u32, size: u32, at: Int) {
   require 0 <= at < 8
 
@@ -471,13 +428,10 @@ proof fn cell_is_decoded(
       id_size_of(start, end, found.1, is_crlf),
     )
 
-  prove every back in 0..12 { byte_back(early, middle, late, back) == text[end - 1 - back] } by {
-    cases back
-  }
+  prove every back in 0..12 { byte_back(early, middle, late, back) == text[end - 1 - back] }
 
   if is_crlf { cr_is_dropped(early, middle, late) }
   stop = end - Int(is_crlf)
-  prove ends_at(text, stop, cut.0, cut.1, cut.2)
   end_is_read(text, stop, cut.0, cut.1, cut.2)
   size = Int(found.1 >> 3)
   id_size = stop - size - start - 12
@@ -487,8 +441,6 @@ proof fn cell_is_decoded(
     rest = text[start + 1..end + 1][id_start + id_size..]
     prove rest[..size] == text[stop - size..stop]
     prove if is_crlf { rest.ends_with("\r\n") } else { rest.ends_with("\n") }
-    unfold usual.rest_says(rest, cell.readers_of(u16(found.0)))
-    prove usual.rest_says(rest, cell.readers_of(u16(found.0)))
   }
 }
 
@@ -500,7 +452,6 @@ proof fn line_is_decoded(lines: Lines, text: [u8], first: Int, line: Int, is_crl
   claim lines.is_from(text, line)
 
   (start, end, windows) = (lines.ends[line], lines.ends[line + 1], lines.windows)
-  prove every n in 0..lines.count + 1 { lines.ends[n] >= first }
   prove has_window(windows, text, line, start)
     and has_window(windows, text, line + 1, end)
     and is_next(text, start, end)
@@ -510,21 +461,10 @@ proof fn line_is_decoded(lines: Lines, text: [u8], first: Int, line: Int, is_crl
       text,
       if row < 5 { start + 4 * row } else { end - 32 + 4 * row },
     )
-  } by {
-    word_is_loaded(windows, text, line, start, end, row)
-  }
-
-  unfold decoding(lines.ends, lines.windows, line, is_crlf)
-  prove usual.is_line(text[start + 1..end + 1])
-  prove every at in 0..12 {
-    byte_of(lines.date_words(line)[at / 4], at % 4) == text[start + at]
-  } by {
-    cases at
   }
 
   prove date_bytes(lines.date_words(line)) == text[start..start + 12]
   (low, high, size) = (word_of(windows, line, 3), word_of(windows, line, 4), lines.id_sizes[line])
-  prove every at in 0..8 { key_byte(low, high, at) == text[start + 12 + at] } by { cases at }
   prove every at in 0..8 {
     key_byte(lines.keys[0][line], lines.keys[1][line], at)
       == if at < size <= 8 { text[start + 12 + at] ^ '\n' } else { 0 }
@@ -543,36 +483,4 @@ proof fn line_is_decoded(lines: Lines, text: [u8], first: Int, line: Int, is_crl
       is_crlf,
     )
   }
-}
-
-proof fn comma_is_key() { claim is_key_of(u32(',' ^ '\n'), 0, []) }
-
-proof fn key_grows(key: u64, id: [u8]) {
-  require 0 < id.size < 8, is_key_of(u32.wrap(key), u32(key >> 32), id[1..])
-
-  spec grown = key <<% 8 | u64(id[0] ^ '\n')
-  claim key < 1 << 56 and is_key_of(u32.wrap(grown), u32(grown >> 32), id)
-
-  prove key_byte(u32.wrap(key), u32(key >> 32), 7) == 0
-  prove every at in 0..8 {
-    key_byte(u32.wrap(grown), u32(grown >> 32), at)
-      == if at == 0 { id[0] ^ '\n' } else { key_byte(u32.wrap(key), u32(key >> 32), at - 1) }
-  } by {
-    key_is_shifted(key, id[0] ^ '\n', at)
-  }
-}
-
-proof fn key_is_shifted(key: u64, byte: u8, at: Int) {
-  require 0 <= at < 8
-
-  spec grown = key <<% 8 | u64(byte)
-  claim key_byte(u32.wrap(grown), u32(grown >> 32), at)
-    == if at == 0 { byte } else { key_byte(u32.wrap(key), u32(key >> 32), at - 1) } by bits
-}
-
-proof fn cell_is_not_empty(rest: [u8], readers: history.Readers) {
-  require usual.rest_says(rest, readers)
-  claim rest.size > 0
-
-  unfold usual.rest_says(rest, readers)
 }

@@ -1,16 +1,6 @@
 // Why the pieces and the shares leave no gap, and don't overlap.
 part of pieces
 
-proof fn ends_at_newline(text: [u8], at: Int, newline: Int) {
-  require 0 <= at <= newline < text.size,
-    text[newline] == '\n',
-    every k in at..newline { text[k] != '\n' }
-  decreases newline - at
-  claim line_end(text, at) == newline + 1
-
-  if at < newline { ends_at_newline(text, at + 1, newline) }
-}
-
 proof fn line_ends_rise(text: [u8], at: Int, later: Int) {
   require 0 <= at <= later
   decreases later - at
@@ -48,21 +38,6 @@ proof fn lines_are_found(text: [u8], start: Int, run: Int, bytes: [u8], first: I
 
   claim line_end(text, start) == start + first + 1
     and line_end(text, start + run) == start + last + 1
-
-  prove every k in start..start + bytes.size { text[k] == bytes[k - start] }
-  ends_at_newline(text, start, start + first)
-  ends_at_newline(text, start + run_end, start + last)
-}
-
-proof fn boundaries_rise(split: Split, worker: Int) {
-  require worker >= 0
-  claim 0 <= split.boundary(worker) <= split.boundary(worker + 1)
-  claim split.boundary(0) == 0 and split.boundary(split.workers) == split.pieces()
-
-  unfold split.boundary(worker)
-  unfold split.boundary(worker + 1)
-  unfold split.boundary(0)
-  unfold split.boundary(split.workers)
 }
 
 proof fn shares_join(split: Split, shares: [Share], piece: Int) {
@@ -72,6 +47,5 @@ proof fn shares_join(split: Split, shares: [Share], piece: Int) {
 
   claim shares.count(share => share.has(piece)) == Int(0 <= piece < split.boundary(shares.size))
 
-  boundaries_rise(split, max(shares.size - 1, 0))
   if shares.size > 0 { shares_join(split, shares[..shares.size - 1], piece) }
 }

@@ -15,8 +15,6 @@ proof fn goes_round(first: Int, step: Int, count: Int) {
   claim every stripe in 0..count {
     (steps_to(stripe, first, count) == step) == (stripe == (first + step) % count)
   }
-
-  unfold steps_to
 }
 
 // Whether all that's noted of the line is true.
@@ -46,24 +44,11 @@ proof fn line_is_noted(text: [u8], decoded: Lines, number: Int) {
     and is_noted(line, decoded, number)
 }
 
-proof fn ends_rise(text: [u8], decoded: Lines, from: Int, to: Int) {
-  require decoded.are_from(text), 0 <= from <= to <= decoded.count
-  claim from == to or decoded.ends[from] < decoded.ends[to] < text.size
-
-  if from < to {
-    ends_rise(text, decoded, from, to - 1)
-    prove decoded.is_from(text, to - 1)
-  }
-}
-
 proof fn spans_join(text: [u8], decoded: Lines, from: Int, middle: Int, to: Int) {
   require decoded.are_from(text), 0 <= from <= middle <= to <= decoded.count
   claim decoded.ends[from] <= decoded.ends[to]
   claim span(text, decoded, from, middle) + span(text, decoded, middle, to)
     == span(text, decoded, from, to)
-
-  ends_rise(text, decoded, from, middle)
-  ends_rise(text, decoded, middle, to)
 }
 
 proof fn fitting_line_says(
@@ -82,10 +67,7 @@ proof fn fitting_line_says(
   spec row = rows.row_of(today.page, agent, decoded.cells[number])
   claim usual.line_says(line, rows.network, row)
 
-  line_is_noted(text, decoded, number)
   decoded.key_is_id(text, number, today.words, keys, agent)
-  prove decoded.date_words(number) == today.words
-  unfold usual.line_says(line, rows.network, row)
 }
 
 // The lines from `first`, with these rows.
@@ -132,14 +114,9 @@ proof fn run_is_taken(
   claim now.has_taken(was, whole, lines_for(text, decoded, first, rows))
 
   run_has_lines(now.network, text, decoded, first, rows)
-  unfold now.has_taken(was, whole, lines_for(text, decoded, first, rows))
 }
 
-proof fn nothing_is_taken(reader: Reader) {
-  claim reader.has_taken(reader, [], [])
-
-  unfold reader.has_taken(reader, [], [])
-}
+proof fn nothing_is_taken(reader: Reader) { claim reader.has_taken(reader, [], []) }
 
 proof fn takes_more(
   first: Reader,
@@ -155,7 +132,4 @@ proof fn takes_more(
     and identical(now.network, first.network)
 
   unfold then.has_taken(first, text, taken)
-  unfold now.has_taken(then, more_text, more)
-  unfold now.has_taken(first, text + more_text, taken + more)
-  prove rows_of(taken + more) == rows_of(taken) + rows_of(more)
 }

@@ -1,11 +1,6 @@
 // Small facts that a stripe's claims rest on.
 part of stripe
 
-proof fn joins_bits(a: u64, b: u64, bit: Int) {
-  require a & b == 0, 0 <= bit < 64
-  claim Int(has_bit(a | b, bit)) == Int(has_bit(a, bit)) + Int(has_bit(b, bit))
-}
-
 proof fn figures_of_pages(
   rows: Batch,
   pages: Pages,

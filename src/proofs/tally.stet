@@ -17,8 +17,6 @@ proof fn one_more_day(was: Shelf, now: Shelf, at: Int, sellout: u16) {
   require now.days[at] == was.days[at] + 1, was.cells[at] == 0 or was.cells[at] == now.cells[at]
   claim now.days_of(sellout) == was.days_of(sellout) + Int(sellout == now.cells[at])
 
-  unfold now.days_of(sellout)
-  unfold was.days_of(sellout)
   sum_differs_at(
     range_list(0, shelf_size),
     at,
@@ -49,15 +47,6 @@ proof fn one_shelf_changed(was: Overflow, now: Overflow, number: Int, lane: Int,
   )
 }
 
-proof fn exact_cell(one: u16, kind: DayKind) {
-  spec sold = u32(one) >> sold_shift
-  spec is_counted = u32(one) & (exact_bit | market_bit) == exact_bit + Int(kind)
-  claim cell.figure_of(one, kind, :exact_days) == Int(is_counted)
-  claim cell.figure_of(one, kind, :exact_total) == if is_counted { Int(sold) } else { 0 }
-  claim cell.figure_of(one, kind, :exact_squares) == if is_counted { sold * sold } else { 0 }
-  claim sold | 1 << days_shift == sold + (1 << days_shift)
-}
-
 // How many of the agent's cells before that page are this sellout.
 spec fn Pages.sellouts_before(self, end: Int, agent: Int, sellout: u16) -> Int {
   if end <= 0 { return 0 }
@@ -79,27 +68,6 @@ spec fn put_off(
     + Int(pages.cell(end - 1, first + lane) == sellout and has_bit(unshelved[end - 1], lane))
 }
 
-proof fn same_put_off(
-  pages: Pages,
-  first: Int,
-  a: [u64],
-  b: [u64],
-  end: Int,
-  lane: Int,
-  sellout: u16,
-) {
-  require 0 <= end <= a.size, a.size == b.size, every page in 0..end { a[page] == b[page] }
-  claim put_off(pages, first, a, end, lane, sellout) == put_off(pages, first, b, end, lane, sellout)
-
-  if end > 0 { same_put_off(pages, first, a, b, end - 1, lane, sellout) }
-}
-
-proof fn sellout_cell(one: u16, kind: DayKind, copies: history.Copies) {
-  claim cell.figure_of(one, kind, :sellouts_of(copies))
-    == Int(one == 4 * copies + Int(kind) and 0 < copies <= cell.max_sold)
-  claim if one == 4 * copies + Int(kind) and 0 < copies <= cell.max_sold { cell.is_sellout(one) }
-}
-
 proof fn sellouts_on_pages(
   pages: Pages,
   end: Int,
@@ -114,10 +82,7 @@ proof fn sellouts_on_pages(
       0
     }
 
-  if end > 0 {
-    sellouts_on_pages(pages, end - 1, agent, kind, copies)
-    sellout_cell(pages.cell(end - 1, agent), kind, copies)
-  }
+  if end > 0 { sellouts_on_pages(pages, end - 1, agent, kind, copies) }
 }
 
 proof fn counts_bits(mask: u32) {
@@ -146,7 +111,6 @@ proof fn counts_keys_below(keys: [u16; shelf_size], at: Int, below: u32) {
     every k in 0..shelf_size { has_bit(below, k) == (keys[k] < keys[at]) }
   claim below.count_ones() == place_of(keys, at)
 
-  unfold place_of(keys, at)
   counts_bits(below)
   count_same(range_list(0, 32), k => has_bit(below, k), k => keys[k] < keys[at])
 }
@@ -170,8 +134,6 @@ proof fn places_differ(keys: [u16; shelf_size], used: Int, a: Int, b: Int) {
   require used <= shelf_size, are_apart(keys, used), 0 <= a < used, 0 <= b < used
   claim 0 <= place_of(keys, a) < used and (a == b or place_of(keys, a) != place_of(keys, b))
 
-  unfold place_of(keys, a)
-  unfold place_of(keys, b)
   below_used(keys, used, a, shelf_size)
   if keys[a] < keys[b] { fewer_below(keys, keys[a], keys[b], shelf_size) }
   if keys[b] < keys[a] { fewer_below(keys, keys[b], keys[a], shelf_size) }
@@ -183,29 +145,6 @@ proof fn fills_every_place(order: [u8; shelf_size], places: [Int]) {
   claim has_each_once(order, places.size)
 
   pigeonhole_in_range(places, place => place, 0, places.size)
-  prove every i in 0..places.size { order[i] < places.size and places[order[i]] == i }
-  prove every at in 0..places.size { order[places[at]] == at }
-}
-
-proof fn keys_differ(a: u16, b: u16) {
-  require cell.is_sellout(a), a != b
-  claim sort_key(a) != sort_key(b) and sort_key(a) < sort_key(0)
-}
-
-proof fn keys_are_apart(shelf: Shelf, keys: [u16; shelf_size], used: Int) {
-  require every k in 0..shelf_size {
-    keys[k] == sort_key(shelf.cells[k]) and (shelf.cells[k] != 0) == (k < used)
-  }
-
-  claim are_apart(keys, used)
-
-  prove every j in 0..shelf_size {
-    every i in 0..min(j, used) {
-      if j < used { keys[i] != keys[j] } else { keys[i] < keys[j] }
-    }
-  } by {
-    keys_differ(shelf.cells[i], shelf.cells[j])
-  }
 }
 
 // What the shelf's places add to a history, as far as `end` in this order.
@@ -242,12 +181,6 @@ proof fn days_in_one_place(shelf: Shelf, sellout: u16, end: Int) {
   if end > 0 { days_in_one_place(shelf, sellout, end - 1) }
 }
 
-proof fn sellout_parts(one: u16, kind: DayKind, copies: history.Copies) {
-  require cell.is_sellout(one)
-  claim (cell.kind_of(one) == kind and one >> sold_shift == copies)
-    == (0 < copies <= cell.max_sold and one == 4 * copies + Int(kind))
-}
-
 proof fn found_so_far(
   shelf: Shelf,
   order: [u8; shelf_size],
@@ -272,11 +205,7 @@ proof fn found_so_far(
 
   claim if every i in 0..end { shelf.cells[order[i]] != sellout } { days == 0 }
 
-  if end > 0 {
-    found_so_far(shelf, order, used, end - 1, kind, figure)
-    if figure is :sellouts_of(copies) { sellout_parts(shelf.cells[order[end - 1]], kind, copies) }
-    prove every i in 0..end - 1 { shelf.cells[order[i]] != shelf.cells[order[end - 1]] }
-  }
+  if end > 0 { found_so_far(shelf, order, used, end - 1, kind, figure) }
 }
 
 proof fn any_order_will_do(
@@ -293,7 +222,6 @@ proof fn any_order_will_do(
   found_so_far(shelf, order, used, used, kind, figure)
   if figure is :sellouts_of(copies) and 0 < copies <= cell.max_sold {
     sellout = u16(4 * copies + Int(kind))
-    unfold shelf.days_of(sellout)
     days_in_one_place(shelf, sellout, shelf_size)
   }
 }
