@@ -7,6 +7,8 @@
 - **How do the books show that a van never arrived?** The spec gives no format. Here the day's row
   says `no` under `arrived`, or has 0 delivered, or is left out. A row that only shows every copy
   returned is taken to be a day on which nobody bought one.
+- **Which average is demand never below?** It's taken to be the average for the same kind of day. The
+  `average_sold` that's printed is over both kinds, so it can be above an agent's ordinary demand.
 - **Is every agent owed a bundle?** The spec says that bundles go where they're most likely to sell, so
   an agent can get none. It still appears on its van's list, with 0.
 
@@ -14,7 +16,7 @@
 1. The copies on the vans plus the reserve equal the print run exactly, and every agent gets whole
    bundles.
 2. A sellout means that at least that many readers came. An agent's demand is never put below its
-   average sales.
+   average sales on that kind of day.
 3. A day when the van never arrived doesn't count against an agent, whatever the books say of it.
 4. No bundle goes to one agent when it would sell better at another.
 5. The fast code hands out the same bundles as a plain version, and an agent's fit doesn't depend on
