@@ -134,6 +134,13 @@ fn print_plan(folder: Path, plan: Plan) {
       and identical(night.run, divided)
   }
 
+  claim before Night.packing_lists(night, _, _) {
+    last read_books returned books
+      and identical(night.network, books.network)
+      and identical(night.demands, books.demands)
+      and night.date == plan.date
+  }
+
   claim before Night.packing_lists(_, loads, _) {
     loads.sum(load => load.stops.sum(stop => stop.bundles)) * plan.bundle + plan.reserve
       == plan.print_run

@@ -23,7 +23,7 @@ pub type Network {
 }
   claim @market_weekdays.size == @agents.size and @ids.labels.count() == @agents.size
   claim every at, agent in @agents {
-    @market_weekdays[at] == (@districts.get(agent.district)?.weekly_markets else 0)
+    @market_weekdays.get(at) == (@districts.get(agent.district)?.weekly_markets else 0)
   }
 
 table Weekday | hindi: Str {

@@ -412,7 +412,15 @@ fn Reader.add_piece(
       and @has_gained(old self, rows_of(result.0) + result.1)
   }
 
-  claim if succeeds and old @odd_lines == old @layout.header { @odd_lines == @layout.header }
+  // The CSV reader gets just the lines that were left for it, and none is left waiting.
+  claim before ledger.for_each_entry(text, _, _) {
+    last Reader.take_lines returned taken and text.bytes == old @odd_lines + left_over(taken)
+  }
+
+  claim if succeeds and old @odd_lines == old @layout.header {
+    @odd_lines == @layout.header
+      and ledger.for_each_entry.calls.size == Int(left_over(result.0).size > 0)
+  }
 
   taken = @take_lines(piece, edit scratch)
   (taken, @add_odd_lines())
