@@ -27,6 +27,11 @@ test "selling out of a short delivery on market day doesn't lower its estimate" 
   expect means(demands_of(["2027-01-01,A,10,0,", "2027-01-02,A,110,10,"])[0]) == (100.0, 100.0)
 }
 
+test "nor does it on an ordinary day" {
+  expect means(demands_of(["2027-01-01,A,110,10,", "2027-01-02,A,10,0,"])[0]) == (100.0, 100.0)
+  expect demands_of(["2027-01-01,A,100,0,", "2027-01-02,A,10,0,"])[0].ordinary.mean >= 125.0
+}
+
 test "an agent that never had returns, or none on one kind of day, is flagged" {
   expect demands_of(["2027-01-01,A,50,5,", "2027-01-02,A,10,0,"])[0].basis == :ordinary_sold_out
   expect demands_of(["2027-01-01,A,50,0,", "2027-01-02,A,50,5,"])[0].basis == :market_sold_out
