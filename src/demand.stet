@@ -64,6 +64,13 @@ pub spec fn Demand.covers(self, past: History) -> Bool {
     and (past.market.is_empty() or covers(@market, past.market))
 }
 
+// An agent with no days of one kind has the other kind's demand on both. Sellouts are only lower
+// bounds, so it takes a day with returns to put it any lower.
+pub spec fn Demand.is_lower_only_by_returns(self, past: History) -> Bool {
+  (past.ordinary.exact_days > 0 or not (@ordinary.mean < @market.mean))
+    and (past.market.exact_days > 0 or not (@market.mean < @ordinary.mean))
+}
+
 spec fn is_blank(past: History) -> Bool { past.ordinary.is_empty() and past.market.is_empty() }
 
 fn record_of(past: History) -> Record {
@@ -83,6 +90,8 @@ fn own_demand(past: History, fitted: Fit) -> Demand {
   claim if fitted.is_whole() and fitted.source == past {
     result.covers(past) and (result.basis is :no_history) == is_blank(past)
   }
+
+  claim result.is_lower_only_by_returns(past)
 
   on_ordinary = no_lower_than_sales(fitted.ordinary, past.ordinary)
   on_market = no_lower_than_sales(fitted.market, past.market)
@@ -129,12 +138,23 @@ pub fn estimate(network: Network, histories: Histories) -> List<Demand> {
     }
   }
 
+  // Selling out on one kind of day never puts it below the other.
+  claim if succeeds {
+    every agent, demand in result {
+      every past: History {
+        if histories.has(agent, past) { is_blank(past) or demand.is_lower_only_by_returns(past) }
+      }
+    }
+  }
+
   var demands = fit.fit_all(histories, unknown, own_demand)
   spec fitted = demands
   prove every agent, demand in fitted {
     every past: History {
       if histories.has(agent, past) {
-        demand.covers(past) and (demand.basis is :no_history) == is_blank(past)
+        demand.covers(past)
+          and demand.is_lower_only_by_returns(past)
+          and (demand.basis is :no_history) == is_blank(past)
       }
     }
   } by {
