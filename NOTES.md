@@ -16,7 +16,8 @@
 1. The copies on the vans plus the reserve equal the print run exactly, and every agent gets whole
    bundles.
 2. A sellout means that at least that many readers came. An agent's demand is never put below its
-   average sales on that kind of day.
+   average sales on that kind of day. Unless that kind had returns, it isn't put below the other kind's
+   demand either.
 3. A day when the van never arrived doesn't count against an agent, whatever the books say of it.
 4. No bundle goes to one agent when it would sell better at another.
 5. The fast code hands out the same bundles as a plain version, and an agent's fit doesn't depend on
@@ -29,7 +30,6 @@
 - If an agent never had returns on a kind of day, its sales give no upper limit. The fit adds one
   imaginary day on which it sold a quarter more than its largest sellout, and the output says "always
   sold out".
-- Unless a market day had returns, an agent's market demand is at least its ordinary demand.
 - An agent that has days of only one kind has that demand on both.
 - An agent with no usable day gets the demand of its district's middle agent, or failing that, of the
   middle one of all, and the output says "no history". If no agent has one, the books are refused.

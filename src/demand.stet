@@ -95,10 +95,11 @@ fn own_demand(past: History, fitted: Fit) -> Demand {
 
   on_ordinary = no_lower_than_sales(fitted.ordinary, past.ordinary)
   on_market = no_lower_than_sales(fitted.market, past.market)
-  ordinary = (on_ordinary else on_market) else return unknown
+  var ordinary = (on_ordinary else on_market) else return unknown
   var market = on_market else ordinary
 
-  // Market sellouts are only lower bounds, so they're no reason to expect less than on other days.
+  // Sellouts are only lower bounds, so they're no reason to expect less than on other days.
+  if past.ordinary.exact_days == 0 and ordinary.mean < market.mean { ordinary = market }
   if past.market.exact_days == 0 and market.mean < ordinary.mean { market = ordinary }
 
   basis: Basis = if fitted.is_settled { basis_of(past) } else { :unsettled }

@@ -67,7 +67,7 @@ def fit(agent):
     """Returns (mean, spread) for ordinary days and for market days."""
     exact = [[sold for sold, is_sellout in days if not is_sellout] for days in agent.days]
     sellouts = [collections.Counter(sold for sold, is_sellout in days if is_sellout) for days in agent.days]
-    has_market_returns = bool(exact[1])
+    has_returns = [bool(sales) for sales in exact]
     exact = [exact[k] or [1.25 * max(sellouts[k])] for k in (0, 1)]
     means = [sum(sales) / len(sales) for sales in exact]
     levels = [max(means[k], *sellouts[k], 1) for k in (0, 1)]
@@ -89,8 +89,8 @@ def fit(agent):
             count += total
         is_settled &= abs(scatter / count - dispersion) <= 1e-7 * dispersion
         dispersion = scatter / count
-    ordinary, market = [(means[k], math.sqrt(dispersion * levels[k])) for k in (0, 1)]
-    return ordinary, market if has_market_returns or market[0] >= ordinary[0] else ordinary
+    curves = [(means[k], math.sqrt(dispersion * levels[k])) for k in (0, 1)]
+    return [curves[k if has_returns[k] or means[k] >= means[1 - k] else 1 - k] for k in (0, 1)]
 
 
 def hand_out(curves, bundles):
