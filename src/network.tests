@@ -34,6 +34,13 @@ test "both spellings of a nukta name one district" {
   expect network.districts.size == 1
 }
 
+test "an agent can't be listed twice by typing its id another way" {
+  again = each("\u{095e}1", "\u{092b}\u{093c}1\u{a0}")
+  expect refusal(header + "\u{092b}\u{093c}1,,D,V\n{again},,D,V\n")
+    == (3, "agent \"\u{092b}\u{093c}1\" is listed twice")
+  expect refusal(header + "\u{a0},,D,V\n") == (2, "the agent is blank")
+}
+
 test "a market day is weekly or on a date, and belongs to one district" {
   var network = read_agents(three)
   network.read_markets("district,day\nSitapur,Friday\nSitapur,रविवार\nHardoi,2027-01-14\n")
