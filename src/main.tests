@@ -112,6 +112,47 @@ test "days when the van never arrived don't change the lists" with scenarios {
   })
 }
 
+// Every id, district and van has a nukta, typed as two characters.
+const small_books: List<(Text, Text)> = [
+  ("agents.csv", "agent,name,district,van\n{fa}1,x,{fa}D,{fa}V\n{fa}2,y,{fa}D,{fa}V"),
+  ("markets.csv", "district,day\n{fa}D,शुक्रवार\n{fa}D,2027-01-02"),
+  ("deliveries.csv", "{header}2027-01-01,{fa}1,50,5,yes\n2027-01-02,{fa}2,20,0,"),
+]
+
+const fa = "\u{092b}\u{093c}"
+
+// Plans from the small books, once `retype` has changed each line of each file.
+fn plan_retyped(retype: fn(Str, Int, Str) -> List<u8>) -> CommandResult {
+  for (name, text) in small_books {
+    var bytes = List<u8>()
+    for at, line in text.lines() { bytes.extend(concat([retype(name, at + 1, line), "\n"])) }
+    write_file("books/{name}", bytes)
+  }
+
+  run_command("plan books --date 2027-01-08 --print-run 70 --bundle 5")
+}
+
+fn expect_same_plan(retype: fn(Str, Int, Str) -> List<u8>) {
+  with_sample(() => {
+    expected = plan_retyped((_, _, line) => copy line.bytes)
+    expect expected.exit_code == 0 and plan_retyped(retype) == expected
+  })
+}
+
+test "the spaces around a cell, and how a nukta is typed, change nothing" (seed: u32)
+    with scenarios {
+  var rng = random.new(seed)
+  spaces = ["", "", "", "", " ", "\t", "\u{a0}", "\u{2009}"]
+  expect_same_plan((_, _, line) => {
+    cells = line.split(',').map(cell => {
+      typed = cell.replace(fa, if rng.chance(0.5) { "\u{095e}" } else { fa })
+      "{spaces[rng.below(8)]}{typed}{spaces[rng.below(8)]}"
+    })
+
+    cells.join(",").into_bytes()
+  })
+}
+
 // Adds an agent's rows for January, and returns the days that say something. Both kinds of day
 // begin with returns, so that no gap has to be filled.
 fn add_any_month(edit rng: random.Rng, edit rows: Text, agent: Int) -> List<Day> {
