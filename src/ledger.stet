@@ -1,5 +1,6 @@
 // Reads deliveries.csv, which has a row for each agent on each day.
 import time { Date }
+import unicode
 import ./history { Copies, Delivery, History }
 import ./network { Network }
 import ./sheet { Mistake, Sheet }
@@ -67,7 +68,8 @@ pub data Entry { agent: Int, date: Date, delivery: Delivery }
 
 fn read_entry(rows: Sheet, columns: Columns, network: Network) -> Entry {
   (id, day) = (rows.cell(columns.agent), rows.cell(columns.date))
-  agent = network.find_agent(id) else fail rows.mistake("agent \"{id}\" isn't in agents.csv")
+  agent = (network.find_agent(id) else network.find_agent(unicode.nfc(id)))
+    else fail rows.mistake("agent \"{id}\" isn't in agents.csv")
   date = Date.parse(day) else fail rows.mistake("\"{day}\" isn't a date such as 2027-01-31")
   Entry { agent, date, delivery: read_delivery(rows, columns) }
 }

@@ -42,7 +42,7 @@ fn parse_weekday(word: Str) -> Weekday? {
 
 // A letter with a nukta, such as ज़, can be typed as one character or as two. Both are one name.
 fn required_name(rows: Sheet, column: Int, what: Str) -> Text {
-  name = unicode.nfc(unicode.trim(rows.cell(column)))
+  name = unicode.nfc(rows.cell(column))
   if name.is_empty() { fail rows.mistake("the {what} is blank") }
   name
 }
@@ -91,8 +91,7 @@ pub fn Roster.add_rows(edit self, text: Str, is_new: fn(Str) -> Bool) {
   (id_column, name_column) = (rows.column("agent"), rows.column("name"))
   (district_column, van_column) = (rows.column("district"), rows.column("van"))
   while rows.next() {
-    id = rows.cell(id_column)
-    if id.is_empty() { fail rows.mistake("the agent is blank") }
+    id = required_name(rows, id_column, "agent")
     if not is_new(id) { fail rows.mistake("agent \"{id}\" is listed twice") }
     @ids.push(id)
     @names.push(rows.cell(name_column))
@@ -180,6 +179,7 @@ pub fn Network.name(self, agent: Int) -> Str {
   @names[list].at(at)
 }
 
+// The ids are kept in NFC, and this only finds that spelling.
 pub fn Network.find_agent(self, id: [u8]) -> Int? { @ids.find(id) }
 
 fn weekday_bit(date: Date) -> u8 { u8(1) << (date.weekday() - 1) }

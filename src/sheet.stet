@@ -1,5 +1,6 @@
 // Reads a CSV file by its column names, and says where a mistake is.
 import csv
+import unicode
 
 pub data Mistake { line: Int?, message: Text }
 
@@ -11,7 +12,7 @@ fn mistake_of(error: csv.ParseError) -> Mistake {
 
 pub fn Sheet.new(text: Str) -> Sheet {
   var reader = csv.named_reader(text, ',') catch e { fail mistake_of(e) }
-  reader.rename_columns(name => name.trim().lower_ascii()) catch e { fail mistake_of(e) }
+  reader.rename_columns(name => unicode.trim(name).lower_ascii()) catch e { fail mistake_of(e) }
   Sheet { reader }
 }
 
@@ -31,7 +32,7 @@ pub fn Sheet.next(edit self) -> Bool {
   false
 }
 
-pub fn Sheet.cell(self, column: Int) -> Str { @reader.row[column].trim() }
+pub fn Sheet.cell(self, column: Int) -> Str { unicode.trim(@reader.row[column]) }
 
 pub fn Sheet.mistake(self, take message: Text) -> Mistake {
   Mistake { line: @reader.line, message }
