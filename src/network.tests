@@ -29,6 +29,11 @@ test "a spreadsheet's export is read" {
   expect network.id(0) == "A" and network.name(0) == "x"
 }
 
+test "columns that aren't read may share a heading" {
+  network = read_agents("agent,name,phone,Phone,district,van\nA,x,1,2,Sitapur,V\n")
+  expect network.name(0) == "x" and network.vans == ["V"]
+}
+
 test "both spellings of a nukta name one district" {
   network = read_agents(header + "A,,\u{095e}\u{0948}ज़ाबाद,V\nB,,\u{092b}\u{093c}\u{0948}ज़ाबाद,V\n")
   expect network.districts.size == 1
