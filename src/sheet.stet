@@ -4,28 +4,41 @@ import unicode
 
 pub data Mistake { line: Int?, message: Text }
 
-pub type Sheet { reader: csv.Reader }
+// The library's `named_reader` would refuse a repeated heading, even of a column that isn't read.
+pub type Sheet { reader: csv.Reader, headings: List<Text> }
 
-fn mistake_of(error: csv.ParseError) -> Mistake {
-  Mistake { line: error.line, message: "{error.kind.message()}" }
+const wrong_width = "a row has a different number of cells than the header"
+
+fn read_row(edit reader: csv.Reader) -> Bool {
+  reader.next() catch e {
+    if e.kind is :too_many_cells { fail Mistake { line: e.line, message: wrong_width } }
+    fail Mistake { line: e.line, message: "{e.kind.message()}" }
+  }
 }
 
 pub fn Sheet.new(text: Str) -> Sheet {
-  var reader = csv.named_reader(text, ',') catch e { fail mistake_of(e) }
-  reader.rename_columns(name => unicode.trim(name).lower_ascii()) catch e { fail mistake_of(e) }
-  Sheet { reader }
+  var reader = csv.reader(text, ',')
+  if not read_row(edit reader) { return Sheet { reader, headings: [] } }
+  headings = reader.row.map(heading => unicode.trim(heading).lower_ascii())
+  reader.max_cells = headings.size  // A line of commas would take far more memory than its size.
+  Sheet { reader, headings }
 }
 
 pub fn Sheet.column(self, name: Str) -> Int {
-  @reader.names.find_where(heading => heading == name)
+  if @headings.count(heading => heading == name) > 1 {
+    fail @mistake("two columns are named \"{name}\"")
+  }
+
+  @headings.find_where(heading => heading == name)
     else fail Mistake { line: none, message: "there's no column named \"{name}\"" }
 }
 
-pub fn Sheet.width(self) -> Int { @reader.names.size }
+pub fn Sheet.width(self) -> Int { @headings.size }
 
 // Moves to the next row that isn't empty, and returns false at the end.
 pub fn Sheet.next(edit self) -> Bool {
-  while (@reader.next() catch e { fail mistake_of(e) }) {
+  while read_row(edit @reader) {
+    if @reader.row.size != @width() { fail @mistake(wrong_width) }
     if not @reader.row.all(cell => cell.is_blank()) { return true }
   }
 
