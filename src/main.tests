@@ -57,6 +57,13 @@ test "bad books are refused, and nothing is printed" with scenarios {
   })
 }
 
+test "a byte that isn't UTF-8 is a mistake in the books, with its line" with scenarios {
+  with_sample(() => {
+    write_file("books/deliveries.csv", concat([deliveries, "2027-01-08,S1,50,5,", [0xa0], "\n"]))
+    expect run_command("demand books") == refused(1, "deliveries.csv, line 72: it isn't UTF-8 text")
+  })
+}
+
 test "a reader that goes away ends the tool with 141" with scenarios {
   with_sample(() => {
     process = start_command("demand books")
