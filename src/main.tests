@@ -160,6 +160,21 @@ test "the spaces around a cell, and how a nukta is typed, change nothing" (seed:
   })
 }
 
+test "damage to any line is refused, with its file and its number" with scenarios {
+  (file, number) = (small_books[each(0..3)].0, each(2..=3))
+  damage: u8 = each(0x80, 0xe0, 0xff, '"', ',', '\r')
+  is_at_start = each(true, false)
+  with_sample(() => {
+    found = plan_retyped((name, at, line) => {
+      if name != file or at != number { return copy line.bytes }
+      if is_at_start { concat([[damage], line]) } else { concat([line, [damage], " "]) }
+    })
+
+    expect found.exit_code == 1 and found.stdout == ""
+    expect found.stderr.starts_with("copies: {file}, line {number}: ")
+  })
+}
+
 // Adds an agent's rows for January, and returns the days that say something. Both kinds of day
 // begin with returns, so that no gap has to be filled.
 fn add_any_month(edit rng: random.Rng, edit rows: Text, agent: Int) -> List<Day> {
