@@ -35,8 +35,8 @@ type Failure = bad_books(Text) | bad_run(Text) | read_failed(Text) | write_faile
 
 // Passes one of the folder's files to `parse`, and adds the file's name to any mistake.
 fn read_sheet<T: Owned>(folder: Path, name: Str, parse: fn(Str) -> T fails Mistake) -> T {
-  text = io.read_text("{folder}/{name}") catch e { fail Failure.read_failed("{e}") }
-  parse(text) catch mistake {
+  bytes = io.read("{folder}/{name}") catch e { fail Failure.read_failed("{e}") }
+  parse(sheet.text_of(bytes)) catch mistake {
     place = if mistake.line is some(line) { "{name}, line {line}" } else { "{name}" }
     fail Failure.bad_books("{place}: {mistake.message}")
   }

@@ -4,6 +4,12 @@ import unicode
 
 pub data Mistake { line: Int?, message: Text }
 
+pub fn text_of(bytes: [u8]) -> Str {
+  if bytes.utf8() is some(text) { return text }
+  line = bytes.find_invalid_utf8().map(at => 1 + bytes[..at].count(byte => byte == '\n'))
+  fail Mistake { line, message: "it isn't UTF-8 text" }
+}
+
 // The library's `named_reader` would refuse a repeated heading, even of a column that isn't read.
 pub type Sheet { reader: csv.Reader, headings: List<Text> }
 
