@@ -63,6 +63,12 @@ test "a market day is weekly or on a date, and belongs to one district" {
   }
 }
 
+test "Thursday may be बृहस्पतिवार" {
+  var network = read_agents(three)
+  network.read_markets("district,day\nSitapur,बृहस्पतिवार\n")
+  expect network.kind_of_day(0, date("2027-01-07")) is :market
+}
+
 test "mistakes are refused, with their line" {
   expect refusal("") == (none, "there's no column named \"agent\"")
   expect refusal(header) == (none, "there are no agents")
