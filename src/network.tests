@@ -69,6 +69,28 @@ test "Thursday may be बृहस्पतिवार" {
   expect network.kind_of_day(0, date("2027-01-07")) is :market
 }
 
+test "each name of a weekday gives a market on just that day" {
+  from_monday = [
+    "Monday सोमवार",
+    "Tuesday मंगलवार",
+    "Wednesday बुधवार",
+    "Thursday गुरुवार गुरूवार बृहस्पतिवार वीरवार",
+    "Friday शुक्रवार",
+    "Saturday शनिवार",
+    "Sunday रविवार इतवार",
+  ]
+
+  week = date("2027-01-04").through(date("2027-01-10"))
+  for at, names in from_monday {
+    for name in names.words() {
+      var network = read_agents(three)
+      network.read_markets("district,day\nSitapur,{name}\n")
+      markets = week.filter(day => network.kind_of_day(0, day) is :market)
+      expect markets.map(day => Int(day.day)) == [4 + at]
+    }
+  }
+}
+
 test "mistakes are refused, with their line" {
   expect refusal("") == (none, "there's no column named \"agent\"")
   expect refusal(header) == (none, "there are no agents")
