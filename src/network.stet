@@ -26,18 +26,19 @@ pub type Network {
     @market_weekdays.get(at) == (@districts.get(agent.district)?.weekly_markets else 0)
   }
 
+// `hindi` has a day's usual names and spellings, with spaces between them.
 table Weekday | hindi: Str {
   monday      | "सोमवार"
   tuesday     | "मंगलवार"
   wednesday   | "बुधवार"
-  thursday    | "गुरुवार"
+  thursday    | "गुरुवार गुरूवार बृहस्पतिवार वीरवार"
   friday      | "शुक्रवार"
   saturday    | "शनिवार"
-  sunday      | "रविवार"
+  sunday      | "रविवार इतवार"
 }
 
 fn parse_weekday(word: Str) -> Weekday? {
-  Weekday.all.first_where(day => day.hindi == word or day.name.equals_no_case_ascii(word))
+  Weekday.all.first_where(day => day.hindi.words().has(word) or day.name.equals_no_case_ascii(word))
 }
 
 // A letter with a nukta, such as ज़, can be typed as one character or as two. Both are one name.
