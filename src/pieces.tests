@@ -22,3 +22,26 @@ test "each piece is dealt once, whoever asks" (count: u8, askers: List<u8>) {
   while dealer.next(0) is some(number) { dealt.push(number) }
   expect dealt.sorted() == List.filled_by(count, number => number)
 }
+
+// The bytes that are read from a file with one line of this size, until it ends or a piece gives
+// up.
+fn bytes_read(line_size: Size, piece_size: Size) -> Int {
+  file = "header\n{"x".repeat(line_size)}\n"
+  split = Split { file_size: file.size, piece_size, workers: 1 }
+  var piece = Piece(), total = 0
+  for number in 0..split.share(0).end {
+    piece.read((at, edit buffer) => {
+      size = read_from(file, at, edit buffer)
+      total += size
+      size
+    }, split, number) catch _ {
+      break
+    }
+  }
+
+  total
+}
+
+test "a very long line isn't read again for each piece that it crosses" {
+  expect bytes_read(200_000, 1000) <= 50 * 200_000
+}
