@@ -45,3 +45,7 @@ fn bytes_read(line_size: Size, piece_size: Size) -> Int {
 test "a very long line isn't read again for each piece that it crosses" {
   expect bytes_read(200_000, 1000) <= 50 * 200_000
 }
+
+test "the bytes read are in proportion to the file, however long a line is" (size: u16, run: u8) {
+  expect bytes_read(size, 256 + Int(run)) <= 50 * (Int(size) + "header\n\n".size)
+}
