@@ -135,16 +135,18 @@ pub fn Piece.read(
     }
   }
 
-  // The last line ends somewhere past the run.
+  // The last line ends somewhere past the run. Every piece that a line crosses reads on to its end,
+  // so one that crosses many is left to the plain reader.
   var wanted = split.piece_size + 256
-  loop {
+  for _ in 0..4 {
     @bytes.reserve_exact(max(margin + wanted + margin - @bytes.size, 0))
     @bytes.grow_to(margin + wanted + margin, 0)
     size = fill(number * split.piece_size, edit @bytes[margin..][..wanted], read_at)
     if @find_lines(wanted, size, split, number) { return }
     wanted *= 2
-    if wanted > 1 << 30 { fail GaveUp {} }  // `Lines` keeps its places in 32 bits.
   }
+
+  fail GaveUp {}
 }
 
 // After a read that gave `size` bytes. Returns false if the last line goes on beyond them.
