@@ -67,6 +67,13 @@ fn read_delivery(rows: Sheet, columns: Columns) -> Delivery {
 pub data Entry { agent: Int, date: Date, delivery: Delivery }
 
 fn read_entry(rows: Sheet, columns: Columns, network: Network) -> Entry {
+  claim if succeeds {
+    last read_delivery(row, chosen) returned delivery
+      and identical(row, rows)
+      and chosen == columns
+      and result.delivery == delivery
+  }
+
   (id, day) = (rows.cell(columns.agent), rows.cell(columns.date))
   agent = (network.find_agent(id) else network.find_agent(unicode.nfc(id)))
     else fail rows.mistake("agent \"{id}\" isn't in agents.csv")
@@ -91,6 +98,15 @@ fn refuse_repeats(id: Str, edit dates: [Date]) {
 
 // Returns a history for each of the network's agents. The rows may be in any order.
 pub fn read_histories(text: Str, network: Network) -> List<History> {
+  // Each row is added once, as it was read.
+  claim before History.add(_, kind, delivery) {
+    last read_entry returned entry
+      and delivery == entry.delivery
+      and kind == network.day_kind(entry.agent, entry.date)
+  }
+
+  claim if succeeds { History.add.calls.size == read_entry.calls.size }
+
   var histories = List.filled(network.agents.size, History())
   var dates = List.filled(network.agents.size, List<Date>())
   for_each_entry(text, network, entry => {

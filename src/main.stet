@@ -78,6 +78,19 @@ fn read_deliveries(folder: Path, network: Network) -> Histories {
 type Books { network: Network, demands: List<Demand> }
 
 fn read_books(folder: Path) -> Books {
+  // The demands are the estimates from this network's deliveries.
+  claim if succeeds {
+    last demand.estimate(estimated, pasts) returned estimates
+      and identical(result.network, estimated)
+      and identical(result.demands, estimates)
+      and last read_deliveries(_, served) returned found
+      and identical(served, estimated)
+      and identical(pasts, found)
+  }
+
+  // The markets come first, since a row's kind of day is decided as it's read.
+  claim before read_deliveries(_, _) { Network.read_markets returned _ }
+
   var agents = read_agents(folder)
   read_sheet(folder, "markets.csv", text => agents.read_markets(text))
   histories = read_deliveries(folder, agents)
