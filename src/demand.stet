@@ -38,6 +38,9 @@ fn copies_sold(sales: Sales) -> Int {
   sales.exact_total + sales.sellouts.sum(sellout => sellout.copies * sellout.days)
 }
 
+// The share by which rounding may leave a fit below the average sale. Any more would be a bug.
+const rounding_allowance = 1e-9
+
 // The fit doesn't go below the average, but a proof can't follow its rounding errors.
 fn no_lower_than_sales(curve: Curve?, sales: Sales) -> Curve? {
   claim (result is none) == (curve is none)
@@ -45,6 +48,10 @@ fn no_lower_than_sales(curve: Curve?, sales: Sales) -> Curve? {
 
   found = try curve
   average = F64(copies_sold(sales)) / F64(sales.days())
+  if not (found.mean >= average * (1.0 - rounding_allowance) and found.spread > 0.0) {
+    panic("a fit has a spread, and isn't below the average sale")
+  }
+
   if found.mean >= average { found } else { Curve { ..found, mean: average } }
 }
 

@@ -1,3 +1,5 @@
+import sim
+import tasks
 import time { Date }
 import ./history { Copies }
 import ./ledger
@@ -88,10 +90,20 @@ test "no agent's demand is below its average sales, on either kind of day" (book
 // With no returns, it sold out.
 fn Sale.sold(self) -> Int { max(@delivered - (@returned else 0), 0) }
 
-test "a fit that came out below the average sale is raised to it" {
+// The demand of an agent whose average sale is 45, if this is its fit.
+fn demand_from(mean: F64, spread: F64, is_settled: Bool = true) -> Demand {
   var past = History()
   past.ordinary.add(:exactly(40))
   past.ordinary.add(:at_least(50))
-  fitted = Fit { ordinary: Curve { mean: 44.999, spread: 5.0 }, market: none, is_settled: true }
-  expect means(own_demand(past, fitted)) == (45.0, 45.0)
+  own_demand(past, Fit { ordinary: Curve { mean, spread }, market: none, is_settled })
+}
+
+test "a fit that rounding left below the average sale is raised to it" {
+  expect means(demand_from(45.0 - 1e-12, 5.0)) == (45.0, 45.0)
+}
+
+test "a fit that's plainly wrong isn't passed off as the average" {
+  (mean, spread) = each((44.999, 5.0), (F64.nan(), 5.0), (46.0, F64.nan()), (46.0, 0.0))
+  sim.allow_panics(1)
+  expect tasks.isolated(() => demand_from(mean, spread)) fails tasks.StopReport { .. }
 }
