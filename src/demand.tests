@@ -107,3 +107,8 @@ test "a fit that's plainly wrong isn't passed off as the average" {
   sim.allow_panics(1)
   expect tasks.isolated(() => demand_from(mean, spread)) fails tasks.StopReport { .. }
 }
+
+test "a fit that didn't settle is used as it is, and flagged" {
+  demand = demand_from(60.0, 5.0, is_settled: false)
+  expect means(demand) == (60.0, 60.0) and demand.basis.warning == "did not settle"
+}

@@ -45,6 +45,8 @@ fn read_sheet<T: Owned>(folder: Path, name: Str, parse: fn(Str) -> T fails Mista
 // Returns none if `read` gives up or the file changes or fails. The plain reader then says what's
 // wrong, if anything is.
 fn read_quickly<T: Owned>(path: Path, read: fn(io.File, Split) -> T fails GaveUp) -> T? {
+  claim if result is not none { io.File.fail_if_changed returned _ }
+
   {
     file = io.open(path)
     file.fail_if_changed(() => read(file, pieces.split_for(file.size())))

@@ -1,4 +1,5 @@
 // These tests run the real main on a simulated machine.
+import csv
 import random
 import server/scenarios { CommandResult, run_command, start_command, write_file }
 import ./plain { Day }
@@ -38,6 +39,14 @@ test "the sample's demand" with scenarios {
     """
   with_sample(() => {
     expect run_command("demand books") == CommandResult { stdout: expected }
+  })
+}
+
+test "an id can't add a cell to the demand's CSV, or run as a formula" with scenarios {
+  with_sample(() => {
+    write_file("books/agents.csv", concat([agents, "\"H,4\",,हरदोई,V\n=1+1,,हरदोई,V\n"]))
+    rows = csv.rows(run_command("demand books").stdout, ',')
+    expect rows.all(row => row.size == 7) and rows[7..].map(row => row[0]) == ["H,4", "'=1+1"]
   })
 }
 

@@ -157,6 +157,22 @@ test "a line inside a quoted cell isn't taken for a row" {
   expect found is none or found == read_plainly(text, stands)
 }
 
+test "an id with a comma or a quote is only found if it's quoted" {
+  (quoted, bare) = each((`"A,1"`, "A,1"), (`"A""1"""`, `A"1"`))
+  stands = network.read_agents("agent,name,district,van\n{quoted},,D,V\n")
+  cuts = Cuts { workers: 1, piece_size: 100 }
+  sound = "{header}2027-01-01,{quoted},50,5,\n"
+  found = read_quickly(sound, stands, cuts)
+  expect found is not none and found == read_plainly(sound, stands)
+  expect read_quickly("{header}2027-01-01,{bare},50,5,\n", stands, cuts) is none
+}
+
+test "a file that's cut off inside a CR LF is refused by both readers" {
+  (text, stands) = ("{header}2027-01-01,A0,50,5,\r", network_of(1))
+  expect read_plainly(text, stands) is none
+  expect read_quickly(text, stands, Cuts { workers: 1, piece_size: 100 }) is none
+}
+
 test "cores can add their batches in any order" {
   var rng = random.new(3)
   stands = network_of(3)

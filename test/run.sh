@@ -32,5 +32,12 @@ expect_text err '--bundle'
 expect_exit 2 "$PROGRAM" demand missing
 expect_text err 'no such file or folder'
 
+if [ -w /dev/full ]; then
+  for command in 'demand books' 'plan books --date 2027-01-08 --print-run 550 --bundle 25'; do
+    expect_exit 3 sh -c "\"\$PROGRAM\" $command > /dev/full"
+    expect_text err 'the output is incomplete'
+  done
+fi
+
 expect_exit 0 "$PROGRAM" --help
 expect_text out usage
