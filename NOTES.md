@@ -10,7 +10,22 @@
 - **Which average is demand never below?** It's taken to be the average for the same kind of day. The
   `average_sold` that's printed is over both kinds, so it can be above an agent's ordinary demand.
 - **Is every agent owed a bundle?** The spec says that bundles go where they're most likely to sell, so
-  an agent can get none. It still appears on its van's list, with 0.
+  an agent can get none. It still appears on its van's list, with 0. A shortage falls on small stands
+  first: of 800 copies for demands of 1,000 and 30, the large one gets all. The alternative is a
+  minimum for each agent.
+- **Should a new agent that sells out keep its district's demand?** It doesn't: its own books take over
+  from its first usable day. So where the middle agent's demand is 200, one that sells out of 10 drops
+  from 200 to 13, and may never get a second bundle. Keeping the 200 until it has returns would flood
+  every tiny stand that always sells out.
+- **Is the market's demand too high a floor for an agent that always sells out on ordinary days?** Rule
+  2 uses it, so that a sellout can't cost the agent its papers. But one that sold 300 at a fair, and
+  otherwise sells out of 50, is put at 300 until it has returns. The alternative is about 65.
+- **Should a freak day be left out?** None is, and none is flagged. It widens the spread, and so raises
+  the readers that each sellout is thought to hide. A year of selling out of 50 gives 69, but 158 if
+  all were returned on one of the days. For a stand of 100, one 1000 typed for 100 in three months gives
+  about 190. For now, remove such a row, and mark a closed shop's day `no`.
+- **Are `Sitapur` and `sitapur` one district?** No, and likewise for vans and ids. Any new spelling in
+  agents.csv makes a new van, or a district with no market days. The alternative is to ignore case.
 
 ## Rules that must always hold
 1. The copies on the vans plus the reserve equal the print run exactly, and every agent gets whole
@@ -35,7 +50,13 @@
   middle one of all, and the output says "no history". If no agent has one, the books are refused.
 - A fit that's still moving after 100,000 rounds is used as it is, and the output says "did not settle".
 - Bundles that are equally likely to sell go first to the one that's lowest against its agent's demand,
-  measured in spreads, and then in the order of agents.csv. So a shortage or a surplus is shared.
+  measured in spreads, and then in the order of agents.csv.
+- One more sellout can lower an estimate by a few percent, because it can narrow the spread.
+- Spaces around a cell, including no-break ones, are ignored. The two ways to type a nukta are the same
+  id, district or van, which is printed in NFC.
+- Thursday may be गुरुवार, गुरूवार, बृहस्पतिवार or वीरवार, and Sunday रविवार or इतवार.
+- A heading may be repeated unless its column is read.
+- A day that's entered twice is reported by its agent and date, and not by its line.
 - `--date` only decides which districts have a market. Rows on or after it count like any other.
 - On a row whose van never arrived, `delivered` and `returned` aren't read.
 - An agent or a district that isn't in agents.csv is refused, since it's likely a typing mistake. When
