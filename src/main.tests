@@ -247,3 +247,73 @@ fn load_on(line: Str) -> Text? {
     else => none
   }
 }
+
+// Runs a command on books that have these rows. Each of `stands` is an id, a district and a van.
+fn run_on(command: Str, stands: Str, market_days: Str, rows: [Text]) -> CommandResult {
+  var listed = "agent,district,van,name\n"
+  for stand in stands.words() { listed.add("{stand},Stand {stand.cut(',').0}\n") }
+  write_file("books/agents.csv", listed)
+  write_file("books/markets.csv", "district,day\n" + market_days.replace(" ", "\n"))
+  write_file("books/deliveries.csv", header + rows.join(""))
+  run_command(command)
+}
+
+// An agent's rows from this day of December 2026. Each word has a day's last three cells.
+fn december(agent: Str, days: Str, first: Int = 1) -> Text {
+  var rows = ""
+  for at, cells in days.words().list() {
+    rows.add("2026-12-{(first + at).zero_pad(2)},{agent},{cells}\n")
+  }
+
+  rows
+}
+
+fn sold_out(days: Size, copies: Int) -> Text { "{copies},0, ".repeat(days) }
+
+fn demand_table(rows: [Str]) -> CommandResult {
+  headings = "agent,days,sellouts,average_sold,ordinary_demand,market_demand,warning"
+  CommandResult { stdout: "{headings}\n{rows.join("\n")}\n" }
+}
+
+test "a fair is a floor for six ordinary sellouts, and not for seven" with scenarios {
+  stands = "A,Sitapur,V1 B,Sitapur,V1 C,Sitapur,V1 D,Hardoi,V1"
+  fairs = "Sitapur,2026-12-21 " + List.filled_by(7, at => "Hardoi,2026-12-0{at + 1}").join(" ")
+  rows = [
+    december("A", sold_out(7, 50)) + december("A", "350,50,", 21),
+    december("B", sold_out(6, 50)) + december("B", "350,50,", 21),
+    december("C", sold_out(6, 50) + "50,0,no") + december("C", "350,50,", 21),
+    december("D", sold_out(7, 10)) + december("D", "110,10,", 21),
+  ]
+
+  with_sample(() => {
+    expect run_on("demand books", stands, fairs, rows) == demand_table([
+      "A,8,7,81.3,63.9,300.0,always sold out on ordinary days",
+      "B,7,6,85.7,300.0,300.0,always sold out on ordinary days",
+      "C,7,6,85.7,300.0,300.0,always sold out on ordinary days",
+      "D,8,7,21.3,100.0,100.0,always sold out on market days",
+    ])
+  })
+}
+
+test "one fair doesn't take a larger stand's bundles on an ordinary day" with scenarios {
+  plan = "plan books --date 2027-01-08 --print-run 285 --bundle 25 --reserve 10"
+  rows = [
+    december("A", sold_out(14, 50)) + december("A", "350,50,", 21),
+    december("B", "250,50, 250,42, 250,55, 250,47, 250,58, 250,45, 250,53,"),
+  ]
+
+  expected = """
+    Van V1, 2027-01-08: 11 bundles of 25
+    bundles  copies  demand  agent  name
+          3      75      65  A      Stand A, Sitapur (always sold out on ordinary days)
+          8     200     200  B      Stand B, Hardoi
+
+    Allocated 275 + reserve 10 = print run 285
+
+    """
+
+  with_sample(() => {
+    expect run_on(plan, "A,Sitapur,V1 B,Hardoi,V1", "Sitapur,2026-12-21", rows)
+      == CommandResult { stdout: expected }
+  })
+}
