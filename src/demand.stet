@@ -78,6 +78,11 @@ pub spec fn Demand.is_lower_only_by_returns(self, past: History) -> Bool {
     and (past.market.exact_days > 0 or not (@market.mean < @ordinary.mean))
 }
 
+// Whether the agent's ordinary days are enough to go by, whatever it sells at a market.
+spec fn has_enough_ordinary_days(past: History) -> Bool {
+  past.ordinary.exact_days > 0 or past.ordinary.sellouts.sum(sellout => sellout.days) >= 7
+}
+
 spec fn is_blank(past: History) -> Bool { past.ordinary.is_empty() and past.market.is_empty() }
 
 fn record_of(past: History) -> Record {
@@ -99,6 +104,10 @@ fn own_demand(past: History, fitted: Fit) -> Demand {
   }
 
   claim result.is_lower_only_by_returns(past)
+  claim if has_enough_ordinary_days(past)
+      and no_lower_than_sales(fitted.ordinary, past.ordinary) is some(own) {
+    identical(result.ordinary, own)
+  }
 
   on_ordinary = no_lower_than_sales(fitted.ordinary, past.ordinary)
   on_market = no_lower_than_sales(fitted.market, past.market)

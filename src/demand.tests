@@ -34,6 +34,29 @@ test "nor does it on an ordinary day" {
   expect demands_of(["2027-01-01,A,100,0,", "2027-01-02,A,10,0,"])[0].ordinary.mean >= 125.0
 }
 
+// An agent's row for a market day or an ordinary one, in this week of 2027.
+fn row_in(week: Int, is_market: Bool, agent: Str, cells: Str) -> Text {
+  friday = Date.of(2027, 1, 1) else panic("it's a date")
+  date = friday.plus_days(7 * week + Int(not is_market)) else panic("it's a date")
+  "{date},{agent},{cells}"
+}
+
+test "after a week of sellouts, no fair raises the ordinary demand" (
+  copies: u8,
+  more_days: u8,
+  at_fair: u16,
+) {
+  var rows: List<Text> = [row_in(0, true, "A", "{Int(at_fair) + 1},1,")]
+  for week in 0..7 + more_days % 30 {
+    for agent in ["A", "B"] {
+      rows.push(row_in(week, false, agent, "{Int(copies) + 1},0,"))
+    }
+  }
+
+  [with_fair, without, ..] = demands_of(rows.map(row => row[..])) else panic("there are six")
+  expect with_fair.ordinary.mean <= without.ordinary.mean
+}
+
 test "an agent that never had returns, or none on one kind of day, is flagged" {
   expect demands_of(["2027-01-01,A,50,5,", "2027-01-02,A,10,0,"])[0].basis == :ordinary_sold_out
   expect demands_of(["2027-01-01,A,50,0,", "2027-01-02,A,50,5,"])[0].basis == :market_sold_out
@@ -61,13 +84,10 @@ type Sale { agent: Int where 0 <= it < 6, delivered: Copies, returned: Copies?, 
 type Books = List<Sale> where it.size <= 24
 
 test "no agent's demand is below its average sales, on either kind of day" (books: Books) {
-  friday = Date.of(2027, 1, 1) else panic("it's a date")
   var rows = List<Text>()
   for week, sale in books {
-    date = friday.plus_days(7 * week + Int(not sale.is_market)) else panic("it's a date")
-    rows.push(
-      "{date},{"ABCDEF"[sale.agent..][..1]},{sale.delivered},{sale.delivered - sale.sold()},"
-    )
+    cells = "{sale.delivered},{sale.delivered - sale.sold()},"
+    rows.push(row_in(week, sale.is_market, "ABCDEF"[sale.agent..][..1], cells))
   }
 
   counted = books.filter(sale => sale.delivered > 0)
