@@ -17,9 +17,6 @@
   from its first usable day. So where the middle agent's demand is 200, one that sells out of 10 drops
   from 200 to 13, and may never get a second bundle. Keeping the 200 until it has returns would flood
   every tiny stand that always sells out.
-- **Is the market's demand too high a floor for an agent that always sells out on ordinary days?** Rule
-  2 uses it, so that a sellout can't cost the agent its papers. But one that sold 300 at a fair, and
-  otherwise sells out of 50, is put at 300 until it has returns. The alternative is about 65.
 - **Should a freak day be left out?** None is, and none is flagged. It widens the spread, and so raises
   the readers that each sellout is thought to hide. A year of selling out of 50 gives 69, but 158 if
   all were returned on one of the days. For a stand of 100, one 1000 typed for 100 in three months gives
@@ -31,8 +28,9 @@
 1. The copies on the vans plus the reserve equal the print run exactly, and every agent gets whole
    bundles.
 2. A sellout means that at least that many readers came. An agent's demand is never put below its
-   average sales on that kind of day. Unless that kind had returns, it isn't put below the other kind's
-   demand either.
+   average sales on that kind of day. Unless market days had returns, their demand isn't put below the
+   ordinary one. The market's demand is a floor for the ordinary one only while the agent has fewer than
+   seven counted ordinary days, all sellouts. From seven on, the ordinary fit stands.
 3. A day when the van never arrived doesn't count against an agent, whatever the books say of it.
 4. No bundle goes to one agent when it would sell better at another.
 5. The fast code hands out the same bundles as a plain version, and an agent's fit doesn't depend on

@@ -71,16 +71,16 @@ pub spec fn Demand.covers(self, past: History) -> Bool {
     and (past.market.is_empty() or covers(@market, past.market))
 }
 
-// An agent with no days of one kind has the other kind's demand on both. Sellouts are only lower
-// bounds, so it takes a day with returns to put it any lower.
-pub spec fn Demand.is_lower_only_by_returns(self, past: History) -> Bool {
-  (past.ordinary.exact_days > 0 or not (@ordinary.mean < @market.mean))
-    and (past.market.exact_days > 0 or not (@market.mean < @ordinary.mean))
-}
-
 // Whether the agent's ordinary days are enough to go by, whatever it sells at a market.
 spec fn has_enough_ordinary_days(past: History) -> Bool {
   past.ordinary.exact_days > 0 or past.ordinary.sellouts.sum(sellout => sellout.days) >= 7
+}
+
+// An agent with no days of one kind has the other kind's demand on both. Sellouts are only lower
+// bounds, so it takes a day with returns, or seven ordinary sellouts, to put it any lower.
+pub spec fn Demand.keeps_its_floors(self, past: History) -> Bool {
+  (has_enough_ordinary_days(past) or not (@ordinary.mean < @market.mean))
+    and (past.market.exact_days > 0 or not (@market.mean < @ordinary.mean))
 }
 
 spec fn is_blank(past: History) -> Bool { past.ordinary.is_empty() and past.market.is_empty() }
@@ -98,12 +98,19 @@ fn record_of(past: History) -> Record {
 const no_curve = Curve { mean: 0.0, spread: 1.0 }
 const unknown = Demand { ordinary: no_curve, market: no_curve, basis: :no_history }
 
+// From this many sellouts on, the ordinary fit stands. Otherwise one fair would set it for good.
+const enough_sellouts = 7
+
+fn needs_market_floor(ordinary: Sales) -> Bool {
+  ordinary.exact_days == 0 and ordinary.days() < enough_sellouts
+}
+
 fn own_demand(past: History, fitted: Fit) -> Demand {
   claim if fitted.is_whole() and fitted.source == past {
     result.covers(past) and (result.basis is :no_history) == is_blank(past)
   }
 
-  claim result.is_lower_only_by_returns(past)
+  claim result.keeps_its_floors(past)
   claim if has_enough_ordinary_days(past)
       and no_lower_than_sales(fitted.ordinary, past.ordinary) is some(own) {
     identical(result.ordinary, own)
@@ -115,7 +122,7 @@ fn own_demand(past: History, fitted: Fit) -> Demand {
   var market = on_market else ordinary
 
   // Sellouts are only lower bounds, so they're no reason to expect less than on other days.
-  if past.ordinary.exact_days == 0 and ordinary.mean < market.mean { ordinary = market }
+  if needs_market_floor(past.ordinary) and ordinary.mean < market.mean { ordinary = market }
   if past.market.exact_days == 0 and market.mean < ordinary.mean { market = ordinary }
 
   basis: Basis = if fitted.is_settled { basis_of(past) } else { :unsettled }
@@ -155,11 +162,11 @@ pub fn estimate(network: Network, histories: Histories) -> List<Demand> {
     }
   }
 
-  // Selling out on one kind of day never puts it below the other.
+  // Selling out on market days, or on a few ordinary ones, never puts that kind below the other.
   claim if succeeds {
     every agent, demand in result {
       every past: History {
-        if histories.has(agent, past) { is_blank(past) or demand.is_lower_only_by_returns(past) }
+        if histories.has(agent, past) { is_blank(past) or demand.keeps_its_floors(past) }
       }
     }
   }
@@ -170,7 +177,7 @@ pub fn estimate(network: Network, histories: Histories) -> List<Demand> {
     every past: History {
       if histories.has(agent, past) {
         demand.covers(past)
-          and demand.is_lower_only_by_returns(past)
+          and demand.keeps_its_floors(past)
           and (demand.basis is :no_history) == is_blank(past)
       }
     }

@@ -67,7 +67,7 @@ def fit(agent):
     """Returns (mean, spread) for ordinary days and for market days."""
     exact = [[sold for sold, is_sellout in days if not is_sellout] for days in agent.days]
     sellouts = [collections.Counter(sold for sold, is_sellout in days if is_sellout) for days in agent.days]
-    has_returns = [bool(sales) for sales in exact]
+    has_floor = [not exact[0] and len(agent.days[0]) < 7, not exact[1]]
     exact = [exact[k] or [1.25 * max(sellouts[k])] for k in (0, 1)]
     means = [sum(sales) / len(sales) for sales in exact]
     levels = [max(means[k], *sellouts[k], 1) for k in (0, 1)]
@@ -90,7 +90,7 @@ def fit(agent):
         is_settled &= abs(scatter / count - dispersion) <= 1e-7 * dispersion
         dispersion = scatter / count
     curves = [(means[k], math.sqrt(dispersion * levels[k])) for k in (0, 1)]
-    return [curves[k if has_returns[k] or means[k] >= means[1 - k] else 1 - k] for k in (0, 1)]
+    return [curves[1 - k if has_floor[k] and means[k] < means[1 - k] else k] for k in (0, 1)]
 
 
 def hand_out(curves, bundles):
