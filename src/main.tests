@@ -317,3 +317,43 @@ test "one fair doesn't take a larger stand's bundles on an ordinary day" with sc
       == CommandResult { stdout: expected }
   })
 }
+
+test "a day when the shop was shut counts as a missed van does" with scenarios {
+  stands = "A,Sitapur,V1 B,Sitapur,V1 C,Sitapur,V1 D,Sitapur,V1"
+  rows = [
+    december("A", sold_out(29, 50) + "50,50,"),
+    december("B", sold_out(29, 50) + "50,50,no"),
+    december("C", "125,25, 125,125, 125,15, 125,35, 125,125,"),
+    december("D", "50,50, 50,50, 50,50,"),
+  ]
+
+  with_sample(() => {
+    expect run_on("demand books", stands, "", rows) == demand_table([
+      "A,29,29,50.0,66.0,66.0,always sold out",
+      "B,29,29,50.0,66.0,66.0,always sold out",
+      "C,3,0,100.0,100.0,100.0,",
+      "D,3,0,0.0,0.0,0.0,",
+    ])
+  })
+}
+
+test "a shut day needs more other days of its kind, which average 20" with scenarios {
+  stands = "A,Sitapur,V1 B,Sitapur,V1 C,Sitapur,V1 D,Sitapur,V1 E,Sitapur,V1"
+  rows = [
+    december("A", "25,6, 25,4, 25,25,"),
+    december("B", "25,6, 25,5, 25,25,"),
+    december("C", "50,20, 50,50, 50,20, 50,50,"),
+    december("D", "125,25, 125,25, 125,25,") + december("D", "125,125,", 21),
+    december("E", sold_out(7, 50) + "50,50,") + december("E", "350,50,", 21),
+  ]
+
+  with_sample(() => {
+    expect run_on("demand books", stands, "Sitapur,2026-12-21", rows) == demand_table([
+      "A,2,0,20.0,20.0,20.0,",
+      "B,3,0,13.0,13.0,13.0,",
+      "C,4,0,15.0,15.0,15.0,",
+      "D,4,0,75.0,100.0,0.0,",
+      "E,8,7,81.3,63.9,300.0,always sold out on ordinary days",
+    ])
+  })
+}
