@@ -357,3 +357,41 @@ test "a shut day needs more other days of its kind, which average 20" with scena
     ])
   })
 }
+
+// A stand's December, in which Fridays are market days. Many average about 20 copies, and on up to
+// half of their days nothing is sold.
+fn any_december(edit rng: random.Rng) -> List<Day> {
+  usual = [3, 19, 20, 21, 100, 20_000][rng.below(6)]
+  (unsold_share, sellout_share) = (rng.float() * 0.6, [0.0, 0.5, 1.0][rng.below(3)])
+  List.filled_by(rng.between(1, 31), at => {
+    is_market = at % 7 == 3
+    if rng.chance(unsold_share) { return Day { is_market, sold: 0 } }
+    Day { is_market, sold: usual + rng.between(-1, 1), is_sellout: rng.chance(sellout_share) }
+  })
+}
+
+fn cells_of(day: Day) -> Text {
+  if day.is_sellout { "{day.sold},0," } else { "{day.sold + 25},25," }
+}
+
+test "shut days are as if marked no, and any other day of no sales counts" (seed: u32)
+    with scenarios {
+  var rng = random.new(seed), rows = List<Text>(), marked = List<Text>(), counted = List<Text>()
+  for agent in ["A", "B", "C", "D"] {
+    days = any_december(edit rng)
+    rows.push(december(agent, days.map(day => cells_of(day)).join(" ")))
+    marks = days.map(day => cells_of(day) + if plain.is_shut(day, days) { "no" } else { "" })
+    marked.push(december(agent, marks.join(" ")))
+    counted.push("{days.count(day => not plain.is_shut(day, days))}")
+  }
+
+  (stands, fridays) = ("A,D,V B,D,V C,D,V D,D,V New,D,V", "D,friday")
+  plan = "plan books --date 2027-01-0{rng.between(7, 8)} --print-run 300 --bundle 5"
+  with_sample(() => {
+    demands = run_on("demand books", stands, fridays, rows)
+    expect demands == run_on("demand books", stands, fridays, marked)
+    expect csv.rows(demands.stdout, ',')[1..5].map(row => row[1]) == counted
+    lists = run_on(plan, stands, fridays, rows)
+    expect lists.exit_code == 0 and lists == run_on(plan, stands, fridays, marked)
+  })
+}

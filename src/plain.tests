@@ -5,6 +5,15 @@ import ./fit { Curve, Fit }
 
 pub data Day { is_market: Bool = false, sold: Int, is_sellout: Bool = false }
 
+// Whether the shop was shut on this one of its days.
+pub fn is_shut(day: Day, days: [Day]) -> Bool {
+  of_kind = days.filter(other => other.is_market == day.is_market)
+  others = of_kind.filter(other => other.sold > 0)
+  day.sold == 0
+    and of_kind.count(other => other.sold == 0) < others.size
+    and others.sum(other => other.sold) >= 20 * others.size
+}
+
 fn density(z: F64) -> F64 { (-z * z / 2.0).exp() / tau.sqrt() }
 
 fn chance_above(z: F64) -> F64 { (z / F64(2).sqrt()).erfc() / 2.0 }
