@@ -25,12 +25,13 @@ pub fn Delivery.readers(self) -> Readers {
 
 // One of the numbers that a history keeps for a kind of day. Together they're all that it keeps, so
 // a claim about every figure says just what a reader did.
-pub type Figure = exact_days | exact_total | exact_squares | sellouts_of(Copies)
+pub type Figure = exact_days | unsold_days | exact_total | exact_squares | sellouts_of(Copies)
 
 // What one day adds. A day that says nothing adds nothing, and a sellout only adds to its own size.
 pub spec fn Figure.of_day(self, readers: Readers) -> Int {
   match self {
     :exact_days => if readers is :exactly(_) { 1 } else { 0 }
+    :unsold_days => if readers is :exactly(0) { 1 } else { 0 }
     :exact_total => if readers is :exactly(sold) { sold } else { 0 }
     :exact_squares => if readers is :exactly(sold) { sold * sold } else { 0 }
     :sellouts_of(copies) => if readers is :at_least(sold) and sold == copies { 1 } else { 0 }
@@ -44,6 +45,7 @@ pub data Sellout { copies: Copies, days: Int }
 // different sizes, and a round of the fit costs one step for each size and not for each day.
 pub type Sales {
   pub readonly exact_days: Size = 0,
+  pub readonly unsold_days: Size = 0,  // the exact days on which every copy came back
   pub readonly exact_total: Int = 0,
   pub readonly exact_squares: i128 = 0,
   pub readonly sellouts: List<Sellout> = [],
@@ -65,6 +67,7 @@ spec fn days_sold_out(sellouts: [Sellout], copies: Int) -> Int {
 pub spec fn Sales.figure(self, figure: Figure) -> Int {
   match figure {
     :exact_days => @exact_days
+    :unsold_days => @unsold_days
     :exact_total => @exact_total
     :exact_squares => @exact_squares
     :sellouts_of(copies) => days_sold_out(@sellouts, copies)
@@ -101,8 +104,9 @@ pub inline fn Sales.add_sellouts(edit self, copies: Copies, days: Int) {
 }
 
 // Adds days that were counted elsewhere.
-pub fn Sales.add_exact_days(edit self, days: Size, total: Int, squares: Int) {
+pub fn Sales.add_exact_days(edit self, days: Size, unsold: Size, total: Int, squares: Int) {
   @exact_days += days
+  @unsold_days += unsold
   @exact_total += total
   @exact_squares += squares
 }
@@ -113,14 +117,14 @@ pub inline fn Sales.add(edit self, readers: Readers) {
   }
 
   match readers {
-    :exactly(sold) => @add_exact_days(1, sold, sold * sold)
+    :exactly(sold) => @add_exact_days(1, Int(sold == 0), sold, sold * sold)
     :at_least(sold) => @add_sellouts(sold, 1)
     :unknown => {}
   }
 }
 
 fn Sales.clear(edit self) {
-  (@exact_days, @exact_total, @exact_squares) = (0, 0, 0)
+  (@exact_days, @unsold_days, @exact_total, @exact_squares) = (0, 0, 0, 0)
   @sellouts.clear()
 }
 

@@ -25,6 +25,14 @@ test "days are added up by kind, and sellouts by size" {
   expect history.ordinary.days() == 5
 }
 
+test "a day on which every copy came back is also counted by itself" {
+  var history = History()
+  for returned in [50, 49, 0, 50] { history.add(:ordinary, Delivery { delivered: 50, returned }) }
+  history.add(:ordinary, Delivery { delivered: 50, returned: 50, has_arrived: false })
+  expect history.ordinary.exact_days == 3 and history.ordinary.unsold_days == 2
+  expect history.market.unsold_days == 0
+}
+
 test "the order of the days doesn't matter" (days: List<(DayKind, Delivery)>) {
   var forward = History(), backward = History()
   for (kind, delivery) in days { forward.add(kind, delivery) }

@@ -34,6 +34,7 @@ pub spec fn Pages.figure_before(self, end: Int, agent: Int, kind: DayKind, figur
 // The days that had returns, for one kind of day.
 type ExactDays {
   days: [u16; width] = [0; width],
+  unsold: [u16; width] = [0; width],
   total: [u32; width] = [0; width],
   squares: [u64; width] = [0; width],
 }
@@ -111,6 +112,7 @@ pub spec fn Tally.figure(self, lane: Int, kind: DayKind, figure: Figure) -> Int 
   exact = @exact[Int(kind)]
   match figure {
     :exact_days => exact.days[lane]
+    :unsold_days => exact.unsold[lane]
     :exact_total => exact.total[lane]
     :exact_squares => exact.squares[lane]
     :sellouts_of(copies) => if 0 < copies <= cell.max_sold {
@@ -213,7 +215,11 @@ inline fn Overflow.after(self, number: Int) -> Int { @next.get(number) else 0 }
 const days_shift = 24
 
 // The running sums of 16 lanes, for each kind of day.
-type Sums { sales: [[u32; 16]; 2] = [[0; 16]; 2], squares: [[u32; 16]; 2] = [[0; 16]; 2] }
+type Sums {
+  sales: [[u32; 16]; 2] = [[0; 16]; 2],
+  squares: [[u32; 16]; 2] = [[0; 16]; 2],
+  unsold: [[u32; 16]; 2] = [[0; 16]; 2],
+}
 
 inline fn Sums.add(edit self, cells: [u16]) {
   proved require cells.size == 16
@@ -225,6 +231,8 @@ inline fn Sums.add(edit self, cells: [u16]) {
             + cell.figure_of(cells[k], kind, :exact_total)
         and @squares[Int(kind)][k]
           == (old @squares)[Int(kind)][k] + cell.figure_of(cells[k], kind, :exact_squares)
+        and @unsold[Int(kind)][k]
+          == (old @unsold)[Int(kind)][k] + cell.figure_of(cells[k], kind, :unsold_days)
     }
   }
 
@@ -242,6 +250,9 @@ inline fn Sums.add(edit self, cells: [u16]) {
           and @squares[Int(kind)][j]
             == (old @squares)[Int(kind)][j]
               + if j < k { cell.figure_of(cells[j], kind, :exact_squares) } else { 0 }
+          and @unsold[Int(kind)][j]
+            == (old @unsold)[Int(kind)][j]
+              + if j < k { cell.figure_of(cells[j], kind, :unsold_days) } else { 0 }
       }
     }
 
@@ -251,6 +262,7 @@ inline fn Sums.add(edit self, cells: [u16]) {
       is_counted = flags == exact_bit + u32(kind)
       @sales[kind][k] += if is_counted { sold | 1 << days_shift } else { 0 }
       @squares[kind][k] += if is_counted { sold * sold } else { 0 }
+      @unsold[kind][k] += if is_counted & (sold == 0) { 1 } else { 0 }
     }
   }
 }
@@ -264,6 +276,8 @@ inline fn Tally.sums_of(self, pages: Pages, first: Size, quarter: Int) -> Sums {
           == pages.figure(first + quarter * 16 + k, kind, :exact_total)
         and result.squares[Int(kind)][k]
           == pages.figure(first + quarter * 16 + k, kind, :exact_squares)
+        and result.unsold[Int(kind)][k]
+          == pages.figure(first + quarter * 16 + k, kind, :unsold_days)
     }
   }
 
@@ -283,6 +297,8 @@ inline fn Tally.sums_of(self, pages: Pages, first: Size, quarter: Int) -> Sums {
             <= page << 14
           and sums.squares[Int(kind)][k]
             == pages.figure_before(page, first + quarter * 16 + k, kind, :exact_squares)
+          and sums.unsold[Int(kind)][k]
+            == pages.figure_before(page, first + quarter * 16 + k, kind, :unsold_days)
       }
     }
 
@@ -298,23 +314,32 @@ inline fn Tally.sums_of(self, pages: Pages, first: Size, quarter: Int) -> Sums {
 }
 
 // Adds to the 16 lanes from `first`.
-inline fn ExactDays.add(edit self, first: Int, sales: [u32; 16], squares: [u32; 16]) {
+inline fn ExactDays.add(
+  edit self,
+  first: Int,
+  sales: [u32; 16],
+  squares: [u32; 16],
+  unsold: [u32; 16],
+) {
   proved require 0 <= first <= width - 16
   claim every lane in 0..width {
     if first <= lane < first + 16 {
       @days[lane] == (old @days)[lane] + (sales[lane - first] >> days_shift)
         and @total[lane] == (old @total)[lane] + sales[lane - first] % (1 << days_shift)
         and @squares[lane] == (old @squares)[lane] + squares[lane - first]
+        and @unsold[lane] == (old @unsold)[lane] + unsold[lane - first]
     } else {
       @days[lane] == (old @days)[lane]
         and @total[lane] == (old @total)[lane]
         and @squares[lane] == (old @squares)[lane]
+        and @unsold[lane] == (old @unsold)[lane]
     }
   }
 
   for k in 0..16 { @days[first + k] += u16(sales[k] >> days_shift) }
   for k in 0..16 { @total[first + k] += sales[k] % (1 << days_shift) }
   for k in 0..16 { @squares[first + k] += u64(squares[k]) }
+  for k in 0..16 { @unsold[first + k] += u16(unsold[k]) }
 }
 
 // Whether the lanes before `end` have gained the pages' days with returns, and the others nothing.
@@ -332,10 +357,12 @@ spec fn has_gained(
         and now.total[lane] == was.total[lane] + pages.figure(first + lane, kind, :exact_total)
         and now.squares[lane]
           == was.squares[lane] + pages.figure(first + lane, kind, :exact_squares)
+        and now.unsold[lane] == was.unsold[lane] + pages.figure(first + lane, kind, :unsold_days)
     } else {
       now.days[lane] == was.days[lane]
         and now.total[lane] == was.total[lane]
         and now.squares[lane] == was.squares[lane]
+        and now.unsold[lane] == was.unsold[lane]
     }
   }
 }
@@ -348,7 +375,7 @@ inline fn Tally.add_exact_days(edit self, pages: Pages, first: Size) {
   for quarter in 0..width / 16 {
     sums = @sums_of(pages, first, quarter)
     for kind in 0..2 {
-      @exact[kind].add(quarter * 16, sums.sales[kind], sums.squares[kind])
+      @exact[kind].add(quarter * 16, sums.sales[kind], sums.squares[kind], sums.unsold[kind])
     }
   }
 }
@@ -684,5 +711,5 @@ pub fn Tally.add_to(self, lane: Int, edit past: History) {
 }
 
 inline fn ExactDays.add_to(self, lane: Int, edit sales: Sales) {
-  sales.add_exact_days(@days[lane], @total[lane], Int(@squares[lane]))
+  sales.add_exact_days(@days[lane], @unsold[lane], @total[lane], Int(@squares[lane]))
 }

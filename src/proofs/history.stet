@@ -7,6 +7,7 @@ proof fn same_sales(a: History, b: History, kind: DayKind) {
 
   (x, y) = if kind is :market { (a.market, b.market) } else { (a.ordinary, b.ordinary) }
   prove a.figure(kind, :exact_days) == b.figure(kind, :exact_days)
+  prove a.figure(kind, :unsold_days) == b.figure(kind, :unsold_days)
   prove a.figure(kind, :exact_total) == b.figure(kind, :exact_total)
   prove a.figure(kind, :exact_squares) == b.figure(kind, :exact_squares)
   prove every copies: Copies {
