@@ -5,8 +5,7 @@
   taken to be the one that the user states, so it's never adjusted. The command refuses, and names the
   nearest reserves that work. The reserve itself may be loose copies.
 - **How do the books show that a van never arrived?** The spec gives no format. Here the day's row
-  says `no` under `arrived`, or has 0 delivered, or is left out. A row that only shows every copy
-  returned is taken to be a day on which nobody bought one.
+  says `no` under `arrived`, or has 0 delivered, or is left out.
 - **Which average is demand never below?** It's taken to be the average for the same kind of day. The
   `average_sold` that's printed is over both kinds, so it can be above an agent's ordinary demand.
 - **Is every agent owed a bundle?** The spec says that bundles go where they're most likely to sell, so
@@ -17,10 +16,8 @@
   from its first usable day. So where the middle agent's demand is 200, one that sells out of 10 drops
   from 200 to 13, and may never get a second bundle. Keeping the 200 until it has returns would flood
   every tiny stand that always sells out.
-- **Should a freak day be left out?** None is, and none is flagged. It widens the spread, and so raises
-  the readers that each sellout is thought to hide. A year of selling out of 50 gives 69, but 158 if
-  all were returned on one of the days. For a stand of 100, one 1000 typed for 100 in three months gives
-  about 190. For now, remove such a row, and mark a closed shop's day `no`.
+- **Should a slip of the pen be left out?** None is, and none is flagged. For a stand of 100, one 1000
+  typed for 100 in three months gives about 190. For now, remove such a row.
 - **Are `Sitapur` and `sitapur` one district?** No, and likewise for vans and ids. Any new spelling in
   agents.csv makes a new van, or a district with no market days. The alternative is to ignore case.
 
@@ -28,10 +25,11 @@
 1. The copies on the vans plus the reserve equal the print run exactly, and every agent gets whole
    bundles.
 2. A sellout means that at least that many readers came. An agent's demand is never put below its
-   average sales on that kind of day. Unless market days had returns, their demand isn't put below the
-   ordinary one. The market's demand is a floor for the ordinary one only while the agent has fewer than
-   seven counted ordinary days, all sellouts. From seven on, the ordinary fit stands.
-3. A day when the van never arrived doesn't count against an agent, whatever the books say of it.
+   average sales on its counted days of that kind. Unless market days had returns, their demand isn't
+   put below the ordinary one. The market's demand is a floor for the ordinary one only while the agent
+   has fewer than seven counted ordinary days, all sellouts. From seven on, the ordinary fit stands.
+3. A day when the van never arrived doesn't count against an agent, whatever the books say of it. Like
+   it, a shut day (README.md says which those are) changes no figure and no list.
 4. No bundle goes to one agent when it would sell better at another.
 5. The fast code hands out the same bundles as a plain version, and an agent's fit doesn't depend on
    who is in the lanes beside it.

@@ -14,7 +14,7 @@ pub table Basis     | warning: Str {
   no_history        | "no history"
 }
 
-// What an agent's own books add up to. It has at most one day for each date that there is.
+// What an agent's counted days add up to. It has at most one day for each date that there is.
 pub data Record { days: u32 = 0, sellouts: u32 = 0, sold: Int = 0 }
 
 pub data Demand { ordinary: Curve, market: Curve, basis: Basis, record: Record = Record {} }
@@ -34,10 +34,6 @@ fn basis_of(past: History) -> Basis {
   if has_only_sellouts(past.market) { :market_sold_out } else { :fitted }
 }
 
-fn copies_sold(sales: Sales) -> Int {
-  sales.exact_total + sales.sellouts.sum(sellout => sellout.copies * sellout.days)
-}
-
 // The share by which rounding may leave a fit below the average sale. Any more would be a bug.
 const rounding_allowance = 1e-9
 
@@ -47,7 +43,7 @@ fn no_lower_than_sales(curve: Curve?, sales: Sales) -> Curve? {
   claim if result is some(raised) { sales.is_empty() or covers(raised, sales) }
 
   found = try curve
-  average = F64(copies_sold(sales)) / F64(sales.days())
+  average = F64(sales.copies_sold()) / F64(sales.days())
   if not (found.mean >= average * (1.0 - rounding_allowance) and found.spread > 0.0) {
     panic("a fit has a spread, and isn't below the average sale")
   }
@@ -90,7 +86,7 @@ fn record_of(past: History) -> Record {
   Record {
     days: u32(past.ordinary.exact_days + past.market.exact_days + sellouts),
     sellouts: u32(sellouts),
-    sold: copies_sold(past.ordinary) + copies_sold(past.market),
+    sold: past.ordinary.copies_sold() + past.market.copies_sold(),
   }
 }
 

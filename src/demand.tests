@@ -3,6 +3,7 @@ import tasks
 import time { Date }
 import ./history { Copies }
 import ./ledger
+import ./plain { Day }
 
 const agents = "agent,name,district,van\nA,,S,V\nB,,S,V\nC,,S,V\nD,,H,V\nE,,H,V\nF,,L,V\n"
 
@@ -90,17 +91,18 @@ test "no agent's demand is below its average sales, on either kind of day" (book
     rows.push(row_in(week, sale.is_market, "ABCDEF"[sale.agent..][..1], cells))
   }
 
-  counted = books.filter(sale => sale.delivered > 0)
+  delivered = books.filter(sale => sale.delivered > 0)
   demands = demands_of(rows.map(row => row[..])) catch _ {
-    expect counted.is_empty()
+    expect delivered.is_empty()
     return
   }
 
   for agent, demand in demands {
-    own = counted.filter(sale => sale.agent == agent)
-    expect demand.record.days == own.size and demand.record.sold == own.sum(sale => sale.sold())
+    booked = delivered.filter(sale => sale.agent == agent).map(sale => sale.day())
+    own = booked.filter(day => not plain.is_shut(day, booked))
+    expect demand.record.days == own.size and demand.record.sold == own.sum(day => day.sold)
     for is_market in [false, true] {
-      sold = own.filter(sale => sale.is_market == is_market).map(sale => sale.sold())
+      sold = own.filter(day => day.is_market == is_market).map(day => day.sold)
       curve = if is_market { demand.market } else { demand.ordinary }
       if not sold.is_empty() { expect curve.mean >= F64(sold.sum()) / F64(sold.size) }
     }
@@ -109,6 +111,10 @@ test "no agent's demand is below its average sales, on either kind of day" (book
 
 // With no returns, it sold out.
 fn Sale.sold(self) -> Int { max(@delivered - (@returned else 0), 0) }
+
+fn Sale.day(self) -> Day {
+  Day { is_market: @is_market, sold: @sold(), is_sellout: @sold() == @delivered }
+}
 
 // The demand of an agent whose average sale is 45, if this is its fit.
 fn demand_from(mean: F64, spread: F64, is_settled: Bool = true) -> Demand {

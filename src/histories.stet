@@ -25,8 +25,8 @@ pub spec fn Histories.figure(self, agent: Int, kind: DayKind, figure: Figure) ->
   }
 }
 
-// Whether that's the agent's history.
-pub spec fn Histories.has(self, agent: Int, past: History) -> Bool {
+// Whether that's the agent's history as the books have it, with any shut days.
+spec fn Histories.has_booked(self, agent: Int, past: History) -> Bool {
   opaque
 
   every kind: DayKind {
@@ -34,11 +34,24 @@ pub spec fn Histories.has(self, agent: Int, past: History) -> Bool {
   }
 }
 
+// Whether that's the history of the agent's counted days.
+pub spec fn Histories.has(self, agent: Int, past: History) -> Bool {
+  opaque
+
+  any booked: History { @has_booked(agent, booked) and past.is_counted_from(booked) }
+}
+
 pub proof fn Histories.has_only_one(self, agent: Int, a: History, b: History) {
   require @has(agent, a), @has(agent, b)
   claim a == b
 
-  history.figures_are_all(a, b)
+  prove every x: History {
+    every y: History {
+      if @has_booked(agent, x) and @has_booked(agent, y) { x == y }
+    }
+  } by {
+    history.figures_are_all(x, y)
+  }
 }
 
 // About how many different sellouts the agent has had.
@@ -49,12 +62,20 @@ pub fn Histories.sellout_sizes(self, agent: Int) -> Int {
   }
 }
 
-// Replaces `past` with the agent's history.
-pub fn Histories.load(self, agent: Int, edit past: History) {
-  claim @has(agent, past)
+// Replaces `past` with the agent's history as the books have it.
+pub fn Histories.load_booked(self, agent: Int, edit past: History) {
+  claim @has_booked(agent, past)
 
   match self {
     :listed(all) => past = all[agent]
     :tallied(_, stripes) => stripes[agent / stripe_size].load(agent, edit past)
   }
+}
+
+// Replaces `past` with the history of the agent's counted days.
+pub fn Histories.load(self, agent: Int, edit past: History) {
+  claim @has(agent, past)
+
+  @load_booked(agent, edit past)
+  past.leave_out_shut_days()
 }

@@ -84,6 +84,11 @@ pub fn Sales.sellout_days(self) -> Int {
 
 pub fn Sales.days(self) -> Int { @exact_days + @sellout_days() }
 
+// A sellout counts as its copies.
+pub fn Sales.copies_sold(self) -> Int {
+  @exact_total + @sellouts.sum(sellout => sellout.copies * sellout.days)
+}
+
 pub inline fn Sales.add_sellouts(edit self, copies: Copies, days: Int) {
   require days > 0
   claim every figure: Figure {
@@ -123,6 +128,36 @@ pub inline fn Sales.add(edit self, readers: Readers) {
   }
 }
 
+// A stand that averages fewer copies than this may well sell none on a day when it's open.
+const busy_average = 20
+
+// The days on which every copy came back are shut days, if there are fewer of them than of the
+// other days, and those average at least 20 copies.
+spec fn Sales.shut_days(self) -> Int {
+  others = @exact_days - @unsold_days + @sellouts.sum(sellout => sellout.days)
+  sold = @exact_total + @sellouts.sum(sellout => sellout.copies * sellout.days)
+  if @unsold_days < others and sold >= 20 * others { @unsold_days } else { 0 }
+}
+
+// Whether these are all of the days in the books but the shut ones.
+spec fn Sales.is_counted_from(self, booked: Sales) -> Bool {
+  @exact_days == booked.exact_days - booked.shut_days()
+    and @unsold_days == booked.unsold_days - booked.shut_days()
+    and @exact_total == booked.exact_total
+    and @exact_squares == booked.exact_squares
+    and @sellouts == booked.sellouts
+}
+
+fn Sales.leave_out_shut_days(edit self) {
+  claim @is_counted_from(old self)
+
+  others = @days() - @unsold_days
+  if @unsold_days < others and @copies_sold() >= busy_average * others {
+    @exact_days -= @unsold_days
+    @unsold_days = 0
+  }
+}
+
 fn Sales.clear(edit self) {
   (@exact_days, @unsold_days, @exact_total, @exact_squares) = (0, 0, 0, 0)
   @sellouts.clear()
@@ -150,6 +185,33 @@ pub proof fn figures_are_all(a: History, b: History) {
 
   same_sales(a, b, :ordinary)
   same_sales(a, b, :market)
+}
+
+pub spec fn History.is_counted_from(self, booked: History) -> Bool {
+  @ordinary.is_counted_from(booked.ordinary) and @market.is_counted_from(booked.market)
+}
+
+// A shut day is only known by the other days, so this comes once they've all been added.
+pub fn History.leave_out_shut_days(edit self) {
+  claim @is_counted_from(old self)
+
+  @ordinary.leave_out_shut_days()
+  @market.leave_out_shut_days()
+}
+
+// One more day in the books leaves the counted days just as they were, if it's a shut day.
+pub proof fn shut_day_changes_nothing(booked: Sales, more: Sales, counted: Sales) {
+  require more.shut_days() > 0, more.sellouts == booked.sellouts
+  require every figure: Figure {
+    more.figure(figure) == booked.figure(figure) + figure.of_day(:exactly(0))
+  }
+
+  claim counted.is_counted_from(more) == counted.is_counted_from(booked)
+
+  prove more.figure(:exact_days) == booked.figure(:exact_days) + 1
+  prove more.figure(:unsold_days) == booked.figure(:unsold_days) + 1
+  prove more.figure(:exact_total) == booked.figure(:exact_total)
+  prove more.figure(:exact_squares) == booked.figure(:exact_squares)
 }
 
 pub fn History.sellout_sizes(self) -> Int { @ordinary.sellouts.size + @market.sellouts.size }

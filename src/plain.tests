@@ -44,7 +44,8 @@ fn Series.filled_in(self, spread: F64) -> List<(F64, F64)> {
   })
 }
 
-pub fn fit_one(days: [Day]) -> Fit {
+pub fn fit_one(booked: [Day]) -> Fit {
+  days = booked.filter(day => not is_shut(day, booked))
   var kinds = [false, true].map(is_market => series(days.filter(day => day.is_market == is_market)))
   var dispersion = 1.0, is_settled = false
   while not is_settled {

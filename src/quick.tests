@@ -36,7 +36,7 @@ fn read_quickly(bytes: [u8], stands: Network, cuts: Cuts) -> List<History>? {
 
   var past = History()
   List.filled_by(found.count(), agent => {
-    found.load(agent, edit past)
+    found.load_booked(agent, edit past)
     copy past
   })
 }

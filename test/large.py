@@ -50,9 +50,17 @@ def write_books(folder, agent_count, day_count):
                     out.write(f"{date},{agent.id},{delivered},{delivered},no\n")
                     continue
                 sold = min(max(round(rng.gauss(mean, math.sqrt(2 * mean))), 0), delivered)
+                if rng.random() < 0.01:  # The shop was shut.
+                    sold = 0
                 out.write(f"{date},{agent.id},{delivered},{delivered - sold},\n")
                 agent.days[is_market].append((sold, sold == delivered))
     return agents
+
+
+def without_shut_days(days):
+    others = [(sold, is_sellout) for sold, is_sellout in days if sold > 0]
+    are_shut = len(days) - len(others) < len(others) and sum(sold for sold, _ in others) >= 20 * len(others)
+    return others if are_shut else days
 
 
 def density(z):
@@ -121,6 +129,7 @@ def check_demand(agents, fits):
     for agent, (ordinary, market), row in zip(agents, fits, rows):
         cells = row.split(",")
         assert cells[0] == agent.id and cells[6] != "did not settle", row
+        assert int(cells[1]) == sum(map(len, agent.days)), row
         assert abs(float(cells[4]) - ordinary[0]) < 0.0501, (row, ordinary)
         assert abs(float(cells[5]) - market[0]) < 0.0501, (row, market)
         fitted_error += abs(float(cells[4]) - agent.readers[0])
@@ -145,6 +154,7 @@ if len(sys.argv) > 1:
     write_books(sys.argv[1], int(sys.argv[2]), int(sys.argv[3]))
 else:
     agents = write_books("books", 5003, 90)
+    agents = [agent._replace(days=[without_shut_days(days) for days in agent.days]) for agent in agents]
     fits = [fit(agent) for agent in agents]
     check_demand(agents, fits)
     for bundles in (30_000, 110_000, 300_000):  # far too few, about right, and far too many

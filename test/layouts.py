@@ -24,6 +24,7 @@ def any_row(date, id, usual):
     delivered = 10 * rng.randint(1 + usual // 20, 1 + usual // 7)
     returned = max(delivered - round(rng.gauss(usual, usual / 8)), 0)
     rare = [["", "", "no"], [delivered, delivered, "no"], [delivered, "", ""], [delivered, returned, "yes"]]
+    rare.append([delivered, delivered, ""])  # The shop was shut.
     return [date, id, *(rng.choice(rare) if rng.random() < 0.05 else [delivered, returned, ""])]
 
 
