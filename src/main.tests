@@ -395,3 +395,53 @@ test "shut days are as if marked no, and any other day of no sales counts" (seed
     expect lists.exit_code == 0 and lists == run_on(plan, stands, fridays, marked)
   })
 }
+
+test "sales that vary by more than a third are flagged, and keep their estimate" with scenarios {
+  stands = "A,Sitapur,V1 B,Sitapur,V1 C,Sitapur,V1 D,Sitapur,V1 E,Sitapur,V1 F,Sitapur,V1"
+  rows = [
+    december("A", "100,4, 100,0, 100,9, 1000,6, 100,0, 100,3, 100,11, 100,0,"),
+    december("B", "100,60, 100,20,"),
+    december("C", "100,61, 100,19,"),
+    december("D", "50,40, 50,21,"),
+    december("E", "50,40, 50,20,"),
+    december("F", "125,25, 125,25, 125,25,") + december("F", "350,50,", 21),
+    december("G", "100,0, 100,0, 1000,0,"),
+  ]
+
+  with_sample(() => {
+    found = run_on("demand books", "{stands} G,Hardoi,V1 H,Hardoi,V1", "Sitapur,2026-12-21", rows)
+    expect found == demand_table([
+      "A,8,3,208.4,325.9,325.9,uneven sales",
+      "B,2,0,60.0,60.0,60.0,",
+      "C,2,0,60.0,60.0,60.0,uneven sales",
+      "D,2,0,19.5,19.5,19.5,",
+      "E,2,0,20.0,20.0,20.0,uneven sales",
+      "F,4,0,150.0,100.0,300.0,",
+      "G,3,3,400.0,1250.0,1250.0,uneven sales",
+      "H,0,0,,1250.0,1250.0,no history",
+    ])
+  })
+}
+
+test "a list warns of uneven sales, but not of a shut day" with scenarios {
+  plan = "plan books --date 2027-01-08 --print-run 200 --bundle 25 --reserve 0"
+  rows = [
+    december("A", "100,20, 100,24, 100,16, 150,110,") + december("A", "150,30,", 11),
+    december("B", "100,20, 100,100, 100,16, 150,30, 100,24,"),
+  ]
+
+  expected = """
+    Van V1, 2027-01-08: 8 bundles of 25
+    bundles  copies  demand  agent  name
+          3      75      80  A      Stand A, Sitapur (market day) (uneven sales)
+          5     125     120  B      Stand B, Sitapur (market day)
+
+    Allocated 200 + reserve 0 = print run 200
+
+    """
+
+  with_sample(() => {
+    expect run_on(plan, "A,Sitapur,V1 B,Sitapur,V1", "Sitapur,friday", rows)
+      == CommandResult { stdout: expected }
+  })
+}
