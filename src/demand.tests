@@ -1,3 +1,4 @@
+import random
 import sim
 import tasks
 import time { Date }
@@ -62,6 +63,34 @@ test "an agent that never had returns, or none on one kind of day, is flagged" {
   expect demands_of(["2027-01-01,A,50,5,", "2027-01-02,A,10,0,"])[0].basis == :ordinary_sold_out
   expect demands_of(["2027-01-01,A,50,0,", "2027-01-02,A,50,5,"])[0].basis == :market_sold_out
   expect demands_of(["2027-01-02,A,50,0,"])[0].basis == :always_sold_out
+}
+
+// Sales that are about a third above or below their average, with a rare slip or day of no sales.
+fn any_days(edit rng: random.Rng) -> List<Day> {
+  third = [6, 7, 20, 25_000_000][rng.below(4)]
+  (step, sellout_share) = (third + rng.between(-1, 1), [0.0, 0.5, 1.0][rng.below(3)])
+  List.filled_by(rng.between(1, 12), at => {
+    sold = match rng.below(30) {
+      0 => 0
+      1 => 30 * third
+      else => 3 * third + if at % 2 == 0 { step } else { -step }
+    }
+
+    Day { is_market: at / 2 % 3 == 1, sold, is_sellout: sold > 0 and rng.chance(sellout_share) }
+  })
+}
+
+test "just the agents whose sales are uneven are flagged for it" (seed: u32) {
+  var rng = random.new(seed), rows = List<Text>(), expected = List<Bool>()
+  for agent in ["A", "B", "C", "D", "E"] {
+    days = any_days(edit rng)
+    expected.push(plain.is_uneven(days))
+    for week, day in days { rows.push(row_in(week, day.is_market, agent, day.cells())) }
+  }
+
+  warnings = demands_of(rows.map(row => row[..])).map(demand => demand.basis.warning)
+  expect warnings[..5].map(warning => warning == "uneven sales") == expected
+  expect warnings[5] == "no history"
 }
 
 test "an agent with no history is typical of its district, or else of all" {

@@ -370,17 +370,13 @@ fn any_december(edit rng: random.Rng) -> List<Day> {
   })
 }
 
-fn cells_of(day: Day) -> Text {
-  if day.is_sellout { "{day.sold},0," } else { "{day.sold + 25},25," }
-}
-
 test "shut days are as if marked no, and any other day of no sales counts" (seed: u32)
     with scenarios {
   var rng = random.new(seed), rows = List<Text>(), marked = List<Text>(), counted = List<Text>()
   for agent in ["A", "B", "C", "D"] {
     days = any_december(edit rng)
-    rows.push(december(agent, days.map(day => cells_of(day)).join(" ")))
-    marks = days.map(day => cells_of(day) + if plain.is_shut(day, days) { "no" } else { "" })
+    rows.push(december(agent, days.map(day => day.cells()).join(" ")))
+    marks = days.map(day => day.cells() + if plain.is_shut(day, days) { "no" } else { "" })
     marked.push(december(agent, marks.join(" ")))
     counted.push("{days.count(day => not plain.is_shut(day, days))}")
   }

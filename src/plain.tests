@@ -5,6 +5,11 @@ import ./fit { Curve, Fit }
 
 pub data Day { is_market: Bool = false, sold: Int, is_sellout: Bool = false }
 
+// The last three cells of its row in deliveries.csv.
+pub fn Day.cells(self) -> Text {
+  if @is_sellout { "{@sold},0," } else { "{@sold + 25},25," }
+}
+
 // Whether the shop was shut on this one of its days.
 pub fn is_shut(day: Day, days: [Day]) -> Bool {
   of_kind = days.filter(other => other.is_market == day.is_market)
@@ -12,6 +17,22 @@ pub fn is_shut(day: Day, days: [Day]) -> Bool {
   day.sold == 0
     and of_kind.count(other => other.sold == 0) < others.size
     and others.sum(other => other.sold) >= 20 * others.size
+}
+
+// Whether either kind of day averages 20 copies, with a standard deviation over a third of that.
+pub fn is_uneven(booked: [Day]) -> Bool {
+  [false, true].any(is_market => {
+    days = booked.filter(day => day.is_market == is_market and not is_shut(day, booked))
+    (count, total) = (i128(days.size), i128(days.sum(day => day.sold)))
+
+    // Each distance from the average is multiplied by `count`, so that it's whole.
+    var squares = i128(0)
+    for day in days {
+      squares += (count * day.sold - total) * (count * day.sold - total)
+    }
+
+    total >= 20 * count and 9 * squares > count * total * total
+  })
 }
 
 fn density(z: F64) -> F64 { (-z * z / 2.0).exp() / tau.sqrt() }
