@@ -10,6 +10,7 @@ pub table Basis     | warning: Str {
   always_sold_out   | "always sold out"
   ordinary_sold_out | "always sold out on ordinary days"
   market_sold_out   | "always sold out on market days"
+  uneven            | "uneven sales"
   unsettled         | "did not settle"
   no_history        | "no history"
 }
@@ -28,7 +29,23 @@ pub data NoHistory {}
 
 fn has_only_sellouts(sales: Sales) -> Bool { sales.exact_days == 0 and sales.days() > 0 }
 
+// Sales that average fewer copies than this vary widely by chance alone.
+const steady_average = 20
+
+// Whether the sales' standard deviation is more than a third of their average. That's worked out in
+// whole numbers, so that exactly a third can't be rounded up.
+fn is_uneven(sales: Sales) -> Bool {
+  (days, sold) = (i128(sales.days()), i128(sales.copies_sold()))
+  var squares = sales.exact_squares
+  for sellout in sales.sellouts {
+    squares += i128(sellout.copies * sellout.copies) * sellout.days
+  }
+
+  sold >= steady_average * days and 9 * (days * squares - sold * sold) > sold * sold
+}
+
 fn basis_of(past: History) -> Basis {
+  if is_uneven(past.ordinary) or is_uneven(past.market) { return :uneven }
   if past.ordinary.exact_days + past.market.exact_days == 0 { return :always_sold_out }
   if has_only_sellouts(past.ordinary) { return :ordinary_sold_out }
   if has_only_sellouts(past.market) { :market_sold_out } else { :fitted }

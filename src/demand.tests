@@ -167,3 +167,20 @@ test "a fit that didn't settle is used as it is, and flagged" {
   demand = demand_from(60.0, 5.0, is_settled: false)
   expect means(demand) == (60.0, 60.0) and demand.basis.warning == "did not settle"
 }
+
+test "uneven sales don't hide that a fit didn't settle" {
+  var past = History()
+  for sold in [39, 81] { past.ordinary.add(:exactly(sold)) }
+  is_settled = each(true, false)
+  fitted = Fit { ordinary: Curve { mean: 60.0, spread: 21.0 }, market: none, is_settled }
+  expect own_demand(past, fitted).basis.warning
+    == if is_settled { "uneven sales" } else { "did not settle" }
+}
+
+test "exactly a third isn't uneven, in the longest books of the largest sales" {
+  var past = History()
+  one_fewer = each(0, 1)
+  past.ordinary.add_sellouts(history.max_copies, 2_000_000)
+  past.ordinary.add_sellouts(history.max_copies / 2 - one_fewer, 2_000_000)
+  expect is_uneven(past.ordinary) == (one_fewer == 1)
+}

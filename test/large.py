@@ -63,6 +63,11 @@ def without_shut_days(days):
     return others if are_shut else days
 
 
+def is_uneven(days):
+    count, total = len(days), sum(sold for sold, _ in days)
+    return total >= 20 * count and 9 * sum((count * sold - total) ** 2 for sold, _ in days) > count * total**2
+
+
 def density(z):
     return math.exp(-z * z / 2) / math.sqrt(math.tau)
 
@@ -130,6 +135,7 @@ def check_demand(agents, fits):
         cells = row.split(",")
         assert cells[0] == agent.id and cells[6] != "did not settle", row
         assert int(cells[1]) == sum(map(len, agent.days)), row
+        assert (cells[6] == "uneven sales") == any(map(is_uneven, agent.days)), row
         assert abs(float(cells[4]) - ordinary[0]) < 0.0501, (row, ordinary)
         assert abs(float(cells[5]) - market[0]) < 0.0501, (row, market)
         fitted_error += abs(float(cells[4]) - agent.readers[0])
