@@ -441,3 +441,32 @@ test "a list warns of uneven sales, but not of a shut day" with scenarios {
       == CommandResult { stdout: expected }
   })
 }
+
+test "a capital letter doesn't split a van or a district, but does an id" with scenarios {
+  plan = "plan books --date 2027-01-08 --print-run 425 --bundle 10 --reserve 5"
+  stands = "A,Sitapur,UP34-1021 B,Hardoi,UP30-0457 a,sitapur,up34-1021 N,SITAPUR,Up34-1021"
+  rows = [
+    december("A", "100,20, 100,24, 100,16, 150,20,"),
+    december("B", "50,10, 50,12, 50,8,"),
+    december("a", "100,30, 100,34, 100,26, 150,30,"),
+  ]
+
+  expected = """
+    Van UP34-1021, 2027-01-08: 38 bundles of 10
+    bundles  copies  demand  agent  name
+         13     130     130  A      Stand A, Sitapur (market day)
+         12     120     120  a      Stand a, Sitapur (market day)
+         13     130     130  N      Stand N, Sitapur (market day) (no history)
+
+    Van UP30-0457, 2027-01-08: 4 bundles of 10
+    bundles  copies  demand  agent  name
+          4      40      40  B      Stand B, Hardoi
+
+    Allocated 420 + reserve 5 = print run 425
+
+    """
+
+  with_sample(() => {
+    expect run_on(plan, stands, "SitaPur,friday", rows) == CommandResult { stdout: expected }
+  })
+}
