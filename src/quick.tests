@@ -216,6 +216,44 @@ test "agents are read as the plain reader does, unless a row is odd" (seed: u32)
   expect listing(found) == listing(network.read_agents(text))
 }
 
+fn with_any_capitals(edit rng: random.Rng, name: Str) -> Text {
+  var typed = ""
+  for part in name.words() {
+    typed.add(if rng.chance(0.5) { part.upper_ascii() } else { part })
+  }
+
+  typed
+}
+
+test "in either reader, a district or a van is its first spelling, whatever the capitals" (
+  seed: u32,
+) {
+  // Each word is typed in capitals or not. Only A to Z have a case, so these all differ.
+  names = ["s i t a pur", "s i t a", "a z - 1", "a z पुर", "é a", "É a", "@ a", "` a"]
+  var rng = random.new(seed), typed = "agent,name,district,van\n", even = copy typed
+  var districts = Map<Int, Text>(), vans = Map<Int, Text>()
+  for agent in 0..rng.between(1, 60) {
+    (d, v) = (rng.below(names.size), rng.below(names.size))
+    (district, van) = (with_any_capitals(edit rng, names[d]), with_any_capitals(edit rng, names[v]))
+    typed.add("A{agent},,{district},{van}\n")
+    even.add("A{agent},,{districts.get_or_insert(d, district)},{vans.get_or_insert(v, van)}\n")
+  }
+
+  expected = network.read_agents(even)
+  expect expected.districts.size == districts.size and expected.vans.size == vans.size
+  Cuts { workers, piece_size } = any_cuts(edit rng)
+  split = Split { file_size: typed.size, piece_size, workers }
+  var found = read_agents((at, edit buffer) => read_from(typed, at, edit buffer), split)
+  expect listing(found) == listing(expected)
+  expect listing(network.read_agents(typed)) == listing(expected)
+
+  // A market goes to that district alone, in any spelling.
+  drawn = districts.keys()
+  chosen = rng.below(drawn.size)
+  found.read_markets("district,day\n{with_any_capitals(edit rng, names[drawn[chosen]])},friday\n")
+  for at, district in found.districts { expect (district.weekly_markets != 0) == (at == chosen) }
+}
+
 // These agents fill two stripes and begin a third.
 test "a repeated day is noticed in any stripe, whichever cores read its rows" {
   stands = network_of(1030)
