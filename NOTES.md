@@ -16,8 +16,6 @@
   from its first usable day. So where the middle agent's demand is 200, one that sells out of 10 drops
   from 200 to 13, and may never get a second bundle. Keeping the 200 until it has returns would flood
   every tiny stand that always sells out.
-- **Are `Sitapur` and `sitapur` one district?** No, and likewise for vans and ids. Any new spelling in
-  agents.csv makes a new van, or a district with no market days. The alternative is to ignore case.
 
 ## Rules that must always hold
 1. The copies on the vans plus the reserve equal the print run exactly, and every agent gets whole

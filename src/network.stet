@@ -19,6 +19,7 @@ pub type Network {
   pub readonly vans: List<Text>,
   pub readonly ids: Index,
   names: List<Labels>,
+  district_keys: Index,
   market_weekdays: List<u8>,
 }
   claim @market_weekdays.size == @agents.size and @ids.labels.count() == @agents.size
@@ -48,27 +49,34 @@ fn required_name(rows: Sheet, column: Int, what: Str) -> Text {
   name
 }
 
-// The districts or the vans. Working out a name is slow, so `positions` has the answer for each
-// of the `spellings` that have been seen.
-type Roll { names: Index = Index(), spellings: Index = Index(), positions: List<u32> = [] }
+// Two names of a district or a van are the same if their keys are.
+fn key_of(name: Str) -> Text { name.lower_ascii() }
+
+// The districts or the vans. `names` has the first spelling of each of the `keys`. Working out a
+// name is slow, so `positions` has the answer for each of the `spellings` that have been seen.
+type Roll {
+  names: List<Text> = [],
+  keys: Index = Index(),
+  spellings: Index = Index(),
+  positions: List<u32> = [],
+}
+
+// Returns the name's position, which is the next one if it's new.
+fn Roll.add(edit self, name: Str) -> u32 {
+  at = @keys.add(key_of(name))
+  if at == @names.size { @names.push(name) }
+  u32(at)
+}
 
 fn Roll.position_of(edit self, rows: Sheet, column: Int, what: Str) -> u32 {
   spelling = @spellings.add(rows.cell(column))
-  if spelling == @positions.size {
-    @positions.push(u32(@names.add(required_name(rows, column, what))))
-  }
+  if spelling == @positions.size { @positions.push(@add(required_name(rows, column, what))) }
 
   @positions[spelling]
 }
 
-fn Roll.list(self) -> List<Text> {
-  List.filled_by(@names.labels.count(), at => "{@names.labels.at(at)}")
-}
-
 // Adds the other's names, and returns their positions here.
-fn Roll.join(edit self, other: Roll) -> List<u32> {
-  other.list().map(name => u32(@names.add(name)))
-}
+fn Roll.join(edit self, other: Roll) -> List<u32> { other.names.map(name => @add(name)) }
 
 // The agents in some consecutive rows of agents.csv.
 pub type Roster {
@@ -131,10 +139,11 @@ pub fn Network.new(take rosters: List<Roster>) -> Network {
   market_weekdays = List.filled(agents.size, u8(0))
   Network {
     agents,
-    districts: districts.list().map(name => District { name }),
-    vans: vans.list(),
+    districts: districts.names.map(name => District { name }),
+    vans: vans.names,
     ids,
     names,
+    district_keys: districts.keys,
     market_weekdays,
   }
 }
@@ -151,7 +160,7 @@ pub fn Network.read_markets(edit self, text: Str) {
   (district_column, day_column) = (rows.column("district"), rows.column("day"))
   while rows.next() {
     name = required_name(rows, district_column, "district")
-    at = districts.find_where(district => district.name == name)
+    at = @district_keys.find(key_of(name))
       else fail rows.mistake("no agent is in district \"{name}\"")
 
     day = rows.cell(day_column)
