@@ -1,21 +1,13 @@
 # Notes
 
 ## Open questions about the spec
-- **What if the print run less the reserve isn't a whole number of bundles?** "The stated reserve" is
-  taken to be the one that the user states, so it's never adjusted. The command refuses, and names the
-  nearest reserves that work. The reserve itself may be loose copies.
-- **How do the books show that a van never arrived?** The spec gives no format. Here the day's row
-  says `no` under `arrived`, or has 0 delivered, or is left out.
-- **Which average is demand never below?** It's taken to be the average for the same kind of day. The
-  `average_sold` that's printed is over both kinds, so it can be above an agent's ordinary demand.
-- **Is every agent owed a bundle?** The spec says that bundles go where they're most likely to sell, so
-  an agent can get none. It still appears on its van's list, with 0. A shortage falls on small stands
-  first: of 800 copies for demands of 1,000 and 30, the large one gets all. The alternative is a
-  minimum for each agent.
-- **Should a new agent that sells out keep its district's demand?** It doesn't: its own books take over
-  from its first usable day. So where the middle agent's demand is 200, one that sells out of 10 drops
-  from 200 to 13, and may never get a second bundle. Keeping the 200 until it has returns would flood
-  every tiny stand that always sells out.
+- **Should a stand that has stopped selling get a warning?** It gets none, since its days of no sales
+  are shut days until they're half of its days. One that sold 100 for 30 days, and then nothing for 29,
+  is still put at 100. The alternative is to warn when its latest days were all shut.
+- **Should uneven fairs raise the ordinary demand?** They can, since the two kinds of day share one
+  spread in the fit. A stand that sold out of 50 on fourteen ordinary days is put at 65 after a fair of
+  300, but at 113 after fairs of 300 and 60. It does get `uneven sales`. The alternative is a spread for
+  each kind of day.
 
 ## Rules that must always hold
 1. The copies on the vans plus the reserve equal the print run exactly, and every agent gets whole
@@ -31,24 +23,33 @@
    who is in the lanes beside it.
 6. The quick readers find just what the plain ones do, on any number of cores, or else leave the books
    to them.
-7. Books that can't be right are refused, with the place of the mistake, and no list is printed.
+7. Books that can't be right are refused, with the place of the mistake, and no list is printed. For a
+   repeated day, the place is its agent and date.
 
 ## Other rules
+- If the print run less the reserve isn't whole bundles, the command refuses, and names the nearest
+  reserves that work. The reserve is never adjusted, and may itself be loose copies.
+- A day with 0 delivered, or with no row, counts as one that's marked `no` under `arrived`.
+- `average_sold` is over both kinds of day, so it can be above an agent's ordinary demand.
+- An agent may get no bundle, and is still on its van's list, with 0. A shortage falls on small stands
+  first: of 800 copies for demands of 1,000 and 30, the large one gets all.
 - If an agent never had returns on a kind of day, its sales give no upper limit. The fit adds one
   imaginary day on which it sold a quarter more than its largest sellout, and the output says "always
-  sold out".
+  sold out", unless another warning replaces that.
 - An agent that has days of only one kind has that demand on both.
-- An agent with no usable day gets the demand of its district's middle agent, or failing that, of the
+- An agent with no counted day gets the demand of its district's middle agent, or failing that, of the
   middle one of all, and the output says "no history". If no agent has one, the books are refused.
+- A new agent's own books take over from its first counted day. So where the middle agent's demand is
+  200, one that sells out of 10 drops from 200 to 13.
 - A fit that's still moving after 100,000 rounds is used as it is, and the output says "did not settle".
 - Bundles that are equally likely to sell go first to the one that's lowest against its agent's demand,
   measured in spreads, and then in the order of agents.csv.
-- One more sellout can lower an estimate by a few percent, because it can narrow the spread.
+- Any further sellout can lower an estimate by a few percent, because it can narrow the spread. The
+  seventh ordinary one can lower it by much more (rule 2).
 - Spaces around a cell, including no-break ones, are ignored. The two ways to type a nukta are the same
   id, district or van, which is printed in NFC.
 - Thursday may be गुरुवार, गुरूवार, बृहस्पतिवार or वीरवार, and Sunday रविवार or इतवार.
 - A heading may be repeated unless its column is read.
-- A day that's entered twice is reported by its agent and date, and not by its line.
 - `--date` only decides which districts have a market. Rows on or after it count like any other.
 - On a row whose van never arrived, `delivered` and `returned` aren't read.
 - An agent or a district that isn't in agents.csv is refused, since it's likely a typing mistake. When
