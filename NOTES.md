@@ -1,13 +1,7 @@
 # Notes
 
 ## Open questions about the spec
-- **Should a stand that has stopped selling get a warning?** It gets none, since its days of no sales
-  are shut days until they're half of its days. One that sold 100 for 30 days, and then nothing for 29,
-  is still put at 100. The alternative is to warn when its latest days were all shut.
-- **Should uneven fairs raise the ordinary demand?** They can, since the two kinds of day share one
-  spread in the fit. A stand that sold out of 50 on fourteen ordinary days is put at 65 after a fair of
-  300, but at 113 after fairs of 300 and 60. It does get `uneven sales`. The alternative is a spread for
-  each kind of day.
+None.
 
 ## Rules that must always hold
 1. The copies on the vans plus the reserve equal the print run exactly, and every agent gets whole
@@ -18,21 +12,35 @@
    has fewer than seven counted ordinary days, all sellouts. From seven on, the ordinary fit stands.
 3. A day when the van never arrived doesn't count against an agent, whatever the books say of it. Like
    it, a shut day (README.md says which those are) changes no figure and no list.
-4. No bundle goes to one agent when it would sell better at another.
+4. No bundle could move to another agent, within the limits, and sell better there.
 5. The fast code hands out the same bundles as a plain version, and an agent's fit doesn't depend on
    who is in the lanes beside it.
 6. The quick readers find just what the plain ones do, on any number of cores, or else leave the books
    to them.
 7. Books that can't be right are refused, with the place of the mistake, and no list is printed. For a
    repeated day, the place is its agent and date.
+8. No list puts an agent outside its limits or overloads a van. Limits are refused as unmeetable only
+   when no such list exists.
+9. Limits change no estimate.
 
 ## Other rules
 - If the print run less the reserve isn't whole bundles, the command refuses, and names the nearest
-  reserves that work. The reserve is never adjusted, and may itself be loose copies.
+  reserves that make it so. That comes before the books are read, so the limits may still rule those
+  out. The reserve is never adjusted, and may itself be loose copies.
+- Every row of limits.csv and vans.csv is checked, whatever dates it covers. A mistake in any of the
+  books is reported ahead of limits that can't be met.
+- An empty limits.csv or vans.csv isn't an absent one: it needs its header. Nor is a link to nothing.
+- A maximum of less than a bundle rounds to 0, and the line says `(maximum)` and not `(closed)`. A van
+  with room for less than a bundle is `(full)`, even if it's empty.
 - A day with 0 delivered, or with no row, counts as one that's marked `no` under `arrived`.
 - `average_sold` is over both kinds of day, so it can be above an agent's ordinary demand.
-- An agent may get no bundle, and is still on its van's list, with 0. A shortage falls on small stands
-  first: of 800 copies for demands of 1,000 and 30, the large one gets all.
+- An agent with no minimum may get no bundle, and is still on its van's list, with 0. A shortage falls
+  on small stands first: of 800 copies for demands of 1,000 and 30, the large one gets all.
+- A stand that stops selling gets no warning, and keeps its demand until half its days are empty. Close
+  it in limits.csv.
+- The two kinds of day share one spread, so uneven fairs can raise the ordinary demand. A stand that
+  sold out of 50 on fourteen ordinary days is put at 65 after a fair of 300, but at 113 after fairs of
+  300 and 60.
 - If an agent never had returns on a kind of day, its sales give no upper limit. The fit adds one
   imaginary day on which it sold a quarter more than its largest sellout, and the output says "always
   sold out", unless another warning replaces that.
@@ -50,8 +58,9 @@
   id, district or van, which is printed in NFC.
 - Thursday may be गुरुवार, गुरूवार, बृहस्पतिवार or वीरवार, and Sunday रविवार or इतवार.
 - A heading may be repeated unless its column is read.
-- `--date` only decides which districts have a market. Rows on or after it count like any other.
+- `--date` only decides which districts have a market, and which limits hold. Deliveries on or after it
+  count like any other.
 - On a row whose van never arrived, `delivered` and `returned` aren't read.
 - An agent or a district that isn't in agents.csv is refused, since it's likely a typing mistake. When
-  an agent closes, remove its rows from deliveries.csv too.
+  an agent is taken out of it, remove its rows from deliveries.csv and limits.csv too.
 - A number of copies is written in the digits 0 to 9, and is at most 1,000,000,000.
