@@ -1,7 +1,6 @@
 // Reads deliveries.csv, which has a row for each agent on each day.
 import time { Date }
-import unicode
-import ./history { Copies, Delivery, History }
+import ./history { Delivery, History }
 import ./network { Network }
 import ./sheet { Mistake, Sheet }
 
@@ -26,12 +25,6 @@ pub fn has_usual_columns(header: Str) -> Bool {
     and rows.width() == 5
 }
 
-fn read_copies(rows: Sheet, column: Int) -> Copies {
-  cell = rows.cell(column)
-  if cell.parse_digits(10) is some(number) and Copies.of(number) is some(copies) { return copies }
-  fail rows.mistake("\"{cell}\" isn't a number of copies from 0 to {history.max_copies}")
-}
-
 fn read_has_arrived(rows: Sheet, column: Int) -> Bool {
   cell = rows.cell(column)
   if cell.is_empty() or cell.equals_no_case_ascii("yes") { return true }
@@ -54,9 +47,9 @@ fn read_delivery(rows: Sheet, columns: Columns) -> Delivery {
     return Delivery { delivered: 0, returned: none, has_arrived }
   }
 
-  delivered = read_copies(rows, columns.delivered)
+  delivered = rows.copies(columns.delivered)
   if rows.cell(columns.returned).is_empty() { return Delivery { delivered, returned: none } }
-  returned = read_copies(rows, columns.returned)
+  returned = rows.copies(columns.returned)
   if returned > delivered {
     fail rows.mistake("{returned} copies were returned, but only {delivered} were delivered")
   }
@@ -74,10 +67,7 @@ fn read_entry(rows: Sheet, columns: Columns, network: Network) -> Entry {
       and result.delivery == delivery
   }
 
-  (id, day) = (rows.cell(columns.agent), rows.cell(columns.date))
-  agent = (network.find_agent(id) else network.find_agent(unicode.nfc(id)))
-    else fail rows.mistake("agent \"{id}\" isn't in agents.csv")
-  date = Date.parse(day) else fail rows.mistake("\"{day}\" isn't a date such as 2027-01-31")
+  (agent, date) = (network.agent_in(rows, columns.agent), rows.date(columns.date))
   Entry { agent, date, delivery: read_delivery(rows, columns) }
 }
 

@@ -192,6 +192,13 @@ pub fn Network.name(self, agent: Int) -> Str {
 // The ids are kept in NFC, and this only finds that spelling.
 pub fn Network.find_agent(self, id: [u8]) -> Int? { @ids.find(id) }
 
+// The agent that a cell names.
+pub fn Network.agent_in(self, rows: Sheet, column: Int) -> Int {
+  id = rows.cell(column)
+  (@find_agent(id) else @find_agent(unicode.nfc(id)))
+    else fail rows.mistake("agent \"{id}\" isn't in agents.csv")
+}
+
 fn weekday_bit(date: Date) -> u8 { u8(1) << (date.weekday() - 1) }
 
 fn District.has_market(self, date: Date) -> Bool {

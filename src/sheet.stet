@@ -1,6 +1,8 @@
 // Reads a CSV file by its column names, and says where a mistake is.
 import csv
+import time { Date }
 import unicode
+import ./history { Copies }
 
 pub data Mistake { line: Int?, message: Text }
 
@@ -52,6 +54,17 @@ pub fn Sheet.next(edit self) -> Bool {
 }
 
 pub fn Sheet.cell(self, column: Int) -> Str { unicode.trim(@reader.row[column]) }
+
+pub fn Sheet.copies(self, column: Int) -> Copies {
+  cell = @cell(column)
+  if cell.parse_digits(10) is some(number) and Copies.of(number) is some(copies) { return copies }
+  fail @mistake("\"{cell}\" isn't a number of copies from 0 to {history.max_copies}")
+}
+
+pub fn Sheet.date(self, column: Int) -> Date {
+  cell = @cell(column)
+  Date.parse(cell) else fail @mistake("\"{cell}\" isn't a date such as 2027-01-31")
+}
 
 pub fn Sheet.mistake(self, take message: Text) -> Mistake {
   Mistake { line: @reader.line, message }
