@@ -1,0 +1,41 @@
+// What's been promised to each agent, as limits.csv has it.
+import time { Date }
+import ./history { Copies }
+import ./network { Network }
+import ./sheet { Sheet }
+
+// An agent's limits on one date, in copies.
+pub data Limit { minimum: Copies = 0, maximum: Copies? = none }
+
+fn optional_date(rows: Sheet, column: Int) -> Date? {
+  if rows.cell(column).is_empty() { none } else { rows.date(column) }
+}
+
+fn optional_copies(rows: Sheet, column: Int) -> Copies? {
+  if rows.cell(column).is_empty() { none } else { rows.copies(column) }
+}
+
+// Returns each of the network's agents' limits on that date. Rows for other dates are checked too.
+pub fn read_limits(text: Str, network: Network, date: Date) -> List<Limit> {
+  var rows = Sheet(text), limits = List.filled(network.agents.size, Limit {})
+  agent_column = rows.column("agent")
+  (from_column, to_column) = (rows.column("from"), rows.column("to"))
+  (minimum_column, maximum_column) = (rows.column("minimum"), rows.column("maximum"))
+  while rows.next() {
+    agent = network.agent_in(rows, agent_column)
+    (from, to) = (optional_date(rows, from_column), optional_date(rows, to_column))
+    if from is some(first) and to is some(last) and first > last {
+      fail rows.mistake("from is {first}, which is after to, {last}")
+    }
+
+    minimum = optional_copies(rows, minimum_column) else 0
+    maximum = optional_copies(rows, maximum_column)
+    if maximum is some(most) and minimum > most {
+      fail rows.mistake("the minimum of {minimum} is above the maximum of {most}")
+    }
+
+    if (from else date) <= date <= (to else date) { limits[agent] = Limit { minimum, maximum } }
+  }
+
+  limits
+}
