@@ -7,6 +7,10 @@ import ./sheet { Sheet }
 // An agent's limits on one date, in copies.
 pub data Limit { minimum: Copies = 0, maximum: Copies? = none }
 
+pub spec fn Limit.allows(self, copies: Int) -> Bool {
+  @minimum <= copies and if @maximum is some(most) { copies <= most }
+}
+
 fn optional_date(rows: Sheet, column: Int) -> Date? {
   if rows.cell(column).is_empty() { none } else { rows.date(column) }
 }

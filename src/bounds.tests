@@ -1,0 +1,18 @@
+test "a minimum is rounded up, and a maximum down" {
+  expect quota_of(Limit { minimum: 26, maximum: 99 }, 25) == Quota { least: 2, most: 3 }
+  expect quota_of(Limit { minimum: 25, maximum: 100 }, 25) == Quota { least: 1, most: 4 }
+  expect quota_of(Limit { maximum: 24 }, 25) == Quota { least: 0, most: 0 }
+}
+
+test "limits that can't be met are refused for the first reason that applies" {
+  (run, narrow) = (PrintRun(107, 7, 25), Limit { minimum: 30, maximum: 40 })
+  expect Bounds([Limit { minimum: 500 }, narrow, narrow], run) fails :no_bundles_fit(1)
+  expect Bounds([Limit { minimum: 51 }, Limit { minimum: 26 }], run) fails :run_too_small(125)
+  expect Bounds([Limit { maximum: 74 }, Limit { maximum: 49 }], run) fails :run_too_large(32)
+}
+
+test "the largest minimum isn't taken to be above a blank maximum" {
+  expect Bounds([Limit { minimum: history.max_copies }], PrintRun(9, 0, 3)) fails :run_too_small(
+    1_000_000_002
+  )
+}
