@@ -5,6 +5,7 @@ import math
 import parallel
 import ./bell
 import ./bids { Bid, Ranking, beats }
+import ./bounds { Bounds, Quota, can_share, is_within }
 import ./fit { Curve }
 import ./history { Copies }
 
@@ -64,37 +65,40 @@ fn next_bid(curve: Curve, agent: Int, held: Copies, bundle_size: BundleSize) -> 
   }
 }
 
-// How many of an agent's bundles have their middles below this risk.
-inline fn bundles_below(curve: Curve, risk: F64, per_bundle: F64) -> F64 {
+// How many of an agent's bundles have their middles below this risk, as far as its quota allows.
+inline fn bundles_below(curve: Curve, quota: Quota, risk: F64, per_bundle: F64) -> F64 {
   count = ((curve.mean + risk * curve.spread) * per_bundle + 0.5).floor()
-  if count > 0.0 { count } else { 0.0 }
+  capped = if count < F64(quota.most) { count } else { F64(quota.most) }
+  if capped > F64(quota.least) { capped } else { F64(quota.least) }
 }
 
-simd fn total_below(curves: [Curve], risk: F64, per_bundle: F64) -> F64 {
+simd fn total_below(curves: [Curve], quotas: [Quota], risk: F64, per_bundle: F64) -> F64 {
   var totals = [0.0; 8]
   for group in 0..curves.size / 8 {
-    some_curves = curves[group * 8..][..8]
-    for k in 0..8 { totals[k] += bundles_below(some_curves[k], risk, per_bundle) }
+    (some_curves, some_quotas) = (curves[group * 8..][..8], quotas[group * 8..][..8])
+    for k in 0..8 {
+      totals[k] += bundles_below(some_curves[k], some_quotas[k], risk, per_bundle)
+    }
   }
 
-  for k, curve in curves.last_items(curves.size % 8) {
-    totals[k] += bundles_below(curve, risk, per_bundle)
+  for at in curves.size.round_down(8)..curves.size {
+    totals[at % 8] += bundles_below(curves[at], quotas[at], risk, per_bundle)
   }
 
   math.sum(totals)
 }
 
 // About the highest risk that there are enough bundles for. A bundle's risk nearly decides its
-// sales.
-fn risk_covered(curves: [Curve], bundles: F64, per_bundle: F64) -> F64 {
+// sales. The search ends because the minimums fit in the run, and the maximums can take it.
+fn risk_covered(curves: [Curve], quotas: [Quota], bundles: F64, per_bundle: F64) -> F64 {
   var low = -1.0, high = 1.0
-  while total_below(curves, low, per_bundle) > bundles { (low, high) = (2.0 * low, low) }
-  while total_below(curves, high, per_bundle) <= bundles { (low, high) = (high, 2.0 * high) }
+  while total_below(curves, quotas, low, per_bundle) > bundles { (low, high) = (2.0 * low, low) }
+  while total_below(curves, quotas, high, per_bundle) < bundles { (low, high) = (high, 2.0 * high) }
 
   // Handing out a few bundles singly is quicker than another pass.
   for _ in 0..64 {
     middle = (low + high) / 2.0
-    spare = bundles - total_below(curves, middle, per_bundle)
+    spare = bundles - total_below(curves, quotas, middle, per_bundle)
     if spare < 0.0 { high = middle } else { low = middle }
     if 0.0 <= spare <= F64(curves.size / 256) { break }
   }
@@ -106,27 +110,35 @@ fn risk_covered(curves: [Curve], bundles: F64, per_bundle: F64) -> F64 {
 // an earlier one. Only handing them out in order then gives a definite answer.
 const widest_spread = 1e5
 
-// Gives out at most the whole run, and nearly as it should be.
-fn first_guess(curves: [Curve], run: PrintRun) -> List<Int> {
-  require not curves.is_empty()
-  claim result.size == curves.size and result.all(bundles => bundles >= 0)
-  claim result.sum() <= run.bundles
+// Gives out the minimums and at most the whole run, and nearly as it should be.
+fn first_guess(curves: [Curve], quotas: [Quota], run: PrintRun) -> List<Int> {
+  proved require curves.size == quotas.size and can_share(quotas, run.bundles)
+  claim is_within(quotas, result) and result.sum() <= run.bundles
 
-  var held = List.filled(curves.size, 0), left: Int = run.bundles
+  var held = quotas.map(quota => Int(quota.least))
   per_bundle = 1.0 / F64(run.bundle_size)
   if curves.any(curve => curve.spread * per_bundle > widest_spread) { return held }
-  risk = risk_covered(curves, F64(run.bundles), per_bundle)
-  for agent, curve in curves {
-    held[agent] = bundles_below(curve, risk, per_bundle).to_int_clamped(0, left)
-    left -= held[agent]
+  risk = risk_covered(curves, quotas, F64(run.bundles), per_bundle)
+  var left = run.bundles - held.sum()
+  for agent, quota in quotas {
+    wanted = bundles_below(curves[agent], quota, risk, per_bundle) - F64(quota.least)
+    extra = wanted.to_int_clamped(0, min(left, quota.most - quota.least))
+    held[agent] += extra
+    left -= extra
   }
 
   held
 }
 
-// The bid that won an agent its last bundle. If it has none, no bid beats this.
-fn last_bid(curve: Curve, agent: Int, held: Copies, bundle_size: BundleSize) -> Bid {
-  if held == 0 { return Bid { sales: Int.max_value(), risk: 0, agent } }
+// An agent's bid for one more bundle. If it's at its maximum, any real bid beats this.
+fn offer(curve: Curve, quota: Quota, agent: Int, held: Copies, bundle_size: BundleSize) -> Bid {
+  if held >= quota.most { return Bid { sales: Int.min_value(), risk: 0, agent } }
+  next_bid(curve, agent, held, bundle_size)
+}
+
+// The bid that won an agent its last bundle. If it has just its minimum, no bid beats this.
+fn last_bid(curve: Curve, quota: Quota, agent: Int, held: Copies, bundle_size: BundleSize) -> Bid {
+  if held <= quota.least { return Bid { sales: Int.max_value(), risk: 0, agent } }
   next_bid(curve, agent, held - 1, bundle_size)
 }
 
@@ -135,7 +147,7 @@ spec fn bid(curves: [Curve], run: PrintRun, agent: Int, held: Int) -> Bid {
   opaque
 
   require 0 <= agent < curves.size, 0 <= held <= run.bundles
-  claim result.agent == agent and result.sales < Int.max_value()
+  claim result.agent == agent and Int.min_value() < result.sales < Int.max_value()
 
   next_bid(curves[agent], agent, held, run.bundle_size)
 }
@@ -152,50 +164,56 @@ pub spec fn bids_fall(curves: [Curve], run: PrintRun) -> Bool {
   }
 }
 
-spec fn is_division(curves: [Curve], run: PrintRun, held: [Int]) -> Bool {
-  held.size == curves.size and every bundles in held { 0 <= bundles <= run.bundles }
+spec fn is_division(curves: [Curve], quotas: [Quota], run: PrintRun, held: [Int]) -> Bool {
+  held.size == curves.size
+    and is_within(quotas, held)
+    and every bundles in held { 0 <= bundles <= run.bundles }
 }
 
-spec fn winning_bid(curves: [Curve], run: PrintRun, agent: Int, held: Int) -> Bid {
-  require 0 <= agent < curves.size, 0 <= held <= run.bundles
+// Whether the giver has more than its minimum, and the taker has less than its maximum and bids
+// more than the giver did for its last bundle.
+spec fn outbids(
+  curves: [Curve],
+  quotas: [Quota],
+  run: PrintRun,
+  held: [Int],
+  taker: Int,
+  giver: Int,
+) -> Bool {
+  require is_division(curves, quotas, run, held), 0 <= taker < held.size, 0 <= giver < held.size
 
-  if held == 0 { return Bid { sales: Int.max_value(), risk: 0, agent } }
-  bid(curves, run, agent, held - 1)
+  held[giver] > quotas[giver].least
+    and held[taker] < quotas[taker].most
+    and beats(bid(curves, run, taker, held[taker]), bid(curves, run, giver, held[giver] - 1))
 }
 
-// Nobody outbids anybody for the last bundle that it got.
-spec fn is_settled(curves: [Curve], run: PrintRun, held: [Int]) -> Bool {
-  is_division(curves, run, held) and every giver in 0..held.size {
-    every taker in 0..held.size {
-      not beats(bid(curves, run, taker, held[taker]), winning_bid(curves, run, giver, held[giver]))
-    }
+// Nobody outbids anybody.
+spec fn is_settled(curves: [Curve], quotas: [Quota], run: PrintRun, held: [Int]) -> Bool {
+  is_division(curves, quotas, run, held) and every giver in 0..held.size {
+    every taker in 0..held.size { not outbids(curves, quotas, run, held, taker, giver) }
   }
 }
 
-// The plain version: each bundle in turn goes to the best bid.
-pub fn one_at_a_time(curves: [Curve], run: PrintRun) -> List<Int> {
-  require not curves.is_empty()
-  claim result.sum() == run.bundles
-  claim if bids_fall(curves, run) { is_settled(curves, run, result) }
+// The plain version: after the minimums, each bundle in turn goes to the best bid that can take it.
+pub fn one_at_a_time(curves: [Curve], bounds: Bounds) -> List<Int> {
+  require curves.size == bounds.quotas.size
+  claim result.sum() == bounds.run.bundles
+  claim if bids_fall(curves, bounds.run) { is_settled(curves, bounds.quotas, bounds.run, result) }
 
-  var held = List.filled(curves.size, 0)
-  for given in 0..run.bundles {
-    invariant every bundles in held { 0 <= bundles <= given }
-
+  (quotas, run) = (bounds.quotas, bounds.run)
+  var held = quotas.map(quota => Int(quota.least))
+  for _ in held.sum()..run.bundles {
     // Each bundle goes for less than the one before, so none is ever worth moving.
-    invariant if bids_fall(curves, run) { is_settled(curves, run, held) }
+    invariant if bids_fall(curves, run) { is_settled(curves, quotas, run, held) }
 
-    var best = next_bid(curves[0], 0, held[0], run.bundle_size)
+    var best: Bid? = none
     for agent, curve in curves {
-      invariant 0 <= best.agent < curves.size
-        and best == bid(curves, run, best.agent, held[best.agent])
-      invariant every at in 0..agent { not beats(bid(curves, run, at, held[at]), best) }
-
+      if held[agent] == quotas[agent].most { continue }
       next = next_bid(curve, agent, held[agent], run.bundle_size)
-      if beats(next, best) { best = next }
+      if beats(next, best else next) or best is none { best = next }
     }
 
-    held[best.agent] += 1
+    held[best?.agent else panic("the agents can take the whole run")] += 1
   }
 
   held
@@ -206,38 +224,46 @@ pub fn sales_of_bundle(curve: Curve, held: Copies, size: BundleSize) -> Int {
   rounded(1e6 * expected_sales(curve, held * size, (held + 1) * size))
 }
 
-// Returns each agent's bundles. Each bundle goes where most of it should sell. An agent's later
-// bundles never sell better than its earlier ones, so no other division is expected to sell more.
-pub fn allocate(curves: [Curve], run: PrintRun) -> List<Int> {
-  require not curves.is_empty()
-  claim result.size == curves.size and result.all(bundles => bundles >= 0)
-  claim result.sum() * run.bundle_size + run.reserve == run.copies
-  claim if bids_fall(curves, run) { result == one_at_a_time(curves, run) }
+// Returns each agent's bundles. Each bundle above the minimums goes where most of it should sell.
+// An agent's later bundles never sell better than its earlier ones, so no other division that's
+// within the bounds is expected to sell more.
+pub fn allocate(curves: [Curve], bounds: Bounds) -> List<Int> {
+  require curves.size == bounds.quotas.size
 
-  // No bundle that an agent gets would sell better as an extra one anywhere else.
+  spec run = bounds.run
+  claim bounds.allows(result) and result.all(bundles => bundles >= 0)
+  claim result.sum() * run.bundle_size + run.reserve == run.copies
+  claim if bids_fall(curves, run) { result == one_at_a_time(curves, bounds) }
+
+  // No bundle above a minimum would sell better as an extra one anywhere that it may go.
   claim if bids_fall(curves, run) {
     every giver, count in result {
-      every bundle in 0..count {
+      every bundle in bounds.quotas[giver].least..count {
         every taker, other in result {
-          sales_of_bundle(curves[taker], other, run.bundle_size)
-            <= sales_of_bundle(curves[giver], bundle, run.bundle_size)
+          if other < bounds.quotas[taker].most {
+            sales_of_bundle(curves[taker], other, run.bundle_size)
+              <= sales_of_bundle(curves[giver], bundle, run.bundle_size)
+          }
         }
       }
     }
   }
 
-  held = trade(curves, run, first_guess(curves, run))
+  quotas = bounds.quotas
+  held = trade(curves, quotas, bounds.run, first_guess(curves, quotas, bounds.run))
   proof if bids_fall(curves, run) {
-    only_one_is_settled(curves, run, held, one_at_a_time(curves, run))
+    only_one_is_settled(curves, quotas, run, held, one_at_a_time(curves, bounds))
     prove every giver, count in held {
-      every bundle in 0..count {
+      every bundle in quotas[giver].least..count {
         every taker, other in held {
-          sales_of_bundle(curves[taker], other, run.bundle_size)
-            <= sales_of_bundle(curves[giver], bundle, run.bundle_size)
+          if other < quotas[taker].most {
+            sales_of_bundle(curves[taker], other, run.bundle_size)
+              <= sales_of_bundle(curves[giver], bundle, run.bundle_size)
+          }
         }
       }
     } by {
-      sells_no_better(curves, run, held, giver, bundle, taker)
+      sells_no_better(curves, quotas, run, held, giver, bundle, taker)
     }
   }
 
@@ -245,17 +271,17 @@ pub fn allocate(curves: [Curve], run: PrintRun) -> List<Int> {
 }
 
 // Gives out the rest of the run, and moves the bundles that the guess put in the wrong place.
-fn trade(curves: [Curve], run: PrintRun, take held: List<Int>) -> List<Int> {
-  proved require held.size == curves.size and held.all(bundles => bundles >= 0)
-  proved require held.sum() <= run.bundles
-  claim is_division(curves, run, result) and result.sum() == run.bundles
-  claim if bids_fall(curves, run) { is_settled(curves, run, result) }
+fn trade(curves: [Curve], quotas: [Quota], run: PrintRun, take held: List<Int>) -> List<Int> {
+  proved require curves.size == quotas.size and can_share(quotas, run.bundles)
+  proved require is_within(quotas, held) and held.sum() <= run.bundles
+  claim is_division(curves, quotas, run, result) and result.sum() == run.bundles
+  claim if bids_fall(curves, run) { is_settled(curves, quotas, run, result) }
 
   spec guess = held
-  size = run.bundle_size
-  next_bids = parallel.filled_by(curves.size, at => next_bid(curves[at], at, held[at], size))
-  last_bids = parallel.filled_by(curves.size, at => last_bid(curves[at], at, held[at], size))
-  proof trading_begins(curves, run, guess, next_bids, last_bids)
+  (count, size) = (curves.size, run.bundle_size)
+  next_bids = parallel.filled_by(count, at => offer(curves[at], quotas[at], at, held[at], size))
+  last_bids = parallel.filled_by(count, at => last_bid(curves[at], quotas[at], at, held[at], size))
+  proof trading_begins(curves, quotas, run, guess, next_bids, last_bids)
   var takers = Ranking(next_bids, :best_first), givers = Ranking(last_bids, :worst_first)
 
   // The best bid gets a bundle that's left over, or else the worst bid's. The takers' bids only get
@@ -264,34 +290,34 @@ fn trade(curves: [Curve], run: PrintRun, take held: List<Int>) -> List<Int> {
   loop {
     invariant left >= 0 and held.sum() + left == run.bundles
     invariant takers.bids.size == curves.size and givers.bids.size == curves.size
-    invariant held.size == curves.size and held.all(bundles => bundles >= 0)
+    invariant is_within(quotas, held)
 
     invariant if bids_fall(curves, run) {
-      is_trading(curves, run, guess, held, takers.bids, givers.bids)
+      is_trading(curves, quotas, run, guess, held, takers.bids, givers.bids)
     }
 
     best = takers.first()
     taker = best.agent
     if left > 0 {
       proof if bids_fall(curves, run) {
-        spare_bundle_is_taken(curves, run, guess, held, takers.bids, givers.bids, taker)
+        spare_bundle_is_taken(curves, quotas, run, guess, held, takers.bids, givers.bids, taker)
       }
 
       left -= 1
     } else {
       worst = givers.first()
       giver = worst.agent
-      if held[giver] == 0 or not beats(best, worst) { return held }
+      if not beats(best, worst) { return held }
 
       proof if bids_fall(curves, run) {
-        bundle_is_traded(curves, run, guess, held, takers.bids, givers.bids, taker, giver)
+        bundle_is_traded(curves, quotas, run, guess, held, takers.bids, givers.bids, taker, giver)
       }
 
       held[giver] -= 1
-      givers.replace_first(last_bid(curves[giver], giver, held[giver], size))
+      givers.replace_first(last_bid(curves[giver], quotas[giver], giver, held[giver], size))
     }
 
     held[taker] += 1
-    takers.replace_first(next_bid(curves[taker], taker, held[taker], size))
+    takers.replace_first(offer(curves[taker], quotas[taker], taker, held[taker], size))
   }
 }

@@ -1,4 +1,6 @@
 import random
+import ./bounds { Unmet }
+import ./limits { Limit }
 import ./plain
 
 fn curve(mean: F64, spread: F64) -> Curve { Curve { mean, spread } }
@@ -9,6 +11,10 @@ type SmallBundle = Int where 1 <= it <= 50
 
 fn curves_of(stands: [Stand]) -> List<Curve> {
   stands.map(stand => curve(F64(stand.mean), 0.5 + F64(stand.spread) / 8.0))
+}
+
+fn allocate_freely(curves: [Curve], run: PrintRun) -> List<Int> {
+  allocate(curves, Bounds(plain.no_limits(curves.size), run))
 }
 
 test "a run has to make whole bundles" {
@@ -31,15 +37,15 @@ test "the heap hands out the same bundles as the plain version" (
   size: SmallBundle,
   reserve: u8,
 ) {
-  curves = curves_of(stands)
+  (curves, limits) = (curves_of(stands), plain.no_limits(stands.size))
   run = PrintRun(bundles * size + reserve, reserve, size)
-  expect allocate(curves, run) == plain.hand_out(curves, bundles, size)
-  expect allocate(curves, run) == one_at_a_time(curves, run)
+  expect allocate_freely(curves, run) == plain.hand_out(curves, limits, bundles, size)
+  expect allocate_freely(curves, run) == one_at_a_time(curves, Bounds(limits, run))
 }
 
 test "no bundle would sell better elsewhere" (stands: Stands, bundles: u8, size: SmallBundle) {
   curves = curves_of(stands)
-  held = allocate(curves, PrintRun(bundles * size, 0, size))
+  held = allocate_freely(curves, PrintRun(bundles * size, 0, size))
   for giver, count in held {
     if count == 0 { continue }
     lost = expected_sales(curves[giver], (count - 1) * size, count * size)
@@ -50,13 +56,41 @@ test "no bundle would sell better elsewhere" (stands: Stands, bundles: u8, size:
 }
 
 test "a small, steady stand beats a large one's long shot" {
-  expect allocate([curve(100.0, 30.0), curve(10.0, 1.0)], PrintRun(125, 0, 25)) == [4, 1]
+  expect allocate_freely([curve(100.0, 30.0), curve(10.0, 1.0)], PrintRun(125, 0, 25)) == [4, 1]
 }
 
 test "equal agents share a shortage or a surplus equally, and the first gets the odd bundle" {
   twins = [curve(1000.0, 10.0), curve(1000.0, 10.0)]
-  expect allocate(twins, PrintRun(110, 0, 10)) == [6, 5]
-  expect allocate(twins, PrintRun(10_000, 0, 10)) == [500, 500]
+  expect allocate_freely(twins, PrintRun(110, 0, 10)) == [6, 5]
+  expect allocate_freely(twins, PrintRun(10_000, 0, 10)) == [500, 500]
+}
+
+test "a minimum counts toward the demand, and a maximum passes bundles on" {
+  twins = [curve(100.0, 10.0), curve(100.0, 10.0)]
+  run = PrintRun(200, 0, 10)
+  expect allocate(twins, Bounds([Limit { minimum: 50 }, Limit {}], run)) == [10, 10]
+  expect allocate(twins, Bounds([Limit { minimum: 141 }, Limit {}], run)) == [15, 5]
+  expect allocate(twins, Bounds([Limit { maximum: 39 }, Limit {}], run)) == [3, 17]
+  expect allocate(twins, Bounds([Limit { maximum: 0 }, Limit { maximum: 200 }], run)) == [0, 20]
+}
+
+test "within any limits, the bundles are the plain version's, or both refuse" (
+  stands: Stands,
+  size: SmallBundle,
+  seed: u32,
+) {
+  var rng = random.new(seed)
+  (curves, limits) = (curves_of(stands), plain.any_limits(edit rng, stands.size, 200))
+  for _ in 0..5 {
+    bundles = rng.below(1 + 150 * stands.size / size)
+    expected = plain.hand_out(curves, limits, bundles, size)
+    bounds = Bounds(limits, PrintRun(bundles * size, 0, size)) catch Unmet(_) {
+      expect expected is none
+      continue
+    }
+
+    expect allocate(curves, bounds) == expected and one_at_a_time(curves, bounds) == expected
+  }
 }
 
 // Hands out every bundle singly. It has the real bids, so it shows just what the guess changes.
@@ -88,7 +122,7 @@ test "starting from a guess changes nothing, at any scale" (seed: u32) {
   }
 
   run = PrintRun(rng.below(15 * curves.size) * size, 0, size)
-  expect allocate(curves, run) == without_guess(curves, run)
+  expect allocate_freely(curves, run) == without_guess(curves, run)
 }
 
 // This is `bids_fall`, on which the proofs rest. Rounding matters most where the spread is widest.

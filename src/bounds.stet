@@ -26,10 +26,25 @@ pub type Unmet =
   | run_too_small(needed: Int)
   | run_too_large(least_reserve: Int)
 
+pub spec fn is_within(quotas: [Quota], held: [Int]) -> Bool {
+  held.size == quotas.size
+    and every agent in 0..held.size { quotas[agent].least <= held[agent] <= quotas[agent].most }
+}
+
+// Whether agents with these quotas can take just this many bundles between them.
+pub spec fn can_share(quotas: [Quota], bundles: Int) -> Bool {
+  (every quota in quotas { quota.least <= quota.most })
+    and quotas.sum(quota => quota.least) <= bundles <= quotas.sum(quota => quota.most)
+}
+
 // A run, and limits that it can meet.
 pub type Bounds { pub readonly run: PrintRun, pub readonly quotas: List<Quota> }
-  claim every quota in @quotas { quota.least <= quota.most }
-  claim @quotas.sum(quota => quota.least) <= @run.bundles <= @quotas.sum(quota => quota.most)
+  claim can_share(@quotas, @run.bundles)
+
+// Whether these bundles, one count for each agent, are the whole run and meet the limits.
+pub spec fn Bounds.allows(self, held: [Int]) -> Bool {
+  is_within(@quotas, held) and held.sum() == @run.bundles
+}
 
 pub fn Bounds.new(limits: [Limit], run: PrintRun) -> Bounds {
   size = run.bundle_size

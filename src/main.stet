@@ -4,10 +4,12 @@ import io
 import system
 import time { Date }
 import ./allocation { BundleSize, PrintRun }
+import ./bounds { Bounds }
 import ./demand { Demand }
 import ./histories { Histories }
 import ./history { Copies }
 import ./ledger
+import ./limits { Limit }
 import ./network { Network }
 import ./packing
 import ./pieces { GaveUp, Split }
@@ -131,9 +133,9 @@ fn print_run_of(plan: Plan) -> PrintRun {
 fn print_plan(folder: Path, plan: Plan) {
   // The run that's divided is the one that was asked for, by each agent's own demand on that date.
   claim before packing.pack(network, curves, divided) {
-    divided.copies == plan.print_run
-      and divided.reserve == plan.reserve
-      and divided.bundle_size == plan.bundle
+    divided.run.copies == plan.print_run
+      and divided.run.reserve == plan.reserve
+      and divided.run.bundle_size == plan.bundle
       and last read_books returned books
       and identical(network, books.network)
       and curves.size == books.demands.size
@@ -146,7 +148,7 @@ fn print_plan(folder: Path, plan: Plan) {
   claim before Night.packing_lists(night, loads, _) {
     last packing.pack(_, _, divided) returned packed
       and loads == packed
-      and identical(night.run, divided)
+      and identical(night.run, divided.run)
   }
 
   claim before Night.packing_lists(night, _, _) {
@@ -169,7 +171,11 @@ fn print_plan(folder: Path, plan: Plan) {
     books.demands[agent].on(books.network.kind_of_day(agent, plan.date))
   })
 
-  loads = packing.pack(books.network, curves, print_run)
+  bounds = Bounds(List.filled(curves.size, Limit {}), print_run) catch _ {
+    panic("there are no limits")
+  }
+
+  loads = packing.pack(books.network, curves, bounds)
   night = Night { network: books.network, demands: books.demands, date: plan.date, run: print_run }
   print(add => night.packing_lists(loads, add))
 }

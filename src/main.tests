@@ -216,7 +216,8 @@ test "the printed lists match the plain version" (seed: u32, is_market: Bool) wi
     (if is_market { fitted.market } else { fitted.ordinary }) else panic("it has both kinds")
   })
 
-  held = plain.hand_out(curves, bundles, size)
+  held =
+    plain.hand_out(curves, plain.no_limits(count), bundles, size) else panic("there are no limits")
   var expected = List<Text>()
   for van in 0..min(count, 3) {
     stops = List.filled_by(count, agent => agent).filter(agent => agent % 3 == van)

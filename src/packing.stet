@@ -1,5 +1,6 @@
 // Sorts the allocated bundles into a load for each van.
-import ./allocation { PrintRun }
+import ./allocation
+import ./bounds { Bounds }
 import ./fit { Curve }
 import ./network { Network }
 
@@ -25,8 +26,10 @@ fn empty_loads(network: Network) -> List<Load> {
 
 // Returns a load for each of the network's vans, with its stops in the order of agents.csv.
 // `curves` has each agent's demand for the day.
-pub fn pack(network: Network, curves: [Curve], run: PrintRun) -> List<Load> {
+pub fn pack(network: Network, curves: [Curve], bounds: Bounds) -> List<Load> {
   require curves.size == network.agents.size
+
+  spec run = bounds.run
   claim result.sum(load => load.stops.sum(stop => stop.bundles)) * run.bundle_size + run.reserve
     == run.copies
 
@@ -47,11 +50,11 @@ pub fn pack(network: Network, curves: [Curve], run: PrintRun) -> List<Load> {
   // Each gets the bundles that were allocated to it.
   claim every load in result {
     every stop in load.stops {
-      allocation.allocate(curves, run).get(stop.agent) == stop.bundles
+      allocation.allocate(curves, bounds).get(stop.agent) == stop.bundles
     }
   }
 
-  held = allocation.allocate(curves, run)
+  held = allocation.allocate(curves, bounds)
   var loads = empty_loads(network)
   for agent, bundles in held {
     invariant loads.sum(load => load.stops.sum(stop => stop.bundles)) == held[..agent].sum()

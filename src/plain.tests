@@ -1,7 +1,9 @@
 // The plain version: one agent and one day at a time, with the library's erfc and exp. It shares
 // only its types with the real code, and has to stay that way.
 import math { tau }
+import random
 import ./fit { Curve, Fit }
+import ./limits { Limit }
 
 pub data Day { is_market: Bool = false, sold: Int, is_sellout: Bool = false }
 
@@ -101,10 +103,19 @@ fn turned_away(curve: Curve, copies: Int) -> F64 {
   curve.spread * (density(z) - z * chance_above(z))
 }
 
-// Gives each bundle to the agent at which it saves the most readers from being turned away.
-pub fn hand_out(curves: [Curve], bundles: Int, size: Int) -> List<Int> {
+// Gives each agent its minimum, and then each bundle to the agent at which it saves the most
+// readers from being turned away, of those that may have it. Returns none if a limit can't be met.
+pub fn hand_out(curves: [Curve], limits: [Limit], bundles: Int, size: Int) -> List<Int>? {
   var held = List.filled(curves.size, 0)
-  for _ in 0..bundles {
+  for agent, limit in limits {
+    while held[agent] * size < limit.minimum {
+      if not may_take(limits, held, agent, size) { return none }
+      held[agent] += 1
+    }
+  }
+
+  if held.sum() > bundles { return none }
+  for _ in held.sum()..bundles {
     ranks = List.filled_by(curves.size, agent => {
       (curve, copies) = (curves[agent], held[agent] * size)
       saved = turned_away(curve, copies) - turned_away(curve, copies + size)
@@ -112,9 +123,26 @@ pub fn hand_out(curves: [Curve], bundles: Int, size: Int) -> List<Int> {
       (-(saved * 1e6).round() + 0.0, (risk * 1e6).round() + 0.0, agent)  // + 0.0 turns -0 into 0.
     })
 
-    best = ranks.min_by(rank => rank) else panic("there's an agent")
+    open = ranks.filter(rank => may_take(limits, held, rank.2, size))
+    best = try open.min_by(rank => rank)
     held[best.2] += 1
   }
 
   held
+}
+
+fn may_take(limits: [Limit], held: [Int], agent: Int, size: Int) -> Bool {
+  maximum = limits[agent].maximum else return true
+  (held[agent] + 1) * size <= maximum
+}
+
+pub fn no_limits(agents: Size) -> List<Limit> { List.filled(agents, Limit {}) }
+
+// Most of the minimums are below half of `scale`, and most of the maximums are about that size.
+pub fn any_limits(edit rng: random.Rng, agents: Size, scale: Int) -> List<Limit> {
+  List.filled_by(agents, _ => {
+    if rng.chance(0.1) { return Limit { maximum: 0 } }
+    minimum = if rng.chance(0.5) { rng.below(scale / 2) } else { 0 }
+    Limit { minimum, maximum: if rng.chance(0.5) { minimum + rng.below(scale) } else { none } }
+  })
 }

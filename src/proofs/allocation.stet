@@ -1,10 +1,26 @@
 // Why trading from a guess ends where handing out the bundles singly does.
 part of allocation
 
+// `offer` and `last_bid`, in terms of `bid`.
+spec fn offered_bid(curves: [Curve], quotas: [Quota], run: PrintRun, agent: Int, held: Int) -> Bid {
+  require 0 <= agent < curves.size, agent < quotas.size, 0 <= held <= run.bundles
+
+  if held >= quotas[agent].most { return Bid { sales: Int.min_value(), risk: 0, agent } }
+  bid(curves, run, agent, held)
+}
+
+spec fn winning_bid(curves: [Curve], quotas: [Quota], run: PrintRun, agent: Int, held: Int) -> Bid {
+  require 0 <= agent < curves.size, agent < quotas.size, 0 <= held <= run.bundles
+
+  if held <= quotas[agent].least { return Bid { sales: Int.max_value(), risk: 0, agent } }
+  bid(curves, run, agent, held - 1)
+}
+
 // What's true between trades. `next` and `last` are the takers' and the givers' bids. An agent with
 // fewer bundles than it was guessed has given some up, and one with more has taken some.
 spec fn is_trading(
   curves: [Curve],
+  quotas: [Quota],
   run: PrintRun,
   guess: [Int],
   held: [Int],
@@ -12,14 +28,16 @@ spec fn is_trading(
   last: [Bid],
 ) -> Bool {
   opaque
-  is_division(curves, run, guess)
-    and is_division(curves, run, held)
+  is_division(curves, quotas, run, guess)
+    and is_division(curves, quotas, run, held)
     and next.size == curves.size
     and last.size == curves.size
     // Each heap knows only of its own side of the trades.
-    and (every at in 0..curves.size { next[at] == bid(curves, run, at, max(held[at], guess[at])) })
     and (every at in 0..curves.size {
-      last[at] == winning_bid(curves, run, at, min(held[at], guess[at]))
+      next[at] == offered_bid(curves, quotas, run, at, max(held[at], guess[at]))
+    })
+    and (every at in 0..curves.size {
+      last[at] == winning_bid(curves, quotas, run, at, min(held[at], guess[at]))
     })
     // No trade would be undone.
     and (every giver in 0..curves.size {
@@ -28,7 +46,7 @@ spec fn is_trading(
           not beats(bid(curves, run, giver, held[giver]), last[at])
             and not beats(
               bid(curves, run, giver, held[giver]),
-              winning_bid(curves, run, at, held[at]),
+              winning_bid(curves, quotas, run, at, held[at]),
             )
         }
       }
@@ -36,21 +54,31 @@ spec fn is_trading(
     and every taker in 0..curves.size {
       every at in 0..curves.size {
         if held[taker] > guess[taker] {
-          not beats(next[at], winning_bid(curves, run, taker, held[taker]))
+          not beats(next[at], winning_bid(curves, quotas, run, taker, held[taker]))
         }
       }
     }
 }
 
-proof fn trading_begins(curves: [Curve], run: PrintRun, guess: [Int], next: [Bid], last: [Bid]) {
-  require is_division(curves, run, guess), next.size == curves.size, last.size == curves.size
-  require every at in 0..curves.size { next[at] == bid(curves, run, at, guess[at]) }
-  require every at in 0..curves.size { last[at] == winning_bid(curves, run, at, guess[at]) }
-  claim is_trading(curves, run, guess, guess, next, last)
+proof fn trading_begins(
+  curves: [Curve],
+  quotas: [Quota],
+  run: PrintRun,
+  guess: [Int],
+  next: [Bid],
+  last: [Bid],
+) {
+  require is_division(curves, quotas, run, guess),
+    next.size == curves.size,
+    last.size == curves.size
+  require every at in 0..curves.size { next[at] == offered_bid(curves, quotas, run, at, guess[at]) }
+  require every at in 0..curves.size { last[at] == winning_bid(curves, quotas, run, at, guess[at]) }
+  claim is_trading(curves, quotas, run, guess, guess, next, last)
 }
 
 proof fn spare_bundle_is_taken(
   curves: [Curve],
+  quotas: [Quota],
   run: PrintRun,
   guess: [Int],
   held: [Int],
@@ -58,23 +86,25 @@ proof fn spare_bundle_is_taken(
   last: [Bid],
   taker: Int,
 ) {
-  require bids_fall(curves, run), is_trading(curves, run, guess, held, next, last)
+  require bids_fall(curves, run), is_trading(curves, quotas, run, guess, held, next, last)
   require held.size == curves.size, guess.size == curves.size, next.size == curves.size
   require every at in 0..curves.size { held[at] >= guess[at] }
   require 0 <= taker < curves.size, 0 <= held[taker] < run.bundles
   require every other in next { not beats(other, next[taker]) }
   claim is_trading(
     curves,
+    quotas,
     run,
     guess,
     held.with_item_at(taker, held[taker] + 1),
-    next.with_item_at(taker, bid(curves, run, taker, held[taker] + 1)),
+    next.with_item_at(taker, offered_bid(curves, quotas, run, taker, held[taker] + 1)),
     last,
   )
 }
 
 proof fn bundle_is_traded(
   curves: [Curve],
+  quotas: [Quota],
   run: PrintRun,
   guess: [Int],
   held: [Int],
@@ -83,7 +113,7 @@ proof fn bundle_is_traded(
   taker: Int,
   giver: Int,
 ) {
-  require bids_fall(curves, run), is_trading(curves, run, guess, held, next, last)
+  require bids_fall(curves, run), is_trading(curves, quotas, run, guess, held, next, last)
   require held.size == curves.size, next.size == curves.size, last.size == curves.size
   require 0 <= taker < curves.size, 0 <= giver < curves.size, 0 < held[giver] <= run.bundles
   require taker == giver or 0 <= held[taker] < run.bundles
@@ -93,11 +123,12 @@ proof fn bundle_is_traded(
   claim taker != giver
   claim is_trading(
     curves,
+    quotas,
     run,
     guess,
     held.with_item_at(giver, held[giver] - 1).with_item_at(taker, held[taker] + 1),
-    next.with_item_at(taker, bid(curves, run, taker, held[taker] + 1)),
-    last.with_item_at(giver, winning_bid(curves, run, giver, held[giver] - 1)),
+    next.with_item_at(taker, offered_bid(curves, quotas, run, taker, held[taker] + 1)),
+    last.with_item_at(giver, winning_bid(curves, quotas, run, giver, held[giver] - 1)),
   )
 
   unfold is_trading
@@ -107,8 +138,10 @@ proof fn bundle_is_traded(
 
 // If two divisions of the run differ, each has a bundle that the other lacks, and one of those two
 // outbids the other.
-proof fn only_one_is_settled(curves: [Curve], run: PrintRun, a: [Int], b: [Int]) {
-  require bids_fall(curves, run), is_settled(curves, run, a), is_settled(curves, run, b)
+proof fn only_one_is_settled(curves: [Curve], quotas: [Quota], run: PrintRun, a: [Int], b: [Int]) {
+  require bids_fall(curves, run),
+    is_settled(curves, quotas, run, a),
+    is_settled(curves, quotas, run, b)
   require a.sum() == b.sum()
   claim a == b
 
@@ -119,20 +152,22 @@ proof fn only_one_is_settled(curves: [Curve], run: PrintRun, a: [Int], b: [Int])
 
 proof fn sells_no_better(
   curves: [Curve],
+  quotas: [Quota],
   run: PrintRun,
   held: [Int],
   giver: Int,
   bundle: Int,
   taker: Int,
 ) {
-  require bids_fall(curves, run), is_settled(curves, run, held)
-  require 0 <= giver < held.size, 0 <= taker < held.size, 0 <= bundle < held[giver]
+  require bids_fall(curves, run), is_settled(curves, quotas, run, held)
+  require 0 <= giver < held.size, 0 <= taker < held.size
+  require quotas[giver].least <= bundle < held[giver], held[taker] < quotas[taker].most
   claim sales_of_bundle(curves[taker], held[taker], run.bundle_size)
     <= sales_of_bundle(curves[giver], bundle, run.bundle_size)
 
   prove not beats(
     bid(curves, run, taker, held[taker]),
-    winning_bid(curves, run, giver, held[giver]),
+    winning_bid(curves, quotas, run, giver, held[giver]),
   )
   prove not beats(bid(curves, run, giver, held[giver] - 1), bid(curves, run, giver, bundle))
 }
