@@ -4,7 +4,7 @@ import io
 import system
 import time { Date }
 import ./allocation { BundleSize, PrintRun }
-import ./bounds { Bounds }
+import ./bounds { Bounds, Unmet }
 import ./demand { Demand }
 import ./histories { Histories }
 import ./history { Copies }
@@ -18,7 +18,7 @@ import ./report { Night }
 import ./sheet { Mistake }
 
 // Estimates each newsstand's demand despite sellouts, and divides a print run among them.
-// FOLDER holds agents.csv, markets.csv and deliveries.csv.
+// FOLDER holds agents.csv, markets.csv and deliveries.csv. A plan also obeys any limits.csv there.
 type Command =
   | demand(folder: cli.File)      // print each agent's estimated demand, as CSV
   | plan(folder: cli.File, Plan)  // print a packing list for each van
@@ -42,6 +42,12 @@ fn read_sheet<T: Owned>(folder: Path, name: Str, parse: fn(Str) -> T fails Mista
     place = if mistake.line is some(line) { "{name}, line {line}" } else { "{name}" }
     fail Failure.bad_books("{place}: {mistake.message}")
   }
+}
+
+// Returns none if the folder has nothing of that name. A link to nothing can't be read.
+fn read_optional_sheet<T: Owned>(folder: Path, name: Str, parse: fn(Str) -> T fails Mistake) -> T? {
+  is_there = io.exists("{folder}/{name}") catch e { fail Failure.read_failed("{e}") }
+  if is_there { read_sheet(folder, name, parse) } else { none }
 }
 
 // Returns none if `read` gives up or the file changes or fails. The plain reader then says what's
@@ -107,6 +113,11 @@ fn read_books(folder: Path) -> Books {
   Books { network: agents, demands }
 }
 
+fn read_limits(folder: Path, network: Network, date: Date) -> List<Limit> {
+  read_optional_sheet(folder, "limits.csv", text => limits.read_limits(text, network, date))
+    else List.filled(network.agents.size, Limit {})
+}
+
 fn print(fill: fn(fn([u8]) fails io.Error) fails io.Error) {
   io.with_stdout(fill) catch e {
     fail Failure.write_failed("the output is incomplete: {e.text()}")
@@ -127,6 +138,17 @@ fn print_run_of(plan: Plan) -> PrintRun {
     fail Failure.bad_run(
       "the print run less the reserve isn't whole bundles of {plan.bundle}; try --reserve {choices}"
     )
+  }
+}
+
+fn explain(unmet: Unmet, network: Network, run: PrintRun) -> Text {
+  match unmet {
+    :no_bundles_fit(agent) => "agent \"{network.id(agent)}\" can't get whole bundles of "
+      + "{run.bundle_size} between its minimum and its maximum"
+    :run_too_small(needed) => "the minimums need {needed} copies, "
+      + "but the print run less the reserve is {run.copies - run.reserve}"
+    :run_too_large(reserve) =>
+      "the agents and vans can't take the print run less the reserve; " + "try --reserve {reserve}"
   }
 }
 
@@ -171,8 +193,9 @@ fn print_plan(folder: Path, plan: Plan) {
     books.demands[agent].on(books.network.kind_of_day(agent, plan.date))
   })
 
-  bounds = Bounds(List.filled(curves.size, Limit {}), print_run) catch _ {
-    panic("there are no limits")
+  promised = read_limits(folder, books.network, plan.date)
+  bounds = Bounds(promised, print_run) catch unmet {
+    fail Failure.bad_run(explain(unmet, books.network, print_run))
   }
 
   loads = packing.pack(books.network, curves, bounds)

@@ -471,3 +471,78 @@ test "a capital letter doesn't split a van or a district, but does an id" with s
     expect run_on(plan, stands, "SitaPur,friday", rows) == CommandResult { stdout: expected }
   })
 }
+
+const limits_header = "agent,from,to,minimum,maximum\n"
+
+// Four stands on two vans. Their ordinary demands are 290, 33, 150 and 80.
+fn with_four_stands(scene: fn()) {
+  listed = """
+    agent,name,district,van
+    S1,Station stall,Sitapur,UP34-1021
+    S2,Paan shop,Sitapur,UP34-1021
+    H1,Bus stand,Hardoi,UP30-0457
+    H2,General store,Hardoi,UP30-0457
+    """
+
+  returns = [[10, 27, 22], [4, 19, 15], [16, 34, 26], [8, 23, 18], [12, 22, 19]]
+  var rows = copy header
+  for at, returned in returns {
+    date = "2027-01-0{at + 1}"
+    rows.add("{date},S1,{if at == 0 { 400 } else { 300 }},{returned[0]},\n{date},S2,25,0,\n")
+    rows.add("{date},H1,175,{returned[1]},\n{date},H2,100,{returned[2]},\n")
+  }
+
+  with_sample(() => {
+    write_file("books/agents.csv", listed)
+    write_file("books/markets.csv", "district,day\nSitapur,friday\n")
+    write_file("books/deliveries.csv", rows)
+    scene()
+  })
+}
+
+// Each word is a row.
+fn write_limits(rows: Str) {
+  write_file("books/limits.csv", limits_header + rows.replace(" ", "\n"))
+}
+
+// Plans for this day of January 2027, in bundles of 25.
+fn plan_for(day: Int, print_run: Int, reserve: Int = 0) -> CommandResult {
+  date = "2027-01-{day.zero_pad(2)}"
+  run_command("plan books --date {date} --print-run {print_run} --bundle 25 --reserve {reserve}")
+}
+
+test "limits that can't be met are refused, with what to change" with scenarios {
+  with_four_stands(() => {
+    write_limits("S1,,,160, S2,,,30, H1,,,26,")
+    expect plan_for(7, 270, 20)
+      == refused(2, "the minimums need 275 copies, but the print run less the reserve is 250")
+    expect plan_for(7, 295, 20).exit_code == 0
+
+    write_limits("H2,,,30,40 H1,,,1,24 S1,,,900,")
+    expect plan_for(7, 500) == refused(
+      2,
+      "agent \"H1\" can't get whole bundles of 25 between its minimum and its maximum",
+    )
+
+    write_limits("S1,,,,0 S2,,,,0 H1,,,,0 H2,,,,74")
+    expect plan_for(7, 507, 7) == too_large(457)
+    expect plan_for(7, 507, 457).stdout.ends_with("Allocated 50 + reserve 457 = print run 507\n")
+  })
+}
+
+fn too_large(reserve: Int) -> CommandResult {
+  refused(
+    2,
+    "the agents and vans can't take the print run less the reserve; try --reserve {reserve}",
+  )
+}
+
+test "a mistake in the limits stops a plan on any date, but never the demand" with scenarios {
+  with_four_stands(() => {
+    demands = run_command("demand books")
+    write_limits("S2,,,30, H1,2026-03-01,2026-03-31,100,50")
+    expect plan_for(7, 500)
+      == refused(1, "limits.csv, line 3: the minimum of 100 is above the maximum of 50")
+    expect demands.exit_code == 0 and run_command("demand books") == demands
+  })
+}

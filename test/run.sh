@@ -32,6 +32,18 @@ expect_text err '--bundle'
 expect_exit 2 "$PROGRAM" demand missing
 expect_text err 'no such file or folder'
 
+# A file that may be absent still has to be readable if it's there. Only a plan reads it.
+echo 'agent,from,to,minimum,maximum,van,capacity' > outside.csv
+for name in limits.csv; do
+  for make in mkdir mkfifo 'ln -s nowhere.csv' 'ln -s ../outside.csv'; do
+    $make "books/$name"
+    expect_exit 2 "$PROGRAM" plan books --date 2027-01-08 --print-run 550 --bundle 25
+    expect_text err "$name"
+    expect_exit 0 "$PROGRAM" demand books
+    rm -r "books/$name"
+  done
+done
+
 if [ -w /dev/full ]; then
   for command in 'demand books' 'plan books --date 2027-01-08 --print-run 550 --bundle 25'; do
     expect_exit 3 sh -c "\"\$PROGRAM\" $command > /dev/full"
