@@ -20,6 +20,16 @@ pub fn quota_of(limit: Limit, size: BundleSize) -> Quota {
   }
 }
 
+// The limit that an agent has come up against.
+pub type Reached = closed | minimum | maximum
+
+pub fn reached(limit: Limit, bundles: Int, size: BundleSize) -> Reached? {
+  quota = quota_of(limit, size)
+  if limit.maximum == 0 { return :closed }
+  if bundles == quota.least and bundles > 0 { return :minimum }
+  if bundles == quota.most and limit.maximum is not none { :maximum } else { none }
+}
+
 // Why no list can meet the limits. The amounts are in copies.
 pub type Unmet =
   | no_bundles_fit(agent: Int)

@@ -16,3 +16,13 @@ test "the largest minimum isn't taken to be above a blank maximum" {
     1_000_000_002
   )
 }
+
+test "an agent has reached the first limit that fits" {
+  expect reached(Limit { maximum: 0 }, 0, 25) == :closed
+  expect reached(Limit { minimum: 26, maximum: 74 }, 2, 25) == :minimum
+  expect reached(Limit { minimum: 1, maximum: 74 }, 2, 25) == :maximum
+  expect reached(Limit { maximum: 24 }, 0, 25) == :maximum
+  expect reached(Limit { minimum: 25, maximum: 75 }, 2, 25) is none
+  expect reached(Limit { maximum: 25 }, 0, 25) is none
+  expect reached(Limit {}, each(0, history.max_copies), 1) is none
+}

@@ -199,7 +199,14 @@ fn print_plan(folder: Path, plan: Plan) {
   }
 
   loads = packing.pack(books.network, curves, bounds)
-  night = Night { network: books.network, demands: books.demands, date: plan.date, run: print_run }
+  night = Night {
+    network: books.network,
+    demands: books.demands,
+    limits: promised,
+    date: plan.date,
+    run: print_run,
+  }
+
   print(add => night.packing_lists(loads, add))
 }
 

@@ -546,3 +546,65 @@ test "a mistake in the limits stops a plan on any date, but never the demand" wi
     expect demands.exit_code == 0 and run_command("demand books") == demands
   })
 }
+
+test "a small stand gets its standing order in a short run" with scenarios {
+  expected = """
+    Van UP34-1021, 2027-01-07: 11 bundles of 25
+    bundles  copies  demand  agent  name
+          9     225     290  S1     Station stall, Sitapur
+          2      50      33  S2     Paan shop, Sitapur (always sold out) (minimum)
+
+    Van UP30-0457, 2027-01-07: 5 bundles of 25
+    bundles  copies  demand  agent  name
+          4     100     150  H1     Bus stand, Hardoi
+          1      25      80  H2     General store, Hardoi
+
+    Allocated 400 + reserve 10 = print run 410
+
+    """
+
+  with_four_stands(() => {
+    write_limits("S2,,,30, H1,,,50,")
+    expect plan_for(7, 410, 10) == CommandResult { stdout: expected }
+  })
+}
+
+test "a holiday closes a stand, and its standing order comes back after it" with scenarios {
+  on_holiday = """
+    Van UP34-1021, 2027-01-11: 13 bundles of 25
+    bundles  copies  demand  agent  name
+         11     275     290  S1     Station stall, Sitapur (maximum)
+          2      50      33  S2     Paan shop, Sitapur (always sold out)
+
+    Van UP30-0457, 2027-01-11: 8 bundles of 25
+    bundles  copies  demand  agent  name
+          8     200     150  H1     Bus stand, Hardoi
+          0       0      80  H2     General store, Hardoi (closed)
+
+    Allocated 525 + reserve 0 = print run 525
+
+    """
+
+  after_it = """
+    Van UP34-1021, 2027-01-12: 13 bundles of 25
+    bundles  copies  demand  agent  name
+         12     300     290  S1     Station stall, Sitapur
+          1      25      33  S2     Paan shop, Sitapur (always sold out)
+
+    Van UP30-0457, 2027-01-12: 11 bundles of 25
+    bundles  copies  demand  agent  name
+          8     200     150  H1     Bus stand, Hardoi (minimum)
+          3      75      80  H2     General store, Hardoi (minimum)
+
+    Allocated 600 + reserve 0 = print run 600
+
+    """
+
+  rows = "H2,,,60, S1,,2027-01-31,,290 H2,2027-01-09,2027-01-11,,0 H1,2027-01-12,,180,200"
+  with_four_stands(() => {
+    write_limits(rows)
+    expect plan_for(11, 525) == CommandResult { stdout: on_holiday }
+    write_limits("{rows} S1,2027-01-12,2027-01-12,,")
+    expect plan_for(12, 600) == CommandResult { stdout: after_it }
+  })
+}

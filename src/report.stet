@@ -5,7 +5,9 @@ import printf
 import time { Date }
 import unicode
 import ./allocation { PrintRun }
+import ./bounds { Reached }
 import ./demand { Demand, Record }
+import ./limits { Limit }
 import ./network { Network }
 import ./packing { Load, Stop }
 import ./usual
@@ -55,10 +57,23 @@ pub fn demand_table<E>(network: Network, demands: [Demand], add: fn([u8]) fails 
 }
 
 // What the packing lists are made from.
-pub data Night { network: read Network, demands: [Demand], date: Date, run: PrintRun }
+pub data Night {
+  network: read Network,
+  demands: [Demand],
+  limits: [Limit],
+  date: Date,
+  run: PrintRun,
+}
 
 // What a packing list says of a stop.
-type Line { agent: Int, bundles: Int, copies: Int, demand: Text, is_market: Bool }
+type Line {
+  agent: Int,
+  bundles: Int,
+  copies: Int,
+  demand: Text,
+  is_market: Bool,
+  reached: Reached?,
+}
 
 // Whether the line has the stop's bundles, and the copies that are in them.
 spec fn Night.is_line_for(self, line: Line, stop: Stop) -> Bool {
@@ -79,6 +94,7 @@ fn Night.line(self, stop: Stop) -> Line {
     copies: stop.bundles * @run.bundle_size,
     demand: @demands[stop.agent].on(kind).mean.to_fixed(0),
     is_market: kind is :market,
+    reached: bounds.reached(@limits[stop.agent], stop.bundles, @run.bundle_size),
   }
 }
 
@@ -90,6 +106,7 @@ fn Night.add_label(self, edit out: Text, line: Line) {
   out.add(@network.districts[@network.agents[line.agent].district].name)
   if line.is_market { out.add(" (market day)") }
   if basis is not :fitted { out.add(" ({basis.warning})") }
+  if line.reached is some(limit) { out.add(" ({limit.name})") }
 }
 
 spec fn Night.has_cells_for(self, row: [Text], line: Line) -> Bool {
@@ -272,6 +289,7 @@ fn Night.lines(self, load: Load) -> List<Line> {
   // A van's agents are scattered, so their memory is asked for all at once.
   for stop in load.stops {
     @demands.prefetch(stop.agent)
+    @limits.prefetch(stop.agent)
     @network.agents.prefetch(stop.agent)
     @network.id(stop.agent).bytes.prefetch(0)
     @network.name(stop.agent).bytes.prefetch(0)
