@@ -1,4 +1,4 @@
-// What's been promised to each agent, as limits.csv has it.
+// What's been promised to each agent, from limits.csv, and what each van can carry, from vans.csv.
 import time { Date }
 import ./history { Copies }
 import ./network { Network }
@@ -42,4 +42,21 @@ pub fn read_limits(text: Str, network: Network, date: Date) -> List<Limit> {
   }
 
   limits
+}
+
+// Returns the copies that each of the network's vans can carry, or none for one that isn't listed.
+pub fn read_capacities(text: Str, network: Network) -> List<Copies?> {
+  var rows = Sheet(text), capacities = List<Copies?>.filled(network.vans.size, none)
+  (van_column, capacity_column) = (rows.column("van"), rows.column("capacity"))
+  while rows.next() {
+    van = network.van_in(rows, van_column)
+    if capacities[van] is not none {
+      fail rows.mistake("van \"{network.vans[van]}\" is listed twice")
+    }
+
+    capacities[van] =
+      optional_copies(rows, capacity_column) else fail rows.mistake("the capacity is blank")
+  }
+
+  capacities
 }

@@ -72,3 +72,23 @@ test "a mistake in the limits is refused with its line, whatever dates it covers
 
   expect limits_on(1, "{header}A,,,5,5\n{row}\n") fails Mistake { line: 3, message }
 }
+
+fn capacities(rows: Str) -> List<Copies?> { read_capacities("Capacity,van\n{rows}", two_agents()) }
+
+test "a van is found however agents.csv would let it be typed, and need not be listed" {
+  expect capacities("") == [none, none]
+  expect capacities("390, uP-1\u{a0}\n") == [390, none]
+  expect capacities("0,\u{095e}\n7,Up-1\n") == [7, 0]
+}
+
+test "a mistake in the capacities is refused with its line" {
+  (row, message) = each(
+    ("5,Up-2", "van \"Up-2\" isn't in agents.csv"),
+    ("5,", "the van is blank"),
+    ("0,UP-1", "van \"Up-1\" is listed twice"),
+    (" ,\u{095e}", "the capacity is blank"),
+    ("2.5,\u{095e}", "\"2.5\" isn't a number of copies from 0 to 1000000000"),
+  )
+
+  expect capacities("0,Up-1\n{row}\n") fails Mistake { line: 3, message }
+}

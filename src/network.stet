@@ -20,6 +20,7 @@ pub type Network {
   pub readonly ids: Index,
   names: List<Labels>,
   district_keys: Index,
+  van_keys: Index,
   market_weekdays: List<u8>,
 }
   claim @market_weekdays.size == @agents.size and @ids.labels.count() == @agents.size
@@ -144,6 +145,7 @@ pub fn Network.new(take rosters: List<Roster>) -> Network {
     ids,
     names,
     district_keys: districts.keys,
+    van_keys: vans.keys,
     market_weekdays,
   }
 }
@@ -197,6 +199,12 @@ pub fn Network.agent_in(self, rows: Sheet, column: Int) -> Int {
   id = rows.cell(column)
   (@find_agent(id) else @find_agent(unicode.nfc(id)))
     else fail rows.mistake("agent \"{id}\" isn't in agents.csv")
+}
+
+// The van that a cell names.
+pub fn Network.van_in(self, rows: Sheet, column: Int) -> Int {
+  name = required_name(rows, column, "van")
+  @van_keys.find(key_of(name)) else fail rows.mistake("van \"{name}\" isn't in agents.csv")
 }
 
 fn weekday_bit(date: Date) -> u8 { u8(1) << (date.weekday() - 1) }
