@@ -5,9 +5,10 @@ import math
 import parallel
 import ./bell
 import ./bids { Bid, Ranking, beats }
-import ./bounds { Bounds, Quota, can_share, is_within }
+import ./bounds { Bounds, Quota, can_share, is_within, totals_by_van }
 import ./fit { Curve }
 import ./history { Copies }
+import ./limits { on_van }
 
 pub type BundleSize = Int where 1 <= it <= history.max_copies
 
@@ -32,6 +33,13 @@ pub fn PrintRun.new(copies: Copies, reserve: Copies, bundle_size: BundleSize) ->
   loose = (copies - reserve) % bundle_size
   if loose != 0 { fail RunProblem.loose_copies(loose) }
   PrintRun { copies, reserve, bundle_size, bundles: (copies - reserve) / bundle_size }
+}
+
+// Some of the run's bundles, as a run of their own.
+fn PrintRun.portion(self, bundles: Copies) -> PrintRun {
+  require bundles <= @bundles
+
+  PrintRun { copies: bundles * @bundle_size, reserve: 0, bundle_size: @bundle_size, bundles }
 }
 
 // How many of its first `copies` an agent should sell, less a constant. It's in two parts, so that
@@ -194,26 +202,44 @@ spec fn is_settled(curves: [Curve], quotas: [Quota], run: PrintRun, held: [Int])
   }
 }
 
+// Nobody outbids anybody, unless it's on another van, which is full.
+spec fn is_settled_on_vans(curves: [Curve], bounds: Bounds, held: [Int]) -> Bool {
+  is_division(curves, bounds.quotas, bounds.run, held)
+    and bounds.fit(held)
+    and every giver in 0..held.size {
+      every taker in 0..held.size {
+        van = bounds.van_of[taker]
+        if van == bounds.van_of[giver] or on_van(bounds.van_of, held, van) < bounds.room[van] {
+          not outbids(curves, bounds.quotas, bounds.run, held, taker, giver)
+        }
+      }
+    }
+}
+
 // The plain version: after the minimums, each bundle in turn goes to the best bid that can take it.
 pub fn one_at_a_time(curves: [Curve], bounds: Bounds) -> List<Int> {
   require curves.size == bounds.quotas.size
   claim result.sum() == bounds.run.bundles
-  claim if bids_fall(curves, bounds.run) { is_settled(curves, bounds.quotas, bounds.run, result) }
+  claim if bids_fall(curves, bounds.run) { is_settled_on_vans(curves, bounds, result) }
 
   (quotas, run) = (bounds.quotas, bounds.run)
   var held = quotas.map(quota => Int(quota.least))
+  var loads = totals_by_van(bounds.van_of, held, bounds.room.size)
   for _ in held.sum()..run.bundles {
     // Each bundle goes for less than the one before, so none is ever worth moving.
-    invariant if bids_fall(curves, run) { is_settled(curves, quotas, run, held) }
+    invariant if bids_fall(curves, run) { is_settled_on_vans(curves, bounds, held) }
 
     var best: Bid? = none
-    for agent, curve in curves {
-      if held[agent] == quotas[agent].most { continue }
-      next = next_bid(curve, agent, held[agent], run.bundle_size)
-      if beats(next, best else next) or best is none { best = next }
+    for agent, van in bounds.van_of {
+      if held[agent] == quotas[agent].most or loads[van] == bounds.room[van] { continue }
+      next = next_bid(curves[agent], agent, held[agent], run.bundle_size)
+      if best is some(leader) and not beats(next, leader) { continue }
+      best = next
     }
 
-    held[best?.agent else panic("the agents can take the whole run")] += 1
+    taker = best?.agent else panic("the agents and vans can take the whole run")
+    held[taker] += 1
+    loads[bounds.van_of[taker]] += 1
   }
 
   held
@@ -224,6 +250,14 @@ pub fn sales_of_bundle(curve: Curve, held: Copies, size: BundleSize) -> Int {
   rounded(1e6 * expected_sales(curve, held * size, (held + 1) * size))
 }
 
+// The same bundles, once one has gone from the giver to the taker.
+pub spec fn moved(held: [Int], giver: Int, taker: Int) -> [Int] {
+  require 0 <= giver < held.size, 0 <= taker < held.size
+
+  fewer = held.with_item_at(giver, held[giver] - 1)
+  fewer.with_item_at(taker, fewer[taker] + 1)
+}
+
 // Returns each agent's bundles. Each bundle above the minimums goes where most of it should sell.
 // An agent's later bundles never sell better than its earlier ones, so no other division that's
 // within the bounds is expected to sell more.
@@ -231,16 +265,16 @@ pub fn allocate(curves: [Curve], bounds: Bounds) -> List<Int> {
   require curves.size == bounds.quotas.size
 
   spec run = bounds.run
-  claim bounds.allows(result) and result.all(bundles => bundles >= 0)
+  claim bounds.allow(result) and result.all(bundles => bundles >= 0)
   claim result.sum() * run.bundle_size + run.reserve == run.copies
   claim if bids_fall(curves, run) { result == one_at_a_time(curves, bounds) }
 
-  // No bundle above a minimum would sell better as an extra one anywhere that it may go.
+  // No bundle that an agent gets would sell better as an extra one anywhere that it could move to.
   claim if bids_fall(curves, run) {
     every giver, count in result {
-      every bundle in bounds.quotas[giver].least..count {
+      every bundle in 0..count {
         every taker, other in result {
-          if other < bounds.quotas[taker].most {
+          if bounds.allow(moved(result, giver, taker)) {
             sales_of_bundle(curves[taker], other, run.bundle_size)
               <= sales_of_bundle(curves[giver], bundle, run.bundle_size)
           }
@@ -249,14 +283,14 @@ pub fn allocate(curves: [Curve], bounds: Bounds) -> List<Int> {
     }
   }
 
-  quotas = bounds.quotas
-  held = trade(curves, quotas, bounds.run, first_guess(curves, quotas, bounds.run))
+  quotas = quotas_on_vans(curves, bounds)
+  held = divide(curves, quotas, bounds.run)
   proof if bids_fall(curves, run) {
     only_one_is_settled(curves, quotas, run, held, one_at_a_time(curves, bounds))
     prove every giver, count in held {
-      every bundle in quotas[giver].least..count {
+      every bundle in 0..count {
         every taker, other in held {
-          if other < quotas[taker].most {
+          if bounds.allow(moved(held, giver, taker)) {
             sales_of_bundle(curves[taker], other, run.bundle_size)
               <= sales_of_bundle(curves[giver], bundle, run.bundle_size)
           }
@@ -268,6 +302,40 @@ pub fn allocate(curves: [Curve], bounds: Bounds) -> List<Int> {
   }
 
   held
+}
+
+// Lowers each agent's maximum to what it would get if its van were filled. A van's bundles go to
+// its agents in the same order whatever the other vans get, so those maximums stand in for its
+// capacity.
+fn quotas_on_vans(curves: [Curve], bounds: Bounds) -> List<Quota> {
+  var stops = List.filled(bounds.room.size, List<Int>())
+  for agent, van in bounds.van_of { stops[van].push(agent) }
+  shares = parallel.filled_by(stops.size, van => {
+    fill_van(curves, bounds, stops[van], bounds.room[van])
+  })
+
+  var quotas = copy bounds.quotas
+  for van, agents in stops {
+    for at, agent in agents { quotas[agent].most = shares[van][at] }
+  }
+
+  quotas
+}
+
+// Returns the most that each of a van's agents can get. They're in order, so that ties fall as
+// usual.
+fn fill_van(curves: [Curve], bounds: Bounds, agents: [Int], room: Int) -> List<Int> {
+  quotas = agents.map(agent => bounds.quotas[agent])
+  if room >= min(bounds.run.bundles, quotas.sum(quota => quota.most)) {
+    return quotas.map(quota => Int(quota.most))
+  }
+
+  divide(agents.map(agent => curves[agent]), quotas, bounds.run.portion(room))
+}
+
+// Divides the run within these quotas, with no regard for vans.
+fn divide(curves: [Curve], quotas: [Quota], run: PrintRun) -> List<Int> {
+  trade(curves, quotas, run, first_guess(curves, quotas, run))
 }
 
 // Gives out the rest of the run, and moves the bundles that the guess put in the wrong place.

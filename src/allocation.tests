@@ -1,7 +1,7 @@
 import random
 import ./bounds { Unmet }
-import ./limits { Limit }
-import ./plain
+import ./limits { Limit, Limits }
+import ./plain { on_one_van }
 
 fn curve(mean: F64, spread: F64) -> Curve { Curve { mean, spread } }
 
@@ -68,10 +68,17 @@ test "equal agents share a shortage or a surplus equally, and the first gets the
 test "a minimum counts toward the demand, and a maximum passes bundles on" {
   twins = [curve(100.0, 10.0), curve(100.0, 10.0)]
   run = PrintRun(200, 0, 10)
-  expect allocate(twins, Bounds([Limit { minimum: 50 }, Limit {}], run)) == [10, 10]
-  expect allocate(twins, Bounds([Limit { minimum: 141 }, Limit {}], run)) == [15, 5]
-  expect allocate(twins, Bounds([Limit { maximum: 39 }, Limit {}], run)) == [3, 17]
-  expect allocate(twins, Bounds([Limit { maximum: 0 }, Limit { maximum: 200 }], run)) == [0, 20]
+  expect allocate(twins, Bounds(on_one_van([Limit { minimum: 50 }, Limit {}]), run)) == [10, 10]
+  expect allocate(twins, Bounds(on_one_van([Limit { minimum: 141 }, Limit {}]), run)) == [15, 5]
+  expect allocate(twins, Bounds(on_one_van([Limit { maximum: 39 }, Limit {}]), run)) == [3, 17]
+  expect allocate(twins, Bounds(on_one_van([Limit { maximum: 0 }, Limit { maximum: 200 }]), run))
+    == [0, 20]
+}
+
+test "a full van's bundles go to its best bids, and the rest of the run to other vans" {
+  curves = [curve(100.0, 10.0), curve(50.0, 5.0), curve(100.0, 10.0)]
+  limits = Limits { agents: [Limit {}; 3], van_of: [0, 1, 0], capacities: [119, none] }
+  expect allocate(curves, Bounds(limits, PrintRun(250, 0, 10))) == [6, 14, 5]
 }
 
 test "within any limits, the bundles are the plain version's, or both refuse" (
@@ -80,8 +87,9 @@ test "within any limits, the bundles are the plain version's, or both refuse" (
   seed: u32,
 ) {
   var rng = random.new(seed)
-  (curves, limits) = (curves_of(stands), plain.any_limits(edit rng, stands.size, 200))
+  curves = curves_of(stands)
   for _ in 0..5 {
+    limits = plain.any_limits(edit rng, stands.size, rng.between(1, 4), 200)
     bundles = rng.below(1 + 150 * stands.size / size)
     expected = plain.hand_out(curves, limits, bundles, size)
     bounds = Bounds(limits, PrintRun(bundles * size, 0, size)) catch Unmet(_) {

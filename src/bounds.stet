@@ -1,7 +1,7 @@
 // Rounds the limits to whole bundles, and decides whether a print run can meet them.
 import ./allocation { BundleSize, PrintRun }
 import ./history { Copies }
-import ./limits { Limit }
+import ./limits { Limit, Limits, on_van }
 
 // The fewest and the most bundles that an agent may get.
 pub data Quota { least: Copies, most: Copies }
@@ -33,6 +33,7 @@ pub fn reached(limit: Limit, bundles: Int, size: BundleSize) -> Reached? {
 // Why no list can meet the limits. The amounts are in copies.
 pub type Unmet =
   | no_bundles_fit(agent: Int)
+  | van_too_small(van: Int, needed: Int)
   | run_too_small(needed: Int)
   | run_too_large(least_reserve: Int)
 
@@ -47,24 +48,66 @@ pub spec fn can_share(quotas: [Quota], bundles: Int) -> Bool {
     and quotas.sum(quota => quota.least) <= bundles <= quotas.sum(quota => quota.most)
 }
 
-// A run, and limits that it can meet.
-pub type Bounds { pub readonly run: PrintRun, pub readonly quotas: List<Quota> }
-  claim can_share(@quotas, @run.bundles)
+pub spec fn minimums(quotas: [Quota]) -> [Int] { quotas.map(quota => Int(quota.least)) }
 
-// Whether these bundles, one count for each agent, are the whole run and meet the limits.
-pub spec fn Bounds.allows(self, held: [Int]) -> Bool {
-  is_within(@quotas, held) and held.sum() == @run.bundles
+pub spec fn maximums(quotas: [Quota]) -> [Int] { quotas.map(quota => Int(quota.most)) }
+
+// A run, and limits that it can meet. `room` has the most bundles that each van can take, which is
+// less than its capacity if its agents' maximums are.
+pub type Bounds {
+  pub readonly run: PrintRun,
+  pub readonly quotas: List<Quota>,
+  pub readonly van_of: List<Int>,
+  pub readonly room: List<Int>,
+}
+  claim @van_of.size == @quotas.size and every van in @van_of { 0 <= van < @room.size }
+  claim can_share(@quotas, @run.bundles) and @run.bundles <= @room.sum()
+  claim every van in 0..@room.size {
+    on_van(@van_of, minimums(@quotas), van) <= @room[van] <= on_van(@van_of, maximums(@quotas), van)
+  }
+
+// Whether these bundles, which are listed by agent, keep to the quotas and fit in the vans.
+pub spec fn Bounds.fit(self, held: [Int]) -> Bool {
+  is_within(@quotas, held)
+    and every van in 0..@room.size { on_van(@van_of, held, van) <= @room[van] }
 }
 
-pub fn Bounds.new(limits: [Limit], run: PrintRun) -> Bounds {
-  size = run.bundle_size
-  quotas = limits.map(limit => quota_of(limit, size))
+pub spec fn Bounds.allow(self, held: [Int]) -> Bool { @fit(held) and held.sum() == @run.bundles }
+
+// Adds up some amounts, which are listed by agent, for each of the vans.
+pub fn totals_by_van(van_of: [Int], amounts: [Int], vans: Size) -> List<Int> {
+  var totals = List.filled(vans, 0)
+  for agent, amount in amounts { totals[van_of[agent]] += amount }
+  totals
+}
+
+pub fn Bounds.new(limits: Limits, run: PrintRun) -> Bounds {
+  // It refuses only if no list would do, and otherwise allows just the lists that would.
+  claim every held: List<Int> {
+    (limits.allow(held, run.bundle_size) and held.sum() == run.bundles)
+      == (succeeds and result.allow(held))
+  }
+
+  claim if succeeds {
+    result.run == run
+      and result.van_of == limits.van_of
+      and result.room.size == limits.capacities.size
+  }
+
+  (size, van_of, vans) = (run.bundle_size, limits.van_of, limits.capacities.size)
+  quotas = limits.agents.map(limit => quota_of(limit, size))
   if quotas.find_where(quota => quota.least > quota.most) is some(agent) {
     fail Unmet.no_bundles_fit(agent)
   }
 
-  (least, most) = (quotas.sum(quota => quota.least), quotas.sum(quota => quota.most))
-  if least > run.bundles { fail Unmet.run_too_small(least * size) }
-  if most < run.bundles { fail Unmet.run_too_large(run.copies - most * size) }
-  Bounds { run, quotas }
+  needs = totals_by_van(van_of, quotas.map(quota => Int(quota.least)), vans)
+  var room = totals_by_van(van_of, quotas.map(quota => Int(quota.most)), vans)
+  for van, capacity in limits.capacities {
+    if capacity is some(copies) { room[van] = min(room[van], copies / size) }
+    if needs[van] > room[van] { fail Unmet.van_too_small(van, needs[van] * size) }
+  }
+
+  if needs.sum() > run.bundles { fail Unmet.run_too_small(needs.sum() * size) }
+  if room.sum() < run.bundles { fail Unmet.run_too_large(run.copies - room.sum() * size) }
+  Bounds { run, quotas, van_of, room }
 }

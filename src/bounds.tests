@@ -1,3 +1,5 @@
+import ./plain { on_one_van }
+
 test "a minimum is rounded up, and a maximum down" {
   expect quota_of(Limit { minimum: 26, maximum: 99 }, 25) == Quota { least: 2, most: 3 }
   expect quota_of(Limit { minimum: 25, maximum: 100 }, 25) == Quota { least: 1, most: 4 }
@@ -6,15 +8,22 @@ test "a minimum is rounded up, and a maximum down" {
 
 test "limits that can't be met are refused for the first reason that applies" {
   (run, narrow) = (PrintRun(107, 7, 25), Limit { minimum: 30, maximum: 40 })
-  expect Bounds([Limit { minimum: 500 }, narrow, narrow], run) fails :no_bundles_fit(1)
-  expect Bounds([Limit { minimum: 51 }, Limit { minimum: 26 }], run) fails :run_too_small(125)
-  expect Bounds([Limit { maximum: 74 }, Limit { maximum: 49 }], run) fails :run_too_large(32)
+  expect Bounds(on_one_van([Limit { minimum: 500 }, narrow, narrow]), run) fails :no_bundles_fit(1)
+  expect Bounds(
+    on_one_van([Limit { minimum: 51 }, Limit { minimum: 26 }]),
+    run,
+  ) fails :run_too_small(125)
+  expect Bounds(
+    on_one_van([Limit { maximum: 74 }, Limit { maximum: 49 }]),
+    run,
+  ) fails :run_too_large(32)
 }
 
 test "the largest minimum isn't taken to be above a blank maximum" {
-  expect Bounds([Limit { minimum: history.max_copies }], PrintRun(9, 0, 3)) fails :run_too_small(
-    1_000_000_002
-  )
+  expect Bounds(
+    on_one_van([Limit { minimum: history.max_copies }]),
+    PrintRun(9, 0, 3),
+  ) fails :run_too_small(1_000_000_002)
 }
 
 test "an agent has reached the first limit that fits" {
@@ -25,4 +34,22 @@ test "an agent has reached the first limit that fits" {
   expect reached(Limit { minimum: 25, maximum: 75 }, 2, 25) is none
   expect reached(Limit { maximum: 25 }, 0, 25) is none
   expect reached(Limit {}, each(0, history.max_copies), 1) is none
+}
+
+test "the first van that can't hold its minimums is refused, before a run that can't" {
+  agents = [
+    Limit { minimum: 25 },
+    Limit { minimum: 26 },
+    Limit { minimum: 1 },
+    Limit { minimum: 1 },
+  ]
+  limits = Limits { agents, van_of: [0, 1, 2, 1], capacities: [25, 74, 0] }
+  expect Bounds(limits, PrintRun(25, 0, 25)) fails :van_too_small(1, 75)
+}
+
+test "a van takes the less of its capacity and its agents' maximums" {
+  agents = [Limit { maximum: 60 }, Limit {}, Limit { maximum: 25 }]
+  limits = Limits { agents, van_of: [0, 1, 0], capacities: [500, 124] }
+  expect Bounds(limits, PrintRun(203, 3, 25)) fails :run_too_large(28)
+  expect Bounds(limits, PrintRun(203, 28, 25)).room == [3, 4]
 }

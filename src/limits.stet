@@ -11,6 +11,26 @@ pub spec fn Limit.allows(self, copies: Int) -> Bool {
   @minimum <= copies and if @maximum is some(most) { copies <= most }
 }
 
+// All the limits on one date. `van_of` has each agent's van, as a position in `capacities`.
+pub data Limits { agents: List<Limit>, van_of: List<Int>, capacities: List<Copies?> }
+  where van_of.size == agents.size, every van in van_of { 0 <= van < capacities.size }
+
+// The total for one van, of some amounts that are listed by agent.
+pub spec fn on_van(van_of: [Int], amounts: [Int], van: Int) -> Int {
+  last = amounts.last() else return 0
+  before = on_van(van_of, amounts[..amounts.size - 1], van)
+  if van_of.get(amounts.size - 1) == van { before + last } else { before }
+}
+
+// Whether giving each agent this many bundles of this size meets every limit.
+pub spec fn Limits.allow(self, held: [Int], size: Int) -> Bool {
+  held.size == @agents.size
+    and (every agent in 0..held.size { @agents[agent].allows(held[agent] * size) })
+    and every van in 0..@capacities.size {
+      if @capacities[van] is some(capacity) { on_van(@van_of, held, van) * size <= capacity }
+    }
+}
+
 fn optional_date(rows: Sheet, column: Int) -> Date? {
   if rows.cell(column).is_empty() { none } else { rows.date(column) }
 }

@@ -9,7 +9,7 @@ import ./demand { Demand }
 import ./histories { Histories }
 import ./history { Copies }
 import ./ledger
-import ./limits { Limit }
+import ./limits { Limit, Limits }
 import ./network { Network }
 import ./packing
 import ./pieces { GaveUp, Split }
@@ -18,7 +18,8 @@ import ./report { Night }
 import ./sheet { Mistake }
 
 // Estimates each newsstand's demand despite sellouts, and divides a print run among them.
-// FOLDER holds agents.csv, markets.csv and deliveries.csv. A plan also obeys any limits.csv there.
+// FOLDER holds agents.csv, markets.csv and deliveries.csv.
+// A plan also obeys its limits.csv and vans.csv, if it has them.
 type Command =
   | demand(folder: cli.File)      // print each agent's estimated demand, as CSV
   | plan(folder: cli.File, Plan)  // print a packing list for each van
@@ -113,9 +114,16 @@ fn read_books(folder: Path) -> Books {
   Books { network: agents, demands }
 }
 
-fn read_limits(folder: Path, network: Network, date: Date) -> List<Limit> {
-  read_optional_sheet(folder, "limits.csv", text => limits.read_limits(text, network, date))
-    else List.filled(network.agents.size, Limit {})
+fn read_limits(folder: Path, network: Network, date: Date) -> Limits {
+  agents =
+    read_optional_sheet(folder, "limits.csv", text => limits.read_limits(text, network, date))
+  capacities =
+    read_optional_sheet(folder, "vans.csv", text => limits.read_capacities(text, network))
+  Limits {
+    agents: agents else List.filled(network.agents.size, Limit {}),
+    van_of: network.agents.map(agent => Int(agent.van)),
+    capacities: capacities else List<Copies?>.filled(network.vans.size, none),
+  }
 }
 
 fn print(fill: fn(fn([u8]) fails io.Error) fails io.Error) {
@@ -145,6 +153,9 @@ fn explain(unmet: Unmet, network: Network, run: PrintRun) -> Text {
   match unmet {
     :no_bundles_fit(agent) => "agent \"{network.id(agent)}\" can't get whole bundles of "
       + "{run.bundle_size} between its minimum and its maximum"
+    :van_too_small(van, needed) =>
+      "the minimums on van \"{network.vans[van]}\" need {needed} copies, "
+        + "which is more than it can carry"
     :run_too_small(needed) => "the minimums need {needed} copies, "
       + "but the print run less the reserve is {run.copies - run.reserve}"
     :run_too_large(reserve) =>
@@ -202,7 +213,7 @@ fn print_plan(folder: Path, plan: Plan) {
   night = Night {
     network: books.network,
     demands: books.demands,
-    limits: promised,
+    limits: promised.agents,
     date: plan.date,
     run: print_run,
   }

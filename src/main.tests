@@ -608,3 +608,32 @@ test "a holiday closes a stand, and its standing order comes back after it" with
     expect plan_for(12, 600) == CommandResult { stdout: after_it }
   })
 }
+
+fn write_vans(rows: Str) {
+  write_file("books/vans.csv", "van,capacity\n" + rows.replace(" ", "\n"))
+}
+
+test "vans that can't carry the minimums or the run are refused" with scenarios {
+  with_four_stands(() => {
+    write_limits("H1,,,,160 H2,,,,0")
+    write_vans("UP34-1021,390")
+    expect plan_for(8, 707, 7) == too_large(182)
+    expect plan_for(8, 707, 182).exit_code == 0
+
+    write_limits("S1,,,160, S2,,,30,")
+    write_vans("UP34-1021,200")
+    expect plan_for(7, 500) == refused(
+      2,
+      "the minimums on van \"UP34-1021\" need 225 copies, which is more than it can carry",
+    )
+  })
+}
+
+test "a mistake in vans.csv comes before limits that can't be met" with scenarios {
+  with_four_stands(() => {
+    write_limits("S1,,,30,40")
+    write_vans("UP34-1021,200 up34-1021,200")
+    expect plan_for(7, 500) == refused(1, "vans.csv, line 3: van \"UP34-1021\" is listed twice")
+    expect run_command("demand books").exit_code == 0
+  })
+}

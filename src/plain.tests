@@ -3,7 +3,8 @@
 import math { tau }
 import random
 import ./fit { Curve, Fit }
-import ./limits { Limit }
+import ./history { Copies }
+import ./limits { Limit, Limits }
 
 pub data Day { is_market: Bool = false, sold: Int, is_sellout: Bool = false }
 
@@ -105,9 +106,9 @@ fn turned_away(curve: Curve, copies: Int) -> F64 {
 
 // Gives each agent its minimum, and then each bundle to the agent at which it saves the most
 // readers from being turned away, of those that may have it. Returns none if a limit can't be met.
-pub fn hand_out(curves: [Curve], limits: [Limit], bundles: Int, size: Int) -> List<Int>? {
+pub fn hand_out(curves: [Curve], limits: Limits, bundles: Int, size: Int) -> List<Int>? {
   var held = List.filled(curves.size, 0)
-  for agent, limit in limits {
+  for agent, limit in limits.agents {
     while held[agent] * size < limit.minimum {
       if not may_take(limits, held, agent, size) { return none }
       held[agent] += 1
@@ -131,18 +132,39 @@ pub fn hand_out(curves: [Curve], limits: [Limit], bundles: Int, size: Int) -> Li
   held
 }
 
-fn may_take(limits: [Limit], held: [Int], agent: Int, size: Int) -> Bool {
-  maximum = limits[agent].maximum else return true
-  (held[agent] + 1) * size <= maximum
+fn may_take(limits: Limits, held: [Int], agent: Int, size: Int) -> Bool {
+  if limits.agents[agent].maximum is some(maximum) and (held[agent] + 1) * size > maximum {
+    return false
+  }
+
+  capacity = limits.capacities[limits.van_of[agent]] else return true
+  var load = 1
+  for other, van in limits.van_of {
+    if van == limits.van_of[agent] { load += held[other] }
+  }
+
+  load * size <= capacity
 }
 
-pub fn no_limits(agents: Size) -> List<Limit> { List.filled(agents, Limit {}) }
+// These agents, on one van that can carry anything.
+pub fn on_one_van(agents: [Limit]) -> Limits {
+  Limits { agents, van_of: List.filled(agents.size, 0), capacities: [none] }
+}
 
-// Most of the minimums are below half of `scale`, and most of the maximums are about that size.
-pub fn any_limits(edit rng: random.Rng, agents: Size, scale: Int) -> List<Limit> {
-  List.filled_by(agents, _ => {
+pub fn no_limits(agents: Size) -> Limits { on_one_van(List.filled(agents, Limit {})) }
+
+// The agents take turns among the vans. Their maximums are about `scale` copies, and so is what a
+// van can carry for each of them.
+pub fn any_limits(edit rng: random.Rng, count: Size, vans: Int, scale: Int) -> Limits {
+  agents = List.filled_by(count, _ => {
     if rng.chance(0.1) { return Limit { maximum: 0 } }
     minimum = if rng.chance(0.5) { rng.below(scale / 2) } else { 0 }
     Limit { minimum, maximum: if rng.chance(0.5) { minimum + rng.below(scale) } else { none } }
   })
+
+  capacities = List<Copies?>.filled_by(vans, _ => {
+    if rng.chance(0.7) { rng.below(scale * count.ceil_div(vans)) } else { none }
+  })
+
+  Limits { agents, van_of: List.filled_by(count, agent => agent % vans), capacities }
 }

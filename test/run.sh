@@ -34,7 +34,7 @@ expect_text err 'no such file or folder'
 
 # A file that may be absent still has to be readable if it's there. Only a plan reads it.
 echo 'agent,from,to,minimum,maximum,van,capacity' > outside.csv
-for name in limits.csv; do
+for name in limits.csv vans.csv; do
   for make in mkdir mkfifo 'ln -s nowhere.csv' 'ln -s ../outside.csv'; do
     $make "books/$name"
     expect_exit 2 "$PROGRAM" plan books --date 2027-01-08 --print-run 550 --bundle 25
