@@ -213,7 +213,7 @@ fn print_plan(folder: Path, plan: Plan) {
   night = Night {
     network: books.network,
     demands: books.demands,
-    limits: promised.agents,
+    limits: promised,
     date: plan.date,
     run: print_run,
   }

@@ -637,3 +637,42 @@ test "a mistake in vans.csv comes before limits that can't be met" with scenario
     expect run_command("demand books").exit_code == 0
   })
 }
+
+test "on a market day, what a full van can't take goes on another" with scenarios {
+  expected = """
+    Van UP34-1021, 2027-01-08: 15 bundles of 25 (full)
+    bundles  copies  demand  agent  name
+         13     325     390  S1     Station stall, Sitapur (market day)
+          2      50      33  S2     Paan shop, Sitapur (market day) (always sold out) (minimum)
+
+    Van UP30-0457, 2027-01-08: 11 bundles of 25
+    bundles  copies  demand  agent  name
+          7     175     150  H1     Bus stand, Hardoi
+          4     100      80  H2     General store, Hardoi
+
+    Allocated 650 + reserve 0 = print run 650
+
+    """
+
+  with_four_stands(() => {
+    write_limits("S2,,,50,50")
+    write_vans("up34-1021,390 UP30-0457,500")
+    expect plan_for(8, 650) == CommandResult { stdout: expected }
+  })
+}
+
+test "a van is full just when another bundle wouldn't fit" with scenarios {
+  (capacity, heading) = each(
+    (0, "0 bundles of 25 (full)"),
+    (24, "0 bundles of 25 (full)"),
+    (25, "1 bundle of 25 (full)"),
+    (74, "2 bundles of 25 (full)"),
+    (75, "2 bundles of 25"),
+  )
+
+  with_four_stands(() => {
+    write_limits("S1,,,,50 S2,,,,0")
+    write_vans("UP34-1021,{capacity}")
+    expect plan_for(7, 500).stdout.starts_with("Van UP34-1021, 2027-01-07: {heading}\n")
+  })
+}

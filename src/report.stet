@@ -7,7 +7,7 @@ import unicode
 import ./allocation { PrintRun }
 import ./bounds { Reached }
 import ./demand { Demand, Record }
-import ./limits { Limit }
+import ./limits { Limits }
 import ./network { Network }
 import ./packing { Load, Stop }
 import ./usual
@@ -60,7 +60,7 @@ pub fn demand_table<E>(network: Network, demands: [Demand], add: fn([u8]) fails 
 pub data Night {
   network: read Network,
   demands: [Demand],
-  limits: [Limit],
+  limits: read Limits,
   date: Date,
   run: PrintRun,
 }
@@ -94,7 +94,7 @@ fn Night.line(self, stop: Stop) -> Line {
     copies: stop.bundles * @run.bundle_size,
     demand: @demands[stop.agent].on(kind).mean.to_fixed(0),
     is_market: kind is :market,
-    reached: bounds.reached(@limits[stop.agent], stop.bundles, @run.bundle_size),
+    reached: bounds.reached(@limits.agents[stop.agent], stop.bundles, @run.bundle_size),
   }
 }
 
@@ -289,7 +289,7 @@ fn Night.lines(self, load: Load) -> List<Line> {
   // A van's agents are scattered, so their memory is asked for all at once.
   for stop in load.stops {
     @demands.prefetch(stop.agent)
-    @limits.prefetch(stop.agent)
+    @limits.agents.prefetch(stop.agent)
     @network.agents.prefetch(stop.agent)
     @network.id(stop.agent).bytes.prefetch(0)
     @network.name(stop.agent).bytes.prefetch(0)
@@ -310,19 +310,26 @@ proof fn columns_add_up(night: Night, lines: [Line], stops: [Stop]) {
   }
 }
 
+// Whether a van that has this many bundles has no room for another.
+fn Night.is_full(self, van: Int, bundles: Int) -> Bool {
+  @limits.capacities[van] is some(copies) and bundles >= copies / @run.bundle_size
+}
+
 fn Night.packing_list(self, van: Int, load: Load) -> Text {
   // The van's name and its bundles, and then a table of its own stops.
   spec total = load.bundles()
   claim result
     == "Van {printf.replace_control_chars(@network.vans[van])}, {@date}: "
-      + "{total} {if total == 1 { "bundle" } else { "bundles" }} of {@run.bundle_size}\n"
+      + "{total} {if total == 1 { "bundle" } else { "bundles" }} of {@run.bundle_size}"
+      + "{if @is_full(van, total) { " (full)" } else { "" }}\n"
       + "{@quick_table(@lines(load)) else @table(@lines(load))}\n"
 
   (name, bundles) = (printf.replace_control_chars(@network.vans[van]), load.bundles())
   noun = if bundles == 1 { "bundle" } else { "bundles" }
+  mark = if @is_full(van, bundles) { " (full)" } else { "" }
   lines = @lines(load)
   table = @quick_table(lines) else @table(lines)
-  "Van {name}, {@date}: {bundles} {noun} of {@run.bundle_size}\n{table}\n"
+  "Van {name}, {@date}: {bundles} {noun} of {@run.bundle_size}{mark}\n{table}\n"
 }
 
 // A packing list for each van, and then the totals.

@@ -1,4 +1,6 @@
 import ./fit { Curve }
+import ./limits { Limit }
+import ./plain
 
 fn quoted(cell: Str) -> Text { "\"{cell.replace("\"", "\"\"")}\"" }
 
@@ -10,7 +12,7 @@ fn tables(id: Str, name: Str, bundles: Int, mean: F64) -> (Text?, Text) {
   curve = Curve { mean, spread: 1.0 }
   demands = [Demand { ordinary: curve, market: curve, basis: :no_history }; 2]
   date = Date.of(2027, 1, 8) else panic("it's a date")
-  promised = [Limit { maximum: 0 }, Limit {}]
+  promised = plain.on_one_van([Limit { maximum: 0 }, Limit {}])
   night = Night { network: two, demands, limits: promised, date, run: PrintRun(100, 0, 10) }
   lines = [night.line(Stop { agent: 0, bundles }), night.line(Stop { agent: 1, bundles: 3 })]
   (night.quick_table(lines), night.table(lines))
