@@ -2,8 +2,10 @@
 """Times a built program on one night's work for a large daily: `slow/night.py PROGRAM FOLDER`.
 
 The books have 20,000 agents and two years of deliveries. They're written to FOLDER if it's missing,
-which takes a minute and 370 MB.
+which takes a minute and 370 MB. The plan is timed again with limits on every agent and van.
 """
+import collections
+import csv
 import datetime
 import math
 import os
@@ -62,6 +64,22 @@ def write_books(folder):
                     out.write(f"{date},{id},{delivered},{delivered - sold},\n")
 
 
+def write_limits(folder):
+    """Every agent has a standing order, one in ten has a holiday, and about half the vans fill up."""
+    rng = random.Random(12)
+    with open(f"{folder}/agents.csv", encoding="utf-8") as rows:
+        agents = list(csv.DictReader(rows))
+    with open(f"{folder}/limits.csv", "w") as out:
+        out.write("agent,from,to,minimum,maximum\n")
+        for agent in agents:
+            out.write(f"{agent['agent']},2026-04-01,2027-03-31,{rng.randrange(60)},{rng.randrange(150, 1500)}\n")
+            if rng.random() < 0.1:
+                out.write(f"{agent['agent']},2027-01-0{rng.randint(1, 9)},2027-01-09,,0\n")
+    with open(f"{folder}/vans.csv", "w") as out:
+        out.write("van,capacity\n")
+        out.writelines(f"{van},{190 * stops}\n" for van, stops in collections.Counter(a["van"] for a in agents).items())
+
+
 def measure(command):
     """Returns the median milliseconds of some runs, and the peak megabytes of one more."""
     times = []
@@ -78,3 +96,9 @@ if not os.path.exists(folder):
     write_books(folder)
 for arguments in (["plan", folder, *PLAN], ["demand", folder]):
     print("{:6} {:8.1f} ms {:6.1f} MB".format(arguments[0], *measure([program, *arguments])))
+write_limits(folder)
+try:
+    print("{:6} {:8.1f} ms {:6.1f} MB".format("limits", *measure([program, "plan", folder, *PLAN])))
+finally:
+    os.remove(f"{folder}/limits.csv")
+    os.remove(f"{folder}/vans.csv")
