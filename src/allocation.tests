@@ -101,23 +101,27 @@ test "within any limits, the bundles are the plain version's, or both refuse" (
   }
 }
 
-// Hands out every bundle singly. It has the real bids, so it shows just what the guess changes.
-fn without_guess(curves: [Curve], run: PrintRun) -> List<Int> {
-  var held = List.filled(curves.size, 0)
-  first_bids = List.filled_by(curves.size, at => next_bid(curves[at], at, 0, run.bundle_size))
-  var bids = Heap.of(first_bids, beats)
-  for _ in 0..run.bundles {
-    agent = bids.peek()?.agent else panic("every agent always has a bid")
-    held[agent] += 1
-    bids.replace_first(next_bid(curves[agent], agent, held[agent], run.bundle_size), beats)
+// Hands out every bundle singly. It has the real bids, so it shows just what the guess changes, and
+// filling each van apart.
+fn without_guess(curves: [Curve], bounds: Bounds) -> List<Int> {
+  size = bounds.run.bundle_size
+  var held = bounds.quotas.map(quota => Int(quota.least)), room = copy bounds.room
+  for agent, van in bounds.van_of { room[van] -= held[agent] }
+  first_bids = List.filled_by(curves.size, at => next_bid(curves[at], at, held[at], size))
+  var bids = Heap.of(first_bids, beats), left = bounds.run.bundles - held.sum()
+  while left > 0 {
+    agent = bids.pop(beats)?.agent else panic("the agents and vans can take the whole run")
+    van = bounds.van_of[agent]
+    if held[agent] == bounds.quotas[agent].most or room[van] == 0 { continue }
+    (held[agent], room[van], left) = (held[agent] + 1, room[van] - 1, left - 1)
+    bids.push(next_bid(curves[agent], agent, held[agent], size), beats)
   }
 
   held
 }
 
-test "starting from a guess changes nothing, at any scale" (seed: u32) {
-  var rng = random.new(seed)
-  size: BundleSize = Int(10).pow(rng.below(6))
+// Up to 300 stands, of which some are twins, and at times one whose spread is huge.
+fn any_curves(edit rng: random.Rng, size: BundleSize) -> List<Curve> {
   var curves = List<Curve>()
   for _ in 0..rng.between(1, 300) {
     (mean, spread) = (20.0 * rng.float() * rng.float(), F64(10).pow(5.0 * rng.float() - 3.0))
@@ -129,8 +133,45 @@ test "starting from a guess changes nothing, at any scale" (seed: u32) {
     curves.push(curve(1e9, F64(size) * F64(10).pow(4.0 + 5.0 * rng.float())))
   }
 
+  curves
+}
+
+test "starting from a guess changes nothing, at any scale" (seed: u32) {
+  var rng = random.new(seed)
+  size: BundleSize = Int(10).pow(rng.below(6))
+  curves = any_curves(edit rng, size)
   run = PrintRun(rng.below(15 * curves.size) * size, 0, size)
-  expect allocate_freely(curves, run) == without_guess(curves, run)
+  bounds = Bounds(plain.no_limits(curves.size), run)
+  expect allocate(curves, bounds) == without_guess(curves, bounds)
+}
+
+test "nor does filling each van apart, from the shortest run that can be to the longest" (
+  seed: u32,
+) {
+  var rng = random.new(seed)
+  size: BundleSize = Int(10).pow(rng.below(6))
+  curves = any_curves(edit rng, size)
+  quotas = curves.map(_ => {
+    least = if rng.chance(0.5) { rng.below(6) } else { 0 }
+    Quota { least, most: least + rng.below(20) }
+  })
+
+  vans = rng.between(1, 12)
+  van_of = curves.map(_ => rng.below(vans))
+  needs = totals_by_van(van_of, quotas.map(quota => Int(quota.least)), vans)
+  limits = Limits {
+    agents: quotas.map(quota => Limit { minimum: quota.least * size, maximum: quota.most * size }),
+    van_of,
+    capacities: needs.map(
+      need => Copies.of((need + rng.below(12 * curves.size / vans + 1)) * size)
+    ),
+  }
+
+  most = Bounds(limits, PrintRun(needs.sum() * size, 0, size)).room.sum()
+  for bundles in [needs.sum(), rng.between(needs.sum(), most), most] {
+    bounds = Bounds(limits, PrintRun(bundles * size, 0, size))
+    expect allocate(curves, bounds) == without_guess(curves, bounds)
+  }
 }
 
 // This is `bids_fall`, on which the proofs rest. Rounding matters most where the spread is widest.

@@ -2,6 +2,7 @@
 import csv
 import random
 import server/scenarios { CommandResult, run_command, start_command, write_file }
+import ./limits { Limits }
 import ./plain { Day }
 
 const agents: [u8] = embed "../sample/agents.csv"
@@ -207,6 +208,28 @@ fn add_any_month(edit rng: random.Rng, edit rows: Text, agent: Int) -> List<Day>
 }
 
 test "the printed lists match the plain version" (seed: u32, is_market: Bool) with scenarios {
+  expect_plain_lists(seed, is_market, has_limits: false)
+}
+
+test "so do those with limits, or else both refuse" (seed: u32, is_market: Bool) with scenarios {
+  expect_plain_lists(seed, is_market, has_limits: true)
+}
+
+fn write_all_limits(limits: Limits) {
+  var rows = "", vans = ""
+  for agent, limit in limits.agents {
+    rows.add("A{agent},,,{limit.minimum},{limit.maximum.map(copies => "{copies}") else ""} ")
+  }
+
+  for van, capacity in limits.capacities {
+    if capacity is some(copies) { vans.add("v{van},{copies} ") }
+  }
+
+  write_limits(rows)
+  write_vans(vans)
+}
+
+fn expect_plain_lists(seed: u32, is_market: Bool, has_limits: Bool) {
   var rng = random.new(seed), listed = "agent,name,district,van\n", rows = copy header
   (count, size, reserve) = (rng.between(1, 20), rng.between(5, 30), rng.below(40))
   bundles = rng.below(150 * count / size)
@@ -216,25 +239,37 @@ test "the printed lists match the plain version" (seed: u32, is_market: Bool) wi
     (if is_market { fitted.market } else { fitted.ordinary }) else panic("it has both kinds")
   })
 
-  held =
-    plain.hand_out(curves, plain.no_limits(count), bundles, size) else panic("there are no limits")
-  var expected = List<Text>()
-  for van in 0..min(count, 3) {
-    stops = List.filled_by(count, agent => agent).filter(agent => agent % 3 == van)
-    expected.push("V{van}, {stops.sum(agent => held[agent])}")
-    for agent in stops { expected.push("A{agent} {held[agent]} {held[agent] * size}") }
+  vans = min(count, 3)
+  promised = if has_limits {
+    plain.any_limits(edit rng, count, vans, 200)
+  } else {
+    plain.no_limits(count)
   }
 
   with_sample(() => {
     write_file("books/agents.csv", listed)
     write_file("books/markets.csv", "district,day\nD,friday\n")
     write_file("books/deliveries.csv", rows)
+    if has_limits { write_all_limits(promised) }
     date = if is_market { "2027-01-22" } else { "2027-01-23" }
     total = bundles * size + reserve
-    printed = run_command(
+    found = run_command(
       "plan books --date {date} --print-run {total} --bundle {size} --reserve {reserve}"
-    ).stdout
+    )
 
+    held = plain.hand_out(curves, promised, bundles, size) else {
+      expect has_limits and found.exit_code == 2 and found.stdout == ""
+      return
+    }
+
+    var expected = List<Text>()
+    for van in 0..vans {
+      stops = List.filled_by(count, agent => agent).filter(agent => agent % 3 == van)
+      expected.push("V{van}, {stops.sum(agent => held[agent])}")
+      for agent in stops { expected.push("A{agent} {held[agent]} {held[agent] * size}") }
+    }
+
+    printed = found.stdout
     expect printed.ends_with("Allocated {bundles * size} + reserve {reserve} = print run {total}\n")
     expect printed.lines().filter_map(line => load_on(line)) == expected
   })

@@ -14,10 +14,13 @@ import subprocess
 import sys
 
 FIRST_DAY = datetime.date(2026, 1, 1)
-BUNDLE, RESERVE = 10, 1234
+BUNDLE, RESERVE, VANS = 10, 1234, 300
 
 # `readers` has the true mean, and `days` has (sold, is_sellout) pairs, for ordinary and market days.
 Agent = collections.namedtuple("Agent", "id market_weekday readers supply days")
+
+# In copies: each agent's minimum and maximum, and each van's capacity, which may be infinite.
+Limits = collections.namedtuple("Limits", "minimums maximums capacities")
 
 
 def write_books(folder, agent_count, day_count):
@@ -30,7 +33,7 @@ def write_books(folder, agent_count, day_count):
             mean = rng.uniform(20, 400)
             supply = mean + rng.uniform(-1, 2) * math.sqrt(2 * mean)
             agents.append(Agent(f"A{n}", n % 75 % 7, (mean, 1.3 * mean), supply, ([], [])))
-            out.write(f"A{n},स्टॉल {n},D{n % 75},V{n % 300}\n")
+            out.write(f"A{n},स्टॉल {n},D{n % 75},V{n % VANS}\n")
 
     with open(f"{folder}/markets.csv", "w") as out:
         names = "monday tuesday wednesday thursday friday saturday sunday".split()
@@ -55,6 +58,26 @@ def write_books(folder, agent_count, day_count):
                 out.write(f"{date},{agent.id},{delivered},{delivered - sold},\n")
                 agent.days[is_market].append((sold, sold == delivered))
     return agents
+
+
+def write_limits(folder, agents):
+    rng = random.Random(8)
+    minimums = [rng.choice([0, rng.randrange(150)]) for _ in agents]
+    maximums = [rng.choice([math.inf, least + rng.randrange(BUNDLE, 400)]) for least in minimums]
+    capacities = [rng.choice([math.inf, rng.randrange(2000, 5000)]) for _ in range(VANS)]
+    with open(f"{folder}/limits.csv", "w") as out:
+        out.write("agent,from,to,minimum,maximum\n")
+        for agent, least, most in zip(agents, minimums, maximums):
+            out.write(f"{agent.id},2026-01-01,,{least},{'' if most == math.inf else most}\n")
+        for n in rng.sample(range(len(agents)), 500):
+            last_day = rng.choice([7, 8])
+            out.write(f"A{n},2027-01-01,2027-01-0{last_day},,0\n")
+            if last_day == 8:
+                minimums[n] = maximums[n] = 0
+    with open(f"{folder}/vans.csv", "w") as out:
+        out.write("van,capacity\n")
+        out.writelines(f"v{van},{copies}\n" for van, copies in enumerate(capacities) if copies < math.inf)
+    return Limits(minimums, maximums, capacities)
 
 
 def without_shut_days(days):
@@ -106,20 +129,32 @@ def fit(agent):
     return [curves[1 - k if has_floor[k] and means[k] < means[1 - k] else k] for k in (0, 1)]
 
 
-def hand_out(curves, bundles):
+def hand_out(curves, limits, bundles):
     def bid(n):
         mean, spread = curves[n]
         low, high = [(copies - mean) / spread for copies in (held[n] * BUNDLE, (held[n] + 1) * BUNDLE)]
         unserved = [spread * (density(z) - z * chance_above(z)) for z in (low, high)]
         return -round(1e6 * (unserved[0] - unserved[1])), round(1e6 * (low + high) / 2), n
 
-    held = [0] * len(curves)
+    held = [math.ceil(copies / BUNDLE) for copies in limits.minimums]
+    loads = [sum(held[van::VANS]) for van in range(VANS)]
     bids = sorted(bid(n) for n in range(len(curves)))
-    for _ in range(bundles):
-        n = bids[0][2]
-        held[n] += 1
-        heapq.heapreplace(bids, bid(n))
+    left = bundles - sum(held)
+    while left:
+        n = heapq.heappop(bids)[2]
+        van = n % VANS
+        if (held[n] + 1) * BUNDLE <= limits.maximums[n] and (loads[van] + 1) * BUNDLE <= limits.capacities[van]:
+            held[n], loads[van], left = held[n] + 1, loads[van] + 1, left - 1
+            heapq.heappush(bids, bid(n))
     return held
+
+
+def mark_for(copies, least, most):
+    if most == 0:
+        return "(closed)"
+    if 0 < copies < least + BUNDLE:
+        return "(minimum)"
+    return "(maximum)" if copies + BUNDLE > most else None
 
 
 def run(*arguments):
@@ -144,16 +179,22 @@ def check_demand(agents, fits):
     assert fitted_error < sold_error / 2
 
 
-def check_plan(agents, fits, bundles):
+def check_plan(agents, fits, limits, bundles):
     date = datetime.date(2027, 1, 8)
     total = bundles * BUNDLE + RESERVE
     lines = run("plan", "books", "--date", date, "--print-run", total, "--bundle", BUNDLE, "--reserve", RESERVE)
     stops = [line.split() for line in lines if "स्टॉल" in line]
-    held = hand_out([f[date.weekday() == agent.market_weekday] for agent, f in zip(agents, fits)], bundles)
+    held = hand_out([f[date.weekday() == agent.market_weekday] for agent, f in zip(agents, fits)], limits, bundles)
     assert len(stops) == len(agents)
     assert {stop[3]: int(stop[0]) for stop in stops} == {agent.id: n for agent, n in zip(agents, held)}
     assert sum(int(stop[1]) for stop in stops) + RESERVE == total
     assert sum(int(line.split()[3]) for line in lines if line.startswith("Van ")) == bundles
+    for stop in stops:
+        n, mark = int(stop[3][1:]), stop[-1] if stop[-1] in ("(closed)", "(minimum)", "(maximum)") else None
+        assert mark == mark_for(int(stop[1]), limits.minimums[n], limits.maximums[n]), stop
+    assert [line.endswith(" (full)") for line in lines if line.startswith("Van ")] == [
+        (sum(held[van::VANS]) + 1) * BUNDLE > copies for van, copies in enumerate(limits.capacities)
+    ]
 
 
 if len(sys.argv) > 1:
@@ -163,5 +204,10 @@ else:
     agents = [agent._replace(days=[without_shut_days(days) for days in agent.days]) for agent in agents]
     fits = [fit(agent) for agent in agents]
     check_demand(agents, fits)
+    no_limits = Limits([0] * len(agents), [math.inf] * len(agents), [math.inf] * VANS)
     for bundles in (30_000, 110_000, 300_000):  # far too few, about right, and far too many
-        check_plan(agents, fits, bundles)
+        check_plan(agents, fits, no_limits, bundles)
+    limits = write_limits("books", agents)
+    check_demand(agents, fits)
+    for bundles in (30_000, 90_000, 300_000):
+        check_plan(agents, fits, limits, bundles)
