@@ -1,14 +1,16 @@
 // Divides a print run among the agents, as if it were handed out a bundle at a time.
-part proofs/allocation
+part proofs/allocation, proofs/vans
 
 import math
 import parallel
 import ./bell
 import ./bids { Bid, Ranking, beats }
-import ./bounds { Bounds, Quota, can_share, is_within, totals_by_van }
+import ./bounds {
+  Bounds, Quota, can_share, is_within, maximums, minimums, totals_by_van, vans_compare,
+}
 import ./fit { Curve }
 import ./history { Copies }
-import ./limits { on_van }
+import ./limits { on_van, one_amount_changes, sum_gains, van_gains, van_has_a_part }
 
 pub type BundleSize = Int where 1 <= it <= history.max_copies
 
@@ -129,6 +131,9 @@ fn first_guess(curves: [Curve], quotas: [Quota], run: PrintRun) -> List<Int> {
   risk = risk_covered(curves, quotas, F64(run.bundles), per_bundle)
   var left = run.bundles - held.sum()
   for agent, quota in quotas {
+    invariant is_within(quotas, held) and left >= 0 and held.sum() + left == run.bundles
+    invariant every later in agent..held.size { held[later] == quotas[later].least }
+
     wanted = bundles_below(curves[agent], quota, risk, per_bundle) - F64(quota.least)
     extra = wanted.to_int_clamped(0, min(left, quota.most - quota.least))
     held[agent] += extra
@@ -202,14 +207,21 @@ spec fn is_settled(curves: [Curve], quotas: [Quota], run: PrintRun, held: [Int])
   }
 }
 
-// Nobody outbids anybody, unless it's on another van, which is full.
+// Whether the vans let a bundle go from one agent to the other.
+spec fn may_move(bounds: Bounds, held: [Int], giver: Int, taker: Int) -> Bool {
+  require 0 <= giver < bounds.van_of.size, 0 <= taker < bounds.van_of.size
+
+  van = bounds.van_of[taker]
+  van == bounds.van_of[giver] or on_van(bounds.van_of, held, van) < bounds.room[van]
+}
+
+// Nobody outbids anybody for a bundle that its van could take.
 spec fn is_settled_on_vans(curves: [Curve], bounds: Bounds, held: [Int]) -> Bool {
   is_division(curves, bounds.quotas, bounds.run, held)
     and bounds.fit(held)
     and every giver in 0..held.size {
       every taker in 0..held.size {
-        van = bounds.van_of[taker]
-        if van == bounds.van_of[giver] or on_van(bounds.van_of, held, van) < bounds.room[van] {
+        if may_move(bounds, held, giver, taker) {
           not outbids(curves, bounds.quotas, bounds.run, held, taker, giver)
         }
       }
@@ -219,27 +231,49 @@ spec fn is_settled_on_vans(curves: [Curve], bounds: Bounds, held: [Int]) -> Bool
 // The plain version: after the minimums, each bundle in turn goes to the best bid that can take it.
 pub fn one_at_a_time(curves: [Curve], bounds: Bounds) -> List<Int> {
   require curves.size == bounds.quotas.size
+  claim never panics
   claim result.sum() == bounds.run.bundles
   claim if bids_fall(curves, bounds.run) { is_settled_on_vans(curves, bounds, result) }
 
   (quotas, run) = (bounds.quotas, bounds.run)
   var held = quotas.map(quota => Int(quota.least))
   var loads = totals_by_van(bounds.van_of, held, bounds.room.size)
-  for _ in held.sum()..run.bundles {
+  for given in held.sum()..run.bundles {
+    invariant held.sum() == given and is_within(quotas, held) and loads.size == bounds.room.size
+    invariant every van in 0..loads.size { loads[van] == on_van(bounds.van_of, held, van) }
+
     // Each bundle goes for less than the one before, so none is ever worth moving.
     invariant if bids_fall(curves, run) { is_settled_on_vans(curves, bounds, held) }
 
     var best: Bid? = none
     for agent, van in bounds.van_of {
-      if held[agent] == quotas[agent].most or loads[van] == bounds.room[van] { continue }
+      invariant if best is some(leader) {
+        0 <= leader.agent < agent
+          and can_take(bounds, held, leader.agent)
+          and leader == bid(curves, run, leader.agent, held[leader.agent])
+      }
+
+      invariant every at in 0..agent {
+        if can_take(bounds, held, at) {
+          best is some(leader) and not beats(bid(curves, run, at, held[at]), leader)
+        }
+      }
+
+      if held[agent] >= quotas[agent].most or loads[van] >= bounds.room[van] { continue }
       next = next_bid(curves[agent], agent, held[agent], run.bundle_size)
       if best is some(leader) and not beats(next, leader) { continue }
       best = next
     }
 
+    proof if best is none { someone_can_take(bounds, held) }
     taker = best?.agent else panic("the agents and vans can take the whole run")
+    proof if bids_fall(curves, run) { best_bid_is_taken(curves, bounds, held, taker) }
+    spec before = held
     held[taker] += 1
     loads[bounds.van_of[taker]] += 1
+    prove every van in 0..loads.size { loads[van] == on_van(bounds.van_of, held, van) } by {
+      one_amount_changes(bounds.van_of, before, taker, held[taker], van)
+    }
   }
 
   held
@@ -262,7 +296,7 @@ pub spec fn moved(held: [Int], giver: Int, taker: Int) -> [Int] {
 // An agent's later bundles never sell better than its earlier ones, so no other division that's
 // within the bounds is expected to sell more.
 pub fn allocate(curves: [Curve], bounds: Bounds) -> List<Int> {
-  require curves.size == bounds.quotas.size
+  require curves.size == bounds.quotas.size, not curves.is_empty()
 
   spec run = bounds.run
   claim bounds.allow(result) and result.all(bundles => bundles >= 0)
@@ -285,8 +319,19 @@ pub fn allocate(curves: [Curve], bounds: Bounds) -> List<Int> {
 
   quotas = quotas_on_vans(curves, bounds)
   held = divide(curves, quotas, bounds.run)
+  proof stays_on_vans(bounds, quotas, held)
   proof if bids_fall(curves, run) {
-    only_one_is_settled(curves, quotas, run, held, one_at_a_time(curves, bounds))
+    prove every giver in 0..held.size {
+      every taker in 0..held.size {
+        if may_move(bounds, held, giver, taker) {
+          not outbids(curves, bounds.quotas, run, held, taker, giver)
+        }
+      }
+    } by {
+      cannot_outbid(curves, bounds, quotas, held, taker, giver)
+    }
+
+    only_one_is_settled(curves, bounds, held, one_at_a_time(curves, bounds))
     prove every giver, count in held {
       every bundle in 0..count {
         every taker, other in held {
@@ -297,7 +342,7 @@ pub fn allocate(curves: [Curve], bounds: Bounds) -> List<Int> {
         }
       }
     } by {
-      sells_no_better(curves, quotas, run, held, giver, bundle, taker)
+      sells_no_better(curves, bounds, held, giver, bundle, taker)
     }
   }
 
@@ -308,33 +353,89 @@ pub fn allocate(curves: [Curve], bounds: Bounds) -> List<Int> {
 // its agents in the same order whatever the other vans get, so those maximums stand in for its
 // capacity.
 fn quotas_on_vans(curves: [Curve], bounds: Bounds) -> List<Quota> {
-  var stops = List.filled(bounds.room.size, List<Int>())
-  for agent, van in bounds.van_of { stops[van].push(agent) }
-  shares = parallel.filled_by(stops.size, van => {
-    fill_van(curves, bounds, stops[van], bounds.room[van])
-  })
-
-  var quotas = copy bounds.quotas
-  for van, agents in stops {
-    for at, agent in agents { quotas[agent].most = shares[van][at] }
+  require curves.size == bounds.quotas.size
+  claim are_lowered(bounds, result) and can_share(result, bounds.run.bundles)
+  claim every van in 0..bounds.room.size { fill(bounds, result, van) }
+  claim if bids_fall(curves, bounds.run) {
+    every agent in 0..result.size { is_fairly_lowered(curves, bounds, result, agent) }
   }
 
+  (stops, places) = stops_of(bounds)
+  shares = parallel.filled_by(stops.size, van => fill_van(curves, bounds, van, stops[van]))
+  quotas = List.filled_by(places.size, agent => {
+    Quota { least: bounds.quotas[agent].least, most: shares[bounds.van_of[agent]][places[agent]] }
+  })
+
+  prove every van in 0..stops.size { is_share(curves, bounds, van, shares[van]) }
+  prove are_lowered(bounds, quotas)
+  prove every van in 0..stops.size { fill(bounds, quotas, van) } by {
+    share_becomes_quotas(curves, bounds, places, van, shares[van], quotas)
+  }
+
+  prove every agent in 0..quotas.size {
+    if bids_fall(curves, bounds.run) { is_fairly_lowered(curves, bounds, quotas, agent) }
+  } by {
+    share_becomes_quotas(
+      curves,
+      bounds,
+      places,
+      bounds.van_of[agent],
+      shares[bounds.van_of[agent]],
+      quotas,
+    )
+  }
+
+  proof vans_compare(bounds.van_of, maximums(quotas), bounds.room)
+  prove minimums(quotas) == minimums(bounds.quotas)
   quotas
 }
 
-// Returns the most that each of a van's agents can get. They're in order, so that ties fall as
-// usual.
-fn fill_van(curves: [Curve], bounds: Bounds, agents: [Int], room: Int) -> List<Int> {
-  quotas = agents.map(agent => bounds.quotas[agent])
-  if room >= min(bounds.run.bundles, quotas.sum(quota => quota.most)) {
-    return quotas.map(quota => Int(quota.most))
+// Returns each van's agents, and each agent's place among those.
+fn stops_of(bounds: Bounds) -> (List<List<Int>>, List<Int>) {
+  spec count = bounds.van_of.size
+  claim result.0.size == bounds.room.size and are_places(bounds.van_of, result.1, count)
+  claim every van in 0..result.0.size { result.0[van] == agents_on(bounds.van_of, count, van) }
+
+  var stops = List.filled(bounds.room.size, List<Int>()), places = List<Int>()
+  for agent, van in bounds.van_of {
+    invariant stops.size == bounds.room.size and places.size == agent
+    invariant every at in 0..stops.size { stops[at] == agents_on(bounds.van_of, agent, at) }
+    invariant every at in 0..agent { stops[bounds.van_of[at]].get(places[at]) == at }
+
+    places.push(stops[van].size)
+    stops[van].push(agent)
   }
 
-  divide(agents.map(agent => curves[agent]), quotas, bounds.run.portion(room))
+  (stops, places)
+}
+
+// Returns the most that each of a van's agents can get. They're in order, so ties fall as usual.
+fn fill_van(curves: [Curve], bounds: Bounds, van: Int, agents: [Int]) -> List<Int> {
+  proved require curves.size == bounds.quotas.size and 0 <= van < bounds.room.size
+  proved require agents == agents_on(bounds.van_of, bounds.van_of.size, van)
+  claim is_share(curves, bounds, van, result)
+
+  (quotas, room) = (agents.map(agent => bounds.quotas[agent]), bounds.room[van])
+  most = quotas.map(quota => Int(quota.most))
+  proof picks_add_up(bounds.van_of, minimums(bounds.quotas), van, minimums(quotas))
+  proof picks_add_up(bounds.van_of, maximums(bounds.quotas), van, most)
+  if room >= min(bounds.run.bundles, most.sum()) { return most }
+
+  (own, portion) = (agents.map(agent => curves[agent]), bounds.run.portion(room))
+  share = divide(own, quotas, portion)
+  proof if bids_fall(curves, bounds.run) {
+    van_is_settled(curves, bounds, agents, own, quotas, portion, share)
+  }
+
+  share
 }
 
 // Divides the run within these quotas, with no regard for vans.
 fn divide(curves: [Curve], quotas: [Quota], run: PrintRun) -> List<Int> {
+  proved require curves.size == quotas.size and can_share(quotas, run.bundles)
+  claim is_division(curves, quotas, run, result) and result.sum() == run.bundles
+  claim if bids_fall(curves, run) { is_settled(curves, quotas, run, result) }
+
   trade(curves, quotas, run, first_guess(curves, quotas, run))
 }
 
@@ -360,6 +461,21 @@ fn trade(curves: [Curve], quotas: [Quota], run: PrintRun, take held: List<Int>) 
     invariant takers.bids.size == curves.size and givers.bids.size == curves.size
     invariant is_within(quotas, held)
 
+    // An agent that's at a limit has no real bid on that side, so it stays within them.
+    invariant every at in 0..count {
+      takers.bids[at].sales < Int.max_value()
+        and givers.bids[at].sales > Int.min_value()
+        and (held[at] < quotas[at].most or takers.bids[at].sales == Int.min_value())
+        and (held[at] > quotas[at].least or givers.bids[at].sales == Int.max_value())
+    }
+
+    invariant if left > 0 {
+      every at in 0..count {
+        held[at] >= guess[at]
+          and (held[at] == quotas[at].most or takers.bids[at].sales > Int.min_value())
+      }
+    }
+
     invariant if bids_fall(curves, run) {
       is_trading(curves, quotas, run, guess, held, takers.bids, givers.bids)
     }
@@ -367,6 +483,7 @@ fn trade(curves: [Curve], quotas: [Quota], run: PrintRun, take held: List<Int>) 
     best = takers.first()
     taker = best.agent
     if left > 0 {
+      proof if best.sales == Int.min_value() { sum_gains(maximums(quotas), held) }
       proof if bids_fall(curves, run) {
         spare_bundle_is_taken(curves, quotas, run, guess, held, takers.bids, givers.bids, taker)
       }

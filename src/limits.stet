@@ -1,4 +1,6 @@
 // What's been promised to each agent, from limits.csv, and what each van can carry, from vans.csv.
+part proofs/limits
+
 import time { Date }
 import ./history { Copies }
 import ./network { Network }

@@ -115,6 +115,12 @@ fn read_books(folder: Path) -> Books {
 }
 
 fn read_limits(folder: Path, network: Network, date: Date) -> Limits {
+  claim if succeeds {
+    result.capacities.size == network.vans.size
+      and result.agents.size == network.agents.size
+      and every at, agent in network.agents { result.van_of[at] == Int(agent.van) }
+  }
+
   agents =
     read_optional_sheet(folder, "limits.csv", text => limits.read_limits(text, network, date))
   capacities =
@@ -194,6 +200,23 @@ fn print_plan(folder: Path, plan: Plan) {
   claim before Night.packing_lists(_, loads, _) {
     loads.sum(load => load.stops.sum(stop => stop.bundles)) * plan.bundle + plan.reserve
       == plan.print_run
+  }
+
+  // No list puts an agent outside the limits that were read for that date, or overloads a van.
+  claim before Night.packing_lists(night, loads, _) {
+    last read_limits(_, limited, date) returned promised
+      and identical(limited, night.network)
+      and date == plan.date
+      and night.limits == promised
+      and every van, load in loads { load.keeps_to(promised, van, plan.bundle) }
+  }
+
+  // Limits are refused only if no list would meet them.
+  claim before explain(_, _, _) {
+    last read_limits returned promised and every held: List<Int> {
+      not (promised.allow(held, plan.bundle)
+        and held.sum() * plan.bundle + plan.reserve == plan.print_run)
+    }
   }
 
   claim if succeeds { Night.packing_lists.calls.size == 1 }

@@ -2,6 +2,7 @@
 import ./allocation
 import ./bounds { Bounds }
 import ./fit { Curve }
+import ./limits { Limits, on_van }
 import ./network { Network }
 
 // `agent` is a position in the network's list.
@@ -10,6 +11,17 @@ pub data Stop { agent: Int, bundles: Int }
 pub data Load { stops: List<Stop> = [] }
 
 pub fn Load.bundles(self) -> Int { @stops.sum(stop => stop.bundles) }
+
+// Whether each stop's copies are within its agent's limits, and they all fit on this van.
+pub spec fn Load.keeps_to(self, limits: Limits, van: Int, bundle_size: Int) -> Bool {
+  (every stop in @stops {
+    limits.agents.get(stop.agent) is some(limit) and limit.allows(stop.bundles * bundle_size)
+  })
+    and 0 <= van < limits.capacities.size
+    and if limits.capacities[van] is some(capacity) {
+      @stops.sum(stop => stop.bundles) * bundle_size <= capacity
+    }
+}
 
 // Each has room for just its van's stops.
 fn empty_loads(network: Network) -> List<Load> {
@@ -28,6 +40,7 @@ fn empty_loads(network: Network) -> List<Load> {
 // `curves` has each agent's demand for the day.
 pub fn pack(network: Network, curves: [Curve], bounds: Bounds) -> List<Load> {
   require curves.size == network.agents.size
+  proved require every at, agent in network.agents { bounds.van_of.get(at) == Int(agent.van) }
 
   spec run = bounds.run
   claim result.sum(load => load.stops.sum(stop => stop.bundles)) * run.bundle_size + run.reserve
@@ -54,10 +67,20 @@ pub fn pack(network: Network, curves: [Curve], bounds: Bounds) -> List<Load> {
     }
   }
 
+  claim bounds.allow(allocation.allocate(curves, bounds))
+  claim every van, load in result {
+    load.stops.sum(stop => stop.bundles)
+      == on_van(bounds.van_of, allocation.allocate(curves, bounds), van)
+  }
+
   held = allocation.allocate(curves, bounds)
   var loads = empty_loads(network)
   for agent, bundles in held {
     invariant loads.sum(load => load.stops.sum(stop => stop.bundles)) == held[..agent].sum()
+    invariant every van, load in loads {
+      load.stops.sum(stop => stop.bundles) == on_van(bounds.van_of, held[..agent], van)
+    }
+
     invariant every other in 0..held.size {
       loads.sum(load => load.stops.count(stop => stop.agent == other))
         == if other < agent { 1 } else { 0 }

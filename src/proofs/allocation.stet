@@ -1,4 +1,4 @@
-// Why trading from a guess ends where handing out the bundles singly does.
+// Why trading from a guess ends where nobody outbids anybody.
 part of allocation
 
 // `offer` and `last_bid`, in terms of `bid`.
@@ -90,6 +90,7 @@ proof fn spare_bundle_is_taken(
   require held.size == curves.size, guess.size == curves.size, next.size == curves.size
   require every at in 0..curves.size { held[at] >= guess[at] }
   require 0 <= taker < curves.size, 0 <= held[taker] < run.bundles
+  require quotas.size == curves.size, held[taker] < quotas[taker].most
   require every other in next { not beats(other, next[taker]) }
   claim is_trading(
     curves,
@@ -134,40 +135,4 @@ proof fn bundle_is_traded(
   unfold is_trading
   prove held[taker] >= guess[taker]
   prove held[giver] <= guess[giver]
-}
-
-// If two divisions of the run differ, each has a bundle that the other lacks, and one of those two
-// outbids the other.
-proof fn only_one_is_settled(curves: [Curve], quotas: [Quota], run: PrintRun, a: [Int], b: [Int]) {
-  require bids_fall(curves, run),
-    is_settled(curves, quotas, run, a),
-    is_settled(curves, quotas, run, b)
-  require a.sum() == b.sum()
-  claim a == b
-
-  prove every i in 0..a.size {
-    every j in 0..a.size { not (a[i] > b[i] and a[j] < b[j]) }
-  }
-}
-
-proof fn sells_no_better(
-  curves: [Curve],
-  quotas: [Quota],
-  run: PrintRun,
-  held: [Int],
-  giver: Int,
-  bundle: Int,
-  taker: Int,
-) {
-  require bids_fall(curves, run), is_settled(curves, quotas, run, held)
-  require 0 <= giver < held.size, 0 <= taker < held.size
-  require quotas[giver].least <= bundle < held[giver], held[taker] < quotas[taker].most
-  claim sales_of_bundle(curves[taker], held[taker], run.bundle_size)
-    <= sales_of_bundle(curves[giver], bundle, run.bundle_size)
-
-  prove not beats(
-    bid(curves, run, taker, held[taker]),
-    winning_bid(curves, quotas, run, giver, held[giver]),
-  )
-  prove not beats(bid(curves, run, giver, held[giver] - 1), bid(curves, run, giver, bundle))
 }
