@@ -10,7 +10,7 @@ import ./bounds {
 }
 import ./fit { Curve }
 import ./history { Copies }
-import ./limits { on_van, one_amount_changes, sum_gains, van_gains, van_has_a_part }
+import ./limits { on_van, one_amount_changes, sum_gains, van_gains }
 
 pub type BundleSize = Int where 1 <= it <= history.max_copies
 
@@ -132,7 +132,6 @@ fn first_guess(curves: [Curve], quotas: [Quota], run: PrintRun) -> List<Int> {
   var left = run.bundles - held.sum()
   for agent, quota in quotas {
     invariant is_within(quotas, held) and left >= 0 and held.sum() + left == run.bundles
-    invariant every later in agent..held.size { held[later] == quotas[later].least }
 
     wanted = bundles_below(curves[agent], quota, risk, per_bundle) - F64(quota.least)
     extra = wanted.to_int_clamped(0, min(left, quota.most - quota.least))
@@ -366,8 +365,6 @@ fn quotas_on_vans(curves: [Curve], bounds: Bounds) -> List<Quota> {
     Quota { least: bounds.quotas[agent].least, most: shares[bounds.van_of[agent]][places[agent]] }
   })
 
-  prove every van in 0..stops.size { is_share(curves, bounds, van, shares[van]) }
-  prove are_lowered(bounds, quotas)
   prove every van in 0..stops.size { fill(bounds, quotas, van) } by {
     share_becomes_quotas(curves, bounds, places, van, shares[van], quotas)
   }
@@ -386,7 +383,6 @@ fn quotas_on_vans(curves: [Curve], bounds: Bounds) -> List<Quota> {
   }
 
   proof vans_compare(bounds.van_of, maximums(quotas), bounds.room)
-  prove minimums(quotas) == minimums(bounds.quotas)
   quotas
 }
 
@@ -398,9 +394,7 @@ fn stops_of(bounds: Bounds) -> (List<List<Int>>, List<Int>) {
 
   var stops = List.filled(bounds.room.size, List<Int>()), places = List<Int>()
   for agent, van in bounds.van_of {
-    invariant stops.size == bounds.room.size and places.size == agent
     invariant every at in 0..stops.size { stops[at] == agents_on(bounds.van_of, agent, at) }
-    invariant every at in 0..agent { stops[bounds.van_of[at]].get(places[at]) == at }
 
     places.push(stops[van].size)
     stops[van].push(agent)

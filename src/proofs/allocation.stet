@@ -132,7 +132,5 @@ proof fn bundle_is_traded(
     last.with_item_at(giver, winning_bid(curves, quotas, run, giver, held[giver] - 1)),
   )
 
-  unfold is_trading
-  prove held[taker] >= guess[taker]
   prove held[giver] <= guess[giver]
 }

@@ -10,10 +10,6 @@ proof fn rounds_exactly(limit: Limit, size: BundleSize, bundles: Int) {
   claim if limit.allows(bundles * size) { bundles >= 0 }
 }
 
-proof fn fits_exactly(bundles: Int, size: BundleSize, copies: Copies) {
-  claim (bundles * size <= copies) == (bundles <= copies / size)
-}
-
 spec fn are_rounded(limits: Limits, size: BundleSize, quotas: [Quota]) -> Bool {
   quotas.size == limits.agents.size
     and every agent in 0..quotas.size { quotas[agent] == quota_of(limits.agents[agent], size) }
@@ -24,15 +20,6 @@ spec fn room_on(limits: Limits, size: BundleSize, quotas: [Quota], van: Int) -> 
 
   most = on_van(limits.van_of, maximums(quotas), van)
   if limits.capacities[van] is some(copies) { min(most, copies / size) } else { most }
-}
-
-proof fn is_between(van_of: [Int], quotas: [Quota], held: [Int], van: Int) {
-  require is_within(quotas, held), van_of.size == held.size
-  claim on_van(van_of, minimums(quotas), van) <= on_van(van_of, held, van)
-  claim on_van(van_of, held, van) <= on_van(van_of, maximums(quotas), van)
-
-  van_gains(van_of, minimums(quotas), held, van)
-  van_gains(van_of, held, maximums(quotas), van)
 }
 
 // What's true of any list that meets the limits. `Bounds.new` refuses only what contradicts it.
@@ -69,11 +56,6 @@ proof fn meets_the_bounds(limits: Limits, run: PrintRun, quotas: [Quota], held: 
     on_van(limits.van_of, minimums(quotas), van)
       <= on_van(limits.van_of, held, van)
       <= room_on(limits, size, quotas, van)
-  } by {
-    is_between(limits.van_of, quotas, held, van)
-    if limits.capacities[van] is some(copies) {
-      fits_exactly(on_van(limits.van_of, held, van), size, copies)
-    }
   }
 }
 
@@ -84,18 +66,6 @@ proof fn meets_the_limits(limits: Limits, size: BundleSize, quotas: [Quota], hel
   }
 
   claim limits.allow(held, size)
-
-  prove every agent in 0..held.size { limits.agents[agent].allows(held[agent] * size) } by {
-    rounds_exactly(limits.agents[agent], size, held[agent])
-  }
-
-  prove every van in 0..limits.capacities.size {
-    if limits.capacities[van] is some(copies) { on_van(limits.van_of, held, van) * size <= copies }
-  } by {
-    if limits.capacities[van] is some(copies) {
-      fits_exactly(on_van(limits.van_of, held, van), size, copies)
-    }
-  }
 }
 
 // The vans' room is at most what the agents' maximums add up to, and at least any list that fits.

@@ -19,12 +19,7 @@ pub proof fn one_amount_changes(van_of: [Int], amounts: [Int], agent: Int, amoun
       + if van_of.get(agent) == van { amount - amounts[agent] } else { 0 }
 
   rest = amounts[..amounts.size - 1]
-  if agent < rest.size {
-    one_amount_changes(van_of, rest, agent, amount, van)
-    prove amounts.with_item_at(agent, amount)[..rest.size] == rest.with_item_at(agent, amount)
-  } else {
-    prove amounts.with_item_at(agent, amount)[..rest.size] == rest
-  }
+  if agent < rest.size { one_amount_changes(van_of, rest, agent, amount, van) }
 }
 
 // If none of a van's agents has less in `b` than in `a`, the van gains at least what any of them
@@ -50,11 +45,4 @@ pub proof fn sum_gains(a: [Int], b: [Int]) {
   claim a.sum() <= b.sum()
 
   if a.size > 0 { sum_gains(a[..a.size - 1], b[..b.size - 1]) }
-}
-
-pub proof fn van_has_a_part(van_of: [Int], amounts: [Int], van: Int) {
-  require every amount in amounts { amount >= 0 }
-  claim on_van(van_of, amounts, van) <= amounts.sum()
-
-  if amounts.size > 0 { van_has_a_part(van_of, amounts[..amounts.size - 1], van) }
 }

@@ -61,8 +61,6 @@ proof fn bids_the_same(
   require portion.bundle_size == run.bundle_size, 0 <= held <= portion.bundles <= run.bundles
   claim bid(own, portion, at, held).sales == bid(curves, run, agent, held).sales
   claim bid(own, portion, at, held).risk == bid(curves, run, agent, held).risk
-
-  unfold bid
 }
 
 // Whether the taker, with `has` bundles, bids more than the giver did for the last of its `gives`.
@@ -153,11 +151,7 @@ proof fn van_is_settled(
     }
   } by {
     prove not outbids(own, quotas, portion, share, taker, giver)
-    bids_the_same(own, portion, taker, curves, run, agents[taker], share[taker])
-    bids_the_same(own, portion, giver, curves, run, agents[giver], share[giver] - 1)
   }
-
-  unfold is_best_share
 }
 
 // Whether these are the bounds' quotas, with no maximum raised.
@@ -221,10 +215,7 @@ proof fn share_becomes_quotas(
     }
   }
 
-  agents = agents_on(van_of, van_of.size, van)
-  prove every at in 0..agents.size { places[agents[at]] == at }
   picks_add_up(van_of, maximums(quotas), van, share)
-  unfold is_best_share
 }
 
 proof fn stays_on_vans(bounds: Bounds, quotas: [Quota], held: [Int]) {
@@ -236,7 +227,6 @@ proof fn stays_on_vans(bounds: Bounds, quotas: [Quota], held: [Int]) {
     on_van(bounds.van_of, held, van) <= bounds.room[van]
   } by {
     van_gains(bounds.van_of, held, maximums(quotas), van)
-    van_has_a_part(bounds.van_of, held, van)
   }
 }
 
@@ -261,7 +251,6 @@ proof fn cannot_outbid(
   claim not outbids(curves, bounds.quotas, run, held, taker, giver)
 
   van = van_of[taker]
-  prove not outbids(curves, quotas, run, held, taker, giver)
   if held[taker] == quotas[taker].most < bounds.quotas[taker].most
       and held[giver] > quotas[giver].least
       and van != van_of[giver] {
@@ -269,19 +258,6 @@ proof fn cannot_outbid(
       if van_of[other] == van { held[other] >= quotas[other].most }
     }) {
       van_gains(van_of, maximums(quotas), held, van)
-    }
-
-    prove every other in 0..held.size {
-      if van_of[other] == van and held[other] < quotas[other].most {
-        not outbids(curves, bounds.quotas, run, held, taker, giver)
-      }
-    } by {
-      prove not outbids(curves, quotas, run, held, other, giver)
-      prove not bids_more(curves, run, taker, held[taker], other, quotas[other].most)
-      prove not beats(
-        bid(curves, run, other, quotas[other].most - 1),
-        bid(curves, run, other, held[other]),
-      )
     }
   }
 }
@@ -296,12 +272,12 @@ proof fn only_one_is_settled(curves: [Curve], bounds: Bounds, a: [Int], b: [Int]
 
   claim a == b
 
+  // Two such bundles aren't on one van. So each of their vans has room in the division that lacks
+  // it.
   prove every i in 0..a.size {
     every j in 0..a.size {
       if a[i] > b[i] and a[j] < b[j] { van_of[i] != van_of[j] }
     }
-  } by {
-    one_outbids(curves, bounds, a, b, i, j)
   }
 
   prove every i in 0..a.size {
@@ -312,21 +288,8 @@ proof fn only_one_is_settled(curves: [Curve], bounds: Bounds, a: [Int], b: [Int]
     if a[j] < b[j] {
       van_gains(van_of, b, a, van_of[i])
       van_gains(van_of, a, b, van_of[j])
-      one_outbids(curves, bounds, a, b, i, j)
     }
   }
-}
-
-proof fn one_outbids(curves: [Curve], bounds: Bounds, a: [Int], b: [Int], i: Int, j: Int) {
-  spec run = bounds.run
-  spec quotas = bounds.quotas
-
-  require bids_fall(curves, run),
-    is_division(curves, quotas, run, a),
-    is_division(curves, quotas, run, b)
-  require 0 <= i < a.size, 0 <= j < a.size, a[i] > b[i], a[j] < b[j]
-
-  claim outbids(curves, quotas, run, a, j, i) or outbids(curves, quotas, run, b, i, j)
 }
 
 proof fn sells_no_better(
@@ -350,9 +313,6 @@ proof fn sells_no_better(
     (van, fewer) = (bounds.van_of[taker], held.with_item_at(giver, held[giver] - 1))
     one_amount_changes(bounds.van_of, held, giver, held[giver] - 1, van)
     one_amount_changes(bounds.van_of, fewer, taker, held[taker] + 1, van)
-    prove moved(held, giver, taker)[giver] == held[giver] - 1
-    prove moved(held, giver, taker)[taker] == held[taker] + 1
-    prove not outbids(curves, bounds.quotas, run, held, taker, giver)
   }
 
   prove not beats(bid(curves, run, taker, held[taker]), bid(curves, run, giver, held[giver] - 1))
@@ -372,14 +332,6 @@ proof fn someone_can_take(bounds: Bounds, held: [Int]) {
   claim any agent in 0..held.size { can_take(bounds, held, agent) }
 
   if (every agent in 0..held.size { not can_take(bounds, held, agent) }) {
-    prove every van in 0..bounds.room.size {
-      on_van(bounds.van_of, held, van) >= bounds.room[van]
-    } by {
-      if on_van(bounds.van_of, held, van) < bounds.room[van] {
-        van_gains(bounds.van_of, maximums(bounds.quotas), held, van)
-      }
-    }
-
     vans_compare(bounds.van_of, held, bounds.room)
   }
 }
@@ -403,16 +355,5 @@ proof fn best_bid_is_taken(curves: [Curve], bounds: Bounds, held: [Int], best: I
     on_van(van_of, after, van) == on_van(van_of, held, van) + Int(van == van_of[best])
   } by {
     one_amount_changes(van_of, held, best, held[best] + 1, van)
-  }
-
-  prove every giver in 0..held.size {
-    every taker in 0..held.size {
-      if may_move(bounds, after, giver, taker) {
-        not outbids(curves, bounds.quotas, run, after, taker, giver)
-      }
-    }
-  } by {
-    prove not outbids(curves, bounds.quotas, run, held, taker, giver)
-    prove not beats(bid(curves, run, best, held[best] + 1), bid(curves, run, best, held[best]))
   }
 }
