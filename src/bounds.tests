@@ -1,3 +1,5 @@
+import random
+import ./fit { Curve }
 import ./plain { on_one_van }
 
 test "a minimum is rounded up, and a maximum down" {
@@ -52,4 +54,26 @@ test "a van takes the less of its capacity and its agents' maximums" {
   limits = Limits { agents, van_of: [0, 1, 0], capacities: [500, 124] }
   expect Bounds(limits, PrintRun(203, 3, 25)) fails :run_too_large(28)
   expect Bounds(limits, PrintRun(203, 28, 25)).room == [3, 4]
+}
+
+test "a refusal's figure is just where the plain version begins to find a list" (seed: u32) {
+  var rng = random.new(seed)
+  (count, size) = (rng.between(1, 6), rng.between(1, 30))
+  limits = plain.any_limits(edit rng, count, rng.between(1, 3), 100)
+  curves = List.filled(count, Curve { mean: 50.0, spread: 10.0 })
+  for bundles in [0, 100 * count / size] {
+    run = PrintRun(bundles * size + 7, 7, size)
+    _ = Bounds(limits, run) catch unmet {
+      (copies, step) = match unmet {
+        :run_too_small(needed) => (needed, -1)
+        :run_too_large(reserve) => (run.copies - reserve, 1)
+        :no_bundles_fit(_) | :van_too_small(_, _) => continue
+      }
+
+      expect copies % size == 0
+      expect plain.hand_out(curves, limits, copies / size, size) is not none
+      expect plain.hand_out(curves, limits, copies / size + step, size) is none
+      continue
+    }
+  }
 }
