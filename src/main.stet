@@ -211,7 +211,15 @@ fn print_plan(folder: Path, plan: Plan) {
       and every van, load in loads { load.keeps_to(promised, van, plan.bundle) }
   }
 
-  // Limits are refused only if no list would meet them.
+  // Any list that meets the limits could be chosen, and they're refused only if none does.
+  claim before packing.pack(_, _, divided) {
+    last read_limits returned promised and every held: List<Int> {
+      if promised.allow(held, plan.bundle) and held.sum() == divided.run.bundles {
+        divided.allow(held)
+      }
+    }
+  }
+
   claim before explain(_, _, _) {
     last read_limits returned promised and every held: List<Int> {
       not (promised.allow(held, plan.bundle)
