@@ -711,3 +711,28 @@ test "a van is full just when another bundle wouldn't fit" with scenarios {
     expect plan_for(7, 500).stdout.starts_with("Van UP34-1021, 2027-01-07: {heading}\n")
   })
 }
+
+test "README.md's example of limits" with scenarios {
+  expected = """
+    Van UP34-1021, 2027-01-08: 13 bundles of 25 (full)
+    bundles  copies  demand  agent  name
+          6     150     155  S1     गुप्ता न्यूज़ एजेंसी, सीतापुर (market day)
+          4     100     125  S2     रेलवे बुक स्टॉल, सीतापुर (market day) (always sold out on market days)
+          3      75      41  S3     वर्मा पान भंडार, सीतापुर (market day) (minimum)
+
+    Van UP30-0457, 2027-01-08: 9 bundles of 25
+    bundles  copies  demand  agent  name
+          0       0      79  H1     अंसारी पेपर सेंटर, हरदोई (always sold out on market days) (closed)
+          4     100      64  H2     बस अड्डा स्टॉल, हरदोई (always sold out) (maximum)
+          5     125      79  H3     मिश्रा जनरल स्टोर, हरदोई (no history)
+
+    Allocated 550 + reserve 10 = print run 560
+
+    """
+
+  with_sample(() => {
+    write_limits("S3,,,60, H1,,,30, H1,2027-01-08,2027-01-10,,0 H2,,2027-03-31,,110")
+    write_vans("UP34-1021,340")
+    expect plan_for(8, 560, 10) == CommandResult { stdout: expected }
+  })
+}
