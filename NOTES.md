@@ -12,7 +12,8 @@ None.
    has fewer than seven counted ordinary days, all sellouts. From seven on, the ordinary fit stands.
 3. A day when the van never arrived doesn't count against an agent, whatever the books say of it. Like
    it, a shut day (README.md says which those are) changes no figure and no list.
-4. No bundle could move to another agent, within the limits, and sell better there.
+4. No bundle could move to another agent, within the limits, and sell better there. The one exception
+   is that with `--serve-all`, an agent's only bundle doesn't move to be another's extra one.
 5. The fast code hands out the same bundles as a plain version, and an agent's fit doesn't depend on
    who is in the lanes beside it.
 6. The quick readers find just what the plain ones do, on any number of cores, or else leave the books
@@ -21,7 +22,9 @@ None.
    repeated day, the place is its agent and date.
 8. No list puts an agent outside its limits or overloads a van. Limits are refused as unmeetable only
    when no such list exists.
-9. Limits change no estimate.
+9. Neither limits nor `--serve-all` change any estimate.
+10. With `--serve-all`, no agent goes without while another has an extra bundle that could move to it
+    within the limits.
 
 ## Other rules
 - If the print run less the reserve isn't whole bundles, the command refuses, and names the nearest
@@ -34,8 +37,12 @@ None.
   with room for less than a bundle is `(full)`, even if it's empty.
 - A day with 0 delivered, or with no row, counts as one that's marked `no` under `arrived`.
 - `average_sold` is over both kinds of day, so it can be above an agent's ordinary demand.
-- An agent with no minimum may get no bundle, and is still on its van's list, with 0. A shortage falls
-  on small stands first: of 800 copies for demands of 1,000 and 30, the large one gets all.
+- An agent with no minimum may get no bundle, and is still on its van's list, with 0. Without
+  `--serve-all`, a shortage falls on small stands first: of 800 copies for demands of 1,000 and 30, the
+  large one gets all.
+- `--serve-all` gives way to the limits (rule 8), and never causes a refusal. A stand that's closed, or
+  whose maximum is less than a bundle, gets none. If a van has no room for all its first bundles, those
+  that would sell best go, and the rest of the run goes on other vans, even as extra bundles.
 - A stand that stops selling gets no warning, and keeps its demand until half its days are empty. Close
   it in limits.csv.
 - The two kinds of day share one spread, so uneven fairs can raise the ordinary demand. A stand that
