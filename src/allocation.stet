@@ -20,28 +20,37 @@ pub type PrintRun {
   pub readonly reserve: Copies,
   pub readonly bundle_size: BundleSize,
   pub readonly bundles: Copies,
+  pub readonly serves_all: Bool,  // Whether first bundles go out before anyone's extra ones.
 }
   claim @bundles * @bundle_size + @reserve == @copies
 
 pub type RunProblem = reserve_too_large | loose_copies(Int)
 
-pub fn PrintRun.new(copies: Copies, reserve: Copies, bundle_size: BundleSize) -> PrintRun {
+pub fn PrintRun.new(
+  copies: Copies,
+  reserve: Copies,
+  bundle_size: BundleSize,
+  serves_all: Bool = false,
+) -> PrintRun {
   claim succeeds == (reserve <= copies and (copies - reserve) % bundle_size == 0)
   claim if succeeds {
-    result.copies == copies and result.reserve == reserve and result.bundle_size == bundle_size
+    result.copies == copies
+      and result.reserve == reserve
+      and result.bundle_size == bundle_size
+      and result.serves_all == serves_all
   }
 
   if reserve > copies { fail RunProblem.reserve_too_large }
   loose = (copies - reserve) % bundle_size
   if loose != 0 { fail RunProblem.loose_copies(loose) }
-  PrintRun { copies, reserve, bundle_size, bundles: (copies - reserve) / bundle_size }
+  PrintRun { copies, reserve, bundle_size, bundles: (copies - reserve) / bundle_size, serves_all }
 }
 
 // Some of the run's bundles, as a run of their own.
 fn PrintRun.portion(self, bundles: Copies) -> PrintRun {
   require bundles <= @bundles
 
-  PrintRun { copies: bundles * @bundle_size, reserve: 0, bundle_size: @bundle_size, bundles }
+  PrintRun { ..self, copies: bundles * @bundle_size, reserve: 0, bundles }
 }
 
 // How many of its first `copies` an agent should sell, less a constant. It's in two parts, so that
@@ -65,11 +74,12 @@ pub fn expected_sales(curve: Curve, from: Int, to: Int) -> F64 {
 // No real bid comes near the limits.
 fn rounded(number: F64) -> Int { number.round().to_int_clamped(-(1 << 62), 1 << 62) }
 
-fn next_bid(curve: Curve, agent: Int, held: Copies, bundle_size: BundleSize) -> Bid {
-  from = held * bundle_size
-  middle = F64(from) + F64(bundle_size) / 2.0
+fn next_bid(curve: Curve, agent: Int, held: Copies, run: PrintRun) -> Bid {
+  from = held * run.bundle_size
+  middle = F64(from) + F64(run.bundle_size) / 2.0
   Bid {
-    sales: rounded(1e6 * expected_sales(curve, from, from + bundle_size)),
+    has_priority: run.serves_all and held == 0,
+    sales: rounded(1e6 * expected_sales(curve, from, from + run.bundle_size)),
     risk: rounded(1e6 * (middle - curve.mean) / curve.spread),
     agent,
   }
@@ -143,15 +153,18 @@ fn first_guess(curves: [Curve], quotas: [Quota], run: PrintRun) -> List<Int> {
 }
 
 // An agent's bid for one more bundle. If it's at its maximum, any real bid beats this.
-fn offer(curve: Curve, quota: Quota, agent: Int, held: Copies, bundle_size: BundleSize) -> Bid {
+fn offer(curve: Curve, quota: Quota, agent: Int, held: Copies, run: PrintRun) -> Bid {
   if held >= quota.most { return Bid { sales: Int.min_value(), risk: 0, agent } }
-  next_bid(curve, agent, held, bundle_size)
+  next_bid(curve, agent, held, run)
 }
 
 // The bid that won an agent its last bundle. If it has just its minimum, no bid beats this.
-fn last_bid(curve: Curve, quota: Quota, agent: Int, held: Copies, bundle_size: BundleSize) -> Bid {
-  if held <= quota.least { return Bid { sales: Int.max_value(), risk: 0, agent } }
-  next_bid(curve, agent, held - 1, bundle_size)
+fn last_bid(curve: Curve, quota: Quota, agent: Int, held: Copies, run: PrintRun) -> Bid {
+  if held <= quota.least {
+    return Bid { has_priority: true, sales: Int.max_value(), risk: 0, agent }
+  }
+
+  next_bid(curve, agent, held - 1, run)
 }
 
 // An agent's bid when it has this many bundles.
@@ -161,7 +174,7 @@ spec fn bid(curves: [Curve], run: PrintRun, agent: Int, held: Int) -> Bid {
   require 0 <= agent < curves.size, 0 <= held <= run.bundles
   claim result.agent == agent and Int.min_value() < result.sales < Int.max_value()
 
-  next_bid(curves[agent], agent, held, run.bundle_size)
+  next_bid(curves[agent], agent, held, run)
 }
 
 // No agent bids more for a later bundle than for an earlier one. That's so of any normal curve, but
@@ -259,7 +272,7 @@ pub fn one_at_a_time(curves: [Curve], bounds: Bounds) -> List<Int> {
       }
 
       if held[agent] >= quotas[agent].most or loads[van] >= bounds.room[van] { continue }
-      next = next_bid(curves[agent], agent, held[agent], run.bundle_size)
+      next = next_bid(curves[agent], agent, held[agent], run)
       if best is some(leader) and not beats(next, leader) { continue }
       best = next
     }
@@ -293,7 +306,8 @@ pub spec fn moved(held: [Int], giver: Int, taker: Int) -> [Int] {
 
 // Returns each agent's bundles. Each bundle above the minimums goes where most of it should sell.
 // An agent's later bundles never sell better than its earlier ones, so no other division that's
-// within the bounds is expected to sell more.
+// within the bounds is expected to sell more. But if the run serves all, every first bundle that
+// the bounds allow comes before any extra one.
 pub fn allocate(curves: [Curve], bounds: Bounds) -> List<Int> {
   require curves.size == bounds.quotas.size, not curves.is_empty()
 
@@ -441,9 +455,9 @@ fn trade(curves: [Curve], quotas: [Quota], run: PrintRun, take held: List<Int>) 
   claim if bids_fall(curves, run) { is_settled(curves, quotas, run, result) }
 
   spec guess = held
-  (count, size) = (curves.size, run.bundle_size)
-  next_bids = parallel.filled_by(count, at => offer(curves[at], quotas[at], at, held[at], size))
-  last_bids = parallel.filled_by(count, at => last_bid(curves[at], quotas[at], at, held[at], size))
+  count = curves.size
+  next_bids = parallel.filled_by(count, at => offer(curves[at], quotas[at], at, held[at], run))
+  last_bids = parallel.filled_by(count, at => last_bid(curves[at], quotas[at], at, held[at], run))
   proof trading_begins(curves, quotas, run, guess, next_bids, last_bids)
   var takers = Ranking(next_bids, :best_first), givers = Ranking(last_bids, :worst_first)
 
@@ -493,10 +507,10 @@ fn trade(curves: [Curve], quotas: [Quota], run: PrintRun, take held: List<Int>) 
       }
 
       held[giver] -= 1
-      givers.replace_first(last_bid(curves[giver], quotas[giver], giver, held[giver], size))
+      givers.replace_first(last_bid(curves[giver], quotas[giver], giver, held[giver], run))
     }
 
     held[taker] += 1
-    takers.replace_first(offer(curves[taker], quotas[taker], taker, held[taker], size))
+    takers.replace_first(offer(curves[taker], quotas[taker], taker, held[taker], run))
   }
 }

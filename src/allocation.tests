@@ -81,18 +81,42 @@ test "a full van's bundles go to its best bids, and the rest of the run to other
   expect allocate(curves, Bounds(limits, PrintRun(250, 0, 10))) == [6, 14, 5]
 }
 
+test "to serve all, a first bundle comes before any extra one, and counts toward the demand" {
+  curves = [curve(0.0, 1.0), curve(100.0, 5.0), curve(50.0, 5.0)]
+  expect allocate_freely(curves, PrintRun(150, 0, 25)) == [0, 4, 2]
+  expect allocate_freely(curves, PrintRun(75, 0, 25, serves_all: true)) == [1, 1, 1]
+  expect allocate_freely(curves, PrintRun(175, 0, 25, serves_all: true)) == [1, 4, 2]
+}
+
+test "too few first bundles go where they'd sell best, and to the first of equals" {
+  curves = [curve(5.0, 1.0), curve(12.0, 1.0), curve(12.0, 1.0), curve(200.0, 5.0)]
+  expect allocate_freely(curves, PrintRun(50, 0, 25, serves_all: true)) == [0, 1, 0, 1]
+  expect allocate_freely(curves, PrintRun(0, 0, 25, serves_all: true)) == [0, 0, 0, 0]
+}
+
+test "serving all gives way to a maximum, a full van and another agent's minimum" {
+  curves = [curve(5.0, 1.0), curve(12.0, 1.0), curve(200.0, 5.0), curve(200.0, 5.0)]
+  run = PrintRun(150, 0, 25, serves_all: true)
+  closed = on_one_van([Limit { maximum: 0 }, Limit {}, Limit { maximum: 24 }, Limit {}])
+  expect allocate(curves, Bounds(closed, run)) == [0, 1, 0, 5]
+
+  agents = [Limit {}, Limit {}, Limit { minimum: 50 }, Limit {}]
+  crowded = Limits { agents, van_of: [0, 0, 0, 1], capacities: [99, none] }
+  expect allocate(curves, Bounds(crowded, run)) == [0, 1, 2, 3]
+}
+
 test "within any limits, the bundles are the plain version's, or both refuse" (
   stands: Stands,
   size: SmallBundle,
   seed: u32,
 ) {
   var rng = random.new(seed)
-  curves = curves_of(stands)
+  (curves, serves_all) = (curves_of(stands), each(false, true))
   for _ in 0..5 {
     limits = plain.any_limits(edit rng, stands.size, rng.between(1, 4), 200)
     bundles = rng.below(1 + 150 * stands.size / size)
-    expected = plain.hand_out(curves, limits, bundles, size)
-    bounds = Bounds(limits, PrintRun(bundles * size, 0, size)) catch Unmet(_) {
+    expected = plain.hand_out(curves, limits, bundles, size, serves_all)
+    bounds = Bounds(limits, PrintRun(bundles * size, 0, size, serves_all)) catch Unmet(_) {
       expect expected is none
       continue
     }
@@ -104,17 +128,17 @@ test "within any limits, the bundles are the plain version's, or both refuse" (
 // Hands out every bundle singly. It has the real bids, so it shows just what the guess changes, and
 // filling each van apart.
 fn without_guess(curves: [Curve], bounds: Bounds) -> List<Int> {
-  size = bounds.run.bundle_size
+  run = bounds.run
   var held = bounds.quotas.map(quota => Int(quota.least)), room = copy bounds.room
   for agent, van in bounds.van_of { room[van] -= held[agent] }
-  first_bids = List.filled_by(curves.size, at => next_bid(curves[at], at, held[at], size))
-  var bids = Heap.of(first_bids, beats), left = bounds.run.bundles - held.sum()
+  first_bids = List.filled_by(curves.size, at => next_bid(curves[at], at, held[at], run))
+  var bids = Heap.of(first_bids, beats), left = run.bundles - held.sum()
   while left > 0 {
     agent = bids.pop(beats)?.agent else panic("the agents and vans can take the whole run")
     van = bounds.van_of[agent]
     if held[agent] == bounds.quotas[agent].most or room[van] == 0 { continue }
     (held[agent], room[van], left) = (held[agent] + 1, room[van] - 1, left - 1)
-    bids.push(next_bid(curves[agent], agent, held[agent], size), beats)
+    bids.push(next_bid(curves[agent], agent, held[agent], run), beats)
   }
 
   held
@@ -140,7 +164,7 @@ test "starting from a guess changes nothing, at any scale" (seed: u32) {
   var rng = random.new(seed)
   size: BundleSize = Int(10).pow(rng.below(6))
   curves = any_curves(edit rng, size)
-  run = PrintRun(rng.below(15 * curves.size) * size, 0, size)
+  run = PrintRun(rng.below(15 * curves.size) * size, 0, size, serves_all: each(false, true))
   bounds = Bounds(plain.no_limits(curves.size), run)
   expect allocate(curves, bounds) == without_guess(curves, bounds)
 }
@@ -168,8 +192,10 @@ test "nor does filling each van apart, from the shortest run that can be to the 
   }
 
   most = Bounds(limits, PrintRun(needs.sum() * size, 0, size)).room.sum()
-  for bundles in [needs.sum(), rng.between(needs.sum(), most), most] {
-    bounds = Bounds(limits, PrintRun(bundles * size, 0, size))
+  short = min(needs.sum() + rng.below(curves.size), most)
+  serves_all = each(false, true)
+  for bundles in [needs.sum(), short, rng.between(needs.sum(), most), most] {
+    bounds = Bounds(limits, PrintRun(bundles * size, 0, size, serves_all))
     expect allocate(curves, bounds) == without_guess(curves, bounds)
   }
 }
@@ -177,18 +203,21 @@ test "nor does filling each van apart, from the shortest run that can be to the 
 // This is `bids_fall`, on which the proofs rest. Rounding matters most where the spread is widest.
 test "an agent never bids more for a later bundle" (seed: u32) {
   var rng = random.new(seed)
+  serves_all = each(false, true)
   for _ in 0..20 {
     size: BundleSize = rng.between(1, 10) * Int(10).pow(rng.below(9))
     widest = min(widest_spread * F64(size), 1e9)
     spread = if rng.chance(0.3) { widest } else { widest * F64(10).pow(-8.0 * rng.float()) }
     stand = curve(F64(10).pow(9.5 * rng.float()) - 1.0, spread)
+    run = PrintRun(0, 0, size, serves_all)
 
     // Around the mean, in either tail, and out where the tails underflow.
     for spreads in [0.0, 16.0 * rng.float() - 8.0, 80.0 * rng.float() - 40.0] {
       middle = (stand.mean + spreads * spread) / F64(size)
       first = (middle - 20.0).to_int_clamped(0, history.max_copies / size)
       for held in first..min(first + 40, history.max_copies / size) {
-        expect not beats(next_bid(stand, 0, held + 1, size), next_bid(stand, 0, held, size))
+        (earlier, later) = (next_bid(stand, 0, held, run), next_bid(stand, 0, held + 1, run))
+        expect not beats(later, earlier) and later.sales <= earlier.sales
       }
     }
   }

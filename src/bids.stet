@@ -2,12 +2,13 @@
 
 // An agent's offer for a bundle. `sales` is how many of its copies should sell, and `risk` is how
 // many spreads its middle is above the mean. Both are in whole millionths, so that rounding errors
-// don't decide a tie.
-pub data Bid { sales: Int, risk: Int, agent: Int }
+// don't decide a tie. A bid that has priority beats any that hasn't, however little it would sell.
+pub data Bid { has_priority: Bool = false, sales: Int, risk: Int, agent: Int }
 
 // In a very short run every bundle is sure to sell, and in a very long one the last are hopeless.
 // `risk` then spreads the shortage or the surplus, which would otherwise fall on one agent.
 pub fn beats(a: Bid, b: Bid) -> Bool {
+  if a.has_priority != b.has_priority { return a.has_priority }
   if a.sales != b.sales { return a.sales > b.sales }
   if a.risk != b.risk { return a.risk < b.risk }
   a.agent < b.agent

@@ -106,7 +106,14 @@ fn turned_away(curve: Curve, copies: Int) -> F64 {
 
 // Gives each agent its minimum, and then each bundle to the agent at which it saves the most
 // readers from being turned away, of those that may have it. Returns none if a limit can't be met.
-pub fn hand_out(curves: [Curve], limits: Limits, bundles: Int, size: Int) -> List<Int>? {
+// To serve all, it chooses among those that have nothing, while there are any.
+pub fn hand_out(
+  curves: [Curve],
+  limits: Limits,
+  bundles: Int,
+  size: Int,
+  serves_all: Bool = false,
+) -> List<Int>? {
   var held = List.filled(curves.size, 0)
   for agent, limit in limits.agents {
     while held[agent] * size < limit.minimum {
@@ -125,7 +132,9 @@ pub fn hand_out(curves: [Curve], limits: Limits, bundles: Int, size: Int) -> Lis
     })
 
     open = ranks.filter(rank => may_take(limits, held, rank.2, size))
-    best = try open.min_by(rank => rank)
+    unserved = open.filter(rank => held[rank.2] == 0)
+    choices = if serves_all and not unserved.is_empty() { unserved } else { open }
+    best = try choices.min_by(rank => rank)
     held[best.2] += 1
   }
 
