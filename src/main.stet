@@ -29,6 +29,7 @@ data Plan {
   print_run: Copies,    // the copies printed
   bundle: BundleSize,   // the copies in a bundle
   reserve: Copies = 0,  // the copies to keep back
+  serve_all: Bool,      // give each stand a first bundle before any gets an extra one
 }
 
 Command is cli.Cli
@@ -144,7 +145,7 @@ fn print_demand(folder: Path) {
 }
 
 fn print_run_of(plan: Plan) -> PrintRun {
-  PrintRun(plan.print_run, plan.reserve, plan.bundle) catch problem {
+  PrintRun(plan.print_run, plan.reserve, plan.bundle, plan.serve_all) catch problem {
     :loose_copies(loose) =
       problem else fail Failure.bad_run("the reserve is more than the print run")
     (larger, smaller) = (plan.reserve + loose, plan.reserve + loose - plan.bundle)

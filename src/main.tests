@@ -215,6 +215,10 @@ test "so do those with limits, or else both refuse" (seed: u32, is_market: Bool)
   expect_plain_lists(seed, is_market, has_limits: true)
 }
 
+test "so do those that serve all" (seed: u32, has_limits: Bool) with scenarios {
+  expect_plain_lists(seed, is_market: false, has_limits: has_limits, serves_all: true)
+}
+
 fn write_all_limits(limits: Limits) {
   var rows = "", vans = ""
   for agent, limit in limits.agents {
@@ -229,10 +233,11 @@ fn write_all_limits(limits: Limits) {
   write_vans(vans)
 }
 
-fn expect_plain_lists(seed: u32, is_market: Bool, has_limits: Bool) {
+fn expect_plain_lists(seed: u32, is_market: Bool, has_limits: Bool, serves_all: Bool = false) {
   var rng = random.new(seed), listed = "agent,name,district,van\n", rows = copy header
   (count, size, reserve) = (rng.between(1, 20), rng.between(5, 30), rng.below(40))
-  bundles = rng.below(150 * count / size)
+  is_short = serves_all and rng.chance(0.7)
+  bundles = rng.below(if is_short { 3 * count } else { 150 * count / size })
   curves = List.filled_by(count, agent => {
     listed.add("A{agent},,D,V{agent % 3}\n")
     fitted = plain.fit_one(add_any_month(edit rng, edit rows, agent))
@@ -255,9 +260,10 @@ fn expect_plain_lists(seed: u32, is_market: Bool, has_limits: Bool) {
     total = bundles * size + reserve
     found = run_command(
       "plan books --date {date} --print-run {total} --bundle {size} --reserve {reserve}"
+        + if serves_all { " --serve-all" } else { "" }
     )
 
-    held = plain.hand_out(curves, promised, bundles, size) else {
+    held = plain.hand_out(curves, promised, bundles, size, serves_all) else {
       expect has_limits and found.exit_code == 2 and found.stdout == ""
       return
     }
@@ -734,5 +740,220 @@ test "README.md's example of limits" with scenarios {
     write_limits("S3,,,60, H1,,,30, H1,2027-01-08,2027-01-10,,0 H2,,2027-03-31,,110")
     write_vans("UP34-1021,340")
     expect plan_for(8, 560, 10) == CommandResult { stdout: expected }
+  })
+}
+
+// Writes books for the first few of five stands, which have these demands. One that has none has no
+// history.
+fn write_stands(demands: [Int?]) {
+  stands = [
+    "A,Station Stall,Sitapur,V1",
+    "B,Gupta News,Sitapur,V1",
+    "C,Village Shop,Hardoi,V2",
+    "D,Tea Stall,Hardoi,V2",
+    "E,Bus Stop,Hardoi,V2",
+  ]
+
+  var listed = "agent,name,district,van\n", rows = copy header
+  for at, readers in demands {
+    listed.add("{stands[at]}\n")
+    usual = readers else continue
+    for day in 4..=6 {
+      returned = if usual == 0 { 10 } else { 15 - day }
+      rows.add("2027-01-0{day},{stands[at].cut(',').0},{usual + 10},{returned},\n")
+    }
+  }
+
+  write_file("books/agents.csv", listed)
+  write_file("books/markets.csv", "district,day\n")
+  write_file("books/deliveries.csv", rows)
+}
+
+// Plans as `plan_for` does on the 8th, but with --serve-all.
+fn serve_all(print_run: Int, reserve: Int = 0) -> CommandResult {
+  amounts = "--print-run {print_run} --bundle 25 --reserve {reserve}"
+  run_command("plan books --date 2027-01-08 {amounts} --serve-all")
+}
+
+test "a small stand gets a bundle of a short run only with --serve-all" with scenarios {
+  selling_best = """
+    Van V1, 2027-01-08: 10 bundles of 25
+    bundles  copies  demand  agent  name
+          8     200     200  A      Station Stall, Sitapur
+          2      50      60  B      Gupta News, Sitapur
+
+    Van V2, 2027-01-08: 0 bundles of 25
+    bundles  copies  demand  agent  name
+          0       0       8  C      Village Shop, Hardoi
+
+    Allocated 250 + reserve 10 = print run 260
+
+    """
+
+  serving_all = """
+    Van V1, 2027-01-08: 9 bundles of 25
+    bundles  copies  demand  agent  name
+          7     175     200  A      Station Stall, Sitapur
+          2      50      60  B      Gupta News, Sitapur
+
+    Van V2, 2027-01-08: 1 bundle of 25
+    bundles  copies  demand  agent  name
+          1      25       8  C      Village Shop, Hardoi
+
+    Allocated 250 + reserve 10 = print run 260
+
+    """
+
+  with_sample(() => {
+    write_stands([200, 60, 8])
+    expect plan_for(8, 260, 10) == CommandResult { stdout: selling_best }
+    expect serve_all(260, 10) == CommandResult { stdout: serving_all }
+  })
+}
+
+test "once all are served, the other bundles go where they'd sell best" with scenarios {
+  expected = """
+    Van V1, 2027-01-08: 12 bundles of 25
+    bundles  copies  demand  agent  name
+          9     225     200  A      Station Stall, Sitapur
+          3      75      60  B      Gupta News, Sitapur
+
+    Van V2, 2027-01-08: 1 bundle of 25
+    bundles  copies  demand  agent  name
+          1      25       8  C      Village Shop, Hardoi
+
+    Allocated 325 + reserve 0 = print run 325
+
+    """
+
+  with_sample(() => {
+    write_stands([200, 60, 8])
+    expect serve_all(325) == CommandResult { stdout: expected }
+  })
+}
+
+test "if first bundles run out, the other stands are listed with 0" with scenarios {
+  expected = """
+    Van V1, 2027-01-08: 1 bundle of 25
+    bundles  copies  demand  agent  name
+          1      25     200  A      Station Stall, Sitapur
+          0       0       5  B      Gupta News, Sitapur
+
+    Van V2, 2027-01-08: 2 bundles of 25
+    bundles  copies  demand  agent  name
+          1      25      12  C      Village Shop, Hardoi
+          0       0      12  D      Tea Stall, Hardoi
+          1      25      60  E      Bus Stop, Hardoi
+
+    Allocated 75 + reserve 5 = print run 80
+
+    """
+
+  with_sample(() => {
+    write_stands([200, 5, 12, 12, 60])
+    expect serve_all(80, 5) == CommandResult { stdout: expected }
+  })
+}
+
+test "a standing order earns (minimum), and a first bundle doesn't" with scenarios {
+  expected = """
+    Van V1, 2027-01-08: 7 bundles of 25
+    bundles  copies  demand  agent  name
+          5     125     200  A      Station Stall, Sitapur
+          2      50      20  B      Gupta News, Sitapur (minimum)
+
+    Van V2, 2027-01-08: 3 bundles of 25
+    bundles  copies  demand  agent  name
+          1      25       8  C      Village Shop, Hardoi
+          1      25      12  D      Tea Stall, Hardoi (minimum)
+          1      25      60  E      Bus Stop, Hardoi
+
+    Allocated 250 + reserve 0 = print run 250
+
+    """
+
+  with_sample(() => {
+    write_stands([200, 20, 8, 12, 60])
+    write_limits("B,,,30, D,,,10,")
+    expect serve_all(250) == CommandResult { stdout: expected }
+  })
+}
+
+test "a standing order comes before another stand's first bundle" with scenarios {
+  expected = """
+    Van V1, 2027-01-08: 1 bundle of 25
+    bundles  copies  demand  agent  name
+          1      25     200  A      Station Stall, Sitapur
+          0       0      60  B      Gupta News, Sitapur
+
+    Van V2, 2027-01-08: 3 bundles of 25
+    bundles  copies  demand  agent  name
+          3      75       8  C      Village Shop, Hardoi (minimum)
+
+    Allocated 100 + reserve 0 = print run 100
+
+    """
+
+  with_sample(() => {
+    write_stands([200, 60, 8])
+    write_limits("C,,,60,")
+    expect serve_all(100) == CommandResult { stdout: expected }
+  })
+}
+
+test "a stand with no demand is served, as is one with no history" with scenarios {
+  expected = """
+    Van V1, 2027-01-08: 4 bundles of 25
+    bundles  copies  demand  agent  name
+          3      75     200  A      Station Stall, Sitapur
+          1      25       0  B      Gupta News, Sitapur
+
+    Van V2, 2027-01-08: 2 bundles of 25
+    bundles  copies  demand  agent  name
+          1      25       8  C      Village Shop, Hardoi
+          1      25       8  D      Tea Stall, Hardoi (no history)
+
+    Allocated 150 + reserve 0 = print run 150
+
+    """
+
+  with_sample(() => {
+    write_stands([200, 0, 8, none])
+    expect serve_all(150) == CommandResult { stdout: expected }
+  })
+}
+
+test "--serve-all doesn't open a closed stand or overload a van" with scenarios {
+  expected = """
+    Van V1, 2027-01-08: 9 bundles of 25
+    bundles  copies  demand  agent  name
+          9     225     200  A      Station Stall, Sitapur
+          0       0      60  B      Gupta News, Sitapur (closed)
+
+    Van V2, 2027-01-08: 1 bundle of 25 (full)
+    bundles  copies  demand  agent  name
+          0       0       8  C      Village Shop, Hardoi
+          1      25      12  D      Tea Stall, Hardoi
+          0       0      60  E      Bus Stop, Hardoi (maximum)
+
+    Allocated 250 + reserve 0 = print run 250
+
+    """
+
+  with_sample(() => {
+    write_stands([200, 60, 8, 12, 60])
+    write_limits("B,,,,0 E,,,,24")
+    write_vans("V2,49")
+    expect serve_all(250) == CommandResult { stdout: expected }
+  })
+}
+
+test "only a plan takes --serve-all, and with no value" with scenarios {
+  plan = "plan books --date 2027-01-08 --print-run 550 --bundle 25"
+  with_sample(() => {
+    expect run_command("demand books --serve-all")
+      == refused(2, "unknown option --serve-all (see --help)")
+    expect run_command("{plan} --serve-all=true")
+      == refused(2, "--serve-all doesn't take a value (see --help)")
   })
 }
