@@ -152,6 +152,20 @@ fn first_guess(curves: [Curve], quotas: [Quota], run: PrintRun) -> List<Int> {
   held
 }
 
+// Narrows the quotas to where a run that serves all will end: with a bundle for everyone who may
+// have one, or else with no extra ones. A guess within those leaves few bundles to move.
+fn quotas_serving_all(quotas: [Quota], bundles: Int) -> List<Quota> {
+  served = quotas.map(quota => max(Int(quota.least), min(Int(quota.most), 1)))
+  is_enough = served.sum() <= bundles
+  List.filled_by(quotas.size, agent => {
+    if is_enough {
+      Quota { ..quotas[agent], least: served[agent] }
+    } else {
+      Quota { ..quotas[agent], most: served[agent] }
+    }
+  })
+}
+
 // An agent's bid for one more bundle. If it's at its maximum, any real bid beats this.
 fn offer(curve: Curve, quota: Quota, agent: Int, held: Copies, run: PrintRun) -> Bid {
   if held >= quota.most { return Bid { sales: Int.min_value(), risk: 0, agent } }
@@ -444,7 +458,13 @@ fn divide(curves: [Curve], quotas: [Quota], run: PrintRun) -> List<Int> {
   claim is_division(curves, quotas, run, result) and result.sum() == run.bundles
   claim if bids_fall(curves, run) { is_settled(curves, quotas, run, result) }
 
-  trade(curves, quotas, run, first_guess(curves, quotas, run))
+  guess = if run.serves_all {
+    first_guess(curves, quotas_serving_all(quotas, run.bundles), run)
+  } else {
+    first_guess(curves, quotas, run)
+  }
+
+  trade(curves, quotas, run, guess)
 }
 
 // Gives out the rest of the run, and moves the bundles that the guess put in the wrong place.
