@@ -2,7 +2,8 @@
 """Times a built program on one night's work for a large daily: `slow/night.py PROGRAM FOLDER`.
 
 The books have 20,000 agents and two years of deliveries. They're written to FOLDER if it's missing,
-which takes a minute and 370 MB. The plan is timed again with limits on every agent and van.
+which takes a minute and 370 MB. The plan is timed again for a short run that serves all, and with limits
+on every agent and van.
 """
 import collections
 import csv
@@ -18,6 +19,7 @@ import time
 AGENTS, VANS, DAYS = 20_000, 500, 730
 FIRST_DAY = datetime.date(2025, 1, 8)
 PLAN = "--date 2027-01-08 --print-run 3600500 --bundle 10 --reserve 500".split()
+SHORT_PLAN = "--date 2027-01-08 --print-run 750000 --bundle 25 --serve-all".split()
 
 FAMILIES = "गुप्ता वर्मा मिश्रा अंसारी यादव शर्मा तिवारी सिंह पांडेय श्रीवास्तव".split()
 SHOPS = ["न्यूज़ एजेंसी", "बुक स्टॉल", "पान भंडार", "पेपर सेंटर", "जनरल स्टोर"]
@@ -96,6 +98,7 @@ if not os.path.exists(folder):
     write_books(folder)
 for arguments in (["plan", folder, *PLAN], ["demand", folder]):
     print("{:6} {:8.1f} ms {:6.1f} MB".format(arguments[0], *measure([program, *arguments])))
+print("{:6} {:8.1f} ms {:6.1f} MB".format("short", *measure([program, "plan", folder, *SHORT_PLAN])))
 write_limits(folder)
 try:
     print("{:6} {:8.1f} ms {:6.1f} MB".format("limits", *measure([program, "plan", folder, *PLAN])))

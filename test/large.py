@@ -129,21 +129,30 @@ def fit(agent):
     return [curves[1 - k if has_floor[k] and means[k] < means[1 - k] else k] for k in (0, 1)]
 
 
-def hand_out(curves, limits, bundles):
+def hand_out(curves, limits, bundles, serves_all):
     def bid(n):
         mean, spread = curves[n]
         low, high = [(copies - mean) / spread for copies in (held[n] * BUNDLE, (held[n] + 1) * BUNDLE)]
         unserved = [spread * (density(z) - z * chance_above(z)) for z in (low, high)]
         return -round(1e6 * (unserved[0] - unserved[1])), round(1e6 * (low + high) / 2), n
 
+    def may_take(n):
+        van = n % VANS
+        return (held[n] + 1) * BUNDLE <= limits.maximums[n] and (loads[van] + 1) * BUNDLE <= limits.capacities[van]
+
     held = [math.ceil(copies / BUNDLE) for copies in limits.minimums]
     loads = [sum(held[van::VANS]) for van in range(VANS)]
-    bids = sorted(bid(n) for n in range(len(curves)))
     left = bundles - sum(held)
+    if serves_all:
+        for _, _, n in sorted(bid(n) for n in range(len(curves)) if held[n] == 0):
+            van = n % VANS
+            if left and may_take(n):
+                held[n], loads[van], left = 1, loads[van] + 1, left - 1
+    bids = sorted(bid(n) for n in range(len(curves)))
     while left:
         n = heapq.heappop(bids)[2]
         van = n % VANS
-        if (held[n] + 1) * BUNDLE <= limits.maximums[n] and (loads[van] + 1) * BUNDLE <= limits.capacities[van]:
+        if may_take(n):
             held[n], loads[van], left = held[n] + 1, loads[van] + 1, left - 1
             heapq.heappush(bids, bid(n))
     return held
@@ -179,12 +188,14 @@ def check_demand(agents, fits):
     assert fitted_error < sold_error / 2
 
 
-def check_plan(agents, fits, limits, bundles):
+def check_plan(agents, fits, limits, bundles, serves_all=False):
     date = datetime.date(2027, 1, 8)
     total = bundles * BUNDLE + RESERVE
-    lines = run("plan", "books", "--date", date, "--print-run", total, "--bundle", BUNDLE, "--reserve", RESERVE)
+    options = ["--date", date, "--print-run", total, "--bundle", BUNDLE, "--reserve", RESERVE]
+    lines = run("plan", "books", *options, *(["--serve-all"] if serves_all else []))
     stops = [line.split() for line in lines if "स्टॉल" in line]
-    held = hand_out([f[date.weekday() == agent.market_weekday] for agent, f in zip(agents, fits)], limits, bundles)
+    curves = [f[date.weekday() == agent.market_weekday] for agent, f in zip(agents, fits)]
+    held = hand_out(curves, limits, bundles, serves_all)
     assert len(stops) == len(agents)
     assert {stop[3]: int(stop[0]) for stop in stops} == {agent.id: n for agent, n in zip(agents, held)}
     assert sum(int(stop[1]) for stop in stops) + RESERVE == total
@@ -207,7 +218,11 @@ else:
     no_limits = Limits([0] * len(agents), [math.inf] * len(agents), [math.inf] * VANS)
     for bundles in (30_000, 110_000, 300_000):  # far too few, about right, and far too many
         check_plan(agents, fits, no_limits, bundles)
+    for bundles in (4_900, 5_003, 30_000):  # less than one each, just one each, and more
+        check_plan(agents, fits, no_limits, bundles, serves_all=True)
     limits = write_limits("books", agents)
     check_demand(agents, fits)
     for bundles in (30_000, 90_000, 300_000):
         check_plan(agents, fits, limits, bundles)
+    for bundles in (sum(math.ceil(copies / BUNDLE) for copies in limits.minimums) + 1000, 30_000, 90_000):
+        check_plan(agents, fits, limits, bundles, serves_all=True)
