@@ -155,6 +155,12 @@ fn first_guess(curves: [Curve], quotas: [Quota], run: PrintRun) -> List<Int> {
 // Narrows the quotas to where a run that serves all will end: with a bundle for everyone who may
 // have one, or else with no extra ones. A guess within those leaves few bundles to move.
 fn quotas_serving_all(quotas: [Quota], bundles: Int) -> List<Quota> {
+  proved require can_share(quotas, bundles)
+  claim result.size == quotas.size and can_share(result, bundles)
+  claim every agent, quota in result {
+    quotas[agent].least <= quota.least and quota.most <= quotas[agent].most
+  }
+
   served = quotas.map(quota => max(Int(quota.least), min(Int(quota.most), 1)))
   is_enough = served.sum() <= bundles
   List.filled_by(quotas.size, agent => {
@@ -187,17 +193,20 @@ spec fn bid(curves: [Curve], run: PrintRun, agent: Int, held: Int) -> Bid {
 
   require 0 <= agent < curves.size, 0 <= held <= run.bundles
   claim result.agent == agent and Int.min_value() < result.sales < Int.max_value()
+  claim result.has_priority == (run.serves_all and held == 0)
 
   next_bid(curves[agent], agent, held, run)
 }
 
-// No agent bids more for a later bundle than for an earlier one. That's so of any normal curve, but
-// the prover can't follow exp and erfc, so it's the condition of some claims, and is only tested.
+// No agent bids more for a later bundle than for an earlier one, or expects to sell more of it.
+// That's so of any normal curve, but the prover can't follow exp and erfc, so it's the condition of
+// some claims, and is only tested.
 pub spec fn bids_fall(curves: [Curve], run: PrintRun) -> Bool {
   every agent in 0..curves.size {
     every later in 0..run.bundles + 1 {
       every earlier in 0..later {
         not beats(bid(curves, run, agent, later), bid(curves, run, agent, earlier))
+          and bid(curves, run, agent, later).sales <= bid(curves, run, agent, earlier).sales
       }
     }
   }
@@ -331,15 +340,26 @@ pub fn allocate(curves: [Curve], bounds: Bounds) -> List<Int> {
   claim if bids_fall(curves, run) { result == one_at_a_time(curves, bounds) }
 
   // No bundle that an agent gets would sell better as an extra one anywhere that it could move to.
+  // The exception is an only bundle in a run that serves all, if the other agent has one already.
   claim if bids_fall(curves, run) {
     every giver, count in result {
       every bundle in 0..count {
         every taker, other in result {
-          if bounds.allow(moved(result, giver, taker)) {
+          if bounds.allow(moved(result, giver, taker))
+              and not (run.serves_all and count == 1 and other > 0) {
             sales_of_bundle(curves[taker], other, run.bundle_size)
               <= sales_of_bundle(curves[giver], bundle, run.bundle_size)
           }
         }
+      }
+    }
+  }
+
+  // In a run that serves all, nobody goes without who could have had another's extra bundle.
+  claim if run.serves_all and bids_fall(curves, run) {
+    every giver, count in result {
+      every taker, other in result {
+        if count > 1 and other == 0 { not bounds.allow(moved(result, giver, taker)) }
       }
     }
   }
@@ -362,7 +382,8 @@ pub fn allocate(curves: [Curve], bounds: Bounds) -> List<Int> {
     prove every giver, count in held {
       every bundle in 0..count {
         every taker, other in held {
-          if bounds.allow(moved(held, giver, taker)) {
+          if bounds.allow(moved(held, giver, taker))
+              and not (run.serves_all and count == 1 and other > 0) {
             sales_of_bundle(curves[taker], other, run.bundle_size)
               <= sales_of_bundle(curves[giver], bundle, run.bundle_size)
           }
@@ -370,6 +391,14 @@ pub fn allocate(curves: [Curve], bounds: Bounds) -> List<Int> {
       }
     } by {
       sells_no_better(curves, bounds, held, giver, bundle, taker)
+    }
+
+    prove every giver, count in held {
+      every taker, other in held {
+        if run.serves_all and count > 1 and bounds.allow(moved(held, giver, taker)) { other > 0 }
+      }
+    } by {
+      bids_no_more(curves, bounds, held, giver, taker)
     }
   }
 
@@ -493,8 +522,10 @@ fn trade(curves: [Curve], quotas: [Quota], run: PrintRun, take held: List<Int>) 
     invariant every at in 0..count {
       takers.bids[at].sales < Int.max_value()
         and givers.bids[at].sales > Int.min_value()
-        and (held[at] < quotas[at].most or takers.bids[at].sales == Int.min_value())
-        and (held[at] > quotas[at].least or givers.bids[at].sales == Int.max_value())
+        and (held[at] < quotas[at].most
+          or (takers.bids[at].sales == Int.min_value() and not takers.bids[at].has_priority))
+        and (held[at] > quotas[at].least
+          or (givers.bids[at].sales == Int.max_value() and givers.bids[at].has_priority))
     }
 
     invariant if left > 0 {
@@ -520,7 +551,13 @@ fn trade(curves: [Curve], quotas: [Quota], run: PrintRun, take held: List<Int>) 
     } else {
       worst = givers.first()
       giver = worst.agent
-      if not beats(best, worst) { return held }
+      if not beats(best, worst) {
+        proof if bids_fall(curves, run) {
+          trading_ends(curves, quotas, run, guess, held, takers.bids, givers.bids, best, worst)
+        }
+
+        return held
+      }
 
       proof if bids_fall(curves, run) {
         bundle_is_traded(curves, quotas, run, guess, held, takers.bids, givers.bids, taker, giver)

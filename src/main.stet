@@ -176,6 +176,7 @@ fn print_plan(folder: Path, plan: Plan) {
     divided.run.copies == plan.print_run
       and divided.run.reserve == plan.reserve
       and divided.run.bundle_size == plan.bundle
+      and divided.run.serves_all == plan.serve_all
       and last read_books returned books
       and identical(network, books.network)
       and curves.size == books.demands.size

@@ -12,7 +12,10 @@ spec fn offered_bid(curves: [Curve], quotas: [Quota], run: PrintRun, agent: Int,
 spec fn winning_bid(curves: [Curve], quotas: [Quota], run: PrintRun, agent: Int, held: Int) -> Bid {
   require 0 <= agent < curves.size, agent < quotas.size, 0 <= held <= run.bundles
 
-  if held <= quotas[agent].least { return Bid { sales: Int.max_value(), risk: 0, agent } }
+  if held <= quotas[agent].least {
+    return Bid { has_priority: true, sales: Int.max_value(), risk: 0, agent }
+  }
+
   bid(curves, run, agent, held - 1)
 }
 
@@ -133,4 +136,22 @@ proof fn bundle_is_traded(
   )
 
   prove held[giver] <= guess[giver]
+}
+
+proof fn trading_ends(
+  curves: [Curve],
+  quotas: [Quota],
+  run: PrintRun,
+  guess: [Int],
+  held: [Int],
+  next: [Bid],
+  last: [Bid],
+  best: Bid,
+  worst: Bid,
+) {
+  require bids_fall(curves, run), is_trading(curves, quotas, run, guess, held, next, last)
+  require every other in next { not beats(other, best) }
+  require every other in last { not beats(worst, other) }
+  require not beats(best, worst)
+  claim is_settled(curves, quotas, run, held)
 }

@@ -127,6 +127,7 @@ proof fn van_is_settled(
   }
 
   require portion.bundle_size == run.bundle_size, portion.bundles <= run.bundles
+  require portion.serves_all == run.serves_all
   require is_division(own, quotas, portion, share)
   require if bids_fall(own, portion) { is_settled(own, quotas, portion, share) }
 
@@ -292,6 +293,23 @@ proof fn only_one_is_settled(curves: [Curve], bounds: Bounds, a: [Int], b: [Int]
   }
 }
 
+// An agent that could have had another's last bundle doesn't outbid it.
+proof fn bids_no_more(curves: [Curve], bounds: Bounds, held: [Int], giver: Int, taker: Int) {
+  spec run = bounds.run
+
+  require bids_fall(curves, run), is_settled_on_vans(curves, bounds, held)
+  require 0 <= giver < held.size, 0 <= taker < held.size, held[giver] > 0
+  require bounds.allow(moved(held, giver, taker))
+
+  claim not beats(bid(curves, run, taker, held[taker]), bid(curves, run, giver, held[giver] - 1))
+
+  if giver != taker {
+    (van, fewer) = (bounds.van_of[taker], held.with_item_at(giver, held[giver] - 1))
+    one_amount_changes(bounds.van_of, held, giver, held[giver] - 1, van)
+    one_amount_changes(bounds.van_of, fewer, taker, held[taker] + 1, van)
+  }
+}
+
 proof fn sells_no_better(
   curves: [Curve],
   bounds: Bounds,
@@ -305,17 +323,12 @@ proof fn sells_no_better(
   require bids_fall(curves, run), is_settled_on_vans(curves, bounds, held)
   require 0 <= giver < held.size, 0 <= taker < held.size, 0 <= bundle < held[giver]
   require bounds.allow(moved(held, giver, taker))
+  require not (run.serves_all and held[giver] == 1 and held[taker] > 0)
 
   claim sales_of_bundle(curves[taker], held[taker], run.bundle_size)
     <= sales_of_bundle(curves[giver], bundle, run.bundle_size)
 
-  if giver != taker {
-    (van, fewer) = (bounds.van_of[taker], held.with_item_at(giver, held[giver] - 1))
-    one_amount_changes(bounds.van_of, held, giver, held[giver] - 1, van)
-    one_amount_changes(bounds.van_of, fewer, taker, held[taker] + 1, van)
-  }
-
-  prove not beats(bid(curves, run, taker, held[taker]), bid(curves, run, giver, held[giver] - 1))
+  bids_no_more(curves, bounds, held, giver, taker)
   prove not beats(bid(curves, run, giver, held[giver] - 1), bid(curves, run, giver, bundle))
 }
 
