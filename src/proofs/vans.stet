@@ -47,22 +47,6 @@ spec fn are_picked(
     }
 }
 
-// An agent bids the same on its van as in the whole run, but under another number.
-proof fn bids_the_same(
-  own: [Curve],
-  portion: PrintRun,
-  at: Int,
-  curves: [Curve],
-  run: PrintRun,
-  agent: Int,
-  held: Int,
-) {
-  require 0 <= at < own.size, 0 <= agent < curves.size, identical(own[at], curves[agent])
-  require portion.bundle_size == run.bundle_size, 0 <= held <= portion.bundles <= run.bundles
-  claim bid(own, portion, at, held).sales == bid(curves, run, agent, held).sales
-  claim bid(own, portion, at, held).risk == bid(curves, run, agent, held).risk
-}
-
 // Whether the taker, with `has` bundles, bids more than the giver did for the last of its `gives`.
 spec fn bids_more(
   curves: [Curve],
@@ -132,17 +116,6 @@ proof fn van_is_settled(
   require if bids_fall(own, portion) { is_settled(own, quotas, portion, share) }
 
   claim is_best_share(curves, bounds, agents, share)
-
-  prove every at in 0..own.size {
-    every later in 0..portion.bundles + 1 {
-      every earlier in 0..later {
-        not beats(bid(own, portion, at, later), bid(own, portion, at, earlier))
-      }
-    }
-  } by {
-    bids_the_same(own, portion, at, curves, run, agents[at], later)
-    bids_the_same(own, portion, at, curves, run, agents[at], earlier)
-  }
 
   prove every taker in 0..agents.size {
     every giver in 0..agents.size {
