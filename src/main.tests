@@ -957,3 +957,11 @@ test "only a plan takes --serve-all, and with no value" with scenarios {
       == refused(2, "--serve-all doesn't take a value (see --help)")
   })
 }
+
+test "README.md's example of --serve-all" with scenarios {
+  with_sample(() => {
+    (before, after) = (plan_for(8, 200).stdout, serve_all(200).stdout)
+    expect before.contains(" 3      75     155  S1") and before.contains(" 0       0      41  S3")
+    expect after.contains(" 2      50     155  S1") and after.contains(" 1      25      41  S3")
+  })
+}
