@@ -302,9 +302,11 @@ fn run_on(command: Str, stands: Str, market_days: Str, rows: [Text]) -> CommandR
 
 // An agent's rows from this day of December 2026. Each word has a day's last three cells.
 fn december(agent: Str, days: Str, first: Int = 1) -> Text {
+  start = Date.of(2026, 12, first) else panic("it's a date")
   var rows = ""
   for at, cells in days.words().list() {
-    rows.add("2026-12-{(first + at).zero_pad(2)},{agent},{cells}\n")
+    date = start.plus_days(at) else panic("it's a date")
+    rows.add("{date},{agent},{cells}\n")
   }
 
   rows
@@ -481,6 +483,105 @@ test "a list warns of uneven sales, but not of a shut day" with scenarios {
   with_sample(() => {
     expect run_on(plan, "A,Sitapur,V1 B,Sitapur,V1", "Sitapur,friday", rows)
       == CommandResult { stdout: expected }
+  })
+}
+
+const ten_stands = "A,D,V B,D,V C,D,V D,D,V E,D,V F,D,V G,D,V H,D,V I,D,V J,D,V"
+
+// A has these days, and each of the nine other stands has those.
+fn one_against_nine(own: Str, others: Str) -> List<Text> {
+  "A B C D E F G H I J".words()
+    .map(agent => december(agent, if agent == "A" { own } else { others }))
+}
+
+test "a rush doesn't cost a stand its papers on a short night" with scenarios {
+  plan = "plan books --date 2027-01-08 --print-run 900 --bundle 25 --reserve 0"
+  month = "125,20, 125,25, 125,30, 125,35, 125,15, ".repeat(6)
+  expected = """
+    Van V, 2027-01-08: 36 bundles of 25
+    bundles  copies  demand  agent  name
+          4     100     128  A      Stand A, D (uneven sales)
+          4     100     100  B      Stand B, D
+          4     100     100  C      Stand C, D
+          4     100     100  D      Stand D, D
+          4     100     100  E      Stand E, D
+          4     100     100  F      Stand F, D
+          3      75     100  G      Stand G, D
+          3      75     100  H      Stand H, D
+          3      75     100  I      Stand I, D
+          3      75     100  J      Stand J, D
+
+    Allocated 900 + reserve 0 = print run 900
+
+    """
+
+  with_sample(() => {
+    expect run_on(plan, ten_stands, "", one_against_nine(month + "1000,25,", month))
+      == CommandResult { stdout: expected }
+  })
+}
+
+test "uneven ordinary days don't cost a stand its market-day papers" with scenarios {
+  plan = "plan books --date 2027-01-12 --print-run 900 --bundle 25 --reserve 0"
+  uneven = "125,25, 125,75, {"125,123, ".repeat(4)}125,75, ".repeat(4)
+  steady = "125,35, {"125,107, ".repeat(6)}125,15, {"125,107, ".repeat(6)}".repeat(2)
+  expected = """
+    Van V, 2027-01-12: 36 bundles of 25
+    bundles  copies  demand  agent  name
+          3      75     100  A      Stand A, D (market day)
+          4     100     100  B      Stand B, D (market day)
+          4     100     100  C      Stand C, D (market day)
+          4     100     100  D      Stand D, D (market day)
+          4     100     100  E      Stand E, D (market day)
+          4     100     100  F      Stand F, D (market day)
+          4     100     100  G      Stand G, D (market day)
+          3      75     100  H      Stand H, D (market day)
+          3      75     100  I      Stand I, D (market day)
+          3      75     100  J      Stand J, D (market day)
+
+    Allocated 900 + reserve 0 = print run 900
+
+    """
+
+  with_sample(() => {
+    expect run_on(plan, ten_stands, "D,tuesday", one_against_nine(uneven, steady))
+      == CommandResult { stdout: expected }
+  })
+}
+
+test "a bad day doesn't send a demand far up" with scenarios {
+  rows = [
+    december("A", sold_out(60, 50)),
+    december("B", sold_out(59, 50) + "50,45,"),
+    december("C", sold_out(29, 15) + "15,15,"),
+    december("D", sold_out(18, 100) + "100,99, 100,99,"),
+    december("E", sold_out(18, 100) + "100,1, 100,1,"),
+  ]
+
+  with_sample(() => {
+    expect run_on("demand books", "A,D,V B,D,V C,D,V D,D,V E,D,V", "", rows) == demand_table([
+      "A,60,60,50.0,66.8,66.8,always sold out",
+      "B,60,59,49.3,71.4,71.4,",
+      "C,30,29,14.5,22.2,22.2,",
+      "D,20,18,90.1,110.0,110.0,",
+      "E,20,18,99.9,111.7,111.7,",
+    ])
+  })
+}
+
+test "each kind of day has its own limit on its spread, and a stand-in follows" with scenarios {
+  fairs = "D,2026-12-21 D,2026-12-22 D,2026-12-23"
+  rows = [
+    december("A", sold_out(14, 50)) + december("A", "350,290, 350,50,", 21),
+    december("B", "25,15, 25,15, " + sold_out(4, 25)) + december("B", "400,10, 400,20, 400,0,", 21),
+  ]
+
+  with_sample(() => {
+    expect run_on("demand books", "A,D,V B,D,V C,D,V", fairs, rows) == demand_table([
+      "A,16,14,66.3,74.0,180.0,uneven sales",
+      "B,9,5,143.3,22.1,398.7,uneven sales",
+      "C,0,0,,74.0,180.0,no history",
+    ])
   })
 }
 
