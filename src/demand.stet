@@ -96,6 +96,15 @@ pub spec fn Demand.keeps_its_floors(self, past: History) -> Bool {
     and (past.market.exact_days > 0 or not (@market.mean < @ordinary.mean))
 }
 
+// Each kind of day has a spread within its own limit, unless it took the other kind's curve.
+pub spec fn Demand.keeps_its_limits(self, past: History) -> Bool {
+  ordinary = @ordinary.is_within_limit(past.ordinary)
+  market = @market.is_within_limit(past.market)
+  is_shared = identical(@ordinary, @market)
+  (ordinary or (market and is_shared and not has_enough_ordinary_days(past)))
+    and (market or (ordinary and is_shared and past.market.exact_days == 0))
+}
+
 spec fn is_blank(past: History) -> Bool { past.ordinary.is_empty() and past.market.is_empty() }
 
 fn record_of(past: History) -> Record {
@@ -180,6 +189,15 @@ pub fn estimate(network: Network, histories: Histories) -> List<Demand> {
     every agent, demand in result {
       every past: History {
         if histories.has(agent, past) { is_blank(past) or demand.keeps_its_floors(past) }
+      }
+    }
+  }
+
+  // No fitted spread is above its limit.
+  claim if succeeds {
+    every agent, demand in result {
+      every past: History {
+        if histories.has(agent, past) { is_blank(past) or demand.keeps_its_limits(past) }
       }
     }
   }

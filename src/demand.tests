@@ -2,6 +2,7 @@ import random
 import sim
 import tasks
 import time { Date }
+import ./allocation
 import ./history { Copies }
 import ./ledger
 import ./plain { Day }
@@ -91,6 +92,60 @@ test "just the agents whose sales are uneven are flagged for it" (seed: u32) {
   warnings = demands_of(rows.map(row => row[..])).map(demand => demand.basis.warning)
   expect warnings[..5].map(warning => warning == "uneven sales") == expected
   expect warnings[5] == "no history"
+}
+
+// The demand of a stand that has had these days.
+fn demand_after(days: [Day]) -> Demand {
+  rows = List.filled_by(days.size, week => {
+    row_in(week, days[week].is_market, "A", days[week].cells())
+  })
+
+  demands_of(rows.map(row => row[..]))[0]
+}
+
+test "no rush on either kind of day puts a steady stand's first copies in doubt" (seed: u32) {
+  var rng = random.new(seed)
+  usual = 2 * rng.between(20, 500)
+  var days = List.filled_by(rng.between(7, 100), at => {
+    Day { is_market: at % 7 == 3, sold: usual + rng.below(usual / 5), is_sellout: rng.chance(0.3) }
+  })
+
+  for _ in 0..rng.between(1, 4) {
+    sold = usual * rng.between(2, [5, 20, 100_000][rng.below(3)])
+    days.push(Day { is_market: rng.chance(0.3), sold, is_sellout: rng.chance(0.5) })
+  }
+
+  // It sold twice this many every day.
+  (demand, half) = (demand_after(days), usual / 2)
+  for curve in [demand.ordinary, demand.market] {
+    expect allocation.expected_sales(curve, 0, half) > 0.99 * F64(half)
+  }
+}
+
+test "bad days never take a demand far above that of a stand that had none" (seed: u32) {
+  var rng = random.new(seed)
+  supply = rng.between(20, 1000)
+  var days = List.filled(rng.between(1, 200), Day { sold: supply, is_sellout: true })
+  without = demand_after(days).ordinary.mean
+  for _ in 0..rng.between(1, 10) {
+    days[rng.below(days.size)] = Day { sold: rng.between(1, supply - 1) }
+  }
+
+  expect demand_after(days).ordinary.mean < 1.4 * without
+}
+
+test "a year with rain on 3% of its days doesn't misjudge a stand by a quarter" (seed: u32) {
+  var rng = random.new(seed)
+  usual = F64(rng.between(40, 400))
+  spread = (2.0 * usual).sqrt()
+  supply = (usual + (2.0 * rng.float() - 1.0) * spread).to_int_clamped(1, 1000)
+  days = List.filled_by(365, _ => {
+    share = if rng.chance(0.03) { 0.1 + 0.4 * rng.float() } else { 1.0 }
+    readers = (share * (usual + spread * rng.normal())).round().to_int_clamped(0, 1000)
+    Day { sold: min(readers, supply), is_sellout: readers >= supply }
+  })
+
+  expect (demand_after(days).ordinary.mean - usual).abs() <= usual / 4.0
 }
 
 test "an agent with no history is typical of its district, or else of all" {

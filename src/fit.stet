@@ -38,6 +38,15 @@ pub spec fn Fit.is_whole(self) -> Bool {
     and (@market is none) == @source.market.is_empty()
 }
 
+// Whether the spread is at most a quarter of the average sale, or 5 copies if that's more.
+pub spec fn Curve.is_within_limit(self, sales: Sales) -> Bool {
+  sold = sales.exact_total + sales.sellouts.sum(sellout => sellout.copies * sellout.days)
+  days = sales.exact_days + sales.sellouts.sum(sellout => sellout.days)
+  0 < days <= Int.max_value()
+    and Int.min_value() <= sold <= Int.max_value()
+    and (@spread <= 5.0 or @spread <= F64(sold) / F64(days) / 4.0)
+}
+
 const zeros = [0.0; lanes]
 const ones = [1.0; lanes]
 

@@ -100,6 +100,17 @@ test "demand is never put below average sales" (drawn: AnyDays, is_market: Bool)
   if curve is some(found) { expect found.mean >= F64(sales.sum()) / F64(sales.size) }
 }
 
+test "no spread is above a quarter of average sales, or 5 copies" (
+  drawn: AnyDays,
+  is_market: Bool,
+) {
+  days = days_of(drawn)
+  fit = fit_of(days)
+  curve = (if is_market { fit.market } else { fit.ordinary }) else return
+  sales = days.filter(day => day.is_market == is_market).map(day => day.sold)
+  expect curve.spread <= max(F64(sales.sum()) / F64(4 * sales.size), 5.0)
+}
+
 test "with no sellout, demand is the average sale" {
   expect ordinary_curve(exact([40, 44, 48])).mean == 44.0
   expect ordinary_curve(exact([0, 0, 0])).mean == 0.0

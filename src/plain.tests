@@ -90,12 +90,27 @@ pub fn fit_one(booked: [Day]) -> Fit {
     dispersion = scatter / count
   }
 
-  Fit { ordinary: kinds[0].curve(dispersion), market: kinds[1].curve(dispersion), is_settled }
+  Fit {
+    ordinary: kinds[0].curve(dispersion, days.filter(day => not day.is_market)),
+    market: kinds[1].curve(dispersion, days.filter(day => day.is_market)),
+    is_settled,
+  }
 }
 
-fn Series.curve(self, dispersion: F64) -> Curve? {
-  if @exact.is_empty() { return none }
-  Curve { mean: @mean, spread: (dispersion * @level).sqrt() }
+// If the spread is above its limit, the mean is fitted again with the spread held there.
+fn Series.curve(self, dispersion: F64, days: [Day]) -> Curve? {
+  if days.is_empty() { return none }
+  spread = (dispersion * @level).sqrt()
+  limit = max(F64(days.sum(day => day.sold)) / F64(days.size) / 4.0, 5.0)
+  if spread <= limit { return Curve { mean: @mean, spread } }
+
+  var held = series(days)
+  loop {
+    filled = held.filled_in(limit)
+    mean = math.sum_of(filled, day => day.0) / F64(filled.size)
+    if (mean - held.mean).abs() <= 1e-10 * limit { return Curve { mean, spread: limit } }
+    held.mean = mean
+  }
 }
 
 // The readers who are expected to find no paper, if there are this many.

@@ -99,6 +99,18 @@ def chance_above(z):
     return math.erfc(z / math.sqrt(2)) / 2
 
 
+def mean_at(spread, exact, sellouts):
+    """Returns the mean that a fit settles on if its spread is held."""
+    mean, last = sum(exact) / len(exact), math.inf
+    while abs(mean - last) > 1e-10 * spread:
+        last, total = mean, sum(exact)
+        for sold, days in sellouts.items():
+            z = (sold - last) / spread
+            total += days * (last + spread * density(z) / chance_above(z))
+        mean = total / (len(exact) + sum(sellouts.values()))
+    return mean
+
+
 def fit(agent):
     """Returns (mean, spread) for ordinary days and for market days."""
     exact = [[sold for sold, is_sellout in days if not is_sellout] for days in agent.days]
@@ -126,6 +138,11 @@ def fit(agent):
         is_settled &= abs(scatter / count - dispersion) <= 1e-7 * dispersion
         dispersion = scatter / count
     curves = [(means[k], math.sqrt(dispersion * levels[k])) for k in (0, 1)]
+    for k in (0, 1):
+        limit = max(sum(sold for sold, _ in agent.days[k]) / len(agent.days[k]) / 4, 5)
+        if curves[k][1] > limit:
+            curves[k] = mean_at(limit, exact[k], sellouts[k]), limit
+    means = [mean for mean, _ in curves]
     return [curves[1 - k if has_floor[k] and means[k] < means[1 - k] else k] for k in (0, 1)]
 
 
