@@ -25,6 +25,8 @@ None.
 9. Neither limits nor `--serve-all` change any estimate.
 10. With `--serve-all`, no agent goes without while another has an extra bundle that could move to it
     within the limits.
+11. No fitted spread is above its limit: a quarter of the agent's average sales on its counted days of
+    that kind, or 5 copies if that's more.
 
 ## Other rules
 - If the print run less the reserve isn't whole bundles, the command refuses, and names the nearest
@@ -45,9 +47,11 @@ None.
   that would sell best go, and the rest of the run goes on other vans, even as extra bundles.
 - A stand that stops selling gets no warning, and keeps its demand until half its days are empty. Close
   it in limits.csv.
-- The two kinds of day share one spread, so uneven fairs can raise the ordinary demand. A stand that
-  sold out of 50 on fourteen ordinary days is put at 65 after a fair of 300, but at 113 after fairs of
-  300 and 60.
+- The two kinds of day share one spread, up to each one's limit, so uneven fairs can raise the ordinary
+  demand. A stand that sold out of 50 on fourteen ordinary days is put at 65 after a fair of 300, but at
+  74 after fairs of 300 and 60.
+- A floor or a stand-in brings its spread along with its demand. That spread was fitted to other days,
+  and keeps to their limit.
 - If an agent never had returns on a kind of day, its sales give no upper limit. The fit adds one
   imaginary day on which it sold a quarter more than its largest sellout, and the output says "always
   sold out", unless another warning replaces that.
@@ -57,10 +61,12 @@ None.
 - A new agent's own books take over from its first counted day. So where the middle agent's demand is
   200, one that sells out of 10 drops from 200 to 13.
 - A fit that's still moving after 100,000 rounds is used as it is, and the output says "did not settle".
+  If its spread is then held at the limit, it gets as many rounds again. The warning is for either stage.
 - Bundles that are equally likely to sell go first to the one that's lowest against its agent's demand,
   measured in spreads, and then in the order of agents.csv.
-- Any further sellout can lower an estimate by a few percent, because it can narrow the spread. The
-  seventh ordinary one can lower it by much more (rule 2).
+- A further sellout can lower a demand, sometimes by a lot. It can narrow the spread or its limit, be the
+  seventh ordinary one (rule 2), or make shut days count again. A stand that sold 21 on ten days, and was
+  shut on four, drops from 21 to 15 when it sells out of 5.
 - Spaces around a cell, including no-break ones, are ignored. The two ways to type a nukta are the same
   id, district or van, which is printed in NFC.
 - Thursday may be गुरुवार, गुरूवार, बृहस्पतिवार or वीरवार, and Sunday रविवार or इतवार.

@@ -1,9 +1,9 @@
 #!/usr/bin/env python3
-"""Times a built program on one night's work for a large daily: `slow/night.py PROGRAM FOLDER`.
+"""Times a built program on one night's work for a large daily: `slow/night.py PROGRAM FOLDER [RAIN]`.
 
 The books have 20,000 agents and two years of deliveries. They're written to FOLDER if it's missing,
-which takes a minute and 370 MB. The plan is timed again for a short run that serves all, and with limits
-on every agent and van.
+which takes a minute and 370 MB, with rain on a share RAIN of the days, such as 0.03. The plan is timed
+again for a short run that serves all, and with limits on every agent and van.
 """
 import collections
 import csv
@@ -28,7 +28,7 @@ DISTRICTS = [town + ending for town in TOWNS for ending in "पुर गंज 
 WEEKDAYS = "सोमवार मंगलवार बुधवार गुरुवार शुक्रवार शनिवार रविवार".split()
 
 
-def write_books(folder):
+def write_books(folder, rain):
     rng = random.Random(11)
     os.makedirs(folder)
     agents = []
@@ -62,7 +62,8 @@ def write_books(folder):
                 if is_missed[van]:
                     out.write(f"{date},{id},{delivered},,no\n")
                 else:
-                    sold = min(delivered, max(0, round(rng.gauss(mean, spread))))
+                    share = rng.uniform(0.1, 0.5) if rain and rng.random() < rain else 1
+                    sold = min(delivered, max(0, round(share * rng.gauss(mean, spread))))
                     out.write(f"{date},{id},{delivered},{delivered - sold},\n")
 
 
@@ -93,9 +94,9 @@ def measure(command):
     return 1000 * statistics.median(times), int(peak) / 1024
 
 
-program, folder = sys.argv[1:]
+program, folder = sys.argv[1:3]
 if not os.path.exists(folder):
-    write_books(folder)
+    write_books(folder, float(sys.argv[3]) if len(sys.argv) > 3 else 0)
 for arguments in (["plan", folder, *PLAN], ["demand", folder]):
     print("{:6} {:8.1f} ms {:6.1f} MB".format(arguments[0], *measure([program, *arguments])))
 print("{:6} {:8.1f} ms {:6.1f} MB".format("short", *measure([program, "plan", folder, *SHORT_PLAN])))

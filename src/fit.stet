@@ -3,6 +3,9 @@
 // The readers who come on a day follow a normal curve. An agent has one mean for ordinary days and
 // one for market days. The variance on each is that kind of day's level of sales times a dispersion
 // that the two share, so a few market days can borrow their spread from many ordinary ones.
+//
+// One odd day can make a spread far too wide. So if a fit ends with one above its limit, that
+// spread is held at the limit, and the rounds go on for that kind of day's mean alone.
 import masks
 import parallel
 import ./bell { Row, lanes }
@@ -16,6 +19,10 @@ const prior_days = 4.0
 // Sellouts alone would push a mean up forever. They get one imaginary day with returns, on which
 // this many times the largest of them was sold.
 const sellout_headroom = 1.25
+
+// A spread's limit is this share of the average sale, or this many copies if that's more.
+const limit_share = 0.25
+const least_limit = 5.0
 
 const tolerance = 1e-7      // A fit has settled when a round moves it by less than this share.
 const max_rounds = 100_000  // A year of nearly all sellouts takes a few thousand.
@@ -47,20 +54,30 @@ pub spec fn Curve.is_within_limit(self, sales: Sales) -> Bool {
     and (@spread <= 5.0 or @spread <= F64(sold) / F64(days) / 4.0)
 }
 
+fn spread_limit(sales: Sales) -> F64 {
+  if sales.days() == 0 { return least_limit }
+  max(limit_share * (F64(sales.copies_sold()) / F64(sales.days())), least_limit)
+}
+
 const zeros = [0.0; lanes]
 const ones = [1.0; lanes]
+
+inline fn has_lane(mask: u16, lane: masks.Lane16) -> Bool { mask & (u16(1) << lane) != 0 }
 
 // One size of sellout for each lane. A lane that has fewer sizes than the others has 0 days.
 type SelloutRow { copies: Row = zeros, days: Row = zeros }
 
 // The `Sales` of the agents in the lanes, turned so that each number is a row. `sizes` counts each
-// lane's sellouts, and `depth` is the most of those.
+// lane's sellouts, and `depth` is the most of those. `held` has a bit for each lane whose spread is
+// being held at its limit.
 type SalesRows {
   exact_days: Row = zeros,
   exact_mean: Row = zeros,
   exact_scatter: Row = zeros,  // the sum of squared distances from exact_mean
   days: Row = zeros,
   level: Row = ones,
+  limit: Row = [least_limit; lanes],
+  held: u16 = 0,
   sizes: [Size; lanes] = [0; lanes],
   depth: Size = 0,
   sellouts: List<SelloutRow> = [],
@@ -147,6 +164,8 @@ fn SalesRows.load(edit self, lane: Int, sales: Sales) {
 
   @days[lane] = @exact_days[lane] + F64(sales.sellout_days())
   @level[lane] = max(max(@exact_mean[lane], largest), 1.0)
+  @limit[lane] = spread_limit(sales)
+  @held &= ~(u16(1) << lane)
   @sellouts.grow_to(max(@sellouts.size, sales.sellouts.size), SelloutRow {})
   for at, sellout in sales.sellouts {
     invariant every other in 0..lanes {
@@ -191,7 +210,7 @@ fn SalesRows.load(edit self, lane: Int, sales: Sales) {
 inline fn SalesRows.standardize(self, mean: Row, dispersion: Row, edit z: [Row]) -> Row {
   var spread = zeros, per_spread = zeros
   for k in 0..lanes {
-    spread[k] = (dispersion[k] * @level[k]).sqrt()
+    spread[k] = if has_lane(@held, k) { @limit[k] } else { (dispersion[k] * @level[k]).sqrt() }
     per_spread[k] = 1.0 / spread[k]
   }
 
@@ -200,6 +219,11 @@ inline fn SalesRows.standardize(self, mean: Row, dispersion: Row, edit z: [Row])
   }
 
   spread
+}
+
+// The lanes in which this dispersion gives a spread above the limit.
+inline fn SalesRows.too_wide(self, dispersion: Row) -> u16 {
+  masks.bitmask_x16(k => (@days[k] > 0.0) & ((dispersion[k] * @level[k]).sqrt() > @limit[k]))
 }
 
 // What one round finds for one kind of day: how far the mean moves, and the days' squared distances
@@ -230,8 +254,9 @@ inline fn SalesRows.update(self, mean: Row, spread: Row, z: [Row], readers: [Row
 }
 
 // The fits that are under way. A lane's answer doesn't depend on its neighbors, or on when it
-// began. `busy` has a bit for each lane that has an agent. `z` and `readers` are scratch space,
-// with a row for each row of ordinary sellouts and then of market ones.
+// began. `busy` has a bit for each lane that has an agent, and `unsettled` for each that has run
+// out of rounds. `z` and `readers` are scratch space, with a row for each row of ordinary sellouts
+// and then of market ones.
 type Lanes {
   ordinary: SalesRows = SalesRows {},
   market: SalesRows = SalesRows {},
@@ -240,6 +265,7 @@ type Lanes {
   dispersion: Row = ones,
   rounds_left: Row = zeros,
   busy: u16 = 0,
+  unsettled: u16 = 0,
   z: List<Row> = [],
   readers: List<Row> = [],
   sources: ProofOnly<List<History>> = proof_only(range_list(0, lanes).map(_ => History {})),
@@ -271,12 +297,26 @@ fn Lanes.load(edit self, lane: Int, past: History, rounds: Int) {
   @market_mean[lane] = @market.exact_mean[lane]
   @dispersion[lane] = 1.0
   @rounds_left[lane] = F64(rounds)
+  @unsettled &= ~(u16(1) << lane)
   @sources = proof_only(@sources.with_item_at(lane, past))
+}
+
+// Holds each spread in these lanes that's above its limit. Returns the lanes that had one, which
+// get their rounds again.
+inline fn Lanes.hold_wide_spreads(edit self, among: u16, rounds: Int) -> u16 {
+  @ordinary.held |= among & @ordinary.too_wide(@dispersion)
+  @market.held |= among & @market.too_wide(@dispersion)
+  again = among & (@ordinary.held | @market.held)
+  for k in 0..lanes {
+    if has_lane(again, k) { @rounds_left[k] = F64(rounds) }
+  }
+
+  again
 }
 
 // Runs rounds until a busy lane has settled or has none left. Returns masks of the lanes that are
 // done, and of those that have settled.
-simd fn Lanes.run(edit self) -> (u16, u16) {
+simd fn Lanes.run(edit self, rounds: Int) -> (u16, u16) {
   claim @sources == old @sources and @busy == old @busy
 
   (split, depth) = (@ordinary.depth, (@ordinary.depth + @market.depth).round_up(2))
@@ -286,12 +326,20 @@ simd fn Lanes.run(edit self) -> (u16, u16) {
     a_spread = @ordinary.standardize(@ordinary_mean, @dispersion, edit @z)
     b_spread = @market.standardize(@market_mean, @dispersion, edit @z[split..])
     bell.find_averages_above(@z[..depth], edit @readers[..depth])
-    a = @ordinary.update(@ordinary_mean, a_spread, @z, @readers)
-    b = @market.update(@market_mean, b_spread, @z[split..], @readers[split..])
+    var a = @ordinary.update(@ordinary_mean, a_spread, @z, @readers)
+    var b = @market.update(@market_mean, b_spread, @z[split..], @readers[split..])
     var next = zeros
     for k in 0..lanes {
       days = @ordinary.days[k] + @market.days[k]
       next[k] = (a.scatter[k] + b.scatter[k] + prior_days) / (days + prior_days)
+    }
+
+    // Once a spread is held, only its own mean moves.
+    held = @ordinary.held | @market.held
+    for k in 0..lanes {
+      if has_lane(held, k) { next[k] = @dispersion[k] }
+      if has_lane(held & ~@ordinary.held, k) { a.shift[k] = 0.0 }
+      if has_lane(held & ~@market.held, k) { b.shift[k] = 0.0 }
     }
 
     moved = masks.bitmask_x16(k => {
@@ -307,14 +355,17 @@ simd fn Lanes.run(edit self) -> (u16, u16) {
       @rounds_left[k] -= 1.0
     }
 
-    done = @busy & (~moved | masks.bitmask_x16(k => @rounds_left[k] <= 0.0))
-    if done != 0 { return (done, ~moved) }
+    ended = @busy & (~moved | masks.bitmask_x16(k => @rounds_left[k] <= 0.0))
+    if ended == 0 { continue }
+    @unsettled |= ended & moved
+    done = ended & ~@hold_wide_spreads(ended & ~held, rounds)
+    if done != 0 { return (done, ~@unsettled) }
   }
 }
 
 fn SalesRows.curve(self, lane: Int, mean: F64, dispersion: F64) -> Curve? {
   if @days[lane] == 0.0 { return none }
-  Curve { mean, spread: (dispersion * @level[lane]).sqrt() }
+  Curve { mean, spread: min((dispersion * @level[lane]).sqrt(), @limit[lane]) }
 }
 
 fn Lanes.fit(self, lane: Int, is_settled: Bool) -> Fit {
@@ -395,7 +446,7 @@ fn fit_queue<T: Plain>(
 
     if free == 0 {
       if state.busy == 0 { return }
-      (free, settled) = state.run()
+      (free, settled) = state.run(rounds)
       continue
     }
 

@@ -141,3 +141,10 @@ test "a fit that runs out of rounds says so" {
   histories = [history_of(exact([40]) + sellouts(20, 50)), history_of(exact([40, 42]))]
   expect fits_of(histories, rounds: 5).map(fit => fit.is_settled) == [false, true]
 }
+
+test "a held spread gets rounds of its own, and doesn't hide that the first ones ran out" {
+  histories = [history_of(exact([5, 5, 5, 5]) + sellouts(20, 50))]
+  (cut_short, whole) = (fits_of(histories, rounds: 40)[0], fits_of(histories)[0])
+  expect whole.is_settled and not cut_short.is_settled
+  expect is_close(cut_short.ordinary, whole.ordinary)
+}

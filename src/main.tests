@@ -436,7 +436,7 @@ test "shut days are as if marked no, and any other day of no sales counts" (seed
   })
 }
 
-test "sales that vary by more than a third are flagged, and keep their estimate" with scenarios {
+test "sales that vary by more than a third are flagged, and still count" with scenarios {
   stands = "A,Sitapur,V1 B,Sitapur,V1 C,Sitapur,V1 D,Sitapur,V1 E,Sitapur,V1 F,Sitapur,V1"
   rows = [
     december("A", "100,4, 100,0, 100,9, 1000,6, 100,0, 100,3, 100,11, 100,0,"),
@@ -451,7 +451,7 @@ test "sales that vary by more than a third are flagged, and keep their estimate"
   with_sample(() => {
     found = run_on("demand books", "{stands} G,Hardoi,V1 H,Hardoi,V1", "Sitapur,2026-12-21", rows)
     expect found == demand_table([
-      "A,8,3,208.4,325.9,325.9,uneven sales",
+      "A,8,3,208.4,273.4,273.4,uneven sales",
       "B,2,0,60.0,60.0,60.0,",
       "C,2,0,60.0,60.0,60.0,uneven sales",
       "D,2,0,19.5,19.5,19.5,",

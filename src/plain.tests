@@ -104,11 +104,11 @@ fn Series.curve(self, dispersion: F64, days: [Day]) -> Curve? {
   limit = max(F64(days.sum(day => day.sold)) / F64(days.size) / 4.0, 5.0)
   if spread <= limit { return Curve { mean: @mean, spread } }
 
-  var held = series(days)
+  var held = copy self
   loop {
     filled = held.filled_in(limit)
     mean = math.sum_of(filled, day => day.0) / F64(filled.size)
-    if (mean - held.mean).abs() <= 1e-10 * limit { return Curve { mean, spread: limit } }
+    if (mean - held.mean).abs() <= 1e-7 * limit { return Curve { mean, spread: limit } }
     held.mean = mean
   }
 }
