@@ -1066,3 +1066,31 @@ test "README.md's example of --serve-all" with scenarios {
     expect after.contains(" 2      50     155  S1") and after.contains(" 1      25      41  S3")
   })
 }
+
+const ditto_mistake = "a quote, such as a ditto mark, opens a cell that runs onto the next line"
+
+test "two ditto marks don't lose a closure" with scenarios {
+  rows = "A,,,,50,road works\nB,,,,50,\"\nC,,,,0,\"\n"
+  with_sample(() => {
+    write_stands([100, 100, 100])
+    write_file("books/limits.csv", "agent,from,to,minimum,maximum,note\n" + rows)
+    expect plan_for(8, 100) == refused(1, "limits.csv, line 3: {ditto_mistake}")
+  })
+}
+
+test "nor do they give one agent another's sales" with scenarios {
+  rows = """
+    date,agent,note,delivered,returned,arrived
+    2027-01-06,A,"rain,
+    all day",100,10,
+    2027-01-06,B,",100,20,
+    2027-01-06,C,",100,90,
+
+    """
+
+  with_sample(() => {
+    write_stands([100, 100, 100])
+    write_file("books/deliveries.csv", rows)
+    expect run_command("demand books") == refused(1, "deliveries.csv, line 4: {ditto_mistake}")
+  })
+}
