@@ -134,6 +134,8 @@ const small_books: List<(Text, Text)> = [
   ("agents.csv", "agent,name,district,van\n{fa}1,x,{fa}D,{fa}V\n{fa}2,y,{fa}D,{fa}V"),
   ("markets.csv", "district,day\n{fa}D,शुक्रवार\n{fa}D,2027-01-02"),
   ("deliveries.csv", "{header}2027-01-01,{fa}1,50,5,yes\n2027-01-02,{fa}2,20,0,"),
+  ("limits.csv", "agent,from,to,minimum,maximum\n{fa}1,,,,40\n{fa}2,,,30,"),
+  ("vans.csv", "van,capacity\n{fa}V,70"),
 ]
 
 const fa = "\u{092b}\u{093c}"
@@ -182,6 +184,20 @@ test "damage to any line is refused, with its file and its number" with scenario
 
     expect found.exit_code == 1 and found.stdout == ""
     expect found.stderr.starts_with("copies: {file}, line {number}: ")
+  })
+}
+
+test "ditto marks are refused in every book, even in its header" with scenarios {
+  (file, first) = (small_books[each(0..5)].0, each(1..=2))
+  is_at_start = each(true, false)
+  with_sample(() => {
+    found = plan_retyped((name, at, line) => {
+      note = if name == file and at >= first { "\"" } else { "note" }
+      concat(if is_at_start { [note, ",", line] } else { [line, ",", note] })
+    })
+
+    expect found.exit_code == 1 and found.stdout == ""
+    expect found.stderr.starts_with("copies: {file}, line {first}: ")
   })
 }
 

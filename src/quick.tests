@@ -151,7 +151,8 @@ test "a repeated day is noticed wherever it is" (seed: u32) {
 }
 
 test "a line inside a quoted cell isn't taken for a row" {
-  text = "{header}2027-01-01,A0,\"\n2027-01-02,A0,50,0,\n\",,no\n2027-01-03,A0,50,5,\n"
+  opening = each("\"", "\"lost")
+  text = "{header}2027-01-01,A0,{opening}\n2027-01-02,A0,50,0,\n\",,no\n2027-01-03,A0,50,5,\n"
   stands = network_of(1)
   found = read_quickly(text, stands, Cuts { workers: each(1..6), piece_size: each(30, 50, 200) })
   expect found is none or found == read_plainly(text, stands)

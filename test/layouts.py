@@ -67,6 +67,12 @@ text = text_of([HEADER, *([date, f"A{n}", 50, n, ""] for date in ages for n in r
 found = run(text, agents=few)
 assert found[0] == 0 and found == run(text, plainly=True, agents=few), found
 
+# Two ditto marks are in one piece of the file, and then far apart.
+for last in (100_001, 150_000):
+    noted = [[*row, '"' if at in (99_999, last) else ""] for at, row in enumerate([HEADER, *rows])]
+    code, output, message = run(text_of(noted))
+    assert (code, output) == (1, b"") and "deliveries.csv, line 100000: a quote" in message, message
+
 repeated = run(text_of([HEADER, *rows, rows[20]]))
 assert repeated == (1, b"", 'copies: deliveries.csv: agent "A20" has two rows for 2026-01-01\n'), repeated
 
