@@ -27,6 +27,7 @@ None.
     within the limits.
 11. No fitted spread is above its limit: a quarter of the agent's average sales on its counted days of
     that kind, or 5 copies if that's more.
+12. A ditto mark never silently loses a row.
 
 ## Other rules
 - If the print run less the reserve isn't whole bundles, the command refuses, and names the nearest
@@ -70,6 +71,7 @@ None.
 - Spaces around a cell, including no-break ones, are ignored. The two ways to type a nukta are the same
   id, district or van, which is printed in NFC.
 - Thursday may be गुरुवार, गुरूवार, बृहस्पतिवार or वीरवार, and Sunday रविवार or इतवार.
+- A quote that's never closed, such as a lone ditto mark, is reported at the line where its row begins.
 - A heading may be repeated unless its column is read.
 - `--date` only decides which districts have a market, and which limits hold. Deliveries on or after it
   count like any other.

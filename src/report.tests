@@ -1,6 +1,7 @@
 import ./fit { Curve }
 import ./limits { Limit }
 import ./plain
+import ./sheet
 
 fn quoted(cell: Str) -> Text { "\"{cell.replace("\"", "\"\"")}\"" }
 
@@ -25,7 +26,11 @@ test "the quick table is the library's, at any width" {
 }
 
 test "it's the library's or none, whatever is in an id or a name" (id: Text, name: Text) {
-  (quick, plain) = tables("A{id}", name, 1, 5.0)
+  (quick, plain) = tables("A{id}", name, 1, 5.0) catch sheet.Mistake(mistake) {
+    expect name.has('\n') and mistake.message.contains("ditto mark")  // No agent has that name.
+    return
+  }
+
   expect quick is none or quick == plain
 }
 

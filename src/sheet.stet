@@ -17,11 +17,31 @@ pub type Sheet { reader: csv.Reader, headings: List<Text> }
 
 const wrong_width = "a row has a different number of cells than the header"
 
-fn read_row(edit reader: csv.Reader) -> Bool {
-  reader.next() catch e {
-    if e.kind is :too_many_cells { fail Mistake { line: e.line, message: wrong_width } }
-    fail Mistake { line: e.line, message: "{e.kind.message()}" }
+// To CSV, a ditto mark opens a quoted cell, which takes in every row up to the next quote.
+fn is_opened_by_ditto(cell: Str) -> Bool {
+  if cell.get(0) is none | some('-'..='~') { return false }  // That's most cells, and is quick.
+  (first_line, some(_)) = cell.cut('\n') else return false
+  unicode.trim(first_line.cut(',').0).is_empty()
+}
+
+fn refuse_dittos(reader: csv.Reader) {
+  if reader.row.any(cell => is_opened_by_ditto(cell)) {
+    message = "a quote, such as a ditto mark, opens a cell that runs onto the next line"
+    fail Mistake { line: reader.line, message }
   }
+}
+
+fn read_row(edit reader: csv.Reader) -> Bool {
+  has_row = reader.next() catch e {
+    // The reader keeps the cells that it got through, but not one whose quote is never closed.
+    refuse_dittos(reader)
+    if e.kind is :too_many_cells { fail Mistake { line: e.line, message: wrong_width } }
+    line = if e.kind is :unclosed_quote { reader.line } else { e.line }
+    fail Mistake { line, message: "{e.kind.message()}" }
+  }
+
+  refuse_dittos(reader)
+  has_row
 }
 
 pub fn Sheet.new(text: Str) -> Sheet {
