@@ -1110,3 +1110,36 @@ test "nor do they give one agent another's sales" with scenarios {
     expect run_command("demand books") == refused(1, "deliveries.csv, line 4: {ditto_mistake}")
   })
 }
+
+test "an invisible character doesn't split a van or a district" with scenarios {
+  plan = "plan books --date 2027-01-08 --print-run 400 --bundle 25 --reserve 0"
+  stands = "A,सीतापुर,V1 B,सीतापुर\u{200c},V1\u{200b} C,Hardoi,V2"
+  fortnight = "250,50, {"250,150, ".repeat(6)}".repeat(2)
+  rows = [
+    december("A", fortnight, 25),
+    december("B", fortnight, 25),
+    december("C", "125,25, 125,25, 125,25,"),
+  ]
+
+  expected = """
+    Van V1, 2027-01-08: 12 bundles of 25 (full)
+    bundles  copies  demand  agent  name
+          6     150     200  A      Stand A, सीतापुर (market day)
+          6     150     200  B      Stand B, सीतापुर (market day)
+
+    Van V2, 2027-01-08: 4 bundles of 25
+    bundles  copies  demand  agent  name
+          4     100     100  C      Stand C, Hardoi
+
+    Allocated 400 + reserve 0 = print run 400
+
+    """
+
+  with_sample(() => {
+    write_file(
+      "books/vans.csv",
+      "van,capacity,note\n\u{200e}V1,300,\"Weak axle,\nso load lightly\"\n",
+    )
+    expect run_on(plan, stands, "सीता\u{200d}पुर,friday", rows) == CommandResult { stdout: expected }
+  })
+}
