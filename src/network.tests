@@ -1,3 +1,6 @@
+import random
+import ./limits
+
 const header = "agent,name,district,van\n"
 const three = header + "A,गुप्ता,Sitapur,V2\nB,\"Ram, Sons\",Hardoi,V1\nC,,Sitapur,V2\n"
 
@@ -44,6 +47,71 @@ test "an agent can't be listed twice by typing its id another way" {
   expect refusal(header + "\u{092b}\u{093c}1,,D,V\n{again},,D,V\n")
     == (3, "agent \"\u{092b}\u{093c}1\" is listed twice")
   expect refusal(header + "\u{a0},,D,V\n") == (2, "the agent is blank")
+}
+
+const unseen: List<Char> =
+  "\u{ad}\u{200b}\u{200c}\u{200d}\u{200e}\u{200f}\u{2060}\u{feff}".char_list()
+
+// The name with invisible characters anywhere, even among the spaces around it.
+fn with_any_unseen(edit rng: random.Rng, name: Str) -> Text {
+  var typed = ""
+  for c in " {name}\u{a0} ".chars {
+    while rng.chance(0.3) { typed.push_char(unseen[rng.below(unseen.size)]) }
+    typed.push_char(c)
+  }
+
+  typed
+}
+
+test "in every book, a district or a van is read as it looks, and keeps its first spelling" (
+  seed: u32,
+) {
+  // These all differ. NFC joins the last two's letters, unless something is between them.
+  names = ["V1", "V 1", "V-1", "V\u{2010}1", "V\u{2061}1", "सीतापुर", "\u{0928}\u{093c}", "E\u{301}"]
+  var rng = random.new(seed), listed = copy header, firsts = Map<Int, Text>()
+  chosen = List.filled_by(rng.between(1, 20), _ => rng.below(names.size))
+  for agent, name in chosen {
+    typed = with_any_unseen(edit rng, names[name])
+    _ = firsts.get_or_insert(name, unicode.nfc(unicode.trim(typed)))
+    listed.add("A{agent},,{typed},{typed}\n")
+  }
+
+  var network = read_agents(listed)
+  expect network.vans == firsts.values()
+  expect network.districts.map(district => district.name) == firsts.values()
+
+  one = chosen[rng.below(chosen.size)]
+  network.read_markets("district,day\n{with_any_unseen(edit rng, names[one])},friday\n")
+  vans = "van,capacity\n{with_any_unseen(edit rng, names[one])},50\n"
+  capacities = limits.read_capacities(vans, network)
+  for agent, name in chosen {
+    expect (network.kind_of_day(agent, date("2027-01-08")) is :market) == (name == one)
+    expect (capacities[network.agents[agent].van] == 50) == (name == one)
+  }
+}
+
+test "a district or a van that can't be seen is blank" (seed: u32) {
+  var rng = random.new(seed), network = read_agents(three)
+  blank = with_any_unseen(edit rng, "")
+  expect refusal(header + "A,x,{blank},V\n") == (2, "the district is blank")
+  expect refusal(header + "A,x,D,{blank}\n") == (2, "the van is blank")
+  expect refusal(three, "district,day\n{blank},friday\n") == (2, "the district is blank")
+  expect limits.read_capacities("van,capacity\n{blank},50\n", network) fails Mistake {
+    line: 2,
+    message: "the van is blank",
+  }
+
+  // A row that has nothing else is an empty one.
+  mark = unseen[rng.below(unseen.size)]
+  expect read_agents(three + ",,{mark}, {mark}\n").agents == network.agents
+  network.read_markets("district,day\n{mark},\n")
+  expect limits.read_capacities("van,capacity\n{mark},\n", network) == [none, none]
+}
+
+test "an invisible character does matter in an id" {
+  id = "A{unseen[each(0..8)]}"
+  expect read_agents(three).find_agent(id) is none
+  expect read_agents(three + "{id},,D,V\n").find_agent(id) == 3
 }
 
 test "a market day is weekly or on a date, and belongs to one district" {

@@ -217,25 +217,25 @@ test "agents are read as the plain reader does, unless a row is odd" (seed: u32)
   expect listing(found) == listing(network.read_agents(text))
 }
 
-fn with_any_capitals(edit rng: random.Rng, name: Str) -> Text {
+fn any_spelling(edit rng: random.Rng, name: Str) -> Text {
   var typed = ""
   for part in name.words() {
     typed.add(if rng.chance(0.5) { part.upper_ascii() } else { part })
+    if rng.chance(0.2) { typed.add("\u{200b}") }
   }
 
   typed
 }
 
-test "in either reader, a district or a van is its first spelling, whatever the capitals" (
-  seed: u32,
-) {
-  // Each word is typed in capitals or not. Only A to Z have a case, so these all differ.
+test "in either reader, a district or a van is its first spelling, however it's typed" (seed: u32) {
+  // Each word is typed in capitals or not, and may end invisibly. Only A to Z have a case, so these
+  // all differ.
   names = ["s i t a pur", "s i t a", "a z - 1", "a z पुर", "é a", "É a", "@ a", "` a"]
   var rng = random.new(seed), typed = "agent,name,district,van\n", even = copy typed
   var districts = Map<Int, Text>(), vans = Map<Int, Text>()
   for agent in 0..rng.between(1, 60) {
     (d, v) = (rng.below(names.size), rng.below(names.size))
-    (district, van) = (with_any_capitals(edit rng, names[d]), with_any_capitals(edit rng, names[v]))
+    (district, van) = (any_spelling(edit rng, names[d]), any_spelling(edit rng, names[v]))
     typed.add("A{agent},,{district},{van}\n")
     even.add("A{agent},,{districts.get_or_insert(d, district)},{vans.get_or_insert(v, van)}\n")
   }
@@ -251,7 +251,7 @@ test "in either reader, a district or a van is its first spelling, whatever the 
   // A market goes to that district alone, in any spelling.
   drawn = districts.keys()
   chosen = rng.below(drawn.size)
-  found.read_markets("district,day\n{with_any_capitals(edit rng, names[drawn[chosen]])},friday\n")
+  found.read_markets("district,day\n{any_spelling(edit rng, names[drawn[chosen]])},friday\n")
   for at, district in found.districts { expect (district.weekly_markets != 0) == (at == chosen) }
 }
 
