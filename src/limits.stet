@@ -70,7 +70,7 @@ pub fn read_limits(text: Str, network: Network, date: Date) -> List<Limit> {
 pub fn read_capacities(text: Str, network: Network) -> List<Copies?> {
   var rows = Sheet(text), capacities = List<Copies?>.filled(network.vans.size, none)
   (van_column, capacity_column) = (rows.column("van"), rows.column("capacity"))
-  while rows.next() {
+  while rows.next([van_column]) {
     van = network.van_in(rows, van_column)
     if capacities[van] is not none {
       fail rows.mistake("van \"{network.vans[van]}\" is listed twice")

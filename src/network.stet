@@ -44,14 +44,21 @@ fn parse_weekday(word: Str) -> Weekday? {
 }
 
 // A letter with a nukta, such as ज़, can be typed as one character or as two. Both are one name.
-fn required_name(rows: Sheet, column: Int, what: Str) -> Text {
-  name = unicode.nfc(rows.cell(column))
-  if name.is_empty() { fail rows.mistake("the {what} is blank") }
-  name
-}
+fn name_in(rows: Sheet, column: Int) -> Text { unicode.nfc(rows.cell(column)) }
 
 // Two names of a district or a van are the same if their keys are.
-fn key_of(name: Str) -> Text { name.lower_ascii() }
+// An invisible character may have kept a space from being trimmed, or a letter from its nukta.
+fn key_of(name: Str) -> Text {
+  if name.is_ascii() { return name.lower_ascii() }
+  unicode.nfc(unicode.trim(sheet.without_invisibles(name))).lower_ascii()
+}
+
+// `what` is "district" or "van".
+fn required_name(rows: Sheet, column: Int, what: Str) -> Text {
+  name = name_in(rows, column)
+  if key_of(name).is_empty() { fail rows.mistake("the {what} is blank") }
+  name
+}
 
 // The districts or the vans. `names` has the first spelling of each of the `keys`. Working out a
 // name is slow, so `positions` has the answer for each of the `spellings` that have been seen.
@@ -100,8 +107,9 @@ pub fn Roster.add_rows(edit self, text: Str, is_new: fn(Str) -> Bool) {
   var rows = Sheet(text)
   (id_column, name_column) = (rows.column("agent"), rows.column("name"))
   (district_column, van_column) = (rows.column("district"), rows.column("van"))
-  while rows.next() {
-    id = required_name(rows, id_column, "agent")
+  while rows.next([district_column, van_column]) {
+    id = name_in(rows, id_column)
+    if id.is_empty() { fail rows.mistake("the agent is blank") }
     if not is_new(id) { fail rows.mistake("agent \"{id}\" is listed twice") }
     @ids.push(id)
     @names.push(rows.cell(name_column))
@@ -160,7 +168,7 @@ pub fn read_agents(text: Str) -> Network {
 pub fn Network.read_markets(edit self, text: Str) {
   var rows = Sheet(text), districts = copy @districts
   (district_column, day_column) = (rows.column("district"), rows.column("day"))
-  while rows.next() {
+  while rows.next([district_column]) {
     name = required_name(rows, district_column, "district")
     at = @district_keys.find(key_of(name))
       else fail rows.mistake("no agent is in district \"{name}\"")

@@ -63,11 +63,33 @@ pub fn Sheet.column(self, name: Str) -> Int {
 
 pub fn Sheet.width(self) -> Int { @headings.size }
 
-// Moves to the next row that isn't empty, and returns false at the end.
-pub fn Sheet.next(edit self) -> Bool {
+// A district or a van is read as if these characters weren't there.
+pub fn without_invisibles(name: Str) -> Text {
+  var visible = ""
+  for c in name.chars {
+    if c is not '\u{ad}' | '\u{200b}'..='\u{200f}' | '\u{2060}' | '\u{feff}' {
+      visible.push_char(c)
+    }
+  }
+
+  visible
+}
+
+fn Sheet.is_row_empty(self, name_columns: [Int]) -> Bool {
+  for column, cell in @reader.row {
+    if cell.is_blank() { continue }
+    if not (name_columns.has(column) and without_invisibles(cell).is_blank()) { return false }
+  }
+
+  true
+}
+
+// Moves to the next row that isn't empty, and returns false at the end. `name_columns` are those
+// that have a district or a van.
+pub fn Sheet.next(edit self, name_columns: [Int] = []) -> Bool {
   while read_row(edit @reader) {
     if @reader.row.size != @width() { fail @mistake(wrong_width) }
-    if not @reader.row.all(cell => cell.is_blank()) { return true }
+    if not @is_row_empty(name_columns) { return true }
   }
 
   false
