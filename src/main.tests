@@ -1143,3 +1143,15 @@ test "an invisible character doesn't split a van or a district" with scenarios {
     expect run_on(plan, stands, "सीता\u{200d}पुर,friday", rows) == CommandResult { stdout: expected }
   })
 }
+
+fn miscased(name: Str) -> CommandResult {
+  refused(2, "\"{name}\" wouldn't be read, since the name has to be {name.lower_ascii()}")
+}
+
+test "Limits.csv isn't ignored" with scenarios {
+  with_sample(() => {
+    write_stands([100, 100, 100])
+    write_file("books/Limits.csv", limits_header + "A,,,,0\n")
+    expect plan_for(8, 100) == miscased("Limits.csv")
+  })
+}
