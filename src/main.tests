@@ -1155,3 +1155,35 @@ test "Limits.csv isn't ignored" with scenarios {
     expect plan_for(8, 100) == miscased("Limits.csv")
   })
 }
+
+test "a plan obeys a file of limits or names it, whatever its capitals" (seed: u32) with scenarios {
+  var rng = random.new(seed), name = ""
+  (right, text) = if rng.chance(0.5) {
+    ("limits.csv", limits_header + "C,,,,0\n")
+  } else {
+    ("vans.csv", "van,capacity\nV2,0\n")
+  }
+
+  for at in 0..right.size {
+    letter = right[at..at + 1]
+    name.add(if rng.chance(0.2) { letter.upper_ascii() } else { letter })
+  }
+
+  is_beside_right = rng.chance(0.5)
+  with_sample(() => {
+    write_stands([100, 100, 100])
+    (demands, unlimited) = (run_command("demand books"), plan_for(8, 300))
+    for other in ["old {name}", "{name}.bak"] { write_file("books/{other}", text) }
+    expect unlimited.exit_code == 0 and plan_for(8, 300) == unlimited
+
+    write_file("books/{name}", text)
+    if is_beside_right { write_file("books/{right}", text) }
+    if name == right {
+      expect plan_for(8, 300).stdout.contains("Van V2, 2027-01-08: 0 bundles")
+    } else {
+      expect plan_for(8, 300) == miscased(name)
+    }
+
+    expect demands.exit_code == 0 and run_command("demand books") == demands
+  })
+}

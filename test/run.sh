@@ -44,6 +44,17 @@ for name in limits.csv vans.csv; do
   done
 done
 
+# Nothing may have one of those names with other capitals, whatever it is.
+for name in Limits.csv vans.CSV; do
+  for make in touch mkdir 'ln -s nowhere.csv'; do
+    $make "books/$name"
+    expect_exit 2 "$PROGRAM" plan books --date 2027-01-08 --print-run 550 --bundle 25
+    expect_text err "$name"
+    expect_exit 0 "$PROGRAM" demand books
+    rm -r "books/$name"
+  done
+done
+
 if [ -w /dev/full ]; then
   for command in 'demand books' 'plan books --date 2027-01-08 --print-run 550 --bundle 25'; do
     expect_exit 3 sh -c "\"\$PROGRAM\" $command > /dev/full"
