@@ -36,6 +36,8 @@ None.
 - Every row of limits.csv and vans.csv is checked, whatever dates it covers. A mistake in any of the
   books is reported ahead of limits that can't be met.
 - An empty limits.csv or vans.csv isn't an absent one: it needs its header. Nor is a link to nothing.
+- `plan` has to be able to list the folder. It reports a name such as Limits.csv or Vans.csv when it comes
+  to that file, so a mistake in a book that it reads earlier comes first.
 - A maximum of less than a bundle rounds to 0, and the line says `(maximum)` and not `(closed)`. A van
   with room for less than a bundle is `(full)`, even if it's empty.
 - A day with 0 delivered, or with no row, counts as one that's marked `no` under `arrived`.
@@ -70,6 +72,7 @@ None.
   shut on four, drops from 21 to 15 when it sells out of 5.
 - Spaces around a cell, including no-break ones, are ignored. The two ways to type a nukta are the same
   id, district or van, which is printed in NFC.
+- A row that has only invisible characters, in its district or van, is skipped like any empty row.
 - Thursday may be गुरुवार, गुरूवार, बृहस्पतिवार or वीरवार, and Sunday रविवार or इतवार.
 - A quote that's never closed, such as a lone ditto mark, is reported at the line where its row begins.
 - A heading may be repeated unless its column is read.

@@ -46,10 +46,15 @@ fn read_sheet<T: Owned>(folder: Path, name: Str, parse: fn(Str) -> T fails Mista
   }
 }
 
-// Returns none if the folder has nothing of that name. A link to nothing can't be read.
+// Returns none if the folder has nothing of that name, in any capitals. A link to nothing can't be
+// read.
 fn read_optional_sheet<T: Owned>(folder: Path, name: Str, parse: fn(Str) -> T fails Mistake) -> T? {
-  is_there = io.exists("{folder}/{name}") catch e { fail Failure.read_failed("{e}") }
-  if is_there { read_sheet(folder, name, parse) } else { none }
+  names = io.list_names(folder) catch e { fail Failure.read_failed("{e}") }
+  if names.first_where(other => other != name and other.equals_no_case_ascii(name)) is some(other) {
+    fail Failure.read_failed("\"{other}\" wouldn't be read, since the name has to be {name}")
+  }
+
+  if names.has(name) { read_sheet(folder, name, parse) } else { none }
 }
 
 // Returns none if `read` gives up or the file changes or fails. The plain reader then says what's
