@@ -73,6 +73,7 @@ None.
 - Spaces around a cell, including no-break ones, are ignored. The two ways to type a nukta are the same
   id, district or van, which is printed in NFC.
 - A row that has only invisible characters, in its district or van, is skipped like any empty row.
+- In a printed name, a character that could disturb the list, such as U+200E or U+200F, is shown as �.
 - Thursday may be गुरुवार, गुरूवार, बृहस्पतिवार or वीरवार, and Sunday रविवार or इतवार.
 - A quote that's never closed, such as a lone ditto mark, is reported at the line where its row begins.
 - A heading may be repeated unless its column is read.

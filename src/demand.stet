@@ -58,6 +58,7 @@ const rounding_allowance = 1e-9
 fn no_lower_than_sales(curve: Curve?, sales: Sales) -> Curve? {
   claim (result is none) == (curve is none)
   claim if result is some(raised) { sales.is_empty() or covers(raised, sales) }
+  claim identical(result?.spread, curve?.spread)
 
   found = try curve
   average = F64(sales.copies_sold()) / F64(sales.days())
@@ -98,8 +99,8 @@ pub spec fn Demand.keeps_its_floors(self, past: History) -> Bool {
 
 // Each kind of day has a spread within its own limit, unless it took the other kind's curve.
 pub spec fn Demand.keeps_its_limits(self, past: History) -> Bool {
-  ordinary = @ordinary.is_within_limit(past.ordinary)
-  market = @market.is_within_limit(past.market)
+  ordinary = fit.is_within_limit(@ordinary.spread, past.ordinary)
+  market = fit.is_within_limit(@market.spread, past.market)
   is_shared = identical(@ordinary, @market)
   (ordinary or (market and is_shared and not has_enough_ordinary_days(past)))
     and (market or (ordinary and is_shared and past.market.exact_days == 0))
@@ -129,7 +130,9 @@ fn needs_market_floor(ordinary: Sales) -> Bool {
 
 fn own_demand(past: History, fitted: Fit) -> Demand {
   claim if fitted.is_whole() and fitted.source == past {
-    result.covers(past) and (result.basis is :no_history) == is_blank(past)
+    result.covers(past)
+      and (result.basis is :no_history) == is_blank(past)
+      and (is_blank(past) or result.keeps_its_limits(past))
   }
 
   claim result.keeps_its_floors(past)
@@ -209,6 +212,7 @@ pub fn estimate(network: Network, histories: Histories) -> List<Demand> {
       if histories.has(agent, past) {
         demand.covers(past)
           and demand.keeps_its_floors(past)
+          and (is_blank(past) or demand.keeps_its_limits(past))
           and (demand.basis is :no_history) == is_blank(past)
       }
     }

@@ -20,8 +20,7 @@ const prior_days = 4.0
 // this many times the largest of them was sold.
 const sellout_headroom = 1.25
 
-// A spread's limit is this share of the average sale, or this many copies if that's more.
-const limit_share = 0.25
+// A spread's limit is a quarter of the average sale, or this many copies if that's more.
 const least_limit = 5.0
 
 const tolerance = 1e-7      // A fit has settled when a round moves it by less than this share.
@@ -39,24 +38,33 @@ pub data Fit {
   source: ProofOnly<History> = proof_only(History {}),
 }
 
-// Whether it has a curve for each kind of day that its history has.
+// Whether it has a curve, within the limit, for just the kinds of day that its history has.
 pub spec fn Fit.is_whole(self) -> Bool {
-  (@ordinary is none) == @source.ordinary.is_empty()
-    and (@market is none) == @source.market.is_empty()
+  is_curve_for(@ordinary, @source.ordinary) and is_curve_for(@market, @source.market)
 }
 
-// Whether the spread is at most a quarter of the average sale, or 5 copies if that's more.
-pub spec fn Curve.is_within_limit(self, sales: Sales) -> Bool {
+spec fn is_curve_for(curve: Curve?, sales: Sales) -> Bool {
+  if curve is some(found) {
+    not sales.is_empty() and is_within_limit(found.spread, sales)
+  } else {
+    sales.is_empty()
+  }
+}
+
+// Whether the spread is no more than a quarter of the average sale, or 5 copies if that's more.
+pub spec fn is_within_limit(spread: F64, sales: Sales) -> Bool {
   sold = sales.exact_total + sales.sellouts.sum(sellout => sellout.copies * sellout.days)
   days = sales.exact_days + sales.sellouts.sum(sellout => sellout.days)
   0 < days <= Int.max_value()
     and Int.min_value() <= sold <= Int.max_value()
-    and (@spread <= 5.0 or @spread <= F64(sold) / F64(days) / 4.0)
+    and not (spread > 5.0 and spread > F64(sold) / F64(days) / 4.0)
 }
 
 fn spread_limit(sales: Sales) -> F64 {
+  claim sales.is_empty() or is_within_limit(result, sales)
+
   if sales.days() == 0 { return least_limit }
-  max(limit_share * (F64(sales.copies_sold()) / F64(sales.days())), least_limit)
+  max(F64(sales.copies_sold()) / F64(sales.days()) / 4.0, least_limit)
 }
 
 const zeros = [0.0; lanes]
@@ -104,6 +112,7 @@ spec fn SalesRows.holds(self, lane: Int, sales: Sales) -> Bool {
     and @sizes[lane] <= @depth
     and has_sellouts(@sellouts, lane, sales.sellouts)
     and (@days[lane] == 0.0) == sales.is_empty()
+    and (sales.is_empty() or is_within_limit(@limit[lane], sales))
     and (sales.exact_days == 0
       or (@exact_days[lane] == F64(sales.exact_days)
         and identical(@exact_mean[lane], F64(sales.exact_total) / F64(sales.exact_days))))
@@ -123,6 +132,7 @@ spec fn SalesRows.keeps(self, was: SalesRows, lane: Int) -> Bool {
       was.level[lane],
     ],
   )
+    and identical(@limit[lane], was.limit[lane])
     and @sizes[lane] == was.sizes[lane]
     and keeps_sellouts(@sellouts, was.sellouts, lane)
 }
