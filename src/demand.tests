@@ -1,8 +1,8 @@
 import random
 import sim
 import tasks
-import time { Date }
 import ./allocation
+import ./fixtures { date_of, deliveries_header }
 import ./history { Copies }
 import ./ledger
 import ./plain { Day }
@@ -13,7 +13,7 @@ const agents = "agent,name,district,van\nA,,S,V\nB,,S,V\nC,,S,V\nD,,H,V\nE,,H,V\
 fn demands_of(rows: [Str]) -> List<Demand> {
   var six = network.read_agents(agents)
   six.read_markets("district,day\nS,friday\nH,friday\nL,friday\n")
-  text = "date,agent,delivered,returned,arrived\n" + rows.join("\n")
+  text = deliveries_header + rows.join("\n")
   estimate(six, :listed(ledger.read_histories(text, six)))
 }
 
@@ -39,8 +39,7 @@ test "nor does it on an ordinary day" {
 
 // An agent's row for a market day or an ordinary one, in this week of 2027.
 fn row_in(week: Int, is_market: Bool, agent: Str, cells: Str) -> Text {
-  friday = Date.of(2027, 1, 1) else panic("it's a date")
-  date = friday.plus_days(7 * week + Int(not is_market)) else panic("it's a date")
+  date = date_of("2027-01-01", days_later: 7 * week + Int(not is_market))
   "{date},{agent},{cells}"
 }
 

@@ -1,12 +1,11 @@
+import ./fixtures { deliveries_header }
 import ./history { Sellout }
-
-const header = "date,agent,delivered,returned,arrived\n"
 
 // A's district has a market on Fridays, such as 2027-01-01.
 fn histories_of(rows: Str) -> List<History> {
   var two = network.read_agents("agent,name,district,van\nA,,Sitapur,V\nB,,Hardoi,V\n")
   two.read_markets("district,day\nSitapur,friday\n")
-  read_histories(header + rows, two)
+  read_histories(deliveries_header + rows, two)
 }
 
 fn refusal(rows: Str) -> (Int?, Text) {

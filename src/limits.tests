@@ -1,31 +1,30 @@
+import ./fixtures { date_of, limits_header }
 import ./sheet { Mistake }
-
-const header = "agent,from,to,minimum,maximum\n"
 
 fn two_agents() -> Network {
   network.read_agents("agent,name,district,van\nA,,D,Up-1\n\u{092b}\u{093c},,D,\u{092b}\u{093c}\n")
 }
 
 fn limits_on(day: Int, text: Str) -> List<Limit> {
-  read_limits(text, two_agents(), Date.of(2027, 1, day) else panic("it's a date"))
+  read_limits(text, two_agents(), date_of("2027-01-{day.zero_pad(2)}"))
 }
 
 test "a row covers both of its dates, and a holiday interrupts a standing order" {
-  text = header + "A,,,60,\nA,2027-01-09,2027-01-11,,0\n"
+  text = limits_header + "A,,,60,\nA,2027-01-09,2027-01-11,,0\n"
   (open, closed) = (Limit { minimum: 60 }, Limit { maximum: 0 })
   expect [8, 9, 11, 12].map(day => limits_on(day, text)[0]) == [open, closed, closed, open]
   expect limits_on(9, text)[1] == Limit {}
 }
 
 test "a row of blanks lifts the limits above it" {
-  expect limits_on(9, header + "A,,,60,90\nA,,,,\n")[0] == Limit {}
+  expect limits_on(9, limits_header + "A,,,60,90\nA,,,,\n")[0] == Limit {}
 }
 
 type Day = Int where 1 <= it <= 5
 type Row { is_for_a: Bool, from: Day?, to: Day?, minimum: u8?, extra: u8? }
 
 test "the last row that covers the date holds, whole" (rows: List<Row>, today: Day) {
-  var text = copy header, covering = List<Limit>()
+  var text = copy limits_header, covering = List<Limit>()
   for row in rows {
     (first, last) = (row.from else 1, row.to else 5)
     minimum = Int(row.minimum else 0)
@@ -70,7 +69,7 @@ test "a mistake in the limits is refused with its line, whatever dates it covers
     ("A,,2020-01-01,1,0", "the minimum of 1 is above the maximum of 0"),
   )
 
-  expect limits_on(1, "{header}A,,,5,5\n{row}\n") fails Mistake { line: 3, message }
+  expect limits_on(1, "{limits_header}A,,,5,5\n{row}\n") fails Mistake { line: 3, message }
 }
 
 fn capacities(rows: Str) -> List<Copies?> { read_capacities("Capacity,van\n{rows}", two_agents()) }

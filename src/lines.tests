@@ -1,7 +1,6 @@
 import random
+import ./fixtures { agents_header, deliveries_header }
 import ./ledger
-
-const header = "date,agent,delivered,returned,arrived\n"
 
 fn scanned(text: [u8], is_crlf: Bool = false) -> Lines {
   padding = List.filled(margin, u8(0))
@@ -11,13 +10,13 @@ fn scanned(text: [u8], is_crlf: Bool = false) -> Lines {
 }
 
 fn network_of(ids: [Text]) -> Network {
-  network.read_agents("agent,name,district,van\n" + ids.map(id => "{id},,D,V\n").join(""))
+  network.read_agents(agents_header + ids.map(id => "{id},,D,V\n").join(""))
 }
 
 // The cell for what the plain reader makes of a line, if it accepts it.
 fn plain_cell(line: [u8]) -> u16? {
   var found: u16? = none
-  ledger.for_each_entry(header + try line.utf8(), network_of(["A1"]), entry => {
+  ledger.for_each_entry(deliveries_header + try line.utf8(), network_of(["A1"]), entry => {
     found = cell.cell_of(entry.delivery.readers())
   }) catch _ {
     return none

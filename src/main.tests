@@ -2,13 +2,13 @@
 import csv
 import random
 import server/scenarios { CommandResult, run_command, start_command, write_file }
+import ./fixtures { agents_header, date_of, deliveries_header, limits_header }
 import ./limits { Limits }
 import ./plain { Day }
 
 const agents: [u8] = embed "../sample/agents.csv"
 const markets: [u8] = embed "../sample/markets.csv"
 const deliveries: [u8] = embed "../sample/deliveries.csv"
-const header = "date,agent,delivered,returned,arrived\n"
 
 fn with_sample(scene: fn()) {
   scenarios.run(
@@ -53,11 +53,11 @@ test "an id can't add a cell to the demand's CSV, or run as a formula" with scen
 
 test "bad books are refused, and nothing is printed" with scenarios {
   with_sample(() => {
-    write_file("books/deliveries.csv", header + "2027-01-02,S1,50,51,\n")
+    write_file("books/deliveries.csv", deliveries_header + "2027-01-02,S1,50,51,\n")
     expect run_command("demand books")
       == refused(1, "deliveries.csv, line 2: 51 copies were returned, but only 50 were delivered")
 
-    write_file("books/deliveries.csv", header)
+    write_file("books/deliveries.csv", deliveries_header)
     expect run_command("demand books")
       == refused(1, "deliveries.csv: no delivery has both arrived and had its returns counted")
 
@@ -133,7 +133,7 @@ test "days when the van never arrived don't change the lists" with scenarios {
 const small_books: List<(Text, Text)> = [
   ("agents.csv", "agent,name,district,van\n{fa}1,x,{fa}D,{fa}V\n{fa}2,y,{fa}D,{fa}V"),
   ("markets.csv", "district,day\n{fa}D,शुक्रवार\n{fa}D,2027-01-02"),
-  ("deliveries.csv", "{header}2027-01-01,{fa}1,50,5,yes\n2027-01-02,{fa}2,20,0,"),
+  ("deliveries.csv", "{deliveries_header}2027-01-01,{fa}1,50,5,yes\n2027-01-02,{fa}2,20,0,"),
   ("limits.csv", "agent,from,to,minimum,maximum\n{fa}1,,,,40\n{fa}2,,,30,"),
   ("vans.csv", "van,capacity\n{fa}V,70"),
 ]
@@ -250,7 +250,7 @@ fn write_all_limits(limits: Limits) {
 }
 
 fn expect_plain_lists(seed: u32, is_market: Bool, has_limits: Bool, serves_all: Bool = false) {
-  var rng = random.new(seed), listed = "agent,name,district,van\n", rows = copy header
+  var rng = random.new(seed), listed = copy agents_header, rows = copy deliveries_header
   (count, size, reserve) = (rng.between(1, 20), rng.between(5, 30), rng.below(40))
   is_short = serves_all and rng.chance(0.7)
   bundles = rng.below(if is_short { 3 * count } else { 150 * count / size })
@@ -312,16 +312,15 @@ fn run_on(command: Str, stands: Str, market_days: Str, rows: [Text]) -> CommandR
   for stand in stands.words() { listed.add("{stand},Stand {stand.cut(',').0}\n") }
   write_file("books/agents.csv", listed)
   write_file("books/markets.csv", "district,day\n" + market_days.replace(" ", "\n"))
-  write_file("books/deliveries.csv", header + rows.join(""))
+  write_file("books/deliveries.csv", deliveries_header + rows.join(""))
   run_command(command)
 }
 
 // An agent's rows from this day of December 2026. Each word has a day's last three cells.
 fn december(agent: Str, days: Str, first: Int = 1) -> Text {
-  start = Date.of(2026, 12, first) else panic("it's a date")
   var rows = ""
   for at, cells in days.words().list() {
-    date = start.plus_days(at) else panic("it's a date")
+    date = date_of("2026-12-{first.zero_pad(2)}", days_later: at)
     rows.add("{date},{agent},{cells}\n")
   }
 
@@ -630,8 +629,6 @@ test "a capital letter doesn't split a van or a district, but does an id" with s
   })
 }
 
-const limits_header = "agent,from,to,minimum,maximum\n"
-
 // Four stands on two vans. Their ordinary demands are 290, 33, 150 and 80.
 fn with_four_stands(scene: fn()) {
   listed = """
@@ -643,7 +640,7 @@ fn with_four_stands(scene: fn()) {
     """
 
   returns = [[10, 27, 22], [4, 19, 15], [16, 34, 26], [8, 23, 18], [12, 22, 19]]
-  var rows = copy header
+  var rows = copy deliveries_header
   for at, returned in returns {
     date = "2027-01-0{at + 1}"
     rows.add("{date},S1,{if at == 0 { 400 } else { 300 }},{returned[0]},\n{date},S2,25,0,\n")
@@ -871,7 +868,7 @@ fn write_stands(demands: [Int?]) {
     "E,Bus Stop,Hardoi,V2",
   ]
 
-  var listed = "agent,name,district,van\n", rows = copy header
+  var listed = copy agents_header, rows = copy deliveries_header
   for at, readers in demands {
     listed.add("{stands[at]}\n")
     usual = readers else continue

@@ -1,10 +1,8 @@
 import random
+import ./fixtures { agents_header, date_of }
 import ./limits
 
-const header = "agent,name,district,van\n"
-const three = header + "A,गुप्ता,Sitapur,V2\nB,\"Ram, Sons\",Hardoi,V1\nC,,Sitapur,V2\n"
-
-fn date(text: Str) -> Date { Date.parse(text) else panic("it's a date") }
+const three = agents_header + "A,गुप्ता,Sitapur,V2\nB,\"Ram, Sons\",Hardoi,V1\nC,,Sitapur,V2\n"
 
 fn refusal(agents: Str, markets: Str = "district,day\n") -> (Int?, Text) {
   {
@@ -38,15 +36,16 @@ test "columns that aren't read may share a heading" {
 }
 
 test "both spellings of a nukta name one district" {
-  network = read_agents(header + "A,,\u{095e}\u{0948}ज़ाबाद,V\nB,,\u{092b}\u{093c}\u{0948}ज़ाबाद,V\n")
+  network =
+    read_agents(agents_header + "A,,\u{095e}\u{0948}ज़ाबाद,V\nB,,\u{092b}\u{093c}\u{0948}ज़ाबाद,V\n")
   expect network.districts.size == 1
 }
 
 test "an agent can't be listed twice by typing its id another way" {
   again = each("\u{095e}1", "\u{092b}\u{093c}1\u{a0}")
-  expect refusal(header + "\u{092b}\u{093c}1,,D,V\n{again},,D,V\n")
+  expect refusal(agents_header + "\u{092b}\u{093c}1,,D,V\n{again},,D,V\n")
     == (3, "agent \"\u{092b}\u{093c}1\" is listed twice")
-  expect refusal(header + "\u{a0},,D,V\n") == (2, "the agent is blank")
+  expect refusal(agents_header + "\u{a0},,D,V\n") == (2, "the agent is blank")
 }
 
 const unseen: List<Char> =
@@ -68,7 +67,7 @@ test "in every book, a district or a van is read as it looks, and keeps its firs
 ) {
   // These all differ. NFC joins the last two's letters, unless something is between them.
   names = ["V1", "V 1", "V-1", "V\u{2010}1", "V\u{2061}1", "सीतापुर", "\u{0928}\u{093c}", "E\u{301}"]
-  var rng = random.new(seed), listed = copy header, firsts = Map<Int, Text>()
+  var rng = random.new(seed), listed = copy agents_header, firsts = Map<Int, Text>()
   chosen = List.filled_by(rng.between(1, 20), _ => rng.below(names.size))
   for agent, name in chosen {
     typed = with_any_unseen(edit rng, names[name])
@@ -85,7 +84,7 @@ test "in every book, a district or a van is read as it looks, and keeps its firs
   vans = "van,capacity\n{with_any_unseen(edit rng, names[one])},50\n"
   capacities = limits.read_capacities(vans, network)
   for agent, name in chosen {
-    expect (network.kind_of_day(agent, date("2027-01-08")) is :market) == (name == one)
+    expect (network.kind_of_day(agent, date_of("2027-01-08")) is :market) == (name == one)
     expect (capacities[network.agents[agent].van] == 50) == (name == one)
   }
 }
@@ -93,8 +92,8 @@ test "in every book, a district or a van is read as it looks, and keeps its firs
 test "a district or a van that can't be seen is blank" (seed: u32) {
   var rng = random.new(seed), network = read_agents(three)
   blank = with_any_unseen(edit rng, "")
-  expect refusal(header + "A,x,{blank},V\n") == (2, "the district is blank")
-  expect refusal(header + "A,x,D,{blank}\n") == (2, "the van is blank")
+  expect refusal(agents_header + "A,x,{blank},V\n") == (2, "the district is blank")
+  expect refusal(agents_header + "A,x,D,{blank}\n") == (2, "the van is blank")
   expect refusal(three, "district,day\n{blank},friday\n") == (2, "the district is blank")
   expect limits.read_capacities("van,capacity\n{blank},50\n", network) fails Mistake {
     line: 2,
@@ -117,7 +116,7 @@ test "an invisible character does matter in an id" {
 test "a market day is weekly or on a date, and belongs to one district" {
   var network = read_agents(three)
   network.read_markets("district,day\nSitapur,Friday\nSitapur,रविवार\nHardoi,2027-01-14\n")
-  days = date("2027-01-07").through(date("2027-01-15"))
+  days = date_of("2027-01-07").through(date_of("2027-01-15"))
   expect days.filter(day => network.kind_of_day(2, day) is :market).map(day => day.day)
     == [8, 10, 15]
   expect days.filter(day => network.kind_of_day(1, day) is :market).map(day => day.day) == [14]
@@ -134,7 +133,7 @@ test "a market day is weekly or on a date, and belongs to one district" {
 test "Thursday may be बृहस्पतिवार" {
   var network = read_agents(three)
   network.read_markets("district,day\nSitapur,बृहस्पतिवार\n")
-  expect network.kind_of_day(0, date("2027-01-07")) is :market
+  expect network.kind_of_day(0, date_of("2027-01-07")) is :market
 }
 
 test "each name of a weekday gives a market on just that day" {
@@ -148,7 +147,7 @@ test "each name of a weekday gives a market on just that day" {
     "Sunday रविवार इतवार",
   ]
 
-  week = date("2027-01-04").through(date("2027-01-10"))
+  week = date_of("2027-01-04").through(date_of("2027-01-10"))
   for at, names in from_monday {
     for name in names.words() {
       var network = read_agents(three)
@@ -161,11 +160,11 @@ test "each name of a weekday gives a market on just that day" {
 
 test "mistakes are refused, with their line" {
   expect refusal("") == (none, "there's no column named \"agent\"")
-  expect refusal(header) == (none, "there are no agents")
+  expect refusal(agents_header) == (none, "there are no agents")
   expect refusal(three + "A,x,Hardoi,V1\n") == (5, "agent \"A\" is listed twice")
-  expect refusal(header + ",x,Hardoi,V1\n") == (2, "the agent is blank")
-  expect refusal(header + "A,x,Hardoi, \n") == (2, "the van is blank")
-  expect refusal(header + "A,x,Hardoi\n").0 == 2
+  expect refusal(agents_header + ",x,Hardoi,V1\n") == (2, "the agent is blank")
+  expect refusal(agents_header + "A,x,Hardoi, \n") == (2, "the van is blank")
+  expect refusal(agents_header + "A,x,Hardoi\n").0 == 2
   expect refusal(three, "district,day\nSitapore,friday\n")
     == (2, "no agent is in district \"Sitapore\"")
   expect refusal(three, "district,day\nSitapur,2027-02-30\n")

@@ -1,8 +1,7 @@
 import random
 import ./fake_file { read_from }
+import ./fixtures { agents_header, date_of, deliveries_header }
 import ./history { History }
-
-const header = "date,agent,delivered,returned,arrived\n"
 
 // Ids have from 1 to 12 bytes. There's a weekly market in D0, and a fair in D1.
 fn id_of(agent: Int) -> Text {
@@ -15,7 +14,7 @@ fn id_of(agent: Int) -> Text {
 }
 
 fn network_of(agents: Int) -> Network {
-  var listed = "agent,name,district,van\n"
+  var listed = copy agents_header
   for agent in 0..agents { listed.add("{id_of(agent)},,D{agent % 3},V\n") }
   var stands = network.read_agents(listed)
   stands.read_markets("district,day\nD0,friday\n{if agents > 1 { "D1,2027-01-03" } else { "" }}")
@@ -74,11 +73,10 @@ fn any_delivery(edit rng: random.Rng) -> Text {
 
 // Rows that have no mistake, by date, by agent or shuffled.
 fn any_rows(edit rng: random.Rng, agents: Int, days: Int) -> List<Text> {
-  first = Date.of(2026, 12, 30) else panic("it's a date")
   gaps = if rng.chance(0.5) { 0.0 } else { 0.1 }
   var rows = List<Text>()
   for day in 0..days {
-    date = first.plus_days(day) else panic("it's a date")
+    date = date_of("2026-12-30", days_later: day)
     for agent in 0..agents {
       if not rng.chance(gaps) { rows.push("{date},{id_of(agent)},{any_delivery(edit rng)}") }
     }
@@ -97,7 +95,7 @@ fn any_file(edit rng: random.Rng, rows: [Text]) -> List<u8> {
   ending = if rng.chance(0.3) { "\r\n" } else { "\n" }
   has_notes = rng.chance(0.2)
   var text = if rng.chance(0.2) { "\u{feff}" } else { "" }
-  text.add(header.trim() + if has_notes { ",notes" } else { "" })
+  text.add(deliveries_header.trim() + if has_notes { ",notes" } else { "" })
   for row in rows {
     if rng.chance(0.01) { text.add(ending) }
     text.add("{ending}{row}{if has_notes { ",ठीक" } else { "" }}")
@@ -152,7 +150,8 @@ test "a repeated day is noticed wherever it is" (seed: u32) {
 
 test "a line inside a quoted cell isn't taken for a row" {
   opening = each("\"", "\"lost")
-  text = "{header}2027-01-01,A0,{opening}\n2027-01-02,A0,50,0,\n\",,no\n2027-01-03,A0,50,5,\n"
+  text =
+    "{deliveries_header}2027-01-01,A0,{opening}\n2027-01-02,A0,50,0,\n\",,no\n2027-01-03,A0,50,5,\n"
   stands = network_of(1)
   found = read_quickly(text, stands, Cuts { workers: each(1..6), piece_size: each(30, 50, 200) })
   expect found is none or found == read_plainly(text, stands)
@@ -162,14 +161,14 @@ test "an id with a comma or a quote is only found if it's quoted" {
   (quoted, bare) = each((`"A,1"`, "A,1"), (`"A""1"""`, `A"1"`))
   stands = network.read_agents("agent,name,district,van\n{quoted},,D,V\n")
   cuts = Cuts { workers: 1, piece_size: 100 }
-  sound = "{header}2027-01-01,{quoted},50,5,\n"
+  sound = "{deliveries_header}2027-01-01,{quoted},50,5,\n"
   found = read_quickly(sound, stands, cuts)
   expect found is not none and found == read_plainly(sound, stands)
-  expect read_quickly("{header}2027-01-01,{bare},50,5,\n", stands, cuts) is none
+  expect read_quickly("{deliveries_header}2027-01-01,{bare},50,5,\n", stands, cuts) is none
 }
 
 test "a file that's cut off inside a CR LF is refused by both readers" {
-  (text, stands) = ("{header}2027-01-01,A0,50,5,\r", network_of(1))
+  (text, stands) = ("{deliveries_header}2027-01-01,A0,50,5,\r", network_of(1))
   expect read_plainly(text, stands) is none
   expect read_quickly(text, stands, Cuts { workers: 1, piece_size: 100 }) is none
 }
@@ -231,7 +230,7 @@ test "in either reader, a district or a van is its first spelling, however it's 
   // Each word is typed in capitals or not, and may end invisibly. Only A to Z have a case, so these
   // all differ.
   names = ["s i t a pur", "s i t a", "a z - 1", "a z पुर", "é a", "É a", "@ a", "` a"]
-  var rng = random.new(seed), typed = "agent,name,district,van\n", even = copy typed
+  var rng = random.new(seed), typed = copy agents_header, even = copy typed
   var districts = Map<Int, Text>(), vans = Map<Int, Text>()
   for agent in 0..rng.between(1, 60) {
     (d, v) = (rng.below(names.size), rng.below(names.size))
@@ -264,13 +263,14 @@ test "a repeated day is noticed in any stripe, whichever cores read its rows" {
   }
 
   cuts = Cuts { workers: 3, piece_size: 4000 }
-  expected = read_plainly(header + rows.join(""), stands)
-  expect expected is not none and read_quickly(header + rows.join(""), stands, cuts) == expected
+  expected = read_plainly(deliveries_header + rows.join(""), stands)
+  expect expected is not none
+    and read_quickly(deliveries_header + rows.join(""), stands, cuts) == expected
 
   // The second row goes on a page, through the CSV reader, or among the strays.
   (agent, cells) = (each(0, 511, 512, 1029), each("50,,no", "\"50\",0,", "20000,0,"))
   rows.push("2027-01-01,{id_of(agent)},{cells}\n")
-  expect read_quickly(header + rows.join(""), stands, cuts) is none
+  expect read_quickly(deliveries_header + rows.join(""), stands, cuts) is none
 }
 
 test "cores that race for the stripes count each row once" {
@@ -282,7 +282,7 @@ test "cores that race for the stripes count each row once" {
     }
   }
 
-  (sound, cuts) = (header + rows.join(""), Cuts { workers: 3, piece_size: 300 })
+  (sound, cuts) = (deliveries_header + rows.join(""), Cuts { workers: 3, piece_size: 300 })
   expected = read_plainly(sound, stands)
   simulate(() => {
     expect expected is not none and read_quickly(sound, stands, cuts) == expected

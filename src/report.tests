@@ -1,4 +1,5 @@
 import ./fit { Curve }
+import ./fixtures { date_of }
 import ./limits { Limit }
 import ./plain
 import ./sheet
@@ -12,7 +13,7 @@ fn tables(id: Str, name: Str, bundles: Int, mean: F64) -> (Text?, Text) {
   )
   curve = Curve { mean, spread: 1.0 }
   demands = [Demand { ordinary: curve, market: curve, basis: :no_history }; 2]
-  date = Date.of(2027, 1, 8) else panic("it's a date")
+  date = date_of("2027-01-08")
   promised = plain.on_one_van([Limit { maximum: 0 }, Limit {}])
   night = Night { network: two, demands, limits: promised, date, run: PrintRun(100, 0, 10) }
   lines = [night.line(Stop { agent: 0, bundles }), night.line(Stop { agent: 1, bundles: 3 })]
