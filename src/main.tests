@@ -1,26 +1,97 @@
 // These tests run the real main on a simulated machine.
 import csv
 import random
-import server/scenarios { CommandResult, run_command, start_command, write_file }
+import server/scenarios { CommandResult, read_file_bytes, run_command, start_command, write_file }
 import ./fixtures { agents_header, date_of, deliveries_header, limits_header }
 import ./limits { Limits }
 import ./plain { Day }
 
-const agents: [u8] = embed "../sample/agents.csv"
-const markets: [u8] = embed "../sample/markets.csv"
-const deliveries: [u8] = embed "../sample/deliveries.csv"
+// One of the files in the folder that a command is given.
+data Book { name: Text, bytes: List<u8> }
 
-fn with_sample(scene: fn()) {
-  scenarios.run(
-    main,
-    autostart: false,
-    files: [
-      ("books/agents.csv", agents),
-      ("books/markets.csv", markets),
-      ("books/deliveries.csv", deliveries),
-    ],
-    scene,
+// Runs the scene on a machine whose folder `books` has just these files.
+fn with_books(books: [Book], scene: fn()) {
+  paths = books.map(book => "books/{book.name}")
+  files = List.filled_by(books.size, at => (paths[at][..], books[at].bytes[..]))
+  scenarios.run(main, autostart: false, files: files, scene)
+}
+
+const sample = embed "../sample/"
+
+fn sample_books() -> List<Book> { sample.map(((name, bytes)) => Book { name, bytes }) }
+
+// Each word of `stands` is an id, a district and a van, and each of `market_days` is a row of
+// markets.csv. `rows` are those of deliveries.csv. Without `names`, agent A is called "Stand A".
+fn books_of(stands: Str, market_days: Str, rows: [Text], names: [Str] = []) -> List<Book> {
+  var listed = "agent,district,van,name\n"
+  for at, stand in stands.words().list() {
+    listed.add("{stand},{names.get(at) else "Stand {stand.cut(',').0}"}\n")
+  }
+
+  [
+    Book { name: "agents.csv", bytes: listed.into_bytes() },
+    Book { name: "markets.csv", bytes: concat(["district,day\n", as_rows(market_days)]) },
+    Book { name: "deliveries.csv", bytes: concat([deliveries_header, rows.join("")]) },
+  ]
+}
+
+fn as_rows(words: Str) -> Text { words.replace(" ", "\n") }
+
+// An agent's rows of deliveries.csv, for one day after another. Each word of `days` has a row's
+// last three cells.
+fn daily_rows(agent: Str, days: Str, from: Str = "2026-12-01") -> Text {
+  var rows = ""
+  for at, cells in days.words().list() {
+    rows.add("{date_of(from, days_later: at)},{agent},{cells}\n")
+  }
+
+  rows
+}
+
+// Days for `daily_rows`.
+fn sold_out(days: Size, copies: Int) -> Text { "{copies},0, ".repeat(days) }
+
+// Adds a file to the folder, or replaces one.
+fn write_book(name: Str, bytes: [u8]) { write_file("books/{name}", bytes) }
+
+// Adds to the end of one of the folder's files.
+fn extend_book(name: Str, more: [u8]) {
+  bytes = read_file_bytes("books/{name}") else panic("the folder has that file")
+  write_book(name, concat([bytes, more]))
+}
+
+// Each word is a row.
+fn write_limits(rows: Str) { write_book("limits.csv", limits_header + as_rows(rows)) }
+
+fn write_vans(rows: Str) { write_book("vans.csv", "van,capacity\n" + as_rows(rows)) }
+
+// Writes both of those files, for agents A0, A1, … and vans V0, V1, ….
+fn write_limits_and_vans(limits: Limits) {
+  var rows = "", vans = ""
+  for agent, limit in limits.agents {
+    rows.add("A{agent},,,{limit.minimum},{limit.maximum.map(copies => "{copies}") else ""} ")
+  }
+
+  for van, capacity in limits.capacities {
+    if capacity is some(copies) { vans.add("v{van},{copies} ") }
+  }
+
+  write_limits(rows)
+  write_vans(vans)
+}
+
+// Plans for this day of January 2027, in bundles of 25.
+fn plan_for(day: Int, print_run: Int, reserve: Int = 0, serves_all: Bool = false) -> CommandResult {
+  date = "2027-01-{day.zero_pad(2)}"
+  run_command(
+    "plan books --date {date} --print-run {print_run} --bundle 25 --reserve {reserve}"
+      + if serves_all { " --serve-all" } else { "" }
   )
+}
+
+fn demand_table(rows: [Str]) -> CommandResult {
+  headings = "agent,days,sellouts,average_sold,ordinary_demand,market_demand,warning"
+  CommandResult { stdout: "{headings}\n{rows.join("\n")}\n" }
 }
 
 fn refused(exit_code: u8, message: Str) -> CommandResult {
@@ -38,44 +109,44 @@ test "the sample's demand" with scenarios {
     H3,0,0,,79.1,125.2,no history
 
     """
-  with_sample(() => {
+  with_books(sample_books(), () => {
     expect run_command("demand books") == CommandResult { stdout: expected }
   })
 }
 
 test "an id can't add a cell to the demand's CSV, or run as a formula" with scenarios {
-  with_sample(() => {
-    write_file("books/agents.csv", concat([agents, "\"H,4\",,हरदोई,V\n=1+1,,हरदोई,V\n"]))
+  with_books(sample_books(), () => {
+    extend_book("agents.csv", "\"H,4\",,हरदोई,V\n=1+1,,हरदोई,V\n")
     rows = csv.rows(run_command("demand books").stdout, ',')
     expect rows.all(row => row.size == 7) and rows[7..].map(row => row[0]) == ["H,4", "'=1+1"]
   })
 }
 
 test "bad books are refused, and nothing is printed" with scenarios {
-  with_sample(() => {
-    write_file("books/deliveries.csv", deliveries_header + "2027-01-02,S1,50,51,\n")
+  with_books(sample_books(), () => {
+    write_book("deliveries.csv", deliveries_header + "2027-01-02,S1,50,51,\n")
     expect run_command("demand books")
       == refused(1, "deliveries.csv, line 2: 51 copies were returned, but only 50 were delivered")
 
-    write_file("books/deliveries.csv", deliveries_header)
+    write_book("deliveries.csv", deliveries_header)
     expect run_command("demand books")
       == refused(1, "deliveries.csv: no delivery has both arrived and had its returns counted")
 
-    write_file("books/markets.csv", "district\n")
+    write_book("markets.csv", "district\n")
     expect run_command("demand books") == refused(1, "markets.csv: there's no column named \"day\"")
     expect run_command("demand x") == refused(2, "\"x/agents.csv\": no such file or folder")
   })
 }
 
 test "a byte that isn't UTF-8 is a mistake in the books, with its line" with scenarios {
-  with_sample(() => {
-    write_file("books/deliveries.csv", concat([deliveries, "2027-01-08,S1,50,5,", [0xa0], "\n"]))
+  with_books(sample_books(), () => {
+    extend_book("deliveries.csv", concat(["2027-01-08,S1,50,5,", [0xa0], "\n"]))
     expect run_command("demand books") == refused(1, "deliveries.csv, line 72: it isn't UTF-8 text")
   })
 }
 
 test "a reader that goes away ends the tool with 141" with scenarios {
-  with_sample(() => {
+  with_books(sample_books(), () => {
     process = start_command("demand books")
     process.close_output()
     expect process.wait_for_exit(1m) == 141
@@ -100,7 +171,7 @@ test "the sample's packing lists" with scenarios {
 
     """
 
-  with_sample(() => {
+  with_books(sample_books(), () => {
     expect run_command("plan books --date 2027-01-08 --print-run 560 --bundle 25 --reserve 10")
       == CommandResult { stdout: expected }
   })
@@ -109,7 +180,7 @@ test "the sample's packing lists" with scenarios {
 test "a run that isn't whole bundles is refused, with reserves that would do" with scenarios {
   plan = "plan books --date 2027-01-08 --print-run 560 --bundle 25"
   uneven = "the print run less the reserve isn't whole bundles of 25"
-  with_sample(() => {
+  with_books(sample_books(), () => {
     expect run_command(plan) == refused(2, "{uneven}; try --reserve 10")
     expect run_command("{plan} --reserve 50") == refused(2, "{uneven}; try --reserve 35 or 60")
     expect run_command("{plan} --reserve 585")
@@ -122,9 +193,9 @@ test "a run that isn't whole bundles is refused, with reserves that would do" wi
 test "days when the van never arrived don't change the lists" with scenarios {
   plan = "plan books --date 2027-01-08 --print-run 500 --bundle 5"
   missed = "2026-12-01,S1,150,150,no\n2026-12-04,S1,0,0,\n2026-12-01,H3,50,50,no\n"
-  with_sample(() => {
+  with_books(sample_books(), () => {
     before = run_command(plan)
-    write_file("books/deliveries.csv", concat([deliveries, missed]))
+    extend_book("deliveries.csv", missed)
     expect before.exit_code == 0 and run_command(plan) == before
   })
 }
@@ -140,21 +211,15 @@ const small_books: List<(Text, Text)> = [
 
 const fa = "\u{092b}\u{093c}"
 
-// Plans from the small books, once `retype` has changed each line of each file.
-fn plan_retyped(retype: fn(Str, Int, Str) -> List<u8>) -> CommandResult {
-  for (name, text) in small_books {
+const small_plan = "plan books --date 2027-01-08 --print-run 70 --bundle 5"
+
+// The small books, once `retype` has changed each line. It gets the file's name and the line's
+// number too.
+fn retyped(retype: fn(Str, Int, Str) -> List<u8>) -> List<Book> {
+  small_books.map(((name, text)) => {
     var bytes = List<u8>()
     for at, line in text.lines() { bytes.extend(concat([retype(name, at + 1, line), "\n"])) }
-    write_file("books/{name}", bytes)
-  }
-
-  run_command("plan books --date 2027-01-08 --print-run 70 --bundle 5")
-}
-
-fn expect_same_plan(retype: fn(Str, Int, Str) -> List<u8>) {
-  with_sample(() => {
-    expected = plan_retyped((_, _, line) => copy line.bytes)
-    expect expected.exit_code == 0 and plan_retyped(retype) == expected
+    Book { name, bytes }
   })
 }
 
@@ -162,7 +227,7 @@ test "the spaces around a cell, and how a nukta is typed, change nothing" (seed:
     with scenarios {
   var rng = random.new(seed)
   spaces = ["", "", "", "", " ", "\t", "\u{a0}", "\u{2009}"]
-  expect_same_plan((_, _, line) => {
+  untidy = retyped((_, _, line) => {
     cells = line.split(',').map(cell => {
       typed = cell.replace(fa, if rng.chance(0.5) { "\u{095e}" } else { fa })
       "{spaces[rng.below(8)]}{typed}{spaces[rng.below(8)]}"
@@ -170,18 +235,25 @@ test "the spaces around a cell, and how a nukta is typed, change nothing" (seed:
 
     cells.join(",").into_bytes()
   })
+
+  with_books(retyped((_, _, line) => copy line.bytes), () => {
+    expected = run_command(small_plan)
+    for book in untidy { write_book(book.name, book.bytes) }
+    expect expected.exit_code == 0 and run_command(small_plan) == expected
+  })
 }
 
 test "damage to any line is refused, with its file and its number" with scenarios {
   (file, number) = (small_books[each(0..3)].0, each(2..=3))
   damage: u8 = each(0x80, 0xe0, 0xff, '"', ',', '\r')
   is_at_start = each(true, false)
-  with_sample(() => {
-    found = plan_retyped((name, at, line) => {
-      if name != file or at != number { return copy line.bytes }
-      if is_at_start { concat([[damage], line]) } else { concat([line, [damage], " "]) }
-    })
+  books = retyped((name, at, line) => {
+    if name != file or at != number { return copy line.bytes }
+    if is_at_start { concat([[damage], line]) } else { concat([line, [damage], " "]) }
+  })
 
+  with_books(books, () => {
+    found = run_command(small_plan)
     expect found.exit_code == 1 and found.stdout == ""
     expect found.stderr.starts_with("copies: {file}, line {number}: ")
   })
@@ -190,12 +262,13 @@ test "damage to any line is refused, with its file and its number" with scenario
 test "ditto marks are refused in every book, even in its header" with scenarios {
   (file, first) = (small_books[each(0..5)].0, each(1..=2))
   is_at_start = each(true, false)
-  with_sample(() => {
-    found = plan_retyped((name, at, line) => {
-      note = if name == file and at >= first { "\"" } else { "note" }
-      concat(if is_at_start { [note, ",", line] } else { [line, ",", note] })
-    })
+  books = retyped((name, at, line) => {
+    note = if name == file and at >= first { "\"" } else { "note" }
+    concat(if is_at_start { [note, ",", line] } else { [line, ",", note] })
+  })
 
+  with_books(books, () => {
+    found = run_command(small_plan)
     expect found.exit_code == 1 and found.stdout == ""
     expect found.stderr.starts_with("copies: {file}, line {first}: ")
   })
@@ -235,27 +308,13 @@ test "so do those that serve all" (seed: u32, has_limits: Bool) with scenarios {
   expect_plain_lists(seed, is_market: false, has_limits: has_limits, serves_all: true)
 }
 
-fn write_all_limits(limits: Limits) {
-  var rows = "", vans = ""
-  for agent, limit in limits.agents {
-    rows.add("A{agent},,,{limit.minimum},{limit.maximum.map(copies => "{copies}") else ""} ")
-  }
-
-  for van, capacity in limits.capacities {
-    if capacity is some(copies) { vans.add("v{van},{copies} ") }
-  }
-
-  write_limits(rows)
-  write_vans(vans)
-}
-
 fn expect_plain_lists(seed: u32, is_market: Bool, has_limits: Bool, serves_all: Bool = false) {
-  var rng = random.new(seed), listed = copy agents_header, rows = copy deliveries_header
+  var rng = random.new(seed), stands = "", rows = ""
   (count, size, reserve) = (rng.between(1, 20), rng.between(5, 30), rng.below(40))
   is_short = serves_all and rng.chance(0.7)
   bundles = rng.below(if is_short { 3 * count } else { 150 * count / size })
   curves = List.filled_by(count, agent => {
-    listed.add("A{agent},,D,V{agent % 3}\n")
+    stands.add("A{agent},D,V{agent % 3} ")
     fitted = plain.fit_one(add_any_month(edit rng, edit rows, agent))
     (if is_market { fitted.market } else { fitted.ordinary }) else panic("it has both kinds")
   })
@@ -267,11 +326,8 @@ fn expect_plain_lists(seed: u32, is_market: Bool, has_limits: Bool, serves_all: 
     plain.no_limits(count)
   }
 
-  with_sample(() => {
-    write_file("books/agents.csv", listed)
-    write_file("books/markets.csv", "district,day\nD,friday\n")
-    write_file("books/deliveries.csv", rows)
-    if has_limits { write_all_limits(promised) }
+  with_books(books_of(stands, "D,friday", [rows], names: List<Str>.filled(count, "")), () => {
+    if has_limits { write_limits_and_vans(promised) }
     date = if is_market { "2027-01-22" } else { "2027-01-23" }
     total = bundles * size + reserve
     found = run_command(
@@ -306,46 +362,18 @@ fn load_on(line: Str) -> Text? {
   }
 }
 
-// Runs a command on books that have these rows. Each of `stands` is an id, a district and a van.
-fn run_on(command: Str, stands: Str, market_days: Str, rows: [Text]) -> CommandResult {
-  var listed = "agent,district,van,name\n"
-  for stand in stands.words() { listed.add("{stand},Stand {stand.cut(',').0}\n") }
-  write_file("books/agents.csv", listed)
-  write_file("books/markets.csv", "district,day\n" + market_days.replace(" ", "\n"))
-  write_file("books/deliveries.csv", deliveries_header + rows.join(""))
-  run_command(command)
-}
-
-// An agent's rows from this day of December 2026. Each word has a day's last three cells.
-fn december(agent: Str, days: Str, first: Int = 1) -> Text {
-  var rows = ""
-  for at, cells in days.words().list() {
-    date = date_of("2026-12-{first.zero_pad(2)}", days_later: at)
-    rows.add("{date},{agent},{cells}\n")
-  }
-
-  rows
-}
-
-fn sold_out(days: Size, copies: Int) -> Text { "{copies},0, ".repeat(days) }
-
-fn demand_table(rows: [Str]) -> CommandResult {
-  headings = "agent,days,sellouts,average_sold,ordinary_demand,market_demand,warning"
-  CommandResult { stdout: "{headings}\n{rows.join("\n")}\n" }
-}
-
 test "a fair is a floor for six ordinary sellouts, and not for seven" with scenarios {
   stands = "A,Sitapur,V1 B,Sitapur,V1 C,Sitapur,V1 D,Hardoi,V1"
   fairs = "Sitapur,2026-12-21 " + List.filled_by(7, at => "Hardoi,2026-12-0{at + 1}").join(" ")
   rows = [
-    december("A", sold_out(7, 50)) + december("A", "350,50,", 21),
-    december("B", sold_out(6, 50)) + december("B", "350,50,", 21),
-    december("C", sold_out(6, 50) + "50,0,no") + december("C", "350,50,", 21),
-    december("D", sold_out(7, 10)) + december("D", "110,10,", 21),
+    daily_rows("A", sold_out(7, 50)) + daily_rows("A", "350,50,", from: "2026-12-21"),
+    daily_rows("B", sold_out(6, 50)) + daily_rows("B", "350,50,", from: "2026-12-21"),
+    daily_rows("C", sold_out(6, 50) + "50,0,no") + daily_rows("C", "350,50,", from: "2026-12-21"),
+    daily_rows("D", sold_out(7, 10)) + daily_rows("D", "110,10,", from: "2026-12-21"),
   ]
 
-  with_sample(() => {
-    expect run_on("demand books", stands, fairs, rows) == demand_table([
+  with_books(books_of(stands, fairs, rows), () => {
+    expect run_command("demand books") == demand_table([
       "A,8,7,81.3,63.9,300.0,always sold out on ordinary days",
       "B,7,6,85.7,300.0,300.0,always sold out on ordinary days",
       "C,7,6,85.7,300.0,300.0,always sold out on ordinary days",
@@ -355,10 +383,9 @@ test "a fair is a floor for six ordinary sellouts, and not for seven" with scena
 }
 
 test "one fair doesn't take a larger stand's bundles on an ordinary day" with scenarios {
-  plan = "plan books --date 2027-01-08 --print-run 285 --bundle 25 --reserve 10"
   rows = [
-    december("A", sold_out(14, 50)) + december("A", "350,50,", 21),
-    december("B", "250,50, 250,42, 250,55, 250,47, 250,58, 250,45, 250,53,"),
+    daily_rows("A", sold_out(14, 50)) + daily_rows("A", "350,50,", from: "2026-12-21"),
+    daily_rows("B", "250,50, 250,42, 250,55, 250,47, 250,58, 250,45, 250,53,"),
   ]
 
   expected = """
@@ -371,23 +398,22 @@ test "one fair doesn't take a larger stand's bundles on an ordinary day" with sc
 
     """
 
-  with_sample(() => {
-    expect run_on(plan, "A,Sitapur,V1 B,Hardoi,V1", "Sitapur,2026-12-21", rows)
-      == CommandResult { stdout: expected }
+  with_books(books_of("A,Sitapur,V1 B,Hardoi,V1", "Sitapur,2026-12-21", rows), () => {
+    expect plan_for(8, 285, 10) == CommandResult { stdout: expected }
   })
 }
 
 test "a day when the shop was shut counts as a missed van does" with scenarios {
   stands = "A,Sitapur,V1 B,Sitapur,V1 C,Sitapur,V1 D,Sitapur,V1"
   rows = [
-    december("A", sold_out(29, 50) + "50,50,"),
-    december("B", sold_out(29, 50) + "50,50,no"),
-    december("C", "125,25, 125,125, 125,15, 125,35, 125,125,"),
-    december("D", "50,50, 50,50, 50,50,"),
+    daily_rows("A", sold_out(29, 50) + "50,50,"),
+    daily_rows("B", sold_out(29, 50) + "50,50,no"),
+    daily_rows("C", "125,25, 125,125, 125,15, 125,35, 125,125,"),
+    daily_rows("D", "50,50, 50,50, 50,50,"),
   ]
 
-  with_sample(() => {
-    expect run_on("demand books", stands, "", rows) == demand_table([
+  with_books(books_of(stands, "", rows), () => {
+    expect run_command("demand books") == demand_table([
       "A,29,29,50.0,66.0,66.0,always sold out",
       "B,29,29,50.0,66.0,66.0,always sold out",
       "C,3,0,100.0,100.0,100.0,",
@@ -399,15 +425,15 @@ test "a day when the shop was shut counts as a missed van does" with scenarios {
 test "a shut day needs more other days of its kind, which average 20" with scenarios {
   stands = "A,Sitapur,V1 B,Sitapur,V1 C,Sitapur,V1 D,Sitapur,V1 E,Sitapur,V1"
   rows = [
-    december("A", "25,6, 25,4, 25,25,"),
-    december("B", "25,6, 25,5, 25,25,"),
-    december("C", "50,20, 50,50, 50,20, 50,50,"),
-    december("D", "125,25, 125,25, 125,25,") + december("D", "125,125,", 21),
-    december("E", sold_out(7, 50) + "50,50,") + december("E", "350,50,", 21),
+    daily_rows("A", "25,6, 25,4, 25,25,"),
+    daily_rows("B", "25,6, 25,5, 25,25,"),
+    daily_rows("C", "50,20, 50,50, 50,20, 50,50,"),
+    daily_rows("D", "125,25, 125,25, 125,25,") + daily_rows("D", "125,125,", from: "2026-12-21"),
+    daily_rows("E", sold_out(7, 50) + "50,50,") + daily_rows("E", "350,50,", from: "2026-12-21"),
   ]
 
-  with_sample(() => {
-    expect run_on("demand books", stands, "Sitapur,2026-12-21", rows) == demand_table([
+  with_books(books_of(stands, "Sitapur,2026-12-21", rows), () => {
+    expect run_command("demand books") == demand_table([
       "A,2,0,20.0,20.0,20.0,",
       "B,3,0,13.0,13.0,13.0,",
       "C,4,0,15.0,15.0,15.0,",
@@ -434,37 +460,36 @@ test "shut days are as if marked no, and any other day of no sales counts" (seed
   var rng = random.new(seed), rows = List<Text>(), marked = List<Text>(), counted = List<Text>()
   for agent in ["A", "B", "C", "D"] {
     days = any_december(edit rng)
-    rows.push(december(agent, days.map(day => day.cells()).join(" ")))
+    rows.push(daily_rows(agent, days.map(day => day.cells()).join(" ")))
     marks = days.map(day => day.cells() + if plain.is_shut(day, days) { "no" } else { "" })
-    marked.push(december(agent, marks.join(" ")))
+    marked.push(daily_rows(agent, marks.join(" ")))
     counted.push("{days.count(day => not plain.is_shut(day, days))}")
   }
 
-  (stands, fridays) = ("A,D,V B,D,V C,D,V D,D,V New,D,V", "D,friday")
   plan = "plan books --date 2027-01-0{rng.between(7, 8)} --print-run 300 --bundle 5"
-  with_sample(() => {
-    demands = run_on("demand books", stands, fridays, rows)
-    expect demands == run_on("demand books", stands, fridays, marked)
+  with_books(books_of("A,D,V B,D,V C,D,V D,D,V New,D,V", "D,friday", rows), () => {
+    (demands, lists) = (run_command("demand books"), run_command(plan))
     expect csv.rows(demands.stdout, ',')[1..5].map(row => row[1]) == counted
-    lists = run_on(plan, stands, fridays, rows)
-    expect lists.exit_code == 0 and lists == run_on(plan, stands, fridays, marked)
+    write_book("deliveries.csv", deliveries_header + marked.join(""))
+    expect run_command("demand books") == demands
+    expect lists.exit_code == 0 and run_command(plan) == lists
   })
 }
 
 test "sales that vary by more than a third are flagged, and still count" with scenarios {
   stands = "A,Sitapur,V1 B,Sitapur,V1 C,Sitapur,V1 D,Sitapur,V1 E,Sitapur,V1 F,Sitapur,V1"
   rows = [
-    december("A", "100,4, 100,0, 100,9, 1000,6, 100,0, 100,3, 100,11, 100,0,"),
-    december("B", "100,60, 100,20,"),
-    december("C", "100,61, 100,19,"),
-    december("D", "50,40, 50,21,"),
-    december("E", "50,40, 50,20,"),
-    december("F", "125,25, 125,25, 125,25,") + december("F", "350,50,", 21),
-    december("G", "100,0, 100,0, 1000,0,"),
+    daily_rows("A", "100,4, 100,0, 100,9, 1000,6, 100,0, 100,3, 100,11, 100,0,"),
+    daily_rows("B", "100,60, 100,20,"),
+    daily_rows("C", "100,61, 100,19,"),
+    daily_rows("D", "50,40, 50,21,"),
+    daily_rows("E", "50,40, 50,20,"),
+    daily_rows("F", "125,25, 125,25, 125,25,") + daily_rows("F", "350,50,", from: "2026-12-21"),
+    daily_rows("G", "100,0, 100,0, 1000,0,"),
   ]
 
-  with_sample(() => {
-    found = run_on("demand books", "{stands} G,Hardoi,V1 H,Hardoi,V1", "Sitapur,2026-12-21", rows)
+  with_books(books_of("{stands} G,Hardoi,V1 H,Hardoi,V1", "Sitapur,2026-12-21", rows), () => {
+    found = run_command("demand books")
     expect found == demand_table([
       "A,8,3,208.4,273.4,273.4,uneven sales",
       "B,2,0,60.0,60.0,60.0,",
@@ -479,10 +504,10 @@ test "sales that vary by more than a third are flagged, and still count" with sc
 }
 
 test "a list warns of uneven sales, but not of a shut day" with scenarios {
-  plan = "plan books --date 2027-01-08 --print-run 200 --bundle 25 --reserve 0"
   rows = [
-    december("A", "100,20, 100,24, 100,16, 150,110,") + december("A", "150,30,", 11),
-    december("B", "100,20, 100,100, 100,16, 150,30, 100,24,"),
+    daily_rows("A", "100,20, 100,24, 100,16, 150,110,")
+      + daily_rows("A", "150,30,", from: "2026-12-11"),
+    daily_rows("B", "100,20, 100,100, 100,16, 150,30, 100,24,"),
   ]
 
   expected = """
@@ -495,9 +520,8 @@ test "a list warns of uneven sales, but not of a shut day" with scenarios {
 
     """
 
-  with_sample(() => {
-    expect run_on(plan, "A,Sitapur,V1 B,Sitapur,V1", "Sitapur,friday", rows)
-      == CommandResult { stdout: expected }
+  with_books(books_of("A,Sitapur,V1 B,Sitapur,V1", "Sitapur,friday", rows), () => {
+    expect plan_for(8, 200) == CommandResult { stdout: expected }
   })
 }
 
@@ -506,11 +530,10 @@ const ten_stands = "A,D,V B,D,V C,D,V D,D,V E,D,V F,D,V G,D,V H,D,V I,D,V J,D,V"
 // A has these days, and each of the nine other stands has those.
 fn one_against_nine(own: Str, others: Str) -> List<Text> {
   "A B C D E F G H I J".words()
-    .map(agent => december(agent, if agent == "A" { own } else { others }))
+    .map(agent => daily_rows(agent, if agent == "A" { own } else { others }))
 }
 
 test "a rush doesn't cost a stand its papers on a short night" with scenarios {
-  plan = "plan books --date 2027-01-08 --print-run 900 --bundle 25 --reserve 0"
   month = "125,20, 125,25, 125,30, 125,35, 125,15, ".repeat(6)
   expected = """
     Van V, 2027-01-08: 36 bundles of 25
@@ -530,14 +553,12 @@ test "a rush doesn't cost a stand its papers on a short night" with scenarios {
 
     """
 
-  with_sample(() => {
-    expect run_on(plan, ten_stands, "", one_against_nine(month + "1000,25,", month))
-      == CommandResult { stdout: expected }
+  with_books(books_of(ten_stands, "", one_against_nine(month + "1000,25,", month)), () => {
+    expect plan_for(8, 900) == CommandResult { stdout: expected }
   })
 }
 
 test "uneven ordinary days don't cost a stand its market-day papers" with scenarios {
-  plan = "plan books --date 2027-01-12 --print-run 900 --bundle 25 --reserve 0"
   uneven = "125,25, 125,75, {"125,123, ".repeat(4)}125,75, ".repeat(4)
   steady = "125,35, {"125,107, ".repeat(6)}125,15, {"125,107, ".repeat(6)}".repeat(2)
   expected = """
@@ -558,23 +579,22 @@ test "uneven ordinary days don't cost a stand its market-day papers" with scenar
 
     """
 
-  with_sample(() => {
-    expect run_on(plan, ten_stands, "D,tuesday", one_against_nine(uneven, steady))
-      == CommandResult { stdout: expected }
+  with_books(books_of(ten_stands, "D,tuesday", one_against_nine(uneven, steady)), () => {
+    expect plan_for(12, 900) == CommandResult { stdout: expected }
   })
 }
 
 test "a bad day doesn't send a demand far up" with scenarios {
   rows = [
-    december("A", sold_out(60, 50)),
-    december("B", sold_out(59, 50) + "50,45,"),
-    december("C", sold_out(29, 15) + "15,15,"),
-    december("D", sold_out(18, 100) + "100,99, 100,99,"),
-    december("E", sold_out(18, 100) + "100,1, 100,1,"),
+    daily_rows("A", sold_out(60, 50)),
+    daily_rows("B", sold_out(59, 50) + "50,45,"),
+    daily_rows("C", sold_out(29, 15) + "15,15,"),
+    daily_rows("D", sold_out(18, 100) + "100,99, 100,99,"),
+    daily_rows("E", sold_out(18, 100) + "100,1, 100,1,"),
   ]
 
-  with_sample(() => {
-    expect run_on("demand books", "A,D,V B,D,V C,D,V D,D,V E,D,V", "", rows) == demand_table([
+  with_books(books_of("A,D,V B,D,V C,D,V D,D,V E,D,V", "", rows), () => {
+    expect run_command("demand books") == demand_table([
       "A,60,60,50.0,66.8,66.8,always sold out",
       "B,60,59,49.3,71.4,71.4,",
       "C,30,29,14.5,22.2,22.2,",
@@ -587,12 +607,13 @@ test "a bad day doesn't send a demand far up" with scenarios {
 test "each kind of day has its own limit on its spread, and a stand-in follows" with scenarios {
   fairs = "D,2026-12-21 D,2026-12-22 D,2026-12-23"
   rows = [
-    december("A", sold_out(14, 50)) + december("A", "350,290, 350,50,", 21),
-    december("B", "25,15, 25,15, " + sold_out(4, 25)) + december("B", "400,10, 400,20, 400,0,", 21),
+    daily_rows("A", sold_out(14, 50)) + daily_rows("A", "350,290, 350,50,", from: "2026-12-21"),
+    daily_rows("B", "25,15, 25,15, " + sold_out(4, 25))
+      + daily_rows("B", "400,10, 400,20, 400,0,", from: "2026-12-21"),
   ]
 
-  with_sample(() => {
-    expect run_on("demand books", "A,D,V B,D,V C,D,V", fairs, rows) == demand_table([
+  with_books(books_of("A,D,V B,D,V C,D,V", fairs, rows), () => {
+    expect run_command("demand books") == demand_table([
       "A,16,14,66.3,74.0,180.0,uneven sales",
       "B,9,5,143.3,22.1,398.7,uneven sales",
       "C,0,0,,74.0,180.0,no history",
@@ -604,9 +625,9 @@ test "a capital letter doesn't split a van or a district, but does an id" with s
   plan = "plan books --date 2027-01-08 --print-run 425 --bundle 10 --reserve 5"
   stands = "A,Sitapur,UP34-1021 B,Hardoi,UP30-0457 a,sitapur,up34-1021 N,SITAPUR,Up34-1021"
   rows = [
-    december("A", "100,20, 100,24, 100,16, 150,20,"),
-    december("B", "50,10, 50,12, 50,8,"),
-    december("a", "100,30, 100,34, 100,26, 150,30,"),
+    daily_rows("A", "100,20, 100,24, 100,16, 150,20,"),
+    daily_rows("B", "50,10, 50,12, 50,8,"),
+    daily_rows("a", "100,30, 100,34, 100,26, 150,30,"),
   ]
 
   expected = """
@@ -624,50 +645,27 @@ test "a capital letter doesn't split a van or a district, but does an id" with s
 
     """
 
-  with_sample(() => {
-    expect run_on(plan, stands, "SitaPur,friday", rows) == CommandResult { stdout: expected }
+  with_books(books_of(stands, "SitaPur,friday", rows), () => {
+    expect run_command(plan) == CommandResult { stdout: expected }
   })
 }
 
 // Four stands on two vans. Their ordinary demands are 290, 33, 150 and 80.
-fn with_four_stands(scene: fn()) {
-  listed = """
-    agent,name,district,van
-    S1,Station stall,Sitapur,UP34-1021
-    S2,Paan shop,Sitapur,UP34-1021
-    H1,Bus stand,Hardoi,UP30-0457
-    H2,General store,Hardoi,UP30-0457
-    """
+fn four_stands() -> List<Book> {
+  stands = "S1,Sitapur,UP34-1021 S2,Sitapur,UP34-1021 H1,Hardoi,UP30-0457 H2,Hardoi,UP30-0457"
+  names = ["Station stall", "Paan shop", "Bus stand", "General store"]
+  rows = [
+    daily_rows("S1", "400,10, 300,4, 300,16, 300,8, 300,12,", from: "2027-01-01"),
+    daily_rows("S2", "25,0, 25,0, 25,0, 25,0, 25,0,", from: "2027-01-01"),
+    daily_rows("H1", "175,27, 175,19, 175,34, 175,23, 175,22,", from: "2027-01-01"),
+    daily_rows("H2", "100,22, 100,15, 100,26, 100,18, 100,19,", from: "2027-01-01"),
+  ]
 
-  returns = [[10, 27, 22], [4, 19, 15], [16, 34, 26], [8, 23, 18], [12, 22, 19]]
-  var rows = copy deliveries_header
-  for at, returned in returns {
-    date = "2027-01-0{at + 1}"
-    rows.add("{date},S1,{if at == 0 { 400 } else { 300 }},{returned[0]},\n{date},S2,25,0,\n")
-    rows.add("{date},H1,175,{returned[1]},\n{date},H2,100,{returned[2]},\n")
-  }
-
-  with_sample(() => {
-    write_file("books/agents.csv", listed)
-    write_file("books/markets.csv", "district,day\nSitapur,friday\n")
-    write_file("books/deliveries.csv", rows)
-    scene()
-  })
-}
-
-// Each word is a row.
-fn write_limits(rows: Str) {
-  write_file("books/limits.csv", limits_header + rows.replace(" ", "\n"))
-}
-
-// Plans for this day of January 2027, in bundles of 25.
-fn plan_for(day: Int, print_run: Int, reserve: Int = 0) -> CommandResult {
-  date = "2027-01-{day.zero_pad(2)}"
-  run_command("plan books --date {date} --print-run {print_run} --bundle 25 --reserve {reserve}")
+  books_of(stands, "Sitapur,friday", rows, names)
 }
 
 test "limits that can't be met are refused, with what to change" with scenarios {
-  with_four_stands(() => {
+  with_books(four_stands(), () => {
     write_limits("S1,,,160, S2,,,30, H1,,,26,")
     expect plan_for(7, 270, 20)
       == refused(2, "the minimums need 275 copies, but the print run less the reserve is 250")
@@ -693,7 +691,7 @@ fn too_large(reserve: Int) -> CommandResult {
 }
 
 test "a mistake in the limits stops a plan on any date, but never the demand" with scenarios {
-  with_four_stands(() => {
+  with_books(four_stands(), () => {
     demands = run_command("demand books")
     write_limits("S2,,,30, H1,2026-03-01,2026-03-31,100,50")
     expect plan_for(7, 500)
@@ -718,7 +716,7 @@ test "a small stand gets its standing order in a short run" with scenarios {
 
     """
 
-  with_four_stands(() => {
+  with_books(four_stands(), () => {
     write_limits("S2,,,30, H1,,,50,")
     expect plan_for(7, 410, 10) == CommandResult { stdout: expected }
   })
@@ -756,7 +754,7 @@ test "a holiday closes a stand, and its standing order comes back after it" with
     """
 
   rows = "H2,,,60, S1,,2027-01-31,,290 H2,2027-01-09,2027-01-11,,0 H1,2027-01-12,,180,200"
-  with_four_stands(() => {
+  with_books(four_stands(), () => {
     write_limits(rows)
     expect plan_for(11, 525) == CommandResult { stdout: on_holiday }
     write_limits("{rows} S1,2027-01-12,2027-01-12,,")
@@ -764,12 +762,8 @@ test "a holiday closes a stand, and its standing order comes back after it" with
   })
 }
 
-fn write_vans(rows: Str) {
-  write_file("books/vans.csv", "van,capacity\n" + rows.replace(" ", "\n"))
-}
-
 test "vans that can't carry the minimums or the run are refused" with scenarios {
-  with_four_stands(() => {
+  with_books(four_stands(), () => {
     write_limits("H1,,,,160 H2,,,,0")
     write_vans("UP34-1021,390")
     expect plan_for(8, 707, 7) == too_large(182)
@@ -785,7 +779,7 @@ test "vans that can't carry the minimums or the run are refused" with scenarios 
 }
 
 test "a mistake in vans.csv comes before limits that can't be met" with scenarios {
-  with_four_stands(() => {
+  with_books(four_stands(), () => {
     write_limits("S1,,,30,40")
     write_vans("UP34-1021,200 up34-1021,200")
     expect plan_for(7, 500) == refused(1, "vans.csv, line 3: van \"UP34-1021\" is listed twice")
@@ -809,7 +803,7 @@ test "on a market day, what a full van can't take goes on another" with scenario
 
     """
 
-  with_four_stands(() => {
+  with_books(four_stands(), () => {
     write_limits("S2,,,50,50")
     write_vans("up34-1021,390 UP30-0457,500")
     expect plan_for(8, 650) == CommandResult { stdout: expected }
@@ -825,7 +819,7 @@ test "a van is full just when another bundle wouldn't fit" with scenarios {
     (75, "2 bundles of 25"),
   )
 
-  with_four_stands(() => {
+  with_books(four_stands(), () => {
     write_limits("S1,,,,50 S2,,,,0")
     write_vans("UP34-1021,{capacity}")
     expect plan_for(7, 500).stdout.starts_with("Van UP34-1021, 2027-01-07: {heading}\n")
@@ -850,43 +844,26 @@ test "README.md's example of limits" with scenarios {
 
     """
 
-  with_sample(() => {
+  with_books(sample_books(), () => {
     write_limits("S3,,,60, H1,,,30, H1,2027-01-08,2027-01-10,,0 H2,,2027-03-31,,110")
     write_vans("UP34-1021,340")
     expect plan_for(8, 560, 10) == CommandResult { stdout: expected }
   })
 }
 
-// Writes books for the first few of five stands, which have these demands. One that has none has no
-// history.
-fn write_stands(demands: [Int?]) {
-  stands = [
-    "A,Station Stall,Sitapur,V1",
-    "B,Gupta News,Sitapur,V1",
-    "C,Village Shop,Hardoi,V2",
-    "D,Tea Stall,Hardoi,V2",
-    "E,Bus Stop,Hardoi,V2",
-  ]
-
-  var listed = copy agents_header, rows = copy deliveries_header
+// The first few of five stands, which have these demands. One that has none has no history.
+fn stands_with_demands(demands: [Int?]) -> List<Book> {
+  stands = ["A,Sitapur,V1", "B,Sitapur,V1", "C,Hardoi,V2", "D,Hardoi,V2", "E,Hardoi,V2"]
+  names = ["Station Stall", "Gupta News", "Village Shop", "Tea Stall", "Bus Stop"]
+  var rows = List<Text>()
   for at, readers in demands {
-    listed.add("{stands[at]}\n")
     usual = readers else continue
-    for day in 4..=6 {
-      returned = if usual == 0 { 10 } else { 15 - day }
-      rows.add("2027-01-0{day},{stands[at].cut(',').0},{usual + 10},{returned},\n")
-    }
+    returns = if usual == 0 { [10, 10, 10] } else { [11, 10, 9] }
+    days = returns.map(returned => "{usual + 10},{returned},").join(" ")
+    rows.push(daily_rows(stands[at].cut(',').0, days, from: "2027-01-04"))
   }
 
-  write_file("books/agents.csv", listed)
-  write_file("books/markets.csv", "district,day\n")
-  write_file("books/deliveries.csv", rows)
-}
-
-// Plans as `plan_for` does on the 8th, but with --serve-all.
-fn serve_all(print_run: Int, reserve: Int = 0) -> CommandResult {
-  amounts = "--print-run {print_run} --bundle 25 --reserve {reserve}"
-  run_command("plan books --date 2027-01-08 {amounts} --serve-all")
+  books_of(stands[..demands.size].join(" "), "", rows, names)
 }
 
 test "a small stand gets a bundle of a short run only with --serve-all" with scenarios {
@@ -918,10 +895,9 @@ test "a small stand gets a bundle of a short run only with --serve-all" with sce
 
     """
 
-  with_sample(() => {
-    write_stands([200, 60, 8])
+  with_books(stands_with_demands([200, 60, 8]), () => {
     expect plan_for(8, 260, 10) == CommandResult { stdout: selling_best }
-    expect serve_all(260, 10) == CommandResult { stdout: serving_all }
+    expect plan_for(8, 260, 10, serves_all: true) == CommandResult { stdout: serving_all }
   })
 }
 
@@ -940,9 +916,8 @@ test "once all are served, the other bundles go where they'd sell best" with sce
 
     """
 
-  with_sample(() => {
-    write_stands([200, 60, 8])
-    expect serve_all(325) == CommandResult { stdout: expected }
+  with_books(stands_with_demands([200, 60, 8]), () => {
+    expect plan_for(8, 325, serves_all: true) == CommandResult { stdout: expected }
   })
 }
 
@@ -963,9 +938,8 @@ test "if first bundles run out, the other stands are listed with 0" with scenari
 
     """
 
-  with_sample(() => {
-    write_stands([200, 5, 12, 12, 60])
-    expect serve_all(80, 5) == CommandResult { stdout: expected }
+  with_books(stands_with_demands([200, 5, 12, 12, 60]), () => {
+    expect plan_for(8, 80, 5, serves_all: true) == CommandResult { stdout: expected }
   })
 }
 
@@ -986,10 +960,9 @@ test "a standing order earns (minimum), and a first bundle doesn't" with scenari
 
     """
 
-  with_sample(() => {
-    write_stands([200, 20, 8, 12, 60])
+  with_books(stands_with_demands([200, 20, 8, 12, 60]), () => {
     write_limits("B,,,30, D,,,10,")
-    expect serve_all(250) == CommandResult { stdout: expected }
+    expect plan_for(8, 250, serves_all: true) == CommandResult { stdout: expected }
   })
 }
 
@@ -1008,10 +981,9 @@ test "a standing order comes before another stand's first bundle" with scenarios
 
     """
 
-  with_sample(() => {
-    write_stands([200, 60, 8])
+  with_books(stands_with_demands([200, 60, 8]), () => {
     write_limits("C,,,60,")
-    expect serve_all(100) == CommandResult { stdout: expected }
+    expect plan_for(8, 100, serves_all: true) == CommandResult { stdout: expected }
   })
 }
 
@@ -1031,9 +1003,8 @@ test "a stand with no demand is served, as is one with no history" with scenario
 
     """
 
-  with_sample(() => {
-    write_stands([200, 0, 8, none])
-    expect serve_all(150) == CommandResult { stdout: expected }
+  with_books(stands_with_demands([200, 0, 8, none]), () => {
+    expect plan_for(8, 150, serves_all: true) == CommandResult { stdout: expected }
   })
 }
 
@@ -1054,17 +1025,16 @@ test "--serve-all doesn't open a closed stand or overload a van" with scenarios 
 
     """
 
-  with_sample(() => {
-    write_stands([200, 60, 8, 12, 60])
+  with_books(stands_with_demands([200, 60, 8, 12, 60]), () => {
     write_limits("B,,,,0 E,,,,24")
     write_vans("V2,49")
-    expect serve_all(250) == CommandResult { stdout: expected }
+    expect plan_for(8, 250, serves_all: true) == CommandResult { stdout: expected }
   })
 }
 
 test "only a plan takes --serve-all, and with no value" with scenarios {
   plan = "plan books --date 2027-01-08 --print-run 550 --bundle 25"
-  with_sample(() => {
+  with_books(sample_books(), () => {
     expect run_command("demand books --serve-all")
       == refused(2, "unknown option --serve-all (see --help)")
     expect run_command("{plan} --serve-all=true")
@@ -1073,8 +1043,8 @@ test "only a plan takes --serve-all, and with no value" with scenarios {
 }
 
 test "README.md's example of --serve-all" with scenarios {
-  with_sample(() => {
-    (before, after) = (plan_for(8, 200).stdout, serve_all(200).stdout)
+  with_books(sample_books(), () => {
+    (before, after) = (plan_for(8, 200).stdout, plan_for(8, 200, serves_all: true).stdout)
     expect before.contains(" 3      75     155  S1") and before.contains(" 0       0      41  S3")
     expect after.contains(" 2      50     155  S1") and after.contains(" 1      25      41  S3")
   })
@@ -1084,9 +1054,8 @@ const ditto_mistake = "a quote, such as a ditto mark, opens a cell that runs ont
 
 test "two ditto marks don't lose a closure" with scenarios {
   rows = "A,,,,50,road works\nB,,,,50,\"\nC,,,,0,\"\n"
-  with_sample(() => {
-    write_stands([100, 100, 100])
-    write_file("books/limits.csv", "agent,from,to,minimum,maximum,note\n" + rows)
+  with_books(stands_with_demands([100, 100, 100]), () => {
+    write_book("limits.csv", "agent,from,to,minimum,maximum,note\n" + rows)
     expect plan_for(8, 100) == refused(1, "limits.csv, line 3: {ditto_mistake}")
   })
 }
@@ -1101,21 +1070,19 @@ test "nor do they give one agent another's sales" with scenarios {
 
     """
 
-  with_sample(() => {
-    write_stands([100, 100, 100])
-    write_file("books/deliveries.csv", rows)
+  with_books(stands_with_demands([100, 100, 100]), () => {
+    write_book("deliveries.csv", rows)
     expect run_command("demand books") == refused(1, "deliveries.csv, line 4: {ditto_mistake}")
   })
 }
 
 test "an invisible character doesn't split a van or a district" with scenarios {
-  plan = "plan books --date 2027-01-08 --print-run 400 --bundle 25 --reserve 0"
   stands = "A,सीतापुर,V1 B,सीतापुर\u{200c},V1\u{200b} C,Hardoi,V2"
   fortnight = "250,50, {"250,150, ".repeat(6)}".repeat(2)
   rows = [
-    december("A", fortnight, 25),
-    december("B", fortnight, 25),
-    december("C", "125,25, 125,25, 125,25,"),
+    daily_rows("A", fortnight, from: "2026-12-25"),
+    daily_rows("B", fortnight, from: "2026-12-25"),
+    daily_rows("C", "125,25, 125,25, 125,25,"),
   ]
 
   expected = """
@@ -1132,12 +1099,9 @@ test "an invisible character doesn't split a van or a district" with scenarios {
 
     """
 
-  with_sample(() => {
-    write_file(
-      "books/vans.csv",
-      "van,capacity,note\n\u{200e}V1,300,\"Weak axle,\nso load lightly\"\n",
-    )
-    expect run_on(plan, stands, "सीता\u{200d}पुर,friday", rows) == CommandResult { stdout: expected }
+  with_books(books_of(stands, "सीता\u{200d}पुर,friday", rows), () => {
+    write_book("vans.csv", "van,capacity,note\n\u{200e}V1,300,\"Weak axle,\nso load lightly\"\n")
+    expect plan_for(8, 400) == CommandResult { stdout: expected }
   })
 }
 
@@ -1146,9 +1110,8 @@ fn miscased(name: Str) -> CommandResult {
 }
 
 test "Limits.csv isn't ignored" with scenarios {
-  with_sample(() => {
-    write_stands([100, 100, 100])
-    write_file("books/Limits.csv", limits_header + "A,,,,0\n")
+  with_books(stands_with_demands([100, 100, 100]), () => {
+    write_book("Limits.csv", limits_header + "A,,,,0\n")
     expect plan_for(8, 100) == miscased("Limits.csv")
   })
 }
@@ -1167,14 +1130,13 @@ test "a plan obeys a file of limits or names it, whatever its capitals" (seed: u
   }
 
   is_beside_right = rng.chance(0.5)
-  with_sample(() => {
-    write_stands([100, 100, 100])
+  with_books(stands_with_demands([100, 100, 100]), () => {
     (demands, unlimited) = (run_command("demand books"), plan_for(8, 300))
-    for other in ["old {name}", "{name}.bak"] { write_file("books/{other}", text) }
+    for other in ["old {name}", "{name}.bak"] { write_book(other, text) }
     expect unlimited.exit_code == 0 and plan_for(8, 300) == unlimited
 
-    write_file("books/{name}", text)
-    if is_beside_right { write_file("books/{right}", text) }
+    write_book(name, text)
+    if is_beside_right { write_book(right, text) }
     if name == right {
       expect plan_for(8, 300).stdout.contains("Van V2, 2027-01-08: 0 bundles")
     } else {
