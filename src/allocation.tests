@@ -169,9 +169,7 @@ test "starting from a guess changes nothing, at any scale" (seed: u32) {
   expect allocate(curves, bounds) == without_guess(curves, bounds)
 }
 
-test "nor does filling each van apart, from the shortest run that can be to the longest" (
-  seed: u32,
-) {
+test "filling each van apart changes nothing, from the shortest run to the longest" (seed: u32) {
   var rng = random.new(seed)
   size: BundleSize = Int(10).pow(rng.below(6))
   curves = any_curves(edit rng, size)

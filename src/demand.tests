@@ -32,7 +32,7 @@ test "selling out of a short delivery on market day doesn't lower its estimate" 
   expect means(demands_of(["2027-01-01,A,10,0,", "2027-01-02,A,110,10,"])[0]) == (100.0, 100.0)
 }
 
-test "nor does it on an ordinary day" {
+test "selling out of a short delivery on an ordinary day doesn't lower its estimate" {
   expect means(demands_of(["2027-01-01,A,110,10,", "2027-01-02,A,10,0,"])[0]) == (100.0, 100.0)
   expect demands_of(["2027-01-01,A,100,0,", "2027-01-02,A,10,0,"])[0].ordinary.mean >= 125.0
 }

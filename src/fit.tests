@@ -74,7 +74,7 @@ test "the lanes give the plain version's answers" (seed: u32, count: u8) {
   for at, days in stands { expect_plain_answer(days, fits[at]) }
 }
 
-test "they do so for sales of any size" (drawn: AnyDays) {
+test "the lanes give the plain version's answers for sales of any size" (drawn: AnyDays) {
   expect_plain_answer(days_of(drawn), fit_of(days_of(drawn)))
 }
 
@@ -84,7 +84,7 @@ test "a fit doesn't depend on its neighbors" (seed: u32) {
   for at, days in stands { expect fits[at].parts() == fit_of(days).parts() }
 }
 
-test "nor on who had its lane before" {
+test "a fit doesn't depend on who had its lane before" {
   histories = any_stands(1, 1100).map(days => history_of(days))
   for at, fitted in fits_of(histories) {
     if at % 7 == 0 { expect fitted.parts() == fits_of([histories[at]])[0].parts() }
@@ -117,7 +117,7 @@ test "with no sellout, demand is the average sale" {
   expect ordinary_curve(exact([30, 30, 30])).spread > 1.0
 }
 
-test "it finds the true demand when most days sell out" {
+test "a fit finds the true demand when most days sell out" {
   var rng = random.new(1)
   days = simulated(edit rng, 2100, 100.0, 90)
   expect days.count(day => day.is_sellout) > 1500

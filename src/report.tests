@@ -26,7 +26,10 @@ test "the quick table is the library's, at any width" {
   expect quick == plain
 }
 
-test "it's the library's or none, whatever is in an id or a name" (id: Text, name: Text) {
+test "the quick table is the library's or none, whatever is in an id or a name" (
+  id: Text,
+  name: Text,
+) {
   (quick, plain) = tables("A{id}", name, 1, 5.0) catch sheet.Mistake(mistake) {
     expect name.has('\n') and mistake.message.contains("ditto mark")  // No agent has that name.
     return
@@ -35,7 +38,7 @@ test "it's the library's or none, whatever is in an id or a name" (id: Text, nam
   expect quick is none or quick == plain
 }
 
-test "it leaves unsafe names and wide ids to the library" {
+test "the quick table leaves unsafe names and wide ids to the library" {
   (id, name) =
     each(("A", "x\u{1b}y"), ("A", "x\ny"), ("A", "x\u{202e}"), ("A\u{7f}", ""), ("एज", ""))
   expect tables(id, name, 1, 5.0).0 is none

@@ -82,7 +82,7 @@ test "two ditto marks don't lose a closure" with scenarios {
   })
 }
 
-test "nor do they give one agent another's sales" with scenarios {
+test "two ditto marks don't give one agent another's sales" with scenarios {
   rows = """
     date,agent,note,delivered,returned,arrived
     2027-01-06,A,"rain,

@@ -85,10 +85,11 @@ test "the printed lists match the plain version" (seed: u32, is_market: Bool) wi
   expect_plain_lists(seed, is_market, has_limits: false)
 }
 
-test "so do those with limits, or else both refuse" (seed: u32, is_market: Bool) with scenarios {
+test "lists with limits match the plain version, or both refuse" (seed: u32, is_market: Bool)
+    with scenarios {
   expect_plain_lists(seed, is_market, has_limits: true)
 }
 
-test "so do those that serve all" (seed: u32, has_limits: Bool) with scenarios {
+test "lists that serve all match the plain version" (seed: u32, has_limits: Bool) with scenarios {
   expect_plain_lists(seed, is_market: false, has_limits: has_limits, serves_all: true)
 }
