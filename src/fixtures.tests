@@ -45,6 +45,12 @@ pub fn daily_rows(agent: Str, days: Str, from: Str = "2026-12-01") -> Text {
   rows
 }
 
+// Three days with returns, on which the agent sold about this many copies.
+pub fn steady_rows(agent: Str, demand: Int, from: Str = "2026-12-01") -> Text {
+  returns = if demand == 0 { [10, 10, 10] } else { [11, 10, 9] }
+  daily_rows(agent, returns.map(returned => "{demand + 10},{returned},").join(" "), from)
+}
+
 // Days for `daily_rows`.
 pub fn sold_out(days: Size, copies: Int) -> Text { "{copies},0, ".repeat(days) }
 
@@ -55,9 +61,7 @@ pub fn stands_with_demands(demands: [Int?]) -> List<Book> {
   var rows = List<Text>()
   for at, readers in demands {
     usual = readers else continue
-    returns = if usual == 0 { [10, 10, 10] } else { [11, 10, 9] }
-    days = returns.map(returned => "{usual + 10},{returned},").join(" ")
-    rows.push(daily_rows(stands[at].cut(',').0, days, from: "2027-01-04"))
+    rows.push(steady_rows(stands[at].cut(',').0, usual, from: "2027-01-04"))
   }
 
   books_of(stands[..demands.size].join(" "), "", rows, names)

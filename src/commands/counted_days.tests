@@ -1,8 +1,8 @@
-// Missed vans and shut days, which don't count against an agent.
+// Days that don't count against an agent, and agents that have no day that counts.
 import csv
 import random
 import server/scenarios { run_command }
-import ../fixtures { books_of, daily_rows, deliveries_header, sample_books, sold_out }
+import ../fixtures { books_of, daily_rows, deliveries_header, sample_books, sold_out, steady_rows }
 import ../main { demand_table, extend_book, with_books, write_book }
 import ../plain { Day }
 
@@ -13,6 +13,15 @@ test "days when the van never arrived don't change the lists" with scenarios {
     before = run_command(plan)
     extend_book("deliveries.csv", missed)
     expect before.exit_code == 0 and run_command(plan) == before
+  })
+}
+
+test "a day with no returns yet, no copies or no van isn't counted" with scenarios {
+  counted = "100,11, 100,10, 100,9,"
+  rows = [daily_rows("A", counted), daily_rows("B", "{counted} 100,, 0,0, lost,,no")]
+  with_books(books_of("A,Sitapur,V1 B,Sitapur,V1", "", rows), () => {
+    expect run_command("demand books")
+      == demand_table(["A,3,0,90.0,90.0,90.0,", "B,3,0,90.0,90.0,90.0,"])
   })
 }
 
@@ -86,5 +95,20 @@ test "shut days are as if marked no, and any other day of no sales counts" (seed
     write_book("deliveries.csv", deliveries_header + marked.join(""))
     expect run_command("demand books") == demands
     expect lists.exit_code == 0 and run_command(plan) == lists
+  })
+}
+
+test "an agent with no counted day takes the larger of the two middle demands" with scenarios {
+  stands = "A,Sitapur,V1 B,Sitapur,V1 C,Hardoi,V2 D,Hardoi,V2 E,Sitapur,V1 F,Lakhimpur,V3"
+  rows = [steady_rows("A", 40), steady_rows("B", 60), steady_rows("C", 100), steady_rows("D", 200)]
+  with_books(books_of(stands, "", rows), () => {
+    expect run_command("demand books") == demand_table([
+      "A,3,0,40.0,40.0,40.0,",
+      "B,3,0,60.0,60.0,60.0,",
+      "C,3,0,100.0,100.0,100.0,",
+      "D,3,0,200.0,200.0,200.0,",
+      "E,0,0,,60.0,60.0,no history",
+      "F,0,0,,100.0,100.0,no history",
+    ])
   })
 }

@@ -1,9 +1,14 @@
 // Runs and books that are refused.
 import server/scenarios { run_command }
 import ../fixtures {
-  deliveries_header, retyped, sample_books, small_books, small_plan, stands_with_demands,
+  Book, books_of, deliveries_header, retyped, sample_books, small_books, small_plan,
+  stands_with_demands, steady_rows,
 }
 import ../main { extend_book, plan_for, refused, with_books, write_book }
+
+fn two_stands() -> List<Book> {
+  books_of("A,Sitapur,V1 B,Sitapur,V2", "", [steady_rows("A", 90), steady_rows("B", 60)])
+}
 
 test "a run that isn't whole bundles is refused, with reserves that would do" with scenarios {
   plan = "plan books --date 2027-01-08 --print-run 560 --bundle 25"
@@ -15,6 +20,15 @@ test "a run that isn't whole bundles is refused, with reserves that would do" wi
       == refused(2, "the reserve is more than the print run")
     expect run_command("{plan} --reserve 560").stdout
       .ends_with("Allocated 0 + reserve 560 = print run 560\n")
+  })
+}
+
+test "loose copies aren't added to the reserve" with scenarios {
+  with_books(two_stands(), () => {
+    expect plan_for(8, 210, 50) == refused(
+      2,
+      "the print run less the reserve isn't whole bundles of 25; try --reserve 35 or 60",
+    )
   })
 }
 
@@ -31,6 +45,14 @@ test "bad books are refused, and nothing is printed" with scenarios {
     write_book("markets.csv", "district\n")
     expect run_command("demand books") == refused(1, "markets.csv: there's no column named \"day\"")
     expect run_command("demand x") == refused(2, "\"x/agents.csv\": no such file or folder")
+  })
+}
+
+test "a second row for a day is refused, even if it says that the van never came" with scenarios {
+  with_books(two_stands(), () => {
+    extend_book("deliveries.csv", "2026-12-02,B,,,no\n")
+    expect run_command("demand books")
+      == refused(1, "deliveries.csv: agent \"B\" has two rows for 2026-12-02")
   })
 }
 
@@ -73,6 +95,13 @@ test "ditto marks are refused in every book, even in its header" with scenarios 
 }
 
 const ditto_mistake = "a quote, such as a ditto mark, opens a cell that runs onto the next line"
+
+test "a lone ditto mark is refused at its own line" with scenarios {
+  with_books(two_stands(), () => {
+    write_book("vans.csv", "van,capacity,note\nV1,300,\"\nV2,300,weak axle\n")
+    expect plan_for(8, 150) == refused(1, "vans.csv, line 2: a quote isn't closed")
+  })
+}
 
 test "two ditto marks don't lose a closure" with scenarios {
   rows = "A,,,,50,road works\nB,,,,50,\"\nC,,,,0,\"\n"

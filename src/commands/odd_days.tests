@@ -1,6 +1,6 @@
 // Fairs, slips of the pen, rushes and bad days, which count but mustn't skew a stand.
 import server/scenarios { CommandResult, run_command }
-import ../fixtures { books_of, daily_rows, sold_out }
+import ../fixtures { books_of, daily_rows, sold_out, steady_rows }
 import ../main { demand_table, plan_for, with_books }
 
 test "a fair is a floor for six ordinary sellouts, and not for seven" with scenarios {
@@ -41,6 +41,28 @@ test "one fair doesn't take a larger stand's bundles on an ordinary day" with sc
 
   with_books(books_of("A,Sitapur,V1 B,Hardoi,V1", "Sitapur,2026-12-21", rows), () => {
     expect plan_for(8, 285, 10) == CommandResult { stdout: expected }
+  })
+}
+
+test "a market's floor brings its wide spread to the ordinary days" with scenarios {
+  rows = [
+    daily_rows("A", sold_out(3, 10)) + daily_rows("A", "350,50, 350,250,", from: "2026-12-21"),
+    steady_rows("B", 200),
+  ]
+
+  expected = """
+    Van V1, 2027-01-08: 12 bundles of 25
+    bundles  copies  demand  agent  name
+          5     125     200  A      Stand A, Sitapur (uneven sales)
+          7     175     200  B      Stand B, Hardoi
+
+    Allocated 300 + reserve 0 = print run 300
+
+    """
+
+  fairs = "Sitapur,2026-12-21 Sitapur,2026-12-22"
+  with_books(books_of("A,Sitapur,V1 B,Hardoi,V1", fairs, rows), () => {
+    expect plan_for(8, 300) == CommandResult { stdout: expected }
   })
 }
 

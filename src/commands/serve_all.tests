@@ -1,6 +1,6 @@
 // The option --serve-all.
 import server/scenarios { CommandResult, run_command }
-import ../fixtures { sample_books, stands_with_demands }
+import ../fixtures { books_of, sample_books, stands_with_demands, steady_rows }
 import ../main { plan_for, refused, with_books, write_limits, write_vans }
 
 test "a small stand gets a bundle of a short run only with --serve-all" with scenarios {
@@ -166,6 +166,34 @@ test "--serve-all doesn't open a closed stand or overload a van" with scenarios 
     write_limits("B,,,,0 E,,,,24")
     write_vans("V2,49")
     expect plan_for(8, 250, serves_all: true) == CommandResult { stdout: expected }
+  })
+}
+
+test "what a full van can't take goes to another as extra bundles" with scenarios {
+  stands = "A,Sitapur,V1 B,Sitapur,V1 C,Hardoi,V2 D,Hardoi,V2 E,Hardoi,V2"
+  rows = [("A", 200), ("B", 60), ("C", 8), ("D", 12), ("E", 60)].map(
+    ((agent, demand)) => steady_rows(agent, demand)
+  )
+  expected = """
+    Van V1, 2027-01-08: 7 bundles of 25
+    bundles  copies  demand  agent  name
+          7     175     200  A      Stand A, Sitapur
+          0       0      60  B      Stand B, Sitapur (closed)
+
+    Van V2, 2027-01-08: 1 bundle of 25 (full)
+    bundles  copies  demand  agent  name
+          0       0       8  C      Stand C, Hardoi
+          1      25      12  D      Stand D, Hardoi
+          0       0      60  E      Stand E, Hardoi (maximum)
+
+    Allocated 200 + reserve 0 = print run 200
+
+    """
+
+  with_books(books_of(stands, "", rows), () => {
+    write_limits("B,,,,0 E,,,,20")
+    write_vans("V2,40")
+    expect plan_for(8, 200, serves_all: true) == CommandResult { stdout: expected }
   })
 }
 

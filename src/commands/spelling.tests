@@ -1,7 +1,7 @@
 // Ways of typing the books that change nothing.
 import random
 import server/scenarios { CommandResult, run_command }
-import ../fixtures { books_of, daily_rows, fa, retyped, small_plan }
+import ../fixtures { Book, books_of, daily_rows, fa, retyped, small_plan }
 import ../main { plan_for, with_books, write_book }
 
 test "the spaces around a cell, and how a nukta is typed, change nothing" (seed: u32)
@@ -21,6 +21,44 @@ test "the spaces around a cell, and how a nukta is typed, change nothing" (seed:
     expected = run_command(small_plan)
     for book in untidy { write_book(book.name, book.bytes) }
     expect expected.exit_code == 0 and run_command(small_plan) == expected
+  })
+}
+
+test "a spreadsheet's export is read, with its rows and columns in any order" with scenarios {
+  agents = """
+    \u{feff}Van,Phone, Agent ,District,Phone,Name
+    V1,1, A ,Sitapur,2,Stand A
+    \u{200b},,,,,
+    V1,3,B,Hardoi\u{a0},4,Stand B
+    """
+
+  markets = "Day,District\nबृहस्पतिवार,Sitapur"
+  deliveries = """
+    Arrived,Returned,Delivered,Agent,Date
+    ,9,60,B,2026-12-03
+    ,10,60,B,2026-12-02
+    ,11,60,B,2026-12-01
+    ,27,125,A,2026-12-04
+    ,50,200,A,2026-12-03
+    ,23,125,A,2026-12-02
+    ,25,125,A,2026-12-01
+    """
+
+  expected = """
+    Van V1, 2027-01-07: 8 bundles of 25
+    bundles  copies  demand  agent  name
+          6     150     150  A      Stand A, Sitapur (market day)
+          2      50      50  B      Stand B, Hardoi
+
+    Allocated 200 + reserve 7 = print run 207
+
+    """
+
+  books = [("agents.csv", agents), ("markets.csv", markets), ("deliveries.csv", deliveries)].map(
+    ((name, text)) => Book { name, bytes: "{text}\n".replace("\n", "\r\n").into_bytes() }
+  )
+  with_books(books, () => {
+    expect plan_for(7, 207, 7) == CommandResult { stdout: expected }
   })
 }
 
