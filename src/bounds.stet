@@ -1,9 +1,9 @@
 // Rounds the limits to whole bundles, and decides whether a print run can meet them.
 part proofs/bounds
 
-import ./allocation { BundleSize, PrintRun }
 import ./history { Copies }
 import ./limits { Limit, Limits, on_each_van, on_van, sum_gains, van_gains }
+import ./print_run { BundleSize, PrintRun }
 
 // The fewest and the most bundles that an agent may get.
 pub data Quota { least: Copies, most: Copies }

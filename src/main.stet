@@ -3,7 +3,6 @@ import cli
 import io
 import system
 import time { Date }
-import ./allocation { BundleSize, PrintRun }
 import ./bounds { Bounds, Unmet }
 import ./demand { Demand }
 import ./histories { Histories }
@@ -13,6 +12,7 @@ import ./limits { Limit, Limits }
 import ./network { Network }
 import ./packing
 import ./pieces { GaveUp, Split }
+import ./print_run { BundleSize, PrintRun }
 import ./quick
 import ./report { Night }
 import ./sheet { Mistake }

@@ -4,12 +4,12 @@ import parallel
 import printf
 import time { Date }
 import unicode
-import ./allocation { PrintRun }
 import ./bounds { Reached }
 import ./demand { Demand, Record }
 import ./limits { Limits }
 import ./network { Network }
 import ./packing { Load, Stop }
+import ./print_run { PrintRun }
 import ./usual
 
 // The lists go out through this, so that claims can say what's printed.
