@@ -1,136 +1,17 @@
 // Divides a print run among the agents, as if it were handed out a bundle at a time.
 part proofs/allocation, proofs/vans
 
-import math
 import parallel
-import ./bell
-import ./bids { Bid, Ranking, beats }
+import ./bids { Bid, beats, bid, bids_fall, next_bid, sales_of_bundle }
 import ./bounds {
   Bounds, Quota, can_share, is_within, maximums, minimums, totals_by_van, vans_compare,
 }
 import ./fit { Curve }
+import ./guess { first_guess }
 import ./history { Copies }
 import ./limits { on_van, one_amount_changes, sum_gains, van_gains }
-import ./print_run { BundleSize, PrintRun }
-
-// How many of its first `copies` an agent should sell, less a constant. It's in two parts, so that
-// a bundle that's sure to sell comes out as exactly its size, and a hopeless one as exactly 0.
-type Sold { if_steady: F64, lost_to_chance: F64 }
-
-fn sold_of(curve: Curve, copies: Int) -> Sold {
-  distance = (F64(copies) - curve.mean).abs() / curve.spread
-  Sold {
-    if_steady: min(F64(copies), curve.mean),
-    lost_to_chance: curve.spread * bell.excess_over(distance),
-  }
-}
-
-// How many of the copies after the first `from`, up to `to`, an agent is expected to sell.
-pub fn expected_sales(curve: Curve, from: Int, to: Int) -> F64 {
-  (before, after) = (sold_of(curve, from), sold_of(curve, to))
-  (after.if_steady - before.if_steady) - (after.lost_to_chance - before.lost_to_chance)
-}
-
-// No real bid comes near the limits.
-fn rounded(number: F64) -> Int { number.round().to_int_clamped(-(1 << 62), 1 << 62) }
-
-fn next_bid(curve: Curve, agent: Int, held: Copies, run: PrintRun) -> Bid {
-  from = held * run.bundle_size
-  middle = F64(from) + F64(run.bundle_size) / 2.0
-  Bid {
-    has_priority: run.serves_all and held == 0,
-    sales: rounded(1e6 * expected_sales(curve, from, from + run.bundle_size)),
-    risk: rounded(1e6 * (middle - curve.mean) / curve.spread),
-    agent,
-  }
-}
-
-// How many of an agent's bundles have their middles below this risk, as far as its quota allows.
-inline fn bundles_below(curve: Curve, quota: Quota, risk: F64, per_bundle: F64) -> F64 {
-  count = ((curve.mean + risk * curve.spread) * per_bundle + 0.5).floor()
-  capped = if count < F64(quota.most) { count } else { F64(quota.most) }
-  if capped > F64(quota.least) { capped } else { F64(quota.least) }
-}
-
-simd fn total_below(curves: [Curve], quotas: [Quota], risk: F64, per_bundle: F64) -> F64 {
-  var totals = [0.0; 8]
-  for group in 0..curves.size / 8 {
-    (some_curves, some_quotas) = (curves[group * 8..][..8], quotas[group * 8..][..8])
-    for k in 0..8 {
-      totals[k] += bundles_below(some_curves[k], some_quotas[k], risk, per_bundle)
-    }
-  }
-
-  for at in curves.size.round_down(8)..curves.size {
-    totals[at % 8] += bundles_below(curves[at], quotas[at], risk, per_bundle)
-  }
-
-  math.sum(totals)
-}
-
-// About the highest risk that there are enough bundles for. A bundle's risk nearly decides its
-// sales. The search ends because the minimums fit in the run, and the maximums can take it.
-fn risk_covered(curves: [Curve], quotas: [Quota], bundles: F64, per_bundle: F64) -> F64 {
-  var low = -1.0, high = 1.0
-  while total_below(curves, quotas, low, per_bundle) > bundles { (low, high) = (2.0 * low, low) }
-  while total_below(curves, quotas, high, per_bundle) < bundles { (low, high) = (high, 2.0 * high) }
-
-  // Handing out a few bundles singly is quicker than another pass.
-  for _ in 0..64 {
-    middle = (low + high) / 2.0
-    spare = bundles - total_below(curves, quotas, middle, per_bundle)
-    if spare < 0.0 { high = middle } else { low = middle }
-    if 0.0 <= spare <= F64(curves.size / 256) { break }
-  }
-
-  low
-}
-
-// If a spread is more bundles than this, rounding can make a later bundle seem to sell better than
-// an earlier one. Only handing them out in order then gives a definite answer.
-const widest_spread = 1e5
-
-// Gives out the minimums and at most the whole run, and nearly as it should be.
-fn first_guess(curves: [Curve], quotas: [Quota], run: PrintRun) -> List<Int> {
-  proved require curves.size == quotas.size and can_share(quotas, run.bundles)
-  claim is_within(quotas, result) and result.sum() <= run.bundles
-
-  var held = quotas.map(quota => Int(quota.least))
-  per_bundle = 1.0 / F64(run.bundle_size)
-  if curves.any(curve => curve.spread * per_bundle > widest_spread) { return held }
-  risk = risk_covered(curves, quotas, F64(run.bundles), per_bundle)
-  var left = run.bundles - held.sum()
-  for agent, quota in quotas {
-    invariant is_within(quotas, held) and left >= 0 and held.sum() + left == run.bundles
-
-    wanted = bundles_below(curves[agent], quota, risk, per_bundle) - F64(quota.least)
-    extra = wanted.to_int_clamped(0, min(left, quota.most - quota.least))
-    held[agent] += extra
-    left -= extra
-  }
-
-  held
-}
-
-// Narrows the quotas to where a run that serves all will end: with a bundle for everyone who may
-// have one, or else with no extra ones. A guess within those leaves few bundles to move.
-fn quotas_serving_all(quotas: [Quota], bundles: Int) -> List<Quota> {
-  proved require can_share(quotas, bundles)
-  claim result.size == quotas.size and can_share(result, bundles)
-  claim every agent, quota in result {
-    quotas[agent].least <= quota.least and quota.most <= quotas[agent].most
-  }
-
-  served = quotas.map(quota => max(Int(quota.least), min(Int(quota.most), 1)))
-  is_enough = served.sum() <= bundles
-  List.filled_by(quotas.size, agent => {
-    if is_enough {
-      Quota { ..quotas[agent], least: served[agent] }
-    } else {
-      Quota { ..quotas[agent], most: served[agent] }
-    }
-  })
-}
+import ./print_run { PrintRun }
+import ./ranking { Ranking }
 
 // An agent's bid for one more bundle. If it's at its maximum, any real bid beats this.
 fn offer(curve: Curve, quota: Quota, agent: Int, held: Copies, run: PrintRun) -> Bid {
@@ -145,31 +26,6 @@ fn last_bid(curve: Curve, quota: Quota, agent: Int, held: Copies, run: PrintRun)
   }
 
   next_bid(curve, agent, held - 1, run)
-}
-
-// An agent's bid when it has this many bundles.
-spec fn bid(curves: [Curve], run: PrintRun, agent: Int, held: Int) -> Bid {
-  opaque
-
-  require 0 <= agent < curves.size, 0 <= held <= run.bundles
-  claim result.agent == agent and Int.min_value() < result.sales < Int.max_value()
-  claim result.has_priority == (run.serves_all and held == 0)
-
-  next_bid(curves[agent], agent, held, run)
-}
-
-// No agent bids more for a later bundle than for an earlier one, or expects to sell more of it.
-// That's so of any normal curve, but the prover can't follow exp and erfc, so it's the condition of
-// some claims, and is only tested.
-pub spec fn bids_fall(curves: [Curve], run: PrintRun) -> Bool {
-  every agent in 0..curves.size {
-    every later in 0..run.bundles + 1 {
-      every earlier in 0..later {
-        not beats(bid(curves, run, agent, later), bid(curves, run, agent, earlier))
-          and bid(curves, run, agent, later).sales <= bid(curves, run, agent, earlier).sales
-      }
-    }
-  }
 }
 
 spec fn is_division(curves: [Curve], quotas: [Quota], run: PrintRun, held: [Int]) -> Bool {
@@ -272,11 +128,6 @@ pub fn one_at_a_time(curves: [Curve], bounds: Bounds) -> List<Int> {
   }
 
   held
-}
-
-// The millionths of a copy that an agent is expected to sell of the bundle after its first `held`.
-pub fn sales_of_bundle(curve: Curve, held: Copies, size: BundleSize) -> Int {
-  rounded(1e6 * expected_sales(curve, held * size, (held + 1) * size))
 }
 
 // The same bundles, once one has gone from the giver to the taker.
@@ -447,13 +298,7 @@ fn divide(curves: [Curve], quotas: [Quota], run: PrintRun) -> List<Int> {
   claim is_division(curves, quotas, run, result) and result.sum() == run.bundles
   claim if bids_fall(curves, run) { is_settled(curves, quotas, run, result) }
 
-  guess = if run.serves_all {
-    first_guess(curves, quotas_serving_all(quotas, run.bundles), run)
-  } else {
-    first_guess(curves, quotas, run)
-  }
-
-  trade(curves, quotas, run, guess)
+  trade(curves, quotas, run, first_guess(curves, quotas, run))
 }
 
 // Gives out the rest of the run, and moves the bundles that the guess put in the wrong place.

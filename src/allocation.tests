@@ -1,9 +1,10 @@
 import random
 import ./bounds { Unmet }
+import ./fixtures { curve }
+import ./forecast { expected_sales }
 import ./limits { Limit, Limits }
 import ./plain { on_one_van }
-
-fn curve(mean: F64, spread: F64) -> Curve { Curve { mean, spread } }
+import ./print_run { BundleSize }
 
 type Stand { mean: u8, spread: u8 }
 type Stands = List<Stand> where 1 <= it.size <= 8
@@ -22,13 +23,6 @@ test "a run has to make whole bundles" {
   expect PrintRun(10, 10, 25).bundles == 0
   expect PrintRun(1010, 0, 25) fails :loose_copies(10)
   expect PrintRun(100, 125, 25) fails :reserve_too_large
-}
-
-test "expected sales add up each copy's chance of selling" {
-  expect expected_sales(curve(100.0, 5.0), 0, 25) == 25.0
-  expect expected_sales(curve(100.0, 5.0), 1000, 1025) == 0.0
-  expect (expected_sales(curve(100.0, 5.0), 90, 110) - 10.0).abs() < 1e-12
-  expect (expected_sales(curve(100.0, 10.0), 100, 200) - 3.989422804).abs() < 1e-9
 }
 
 test "the heap hands out the same bundles as the plain version" (
@@ -195,28 +189,5 @@ test "filling each van apart changes nothing, from the shortest run to the longe
   for bundles in [needs.sum(), short, rng.between(needs.sum(), most), most] {
     bounds = Bounds(limits, PrintRun(bundles * size, 0, size, serves_all))
     expect allocate(curves, bounds) == without_guess(curves, bounds)
-  }
-}
-
-// This is `bids_fall`, on which the proofs rest. Rounding matters most where the spread is widest.
-test "an agent never bids more for a later bundle" (seed: u32) {
-  var rng = random.new(seed)
-  serves_all = each(false, true)
-  for _ in 0..20 {
-    size: BundleSize = rng.between(1, 10) * Int(10).pow(rng.below(9))
-    widest = min(widest_spread * F64(size), 1e9)
-    spread = if rng.chance(0.3) { widest } else { widest * F64(10).pow(-8.0 * rng.float()) }
-    stand = curve(F64(10).pow(9.5 * rng.float()) - 1.0, spread)
-    run = PrintRun(0, 0, size, serves_all)
-
-    // Around the mean, in either tail, and out where the tails underflow.
-    for spreads in [0.0, 16.0 * rng.float() - 8.0, 80.0 * rng.float() - 40.0] {
-      middle = (stand.mean + spreads * spread) / F64(size)
-      first = (middle - 20.0).to_int_clamped(0, history.max_copies / size)
-      for held in first..min(first + 40, history.max_copies / size) {
-        (earlier, later) = (next_bid(stand, 0, held, run), next_bid(stand, 0, held + 1, run))
-        expect not beats(later, earlier) and later.sales <= earlier.sales
-      }
-    }
   }
 }

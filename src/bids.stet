@@ -1,4 +1,8 @@
 // What the agents offer for a bundle, and who comes first.
+import ./fit { Curve }
+import ./forecast { expected_sales }
+import ./history { Copies }
+import ./print_run { BundleSize, PrintRun }
 
 // An agent's offer for a bundle. `sales` is how many of its copies should sell, and `risk` is how
 // many spreads its middle is above the mean. Both are in whole millionths, so that rounding errors
@@ -14,43 +18,47 @@ pub fn beats(a: Bid, b: Bid) -> Bool {
   a.agent < b.agent
 }
 
-pub type Order = best_first | worst_first
+// No bid comes near the ends of this range.
+fn rounded(number: F64) -> Int { number.round().to_int_clamped(-(1 << 62), 1 << 62) }
 
-pub fn Order.puts_before(self, a: Bid, b: Bid) -> Bool {
-  if self is :best_first { beats(a, b) } else { beats(b, a) }
+// An agent's bid for the bundle after its first `held`.
+pub fn next_bid(curve: Curve, agent: Int, held: Copies, run: PrintRun) -> Bid {
+  from = held * run.bundle_size
+  middle = F64(from) + F64(run.bundle_size) / 2.0
+  Bid {
+    has_priority: run.serves_all and held == 0,
+    sales: rounded(1e6 * expected_sales(curve, from, from + run.bundle_size)),
+    risk: rounded(1e6 * (middle - curve.mean) / curve.spread),
+    agent,
+  }
 }
 
-// One bid from each agent. `bids` lists them by agent.
-pub type Ranking {
-  pub readonly order: Order,
-  pub readonly bids: ProofOnly<List<Bid>>,
-  heap: Heap<Bid>,
-}
-  claim every agent, bid in @bids { bid.agent == agent }
-  claim is_permutation(@heap.items(), @bids)
-  claim is_heap(@heap.items(), (a, b) => @order.puts_before(a, b))
-
-pub fn Ranking.new(take bids: List<Bid>, order: Order) -> Ranking {
-  proved require every agent, bid in bids { bid.agent == agent }
-  claim result.order == order and result.bids == old bids
-
-  Ranking { order, bids: proof_only(bids), heap: Heap.of(bids, (a, b) => order.puts_before(a, b)) }
+// The millionths of a copy that an agent is expected to sell of the bundle after its first `held`.
+pub fn sales_of_bundle(curve: Curve, held: Copies, size: BundleSize) -> Int {
+  rounded(1e6 * expected_sales(curve, held * size, (held + 1) * size))
 }
 
-pub fn Ranking.first(self) -> Bid {
-  claim result == @heap.items()[0]
-  claim 0 <= result.agent < @bids.size and result == @bids[result.agent]
-  claim every bid in @bids { not @order.puts_before(bid, result) }
+// An agent's bid when it has this many bundles.
+pub spec fn bid(curves: [Curve], run: PrintRun, agent: Int, held: Int) -> Bid {
+  opaque
 
-  @heap.peek() else panic("every agent always has a bid")
+  require 0 <= agent < curves.size, 0 <= held <= run.bundles
+  claim result.agent == agent and Int.min_value() < result.sales < Int.max_value()
+  claim result.has_priority == (run.serves_all and held == 0)
+
+  next_bid(curves[agent], agent, held, run)
 }
 
-// The agent that's first changes its bid.
-pub fn Ranking.replace_first(edit self, bid: Bid) {
-  proved require @heap.items().first()?.agent == bid.agent
-  claim @order == old @order and @bids == (old @bids).with_item_at(bid.agent, bid)
-
-  order = @order
-  @heap.replace_first(bid, (a, b) => order.puts_before(a, b))
-  @bids = proof_only(@bids.with_item_at(bid.agent, bid))
+// No agent bids more for a later bundle than for an earlier one, or expects to sell more of it.
+// That's so of any normal curve, but the prover can't follow exp and erfc, so it's the condition of
+// some claims, and is only tested.
+pub spec fn bids_fall(curves: [Curve], run: PrintRun) -> Bool {
+  every agent in 0..curves.size {
+    every later in 0..run.bundles + 1 {
+      every earlier in 0..later {
+        not beats(bid(curves, run, agent, later), bid(curves, run, agent, earlier))
+          and bid(curves, run, agent, later).sales <= bid(curves, run, agent, earlier).sales
+      }
+    }
+  }
 }

@@ -1,8 +1,8 @@
 import random
 import sim
 import tasks
-import ./allocation
 import ./fixtures { date_of, deliveries_header }
+import ./forecast
 import ./history { Copies }
 import ./ledger
 import ./plain { Day }
@@ -117,7 +117,7 @@ test "no rush on either kind of day puts a steady stand's first copies in doubt"
   // It sold twice this many every day.
   (demand, half) = (demand_after(days), usual / 2)
   for curve in [demand.ordinary, demand.market] {
-    expect allocation.expected_sales(curve, 0, half) > 0.99 * F64(half)
+    expect forecast.expected_sales(curve, 0, half) > 0.99 * F64(half)
   }
 }
 

@@ -1,5 +1,6 @@
-// The books that several tests share, and what they write their own with.
+// The values and books that several tests share, and what they write their own books with.
 import time { Date }
+import ./fit { Curve }
 
 pub const agents_header = "agent,name,district,van\n"
 pub const deliveries_header = "date,agent,delivered,returned,arrived\n"
@@ -9,6 +10,8 @@ pub const limits_header = "agent,from,to,minimum,maximum\n"
 pub fn date_of(text: Str, days_later: Int = 0) -> Date {
   Date.parse(text)?.plus_days(days_later) else panic("it's a date")
 }
+
+pub fn curve(mean: F64, spread: F64) -> Curve { Curve { mean, spread } }
 
 // One of the files in the folder that a command is given.
 pub data Book { name: Text, bytes: List<u8> }
