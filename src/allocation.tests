@@ -1,10 +1,12 @@
 import random
-import ./bounds { Unmet }
+import ./bids { next_bid }
+import ./bounds { Quota, Unmet, totals_by_van }
 import ./fixtures { curve }
 import ./forecast { expected_sales }
+import ./history { Copies }
 import ./limits { Limit, Limits }
 import ./plain { on_one_van }
-import ./print_run { BundleSize }
+import ./print_run { BundleSize, PrintRun }
 
 type Stand { mean: u8, spread: u8 }
 type Stands = List<Stand> where 1 <= it.size <= 8

@@ -1,157 +1,71 @@
-// Why trading from a guess ends where nobody outbids anybody.
+// Why there's only one settled division, and no bundle in it would sell better elsewhere.
 part of allocation
 
-// `offer` and `last_bid`, in terms of `bid`.
-spec fn offered_bid(curves: [Curve], quotas: [Quota], run: PrintRun, agent: Int, held: Int) -> Bid {
-  require 0 <= agent < curves.size, agent < quotas.size, 0 <= held <= run.bundles
+// If two divisions of the run differ, each has a bundle that the other lacks. Two such bundles can
+// be exchanged in both, either on one van or between two, and one of them outbids the other.
+proof fn only_one_is_settled(curves: [Curve], bounds: Bounds, a: [Int], b: [Int]) {
+  spec van_of = bounds.van_of
 
-  if held >= quotas[agent].most { return Bid { sales: Int.min_value(), risk: 0, agent } }
-  bid(curves, run, agent, held)
-}
+  require bids_fall(curves, bounds.run), a.sum() == b.sum()
+  require is_settled_on_vans(curves, bounds, a), is_settled_on_vans(curves, bounds, b)
 
-spec fn winning_bid(curves: [Curve], quotas: [Quota], run: PrintRun, agent: Int, held: Int) -> Bid {
-  require 0 <= agent < curves.size, agent < quotas.size, 0 <= held <= run.bundles
+  claim a == b
 
-  if held <= quotas[agent].least {
-    return Bid { has_priority: true, sales: Int.max_value(), risk: 0, agent }
+  // Two such bundles aren't on one van. So each of their vans has room in the division that lacks
+  // it.
+  prove every i in 0..a.size {
+    every j in 0..a.size {
+      if a[i] > b[i] and a[j] < b[j] { van_of[i] != van_of[j] }
+    }
   }
 
-  bid(curves, run, agent, held - 1)
-}
-
-// What's true between trades. `next` and `last` are the takers' and the givers' bids. An agent with
-// fewer bundles than it was guessed has given some up, and one with more has taken some.
-spec fn is_trading(
-  curves: [Curve],
-  quotas: [Quota],
-  run: PrintRun,
-  guess: [Int],
-  held: [Int],
-  next: [Bid],
-  last: [Bid],
-) -> Bool {
-  opaque
-  is_division(curves, quotas, run, guess)
-    and is_division(curves, quotas, run, held)
-    and next.size == curves.size
-    and last.size == curves.size
-    // Each heap knows only of its own side of the trades.
-    and (every at in 0..curves.size {
-      next[at] == offered_bid(curves, quotas, run, at, max(held[at], guess[at]))
-    })
-    and (every at in 0..curves.size {
-      last[at] == winning_bid(curves, quotas, run, at, min(held[at], guess[at]))
-    })
-    // No trade would be undone.
-    and (every giver in 0..curves.size {
-      every at in 0..curves.size {
-        if held[giver] < guess[giver] {
-          not beats(bid(curves, run, giver, held[giver]), last[at])
-            and not beats(
-              bid(curves, run, giver, held[giver]),
-              winning_bid(curves, quotas, run, at, held[at]),
-            )
-        }
-      }
-    })
-    and every taker in 0..curves.size {
-      every at in 0..curves.size {
-        if held[taker] > guess[taker] {
-          not beats(next[at], winning_bid(curves, quotas, run, taker, held[taker]))
-        }
-      }
+  prove every i in 0..a.size {
+    every j in 0..a.size {
+      if a[i] > b[i] { a[j] >= b[j] }
     }
+  } by {
+    if a[j] < b[j] {
+      van_gains(van_of, b, a, van_of[i])
+      van_gains(van_of, a, b, van_of[j])
+    }
+  }
 }
 
-proof fn trading_begins(
-  curves: [Curve],
-  quotas: [Quota],
-  run: PrintRun,
-  guess: [Int],
-  next: [Bid],
-  last: [Bid],
-) {
-  require is_division(curves, quotas, run, guess),
-    next.size == curves.size,
-    last.size == curves.size
-  require every at in 0..curves.size { next[at] == offered_bid(curves, quotas, run, at, guess[at]) }
-  require every at in 0..curves.size { last[at] == winning_bid(curves, quotas, run, at, guess[at]) }
-  claim is_trading(curves, quotas, run, guess, guess, next, last)
+// An agent that could have had another's last bundle doesn't outbid it.
+proof fn bids_no_more(curves: [Curve], bounds: Bounds, held: [Int], giver: Int, taker: Int) {
+  spec run = bounds.run
+
+  require bids_fall(curves, run), is_settled_on_vans(curves, bounds, held)
+  require 0 <= giver < held.size, 0 <= taker < held.size, held[giver] > 0
+  require bounds.allow(moved(held, giver, taker))
+
+  claim not beats(bid(curves, run, taker, held[taker]), bid(curves, run, giver, held[giver] - 1))
+
+  if giver != taker {
+    (van, fewer) = (bounds.van_of[taker], held.with_item_at(giver, held[giver] - 1))
+    one_amount_changes(bounds.van_of, held, giver, held[giver] - 1, van)
+    one_amount_changes(bounds.van_of, fewer, taker, held[taker] + 1, van)
+  }
 }
 
-proof fn spare_bundle_is_taken(
+proof fn sells_no_better(
   curves: [Curve],
-  quotas: [Quota],
-  run: PrintRun,
-  guess: [Int],
+  bounds: Bounds,
   held: [Int],
-  next: [Bid],
-  last: [Bid],
-  taker: Int,
-) {
-  require bids_fall(curves, run), is_trading(curves, quotas, run, guess, held, next, last)
-  require held.size == curves.size, guess.size == curves.size, next.size == curves.size
-  require every at in 0..curves.size { held[at] >= guess[at] }
-  require 0 <= taker < curves.size, 0 <= held[taker] < run.bundles
-  require quotas.size == curves.size, held[taker] < quotas[taker].most
-  require every other in next { not beats(other, next[taker]) }
-  claim is_trading(
-    curves,
-    quotas,
-    run,
-    guess,
-    held.with_item_at(taker, held[taker] + 1),
-    next.with_item_at(taker, offered_bid(curves, quotas, run, taker, held[taker] + 1)),
-    last,
-  )
-}
-
-proof fn bundle_is_traded(
-  curves: [Curve],
-  quotas: [Quota],
-  run: PrintRun,
-  guess: [Int],
-  held: [Int],
-  next: [Bid],
-  last: [Bid],
-  taker: Int,
   giver: Int,
+  bundle: Int,
+  taker: Int,
 ) {
-  require bids_fall(curves, run), is_trading(curves, quotas, run, guess, held, next, last)
-  require held.size == curves.size, next.size == curves.size, last.size == curves.size
-  require 0 <= taker < curves.size, 0 <= giver < curves.size, 0 < held[giver] <= run.bundles
-  require taker == giver or 0 <= held[taker] < run.bundles
-  require every other in next { not beats(other, next[taker]) }
-  require every other in last { not beats(last[giver], other) }
-  require beats(next[taker], last[giver])
-  claim taker != giver
-  claim is_trading(
-    curves,
-    quotas,
-    run,
-    guess,
-    held.with_item_at(giver, held[giver] - 1).with_item_at(taker, held[taker] + 1),
-    next.with_item_at(taker, offered_bid(curves, quotas, run, taker, held[taker] + 1)),
-    last.with_item_at(giver, winning_bid(curves, quotas, run, giver, held[giver] - 1)),
-  )
+  spec run = bounds.run
 
-  prove held[giver] <= guess[giver]
-}
+  require bids_fall(curves, run), is_settled_on_vans(curves, bounds, held)
+  require 0 <= giver < held.size, 0 <= taker < held.size, 0 <= bundle < held[giver]
+  require bounds.allow(moved(held, giver, taker))
+  require not (run.serves_all and held[giver] == 1 and held[taker] > 0)
 
-proof fn trading_ends(
-  curves: [Curve],
-  quotas: [Quota],
-  run: PrintRun,
-  guess: [Int],
-  held: [Int],
-  next: [Bid],
-  last: [Bid],
-  best: Bid,
-  worst: Bid,
-) {
-  require bids_fall(curves, run), is_trading(curves, quotas, run, guess, held, next, last)
-  require every other in next { not beats(other, best) }
-  require every other in last { not beats(worst, other) }
-  require not beats(best, worst)
-  claim is_settled(curves, quotas, run, held)
+  claim sales_of_bundle(curves[taker], held[taker], run.bundle_size)
+    <= sales_of_bundle(curves[giver], bundle, run.bundle_size)
+
+  bids_no_more(curves, bounds, held, giver, taker)
+  prove not beats(bid(curves, run, giver, held[giver] - 1), bid(curves, run, giver, bundle))
 }

@@ -1,5 +1,5 @@
-// Why filling each van apart, and then dividing the run, ends where handing it out singly does.
-part of allocation
+// Why filling each van apart, and then dividing the run, leaves it settled.
+part of vans
 
 // Those of the first `count` agents that are on the van, in order.
 spec fn agents_on(van_of: [Int], count: Int, van: Int) -> [Int] {
@@ -233,113 +233,5 @@ proof fn cannot_outbid(
     }) {
       van_gains(van_of, maximums(quotas), held, van)
     }
-  }
-}
-
-// If two divisions of the run differ, each has a bundle that the other lacks. Two such bundles can
-// be exchanged in both, either on one van or between two, and one of them outbids the other.
-proof fn only_one_is_settled(curves: [Curve], bounds: Bounds, a: [Int], b: [Int]) {
-  spec van_of = bounds.van_of
-
-  require bids_fall(curves, bounds.run), a.sum() == b.sum()
-  require is_settled_on_vans(curves, bounds, a), is_settled_on_vans(curves, bounds, b)
-
-  claim a == b
-
-  // Two such bundles aren't on one van. So each of their vans has room in the division that lacks
-  // it.
-  prove every i in 0..a.size {
-    every j in 0..a.size {
-      if a[i] > b[i] and a[j] < b[j] { van_of[i] != van_of[j] }
-    }
-  }
-
-  prove every i in 0..a.size {
-    every j in 0..a.size {
-      if a[i] > b[i] { a[j] >= b[j] }
-    }
-  } by {
-    if a[j] < b[j] {
-      van_gains(van_of, b, a, van_of[i])
-      van_gains(van_of, a, b, van_of[j])
-    }
-  }
-}
-
-// An agent that could have had another's last bundle doesn't outbid it.
-proof fn bids_no_more(curves: [Curve], bounds: Bounds, held: [Int], giver: Int, taker: Int) {
-  spec run = bounds.run
-
-  require bids_fall(curves, run), is_settled_on_vans(curves, bounds, held)
-  require 0 <= giver < held.size, 0 <= taker < held.size, held[giver] > 0
-  require bounds.allow(moved(held, giver, taker))
-
-  claim not beats(bid(curves, run, taker, held[taker]), bid(curves, run, giver, held[giver] - 1))
-
-  if giver != taker {
-    (van, fewer) = (bounds.van_of[taker], held.with_item_at(giver, held[giver] - 1))
-    one_amount_changes(bounds.van_of, held, giver, held[giver] - 1, van)
-    one_amount_changes(bounds.van_of, fewer, taker, held[taker] + 1, van)
-  }
-}
-
-proof fn sells_no_better(
-  curves: [Curve],
-  bounds: Bounds,
-  held: [Int],
-  giver: Int,
-  bundle: Int,
-  taker: Int,
-) {
-  spec run = bounds.run
-
-  require bids_fall(curves, run), is_settled_on_vans(curves, bounds, held)
-  require 0 <= giver < held.size, 0 <= taker < held.size, 0 <= bundle < held[giver]
-  require bounds.allow(moved(held, giver, taker))
-  require not (run.serves_all and held[giver] == 1 and held[taker] > 0)
-
-  claim sales_of_bundle(curves[taker], held[taker], run.bundle_size)
-    <= sales_of_bundle(curves[giver], bundle, run.bundle_size)
-
-  bids_no_more(curves, bounds, held, giver, taker)
-  prove not beats(bid(curves, run, giver, held[giver] - 1), bid(curves, run, giver, bundle))
-}
-
-// Whether an agent is below its maximum, on a van that has room.
-spec fn can_take(bounds: Bounds, held: [Int], agent: Int) -> Bool {
-  require held.size == bounds.quotas.size, 0 <= agent < held.size
-
-  van = bounds.van_of[agent]
-  held[agent] < bounds.quotas[agent].most and on_van(bounds.van_of, held, van) < bounds.room[van]
-}
-
-proof fn someone_can_take(bounds: Bounds, held: [Int]) {
-  require is_within(bounds.quotas, held), held.sum() < bounds.run.bundles
-  claim any agent in 0..held.size { can_take(bounds, held, agent) }
-
-  if (every agent in 0..held.size { not can_take(bounds, held, agent) }) {
-    vans_compare(bounds.van_of, held, bounds.room)
-  }
-}
-
-proof fn best_bid_is_taken(curves: [Curve], bounds: Bounds, held: [Int], best: Int) {
-  spec run = bounds.run
-
-  require bids_fall(curves, run), is_settled_on_vans(curves, bounds, held)
-  require 0 <= best < held.size, held[best] < run.bundles, can_take(bounds, held, best)
-  require every agent in 0..held.size {
-    if can_take(bounds, held, agent) {
-      not beats(bid(curves, run, agent, held[agent]), bid(curves, run, best, held[best]))
-    }
-  }
-
-  spec after = held.with_item_at(best, held[best] + 1)
-  claim is_settled_on_vans(curves, bounds, after)
-
-  van_of = bounds.van_of
-  prove every van in 0..bounds.room.size {
-    on_van(van_of, after, van) == on_van(van_of, held, van) + Int(van == van_of[best])
-  } by {
-    one_amount_changes(van_of, held, best, held[best] + 1, van)
   }
 }
