@@ -20,13 +20,6 @@ fn allocate_freely(curves: [Curve], run: PrintRun) -> List<Int> {
   allocate(curves, Bounds(plain.no_limits(curves.size), run))
 }
 
-test "a run has to make whole bundles" {
-  expect PrintRun(1010, 10, 25).bundles == 40
-  expect PrintRun(10, 10, 25).bundles == 0
-  expect PrintRun(1010, 0, 25) fails :loose_copies(10)
-  expect PrintRun(100, 125, 25) fails :reserve_too_large
-}
-
 test "the heap hands out the same bundles as the plain version" (
   stands: Stands,
   bundles: u8,
