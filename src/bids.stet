@@ -6,8 +6,9 @@ import ./print_run { BundleSize, PrintRun }
 
 // An agent's offer for a bundle. `sales` is how many of its copies should sell, and `risk` is how
 // many spreads its middle is above the mean. Both are in whole millionths, so that rounding errors
-// don't decide a tie. A bid that has priority beats any that hasn't, however little it would sell.
-pub data Bid { has_priority: Bool = false, sales: Int, risk: Int, agent: Int }
+// don't decide a tie. A bid has priority if it's for an agent's first bundle, in a run that serves
+// all. It then beats any that hasn't, however little it would sell.
+pub data Bid { has_priority: Bool, sales: Int, risk: Int, agent: Int }
 
 // In a very short run every bundle is sure to sell, and in a very long one the last are hopeless.
 // `risk` then spreads the shortage or the surplus, which would otherwise fall on one agent.
@@ -43,7 +44,7 @@ pub spec fn bid(curves: [Curve], run: PrintRun, agent: Int, held: Int) -> Bid {
   opaque
 
   require 0 <= agent < curves.size, 0 <= held <= run.bundles
-  claim result.agent == agent and Int.min_value() < result.sales < Int.max_value()
+  claim result.agent == agent
   claim result.has_priority == (run.serves_all and held == 0)
 
   next_bid(curves[agent], agent, held, run)

@@ -12,19 +12,14 @@ import ./print_run { PrintRun }
 import ./ranking { Ranking }
 import ./settled { is_division, is_settled }
 
-// An agent's bid for one more bundle. If it's at its maximum, any real bid beats this.
-fn offer(curve: Curve, quota: Quota, agent: Int, held: Copies, run: PrintRun) -> Bid {
-  if held >= quota.most { return Bid { sales: Int.min_value(), risk: 0, agent } }
-  next_bid(curve, agent, held, run)
+// An agent's bid for one more bundle, or none if it's at its maximum.
+fn offer(curve: Curve, quota: Quota, agent: Int, held: Copies, run: PrintRun) -> Bid? {
+  if held < quota.most { next_bid(curve, agent, held, run) } else { none }
 }
 
-// The bid that won an agent its last bundle. If it has just its minimum, no bid beats this.
-fn last_bid(curve: Curve, quota: Quota, agent: Int, held: Copies, run: PrintRun) -> Bid {
-  if held <= quota.least {
-    return Bid { has_priority: true, sales: Int.max_value(), risk: 0, agent }
-  }
-
-  next_bid(curve, agent, held - 1, run)
+// The bid that won an agent its last bundle, or none if it has just its minimum.
+fn last_bid(curve: Curve, quota: Quota, agent: Int, held: Copies, run: PrintRun) -> Bid? {
+  if held > quota.least { next_bid(curve, agent, held - 1, run) } else { none }
 }
 
 // Divides the run within these quotas, with no regard for vans.
@@ -58,20 +53,15 @@ fn trade(curves: [Curve], quotas: [Quota], run: PrintRun, take held: List<Int>) 
     invariant takers.bids.size == curves.size and givers.bids.size == curves.size
     invariant is_within(quotas, held)
 
-    // An agent that's at a limit has no real bid on that side, so it stays within them.
+    // An agent that's at a limit has no bid on that side, so it stays within them.
     invariant every at in 0..count {
-      takers.bids[at].sales < Int.max_value()
-        and givers.bids[at].sales > Int.min_value()
-        and (held[at] < quotas[at].most
-          or (takers.bids[at].sales == Int.min_value() and not takers.bids[at].has_priority))
-        and (held[at] > quotas[at].least
-          or (givers.bids[at].sales == Int.max_value() and givers.bids[at].has_priority))
+      (held[at] < quotas[at].most or takers.bids[at] is none)
+        and (held[at] > quotas[at].least or givers.bids[at] is none)
     }
 
     invariant if left > 0 {
       every at in 0..count {
-        held[at] >= guess[at]
-          and (held[at] == quotas[at].most or takers.bids[at].sales > Int.min_value())
+        held[at] >= guess[at] and (held[at] == quotas[at].most or takers.bids[at] is not none)
       }
     }
 
@@ -79,35 +69,34 @@ fn trade(curves: [Curve], quotas: [Quota], run: PrintRun, take held: List<Int>) 
       is_trading(curves, quotas, run, guess, held, takers.bids, givers.bids)
     }
 
-    best = takers.first()
+    best = takers.first() else break
     taker = best.agent
     if left > 0 {
-      proof if best.sales == Int.min_value() { sum_gains(maximums(quotas), held) }
       proof if bids_fall(curves, run) {
         spare_bundle_is_taken(curves, quotas, run, guess, held, takers.bids, givers.bids, taker)
       }
 
       left -= 1
-    } else {
-      worst = givers.first()
+    } else if givers.first() is some(worst) and beats(best, worst) {
       giver = worst.agent
-      if not beats(best, worst) {
-        proof if bids_fall(curves, run) {
-          trading_ends(curves, quotas, run, guess, held, takers.bids, givers.bids, best, worst)
-        }
-
-        return held
-      }
-
       proof if bids_fall(curves, run) {
         bundle_is_traded(curves, quotas, run, guess, held, takers.bids, givers.bids, taker, giver)
       }
 
       held[giver] -= 1
-      givers.replace_first(last_bid(curves[giver], quotas[giver], giver, held[giver], run))
+      givers.replace_first(giver, last_bid(curves[giver], quotas[giver], giver, held[giver], run))
+    } else {
+      break
     }
 
     held[taker] += 1
-    takers.replace_first(offer(curves[taker], quotas[taker], taker, held[taker], run))
+    takers.replace_first(taker, offer(curves[taker], quotas[taker], taker, held[taker], run))
   }
+
+  proof if left > 0 { sum_gains(maximums(quotas), held) }
+  proof if bids_fall(curves, run) {
+    trading_ends(curves, quotas, run, guess, held, takers.bids, givers.bids)
+  }
+
+  held
 }

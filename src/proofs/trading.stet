@@ -2,21 +2,33 @@
 part of trading
 
 // `offer` and `last_bid`, in terms of `bid`.
-spec fn offered_bid(curves: [Curve], quotas: [Quota], run: PrintRun, agent: Int, held: Int) -> Bid {
+spec fn offered_bid(
+  curves: [Curve],
+  quotas: [Quota],
+  run: PrintRun,
+  agent: Int,
+  held: Int,
+) -> Bid? {
   require 0 <= agent < curves.size, agent < quotas.size, 0 <= held <= run.bundles
 
-  if held >= quotas[agent].most { return Bid { sales: Int.min_value(), risk: 0, agent } }
-  bid(curves, run, agent, held)
+  if held < quotas[agent].most { bid(curves, run, agent, held) } else { none }
 }
 
-spec fn winning_bid(curves: [Curve], quotas: [Quota], run: PrintRun, agent: Int, held: Int) -> Bid {
+spec fn winning_bid(
+  curves: [Curve],
+  quotas: [Quota],
+  run: PrintRun,
+  agent: Int,
+  held: Int,
+) -> Bid? {
   require 0 <= agent < curves.size, agent < quotas.size, 0 <= held <= run.bundles
 
-  if held <= quotas[agent].least {
-    return Bid { has_priority: true, sales: Int.max_value(), risk: 0, agent }
-  }
+  if held > quotas[agent].least { bid(curves, run, agent, held - 1) } else { none }
+}
 
-  bid(curves, run, agent, held - 1)
+// Whether both are bids, and the first beats the second.
+spec fn is_above(a: Bid?, b: Bid?) -> Bool {
+  a is some(high) and b is some(low) and beats(high, low)
 }
 
 // What's true between trades. `next` and `last` are the takers' and the givers' bids. An agent with
@@ -27,8 +39,8 @@ spec fn is_trading(
   run: PrintRun,
   guess: [Int],
   held: [Int],
-  next: [Bid],
-  last: [Bid],
+  next: [Bid?],
+  last: [Bid?],
 ) -> Bool {
   opaque
   is_division(curves, quotas, run, guess)
@@ -46,8 +58,8 @@ spec fn is_trading(
     and (every giver in 0..curves.size {
       every at in 0..curves.size {
         if held[giver] < guess[giver] {
-          not beats(bid(curves, run, giver, held[giver]), last[at])
-            and not beats(
+          not is_above(bid(curves, run, giver, held[giver]), last[at])
+            and not is_above(
               bid(curves, run, giver, held[giver]),
               winning_bid(curves, quotas, run, at, held[at]),
             )
@@ -57,7 +69,7 @@ spec fn is_trading(
     and every taker in 0..curves.size {
       every at in 0..curves.size {
         if held[taker] > guess[taker] {
-          not beats(next[at], winning_bid(curves, quotas, run, taker, held[taker]))
+          not is_above(next[at], winning_bid(curves, quotas, run, taker, held[taker]))
         }
       }
     }
@@ -68,8 +80,8 @@ proof fn trading_begins(
   quotas: [Quota],
   run: PrintRun,
   guess: [Int],
-  next: [Bid],
-  last: [Bid],
+  next: [Bid?],
+  last: [Bid?],
 ) {
   require is_division(curves, quotas, run, guess),
     next.size == curves.size,
@@ -85,8 +97,8 @@ proof fn spare_bundle_is_taken(
   run: PrintRun,
   guess: [Int],
   held: [Int],
-  next: [Bid],
-  last: [Bid],
+  next: [Bid?],
+  last: [Bid?],
   taker: Int,
 ) {
   require bids_fall(curves, run), is_trading(curves, quotas, run, guess, held, next, last)
@@ -94,7 +106,7 @@ proof fn spare_bundle_is_taken(
   require every at in 0..curves.size { held[at] >= guess[at] }
   require 0 <= taker < curves.size, 0 <= held[taker] < run.bundles
   require quotas.size == curves.size, held[taker] < quotas[taker].most
-  require every other in next { not beats(other, next[taker]) }
+  require every other in next { not is_above(other, next[taker]) }
   claim is_trading(
     curves,
     quotas,
@@ -112,8 +124,8 @@ proof fn bundle_is_traded(
   run: PrintRun,
   guess: [Int],
   held: [Int],
-  next: [Bid],
-  last: [Bid],
+  next: [Bid?],
+  last: [Bid?],
   taker: Int,
   giver: Int,
 ) {
@@ -121,9 +133,9 @@ proof fn bundle_is_traded(
   require held.size == curves.size, next.size == curves.size, last.size == curves.size
   require 0 <= taker < curves.size, 0 <= giver < curves.size, 0 < held[giver] <= run.bundles
   require taker == giver or 0 <= held[taker] < run.bundles
-  require every other in next { not beats(other, next[taker]) }
-  require every other in last { not beats(last[giver], other) }
-  require beats(next[taker], last[giver])
+  require every other in next { not is_above(other, next[taker]) }
+  require every other in last { not is_above(last[giver], other) }
+  require is_above(next[taker], last[giver])
   claim taker != giver
   claim is_trading(
     curves,
@@ -144,14 +156,13 @@ proof fn trading_ends(
   run: PrintRun,
   guess: [Int],
   held: [Int],
-  next: [Bid],
-  last: [Bid],
-  best: Bid,
-  worst: Bid,
+  next: [Bid?],
+  last: [Bid?],
 ) {
   require bids_fall(curves, run), is_trading(curves, quotas, run, guess, held, next, last)
-  require every other in next { not beats(other, best) }
-  require every other in last { not beats(worst, other) }
-  require not beats(best, worst)
+  require every offered in next {
+    every won in last { not is_above(offered, won) }
+  }
+
   claim is_settled(curves, quotas, run, held)
 }
