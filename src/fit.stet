@@ -4,8 +4,10 @@
 // one for market days. The variance on each is that kind of day's level of sales times a dispersion
 // that the two share, so a few market days can borrow their spread from many ordinary ones.
 //
-// One odd day can make a spread far too wide. So if a fit ends with one above its limit, that
-// spread is held at the limit, and the rounds go on for that kind of day's mean alone.
+// A fit has up to two stages, each of which runs rounds until nothing moves. In the first, both
+// means and the dispersion move. But one odd day can make a spread far too wide. So if that stage
+// ends with a spread above its limit, there's a refit: the spread is held at the limit, and only
+// that kind of day's mean moves.
 import masks
 import parallel
 import ./bell { Row, lanes }
@@ -76,8 +78,8 @@ inline fn has_lane(mask: u16, lane: masks.Lane16) -> Bool { mask & (u16(1) << la
 type SelloutRow { copies: Row = zeros, days: Row = zeros }
 
 // The `Sales` of the agents in the lanes, turned so that each number is a row. `sizes` counts each
-// lane's sellouts, and `depth` is the most of those. `held` has a bit for each lane whose spread is
-// being held at its limit.
+// lane's sellouts, and `depth` is the most of those. `at_limit` has a bit for each lane whose
+// spread is held at its limit, for a refit.
 type SalesRows {
   exact_days: Row = zeros,
   exact_mean: Row = zeros,
@@ -85,7 +87,7 @@ type SalesRows {
   days: Row = zeros,
   level: Row = ones,
   limit: Row = [least_limit; lanes],
-  held: u16 = 0,
+  at_limit: u16 = 0,
   sizes: [Size; lanes] = [0; lanes],
   depth: Size = 0,
   sellouts: List<SelloutRow> = [],
@@ -105,7 +107,7 @@ spec fn has_sellouts(rows: [SelloutRow], lane: Int, sellouts: [Sellout]) -> Bool
 }
 
 // Whether the lane has these sales, and nothing of another agent's.
-spec fn SalesRows.holds(self, lane: Int, sales: Sales) -> Bool {
+spec fn SalesRows.has_sales(self, lane: Int, sales: Sales) -> Bool {
   require 0 <= lane < lanes
 
   @sizes[lane] == sales.sellouts.size
@@ -154,7 +156,7 @@ spec fn keeps_sellouts(rows: [SelloutRow], was: [SelloutRow], lane: Int) -> Bool
 fn SalesRows.load(edit self, lane: Int, sales: Sales) {
   require 0 <= lane < lanes
   proved require every at in @sizes[lane]..@sellouts.size { @sellouts[at].days[lane] == 0.0 }
-  claim @holds(lane, sales)
+  claim @has_sales(lane, sales)
   claim every other in 0..lanes {
     other == lane or (@keeps(old self, other) and @sizes[other] <= @depth)
   }
@@ -175,7 +177,7 @@ fn SalesRows.load(edit self, lane: Int, sales: Sales) {
   @days[lane] = @exact_days[lane] + F64(sales.sellout_days())
   @level[lane] = max(max(@exact_mean[lane], largest), 1.0)
   @limit[lane] = spread_limit(sales)
-  @held &= ~(u16(1) << lane)
+  @at_limit &= ~(u16(1) << lane)
   @sellouts.grow_to(max(@sellouts.size, sales.sellouts.size), SelloutRow {})
   for at, sellout in sales.sellouts {
     invariant every other in 0..lanes {
@@ -216,11 +218,16 @@ fn SalesRows.load(edit self, lane: Int, sales: Sales) {
   @depth = @sizes.max() else 0
 }
 
+// The lane's spread, if it had no limit.
+inline fn SalesRows.free_spread(self, lane: Int, dispersion: F64) -> F64 {
+  (dispersion * @level[lane]).sqrt()
+}
+
 // Finds how many spreads each sellout is above the mean, and returns the spread.
 inline fn SalesRows.standardize(self, mean: Row, dispersion: Row, edit z: [Row]) -> Row {
   var spread = zeros, per_spread = zeros
   for k in 0..lanes {
-    spread[k] = if has_lane(@held, k) { @limit[k] } else { (dispersion[k] * @level[k]).sqrt() }
+    spread[k] = if has_lane(@at_limit, k) { @limit[k] } else { @free_spread(k, dispersion[k]) }
     per_spread[k] = 1.0 / spread[k]
   }
 
@@ -233,7 +240,7 @@ inline fn SalesRows.standardize(self, mean: Row, dispersion: Row, edit z: [Row])
 
 // The lanes in which this dispersion gives a spread above the limit.
 inline fn SalesRows.too_wide(self, dispersion: Row) -> u16 {
-  masks.bitmask_x16(k => (@days[k] > 0.0) & ((dispersion[k] * @level[k]).sqrt() > @limit[k]))
+  masks.bitmask_x16(k => (@days[k] > 0.0) & (@free_spread(k, dispersion[k]) > @limit[k]))
 }
 
 // What one round finds for one kind of day: how far the mean moves, and the days' squared distances
@@ -265,8 +272,8 @@ inline fn SalesRows.update(self, mean: Row, spread: Row, z: [Row], readers: [Row
 
 // The fits that are under way. A lane's answer doesn't depend on its neighbors, or on when it
 // began. `busy` has a bit for each lane that has an agent, and `unsettled` for each that has run
-// out of rounds. `z` and `readers` are scratch space, with a row for each row of ordinary sellouts
-// and then of market ones.
+// out of rounds in either stage. `z` and `readers` are scratch space, with a row for each row of
+// ordinary sellouts and then of market ones.
 type Lanes {
   ordinary: SalesRows = SalesRows {},
   market: SalesRows = SalesRows {},
@@ -281,7 +288,8 @@ type Lanes {
   sources: ProofOnly<List<History>> = proof_only(range_list(0, lanes).map(_ => History {})),
 }
   claim @sources.size == lanes and every lane in 0..lanes {
-    @ordinary.holds(lane, @sources[lane].ordinary) and @market.holds(lane, @sources[lane].market)
+    @ordinary.has_sales(lane, @sources[lane].ordinary)
+      and @market.has_sales(lane, @sources[lane].market)
   }
 
 // The lane's means and its dispersion.
@@ -311,74 +319,97 @@ fn Lanes.load(edit self, lane: Int, past: History, rounds: Int) {
   @sources = proof_only(@sources.with_item_at(lane, past))
 }
 
-// Holds each spread in these lanes that's above its limit. Returns the lanes that had one, which
-// get their rounds again.
-inline fn Lanes.hold_wide_spreads(edit self, among: u16, rounds: Int) -> u16 {
-  @ordinary.held |= among & @ordinary.too_wide(@dispersion)
-  @market.held |= among & @market.too_wide(@dispersion)
-  again = among & (@ordinary.held | @market.held)
+// How much of the scratch space a round uses. The bell curve is worked out in pairs.
+inline fn Lanes.depth(self) -> Int { (@ordinary.depth + @market.depth).round_up(2) }
+
+// The lanes that are past their first stage.
+inline fn Lanes.refitting(self) -> u16 { @ordinary.at_limit | @market.at_limit }
+
+// Runs one round in every lane, and returns those whose fits it moved.
+inline fn Lanes.run_round(edit self) -> u16 {
+  (split, depth) = (@ordinary.depth, @depth())
+  ordinary_spread = @ordinary.standardize(@ordinary_mean, @dispersion, edit @z)
+  market_spread = @market.standardize(@market_mean, @dispersion, edit @z[split..])
+  bell.find_averages_above(@z[..depth], edit @readers[..depth])
+  var ordinary = @ordinary.update(@ordinary_mean, ordinary_spread, @z, @readers)
+  var market = @market.update(@market_mean, market_spread, @z[split..], @readers[split..])
+  var dispersion = zeros
   for k in 0..lanes {
-    if has_lane(again, k) { @rounds_left[k] = F64(rounds) }
+    days = @ordinary.days[k] + @market.days[k]
+    dispersion[k] = (ordinary.scatter[k] + market.scatter[k] + prior_days) / (days + prior_days)
   }
 
-  again
+  // A refit only moves the mean of a kind of day whose spread is at its limit.
+  refitting = @refitting()
+  for k in 0..lanes {
+    if has_lane(refitting, k) { dispersion[k] = @dispersion[k] }
+    if has_lane(refitting & ~@ordinary.at_limit, k) { ordinary.shift[k] = 0.0 }
+    if has_lane(refitting & ~@market.at_limit, k) { market.shift[k] = 0.0 }
+  }
+
+  moved = masks.bitmask_x16(k => {
+    (ordinary.shift[k].abs() > tolerance * ordinary_spread[k])
+      | (market.shift[k].abs() > tolerance * market_spread[k])
+      | ((dispersion[k] - @dispersion[k]).abs() > tolerance * @dispersion[k])
+  })
+
+  for k in 0..lanes {
+    @ordinary_mean[k] += ordinary.shift[k]
+    @market_mean[k] += market.shift[k]
+    @dispersion[k] = dispersion[k]
+    @rounds_left[k] -= 1.0
+  }
+
+  moved
 }
 
-// Runs rounds until a busy lane has settled or has none left. Returns masks of the lanes that are
-// done, and of those that have settled.
-simd fn Lanes.run(edit self, rounds: Int) -> (u16, u16) {
+// Runs rounds until some busy lanes have settled or run out of rounds, and returns those lanes.
+inline fn Lanes.finish_a_stage(edit self) -> u16 {
+  loop {
+    moved = @run_round()
+    out_of_rounds = masks.bitmask_x16(k => @rounds_left[k] <= 0.0)
+    finished = @busy & (~moved | out_of_rounds)
+    if finished != 0 {
+      @unsettled |= finished & moved
+      return finished
+    }
+  }
+}
+
+// Of these lanes, which have just finished their first stage, returns those that have a spread
+// above its limit. They begin a refit, with rounds of its own.
+inline fn Lanes.begin_refits(edit self, fitted: u16, rounds: Int) -> u16 {
+  @ordinary.at_limit |= fitted & @ordinary.too_wide(@dispersion)
+  @market.at_limit |= fitted & @market.too_wide(@dispersion)
+  begun = fitted & @refitting()
+  for k in 0..lanes {
+    if has_lane(begun, k) { @rounds_left[k] = F64(rounds) }
+  }
+
+  begun
+}
+
+// Runs until some busy lanes are done, and returns those. A lane is done after its refit, or after
+// its first stage if it needs none.
+simd fn Lanes.run(edit self, rounds: Int) -> u16 {
   claim @sources == old @sources and @busy == old @busy
 
-  (split, depth) = (@ordinary.depth, (@ordinary.depth + @market.depth).round_up(2))
-  @z.grow_to(depth, zeros)
-  @readers.grow_to(depth, zeros)
+  @z.grow_to(@depth(), zeros)
+  @readers.grow_to(@depth(), zeros)
   loop {
-    a_spread = @ordinary.standardize(@ordinary_mean, @dispersion, edit @z)
-    b_spread = @market.standardize(@market_mean, @dispersion, edit @z[split..])
-    bell.find_averages_above(@z[..depth], edit @readers[..depth])
-    var a = @ordinary.update(@ordinary_mean, a_spread, @z, @readers)
-    var b = @market.update(@market_mean, b_spread, @z[split..], @readers[split..])
-    var next = zeros
-    for k in 0..lanes {
-      days = @ordinary.days[k] + @market.days[k]
-      next[k] = (a.scatter[k] + b.scatter[k] + prior_days) / (days + prior_days)
-    }
-
-    // Once a spread is held, only its own mean moves.
-    held = @ordinary.held | @market.held
-    for k in 0..lanes {
-      if has_lane(held, k) { next[k] = @dispersion[k] }
-      if has_lane(held & ~@ordinary.held, k) { a.shift[k] = 0.0 }
-      if has_lane(held & ~@market.held, k) { b.shift[k] = 0.0 }
-    }
-
-    moved = masks.bitmask_x16(k => {
-      (a.shift[k].abs() > tolerance * a_spread[k])
-        | (b.shift[k].abs() > tolerance * b_spread[k])
-        | ((next[k] - @dispersion[k]).abs() > tolerance * @dispersion[k])
-    })
-
-    for k in 0..lanes {
-      @ordinary_mean[k] += a.shift[k]
-      @market_mean[k] += b.shift[k]
-      @dispersion[k] = next[k]
-      @rounds_left[k] -= 1.0
-    }
-
-    ended = @busy & (~moved | masks.bitmask_x16(k => @rounds_left[k] <= 0.0))
-    if ended == 0 { continue }
-    @unsettled |= ended & moved
-    done = ended & ~@hold_wide_spreads(ended & ~held, rounds)
-    if done != 0 { return (done, ~@unsettled) }
+    finished = @finish_a_stage()
+    (fitted, refitted) = (finished & ~@refitting(), finished & @refitting())
+    done = refitted | (fitted & ~@begin_refits(fitted, rounds))
+    if done != 0 { return done }
   }
 }
 
 fn SalesRows.curve(self, lane: Int, mean: F64, dispersion: F64) -> Curve? {
   if @days[lane] == 0.0 { return none }
-  Curve { mean, spread: min((dispersion * @level[lane]).sqrt(), @limit[lane]) }
+  Curve { mean, spread: min(@free_spread(lane, dispersion), @limit[lane]) }
 }
 
-fn Lanes.fit(self, lane: Int, is_settled: Bool) -> Fit {
+fn Lanes.fit(self, lane: Int) -> Fit {
   require 0 <= lane < lanes
   claim result.source == @sources[lane] and result.is_whole()
   claim if result.ordinary is some(curve) { identical(curve.mean, @ordinary_mean[lane]) }
@@ -387,7 +418,7 @@ fn Lanes.fit(self, lane: Int, is_settled: Bool) -> Fit {
   Fit {
     ordinary: @ordinary.curve(lane, @ordinary_mean[lane], @dispersion[lane]),
     market: @market.curve(lane, @market_mean[lane], @dispersion[lane]),
-    is_settled,
+    is_settled: not has_lane(@unsettled, lane),
     source: proof_only(@sources[lane]),
   }
 }
@@ -418,9 +449,9 @@ pub spec fn is_own<T: Plain>(
   }
 }
 
-// Whether the agent at this place in the queue is in a lane.
-spec fn is_held(busy: u16, holders: [Int; lanes], at: Int) -> Bool {
-  any lane in 0..lanes { has_bit(busy, lane) and holders[lane] == at }
+// Whether the agent at this place in the queue is in a lane. `occupants` has each lane's place.
+spec fn is_in_a_lane(busy: u16, occupants: [Int; lanes], at: Int) -> Bool {
+  any lane in 0..lanes { has_bit(busy, lane) and occupants[lane] == at }
 }
 
 // Fits the agents at these positions. As soon as one is done, the next takes its lane.
@@ -434,8 +465,8 @@ fn fit_queue<T: Plain>(
   require results.size == queue.size
   claim every at, agent in queue { is_own(results[at], histories, agent, summary) }
 
-  var state = Lanes {}, pasts = List.filled(lanes, History()), holders = [0; lanes]
-  var waiting = 0, free = u16.max_value(), settled = u16(0)
+  var state = Lanes {}, pasts = List.filled(lanes, History()), occupants = [0; lanes]
+  var waiting = 0, free = u16.max_value()
   loop {
     invariant 0 <= waiting <= queue.size and pasts.size == lanes
     invariant every lane in 0..lanes {
@@ -444,19 +475,19 @@ fn fit_queue<T: Plain>(
 
     invariant every lane in 0..lanes {
       if has_bit(state.busy, lane) {
-        0 <= holders[lane] < waiting
+        0 <= occupants[lane] < waiting
           and state.sources[lane] == pasts[lane]
-          and histories.has(queue[holders[lane]], pasts[lane])
+          and histories.has(queue[occupants[lane]], pasts[lane])
       }
     }
 
     invariant every at in 0..waiting {
-      is_held(state.busy, holders, at) or is_own(results[at], histories, queue[at], summary)
+      is_in_a_lane(state.busy, occupants, at) or is_own(results[at], histories, queue[at], summary)
     }
 
     if free == 0 {
       if state.busy == 0 { return }
-      (free, settled) = state.run(rounds)
+      free = state.run(rounds)
       continue
     }
 
@@ -464,14 +495,14 @@ fn fit_queue<T: Plain>(
     bit = u16(1) << lane
     free ^= bit
     if state.busy & bit != 0 {
-      fitted = state.fit(lane, settled & bit != 0)
-      results[holders[lane]] = summarize(pasts[lane], fitted, summary)
+      fitted = state.fit(lane)
+      results[occupants[lane]] = summarize(pasts[lane], fitted, summary)
     }
 
     if waiting < queue.size {
       histories.load(queue[waiting], edit pasts[lane])
       state.busy |= bit
-      holders[lane] = waiting
+      occupants[lane] = waiting
       waiting += 1
     } else {
       pasts[lane].clear()
