@@ -98,9 +98,9 @@ pub spec fn Demand.keeps_its_floors(self, past: History) -> Bool {
 }
 
 // Each kind of day has a spread within its own limit, unless it took the other kind's curve.
-pub spec fn Demand.keeps_its_limits(self, past: History) -> Bool {
-  ordinary = fit.is_within_limit(@ordinary.spread, past.ordinary)
-  market = fit.is_within_limit(@market.spread, past.market)
+pub spec fn Demand.has_no_wide_spread(self, past: History) -> Bool {
+  ordinary = fit.is_within_spread_limit(@ordinary.spread, past.ordinary)
+  market = fit.is_within_spread_limit(@market.spread, past.market)
   is_shared = identical(@ordinary, @market)
   (ordinary or (market and is_shared and not has_enough_ordinary_days(past)))
     and (market or (ordinary and is_shared and past.market.exact_days == 0))
@@ -129,10 +129,10 @@ fn needs_market_floor(ordinary: Sales) -> Bool {
 }
 
 fn own_demand(past: History, fitted: Fit) -> Demand {
-  claim if fitted.is_whole() and fitted.source == past {
+  claim if fitted.is_whole() and fitted.has_no_wide_spread() and fitted.source == past {
     result.covers(past)
       and (result.basis is :no_history) == is_blank(past)
-      and (is_blank(past) or result.keeps_its_limits(past))
+      and (is_blank(past) or result.has_no_wide_spread(past))
   }
 
   claim result.keeps_its_floors(past)
@@ -200,7 +200,7 @@ pub fn estimate(network: Network, histories: Histories) -> List<Demand> {
   claim if succeeds {
     every agent, demand in result {
       every past: History {
-        if histories.has(agent, past) { is_blank(past) or demand.keeps_its_limits(past) }
+        if histories.has(agent, past) { is_blank(past) or demand.has_no_wide_spread(past) }
       }
     }
   }
@@ -212,7 +212,7 @@ pub fn estimate(network: Network, histories: Histories) -> List<Demand> {
       if histories.has(agent, past) {
         demand.covers(past)
           and demand.keeps_its_floors(past)
-          and (is_blank(past) or demand.keeps_its_limits(past))
+          and (is_blank(past) or demand.has_no_wide_spread(past))
           and (demand.basis is :no_history) == is_blank(past)
       }
     }

@@ -40,21 +40,19 @@ pub data Fit {
   source: ProofOnly<History> = proof_only(History {}),
 }
 
-// Whether it has a curve, within the limit, for just the kinds of day that its history has.
+// Whether it has a curve for just the kinds of day that its history has.
 pub spec fn Fit.is_whole(self) -> Bool {
-  is_curve_for(@ordinary, @source.ordinary) and is_curve_for(@market, @source.market)
+  (@ordinary is none) == @source.ordinary.is_empty()
+    and (@market is none) == @source.market.is_empty()
 }
 
-spec fn is_curve_for(curve: Curve?, sales: Sales) -> Bool {
-  if curve is some(found) {
-    not sales.is_empty() and is_within_limit(found.spread, sales)
-  } else {
-    sales.is_empty()
-  }
+pub spec fn Fit.has_no_wide_spread(self) -> Bool {
+  (if @ordinary is some(curve) { is_within_spread_limit(curve.spread, @source.ordinary) })
+    and if @market is some(curve) { is_within_spread_limit(curve.spread, @source.market) }
 }
 
 // Whether the spread is no more than a quarter of the average sale, or 5 copies if that's more.
-pub spec fn is_within_limit(spread: F64, sales: Sales) -> Bool {
+pub spec fn is_within_spread_limit(spread: F64, sales: Sales) -> Bool {
   sold = sales.exact_total + sales.sellouts.sum(sellout => sellout.copies * sellout.days)
   days = sales.exact_days + sales.sellouts.sum(sellout => sellout.days)
   0 < days <= Int.max_value()
@@ -63,7 +61,7 @@ pub spec fn is_within_limit(spread: F64, sales: Sales) -> Bool {
 }
 
 fn spread_limit(sales: Sales) -> F64 {
-  claim sales.is_empty() or is_within_limit(result, sales)
+  claim sales.is_empty() or is_within_spread_limit(result, sales)
 
   if sales.days() == 0 { return least_limit }
   max(F64(sales.copies_sold()) / F64(sales.days()) / 4.0, least_limit)
@@ -114,7 +112,7 @@ spec fn SalesRows.has_sales(self, lane: Int, sales: Sales) -> Bool {
     and @sizes[lane] <= @depth
     and has_sellouts(@sellouts, lane, sales.sellouts)
     and (@days[lane] == 0.0) == sales.is_empty()
-    and (sales.is_empty() or is_within_limit(@limit[lane], sales))
+    and (sales.is_empty() or is_within_spread_limit(@limit[lane], sales))
     and (sales.exact_days == 0
       or (@exact_days[lane] == F64(sales.exact_days)
         and identical(@exact_mean[lane], F64(sales.exact_total) / F64(sales.exact_days))))
@@ -411,7 +409,7 @@ fn SalesRows.curve(self, lane: Int, mean: F64, dispersion: F64) -> Curve? {
 
 fn Lanes.fit(self, lane: Int) -> Fit {
   require 0 <= lane < lanes
-  claim result.source == @sources[lane] and result.is_whole()
+  claim result.source == @sources[lane] and result.is_whole() and result.has_no_wide_spread()
   claim if result.ordinary is some(curve) { identical(curve.mean, @ordinary_mean[lane]) }
   claim if result.market is some(curve) { identical(curve.mean, @market_mean[lane]) }
 
@@ -444,6 +442,7 @@ pub spec fn is_own<T: Plain>(
   any fitted: Fit {
     histories.has(agent, fitted.source)
       and fitted.is_whole()
+      and fitted.has_no_wide_spread()
       and summarize(fitted.source, fitted, summary) returns _
       and identical(item, summarize(fitted.source, fitted, summary))
   }
