@@ -71,8 +71,7 @@ fn no_lower_than_sales(curve: Curve?, sales: Sales) -> Curve? {
 
 // Whether the demand is at least the average sale, in which a sellout counts as all its copies.
 pub spec fn covers(curve: Curve, sales: Sales) -> Bool {
-  sold = sales.exact_total + sales.sellouts.sum(sellout => sellout.copies * sellout.days)
-  days = sales.exact_days + sales.sellouts.sum(sellout => sellout.days)
+  (sold, days) = (sales.total_sold(), sales.total_days())
   days <= Int.max_value()
     and Int.min_value() <= sold <= Int.max_value()
     and days >= 0

@@ -53,8 +53,7 @@ pub spec fn Fit.has_no_wide_spread(self) -> Bool {
 
 // Whether the spread is no more than a quarter of the average sale, or 5 copies if that's more.
 pub spec fn is_within_spread_limit(spread: F64, sales: Sales) -> Bool {
-  sold = sales.exact_total + sales.sellouts.sum(sellout => sellout.copies * sellout.days)
-  days = sales.exact_days + sales.sellouts.sum(sellout => sellout.days)
+  (sold, days) = (sales.total_sold(), sales.total_days())
   0 < days <= Int.max_value()
     and Int.min_value() <= sold <= Int.max_value()
     and not (spread > 5.0 and spread > F64(sold) / F64(days) / 4.0)

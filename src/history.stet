@@ -89,6 +89,14 @@ pub fn Sales.copies_sold(self) -> Int {
   @exact_total + @sellouts.sum(sellout => sellout.copies * sellout.days)
 }
 
+// `days` and `copies_sold`, for claims. They're written out again so that one slip can't change
+// both the code and what's claimed of it.
+pub spec fn Sales.total_days(self) -> Int { @exact_days + @sellouts.sum(sellout => sellout.days) }
+
+pub spec fn Sales.total_sold(self) -> Int {
+  @exact_total + @sellouts.sum(sellout => sellout.copies * sellout.days)
+}
+
 pub inline fn Sales.add_sellouts(edit self, copies: Copies, days: Int) {
   require days > 0
   claim every figure: Figure {
@@ -134,9 +142,8 @@ const busy_average = 20
 // The days on which every copy came back are shut days, if there are fewer of them than of the
 // other days, and those average at least 20 copies.
 spec fn Sales.shut_days(self) -> Int {
-  others = @exact_days - @unsold_days + @sellouts.sum(sellout => sellout.days)
-  sold = @exact_total + @sellouts.sum(sellout => sellout.copies * sellout.days)
-  if @unsold_days < others and sold >= 20 * others { @unsold_days } else { 0 }
+  others = @total_days() - @unsold_days
+  if @unsold_days < others and @total_sold() >= 20 * others { @unsold_days } else { 0 }
 }
 
 // Whether these are all of the days in the books but the shut ones.
