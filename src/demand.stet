@@ -1,4 +1,6 @@
 // Gives every agent a demand for both kinds of day, even where its own books have gaps.
+part proofs/demand
+
 import ./fit { Curve, Fit }
 import ./histories { Histories }
 import ./history { DayKind, History, Sales }
@@ -116,7 +118,7 @@ fn record_of(past: History) -> Record {
   }
 }
 
-// `estimate` replaces `unknown` with a typical demand.
+// `add_stand_ins` replaces `unknown` with a typical demand.
 const no_curve = Curve { mean: 0.0, spread: 1.0 }
 const unknown = Demand { ordinary: no_curve, market: no_curve, basis: :no_history }
 
@@ -162,69 +164,48 @@ fn typical(demands: [Demand], agents: [u32]) -> Demand? {
   Demand { ordinary: middle.ordinary, market: middle.market, basis: :no_history }
 }
 
-// Returns a demand for each agent. One that has no history, because it's new or the van never
-// reached it, is taken to be typical of its district, or failing that, of all districts.
-pub fn estimate(network: Network, histories: Histories) -> List<Demand> {
-  require histories.count() == network.agents.size
-  claim if succeeds { result.size == network.agents.size }
+// What's promised of every agent's demand:
+// - It's never below the agent's own average sales.
+// - Only an agent with no days gets a stand-in.
+// - Selling out on market days, or on a few ordinary ones, never puts that kind below the other.
+// - No fitted spread is above its limit.
+spec fn Demand.suits(self, past: History) -> Bool {
+  @covers(past)
+    and (@basis is :no_history) == is_blank(past)
+    and (is_blank(past) or @keeps_its_floors(past))
+    and (is_blank(past) or @has_no_wide_spread(past))
+}
 
-  // An agent that has a history gets the demand that was fitted to it, and no other agent's.
-  claim if succeeds {
-    every agent, demand in result {
-      demand.basis is :no_history or fit.is_own(demand, histories, agent, own_demand)
-    }
+spec fn Demand.suits_agent(self, histories: Histories, agent: Int) -> Bool {
+  every past: History {
+    if histories.has(agent, past) { @suits(past) }
+  }
+}
+
+// Returns each agent's own demand, which is `unknown` if it has no history.
+fn fit_each(histories: Histories) -> List<Demand> {
+  claim result.size == histories.count()
+  claim every agent, demand in result { fit.is_own(demand, histories, agent, own_demand) }
+  claim every agent, demand in result { demand.suits_agent(histories, agent) } by {
+    own_demand_suits(demand, histories, agent)
   }
 
-  // No agent's demand is below its own average sales, and only one with no days gets a stand-in.
-  claim if succeeds {
-    every agent, demand in result {
-      every past: History {
-        if histories.has(agent, past) {
-          demand.covers(past) and (demand.basis is :no_history) == is_blank(past)
-        }
-      }
-    }
-  }
+  fit.fit_all(histories, unknown, own_demand)
+}
 
-  // Selling out on market days, or on a few ordinary ones, never puts that kind below the other.
-  claim if succeeds {
-    every agent, demand in result {
-      every past: History {
-        if histories.has(agent, past) { is_blank(past) or demand.keeps_its_floors(past) }
-      }
-    }
+spec fn differ_only_in_stand_ins(now: [Demand], was: [Demand]) -> Bool {
+  now.size == was.size and every agent, demand in now {
+    identical(demand, was[agent])
+      or (demand.basis is :no_history and was[agent].basis is :no_history)
   }
+}
 
-  // No fitted spread is above its limit.
-  claim if succeeds {
-    every agent, demand in result {
-      every past: History {
-        if histories.has(agent, past) { is_blank(past) or demand.has_no_wide_spread(past) }
-      }
-    }
-  }
+// An agent that has no history, because it's new or the van never reached it, is taken to be
+// typical of its district, or failing that, of all districts.
+fn add_stand_ins(network: Network, edit demands: [Demand]) {
+  claim differ_only_in_stand_ins(demands, old demands)
 
-  var demands = fit.fit_all(histories, unknown, own_demand)
-  spec fitted = demands
-  prove every agent, demand in fitted {
-    every past: History {
-      if histories.has(agent, past) {
-        demand.covers(past)
-          and demand.keeps_its_floors(past)
-          and (is_blank(past) or demand.has_no_wide_spread(past))
-          and (demand.basis is :no_history) == is_blank(past)
-      }
-    }
-  } by {
-    unfold fit.is_own(demand, histories, agent, own_demand)
-    prove every other: History {
-      if histories.has(agent, other) { other == past }
-    } by {
-      histories.has_only_one(agent, other, past)
-    }
-  }
-
-  if demands.all(demand => demand.basis is not :no_history) { return demands }
+  if demands.all(demand => demand.basis is not :no_history) { return }
 
   var known = List<u32>(), by_district = List.filled(network.districts.size, List<u32>())
   for at, agent in network.agents {
@@ -236,11 +217,7 @@ pub fn estimate(network: Network, histories: Histories) -> List<Demand> {
   // A stand-in is only worked out if it's needed.
   var overall: Demand? = none, stand_ins = List<Demand?>.filled(by_district.size, none)
   for at, agent in network.agents {
-    invariant demands.size == fitted.size and every k, demand in demands {
-      identical(demand, fitted[k])
-        or (demand.basis is :no_history and fitted[k].basis is :no_history)
-    }
-
+    invariant differ_only_in_stand_ins(demands, old demands)
     invariant overall is none or overall?.basis == :no_history
     invariant every stand_in in stand_ins { stand_in is none or stand_in?.basis == :no_history }
 
@@ -250,6 +227,24 @@ pub fn estimate(network: Network, histories: Histories) -> List<Demand> {
     if local is none and overall is none { overall = typical(demands, known) }
     demands[at] = (local else overall) else fail NoHistory {}
   }
+}
 
+// Returns a demand for each agent.
+pub fn estimate(network: Network, histories: Histories) -> List<Demand> {
+  require histories.count() == network.agents.size
+  claim if succeeds { result.size == network.agents.size }
+  claim if succeeds {
+    every agent, demand in result { demand.suits_agent(histories, agent) }
+  }
+
+  // An agent that has a history gets the demand that was fitted to it, and no other agent's.
+  claim if succeeds {
+    every agent, demand in result {
+      demand.basis is :no_history or fit.is_own(demand, histories, agent, own_demand)
+    }
+  }
+
+  var demands = fit_each(histories)
+  add_stand_ins(network, edit demands)
   demands
 }
