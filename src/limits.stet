@@ -2,6 +2,7 @@
 part proofs/limits
 
 import time { Date }
+import ./groups { GroupColumn }
 import ./history { Copies }
 import ./network { Network }
 import ./sheet { Sheet }
@@ -69,8 +70,8 @@ pub fn read_limits(text: Str, network: Network, date: Date) -> List<Limit> {
 // Returns the copies that each of the network's vans can carry, or none for one that isn't listed.
 pub fn read_capacities(text: Str, network: Network) -> List<Copies?> {
   var rows = Sheet(text), capacities = List<Copies?>.filled(network.vans.size, none)
-  (van_column, capacity_column) = (rows.column("van"), rows.column("capacity"))
-  while rows.next([van_column]) {
+  (van_column, capacity_column) = (GroupColumn(edit rows, "van"), rows.column("capacity"))
+  while rows.next() {
     van = network.van_in(rows, van_column)
     if capacities[van] is not none {
       fail rows.mistake("van \"{network.vans[van]}\" is listed twice")

@@ -1,6 +1,7 @@
 // The agents, the vans that serve them, and their districts' market days.
 import time { Date }
 import unicode
+import ./groups { GroupColumn, Groups, key_of }
 import ./history { DayKind }
 import ./labels { Index, Labels }
 import ./sheet { Mistake, Sheet }
@@ -43,56 +44,13 @@ fn parse_weekday(word: Str) -> Weekday? {
   Weekday.all.first_where(day => day.hindi.words().has(word) or day.name.equals_no_case_ascii(word))
 }
 
-// A letter with a nukta, such as ज़, can be typed as one character or as two. Both are one name.
-fn name_in(rows: Sheet, column: Int) -> Text { unicode.nfc(rows.cell(column)) }
-
-// Two names of a district or a van are the same if their keys are.
-// An invisible character may have kept a space from being trimmed, or a letter from its nukta.
-fn key_of(name: Str) -> Text {
-  if name.is_ascii() { return name.lower_ascii() }
-  unicode.nfc(unicode.trim(sheet.without_invisibles(name))).lower_ascii()
-}
-
-// `what` is "district" or "van".
-fn required_name(rows: Sheet, column: Int, what: Str) -> Text {
-  name = name_in(rows, column)
-  if key_of(name).is_empty() { fail rows.mistake("the {what} is blank") }
-  name
-}
-
-// The districts or the vans. `names` has the first spelling of each of the `keys`. Working out a
-// name is slow, so `positions` has the answer for each of the `spellings` that have been seen.
-type Roll {
-  names: List<Text> = [],
-  keys: Index = Index(),
-  spellings: Index = Index(),
-  positions: List<u32> = [],
-}
-
-// Returns the name's position, which is the next one if it's new.
-fn Roll.add(edit self, name: Str) -> u32 {
-  at = @keys.add(key_of(name))
-  if at == @names.size { @names.push(name) }
-  u32(at)
-}
-
-fn Roll.position_of(edit self, rows: Sheet, column: Int, what: Str) -> u32 {
-  spelling = @spellings.add(rows.cell(column))
-  if spelling == @positions.size { @positions.push(@add(required_name(rows, column, what))) }
-
-  @positions[spelling]
-}
-
-// Adds the other's names, and returns their positions here.
-fn Roll.join(edit self, other: Roll) -> List<u32> { other.names.map(name => @add(name)) }
-
 // The agents in some consecutive rows of agents.csv.
 pub type Roster {
   agents: List<Agent> = [],
   ids: Labels = Labels(),
   names: Labels = Labels(),
-  districts: Roll = Roll {},
-  vans: Roll = Roll {},
+  districts: Groups = Groups(),
+  vans: Groups = Groups(),
 }
 
 // `bytes` is about the size of the rows that it will be given.
@@ -106,16 +64,18 @@ pub fn Roster.new(bytes: Size) -> Roster {
 pub fn Roster.add_rows(edit self, text: Str, is_new: fn(Str) -> Bool) {
   var rows = Sheet(text)
   (id_column, name_column) = (rows.column("agent"), rows.column("name"))
-  (district_column, van_column) = (rows.column("district"), rows.column("van"))
-  while rows.next([district_column, van_column]) {
-    id = name_in(rows, id_column)
+  district_column = GroupColumn(edit rows, "district")
+  van_column = GroupColumn(edit rows, "van")
+  while rows.next() {
+    // A letter with a nukta, such as ज़, can be typed as one character or as two. Both are one id.
+    id = unicode.nfc(rows.cell(id_column))
     if id.is_empty() { fail rows.mistake("the agent is blank") }
     if not is_new(id) { fail rows.mistake("agent \"{id}\" is listed twice") }
     @ids.push(id)
     @names.push(rows.cell(name_column))
     @agents.push(Agent {
-      district: @districts.position_of(rows, district_column, "district"),
-      van: @vans.position_of(rows, van_column, "van"),
+      district: @districts.add_from(rows, district_column),
+      van: @vans.add_from(rows, van_column),
     })
   }
 }
@@ -126,7 +86,7 @@ pub fn Network.new(take rosters: List<Roster>) -> Network {
   if count == 0 { fail Mistake { line: none, message: "there are no agents" } }
 
   var agents = List<Agent>(), ids = Index(), names = List<Labels>()
-  var districts = Roll {}, vans = Roll {}
+  var districts = Groups(), vans = Groups()
   agents.reserve_exact(count)
   ids.reserve(count)
   for roster in take rosters {
@@ -167,9 +127,9 @@ pub fn read_agents(text: Str) -> Network {
 // Each row gives a district a weekly market, or a fair on one date.
 pub fn Network.read_markets(edit self, text: Str) {
   var rows = Sheet(text), districts = copy @districts
-  (district_column, day_column) = (rows.column("district"), rows.column("day"))
-  while rows.next([district_column]) {
-    name = required_name(rows, district_column, "district")
+  (district_column, day_column) = (GroupColumn(edit rows, "district"), rows.column("day"))
+  while rows.next() {
+    name = district_column.name_in(rows)
     at = @district_keys.find(key_of(name))
       else fail rows.mistake("no agent is in district \"{name}\"")
 
@@ -210,8 +170,8 @@ pub fn Network.agent_in(self, rows: Sheet, column: Int) -> Int {
 }
 
 // The van that a cell names.
-pub fn Network.van_in(self, rows: Sheet, column: Int) -> Int {
-  name = required_name(rows, column, "van")
+pub fn Network.van_in(self, rows: Sheet, column: GroupColumn) -> Int {
+  name = column.name_in(rows)
   @van_keys.find(key_of(name)) else fail rows.mistake("van \"{name}\" isn't in agents.csv")
 }
 

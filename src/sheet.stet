@@ -13,13 +13,20 @@ pub fn text_of(bytes: [u8]) -> Str {
 }
 
 // The library's `named_reader` would refuse a repeated heading, even of a column that isn't read.
-pub type Sheet { reader: csv.Reader, headings: List<Text> }
+pub type Sheet { reader: csv.Reader, columns: List<Column> }
+
+type Column { heading: Text, is_blank: fn(Str) -> Bool = has_only_spaces }
+
+fn has_only_spaces(cell: Str) -> Bool { cell.is_blank() }
 
 const wrong_width = "a row has a different number of cells than the header"
 
 // To CSV, a ditto mark opens a quoted cell, which takes in every row up to the next quote.
 fn is_opened_by_ditto(cell: Str) -> Bool {
-  if cell.get(0) is none | some('-'..='~') { return false }  // That's most cells, and is quick.
+  // Such a cell begins with what followed the mark: a space, a comma or the end of the line. In
+  // ASCII those all come before '-', and any other space begins with a byte above '~'. So most
+  // cells can be passed by their first byte, which is quick.
+  if cell.get(0) is none | some('-'..='~') { return false }
   (first_line, some(_)) = cell.cut('\n') else return false
   unicode.trim(first_line.cut(',').0).is_empty()
 }
@@ -46,50 +53,41 @@ fn read_row(edit reader: csv.Reader) -> Bool {
 
 pub fn Sheet.new(text: Str) -> Sheet {
   var reader = csv.reader(text, ',')
-  if not read_row(edit reader) { return Sheet { reader, headings: [] } }
-  headings = reader.row.map(heading => unicode.trim(heading).lower_ascii())
-  reader.max_cells = headings.size  // A line of commas would take far more memory than its size.
-  Sheet { reader, headings }
+  if not read_row(edit reader) { return Sheet { reader, columns: [] } }
+  columns = reader.row.map(heading => Column { heading: unicode.trim(heading).lower_ascii() })
+  reader.max_cells = columns.size  // A line of commas would take far more memory than its size.
+  Sheet { reader, columns }
 }
 
 pub fn Sheet.column(self, name: Str) -> Int {
-  if @headings.count(heading => heading == name) > 1 {
+  if @columns.count(column => column.heading == name) > 1 {
     fail @mistake("two columns are named \"{name}\"")
   }
 
-  @headings.find_where(heading => heading == name)
+  @columns.find_where(column => column.heading == name)
     else fail Mistake { line: none, message: "there's no column named \"{name}\"" }
 }
 
-pub fn Sheet.width(self) -> Int { @headings.size }
+pub fn Sheet.width(self) -> Int { @columns.size }
 
-// A district or a van is read as if these characters weren't there.
-pub fn without_invisibles(name: Str) -> Text {
-  var visible = ""
-  for c in name.chars {
-    if c is not '\u{ad}' | '\u{200b}'..='\u{200f}' | '\u{2060}' | '\u{feff}' {
-      visible.push_char(c)
-    }
-  }
-
-  visible
+// Changes which of a column's cells count as blank, in deciding whether a row is empty.
+pub fn Sheet.set_blank_test(edit self, column: Int, take is_blank: fn(Str) -> Bool) {
+  @columns[column].is_blank = is_blank
 }
 
-fn Sheet.is_row_empty(self, name_columns: [Int]) -> Bool {
+fn Sheet.is_row_empty(self) -> Bool {
   for column, cell in @reader.row {
-    if cell.is_blank() { continue }
-    if not (name_columns.has(column) and without_invisibles(cell).is_blank()) { return false }
+    if not @columns[column].is_blank(cell) { return false }
   }
 
   true
 }
 
-// Moves to the next row that isn't empty, and returns false at the end. `name_columns` are those
-// that have a district or a van.
-pub fn Sheet.next(edit self, name_columns: [Int] = []) -> Bool {
+// Moves to the next row that isn't empty, and returns false at the end.
+pub fn Sheet.next(edit self) -> Bool {
   while read_row(edit @reader) {
     if @reader.row.size != @width() { fail @mistake(wrong_width) }
-    if not @is_row_empty(name_columns) { return true }
+    if not @is_row_empty() { return true }
   }
 
   false
