@@ -28,6 +28,13 @@ pub fn cell_of(readers: Readers) -> u16? {
   }
 }
 
+// The cell for a sellout of this many copies, on this kind of day.
+pub spec fn for_sellout(copies: Int, kind: DayKind) -> u16 {
+  require 0 < copies <= max_sold
+
+  u16(4 * copies + Int(kind))
+}
+
 pub inline fn is_sellout(cell: u16) -> Bool {
   (cell & exact_bit == 0) & (cell >= first_filled) & (cell < unknown)
 }

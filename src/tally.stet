@@ -94,7 +94,8 @@ spec fn Overflow.days_of(self, lane: Int, sellout: u16) -> Int {
 
 // `shelves` has each lane's first shelf, which is all that most need.
 pub type Tally {
-  exact: [ExactDays; 2] = [ExactDays {}; 2],
+  ordinary: ExactDays = ExactDays {},
+  market: ExactDays = ExactDays {},
   shelves: [Shelf; width] = [Shelf {}; width],
   overflow: Overflow = Overflow {},
 }
@@ -109,14 +110,14 @@ spec fn Tally.days_of(self, lane: Int, sellout: u16) -> Int {
 pub spec fn Tally.figure(self, lane: Int, kind: DayKind, figure: Figure) -> Int {
   require 0 <= lane < width
 
-  exact = @exact[Int(kind)]
+  exact = if kind is :market { @market } else { @ordinary }
   match figure {
     :exact_days => exact.days[lane]
     :unsold_days => exact.unsold[lane]
     :exact_total => exact.total[lane]
     :exact_squares => exact.squares[lane]
     :sellouts_of(copies) => if 0 < copies <= cell.max_sold {
-      @days_of(lane, u16(4 * copies + Int(kind)))
+      @days_of(lane, cell.for_sellout(copies, kind))
     } else {
       0
     }
@@ -214,7 +215,7 @@ inline fn Overflow.after(self, number: Int) -> Int { @next.get(number) else 0 }
 // A running sum has its days above this bit, and the copies that they sold below it.
 const days_shift = 24
 
-// The running sums of 16 lanes, for each kind of day.
+// The running sums of 16 lanes, for each kind of day. Those for `kind` are at `Int(kind)`.
 type Sums {
   sales: [[u32; 16]; 2] = [[0; 16]; 2],
   squares: [[u32; 16]; 2] = [[0; 16]; 2],
@@ -258,11 +259,11 @@ inline fn Sums.add(edit self, cells: [u16]) {
 
     flags = u32(cells[k]) & (exact_bit | market_bit)
     sold = u32(cells[k]) >> sold_shift
-    for kind in 0..2 {
-      is_counted = flags == exact_bit + u32(kind)
-      @sales[kind][k] += if is_counted { sold | 1 << days_shift } else { 0 }
-      @squares[kind][k] += if is_counted { sold * sold } else { 0 }
-      @unsold[kind][k] += if is_counted & (sold == 0) { 1 } else { 0 }
+    for kind in DayKind.all {
+      is_counted = flags == exact_bit + if kind is :market { market_bit } else { 0 }
+      @sales[Int(kind)][k] += if is_counted { sold | 1 << days_shift } else { 0 }
+      @squares[Int(kind)][k] += if is_counted { sold * sold } else { 0 }
+      @unsold[Int(kind)][k] += if is_counted & (sold == 0) { 1 } else { 0 }
     }
   }
 }
@@ -313,21 +314,16 @@ inline fn Tally.sums_of(self, pages: Pages, first: Size, quarter: Int) -> Sums {
   sums
 }
 
-// Adds to the 16 lanes from `first`.
-inline fn ExactDays.add(
-  edit self,
-  first: Int,
-  sales: [u32; 16],
-  squares: [u32; 16],
-  unsold: [u32; 16],
-) {
+// Adds the sums for this kind of day to the 16 lanes from `first`.
+inline fn ExactDays.add(edit self, first: Int, sums: Sums, kind: DayKind) {
   proved require 0 <= first <= width - 16
   claim every lane in 0..width {
     if first <= lane < first + 16 {
-      @days[lane] == (old @days)[lane] + (sales[lane - first] >> days_shift)
-        and @total[lane] == (old @total)[lane] + sales[lane - first] % (1 << days_shift)
-        and @squares[lane] == (old @squares)[lane] + squares[lane - first]
-        and @unsold[lane] == (old @unsold)[lane] + unsold[lane - first]
+      @days[lane] == (old @days)[lane] + (sums.sales[Int(kind)][lane - first] >> days_shift)
+        and @total[lane]
+          == (old @total)[lane] + sums.sales[Int(kind)][lane - first] % (1 << days_shift)
+        and @squares[lane] == (old @squares)[lane] + sums.squares[Int(kind)][lane - first]
+        and @unsold[lane] == (old @unsold)[lane] + sums.unsold[Int(kind)][lane - first]
     } else {
       @days[lane] == (old @days)[lane]
         and @total[lane] == (old @total)[lane]
@@ -336,10 +332,16 @@ inline fn ExactDays.add(
     }
   }
 
-  for k in 0..16 { @days[first + k] += u16(sales[k] >> days_shift) }
-  for k in 0..16 { @total[first + k] += sales[k] % (1 << days_shift) }
-  for k in 0..16 { @squares[first + k] += u64(squares[k]) }
-  for k in 0..16 { @unsold[first + k] += u16(unsold[k]) }
+  for k in 0..16 {
+    @days[first + k] += u16(sums.sales[Int(kind)][k] >> days_shift)
+  }
+
+  for k in 0..16 {
+    @total[first + k] += sums.sales[Int(kind)][k] % (1 << days_shift)
+  }
+
+  for k in 0..16 { @squares[first + k] += u64(sums.squares[Int(kind)][k]) }
+  for k in 0..16 { @unsold[first + k] += u16(sums.unsold[Int(kind)][k]) }
 }
 
 // Whether the lanes before `end` have gained the pages' days with returns, and the others nothing.
@@ -368,15 +370,14 @@ spec fn has_gained(
 }
 
 inline fn Tally.add_exact_days(edit self, pages: Pages, first: Size) {
-  claim has_gained(@exact[0], (old @exact)[0], :ordinary, pages, first, width)
-  claim has_gained(@exact[1], (old @exact)[1], :market, pages, first, width)
+  claim has_gained(@ordinary, old @ordinary, :ordinary, pages, first, width)
+  claim has_gained(@market, old @market, :market, pages, first, width)
   claim identical(@shelves, old @shelves) and identical(@overflow, old @overflow)
 
   for quarter in 0..width / 16 {
     sums = @sums_of(pages, first, quarter)
-    for kind in 0..2 {
-      @exact[kind].add(quarter * 16, sums.sales[kind], sums.squares[kind], sums.unsold[kind])
-    }
+    @ordinary.add(quarter * 16, sums, :ordinary)
+    @market.add(quarter * 16, sums, :market)
   }
 }
 
@@ -591,7 +592,7 @@ spec fn has_each_once(order: [u8; shelf_size], used: Int) -> Bool {
 // What the shelf adds to a history.
 spec fn Shelf.figure(self, kind: DayKind, figure: Figure) -> Int {
   if figure is :sellouts_of(copies) and 0 < copies <= cell.max_sold {
-    @days_of(u16(4 * copies + Int(kind)))
+    @days_of(cell.for_sellout(copies, kind))
   } else {
     0
   }
@@ -656,7 +657,7 @@ spec fn Overflow.figure_before(self, number: Int, lane: Int, kind: DayKind, figu
   require width <= number <= @lanes.size
 
   if figure is :sellouts_of(copies) and 0 < copies <= cell.max_sold {
-    @days_before(number, lane, u16(4 * copies + Int(kind)))
+    @days_before(number, lane, cell.for_sellout(copies, kind))
   } else {
     0
   }
@@ -704,8 +705,8 @@ pub fn Tally.add_to(self, lane: Int, edit past: History) {
     }
   }
 
-  @exact[0].add_to(lane, edit past.ordinary)
-  @exact[market_bit].add_to(lane, edit past.market)
+  @ordinary.add_to(lane, edit past.ordinary)
+  @market.add_to(lane, edit past.market)
   @shelves[lane].add_to(edit past)
   @overflow.add_to(lane, edit past)
 }

@@ -77,7 +77,7 @@ proof fn sellouts_on_pages(
 ) {
   claim pages.figure_before(end, agent, kind, :sellouts_of(copies))
     == if 0 < copies <= cell.max_sold {
-      pages.sellouts_before(end, agent, u16(4 * copies + Int(kind)))
+      pages.sellouts_before(end, agent, cell.for_sellout(copies, kind))
     } else {
       0
     }
@@ -193,7 +193,7 @@ proof fn found_so_far(
   require every k in 0..shelf_size { (shelf.cells[k] != 0) == (k < used) }
 
   spec sellout = if figure is :sellouts_of(copies) and 0 < copies <= cell.max_sold {
-    4 * copies + Int(kind)
+    cell.for_sellout(copies, kind)
   } else {
     0
   }
@@ -221,7 +221,7 @@ proof fn any_order_will_do(
 
   found_so_far(shelf, order, used, used, kind, figure)
   if figure is :sellouts_of(copies) and 0 < copies <= cell.max_sold {
-    sellout = u16(4 * copies + Int(kind))
+    sellout = cell.for_sellout(copies, kind)
     days_in_one_place(shelf, sellout, shelf_size)
   }
 }
