@@ -20,7 +20,7 @@ pub type Batch {
   pub readonly strays: List<List<Row>>,
   cells: List<u16>,
   stride: Size,
-  rows: Int = 0,
+  row_count: Int = 0,
   pub readonly network: ProofOnly<Network>,
 }
   claim @dates.size <= tally.most_pages_at_once and @dates.size * @stride <= @cells.size
@@ -122,12 +122,12 @@ pub fn Batch.clear(edit self) {
 
   @dates.clear()
   for edit strays in @strays { strays.clear() }
-  @rows = 0
+  @row_count = 0
 }
 
 // Tallying takes as long for an empty page as for a full one. So if the dates are mixed, a batch
 // goes on until it has enough rows to pay for that.
-pub fn Batch.is_worth_adding(self) -> Bool { @rows >= @stride }
+pub fn Batch.is_worth_adding(self) -> Bool { @row_count >= @stride }
 
 // Returns the date's page, which may be a new one, or none if they're all taken.
 pub fn Batch.page_for(edit self, date: Date, network: Network) -> Int? {
@@ -162,7 +162,7 @@ pub inline fn Batch.add_cell(edit self, page: Int, agent: Int, filled: u16) {
 
   claim @dates == old @dates and identical(@network, old @network)
 
-  @rows += 1
+  @row_count += 1
   edit place = @cells[page * @stride + agent]
   if place >= cell.first_filled { fail GaveUp {} }
   proof fills_cell(place, filled)
@@ -184,7 +184,7 @@ pub fn Batch.add_stray(edit self, agent: Int, date: Date, readers: Readers, netw
   claim @has_gained(old self, [Row { agent, date, kind: network.day_kind(agent, date), readers }])
   claim @dates == old @dates
 
-  @rows += 1
+  @row_count += 1
   kind = network.kind_of_day(agent, date)
   @strays[agent / stripe_size].push(Row { agent, date, kind, readers })
 }
@@ -229,7 +229,7 @@ pub inline fn Batch.add_run(
   claim @dates == old @dates
 
   count = decoded.place(line, date, keys, agent, edit @cells.chunk(page, @stride))
-  @rows += count
+  @row_count += count
   prove count == 0 or decoded.fits(line + count - 1, date, keys, agent + count - 1)
   prove every other in agent..min(agent + count, @network.agents.size) {
     (old self).cell(page, other) < cell.first_filled

@@ -4,7 +4,7 @@ import math { pi, tau }
 pub const lanes = 16
 
 // One number for each agent that's being fitted. In a `simd fn` it stays in vector registers.
-pub type Row = [F64; lanes]
+pub type Vector = [F64; lanes]
 
 const peak = 1.0 / tau.sqrt()
 
@@ -40,13 +40,16 @@ fn chebyshev_coefficient(degree: Int) -> F64 {
   total / F64(terms) * if degree == 0 { 1.0 } else { 2.0 }
 }
 
-// Each step of a series waits for the last, so it takes two rows to keep a processor busy.
+// Each step of a series waits for the last, so it takes two vectors to keep a processor busy.
 const pair_size = 2 * lanes
 type Pair = [F64; pair_size]
 
-inline fn pair_at(rows: [Row], at: Int) -> Pair {
+inline fn pair_at(vectors: [Vector], at: Int) -> Pair {
   var pair = [0.0; pair_size]
-  for k in 0..lanes { (pair[k], pair[lanes + k]) = (rows[at][k], rows[at + 1][k]) }
+  for k in 0..lanes {
+    (pair[k], pair[lanes + k]) = (vectors[at][k], vectors[at + 1][k])
+  }
+
   pair
 }
 
@@ -101,17 +104,17 @@ inline fn fraction(z: Pair, t: Pair) -> Fraction {
   Fraction { top, bottom }
 }
 
-inline fn Fraction.divide_into(self, edit rows: [Row], at: Int) {
-  for row in 0..2 {
+inline fn Fraction.divide_into(self, edit vectors: [Vector], at: Int) {
+  for vector in 0..2 {
     for k in 0..lanes {
-      rows[at + row][k] = @top[row * lanes + k] / @bottom[row * lanes + k]
+      vectors[at + vector][k] = @top[vector * lanes + k] / @bottom[vector * lanes + k]
     }
   }
 }
 
 // For each z, finds the average of the values that are above it: density(z) / chance_above(z).
 // Division is slow, so one pair's series is summed while the pairs on either side are divided.
-pub simd fn find_averages_above(z: [Row], edit averages: [Row]) {
+pub simd fn find_averages_above(z: [Vector], edit averages: [Vector]) {
   require z.size % 2 == 0, averages.size == z.size
 
   if z.is_empty() { return }

@@ -4,11 +4,13 @@ fn average_above(z: F64) -> F64 {
   averages[0][0]
 }
 
-test "each row gets its own average" {
-  z = List.filled_by(each(0, 2, 6), row => [F64(row) - 2.5; lanes])
+test "each vector gets its own average" {
+  z = List.filled_by(each(0, 2, 6), vector => [F64(vector) - 2.5; lanes])
   var averages = List.filled(z.size, [0.0; lanes])
   find_averages_above(z, edit averages)
-  for row in 0..z.size { expect averages[row] == [average_above(z[row][0]); lanes] }
+  for vector in 0..z.size {
+    expect averages[vector] == [average_above(z[vector][0]); lanes]
+  }
 }
 
 test "the series agrees with the library's erfc and exp" {

@@ -10,7 +10,7 @@
 // that kind of day's mean moves.
 import masks
 import parallel
-import ./bell { Row, lanes }
+import ./bell { Vector, lanes }
 import ./histories { Histories }
 import ./history { History, Sales, Sellout }
 
@@ -72,39 +72,39 @@ const ones = [1.0; lanes]
 inline fn has_lane(mask: u16, lane: masks.Lane16) -> Bool { mask & (u16(1) << lane) != 0 }
 
 // One size of sellout for each lane. A lane that has fewer sizes than the others has 0 days.
-type SelloutRow { copies: Row = zeros, days: Row = zeros }
+type SelloutVector { copies: Vector = zeros, days: Vector = zeros }
 
-// The `Sales` of the agents in the lanes, turned so that each number is a row. `sizes` counts each
-// lane's sellouts, and `depth` is the most of those. `at_limit` has a bit for each lane whose
+// The `Sales` of the agents in the lanes, turned so that each number is a vector. `sizes` counts
+// each lane's sellouts, and `depth` is the most of those. `at_limit` has a bit for each lane whose
 // spread is held at its limit, for a refit.
-type SalesRows {
-  exact_days: Row = zeros,
-  exact_mean: Row = zeros,
-  exact_scatter: Row = zeros,  // the sum of squared distances from exact_mean
-  days: Row = zeros,
-  level: Row = ones,
-  limit: Row = [least_limit; lanes],
+type SalesVectors {
+  exact_days: Vector = zeros,
+  exact_mean: Vector = zeros,
+  exact_scatter: Vector = zeros,  // the sum of squared distances from exact_mean
+  days: Vector = zeros,
+  level: Vector = ones,
+  limit: Vector = [least_limit; lanes],
   at_limit: u16 = 0,
   sizes: [Size; lanes] = [0; lanes],
   depth: Size = 0,
-  sellouts: List<SelloutRow> = [],
+  sellouts: List<SelloutVector> = [],
 }
 
 // Whether the lane has these sellouts and no others, and a round would reach them all.
-spec fn has_sellouts(rows: [SelloutRow], lane: Int, sellouts: [Sellout]) -> Bool {
+spec fn has_sellouts(vectors: [SelloutVector], lane: Int, sellouts: [Sellout]) -> Bool {
   require 0 <= lane < lanes
 
-  sellouts.size <= rows.size and every at, row in rows {
+  sellouts.size <= vectors.size and every at, vector in vectors {
     if sellouts.get(at) is some(sellout) {
-      row.copies[lane] == F64(sellout.copies) and row.days[lane] == F64(sellout.days)
+      vector.copies[lane] == F64(sellout.copies) and vector.days[lane] == F64(sellout.days)
     } else {
-      row.days[lane] == 0.0
+      vector.days[lane] == 0.0
     }
   }
 }
 
 // Whether the lane has these sales, and nothing of another agent's.
-spec fn SalesRows.has_sales(self, lane: Int, sales: Sales) -> Bool {
+spec fn SalesVectors.has_sales(self, lane: Int, sales: Sales) -> Bool {
   require 0 <= lane < lanes
 
   @sizes[lane] == sales.sellouts.size
@@ -118,7 +118,7 @@ spec fn SalesRows.has_sales(self, lane: Int, sales: Sales) -> Bool {
 }
 
 // Whether a lane is just as it was.
-spec fn SalesRows.keeps(self, was: SalesRows, lane: Int) -> Bool {
+spec fn SalesVectors.keeps(self, was: SalesVectors, lane: Int) -> Bool {
   require 0 <= lane < lanes
 
   identical(
@@ -136,21 +136,21 @@ spec fn SalesRows.keeps(self, was: SalesRows, lane: Int) -> Bool {
     and keeps_sellouts(@sellouts, was.sellouts, lane)
 }
 
-spec fn keeps_sellouts(rows: [SelloutRow], was: [SelloutRow], lane: Int) -> Bool {
+spec fn keeps_sellouts(vectors: [SelloutVector], was: [SelloutVector], lane: Int) -> Bool {
   require 0 <= lane < lanes
 
-  was.size <= rows.size and every at, row in rows {
+  was.size <= vectors.size and every at, vector in vectors {
     if at < was.size {
-      identical(row.copies[lane], was[at].copies[lane])
-        and identical(row.days[lane], was[at].days[lane])
+      identical(vector.copies[lane], was[at].copies[lane])
+        and identical(vector.days[lane], was[at].days[lane])
     } else {
-      row.days[lane] == 0.0
+      vector.days[lane] == 0.0
     }
   }
 }
 
 // Replaces whatever was in the lane.
-fn SalesRows.load(edit self, lane: Int, sales: Sales) {
+fn SalesVectors.load(edit self, lane: Int, sales: Sales) {
   require 0 <= lane < lanes
   proved require every at in @sizes[lane]..@sellouts.size { @sellouts[at].days[lane] == 0.0 }
   claim @has_sales(lane, sales)
@@ -175,7 +175,7 @@ fn SalesRows.load(edit self, lane: Int, sales: Sales) {
   @level[lane] = max(max(@exact_mean[lane], largest), 1.0)
   @limit[lane] = spread_limit(sales)
   @at_limit &= ~(u16(1) << lane)
-  @sellouts.grow_to(max(@sellouts.size, sales.sellouts.size), SelloutRow {})
+  @sellouts.grow_to(max(@sellouts.size, sales.sellouts.size), SelloutVector {})
   for at, sellout in sales.sellouts {
     invariant every other in 0..lanes {
       other == lane or keeps_sellouts(@sellouts, old @sellouts, other)
@@ -216,12 +216,17 @@ fn SalesRows.load(edit self, lane: Int, sales: Sales) {
 }
 
 // The lane's spread, if it had no limit.
-inline fn SalesRows.free_spread(self, lane: Int, dispersion: F64) -> F64 {
+inline fn SalesVectors.free_spread(self, lane: Int, dispersion: F64) -> F64 {
   (dispersion * @level[lane]).sqrt()
 }
 
 // Finds how many spreads each sellout is above the mean, and returns the spread.
-inline fn SalesRows.standardize(self, mean: Row, dispersion: Row, edit z: [Row]) -> Row {
+inline fn SalesVectors.standardize(
+  self,
+  mean: Vector,
+  dispersion: Vector,
+  edit z: [Vector],
+) -> Vector {
   var spread = zeros, per_spread = zeros
   for k in 0..lanes {
     spread[k] = if has_lane(@at_limit, k) { @limit[k] } else { @free_spread(k, dispersion[k]) }
@@ -236,16 +241,22 @@ inline fn SalesRows.standardize(self, mean: Row, dispersion: Row, edit z: [Row])
 }
 
 // The lanes in which this dispersion gives a spread above the limit.
-inline fn SalesRows.too_wide(self, dispersion: Row) -> u16 {
+inline fn SalesVectors.too_wide(self, dispersion: Vector) -> u16 {
   masks.bitmask_x16(k => (@days[k] > 0.0) & (@free_spread(k, dispersion[k]) > @limit[k]))
 }
 
 // What one round finds for one kind of day: how far the mean moves, and the days' squared distances
 // from the new mean in units of `level`.
-type Update { shift: Row, scatter: Row }
+type Update { shift: Vector, scatter: Vector }
 
 // `readers` has the estimate for each sellout, in spreads above the mean.
-inline fn SalesRows.update(self, mean: Row, spread: Row, z: [Row], readers: [Row]) -> Update {
+inline fn SalesVectors.update(
+  self,
+  mean: Vector,
+  spread: Vector,
+  z: [Vector],
+  readers: [Vector],
+) -> Update {
   var sum = zeros, squares = zeros
   for at, sellout in @sellouts[..@depth] {
     for k in 0..lanes {
@@ -269,19 +280,19 @@ inline fn SalesRows.update(self, mean: Row, spread: Row, z: [Row], readers: [Row
 
 // The fits that are under way. A lane's answer doesn't depend on its neighbors, or on when it
 // began. `busy` has a bit for each lane that has an agent, and `unsettled` for each that has run
-// out of rounds in either stage. `z` and `readers` are scratch space, with a row for each row of
-// ordinary sellouts and then of market ones.
+// out of rounds in either stage. `z` and `readers` are scratch space, with a vector for each of the
+// ordinary `sellouts` and then of the market ones.
 type Lanes {
-  ordinary: SalesRows = SalesRows {},
-  market: SalesRows = SalesRows {},
-  ordinary_mean: Row = zeros,
-  market_mean: Row = zeros,
-  dispersion: Row = ones,
-  rounds_left: Row = zeros,
+  ordinary: SalesVectors = SalesVectors {},
+  market: SalesVectors = SalesVectors {},
+  ordinary_mean: Vector = zeros,
+  market_mean: Vector = zeros,
+  dispersion: Vector = ones,
+  rounds_left: Vector = zeros,
   busy: u16 = 0,
   unsettled: u16 = 0,
-  z: List<Row> = [],
-  readers: List<Row> = [],
+  z: List<Vector> = [],
+  readers: List<Vector> = [],
   sources: ProofOnly<List<History>> = proof_only(range_list(0, lanes).map(_ => History {})),
 }
   claim @sources.size == lanes and every lane in 0..lanes {
@@ -401,7 +412,7 @@ simd fn Lanes.run(edit self, rounds: Int) -> u16 {
   }
 }
 
-fn SalesRows.curve(self, lane: Int, mean: F64, dispersion: F64) -> Curve? {
+fn SalesVectors.curve(self, lane: Int, mean: F64, dispersion: F64) -> Curve? {
   if @days[lane] == 0.0 { return none }
   Curve { mean, spread: min(@free_spread(lane, dispersion), @limit[lane]) }
 }

@@ -8,50 +8,50 @@ type Columns { date: Int, agent: Int, delivered: Int, returned: Int, arrived: In
 
 // `arrived` is required even though it's mostly blank. If it were optional, a misspelled heading
 // would count every missed van against its agents.
-fn columns_of(rows: Sheet) -> Columns {
+fn columns_of(sheet: Sheet) -> Columns {
   Columns {
-    date: rows.column("date"),
-    agent: rows.column("agent"),
-    delivered: rows.column("delivered"),
-    returned: rows.column("returned"),
-    arrived: rows.column("arrived"),
+    date: sheet.column("date"),
+    agent: sheet.column("agent"),
+    delivered: sheet.column("delivered"),
+    returned: sheet.column("returned"),
+    arrived: sheet.column("arrived"),
   }
 }
 
 // Whether the header has just the five columns, in the order that README.md gives.
 pub fn has_usual_columns(header: Str) -> Bool {
-  rows = Sheet(header)
-  columns_of(rows) == Columns { date: 0, agent: 1, delivered: 2, returned: 3, arrived: 4 }
-    and rows.width() == 5
+  sheet = Sheet(header)
+  columns_of(sheet) == Columns { date: 0, agent: 1, delivered: 2, returned: 3, arrived: 4 }
+    and sheet.width() == 5
 }
 
-fn read_has_arrived(rows: Sheet, column: Int) -> Bool {
-  cell = rows.cell(column)
+fn read_has_arrived(sheet: Sheet, column: Int) -> Bool {
+  cell = sheet.cell(column)
   if cell.is_empty() or cell.equals_no_case_ascii("yes") { return true }
   if cell.equals_no_case_ascii("no") { return false }
-  fail rows.mistake("arrived is \"{cell}\", and has to be yes, no or blank")
+  fail sheet.mistake("arrived is \"{cell}\", and has to be yes, no or blank")
 }
 
-fn read_delivery(rows: Sheet, columns: Columns) -> Delivery {
+fn read_delivery(sheet: Sheet, columns: Columns) -> Delivery {
   claim if succeeds {
-    result.has_arrived != rows.cell(columns.arrived).equals_no_case_ascii("no")
+    result.has_arrived != sheet.cell(columns.arrived).equals_no_case_ascii("no")
   }
 
   claim if succeeds and result.has_arrived {
-    rows.cell(columns.delivered).parse_digits(10) == result.delivered
-      and rows.cell(columns.returned).parse_digits(10) == result.returned
+    sheet.cell(columns.delivered).parse_digits(10) == result.delivered
+      and sheet.cell(columns.returned).parse_digits(10) == result.returned
   }
 
-  has_arrived = read_has_arrived(rows, columns.arrived)
+  has_arrived = read_has_arrived(sheet, columns.arrived)
   if not has_arrived {
     return Delivery { delivered: 0, returned: none, has_arrived }
   }
 
-  delivered = rows.copies(columns.delivered)
-  if rows.cell(columns.returned).is_empty() { return Delivery { delivered, returned: none } }
-  returned = rows.copies(columns.returned)
+  delivered = sheet.copies(columns.delivered)
+  if sheet.cell(columns.returned).is_empty() { return Delivery { delivered, returned: none } }
+  returned = sheet.copies(columns.returned)
   if returned > delivered {
-    fail rows.mistake("{returned} copies were returned, but only {delivered} were delivered")
+    fail sheet.mistake("{returned} copies were returned, but only {delivered} were delivered")
   }
 
   Delivery { delivered, returned }
@@ -59,22 +59,22 @@ fn read_delivery(rows: Sheet, columns: Columns) -> Delivery {
 
 pub data Entry { agent: Int, date: Date, delivery: Delivery }
 
-fn read_entry(rows: Sheet, columns: Columns, network: Network) -> Entry {
+fn read_entry(sheet: Sheet, columns: Columns, network: Network) -> Entry {
   claim if succeeds {
     last read_delivery(row, chosen) returned delivery
-      and identical(row, rows)
+      and identical(row, sheet)
       and chosen == columns
       and result.delivery == delivery
   }
 
-  (agent, date) = (network.agent_in(rows, columns.agent), rows.date(columns.date))
-  Entry { agent, date, delivery: read_delivery(rows, columns) }
+  (agent, date) = (network.agent_in(sheet, columns.agent), sheet.date(columns.date))
+  Entry { agent, date, delivery: read_delivery(sheet, columns) }
 }
 
 pub fn for_each_entry<E>(text: Str, network: Network, add: fn(Entry) fails E) {
-  var rows = Sheet(text)
-  columns = columns_of(rows)
-  while rows.next() { add(read_entry(rows, columns, network)) }
+  var sheet = Sheet(text)
+  columns = columns_of(sheet)
+  while sheet.next() { add(read_entry(sheet, columns, network)) }
 }
 
 fn refuse_repeats(id: Str, edit dates: [Date]) {

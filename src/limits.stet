@@ -34,31 +34,31 @@ pub spec fn Limits.allow(self, held: [Int], size: Int) -> Bool {
     }
 }
 
-fn optional_date(rows: Sheet, column: Int) -> Date? {
-  if rows.cell(column).is_empty() { none } else { rows.date(column) }
+fn optional_date(sheet: Sheet, column: Int) -> Date? {
+  if sheet.cell(column).is_empty() { none } else { sheet.date(column) }
 }
 
-fn optional_copies(rows: Sheet, column: Int) -> Copies? {
-  if rows.cell(column).is_empty() { none } else { rows.copies(column) }
+fn optional_copies(sheet: Sheet, column: Int) -> Copies? {
+  if sheet.cell(column).is_empty() { none } else { sheet.copies(column) }
 }
 
 // Returns each of the network's agents' limits on that date. Rows for other dates are checked too.
 pub fn read_limits(text: Str, network: Network, date: Date) -> List<Limit> {
-  var rows = Sheet(text), limits = List.filled(network.agents.size, Limit {})
-  agent_column = rows.column("agent")
-  (from_column, to_column) = (rows.column("from"), rows.column("to"))
-  (minimum_column, maximum_column) = (rows.column("minimum"), rows.column("maximum"))
-  while rows.next() {
-    agent = network.agent_in(rows, agent_column)
-    (from, to) = (optional_date(rows, from_column), optional_date(rows, to_column))
+  var sheet = Sheet(text), limits = List.filled(network.agents.size, Limit {})
+  agent_column = sheet.column("agent")
+  (from_column, to_column) = (sheet.column("from"), sheet.column("to"))
+  (minimum_column, maximum_column) = (sheet.column("minimum"), sheet.column("maximum"))
+  while sheet.next() {
+    agent = network.agent_in(sheet, agent_column)
+    (from, to) = (optional_date(sheet, from_column), optional_date(sheet, to_column))
     if from is some(first) and to is some(last) and first > last {
-      fail rows.mistake("from is {first}, which is after to, {last}")
+      fail sheet.mistake("from is {first}, which is after to, {last}")
     }
 
-    minimum = optional_copies(rows, minimum_column) else 0
-    maximum = optional_copies(rows, maximum_column)
+    minimum = optional_copies(sheet, minimum_column) else 0
+    maximum = optional_copies(sheet, maximum_column)
     if maximum is some(most) and minimum > most {
-      fail rows.mistake("the minimum of {minimum} is above the maximum of {most}")
+      fail sheet.mistake("the minimum of {minimum} is above the maximum of {most}")
     }
 
     if (from else date) <= date <= (to else date) { limits[agent] = Limit { minimum, maximum } }
@@ -69,16 +69,16 @@ pub fn read_limits(text: Str, network: Network, date: Date) -> List<Limit> {
 
 // Returns the copies that each of the network's vans can carry, or none for one that isn't listed.
 pub fn read_capacities(text: Str, network: Network) -> List<Copies?> {
-  var rows = Sheet(text), capacities = List<Copies?>.filled(network.vans.size, none)
-  (van_column, capacity_column) = (GroupColumn(edit rows, "van"), rows.column("capacity"))
-  while rows.next() {
-    van = network.van_in(rows, van_column)
+  var sheet = Sheet(text), capacities = List<Copies?>.filled(network.vans.size, none)
+  (van_column, capacity_column) = (GroupColumn(edit sheet, "van"), sheet.column("capacity"))
+  while sheet.next() {
+    van = network.van_in(sheet, van_column)
     if capacities[van] is not none {
-      fail rows.mistake("van \"{network.vans[van]}\" is listed twice")
+      fail sheet.mistake("van \"{network.vans[van]}\" is listed twice")
     }
 
     capacities[van] =
-      optional_copies(rows, capacity_column) else fail rows.mistake("the capacity is blank")
+      optional_copies(sheet, capacity_column) else fail sheet.mistake("the capacity is blank")
   }
 
   capacities

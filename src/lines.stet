@@ -207,23 +207,23 @@ type Words = [u32; lanes]
 
 const zeros: Words = [0; lanes]
 
-spec fn word_in(rows: [Words; 8], at: Int) -> u32 {
+spec fn word_in(vectors: [Words; 8], at: Int) -> u32 {
   require 0 <= at < 8 * lanes
 
-  rows[at / lanes][at % lanes]
+  vectors[at / lanes][at % lanes]
 }
 
-// Puts the even words before the odd ones. Three of these turn 16 lines of 8 words into 8 rows.
-inline fn unzip(rows: [Words; 8]) -> [Words; 8] {
+// Puts the even words before the odd ones. Three of these turn 16 lines of 8 words into 8 vectors.
+inline fn unzip(vectors: [Words; 8]) -> [Words; 8] {
   claim every at in 0..128 {
-    word_in(result, at) == word_in(rows, 2 * (at % 64) + at / 64)
+    word_in(result, at) == word_in(vectors, 2 * (at % 64) + at / 64)
   }
 
   var out = [zeros; 8]
-  for row in 0..4 {
+  for vector in 0..4 {
     for k in 0..lanes {
-      out[row][k] = rows[2 * row + k / 8][2 * k % lanes]
-      out[row + 4][k] = rows[2 * row + k / 8][2 * k % lanes + 1]
+      out[vector][k] = vectors[2 * vector + k / 8][2 * k % lanes]
+      out[vector + 4][k] = vectors[2 * vector + k / 8][2 * k % lanes + 1]
     }
   }
 
@@ -308,24 +308,26 @@ inline fn decode_end(early: u32, middle: u32, late: u32) -> (u32, u32) {
   (if end.is_understood { filled } else { 0 }, bits_read)
 }
 
-// Each row has one word from each of the 16 lines from `first`.
+// Each vector has one word from each of the 16 lines from `first`.
 inline fn Lines.words(self, first: Int) -> [Words; 8] {
-  claim every row in 0..8 {
-    every k in 0..lanes { result[row][k] == word_of(@windows, first + k, row) }
+  claim every vector in 0..8 {
+    every k in 0..lanes { result[vector][k] == word_of(@windows, first + k, vector) }
   }
 
   // A line's first 20 bytes end one window, and its last 12 begin the next.
   bytes = @windows[first * window_size + before_newline..][..lanes * window_size]
-  var rows = [zeros; 8]
-  for row in 0..8 {
-    for k in 0..lanes { rows[row][k] = bytes.load_le32(4 * (row * lanes + k)) }
+  var vectors = [zeros; 8]
+  for vector in 0..8 {
+    for k in 0..lanes {
+      vectors[vector][k] = bytes.load_le32(4 * (vector * lanes + k))
+    }
   }
 
   prove every at in 0..128 {
-    word_in(rows, at) == word_of(@windows, first + at / 8, at % 8)
+    word_in(vectors, at) == word_of(@windows, first + at / 8, at % 8)
   }
 
-  words = unzip(unzip(unzip(rows)))
+  words = unzip(unzip(unzip(vectors)))
 
   words
 }

@@ -62,20 +62,20 @@ pub fn Roster.new(bytes: Size) -> Roster {
 
 // `text` begins with the header. A repeated id is refused here, with its line, if `is_new` says so.
 pub fn Roster.add_rows(edit self, text: Str, is_new: fn(Str) -> Bool) {
-  var rows = Sheet(text)
-  (id_column, name_column) = (rows.column("agent"), rows.column("name"))
-  district_column = GroupColumn(edit rows, "district")
-  van_column = GroupColumn(edit rows, "van")
-  while rows.next() {
+  var sheet = Sheet(text)
+  (id_column, name_column) = (sheet.column("agent"), sheet.column("name"))
+  district_column = GroupColumn(edit sheet, "district")
+  van_column = GroupColumn(edit sheet, "van")
+  while sheet.next() {
     // A letter with a nukta, such as ज़, can be typed as one character or as two. Both are one id.
-    id = unicode.nfc(rows.cell(id_column))
-    if id.is_empty() { fail rows.mistake("the agent is blank") }
-    if not is_new(id) { fail rows.mistake("agent \"{id}\" is listed twice") }
+    id = unicode.nfc(sheet.cell(id_column))
+    if id.is_empty() { fail sheet.mistake("the agent is blank") }
+    if not is_new(id) { fail sheet.mistake("agent \"{id}\" is listed twice") }
     @ids.push(id)
-    @names.push(rows.cell(name_column))
+    @names.push(sheet.cell(name_column))
     @agents.push(Agent {
-      district: @districts.add_from(rows, district_column),
-      van: @vans.add_from(rows, van_column),
+      district: @districts.add_from(sheet, district_column),
+      van: @vans.add_from(sheet, van_column),
     })
   }
 }
@@ -126,20 +126,20 @@ pub fn read_agents(text: Str) -> Network {
 
 // Each row gives a district a weekly market, or a fair on one date.
 pub fn Network.read_markets(edit self, text: Str) {
-  var rows = Sheet(text), districts = copy @districts
-  (district_column, day_column) = (GroupColumn(edit rows, "district"), rows.column("day"))
-  while rows.next() {
-    name = district_column.name_in(rows)
+  var sheet = Sheet(text), districts = copy @districts
+  (district_column, day_column) = (GroupColumn(edit sheet, "district"), sheet.column("day"))
+  while sheet.next() {
+    name = district_column.name_in(sheet)
     at = @district_keys.find(key_of(name))
-      else fail rows.mistake("no agent is in district \"{name}\"")
+      else fail sheet.mistake("no agent is in district \"{name}\"")
 
-    day = rows.cell(day_column)
+    day = sheet.cell(day_column)
     if parse_weekday(day) is some(weekday) {
       districts[at].weekly_markets |= u8(1) << Int(weekday)
     } else if Date.parse(day) is some(date) {
       districts[at].fairs.add(date)
     } else {
-      fail rows.mistake("\"{day}\" isn't a weekday or a date such as 2027-01-31")
+      fail sheet.mistake("\"{day}\" isn't a weekday or a date such as 2027-01-31")
     }
   }
 
@@ -163,16 +163,16 @@ pub fn Network.name(self, agent: Int) -> Str {
 pub fn Network.find_agent(self, id: [u8]) -> Int? { @ids.find(id) }
 
 // The agent that a cell names.
-pub fn Network.agent_in(self, rows: Sheet, column: Int) -> Int {
-  id = rows.cell(column)
+pub fn Network.agent_in(self, sheet: Sheet, column: Int) -> Int {
+  id = sheet.cell(column)
   (@find_agent(id) else @find_agent(unicode.nfc(id)))
-    else fail rows.mistake("agent \"{id}\" isn't in agents.csv")
+    else fail sheet.mistake("agent \"{id}\" isn't in agents.csv")
 }
 
 // The van that a cell names.
-pub fn Network.van_in(self, rows: Sheet, column: GroupColumn) -> Int {
-  name = column.name_in(rows)
-  @van_keys.find(key_of(name)) else fail rows.mistake("van \"{name}\" isn't in agents.csv")
+pub fn Network.van_in(self, sheet: Sheet, column: GroupColumn) -> Int {
+  name = column.name_in(sheet)
+  @van_keys.find(key_of(name)) else fail sheet.mistake("van \"{name}\" isn't in agents.csv")
 }
 
 fn weekday_bit(date: Date) -> u8 { u8(1) << (date.weekday() - 1) }

@@ -20,24 +20,24 @@ import ./usual
 
 // The first Int of each operation picks the stripe.
 port Stripes {
-  add(stripe: Int, rows: Batch) -> Bool
+  add(stripe: Int, batch: Batch) -> Bool
 }
 
 locked type LockedStripe { stripe: Stripe }
 
 LockedStripe is Stripes {
-  fn add(edit self, _stripe: Int, rows: Batch) -> Bool {
+  fn add(edit self, _stripe: Int, batch: Batch) -> Bool {
     claim if result {
       every agent in @stripe.first_agent..@stripe.first_agent + @stripe.agents {
         every question: Question {
           (old @stripe).holds(agent)
             and @stripe.answer(agent, question)
-              == (old @stripe).answer(agent, question) + rows.answer(agent, question)
+              == (old @stripe).answer(agent, question) + batch.answer(agent, question)
         }
       }
     }
 
-    @stripe.add(rows) catch _ { return false }
+    @stripe.add(batch) catch _ { return false }
     true
   }
 }
@@ -57,15 +57,15 @@ type Reader {
   network: read Network,
   layout: read Layout,
   first_stripe: Size,
-  rows: Batch,
+  batch: Batch,
   odd_lines: List<u8>,
   today: Today? = none,
   next_agent: Size = 0,
   sent: ProofOnly<List<Batch>> = proof_only([]),
 }
   claim if @layout.keys is some(keys) { identical(keys.network, @network) }
-  claim identical(@rows.network, @network)
-  claim if @today is some(today) { is_for(today.words, @rows.dates, today.page) }
+  claim identical(@batch.network, @network)
+  claim if @today is some(today) { is_for(today.words, @batch.dates, today.page) }
 
 spec fn is_for(words: DateWords, dates: [Date], page: Int) -> Bool {
   bytes = lines.date_bytes(words)
@@ -74,7 +74,7 @@ spec fn is_for(words: DateWords, dates: [Date], page: Int) -> Bool {
 
 // All that this core has counted, whether or not it has passed it on.
 spec fn Reader.answer(self, agent: Int, question: Question) -> Int {
-  @sent.sum(one => one.answer(agent, question)) + @rows.answer(agent, question)
+  @sent.sum(one => one.answer(agent, question)) + @batch.answer(agent, question)
 }
 
 // Whether it has counted each of these rows once since then, and nothing else.
@@ -92,13 +92,13 @@ spec fn Reader.has_gained(self, was: Reader, rows: [Row]) -> Bool {
 // The cores begin at different stripes, so that they seldom wait for each other.
 fn Reader.flush(edit self) {
   claim if succeeds {
-    @has_gained(old self, []) and @sent == old @sent + [old @rows] and @rows.is_empty()
+    @has_gained(old self, []) and @sent == old @sent + [old @batch] and @batch.is_empty()
   }
 
   claim @odd_lines == old @odd_lines and @next_agent == old @next_agent
 
   // Every stripe takes the batch, once.
-  claim before Stripes.add(_, rows) { identical(rows, old @rows) }
+  claim before Stripes.add(_, batch) { identical(batch, old @batch) }
   claim if succeeds {
     every stripe in 0..batch.stripes_for(@network) {
       Stripes.add.calls.count(call => call.args.stripe == stripe) == 1
@@ -115,23 +115,23 @@ fn Reader.flush(edit self) {
     }
 
     proof goes_round(@first_stripe, step, count)
-    if not Stripes.add((@first_stripe + step) % count, @rows) { fail GaveUp {} }
+    if not Stripes.add((@first_stripe + step) % count, @batch) { fail GaveUp {} }
   }
 
-  @sent = proof_only(@sent + [@rows])
-  @rows.clear()
+  @sent = proof_only(@sent + [@batch])
+  @batch.clear()
   @today = none
 }
 
 fn Reader.page_for(edit self, date: Date) -> Int? {
   claim if succeeds { @has_gained(old self, []) }
-  claim if succeeds and result is some(page) { @rows.dates.get(page) == date }
+  claim if succeeds and result is some(page) { @batch.dates.get(page) == date }
   claim @odd_lines == old @odd_lines and @next_agent == old @next_agent
 
-  if @rows.page_for(date, @network) is some(page) { return page }
-  if not @rows.is_worth_adding() { return none }
+  if @batch.page_for(date, @network) is some(page) { return page }
+  if not @batch.is_worth_adding() { return none }
   @flush()
-  @rows.page_for(date, @network)
+  @batch.page_for(date, @network)
 }
 
 spec fn row_for(network: Network, agent: Int, date: Date, readers: Readers) -> Row {
@@ -148,9 +148,9 @@ fn Reader.add(edit self, agent: Int, date: Date, readers: Readers) {
 
   page = @page_for(date)
   if page is some(number) and cell.cell_of(readers) is some(filled) {
-    @rows.add_cell(number, agent, filled)
+    @batch.add_cell(number, agent, filled)
   } else {
-    @rows.add_stray(agent, date, readers, @network)
+    @batch.add_stray(agent, date, readers, @network)
   }
 }
 
@@ -221,8 +221,8 @@ inline fn Reader.add_decoded(
 
   words = decoded.date_words(number)
   if @today is some(today) and today.words == words {
-    spec row = @rows.row_of(today.page, agent, filled)
-    @rows.add_cell(today.page, agent, filled)
+    spec row = @batch.row_of(today.page, agent, filled)
+    @batch.add_cell(today.page, agent, filled)
     return proof_only(row)
   }
 
@@ -279,13 +279,13 @@ inline fn Reader.add_run(
 
   agent = @next_agent
   if @today is some(today) and decoded.may_be_for(number, keys, agent) {
-    placed = @rows.add_run(today.page, agent, decoded, number, today.words, keys)
+    placed = @batch.add_run(today.page, agent, decoded, number, today.words, keys)
     @next_agent += placed
-    spec run = (old @rows).run_of(today.page, agent, decoded, number, placed)
+    spec run = (old @batch).run_of(today.page, agent, decoded, number, placed)
     prove every n in 0..placed {
       usual.line_says(span(piece, decoded, number + n, number + n + 1), @network, run[n])
     } by {
-      fitting_line_says(old @rows, today, piece, decoded, number + n, keys, agent + n)
+      fitting_line_says(old @batch, today, piece, decoded, number + n, keys, agent + n)
     }
 
     proof run_is_taken(old self, self, piece, decoded, number, run)
@@ -443,7 +443,7 @@ fn Reader.read_pieces(
   claim before Deals.next(_) { Reader.add_piece.calls.size == Deals.next.calls.size }
 
   // It goes on until there are none, and then keeps nothing back.
-  claim if succeeds { last Deals.next returned none and @rows.is_empty() }
+  claim if succeeds { last Deals.next returned none and @batch.is_empty() }
   claim if succeeds and old @odd_lines == old @layout.header { @odd_lines == @layout.header }
 
   var piece = Piece(), scratch = Lines()
@@ -488,7 +488,7 @@ pub fn read_histories(
         network,
         layout,
         first_stripe,
-        rows: Batch(network),
+        batch: Batch(network),
         odd_lines: layout.header,
       }
 

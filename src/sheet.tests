@@ -6,9 +6,9 @@ type Headings = List<Heading> where 1 <= it.size <= 6
 // The first row's agent, or none if the sheet is refused.
 fn first_agent(text: Str) -> Text? {
   {
-    var rows = Sheet(text)
-    column = rows.column("agent")
-    if rows.next() { "{rows.cell(column)}" } else { none }
+    var sheet = Sheet(text)
+    column = sheet.column("agent")
+    if sheet.next() { "{sheet.cell(column)}" } else { none }
   } catch _ {
     none
   }
@@ -22,8 +22,8 @@ test "a column is read just when it's there once, whatever the others are" (head
 }
 
 test "a row with too few or too many cells is refused" {
-  var rows = Sheet("agent,van\n\n{each("A", "A,V,", "A,V,x,y", ",,")}\n")
-  expect rows.next() fails Mistake {
+  var sheet = Sheet("agent,van\n\n{each("A", "A,V,", "A,V,x,y", ",,")}\n")
+  expect sheet.next() fails Mistake {
     line: 3,
     message: "a row has a different number of cells than the header",
   }
@@ -31,8 +31,8 @@ test "a row with too few or too many cells is refused" {
 
 // The line on which each row begins.
 fn row_lines(text: Str) -> List<Int?> {
-  var rows = Sheet(text), lines = List<Int?>()
-  while rows.next() { lines.push(rows.mistake("").line) }
+  var sheet = Sheet(text), lines = List<Int?>()
+  while sheet.next() { lines.push(sheet.mistake("").line) }
   lines
 }
 

@@ -179,8 +179,8 @@ fn add_pages(
 }
 
 // Gives up if an agent has two rows for a date, counting those that it had already.
-fn Register.add_pages(edit self, rows: Batch, present: [AgentSet], first: Size, agents: Size) {
-  proved require are_present(present, rows.pages(), first, agents), agents <= stripe_size
+fn Register.add_pages(edit self, batch: Batch, present: [AgentSet], first: Size, agents: Size) {
+  proved require are_present(present, batch.pages(), first, agents), agents <= stripe_size
   proved require every at in 0..agents { is_in(@everyone, at) }
   claim @everyone == old @everyone
   claim if succeeds {
@@ -188,12 +188,12 @@ fn Register.add_pages(edit self, rows: Batch, present: [AgentSet], first: Size, 
       every at in 0..agents {
         Int(@has(day, at))
           == Int((old self).has(day, at))
-            + rows.paged_answer(rows.dates.size, first + at, :rows_on(day))
+            + batch.paged_answer(batch.dates.size, first + at, :rows_on(day))
       }
     }
   }
 
-  for page, date in rows.dates {
+  for page, date in batch.dates {
     invariant @everyone == old @everyone
 
     @add(date, present[page])
@@ -201,18 +201,18 @@ fn Register.add_pages(edit self, rows: Batch, present: [AgentSet], first: Size, 
 }
 
 // Adds this stripe's share of the batch.
-pub fn Stripe.add(edit self, rows: Batch) {
+pub fn Stripe.add(edit self, batch: Batch) {
   claim @first_agent == old @first_agent and @agents == old @agents
   claim if succeeds {
     every agent in @first_agent..@first_agent + @agents {
       every question: Question {
         @answer(agent, question)
-          == (old self).answer(agent, question) + rows.answer(agent, question)
+          == (old self).answer(agent, question) + batch.answer(agent, question)
       }
     }
   }
 
-  pages = rows.pages()
+  pages = batch.pages()
   @pages_added += pages.count
   if @pages_added > tally.most_pages { fail GaveUp {} }
 
@@ -220,25 +220,26 @@ pub fn Stripe.add(edit self, rows: Batch) {
   @tallies.grow_to(@agents.ceil_div(tally.width), Tally())
 
   present = add_pages(edit @tallies, pages, @first_agent)
-  @register.add_pages(rows, present, @first_agent, @agents)
+  @register.add_pages(batch, present, @first_agent, @agents)
   prove every agent in @first_agent..@first_agent + @agents {
     every question: Question {
       @answer(agent, question)
-        == (old self).answer(agent, question) + rows.paged_answer(rows.dates.size, agent, question)
+        == (old self).answer(agent, question)
+          + batch.paged_answer(batch.dates.size, agent, question)
     }
   } by {
     if question is :figure(kind, figure) {
-      figures_of_pages(rows, pages, pages.count, agent, kind, figure)
+      figures_of_pages(batch, pages, pages.count, agent, kind, figure)
     }
   }
 
-  strays = rows.strays[@first_agent / stripe_size]
+  strays = batch.strays[@first_agent / stripe_size]
   for done, stray in strays {
     invariant every agent in @first_agent..@first_agent + @agents {
       every question: Question {
         @answer(agent, question)
           == (old self).answer(agent, question)
-            + rows.paged_answer(rows.dates.size, agent, question)
+            + batch.paged_answer(batch.dates.size, agent, question)
             + strays[..done].sum(one => one.answer(agent, question))
       }
     }

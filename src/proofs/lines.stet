@@ -335,8 +335,8 @@ spec fn is_key(low: u32, high: u32, bytes: [u8], size: Int) -> Bool {
 }
 
 // One of the 8 words between the start of a line and its end.
-spec fn word_of(windows: [u8], line: Int, row: Int) -> u32 {
-  windows.le32(line * window_size + before_newline + 4 * row) else 0
+spec fn word_of(windows: [u8], line: Int, word: Int) -> u32 {
+  windows.le32(line * window_size + before_newline + 4 * word) else 0
 }
 
 spec fn without_ending(early: u32, middle: u32, late: u32, is_crlf: Bool) -> (u32, u32, u32) {
@@ -455,11 +455,11 @@ proof fn line_is_decoded(lines: Lines, text: [u8], first: Int, line: Int, is_crl
   prove has_window(windows, text, line, start)
     and has_window(windows, text, line + 1, end)
     and is_next(text, start, end)
-  prove every row in 0..8 {
+  prove every word in 0..8 {
     is_word(
-      word_of(windows, line, row),
+      word_of(windows, line, word),
       text,
-      if row < 5 { start + 4 * row } else { end - 32 + 4 * row },
+      if word < 5 { start + 4 * word } else { end - 32 + 4 * word },
     )
   }
 

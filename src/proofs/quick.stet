@@ -52,7 +52,7 @@ proof fn spans_join(text: [u8], decoded: Lines, from: Int, middle: Int, to: Int)
 }
 
 proof fn fitting_line_says(
-  rows: Batch,
+  batch: Batch,
   today: Today,
   text: [u8],
   decoded: Lines,
@@ -60,12 +60,12 @@ proof fn fitting_line_says(
   keys: Keys,
   agent: Int,
 ) {
-  require is_for(today.words, rows.dates, today.page), identical(keys.network, rows.network)
+  require is_for(today.words, batch.dates, today.page), identical(keys.network, batch.network)
   require decoded.are_from(text), decoded.fits(number, today.words, keys, agent)
 
   spec line = span(text, decoded, number, number + 1)
-  spec row = rows.row_of(today.page, agent, decoded.cells[number])
-  claim usual.line_says(line, rows.network, row)
+  spec row = batch.row_of(today.page, agent, decoded.cells[number])
+  claim usual.line_says(line, batch.network, row)
 
   decoded.key_is_id(text, number, today.words, keys, agent)
 }

@@ -2,17 +2,17 @@
 part of stripe
 
 proof fn figures_of_pages(
-  rows: Batch,
+  batch: Batch,
   pages: Pages,
   end: Int,
   agent: Int,
   kind: DayKind,
   figure: Figure,
 ) {
-  require end <= rows.dates.size,
-    every page in 0..end { pages.cell(page, agent) == rows.cell(page, agent) }
+  require end <= batch.dates.size,
+    every page in 0..end { pages.cell(page, agent) == batch.cell(page, agent) }
   claim pages.figure_before(end, agent, kind, figure)
-    == rows.paged_answer(end, agent, :figure(kind, figure))
+    == batch.paged_answer(end, agent, :figure(kind, figure))
 
-  if end > 0 { figures_of_pages(rows, pages, end - 1, agent, kind, figure) }
+  if end > 0 { figures_of_pages(batch, pages, end - 1, agent, kind, figure) }
 }
