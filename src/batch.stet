@@ -1,4 +1,5 @@
 // The rows that one core has read, and not yet added to the tallies.
+// The top of quick.stet says where this fits in.
 part proofs/batch
 
 import time { Date }

@@ -1,4 +1,5 @@
 // Cuts a CSV file into pieces of whole lines, which can be read in any order.
+// The top of quick.stet says where this fits in.
 part proofs/pieces
 
 import cores

@@ -2,6 +2,21 @@
 //
 // It never says what's wrong with the books. When in doubt it gives up, and leaves them to
 // `network.read_agents` and `ledger.read_histories`. Otherwise it finds just what they do.
+//
+// This is how a row of deliveries.csv (row.stet) gets into its agent's history:
+// 1. The file is cut into *pieces* of whole lines, which are dealt to the cores (pieces.stet).
+// 2. A core decodes a piece's lines 16 at a time (lines.stet), and leaves any *odd lines* to the
+//    CSV reader. What a row says is packed into a *cell* of 16 bits (cell.stet), which has nothing
+//    to do with a cell of CSV.
+// 3. The cell goes on the *page* for its date, which has a place for every agent. A core's *batch*
+//    has up to 16 pages (batch.stet). If a row has too many copies for a cell, or there's no page
+//    left for its date, the batch keeps it whole, as a *stray*.
+// 4. The cores share the agents' totals, which are locked in *stripes* of 512 agents (stripe.stet).
+//    When its batch is full, and at the end, a core adds the batch to every stripe. The stripe
+//    notices if an agent has two rows for a date.
+// 5. A stripe counts the pages into *tallies*, which each have the totals of 64 agents
+//    (tally.stet). It adds strays one at a time, to an ordinary `History` for each agent.
+// 6. When an agent is fitted, its totals and its strays are joined (histories.stet).
 part proofs/quick
 
 import cores

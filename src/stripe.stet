@@ -1,4 +1,5 @@
 // The days so far of a run of agents. Each core adds its batches to every stripe.
+// The top of quick.stet says where this fits in.
 part proofs/stripe
 
 import time { Date }
