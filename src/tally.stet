@@ -1,4 +1,5 @@
 // Counts the days of 64 agents at a time, from pages of cells.
+// The top of quick.stet says where this fits in.
 part proofs/tally
 
 import masks
@@ -259,11 +260,13 @@ inline fn Sums.add(edit self, cells: [u16]) {
 
     flags = u32(cells[k]) & (exact_bit | market_bit)
     sold = u32(cells[k]) >> sold_shift
-    for kind in DayKind.all {
-      is_counted = flags == exact_bit + if kind is :market { market_bit } else { 0 }
-      @sales[Int(kind)][k] += if is_counted { sold | 1 << days_shift } else { 0 }
-      @squares[Int(kind)][k] += if is_counted { sold * sold } else { 0 }
-      @unsold[Int(kind)][k] += if is_counted & (sold == 0) { 1 } else { 0 }
+
+    // A kind's number is also its `market_bit`. A loop over `DayKind.all` compiles to slower code.
+    for kind in 0..2 {
+      is_counted = flags == exact_bit + u32(kind)
+      @sales[kind][k] += if is_counted { sold | 1 << days_shift } else { 0 }
+      @squares[kind][k] += if is_counted { sold * sold } else { 0 }
+      @unsold[kind][k] += if is_counted & (sold == 0) { 1 } else { 0 }
     }
   }
 }
@@ -332,16 +335,11 @@ inline fn ExactDays.add(edit self, first: Int, sums: Sums, kind: DayKind) {
     }
   }
 
-  for k in 0..16 {
-    @days[first + k] += u16(sums.sales[Int(kind)][k] >> days_shift)
-  }
-
-  for k in 0..16 {
-    @total[first + k] += sums.sales[Int(kind)][k] % (1 << days_shift)
-  }
-
-  for k in 0..16 { @squares[first + k] += u64(sums.squares[Int(kind)][k]) }
-  for k in 0..16 { @unsold[first + k] += u16(sums.unsold[Int(kind)][k]) }
+  at = Int(kind)
+  for k in 0..16 { @days[first + k] += u16(sums.sales[at][k] >> days_shift) }
+  for k in 0..16 { @total[first + k] += sums.sales[at][k] % (1 << days_shift) }
+  for k in 0..16 { @squares[first + k] += u64(sums.squares[at][k]) }
+  for k in 0..16 { @unsold[first + k] += u16(sums.unsold[at][k]) }
 }
 
 // Whether the lanes before `end` have gained the pages' days with returns, and the others nothing.
