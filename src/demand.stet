@@ -217,6 +217,7 @@ fn add_stand_ins(network: Network, edit demands: [Demand]) {
   // A stand-in is only worked out if it's needed.
   var overall: Demand? = none, stand_ins = List<Demand?>.filled(by_district.size, none)
   for at, agent in network.agents {
+    // Only an agent with no history is changed, and its stand-in says so too.
     invariant differ_only_in_stand_ins(demands, old demands)
     invariant overall is none or overall?.basis == :no_history
     invariant every stand_in in stand_ins { stand_in is none or stand_in?.basis == :no_history }

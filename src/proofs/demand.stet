@@ -5,7 +5,6 @@ proof fn own_demand_suits(demand: Demand, histories: Histories, agent: Int) {
   require fit.is_own(demand, histories, agent, own_demand)
   claim demand.suits_agent(histories, agent)
 
-  unfold fit.is_own(demand, histories, agent, own_demand)
   prove every a: History {
     every b: History {
       if histories.has(agent, a) and histories.has(agent, b) { a == b }
